@@ -1,0 +1,1 @@
+// Interviews a volunteer about an unfamiliar bird.
