@@ -1,1 +1,3 @@
 // Interviews a volunteer about an unfamiliar bird.
+
+import ./core/guide
