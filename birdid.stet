@@ -1,3 +1,19 @@
 // Interviews a volunteer about an unfamiliar bird.
 
-import ./core/guide
+import ./core/answers { Answer, Conversation, Problem }
+import ./core/guide { Guide }
+
+// Adds an answer about any trait, whether or not it was asked for. It overrides earlier answers
+// about that trait, which stay in the conversation in case this one is withdrawn.
+export fn add_answer(guide: Guide, edit conversation: Conversation, answer: Answer) fails Problem {
+  conversation.check(guide)
+  answer.check(guide)
+  if conversation.has_id(answer.id) { fail :repeated_id(answer.id) }
+  conversation.answers.push(answer)
+}
+
+// Takes back any one answer, as if it had never been given.
+export fn withdraw_answer(edit conversation: Conversation, id: Int) fails Problem {
+  if not conversation.has_id(id) { fail :unknown_id(id) }
+  conversation.answers.retain(answer => answer.id != id)
+}

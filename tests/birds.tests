@@ -1,5 +1,6 @@
 // A small made-up table that the tests share.
 
+import /core/answers { Answer, Conversation, Reply }
 import /core/guide { Guide, Species, Table, Trait }
 
 // The traits, from the easiest to observe to the hardest.
@@ -49,4 +50,11 @@ pub fn species(
   take groups: List<Int>,
 ) -> Species {
   Species { shows, likelihoods, groups }
+}
+
+// Returns a conversation whose answers have the ids 0, 1 and so on.
+pub fn told(season: Int, replies: [(Int, Reply)]) -> Conversation {
+  answers =
+    List.filled_by(replies.size, id => Answer { id, trait: replies[id].0, reply: replies[id].1 })
+  Conversation { season, answers }
 }

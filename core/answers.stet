@@ -1,0 +1,64 @@
+// What a volunteer has said, and the checks that it has to pass.
+
+import ./guide { Guide }
+
+// A case that holds a number gives one of the trait's values.
+pub type Reply = sure(Int) | unsure(Int) | not_seen
+
+pub data Answer {
+  // Any number that no other answer in the conversation has, such as the id of its message. A
+  // message that's delivered twice is then refused, and can't pass for a confirmation.
+  id: Int,
+  trait: Int,
+  reply: Reply,
+}
+
+// All that's known of one sighting, with the oldest answer first. The library keeps nothing between
+// calls, so the server may save this, and build it again later.
+pub data Conversation { season: Int, answers: List<Answer> }
+
+// A case that holds a number gives the id of the answer.
+pub type Problem =
+  | unknown_season
+  | unknown_trait(Int)
+  | unknown_value(Int)
+  | repeated_id(Int)
+  | unknown_id(Int)
+
+Problem is Shown {
+  fn text(self) -> Text {
+    match self {
+      :unknown_season => "the table has no such season"
+      :unknown_trait(id) => "answer {id} is about a trait that the table doesn't have"
+      :unknown_value(id) => "answer {id} gives a value that its trait doesn't have"
+      :repeated_id(id) => "there's already an answer {id}"
+      :unknown_id(id) => "there's no answer {id}"
+    }
+  }
+}
+
+pub fn Reply.value(self) -> Int? {
+  match self {
+    :sure(value) | :unsure(value) => value
+    :not_seen => none
+  }
+}
+
+pub fn Conversation.has_id(self, id: Int) -> Bool { @answers.any(answer => answer.id == id) }
+
+// Fails unless the conversation makes sense for this guide.
+pub fn Conversation.check(self, guide: Guide) fails Problem {
+  if not 0 <= @season < guide.season_count { fail :unknown_season }
+
+  var ids = Set<Int>()
+  for answer in @answers {
+    answer.check(guide)
+    if ids.has(answer.id) { fail :repeated_id(answer.id) }
+    ids.add(answer.id)
+  }
+}
+
+pub fn Answer.check(self, guide: Guide) fails Problem {
+  asked = guide.traits.get(@trait) else fail :unknown_trait(@id)
+  if @reply.value() is some(value) and not asked.has_value(value) { fail :unknown_value(@id) }
+}

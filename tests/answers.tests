@@ -1,0 +1,46 @@
+import /birdid { add_answer, withdraw_answer }
+import /core/answers { Answer, Reply }
+import ./birds { back, legs, sample_guide, size, summer, told }
+
+test "answers are kept in order, even those about one trait" {
+  var talk = told(summer, [])
+  add_answer(sample_guide(), edit talk, Answer { id: 0, trait: legs, reply: :sure(2) })
+  add_answer(sample_guide(), edit talk, Answer { id: 1, trait: size, reply: :not_seen })
+  add_answer(sample_guide(), edit talk, Answer { id: 2, trait: legs, reply: :unsure(0) })
+  expect talk == told(summer, [(legs, :sure(2)), (size, :not_seen), (legs, :unsure(0))])
+}
+
+test "an answer that the table has no place for is refused, and changes nothing" {
+  var talk = told(summer, [(legs, :sure(1))])
+  stray = Answer { id: 7, trait: each(-1, 5), reply: :not_seen }
+  expect add_answer(sample_guide(), edit talk, stray) fails :unknown_trait(7)
+
+  odd = Answer { id: 8, trait: back, reply: each(Reply.sure(3), Reply.unsure(-1)) }
+  expect add_answer(sample_guide(), edit talk, odd) fails :unknown_value(8)
+  expect talk == told(summer, [(legs, :sure(1))])
+}
+
+test "an answer that's delivered twice is refused" {
+  var talk = told(summer, [(legs, :sure(1))])
+  expect add_answer(sample_guide(), edit talk, talk.answers[0]) fails :repeated_id(0)
+  expect talk.answers.size == 1
+}
+
+test "a conversation that the server built is checked too" {
+  expect told(each(-1, 2), []).check(sample_guide()) fails :unknown_season
+  expect told(summer, [(legs, :sure(1)), (9, :sure(1))]).check(sample_guide()) fails :unknown_trait(
+    1
+  )
+
+  var talk = told(summer, [(legs, :sure(1)), (size, :sure(1))])
+  talk.answers[1].id = 0
+  expect talk.check(sample_guide()) fails :repeated_id(0)
+}
+
+test "any answer can be withdrawn, once" {
+  var talk = told(summer, [(legs, :sure(1)), (size, :sure(2)), (legs, :sure(1))])
+  withdraw_answer(edit talk, 1)
+  expect talk.answers.map(answer => answer.id) == [0, 2]
+  expect withdraw_answer(edit talk, 1) fails :unknown_id(1)
+  expect talk.answers.size == 2
+}
