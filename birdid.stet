@@ -1,7 +1,9 @@
 // Interviews a volunteer about an unfamiliar bird.
 
 import ./core/answers { Answer, Conversation, Problem }
+import ./core/clues { gather }
 import ./core/guide { Guide }
+import ./core/ranks { Rank, rank_all }
 
 // Adds an answer about any trait, whether or not it was asked for. It overrides earlier answers
 // about that trait, which stay in the conversation in case this one is withdrawn.
@@ -16,4 +18,11 @@ export fn add_answer(guide: Guide, edit conversation: Conversation, answer: Answ
 export fn withdraw_answer(edit conversation: Conversation, id: Int) fails Problem {
   if not conversation.has_id(id) { fail :unknown_id(id) }
   conversation.answers.retain(answer => answer.id != id)
+}
+
+// Returns every species: first those still in the running, from the likeliest down, and then the
+// eliminated ones.
+export fn ranking(guide: Guide, conversation: Conversation) -> List<Rank> fails Problem {
+  conversation.check(guide)
+  rank_all(guide, conversation.season, gather(guide, conversation.answers))
 }

@@ -84,12 +84,12 @@ pub fn Trait.has_value(self, value: Int) -> Bool { 0 <= value < @value_count }
 fn Trait.is_valid(self) -> Bool { @value_count >= 1 and 1 <= @ease <= 100 }
 
 fn Species.has_valid_shows(self, traits: [Trait]) -> Bool {
-  @shows.size == traits.size and every at in 0..traits.size { traits[at].can_show(@shows[at]) }
+  @shows.size == traits.size and every at in 0..traits.size { traits[at].allows(@shows[at]) }
 }
 
 // With no values, a species would mismatch every answer. A repeat is probably a typo for another
 // value, and would skew the choice of questions.
-fn Trait.can_show(self, values: [Int]) -> Bool {
+fn Trait.allows(self, values: [Int]) -> Bool {
   not values.is_empty()
     and values.all(value => @has_value(value))
     and (values.size == 1 or Set.of(values).size == values.size)
@@ -97,4 +97,12 @@ fn Trait.can_show(self, values: [Int]) -> Bool {
 
 fn Species.has_valid_likelihoods(self, season_count: Int) -> Bool {
   @likelihoods.size == season_count and @likelihoods.all(likelihood => likelihood >= 0)
+}
+
+pub fn Guide.is_rare(self, species: Int, season: Int) -> Bool {
+  @species[species].likelihoods[season] < @rare_below
+}
+
+pub fn Guide.can_show(self, species: Int, trait: Int, value: Int) -> Bool {
+  @species[species].shows[trait].has(value)
 }

@@ -1,0 +1,56 @@
+// Ranks the species by how likely each is, given the season and the clues.
+
+import ./clues { Clue, doubt }
+import ./guide { Guide }
+
+// This is more than any one clue is worth.
+const eliminating_doubt = 4
+
+// Each point of doubt multiplies a species' odds by this. As a power of two, it keeps ties exact.
+const odds_per_point = 0.25
+
+// A species that the table never expects in a season can still turn up.
+const least_likelihood = 0.5
+
+// How one species stands.
+pub data Rank {
+  species: Int,
+  // The points against it: 1 for each mismatch that's unsure, 2 if it's sure and 3 if confirmed.
+  doubt: Int,
+  // Its chance of being the bird, from 0 to 1, if the bird is in the table at all.
+  share: F64,
+  // Whether it's rare in the conversation's season.
+  is_rare: Bool,
+  // Whether it has 4 or more points against it. If so, it can't be recorded.
+  is_eliminated: Bool,
+}
+
+// Returns every species: first those still in the running, from the likeliest down, and then the
+// eliminated ones. A tie goes to the better fit, and then to the earlier place in the table.
+pub fn rank_all(guide: Guide, season: Int, clues: [Clue]) -> List<Rank> {
+  doubts = List.filled_by(guide.species.size, species => doubt(guide, clues, species))
+  chances = shares(guide, season, doubts)
+
+  var ranks = List.filled_by(guide.species.size, species => Rank {
+    species,
+    doubt: doubts[species],
+    share: chances[species],
+    is_rare: guide.is_rare(species, season),
+    is_eliminated: doubts[species] >= eliminating_doubt,
+  })
+
+  ranks.sort_by(rank => (rank.is_eliminated, -rank.share, rank.doubt))
+  ranks
+}
+
+fn shares(guide: Guide, season: Int, doubts: [Int]) -> List<F64> {
+  // Doubt is measured from the best fit, so that the weights can't all underflow to zero.
+  least = doubts.min() else panic("a guide has a species")
+  weights = List.filled_by(doubts.size, species => {
+    likelihood = max(F64(guide.species[species].likelihoods[season]), least_likelihood)
+    likelihood * odds_per_point.powi(doubts[species] - least)
+  })
+
+  total = weights.sum()
+  weights.map(weight => weight / total)
+}
