@@ -4,6 +4,7 @@ import ./core/answers { Answer, Conversation, Problem }
 import ./core/clues { gather }
 import ./core/guide { Guide }
 import ./core/ranks { Rank, rank_all }
+import ./core/verdicts { Verdict, decide }
 
 // Adds an answer about any trait, whether or not it was asked for. It overrides earlier answers
 // about that trait, which stay in the conversation in case this one is withdrawn.
@@ -25,4 +26,11 @@ export fn withdraw_answer(edit conversation: Conversation, id: Int) fails Proble
 export fn ranking(guide: Guide, conversation: Conversation) -> List<Rank> fails Problem {
   conversation.check(guide)
   rank_all(guide, conversation.season, gather(guide, conversation.answers))
+}
+
+// Returns what to do if there will be no more answers, as when the volunteer leaves early.
+export fn verdict(guide: Guide, conversation: Conversation) -> Verdict fails Problem {
+  conversation.check(guide)
+  clues = gather(guide, conversation.answers)
+  decide(guide, clues, rank_all(guide, conversation.season, clues))
 }

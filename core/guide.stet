@@ -106,3 +106,5 @@ pub fn Guide.is_rare(self, species: Int, season: Int) -> Bool {
 pub fn Guide.can_show(self, species: Int, trait: Int, value: Int) -> Bool {
   @species[species].shows[trait].has(value)
 }
+
+pub fn Guide.is_in(self, species: Int, group: Int) -> Bool { @species[species].groups.has(group) }

@@ -1,0 +1,88 @@
+// Decides what the clues so far are enough to record.
+
+import ./clues { Clue }
+import ./guide { Guide }
+import ./ranks { Rank }
+
+// A case that holds a number names the species.
+pub type PhotoReason = too_uncertain | possible_rarity(Int) | no_match
+
+pub type Verdict = record_species(Int) | record_group(Int) | request_photo(PhotoReason)
+
+// The least share that a species or a group needs in order to be recorded.
+pub const recording_share = 0.9
+
+// A lead in points that one slip can't make. It takes two clues, or a confirmed one.
+const safe_lead = 3
+
+// A lead that no one clue can make, even if it's confirmed.
+const rarity_lead = 4
+
+pub fn decide(guide: Guide, clues: [Clue], ranks: [Rank]) -> Verdict {
+  leader = ranks[0]
+  if leader.is_eliminated { return :request_photo(:no_match) }
+  if not is_supported(guide, clues, leader) { return :request_photo(:too_uncertain) }
+  if can_record(guide, clues, ranks, leader) { return :record_species(leader.species) }
+
+  // This comes before the groups, so that a rarity is neither lost in one nor let in by one.
+  if suspected_rarity(ranks) is some(species) { return :request_photo(:possible_rarity(species)) }
+
+  group = narrowest_group(guide, ranks, leader) else return :request_photo(:too_uncertain)
+  :record_group(group)
+}
+
+// The season alone is never a reason to record anything.
+pub fn is_supported(guide: Guide, clues: [Clue], leader: Rank) -> Bool {
+  clues.any(clue => clue.fits(guide, leader.species))
+}
+
+fn can_record(guide: Guide, clues: [Clue], ranks: [Rank], leader: Rank) -> Bool {
+  leader.share >= recording_share
+    and ranks.all(rival => rival.species == leader.species or beats(guide, clues, leader, rival))
+}
+
+fn beats(guide: Guide, clues: [Clue], leader: Rank, rival: Rank) -> Bool {
+  // A common bird needn't be told apart from a rarity, as long as it fits no worse.
+  if rival.is_rare and not leader.is_rare { return rival.doubt >= leader.doubt }
+  is_well_clear(guide, clues, leader, rival)
+}
+
+// Returns whether the clues alone, whatever the likelihoods, put the leader safely ahead.
+pub fn is_well_clear(guide: Guide, clues: [Clue], leader: Rank, rival: Rank) -> Bool {
+  lead = rival.doubt - leader.doubt
+  if not leader.is_rare { return lead >= safe_lead }
+  lead >= rarity_lead and clues.any(clue => separates(guide, clue, leader, rival))
+}
+
+fn separates(guide: Guide, clue: Clue, rarity: Rank, rival: Rank) -> Bool {
+  clue.firmness != :unsure
+    and clue.fits(guide, rarity.species)
+    and not clue.fits(guide, rival.species)
+}
+
+// Returns the likeliest rarity that fits the clues better than any common species does.
+fn suspected_rarity(ranks: [Rank]) -> Int? {
+  best_common = ranks.filter(rank => not rank.is_rare).min_by(rank => rank.doubt)
+  suspect = try ranks.first_where(
+    rank => rank.is_rare and (best_common is not some(common) or rank.doubt < common.doubt)
+  )
+  suspect.species
+}
+
+fn narrowest_group(guide: Guide, ranks: [Rank], leader: Rank) -> Int? {
+  safe = guide.species[leader.species].groups.filter(group => can_record_group(guide, ranks, group))
+  group = try safe.min_by(group => guide.species.count(bird => bird.groups.has(group)))
+  group
+}
+
+// A group has to be likely, and to hold each common species that one slip could have set back.
+fn can_record_group(guide: Guide, ranks: [Rank], group: Int) -> Bool {
+  best = ranks.min_by(rank => rank.doubt) else panic("a guide has a species")
+  share = ranks.sum(rank => if guide.is_in(rank.species, group) { rank.share } else { 0.0 })
+  share >= recording_share
+    and ranks.all(
+      rank => guide.is_in(rank.species, group)
+        or rank.is_rare
+        or rank.doubt - best.doubt >= safe_lead
+    )
+}
