@@ -3,8 +3,15 @@
 import ./core/answers { Answer, Conversation, Problem }
 import ./core/clues { gather }
 import ./core/guide { Guide }
+import ./core/questions { best_question, contenders }
 import ./core/ranks { Rank, rank_all }
 import ./core/verdicts { Verdict, decide }
+
+pub type Step =
+  // Ask about this trait, for the first time.
+  | ask(Int)
+  // No more questions would help.
+  | conclude(Verdict)
 
 // Adds an answer about any trait, whether or not it was asked for. It overrides earlier answers
 // about that trait, which stay in the conversation in case this one is withdrawn.
@@ -33,4 +40,16 @@ export fn verdict(guide: Guide, conversation: Conversation) -> Verdict fails Pro
   conversation.check(guide)
   clues = gather(guide, conversation.answers)
   decide(guide, clues, rank_all(guide, conversation.season, clues))
+}
+
+// Returns what the server should do next. It changes nothing, so it gives the same step until an
+// answer is added or withdrawn.
+export fn next_step(guide: Guide, conversation: Conversation) -> Step fails Problem {
+  conversation.check(guide)
+  clues = gather(guide, conversation.answers)
+  ranks = rank_all(guide, conversation.season, clues)
+  field = contenders(guide, clues, ranks)
+
+  if best_question(guide, conversation.answers, clues, field) is some(trait) { return :ask(trait) }
+  :conclude(decide(guide, clues, ranks))
 }

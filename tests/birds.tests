@@ -58,3 +58,12 @@ pub fn told(season: Int, replies: [(Int, Reply)]) -> Conversation {
     List.filled_by(replies.size, id => Answer { id, trait: replies[id].0, reply: replies[id].1 })
   Conversation { season, answers }
 }
+
+pub fn sure(trait: Int, value: Int) -> List<(Int, Reply)> { [(trait, :sure(value))] }
+pub fn unsure(trait: Int, value: Int) -> List<(Int, Reply)> { [(trait, :unsure(value))] }
+
+pub fn confirmed(trait: Int, value: Int) -> List<(Int, Reply)> {
+  sure(trait, value) + sure(trait, value)
+}
+
+pub fn some_gull() -> List<(Int, Reply)> { sure(size, 2) + confirmed(back, 0) }

@@ -3,22 +3,14 @@ import /core/answers { Reply }
 import /core/guide { Guide, Table, Trait }
 import /core/verdicts { Verdict }
 import ./birds {
-  back, bill, crow, eye, field_gull, frost_gull, ghost_gull, gulls, harbor_gull, legs, reed_warbler,
-  sample_guide, sample_table, size, songbirds, species, summer, told, warblers, winter,
+  back, bill, confirmed, crow, eye, field_gull, frost_gull, ghost_gull, gulls, harbor_gull, legs,
+  reed_warbler, sample_guide, sample_table, size, some_gull, sure, unsure, songbirds, species,
+  summer, told, warblers, winter,
 }
 
 fn verdict_on(season: Int, replies: [(Int, Reply)]) -> Verdict {
   verdict(sample_guide(), told(season, replies))
 }
-
-fn sure(trait: Int, value: Int) -> List<(Int, Reply)> { [(trait, :sure(value))] }
-fn unsure(trait: Int, value: Int) -> List<(Int, Reply)> { [(trait, :unsure(value))] }
-
-fn confirmed(trait: Int, value: Int) -> List<(Int, Reply)> {
-  sure(trait, value) + sure(trait, value)
-}
-
-fn some_gull() -> List<(Int, Reply)> { sure(size, 2) + confirmed(back, 0) }
 
 test "a common species takes two clues against each rival, or a confirmed one" {
   expect verdict_on(summer, sure(back, 2)) == :request_photo(:too_uncertain)

@@ -1,0 +1,86 @@
+import /birdid { Step, next_step }
+import /core/answers { Reply }
+import /core/guide { Guide, Table, Trait }
+import ./birds {
+  back, bill, confirmed, crow, eye, harbor_gull, legs, sample_guide, sample_table, size, some_gull,
+  species, summer, sure, told, warblers, winter,
+}
+
+fn step_after(season: Int, replies: [(Int, Reply)]) -> Step {
+  next_step(sample_guide(), told(season, replies))
+}
+
+// Returns the first question about four equally likely species, given each trait's ease and the
+// values that each species shows for it.
+fn first_question(columns: [(Int, List<List<Int>>)]) -> Step {
+  guide = Guide.new(Table {
+    traits: columns.map(((ease, _)) => Trait { value_count: 4, ease }),
+    species: List.filled_by(4, bird => species(columns.map(((_, shows)) => shows[bird]), [5], [])),
+    season_count: 1,
+    rare_below: 1,
+  })
+
+  next_step(guide, told(0, []))
+}
+
+const all_differ: List<List<Int>> = [[0], [1], [2], [3]]
+const halves: List<List<Int>> = [[0], [0], [1], [1]]
+const all_alike: List<List<Int>> = [[0, 1], [1, 0], [0, 1], [1, 0]]
+const mostly_overlap: List<List<Int>> = [[0, 1, 2], [1, 2, 3], [0, 2, 3], [0, 1, 3]]
+
+test "of two traits that are as easy, the more revealing is asked" {
+  expect first_question([(50, halves), (50, all_differ)]) == :ask(1)
+}
+
+test "a trait that reveals half as much has to be over twice as easy" {
+  expect first_question([(40, all_differ), (79, halves)]) == :ask(0)
+  expect first_question([(40, all_differ), (81, halves)]) == :ask(1)
+}
+
+test "variation within a species reveals nothing" {
+  expect first_question([(100, all_alike), (1, halves)]) == :ask(1)
+  expect first_question([(50, mostly_overlap), (50, halves)]) == :ask(1)
+}
+
+test "a tie goes to the earlier trait" {
+  expect first_question([(50, halves), (50, halves)]) == :ask(0)
+}
+
+test "a trait that wasn't seen isn't asked again" {
+  expect step_after(summer, []) == :ask(back)
+  expect step_after(summer, [(back, :not_seen)]) == :ask(size)
+}
+
+test "it stops as soon as the leader is well clear" {
+  expect step_after(summer, sure(back, 2) + sure(legs, 2)) == :conclude(:record_species(crow))
+}
+
+test "it asks nothing more about species that the table can't tell apart" {
+  expect step_after(summer, sure(back, 1) + sure(size, 0)) == :conclude(:record_group(warblers))
+}
+
+test "it checks for a rare look-alike before it records a common species" {
+  seen = some_gull() + confirmed(legs, 0)
+  expect step_after(winter, seen) == :ask(bill)
+  expect step_after(winter, seen + [(bill, Reply.not_seen)]) == :ask(eye)
+
+  unchecked = seen + [(bill, Reply.not_seen), (eye, Reply.not_seen)]
+  expect step_after(winter, unchecked) == :conclude(:record_species(harbor_gull))
+}
+
+test "even with one species, it asks until something fits" {
+  var source = sample_table()
+  source.species.truncate(1)
+  guide = Guide.new(source)
+  expect next_step(guide, told(summer, [])) == :ask(size)
+  expect next_step(guide, told(summer, [(size, :not_seen)])) == :ask(back)
+  expect next_step(guide, told(summer, sure(back, 0))) == :conclude(:record_species(harbor_gull))
+}
+
+test "with no traits, all that it can do is ask for a photograph" {
+  expect first_question([]) == :conclude(:request_photo(:too_uncertain))
+}
+
+test "a bad conversation has no next step" {
+  expect next_step(sample_guide(), told(summer, sure(5, 0))) fails :unknown_trait(0)
+}
