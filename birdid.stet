@@ -1,15 +1,20 @@
 // Interviews a volunteer about an unfamiliar bird.
 
 import ./core/answers { Answer, Conversation, Problem }
-import ./core/clues { gather }
+import ./core/clues { Clue, gather }
 import ./core/guide { Guide }
 import ./core/questions { best_question, contenders }
 import ./core/ranks { Rank, rank_all }
+import ./core/revisits { contradiction, deciding_clue, is_contradictory }
 import ./core/verdicts { Verdict, decide }
 
 pub type Step =
   // Ask about this trait, for the first time.
   | ask(Int)
+  // Ask about this clue's trait again, because it doesn't fit the leading species.
+  | revisit(Clue)
+  // Ask about this clue's trait again, because the verdict may turn on it.
+  | confirm(Clue)
   // No more questions would help.
   | conclude(Verdict)
 
@@ -46,10 +51,16 @@ export fn verdict(guide: Guide, conversation: Conversation) -> Verdict fails Pro
 // answer is added or withdrawn.
 export fn next_step(guide: Guide, conversation: Conversation) -> Step fails Problem {
   conversation.check(guide)
-  clues = gather(guide, conversation.answers)
+  said = conversation.answers
+  clues = gather(guide, said)
   ranks = rank_all(guide, conversation.season, clues)
   field = contenders(guide, clues, ranks)
+  odd = contradiction(guide, said, clues, ranks[0])
 
-  if best_question(guide, conversation.answers, clues, field) is some(trait) { return :ask(trait) }
+  // If a less likely species fits everything, the answer may be right, so new questions go first.
+  if odd is some(clue) and is_contradictory(guide, clues) { return :revisit(clue) }
+  if best_question(guide, said, clues, field) is some(trait) { return :ask(trait) }
+  if odd is some(clue) { return :revisit(clue) }
+  if deciding_clue(guide, said, clues, field) is some(clue) { return :confirm(clue) }
   :conclude(decide(guide, clues, ranks))
 }

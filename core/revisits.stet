@@ -1,0 +1,40 @@
+// Chooses which answer to go back to.
+
+import ./answers { Answer }
+import ./clues { Clue }
+import ./guide { Guide }
+import ./ranks { Rank }
+
+// A third time settles which of two different answers was the slip.
+pub const most_times_asked = 3
+
+// Returns whether every species is at odds with something that the volunteer is sure of.
+pub fn is_contradictory(guide: Guide, clues: [Clue]) -> Bool {
+  every species in 0..guide.species.size {
+    clues.any(clue => clue.firmness != :unsure and not clue.fits(guide, species))
+  }
+}
+
+// Returns an answer to go back to that doesn't fit the leader. Of several, it's the one about the
+// trait that's hardest to observe, since that's the likeliest to be wrong.
+pub fn contradiction(guide: Guide, answers: [Answer], clues: [Clue], leader: Rank) -> Clue? {
+  odd = clues.filter(clue => can_revisit(answers, clue) and not clue.fits(guide, leader.species))
+  odd.min_by(clue => guide.traits[clue.trait].ease)
+}
+
+// Returns the answer to go back to that counts against the greatest share of the contenders.
+pub fn deciding_clue(guide: Guide, answers: [Answer], clues: [Clue], field: [Rank]) -> Clue? {
+  deciding = clues.filter(
+    clue => can_revisit(answers, clue) and field.any(rank => not clue.fits(guide, rank.species))
+  )
+  deciding.max_by(clue => field.sum(rank => if clue.fits(guide, rank.species) {
+    0.0
+  } else {
+    rank.share
+  }))
+}
+
+// A volunteer who has owned up to being unsure isn't pressed into being sure.
+fn can_revisit(answers: [Answer], clue: Clue) -> Bool {
+  clue.firmness == :sure and answers.count(answer => answer.trait == clue.trait) < most_times_asked
+}

@@ -1,0 +1,74 @@
+import /birdid { Step, next_step }
+import /core/answers { Reply }
+import /core/clues { Clue }
+import ./birds {
+  back, bill, confirmed, crow, eye, field_gull, frost_gull, gulls, legs, sample_guide, size,
+  some_gull, summer, sure, told, unsure, winter,
+}
+
+fn step_after(season: Int, replies: [(Int, Reply)]) -> Step {
+  next_step(sample_guide(), told(season, replies))
+}
+
+fn said(trait: Int, value: Int) -> Clue { Clue { trait, value, firmness: :sure } }
+
+// No species is both small and crow-backed, and the crow is the likeliest of those that come close.
+fn tiny_crow() -> List<(Int, Reply)> { sure(back, 2) + sure(size, 0) }
+
+test "answers that no species fits are revisited at once" {
+  expect step_after(summer, tiny_crow()) == :revisit(said(size, 0))
+}
+
+test "a slip that's corrected or given up no longer counts" {
+  correction = each(Reply.sure(1), Reply.not_seen)
+  replies = tiny_crow() + [(size, correction)] + sure(legs, 2)
+  expect step_after(summer, replies) == :conclude(:record_species(crow))
+}
+
+test "if the volunteer stands by one side of a contradiction, the other is revisited" {
+  expect step_after(summer, tiny_crow() + sure(size, 0)) == :revisit(said(back, 2))
+}
+
+test "of two odd answers, the one that's harder to observe is revisited first" {
+  replies = confirmed(back, 2) + confirmed(legs, 2) + sure(size, 0) + sure(eye, 1)
+  expect step_after(summer, replies) == :revisit(said(eye, 1))
+}
+
+test "an answer that only a rarity fits leads to more questions, and is then revisited" {
+  seen = some_gull() + confirmed(legs, 0) + sure(bill, 1)
+  expect step_after(winter, seen) == :ask(eye)
+
+  no_more = seen + [(eye, Reply.not_seen)]
+  expect step_after(winter, no_more) == :revisit(said(bill, 1))
+  expect step_after(winter, no_more + sure(bill, 1))
+    == :conclude(:request_photo(:possible_rarity(frost_gull)))
+}
+
+fn yellow_legged() -> List<(Int, Reply)> {
+  some_gull() + sure(bill, 0) + sure(eye, 0) + sure(legs, 1)
+}
+
+test "the one answer that parts two look-alikes is confirmed" {
+  expect step_after(summer, yellow_legged()) == :confirm(said(legs, 1))
+  expect step_after(summer, yellow_legged() + sure(legs, 1))
+    == :conclude(:record_species(field_gull))
+}
+
+test "a changed answer is asked a third time, and no more" {
+  changed = yellow_legged() + sure(legs, 0)
+  expect step_after(summer, changed) == :confirm(said(legs, 0))
+  expect step_after(summer, changed + sure(legs, 1)) == :conclude(:record_species(field_gull))
+
+  wavering = changed + sure(legs, 2) + sure(back, 0) + sure(size, 2) + sure(bill, 0) + sure(eye, 0)
+  expect step_after(summer, wavering) == :conclude(:record_group(gulls))
+}
+
+test "an unsure answer isn't revisited" {
+  replies = some_gull() + confirmed(bill, 0) + confirmed(eye, 0) + unsure(legs, 1)
+  expect step_after(summer, replies) == :conclude(:record_group(gulls))
+}
+
+test "once every species is eliminated for good, it asks nothing new" {
+  replies = confirmed(size, 0) + confirmed(back, 2) + confirmed(legs, 1) + confirmed(bill, 1)
+  expect step_after(summer, replies) == :conclude(:request_photo(:no_match))
+}
