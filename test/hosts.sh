@@ -11,3 +11,28 @@ compile() {
 
 compile tests
 dist/tests
+
+compile interview
+
+# Usage: expect_ending SEASON LAST_LINE TYPED_LINE...
+expect_ending() {
+  season=$1 wanted=$2
+  shift 2
+  printf '%s\n' "$@" | dist/interview "$season" > dist/transcript
+  if [ "$(tail -n 1 dist/transcript)" != "$wanted" ]; then
+    cat dist/transcript
+    echo "Expected: $wanted"
+    exit 1
+  fi
+}
+
+expect_ending summer "Record: Soot Crow" black black black
+expect_ending summer "Record: Soot Crow" red "undo 1" "undo 1" nonsense ranking black black black
+expect_ending winter "Record: Harbor Gull" larger black white gray pink dark-tipped pink
+expect_ending winter "Record: Frost Gull" larger white white pink plain white
+expect_ending summer "Record: some kind of warbler" - sparrow reeds "brown?" - - - reeds
+expect_ending summer "Please send a photograph: it may be a Crimson Finch, which is rare now." \
+  red sparrow trees brown gray red
+expect_ending summer "Please send a photograph: it matches nothing in the table." \
+  yellow pigeon yellow pigeon red red
+expect_ending summer "Please send a photograph: there's too little to go on." white stop

@@ -1,0 +1,131 @@
+// Interviews you at the terminal about one of the made-up birds in birds.h.
+#include <inttypes.h>
+#include <stdio.h>
+#include <string.h>
+#include "birds.h"
+
+static const char help[] =
+  "Answer with a choice, adding ? if you're unsure, or with - if you didn't see.\n"
+  "You can also say: undo NUMBER, ranking, stop.\n";
+
+static void print_question(const birdid_Step *step, int64_t trait, int64_t id) {
+  if (step->kind == birdid_Step_revisit) {
+    printf("You said %s, which is surprising.\n", questions[trait].choices[step->revisit.value]);
+  } else if (step->kind == birdid_Step_confirm) {
+    printf("You said %s. Just to be sure:\n", questions[trait].choices[step->confirm.value]);
+  }
+
+  printf("%" PRId64 ". %s (", id, questions[trait].text);
+  for (int value = 0; value < traits[trait].value_count; value++) {
+    printf("%s%s", value ? ", " : "", questions[trait].choices[value]);
+  }
+  puts(")");
+  fflush(stdout);
+}
+
+static void print_ranking(const birdid_Guide *guide, const birdid_Conversation *talk) {
+  birdid_RankListOrProblem ranks = birdid_ranking(guide, talk);
+  if (ranks.kind != birdid_RankListOrProblem_ok) return;
+  for (size_t at = 0; at < ranks.ok.size && !ranks.ok.data[at].is_eliminated; at++) {
+    birdid_Rank rank = ranks.ok.data[at];
+    printf("%6.1f%%  %s%s\n", 100 * rank.share, species_names[rank.species], rank.is_rare ? " (rare)" : "");
+  }
+  birdid_drop_RankList(&ranks.ok);
+}
+
+static void print_verdict(birdid_Verdict verdict) {
+  if (verdict.kind == birdid_Verdict_record_species) {
+    printf("Record: %s\n", species_names[verdict.record_species]);
+  } else if (verdict.kind == birdid_Verdict_record_group) {
+    printf("Record: some kind of %s\n", group_names[verdict.record_group]);
+  } else if (verdict.request_photo.kind == birdid_PhotoReason_possible_rarity) {
+    printf("Please send a photograph: it may be a %s, which is rare now.\n",
+           species_names[verdict.request_photo.possible_rarity]);
+  } else if (verdict.request_photo.kind == birdid_PhotoReason_no_match) {
+    puts("Please send a photograph: it matches nothing in the table.");
+  } else {
+    puts("Please send a photograph: there's too little to go on.");
+  }
+}
+
+// Returns false if the line isn't one of the trait's choices.
+static bool parse_reply(const char *line, int64_t trait, birdid_Reply *reply) {
+  if (!strcmp(line, "-")) {
+    *reply = (birdid_Reply){.kind = birdid_Reply_not_seen};
+    return true;
+  }
+
+  for (int value = 0; value < traits[trait].value_count; value++) {
+    const char *choice = questions[trait].choices[value];
+    if (strncmp(line, choice, strlen(choice))) continue;
+    const char *rest = line + strlen(choice);
+    if (!strcmp(rest, "")) *reply = (birdid_Reply){.kind = birdid_Reply_sure, .sure = value};
+    else if (!strcmp(rest, "?")) *reply = (birdid_Reply){.kind = birdid_Reply_unsure, .unsure = value};
+    else continue;
+    return true;
+  }
+  return false;
+}
+
+// Asks until there's a verdict. Returns false if the library refuses the conversation.
+static bool interview(const birdid_Guide *guide, birdid_Conversation *talk) {
+  for (int64_t id = 1;;) {
+    birdid_StepOrProblem next = birdid_next_step(guide, talk);
+    if (next.kind != birdid_StepOrProblem_ok) return false;
+    birdid_Step step = next.ok;
+    if (step.kind == birdid_Step_conclude) {
+      print_verdict(step.conclude);
+      return true;
+    }
+
+    birdid_Answer answer = {.id = id};
+    if (step.kind == birdid_Step_ask) answer.trait = step.ask;
+    else answer.trait = step.kind == birdid_Step_revisit ? step.revisit.trait : step.confirm.trait;
+    print_question(&step, answer.trait, id);
+
+    char line[100];
+    if (!fgets(line, sizeof line, stdin)) break;
+    line[strcspn(line, "\r\n")] = 0;
+    if (!strcmp(line, "stop")) break;
+
+    int64_t withdrawn;
+    if (!strcmp(line, "ranking")) {
+      print_ranking(guide, talk);
+    } else if (sscanf(line, "undo %18" SCNd64, &withdrawn) == 1) {
+      bool is_done = birdid_withdraw_answer(talk, withdrawn).kind == birdid_NothingOrProblem_ok;
+      puts(is_done ? "Withdrawn." : "There's no such answer.");
+    } else if (parse_reply(line, answer.trait, &answer.reply)) {
+      if (birdid_add_answer(guide, talk, &answer).kind != birdid_NothingOrProblem_ok) return false;
+      id++;
+    } else {
+      fputs(help, stdout);
+    }
+  }
+
+  birdid_VerdictOrProblem early = birdid_verdict(guide, talk);
+  if (early.kind != birdid_VerdictOrProblem_ok) return false;
+  print_verdict(early.ok);
+  return true;
+}
+
+int main(int argc, char **argv) {
+  birdid_Conversation talk = {0};
+  while (argc == 2 && talk.season < SEASON_COUNT && strcmp(argv[1], season_names[talk.season])) talk.season++;
+  if (argc != 2 || talk.season == SEASON_COUNT) {
+    fputs("usage: interview summer|winter\n", stderr);
+    return 2;
+  }
+
+  birdid_GuideOrBadTable guide = birdid_Guide_new(&birds);
+  if (guide.kind != birdid_GuideOrBadTable_ok) {
+    fputs("The table was refused.\n", stderr);
+    return 1;
+  }
+
+  fputs(help, stdout);
+  bool is_finished = interview(&guide.ok, &talk);
+  if (!is_finished) fputs("The conversation was refused.\n", stderr);
+  birdid_drop_Conversation(&talk);
+  birdid_drop_Guide(&guide.ok);
+  return !is_finished;
+}
