@@ -9,8 +9,9 @@ pub type PhotoReason = too_uncertain | possible_rarity(Int) | no_match
 
 pub type Verdict = record_species(Int) | record_group(Int) | request_photo(PhotoReason)
 
-// The least share that a species or a group needs in order to be recorded.
-pub const recording_share = 0.9
+// The least share that a species or a group needs in order to be recorded. It's 90%, with room for
+// the rounding in a sum of shares.
+pub const recording_share = 0.9 - 1e-12
 
 // A lead in points that one slip can't make. It takes two clues, or a confirmed one.
 const safe_lead = 3

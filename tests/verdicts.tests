@@ -105,3 +105,19 @@ test "nothing is recorded from the season alone" {
 test "a bad conversation gets no verdict" {
   expect verdict(sample_guide(), told(2, [])) fails :unknown_season
 }
+
+test "a group with exactly 90% is recorded, though its shares add up to a little less" {
+  guide = Guide.new(Table {
+    traits: [Trait { value_count: 1, ease: 50 }],
+    species: [
+      species([[0]], [160], [1]),
+      species([[0]], [9], []),
+      species([[0]], [9], []),
+      species([[0]], [2], [1]),
+    ],
+    season_count: 1,
+    rare_below: 10,
+  })
+
+  expect verdict(guide, told(0, sure(0, 0))) == :record_group(1)
+}

@@ -1,0 +1,53 @@
+// Small tables and conversations, for tests with generated inputs.
+
+import random
+import /core/answers { Conversation, Reply }
+import /core/guide { Species, Table, Trait }
+import ./birds { told }
+
+pub const trait_count = 5
+pub const rare_below = 10
+
+// Returns a table with one season, whose species are often close variations of the one before.
+pub fn random_table(edit rng: random.Rng) -> Table {
+  var species = List<Species>()
+  for _ in 0..1 + rng.below(7) {
+    var shows = List.filled_by(trait_count, _ => random_values(edit rng))
+    if species.last() is some(relative) and rng.below(3) > 0 {
+      shows = relative.shows
+      for _ in 0..rng.below(4) { shows[rng.below(trait_count)] = random_values(edit rng) }
+    }
+
+    likelihood = [0, 5, 9, 10, 10, 40, 40, 700][rng.below(8)]
+    species.push(Species {
+      shows,
+      likelihoods: [likelihood],
+      groups: [rng.below(3), 10 + rng.below(2)],
+    })
+  }
+
+  traits = List.filled_by(trait_count, _ => Trait { value_count: 3, ease: 1 + rng.below(100) })
+  Table { traits, species, season_count: 1, rare_below }
+}
+
+fn random_values(edit rng: random.Rng) -> List<Int> {
+  value = rng.below(3)
+  if rng.below(6) == 0 { [value, (value + 1) % 3] } else { [value] }
+}
+
+// Returns up to 12 answers about one of the species, of which some are unsure and some wrong.
+pub fn random_conversation(edit rng: random.Rng, source: Table) -> Conversation {
+  bird = source.species[rng.below(source.species.size)]
+  told(0, List.filled_by(rng.below(13), _ => {
+    trait = rng.below(trait_count)
+    value = if rng.below(5) == 0 { rng.below(3) } else { bird.shows[trait][0] }
+    (
+      trait,
+      match rng.below(8) {
+        0 => Reply.not_seen
+        1 | 2 => Reply.unsure(value)
+        else => Reply.sure(value)
+      },
+    )
+  }))
+}
