@@ -45,7 +45,7 @@ pub fn best_question(guide: Guide, answers: [Answer], clues: [Clue], field: [Ran
   best.0
 }
 
-fn tells_apart(guide: Guide, field: [Rank], trait: Int) -> Bool {
+pub fn tells_apart(guide: Guide, field: [Rank], trait: Int) -> Bool {
   leaders = Set.of(guide.species[field[0].species].shows[trait])
   field.any(rival => {
     values = guide.species[rival.species].shows[trait]

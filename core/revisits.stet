@@ -3,6 +3,7 @@
 import ./answers { Answer }
 import ./clues { Clue }
 import ./guide { Guide }
+import ./questions { tells_apart }
 import ./ranks { Rank }
 
 // A third time settles which of two different answers was the slip.
@@ -22,11 +23,11 @@ pub fn contradiction(guide: Guide, answers: [Answer], clues: [Clue], leader: Ran
   odd.min_by(clue => guide.traits[clue.trait].ease)
 }
 
-// Returns the answer to go back to that counts against the greatest share of the contenders.
+// Returns an answer to go back to whose trait could part the contenders. Even one that fits them
+// all may be a slip that hides a difference. Of several, it's the one that counts against the most.
 pub fn deciding_clue(guide: Guide, answers: [Answer], clues: [Clue], field: [Rank]) -> Clue? {
-  deciding = clues.filter(
-    clue => can_revisit(answers, clue) and field.any(rank => not clue.fits(guide, rank.species))
-  )
+  deciding =
+    clues.filter(clue => can_revisit(answers, clue) and tells_apart(guide, field, clue.trait))
   deciding.max_by(clue => field.sum(rank => if clue.fits(guide, rank.species) {
     0.0
   } else {

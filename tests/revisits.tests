@@ -1,9 +1,10 @@
 import /birdid { Step, next_step }
 import /core/answers { Reply }
 import /core/clues { Clue }
+import /core/guide { Guide }
 import ./birds {
-  back, bill, confirmed, crow, eye, field_gull, frost_gull, gulls, legs, sample_guide, size,
-  some_gull, summer, sure, told, unsure, winter,
+  back, bill, confirmed, crow, eye, field_gull, frost_gull, gulls, legs, sample_guide, sample_table,
+  size, some_gull, summer, sure, told, unsure, winter,
 }
 
 fn step_after(season: Int, replies: [(Int, Reply)]) -> Step {
@@ -71,4 +72,11 @@ test "an unsure answer isn't revisited" {
 test "once every species is eliminated for good, it asks nothing new" {
   replies = confirmed(size, 0) + confirmed(back, 2) + confirmed(legs, 1) + confirmed(bill, 1)
   expect step_after(summer, replies) == :conclude(:request_photo(:no_match))
+}
+
+test "a slip that fits both look-alikes is gone back to as well" {
+  var source = sample_table()
+  source.species[field_gull].shows[legs] = [0, 1]
+  talk = told(summer, yellow_legged() + sure(legs, 0) + sure(bill, 0) + sure(eye, 0))
+  expect next_step(Guide.new(source), talk) == :confirm(said(legs, 0))
 }

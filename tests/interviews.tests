@@ -1,0 +1,103 @@
+// Runs whole interviews with simulated volunteers.
+
+import random
+import /birdid { add_answer, next_step, ranking, verdict }
+import /core/answers { Answer, Conversation, Reply }
+import /core/guide { Guide, Table }
+import /core/verdicts { Verdict }
+import ./worlds { random_table, rare_below, trait_count }
+
+// Runs an interview to its end. `reply` is given the question's number and its trait.
+fn interview(guide: Guide, reply: fn(Int, Int) -> Reply) -> (Conversation, Verdict) {
+  var talk = Conversation { season: 0, answers: [] }
+  loop {
+    trait = match next_step(guide, talk) {
+      :ask(new) => new
+      :revisit(clue) | :confirm(clue) => clue.trait
+      :conclude(ending) => return (talk, ending)
+    }
+
+    id = talk.answers.size
+    expect id < 3 * trait_count
+    add_answer(guide, edit talk, Answer { id, trait, reply: reply(id, trait) })
+  }
+}
+
+// Returns whether this species differs from each other one in some trait.
+fn is_distinct(source: Table, bird: Int) -> Bool {
+  every other in 0..source.species.size {
+    other == bird or any trait in 0..trait_count {
+      not source.species[other].shows[trait].has(source.species[bird].shows[trait][0])
+    }
+  }
+}
+
+test "a common bird that can be told apart is picked out, wherever one slip falls" {
+  var rng = random.new(2), recorded = 0
+  for _ in 0..300 {
+    source = random_table(edit rng)
+    guide = Guide.new(source)
+    for bird, species in source.species {
+      if species.likelihoods[0] < rare_below or not is_distinct(source, bird) { continue }
+      for slip in 0..3 * trait_count {
+        (talk, ending) = interview(guide, (id, trait) => {
+          seen = species.shows[trait][0]
+          :sure(if id == slip { (seen + 1 + rng.below(2)) % 3 } else { seen })
+        })
+
+        // The answers always pick it out, but much likelier look-alikes can keep it under 90%.
+        ranks = ranking(guide, talk)
+        truth =
+          ranks.first_where(rank => rank.species == bird) else panic("every species is ranked")
+        expect ranks.all(rank => rank.species == bird or rank.doubt >= truth.doubt + 3)
+        expect (ending == :record_species(bird)) == (truth.share >= 0.9)
+        if ending == :record_species(bird) { recorded += 1 }
+      }
+    }
+  }
+
+  expect recorded > 3000
+}
+
+test "a mistake that the volunteer insists on never eliminates the bird, or makes a false rarity" (
+  seed: u32,
+) {
+  var rng = random.new(seed)
+  source = random_table(edit rng)
+  guide = Guide.new(source)
+  for bird, species in source.species {
+    for mistaken in 0..trait_count {
+      (talk, ending) = interview(
+        guide,
+        (_, trait) => :sure((species.shows[trait][0] + Int(trait == mistaken)) % 3),
+      )
+      expect ranking(guide, talk).any(rank => rank.species == bird and not rank.is_eliminated)
+      if ending is :record_species(recorded) and recorded != bird {
+        expect source.species[recorded].likelihoods[0] >= rare_below
+      }
+    }
+  }
+}
+
+test "whatever is answered, it ends, with no sure answer against the leader left unchecked" (
+  seed: u32,
+) {
+  var rng = random.new(seed)
+  source = random_table(edit rng)
+  guide = Guide.new(source)
+  (talk, ending) = interview(guide, (_, _) => match rng.below(6) {
+    0 => :not_seen
+    1 => :unsure(rng.below(3))
+    else => :sure(rng.below(3))
+  })
+
+  expect ending == verdict(guide, talk)
+  leader = source.species[ranking(guide, talk)[0].species]
+  for trait in 0..trait_count {
+    replies = talk.answers.filter(answer => answer.trait == trait).map(answer => answer.reply)
+    expect replies.size <= 3
+    if replies.last() is some(:sure(value)) and not leader.shows[trait].has(value) {
+      expect replies.size >= 2
+    }
+  }
+}
