@@ -18,6 +18,15 @@ pub type Step =
   // No more questions would help.
   | conclude(Verdict)
 
+// Returns the trait to ask about, or none if the interview is over.
+export fn Step.trait(self) -> Int? {
+  match self {
+    :ask(trait) => trait
+    :revisit(clue) | :confirm(clue) => clue.trait
+    :conclude(_) => none
+  }
+}
+
 // Adds an answer about any trait, whether or not it was asked for. It overrides earlier answers
 // about that trait, which stay in the conversation in case this one is withdrawn.
 export fn add_answer(guide: Guide, edit conversation: Conversation, answer: Answer) fails Problem {

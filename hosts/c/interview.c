@@ -78,9 +78,7 @@ static bool interview(const birdid_Guide *guide, birdid_Conversation *talk) {
       return true;
     }
 
-    birdid_Answer answer = {.id = id};
-    if (step.kind == birdid_Step_ask) answer.trait = step.ask;
-    else answer.trait = step.kind == birdid_Step_revisit ? step.revisit.trait : step.confirm.trait;
+    birdid_Answer answer = {.id = id, .trait = birdid_Step_trait(&step).value};
     print_question(&step, answer.trait, id);
 
     char line[100];

@@ -1,4 +1,5 @@
 // Tests the library as a C server calls it.
+#include <pthread.h>
 #include <stdio.h>
 #include <stdlib.h>
 #include "birds.h"
@@ -23,11 +24,108 @@ static void test_bad_table(void) {
   EXPECT(made.failed.kind == birdid_BadTable_no_species);
 }
 
+static birdid_Answer sure(int64_t id, int64_t trait, int64_t value) {
+  return (birdid_Answer){.id = id, .trait = trait, .reply = {.kind = birdid_Reply_sure, .sure = value}};
+}
+
+static void expect_same_ranking(const birdid_Guide *guide, const birdid_Conversation *one,
+                                const birdid_Conversation *other) {
+  birdid_RankListOrProblem a = birdid_ranking(guide, one), b = birdid_ranking(guide, other);
+  EXPECT(a.kind == birdid_RankListOrProblem_ok && b.kind == birdid_RankListOrProblem_ok);
+  EXPECT(a.ok.size == COUNT(species) && b.ok.size == COUNT(species));
+  for (size_t at = 0; at < a.ok.size; at++) {
+    EXPECT(a.ok.data[at].species == b.ok.data[at].species);
+    EXPECT(a.ok.data[at].doubt == b.ok.data[at].doubt && a.ok.data[at].share == b.ok.data[at].share);
+  }
+  birdid_drop_RankList(&a.ok);
+  birdid_drop_RankList(&b.ok);
+}
+
+// The server builds a conversation from answers that it saved, and carries on with it.
+static void test_saved_conversation(const birdid_Guide *guide) {
+  birdid_Answer saved[] = {sure(71, SIZE, LARGER), sure(72, BACK, BLACK), sure(73, HEAD, WHITE)};
+  birdid_Conversation talk = {.season = WINTER, .answers = LIST(saved)};
+
+  birdid_StepOrProblem next = birdid_next_step(guide, &talk);
+  EXPECT(next.kind == birdid_StepOrProblem_ok && next.ok.kind == birdid_Step_revisit);
+  EXPECT(next.ok.revisit.trait == BACK && next.ok.revisit.value == BLACK);
+
+  EXPECT(birdid_withdraw_answer(&talk, 72).kind == birdid_NothingOrProblem_ok);
+  EXPECT(saved[1].id == 72);  // The library edits its own copy.
+
+  birdid_Answer without[] = {saved[0], saved[2]};
+  expect_same_ranking(guide, &talk, &(birdid_Conversation){.season = WINTER, .answers = LIST(without)});
+  birdid_drop_Conversation(&talk);
+}
+
+static void expect_refusal(birdid_NothingOrProblem outcome, int problem) {
+  EXPECT(outcome.kind == birdid_NothingOrProblem_failed && outcome.failed.kind == problem);
+}
+
+static void test_bad_answers(const birdid_Guide *guide) {
+  birdid_Conversation talk = {.season = SUMMER};
+  birdid_Answer good = sure(1, LEGS, PINK), no_trait = sure(2, INT64_MIN, 0), no_value = sure(3, LEGS, INT64_MAX);
+  EXPECT(birdid_add_answer(guide, &talk, &good).kind == birdid_NothingOrProblem_ok);
+
+  expect_refusal(birdid_add_answer(guide, &talk, &good), birdid_Problem_repeated_id);
+  expect_refusal(birdid_add_answer(guide, &talk, &no_trait), birdid_Problem_unknown_trait);
+  expect_refusal(birdid_add_answer(guide, &talk, &no_value), birdid_Problem_unknown_value);
+  expect_refusal(birdid_withdraw_answer(&talk, 2), birdid_Problem_unknown_id);
+  EXPECT(talk.answers.size == 1);
+
+  talk.season = SEASON_COUNT;
+  birdid_StepOrProblem next = birdid_next_step(guide, &talk);
+  EXPECT(next.kind == birdid_StepOrProblem_failed && next.failed.kind == birdid_Problem_unknown_season);
+  birdid_drop_Conversation(&talk);
+}
+
+static birdid_Verdict interview_truthfully(const birdid_Guide *guide, int64_t bird) {
+  birdid_Conversation talk = {.season = SUMMER};
+  for (int64_t id = 0;; id++) {
+    birdid_StepOrProblem next = birdid_next_step(guide, &talk);
+    EXPECT(next.kind == birdid_StepOrProblem_ok);
+    if (next.ok.kind == birdid_Step_conclude) {
+      birdid_drop_Conversation(&talk);
+      return next.ok.conclude;
+    }
+
+    int64_t trait = birdid_Step_trait(&next.ok).value;
+    birdid_Answer answer = sure(id, trait, species[bird].shows.data[trait].data[0]);
+    EXPECT(birdid_add_answer(guide, &talk, &answer).kind == birdid_NothingOrProblem_ok);
+  }
+}
+
+static void *interview_every_bird(void *guide) {
+  for (size_t round = 0; round < 200 * COUNT(species); round++) {
+    int64_t bird = round % COUNT(species);
+    birdid_Verdict verdict = interview_truthfully(guide, bird);
+    if (bird == FROST_GULL || bird == CRIMSON_FINCH) {
+      EXPECT(verdict.kind == birdid_Verdict_request_photo);
+      EXPECT(verdict.request_photo.kind == birdid_PhotoReason_possible_rarity);
+      EXPECT(verdict.request_photo.possible_rarity == bird);
+    } else {
+      EXPECT(verdict.kind == birdid_Verdict_record_species && verdict.record_species == bird);
+    }
+  }
+  return NULL;
+}
+
+static void test_threads_share_a_guide(birdid_Guide *guide) {
+  pthread_t threads[4];
+  for (size_t at = 0; at < COUNT(threads); at++) {
+    EXPECT(pthread_create(&threads[at], NULL, interview_every_bird, guide) == 0);
+  }
+  for (size_t at = 0; at < COUNT(threads); at++) EXPECT(pthread_join(threads[at], NULL) == 0);
+}
+
 int main(void) {
   birdid_GuideOrBadTable made = birdid_Guide_new(&birds);
   EXPECT(made.kind == birdid_GuideOrBadTable_ok);
 
   test_bad_table();
+  test_saved_conversation(&made.ok);
+  test_bad_answers(&made.ok);
+  test_threads_share_a_guide(&made.ok);
 
   birdid_drop_Guide(&made.ok);
   puts("The C tests passed.");
