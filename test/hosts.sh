@@ -36,3 +36,8 @@ expect_ending summer "Please send a photograph: it may be a Crimson Finch, which
 expect_ending summer "Please send a photograph: it matches nothing in the table." \
   yellow pigeon yellow pigeon red red
 expect_ending summer "Please send a photograph: there's too little to go on." white stop
+
+# A country's birds, and then about as many species as the world has.
+compile scale
+dist/scale 600 40 500
+dist/scale 11000 100 20
