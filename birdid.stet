@@ -1,5 +1,7 @@
 // Interviews a volunteer about an unfamiliar bird.
 
+must not panic
+
 import ./core/answers { Answer, Conversation, Problem }
 import ./core/clues { Clue, gather }
 import ./core/guide { Guide }

@@ -48,7 +48,7 @@ pub fn Conversation.has_id(self, id: Int) -> Bool { @answers.any(answer => answe
 
 // Fails unless the conversation makes sense for this guide.
 pub fn Conversation.check(self, guide: Guide) fails Problem {
-  if not 0 <= @season < guide.season_count { fail :unknown_season }
+  if not guide.has_season(@season) { fail :unknown_season }
 
   var ids = Set<Int>()
   for answer in @answers {

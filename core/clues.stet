@@ -12,8 +12,14 @@ pub table Firmness | points: Int {
 
 pub data Clue { trait: Int, value: Int, firmness: Firmness }
 
+pub spec fn are_clues_for(guide: Guide, clues: [Clue]) -> Bool {
+  every clue in clues { guide.has_trait(clue.trait) }
+}
+
 // Returns the clues in the order of their traits.
 pub fn gather(guide: Guide, answers: [Answer]) -> List<Clue> {
+  claim are_clues_for(guide, result)
+
   var found = List<Clue>()
   for trait in 0..guide.traits.size {
     if clue_about(trait, answers) is some(clue) { found.push(clue) }
@@ -36,11 +42,16 @@ fn clue_about(trait: Int, answers: [Answer]) -> Clue? {
 }
 
 pub fn Clue.fits(self, guide: Guide, species: Int) -> Bool {
+  proved require guide.has_species(species), guide.has_trait(@trait)
+
   guide.can_show(species, @trait, @value)
 }
 
 // Returns the points that count against a species.
 pub fn doubt(guide: Guide, clues: [Clue], species: Int) -> Int {
+  proved require guide.has_species(species), are_clues_for(guide, clues)
+  claim result >= 0
+
   var total = 0
   for clue in clues {
     if not clue.fits(guide, species) { total += clue.firmness.points }

@@ -57,6 +57,15 @@ pub type Guide {
   pub readonly season_count: Int,
   pub readonly rare_below: Int,
 }
+  claim not @species.is_empty()
+  claim every bird in @species {
+    bird.shows.size == @traits.size and bird.likelihoods.size == @season_count
+  }
+  claim every bird in @species {
+    every trait in 0..@traits.size {
+      every value in bird.shows[trait] { @traits[trait].has_value(value) }
+    }
+  }
 
 // Checks a table, and makes a guide that has its own copy of it.
 export fn Guide.new(source: Table) -> Guide fails BadTable {
@@ -99,12 +108,24 @@ fn Species.has_valid_likelihoods(self, season_count: Int) -> Bool {
   @likelihoods.size == season_count and @likelihoods.all(likelihood => likelihood >= 0)
 }
 
+pub fn Guide.has_species(self, species: Int) -> Bool { 0 <= species < @species.size }
+pub fn Guide.has_trait(self, trait: Int) -> Bool { 0 <= trait < @traits.size }
+pub fn Guide.has_season(self, season: Int) -> Bool { 0 <= season < @season_count }
+
 pub fn Guide.is_rare(self, species: Int, season: Int) -> Bool {
+  proved require @has_species(species), @has_season(season)
+
   @species[species].likelihoods[season] < @rare_below
 }
 
 pub fn Guide.can_show(self, species: Int, trait: Int, value: Int) -> Bool {
+  proved require @has_species(species), @has_trait(trait)
+
   @species[species].shows[trait].has(value)
 }
 
-pub fn Guide.is_in(self, species: Int, group: Int) -> Bool { @species[species].groups.has(group) }
+pub fn Guide.is_in(self, species: Int, group: Int) -> Bool {
+  proved require @has_species(species)
+
+  @species[species].groups.has(group)
+}

@@ -1,14 +1,17 @@
 // Chooses what to ask next.
 
 import ./answers { Answer }
-import ./clues { Clue }
+import ./clues { Clue, are_clues_for }
 import ./guide { Guide }
-import ./ranks { Rank }
+import ./ranks { Rank, are_ranks_for }
 import ./verdicts { is_supported, is_well_clear, recording_share }
 
 // Returns the species that are still worth asking about, with the leader first: the likeliest ones,
 // and any that the leader isn't well clear of. Without those, a rarity would never be noticed.
 pub fn contenders(guide: Guide, clues: [Clue], ranks: [Rank]) -> List<Rank> {
+  proved require are_clues_for(guide, clues), are_ranks_for(guide, ranks)
+  claim are_ranks_for(guide, result)
+
   leader = ranks[0]
   var found: List<Rank> = [leader], share_above = leader.share
   for rival in ranks[1..] {
@@ -25,6 +28,8 @@ pub fn contenders(guide: Guide, clues: [Clue], ranks: [Rank]) -> List<Rank> {
 // Returns the new trait that's expected to reveal the most, allowing for the chance that the
 // volunteer didn't see it, or none if no new trait would help.
 pub fn best_question(guide: Guide, answers: [Answer], clues: [Clue], field: [Rank]) -> Int? {
+  proved require are_clues_for(guide, clues), are_ranks_for(guide, field)
+
   leader = field[0]
   if leader.is_eliminated { return none }
   needs_support = not is_supported(guide, clues, leader)
@@ -46,6 +51,8 @@ pub fn best_question(guide: Guide, answers: [Answer], clues: [Clue], field: [Ran
 }
 
 pub fn tells_apart(guide: Guide, field: [Rank], trait: Int) -> Bool {
+  proved require are_ranks_for(guide, field), guide.has_trait(trait)
+
   leaders = Set.of(guide.species[field[0].species].shows[trait])
   field.any(rival => {
     values = guide.species[rival.species].shows[trait]
@@ -56,6 +63,8 @@ pub fn tells_apart(guide: Guide, field: [Rank], trait: Int) -> Bool {
 // Returns the mutual information between the answer and the species: how hard the answer is to
 // predict, less the part of that which only comes from a species varying.
 fn information(guide: Guide, field: [Rank], trait: Int) -> F64 {
+  proved require are_ranks_for(guide, field), guide.has_trait(trait)
+
   total = field.sum(rank => rank.share)
   var chances = List.filled(guide.traits[trait].value_count, 0.0), variation = 0.0
   for rank in field {

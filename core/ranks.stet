@@ -1,6 +1,6 @@
 // Ranks the species by how likely each is, given the season and the clues.
 
-import ./clues { Clue, doubt }
+import ./clues { Clue, are_clues_for, doubt }
 import ./guide { Guide }
 
 // This is more than any one clue is worth.
@@ -25,9 +25,18 @@ pub data Rank {
   is_eliminated: Bool,
 }
 
+pub spec fn Rank.is_for(self, guide: Guide) -> Bool { guide.has_species(@species) and @doubt >= 0 }
+
+pub spec fn are_ranks_for(guide: Guide, ranks: [Rank]) -> Bool {
+  ranks.size > 0 and every rank in ranks { rank.is_for(guide) }
+}
+
 // Returns every species: first those still in the running, from the likeliest down, and then the
 // eliminated ones. A tie goes to the better fit, and then to the earlier place in the table.
 pub fn rank_all(guide: Guide, season: Int, clues: [Clue]) -> List<Rank> {
+  proved require guide.has_season(season), are_clues_for(guide, clues)
+  claim are_ranks_for(guide, result)
+
   doubts = List.filled_by(guide.species.size, species => doubt(guide, clues, species))
   chances = shares(guide, season, doubts)
 
@@ -44,6 +53,10 @@ pub fn rank_all(guide: Guide, season: Int, clues: [Clue]) -> List<Rank> {
 }
 
 fn shares(guide: Guide, season: Int, doubts: [Int]) -> List<F64> {
+  proved require guide.has_season(season), doubts.size == guide.species.size
+  proved require every points in doubts { points >= 0 }
+  claim result.size == doubts.size
+
   // Doubt is measured from the best fit, so that the weights can't all underflow to zero.
   least = doubts.min() else panic("a guide has a species")
   weights = List.filled_by(doubts.size, species => {

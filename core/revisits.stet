@@ -1,16 +1,18 @@
 // Chooses which answer to go back to.
 
 import ./answers { Answer }
-import ./clues { Clue }
+import ./clues { Clue, are_clues_for }
 import ./guide { Guide }
 import ./questions { tells_apart }
-import ./ranks { Rank }
+import ./ranks { Rank, are_ranks_for }
 
 // A third time settles which of two different answers was the slip.
 pub const most_times_asked = 3
 
 // Returns whether every species is at odds with something that the volunteer is sure of.
 pub fn is_contradictory(guide: Guide, clues: [Clue]) -> Bool {
+  proved require are_clues_for(guide, clues)
+
   every species in 0..guide.species.size {
     clues.any(clue => clue.firmness != :unsure and not clue.fits(guide, species))
   }
@@ -19,6 +21,8 @@ pub fn is_contradictory(guide: Guide, clues: [Clue]) -> Bool {
 // Returns an answer to go back to that doesn't fit the leader. Of several, it's the one about the
 // trait that's hardest to observe, since that's the likeliest to be wrong.
 pub fn contradiction(guide: Guide, answers: [Answer], clues: [Clue], leader: Rank) -> Clue? {
+  proved require are_clues_for(guide, clues), leader.is_for(guide)
+
   odd = clues.filter(clue => can_revisit(answers, clue) and not clue.fits(guide, leader.species))
   odd.min_by(clue => guide.traits[clue.trait].ease)
 }
@@ -26,6 +30,8 @@ pub fn contradiction(guide: Guide, answers: [Answer], clues: [Clue], leader: Ran
 // Returns an answer to go back to whose trait could part the contenders. Even one that fits them
 // all may be a slip that hides a difference. Of several, it's the one that counts against the most.
 pub fn deciding_clue(guide: Guide, answers: [Answer], clues: [Clue], field: [Rank]) -> Clue? {
+  proved require are_clues_for(guide, clues), are_ranks_for(guide, field)
+
   deciding =
     clues.filter(clue => can_revisit(answers, clue) and tells_apart(guide, field, clue.trait))
   deciding.max_by(clue => field.sum(rank => if clue.fits(guide, rank.species) {

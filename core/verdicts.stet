@@ -1,8 +1,8 @@
 // Decides what the clues so far are enough to record.
 
-import ./clues { Clue }
+import ./clues { Clue, are_clues_for }
 import ./guide { Guide }
-import ./ranks { Rank }
+import ./ranks { Rank, are_ranks_for }
 
 // A case that holds a number names the species.
 pub type PhotoReason = too_uncertain | possible_rarity(Int) | no_match
@@ -20,6 +20,8 @@ const safe_lead = 3
 const rarity_lead = 4
 
 pub fn decide(guide: Guide, clues: [Clue], ranks: [Rank]) -> Verdict {
+  proved require are_clues_for(guide, clues), are_ranks_for(guide, ranks)
+
   leader = ranks[0]
   if leader.is_eliminated { return :request_photo(:no_match) }
   if not is_supported(guide, clues, leader) { return :request_photo(:too_uncertain) }
@@ -34,15 +36,21 @@ pub fn decide(guide: Guide, clues: [Clue], ranks: [Rank]) -> Verdict {
 
 // The season alone is never a reason to record anything.
 pub fn is_supported(guide: Guide, clues: [Clue], leader: Rank) -> Bool {
+  proved require are_clues_for(guide, clues), leader.is_for(guide)
+
   clues.any(clue => clue.fits(guide, leader.species))
 }
 
 fn can_record(guide: Guide, clues: [Clue], ranks: [Rank], leader: Rank) -> Bool {
+  proved require are_clues_for(guide, clues), are_ranks_for(guide, ranks), leader.is_for(guide)
+
   leader.share >= recording_share
     and ranks.all(rival => rival.species == leader.species or beats(guide, clues, leader, rival))
 }
 
 fn beats(guide: Guide, clues: [Clue], leader: Rank, rival: Rank) -> Bool {
+  proved require are_clues_for(guide, clues), leader.is_for(guide), rival.is_for(guide)
+
   // A common bird needn't be told apart from a rarity, as long as it fits no worse.
   if rival.is_rare and not leader.is_rare { return rival.doubt >= leader.doubt }
   is_well_clear(guide, clues, leader, rival)
@@ -50,12 +58,16 @@ fn beats(guide: Guide, clues: [Clue], leader: Rank, rival: Rank) -> Bool {
 
 // Returns whether the clues alone, whatever the likelihoods, put the leader safely ahead.
 pub fn is_well_clear(guide: Guide, clues: [Clue], leader: Rank, rival: Rank) -> Bool {
+  proved require are_clues_for(guide, clues), leader.is_for(guide), rival.is_for(guide)
+
   lead = rival.doubt - leader.doubt
   if not leader.is_rare { return lead >= safe_lead }
   lead >= rarity_lead and clues.any(clue => separates(guide, clue, leader, rival))
 }
 
 fn separates(guide: Guide, clue: Clue, rarity: Rank, rival: Rank) -> Bool {
+  proved require guide.has_trait(clue.trait), rarity.is_for(guide), rival.is_for(guide)
+
   clue.firmness != :unsure
     and clue.fits(guide, rarity.species)
     and not clue.fits(guide, rival.species)
@@ -71,6 +83,8 @@ fn suspected_rarity(ranks: [Rank]) -> Int? {
 }
 
 fn narrowest_group(guide: Guide, ranks: [Rank], leader: Rank) -> Int? {
+  proved require are_ranks_for(guide, ranks), leader.is_for(guide)
+
   safe = guide.species[leader.species].groups.filter(group => can_record_group(guide, ranks, group))
   group = try safe.min_by(group => guide.species.count(bird => bird.groups.has(group)))
   group
@@ -78,6 +92,8 @@ fn narrowest_group(guide: Guide, ranks: [Rank], leader: Rank) -> Int? {
 
 // A group has to be likely, and to hold each common species that one slip could have set back.
 fn can_record_group(guide: Guide, ranks: [Rank], group: Int) -> Bool {
+  proved require are_ranks_for(guide, ranks)
+
   best = ranks.min_by(rank => rank.doubt) else panic("a guide has a species")
   share = ranks.sum(rank => if guide.is_in(rank.species, group) { rank.share } else { 0.0 })
   share >= recording_share
