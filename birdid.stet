@@ -9,6 +9,7 @@ import ./core/questions { best_question, contenders }
 import ./core/ranks { Rank, rank_all }
 import ./core/revisits { contradiction, deciding_clue, is_contradictory }
 import ./core/verdicts { Verdict, decide }
+import ./rules
 
 pub type Step =
   // Ask about this trait, for the first time.
@@ -32,6 +33,14 @@ export fn Step.trait(self) -> Int? {
 // Adds an answer about any trait, whether or not it was asked for. It overrides earlier answers
 // about that trait, which stay in the conversation in case this one is withdrawn.
 export fn add_answer(guide: Guide, edit conversation: Conversation, answer: Answer) fails Problem {
+  claim succeeds
+    == (rules.is_valid(guide, old conversation)
+      and rules.is_valid_answer(guide, answer)
+      and every earlier in old conversation.answers { earlier.id != answer.id })
+  claim conversation.season == old conversation.season
+  claim if succeeds { conversation.answers == old conversation.answers + [answer] }
+  claim if fails { conversation == old conversation }
+
   conversation.check(guide)
   answer.check(guide)
   if conversation.has_id(answer.id) { fail :repeated_id(answer.id) }
@@ -40,6 +49,10 @@ export fn add_answer(guide: Guide, edit conversation: Conversation, answer: Answ
 
 // Takes back any one answer, as if it had never been given.
 export fn withdraw_answer(edit conversation: Conversation, id: Int) fails Problem {
+  claim succeeds == (old conversation.answers).any(answer => answer.id == id)
+  claim conversation.season == old conversation.season
+  claim conversation.answers == (old conversation.answers).filter(answer => answer.id != id)
+
   if not conversation.has_id(id) { fail :unknown_id(id) }
   conversation.answers.retain(answer => answer.id != id)
 }
@@ -47,12 +60,16 @@ export fn withdraw_answer(edit conversation: Conversation, id: Int) fails Proble
 // Returns every species: first those still in the running, from the likeliest down, and then the
 // eliminated ones.
 export fn ranking(guide: Guide, conversation: Conversation) -> List<Rank> fails Problem {
+  claim succeeds == rules.is_valid(guide, conversation)
+
   conversation.check(guide)
   rank_all(guide, conversation.season, gather(guide, conversation.answers))
 }
 
 // Returns what to do if there will be no more answers, as when the volunteer leaves early.
 export fn verdict(guide: Guide, conversation: Conversation) -> Verdict fails Problem {
+  claim succeeds == rules.is_valid(guide, conversation)
+
   conversation.check(guide)
   clues = gather(guide, conversation.answers)
   decide(guide, clues, rank_all(guide, conversation.season, clues))
@@ -61,6 +78,8 @@ export fn verdict(guide: Guide, conversation: Conversation) -> Verdict fails Pro
 // Returns what the server should do next. It changes nothing, so it gives the same step until an
 // answer is added or withdrawn.
 export fn next_step(guide: Guide, conversation: Conversation) -> Step fails Problem {
+  claim succeeds == rules.is_valid(guide, conversation)
+
   conversation.check(guide)
   said = conversation.answers
   clues = gather(guide, said)

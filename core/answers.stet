@@ -1,5 +1,6 @@
 // What a volunteer has said, and the checks that it has to pass.
 
+import /rules
 import ./guide { Guide }
 
 // A case that holds a number gives one of the trait's values.
@@ -48,10 +49,16 @@ pub fn Conversation.has_id(self, id: Int) -> Bool { @answers.any(answer => answe
 
 // Fails unless the conversation makes sense for this guide.
 pub fn Conversation.check(self, guide: Guide) fails Problem {
+  claim succeeds == rules.is_valid(guide, self)
+
   if not guide.has_season(@season) { fail :unknown_season }
 
   var ids = Set<Int>()
-  for answer in @answers {
+  for at, answer in @answers {
+    invariant every id: Int {
+      ids.has(id) == any before in 0..at { @answers[before].id == id }
+    }
+
     answer.check(guide)
     if ids.has(answer.id) { fail :repeated_id(answer.id) }
     ids.add(answer.id)

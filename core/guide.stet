@@ -69,6 +69,15 @@ pub type Guide {
 
 // Checks a table, and makes a guide that has its own copy of it.
 export fn Guide.new(source: Table) -> Guide fails BadTable {
+  claim if succeeds {
+    source == Table {
+      traits: result.traits,
+      species: result.species,
+      season_count: result.season_count,
+      rare_below: result.rare_below,
+    }
+  }
+
   Table { traits, species, season_count, rare_below } = source
   if species.is_empty() { fail :no_species }
   if season_count < 1 { fail :no_seasons }
