@@ -61,6 +61,20 @@ export fn withdraw_answer(edit conversation: Conversation, id: Int) fails Proble
 // eliminated ones.
 export fn ranking(guide: Guide, conversation: Conversation) -> List<Rank> fails Problem {
   claim succeeds == rules.is_valid(guide, conversation)
+  claim if succeeds {
+    result.size == guide.species.size and every species in 0..guide.species.size {
+      any rank in result { rank.species == species }
+    }
+  }
+
+  // Answers about one trait never eliminate a species.
+  claim if succeeds {
+    every rank in result {
+      if rank.is_eliminated {
+        rules.mismatches_two_traits(guide, conversation.answers, rank.species)
+      }
+    }
+  }
 
   conversation.check(guide)
   rank_all(guide, conversation.season, gather(guide, conversation.answers))

@@ -1,5 +1,6 @@
 // Boils the answers down to at most one clue for each trait, and weighs those against a species.
 
+import /rules
 import ./answers { Answer }
 import ./guide { Guide }
 
@@ -16,9 +17,29 @@ pub spec fn are_clues_for(guide: Guide, clues: [Clue]) -> Bool {
   every clue in clues { guide.has_trait(clue.trait) }
 }
 
+// Whether the clue is no more than what the volunteer said.
+spec fn Clue.is_backed_by(self, said: [Answer]) -> Bool {
+  any at in 0..said.size {
+    rules.stands(said, at) and said[at].trait == @trait and match @firmness {
+      :unsure => said[at].reply == :unsure(@value)
+      :sure => said[at].reply == :sure(@value)
+      :confirmed => said[at].reply == :sure(@value) and any before in 0..at {
+        said[before].trait == @trait and said[before].reply == :sure(@value)
+      }
+    }
+  }
+}
+
+pub spec fn are_drawn_from(clues: [Clue], said: [Answer]) -> Bool {
+  every at in 0..clues.size {
+    clues[at].is_backed_by(said) and every before in 0..at { clues[before].trait < clues[at].trait }
+  }
+}
+
 // Returns the clues in the order of their traits.
 pub fn gather(guide: Guide, answers: [Answer]) -> List<Clue> {
   claim are_clues_for(guide, result)
+  claim are_drawn_from(result, answers)
 
   var found = List<Clue>()
   for trait in 0..guide.traits.size {
@@ -30,13 +51,16 @@ pub fn gather(guide: Guide, answers: [Answer]) -> List<Clue> {
 
 // The latest answer stands. It's confirmed if the volunteer has been sure of it twice.
 fn clue_about(trait: Int, answers: [Answer]) -> Clue? {
-  latest = try answers.last_where(answer => answer.trait == trait)
-  match latest.reply {
+  claim if result is some(clue) { clue.trait == trait and clue.is_backed_by(answers) }
+
+  latest = try answers.find_last_where(answer => answer.trait == trait)
+  match answers[latest].reply {
     :not_seen => none
     :unsure(value) => Clue { trait, value, firmness: :unsure }
     :sure(value) => {
-      times = answers.count(answer => answer.trait == trait and answer.reply == :sure(value))
-      Clue { trait, value, firmness: if times >= 2 { :confirmed } else { :sure } }
+      is_repeat =
+        answers[..latest].any(answer => answer.trait == trait and answer.reply == :sure(value))
+      Clue { trait, value, firmness: if is_repeat { :confirmed } else { :sure } }
     }
   }
 }
@@ -47,13 +71,30 @@ pub fn Clue.fits(self, guide: Guide, species: Int) -> Bool {
   guide.can_show(species, @trait, @value)
 }
 
+spec fn is_misfit(guide: Guide, clue: Clue, species: Int) -> Bool {
+  not rules.shows(guide, species, clue.trait, clue.value)
+}
+
+pub spec fn has_two_misfits(guide: Guide, clues: [Clue], species: Int) -> Bool {
+  any at in 0..clues.size {
+    any before in 0..at {
+      is_misfit(guide, clues[before], species) and is_misfit(guide, clues[at], species)
+    }
+  }
+}
+
 // Returns the points that count against a species.
 pub fn doubt(guide: Guide, clues: [Clue], species: Int) -> Int {
   proved require guide.has_species(species), are_clues_for(guide, clues)
   claim result >= 0
+  claim if result >= 4 { has_two_misfits(guide, clues, species) }
 
   var total = 0
-  for clue in clues {
+  for at, clue in clues {
+    invariant total == 0 or has_two_misfits(guide, clues, species) or any before in 0..at {
+      is_misfit(guide, clues[before], species) and total == clues[before].firmness.points
+    }
+
     if not clue.fits(guide, species) { total += clue.firmness.points }
   }
 

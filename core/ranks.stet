@@ -36,6 +36,16 @@ pub spec fn are_ranks_for(guide: Guide, ranks: [Rank]) -> Bool {
 pub fn rank_all(guide: Guide, season: Int, clues: [Clue]) -> List<Rank> {
   proved require guide.has_season(season), are_clues_for(guide, clues)
   claim are_ranks_for(guide, result)
+  claim result.size == guide.species.size
+  claim every species in 0..guide.species.size {
+    any rank in result { rank.species == species }
+  }
+
+  claim every rank in result {
+    rank.doubt == doubt(guide, clues, rank.species)
+      and rank.is_rare == guide.is_rare(rank.species, season)
+      and rank.is_eliminated == (rank.doubt >= eliminating_doubt)
+  }
 
   doubts = List.filled_by(guide.species.size, species => doubt(guide, clues, species))
   chances = shares(guide, season, doubts)
