@@ -83,6 +83,8 @@ export fn ranking(guide: Guide, conversation: Conversation) -> List<Rank> fails 
 // Returns what to do if there will be no more answers, as when the volunteer leaves early.
 export fn verdict(guide: Guide, conversation: Conversation) -> Verdict fails Problem {
   claim succeeds == rules.is_valid(guide, conversation)
+  claim if succeeds { rules.guards_rarities(guide, conversation, result) }
+  claim if succeeds { rules.survives_a_slip(guide, conversation, result) }
 
   conversation.check(guide)
   clues = gather(guide, conversation.answers)
@@ -93,6 +95,7 @@ export fn verdict(guide: Guide, conversation: Conversation) -> Verdict fails Pro
 // answer is added or withdrawn.
 export fn next_step(guide: Guide, conversation: Conversation) -> Step fails Problem {
   claim succeeds == rules.is_valid(guide, conversation)
+  claim if succeeds and result is :conclude(ending) { ending == verdict(guide, conversation) }
 
   conversation.check(guide)
   said = conversation.answers

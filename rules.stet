@@ -3,6 +3,7 @@
 
 import ./core/answers { Answer, Conversation }
 import ./core/guide { Guide }
+import ./core/verdicts { Verdict }
 
 pub spec fn is_valid_answer(guide: Guide, answer: Answer) -> Bool {
   0 <= answer.trait < guide.traits.size and match answer.reply {
@@ -45,4 +46,59 @@ pub spec fn mismatches_two_traits(guide: Guide, said: [Answer], species: Int) ->
 // Whether this is the volunteer's last word on its trait.
 pub spec fn stands(said: [Answer], at: Int) -> Bool {
   0 <= at < said.size and every later in at + 1..said.size { said[later].trait != said[at].trait }
+}
+
+pub spec fn is_rare(guide: Guide, species: Int, season: Int) -> Bool {
+  guide.species.get(species) is some(bird)
+    and bird.likelihoods.get(season) is some(likelihood)
+    and likelihood < guide.rare_below
+}
+
+// Whether the volunteer is still sure of something that one species shows and the other doesn't.
+pub spec fn is_separated(guide: Guide, said: [Answer], species: Int, other: Int) -> Bool {
+  any at in 0..said.size {
+    stands(said, at)
+      and said[at].reply is :sure(value)
+      and shows(guide, species, said[at].trait, value)
+      and not shows(guide, other, said[at].trait, value)
+  }
+}
+
+// A rarity is only recorded if a sure answer separates it from each other species, and that species
+// mismatches answers about two traits. So no one mistake makes a rarity, even if it's repeated.
+pub spec fn guards_rarities(guide: Guide, conversation: Conversation, ending: Verdict) -> Bool {
+  if ending is :record_species(recorded) and is_rare(guide, recorded, conversation.season) {
+    every other in 0..guide.species.size {
+      if other != recorded {
+        is_separated(guide, conversation.answers, recorded, other)
+          and mismatches_two_traits(guide, conversation.answers, other)
+      }
+    }
+  } else {
+    true
+  }
+}
+
+pub spec fn mismatches_twice(guide: Guide, said: [Answer], species: Int) -> Bool {
+  any first in 0..said.size {
+    any second in 0..said.size {
+      first != second
+        and mismatches(guide, said[first], species)
+        and mismatches(guide, said[second], species)
+    }
+  }
+}
+
+// Whichever common species the bird really was, if at most one answer about it was wrong, then
+// what's recorded is true.
+pub spec fn survives_a_slip(guide: Guide, conversation: Conversation, ending: Verdict) -> Bool {
+  every bird in 0..guide.species.size {
+    is_rare(guide, bird, conversation.season)
+      or mismatches_twice(guide, conversation.answers, bird)
+      or match ending {
+        :record_species(recorded) => recorded == bird
+        :record_group(group) => guide.species[bird].groups.has(group)
+        :request_photo(_) => true
+      }
+  }
 }

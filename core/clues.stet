@@ -87,6 +87,12 @@ pub spec fn has_two_misfits(guide: Guide, clues: [Clue], species: Int) -> Bool {
 pub fn doubt(guide: Guide, clues: [Clue], species: Int) -> Int {
   proved require guide.has_species(species), are_clues_for(guide, clues)
   claim result >= 0
+  claim if result == 3 {
+    has_two_misfits(guide, clues, species) or any clue in clues {
+      is_misfit(guide, clue, species) and clue.firmness == :confirmed
+    }
+  }
+
   claim if result >= 4 { has_two_misfits(guide, clues, species) }
 
   var total = 0

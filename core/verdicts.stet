@@ -1,5 +1,6 @@
 // Decides what the clues so far are enough to record.
 
+import /rules
 import ./clues { Clue, are_clues_for }
 import ./guide { Guide }
 import ./ranks { Rank, are_ranks_for }
@@ -19,8 +20,37 @@ const safe_lead = 3
 // A lead that no one clue can make, even if it's confirmed.
 const rarity_lead = 4
 
+// What the proofs of the library's rules need to know of a species or a group that's recorded.
+spec fn is_safe_species(guide: Guide, clues: [Clue], ranks: [Rank], leader: Rank) -> Bool {
+  every rival in ranks {
+    rival.species == leader.species
+      or if leader.is_rare {
+        rival.doubt >= 4 and any clue in clues {
+          clue.firmness != :unsure
+            and rules.shows(guide, leader.species, clue.trait, clue.value)
+            and not rules.shows(guide, rival.species, clue.trait, clue.value)
+        }
+      } else {
+        rival.is_rare or rival.doubt >= 3
+      }
+  }
+}
+
+spec fn is_safe_group(guide: Guide, ranks: [Rank], group: Int) -> Bool {
+  every rank in ranks {
+    rank.is_rare
+      or rank.doubt >= 3
+      or guide.species.get(rank.species) is some(bird) and bird.groups.has(group)
+  }
+}
+
 pub fn decide(guide: Guide, clues: [Clue], ranks: [Rank]) -> Verdict {
   proved require are_clues_for(guide, clues), are_ranks_for(guide, ranks)
+  claim if result is :record_species(recorded) {
+    recorded == ranks[0].species and is_safe_species(guide, clues, ranks, ranks[0])
+  }
+
+  claim if result is :record_group(group) { is_safe_group(guide, ranks, group) }
 
   leader = ranks[0]
   if leader.is_eliminated { return :request_photo(:no_match) }
@@ -43,6 +73,7 @@ pub fn is_supported(guide: Guide, clues: [Clue], leader: Rank) -> Bool {
 
 fn can_record(guide: Guide, clues: [Clue], ranks: [Rank], leader: Rank) -> Bool {
   proved require are_clues_for(guide, clues), are_ranks_for(guide, ranks), leader.is_for(guide)
+  claim if result { is_safe_species(guide, clues, ranks, leader) }
 
   leader.share >= recording_share
     and ranks.all(rival => rival.species == leader.species or beats(guide, clues, leader, rival))
@@ -84,6 +115,7 @@ fn suspected_rarity(ranks: [Rank]) -> Int? {
 
 fn narrowest_group(guide: Guide, ranks: [Rank], leader: Rank) -> Int? {
   proved require are_ranks_for(guide, ranks), leader.is_for(guide)
+  claim if result is some(group) { is_safe_group(guide, ranks, group) }
 
   safe = guide.species[leader.species].groups.filter(group => can_record_group(guide, ranks, group))
   group = try safe.min_by(group => guide.species.count(bird => bird.groups.has(group)))
@@ -93,6 +125,7 @@ fn narrowest_group(guide: Guide, ranks: [Rank], leader: Rank) -> Int? {
 // A group has to be likely, and to hold each common species that one slip could have set back.
 fn can_record_group(guide: Guide, ranks: [Rank], group: Int) -> Bool {
   proved require are_ranks_for(guide, ranks)
+  claim if result { is_safe_group(guide, ranks, group) }
 
   best = ranks.min_by(rank => rank.doubt) else panic("a guide has a species")
   share = ranks.sum(rank => if guide.is_in(rank.species, group) { rank.share } else { 0.0 })
