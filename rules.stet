@@ -102,3 +102,7 @@ pub spec fn survives_a_slip(guide: Guide, conversation: Conversation, ending: Ve
       }
   }
 }
+
+pub spec fn times_answered(said: [Answer], trait: Int) -> Int {
+  said.count(answer => answer.trait == trait)
+}

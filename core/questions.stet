@@ -29,6 +29,9 @@ pub fn contenders(guide: Guide, clues: [Clue], ranks: [Rank]) -> List<Rank> {
 // volunteer didn't see it, or none if no new trait would help.
 pub fn best_question(guide: Guide, answers: [Answer], clues: [Clue], field: [Rank]) -> Int? {
   proved require are_clues_for(guide, clues), are_ranks_for(guide, field)
+  claim if result is some(trait) {
+    guide.has_trait(trait) and every answer in answers { answer.trait != trait }
+  }
 
   leader = field[0]
   if leader.is_eliminated { return none }

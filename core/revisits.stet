@@ -7,7 +7,7 @@ import ./questions { tells_apart }
 import ./ranks { Rank, are_ranks_for }
 
 // A third time settles which of two different answers was the slip.
-pub const most_times_asked = 3
+const most_times_asked = 3
 
 // Returns whether every species is at odds with something that the volunteer is sure of.
 pub fn is_contradictory(guide: Guide, clues: [Clue]) -> Bool {
@@ -22,6 +22,7 @@ pub fn is_contradictory(guide: Guide, clues: [Clue]) -> Bool {
 // trait that's hardest to observe, since that's the likeliest to be wrong.
 pub fn contradiction(guide: Guide, answers: [Answer], clues: [Clue], leader: Rank) -> Clue? {
   proved require are_clues_for(guide, clues), leader.is_for(guide)
+  claim if result is some(clue) { guide.has_trait(clue.trait) and can_revisit(answers, clue) }
 
   odd = clues.filter(clue => can_revisit(answers, clue) and not clue.fits(guide, leader.species))
   odd.min_by(clue => guide.traits[clue.trait].ease)
@@ -31,6 +32,7 @@ pub fn contradiction(guide: Guide, answers: [Answer], clues: [Clue], leader: Ran
 // all may be a slip that hides a difference. Of several, it's the one that counts against the most.
 pub fn deciding_clue(guide: Guide, answers: [Answer], clues: [Clue], field: [Rank]) -> Clue? {
   proved require are_clues_for(guide, clues), are_ranks_for(guide, field)
+  claim if result is some(clue) { guide.has_trait(clue.trait) and can_revisit(answers, clue) }
 
   deciding =
     clues.filter(clue => can_revisit(answers, clue) and tells_apart(guide, field, clue.trait))
