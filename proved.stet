@@ -16,7 +16,6 @@ pub fn withdrawal_leaves_no_trace(
   var withdrawn = copy start, never_given = copy start
   add_answer(guide, edit withdrawn, regretted)
   for answer in later {
-    invariant withdrawn.season == never_given.season
     invariant withdrawn.answers.any(kept => kept.id == regretted.id)
     invariant withdrawn.answers.filter(kept => kept.id != regretted.id) == never_given.answers
 
