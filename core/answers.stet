@@ -3,8 +3,9 @@
 import /rules
 import ./guide { Guide }
 
-// A case that holds a number gives one of the trait's values.
-pub type Reply = sure(Int) | unsure(Int) | not_seen
+// A case that holds a number gives one of the trait's values. `not_seen` comes first, so that a
+// reply which C leaves zeroed is no evidence of anything.
+pub type Reply = not_seen | unsure(Int) | sure(Int)
 
 pub data Answer {
   // Any number that no other answer in the conversation has, such as the id of its message. A

@@ -79,6 +79,18 @@ static void test_bad_answers(const birdid_Guide *guide) {
   birdid_drop_Conversation(&talk);
 }
 
+static void test_malformed_replies(const birdid_Guide *guide) {
+  birdid_Answer blank[] = {{.id = 1, .trait = LEGS}};
+  birdid_Conversation talk = {.season = SUMMER, .answers = LIST(blank)};
+  expect_same_ranking(guide, &talk, &(birdid_Conversation){.season = SUMMER});
+
+  // A kind that doesn't exist stops the call, which would abort the process outside birdid_TRY.
+  blank[0].reply.kind = 99;
+  EXPECT(birdid_TRY(NULL, birdid_next_step(guide, &talk)) != birdid_RETURNED);
+  blank[0].reply.kind = birdid_Reply_not_seen;
+  EXPECT(birdid_next_step(guide, &talk).kind == birdid_StepOrProblem_ok);
+}
+
 static birdid_Verdict interview_truthfully(const birdid_Guide *guide, int64_t bird) {
   birdid_Conversation talk = {.season = SUMMER};
   for (int64_t id = 0;; id++) {
@@ -125,6 +137,7 @@ int main(void) {
   test_bad_table();
   test_saved_conversation(&made.ok);
   test_bad_answers(&made.ok);
+  test_malformed_replies(&made.ok);
   test_threads_share_a_guide(&made.ok);
 
   birdid_drop_Guide(&made.ok);
