@@ -17,5 +17,26 @@
 3. If I withdraw an answer, the ranking is exactly what it would be had I never given it.
 4. One slip of mine never gets a common bird recorded as another species or in the wrong group, and
    never gets a false rarity recorded.
-5. The interview ends, and a contradiction is put to me again before it does.
-6. A bad table or a bad answer is refused, changes nothing, and doesn't crash the count's server.
+5. The interview ends, and first any sure answer that doesn't fit the leading species is put to me
+   again.
+6. A bad table, or an answer that the table has no place for, is refused, changes nothing, and
+   doesn't crash the count's server.
+
+## Other rules that a user would notice
+- A changed answer is taken as a correction. It's only asked a third time if it doesn't fit the
+  leader, or if the verdict may turn on it.
+- Only sure answers are revisited or confirmed. An unsure one is left as it is, and a trait that
+  wasn't seen isn't asked again.
+- A contradiction is revisited at once if no species fits all the sure answers. Otherwise it waits
+  until the new questions have run out.
+- Once every species is eliminated, nothing new is asked. A photograph is requested unless going back
+  over the answers revives one.
+- Nothing is recorded until at least one answer fits the leader, however likely the season makes it.
+- A rarity that the answers don't tell apart from a common species is recorded as that species, or
+  in its group, once the questions that could part them have been asked.
+- A likelihood of 0 counts as 0.5, so a bird can turn up out of season.
+- A tie between species goes to the better fit, and then to the table's order. One between questions
+  goes to the easier, and one between groups to the first that the leader lists.
+- A repeated answer is two answers, and each is withdrawn by its own id.
+- A species lists at least one value for every trait, and lists them all if the trait isn't known.
+- A trait has at most 65,535 values. There's no other limit on the table's size.
