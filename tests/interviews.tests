@@ -8,8 +8,8 @@ import /core/verdicts { Verdict }
 import ./worlds { random_table, rare_below, trait_count }
 
 // Runs an interview to its end. `reply` is given the question's number and its trait.
-fn interview(guide: Guide, reply: fn(Int, Int) -> Reply) -> (Conversation, Verdict) {
-  var talk = Conversation { season: 0, answers: [] }
+fn interview(guide: Guide, season: Int, reply: fn(Int, Int) -> Reply) -> (Conversation, Verdict) {
+  var talk = Conversation { season, answers: [] }
   loop {
     trait = match next_step(guide, talk) {
       :ask(new) => new
@@ -37,10 +37,11 @@ test "a common bird that can be told apart is picked out, wherever one slip fall
   for _ in 0..300 {
     source = random_table(edit rng)
     guide = Guide.new(source)
+    season = rng.below(source.season_count)
     for bird, species in source.species {
-      if species.likelihoods[0] < rare_below or not is_distinct(source, bird) { continue }
+      if species.likelihoods[season] < rare_below or not is_distinct(source, bird) { continue }
       for slip in 0..3 * trait_count {
-        (talk, ending) = interview(guide, (id, trait) => {
+        (talk, ending) = interview(guide, season, (id, trait) => {
           seen = species.shows[trait][0]
           :sure(if id == slip { (seen + 1 + rng.below(2)) % 3 } else { seen })
         })
@@ -65,15 +66,17 @@ test "a mistake that the volunteer insists on never eliminates the bird, or make
   var rng = random.new(seed)
   source = random_table(edit rng)
   guide = Guide.new(source)
+  season = rng.below(source.season_count)
   for bird, species in source.species {
     for mistaken in 0..trait_count {
       (talk, ending) = interview(
         guide,
+        season,
         (_, trait) => :sure((species.shows[trait][0] + Int(trait == mistaken)) % 3),
       )
       expect ranking(guide, talk).any(rank => rank.species == bird and not rank.is_eliminated)
       if ending is :record_species(recorded) and recorded != bird {
-        expect source.species[recorded].likelihoods[0] >= rare_below
+        expect source.species[recorded].likelihoods[season] >= rare_below
       }
     }
   }
@@ -85,7 +88,8 @@ test "whatever is answered, it ends, with no sure answer against the leader left
   var rng = random.new(seed)
   source = random_table(edit rng)
   guide = Guide.new(source)
-  (talk, ending) = interview(guide, (_, _) => match rng.below(6) {
+  season = rng.below(source.season_count)
+  (talk, ending) = interview(guide, season, (_, _) => match rng.below(6) {
     0 => :not_seen
     1 => :unsure(rng.below(3))
     else => :sure(rng.below(3))

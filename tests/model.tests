@@ -23,19 +23,22 @@ fn points(answers: [Answer], at: Int, bird: Species) -> Int {
 // The weight is a whole number, so the model is exact.
 data Entry { number: Int, bird: Species, doubt: Int, weight: Int, is_rare: Bool }
 
-fn model_ranking(source: Table, answers: [Answer]) -> List<Entry> {
+fn model_ranking(source: Table, talk: Conversation) -> List<Entry> {
+  answers = talk.answers
   entries = List.filled_by(source.species.size, number => {
     bird = source.species[number]
     doubt = List.filled_by(answers.size, at => points(answers, at, bird)).sum()
-    weight = max(2 * bird.likelihoods[0], 1) * 4.pow(15 - doubt)
-    Entry { number, bird, doubt, weight, is_rare: bird.likelihoods[0] < rare_below }
+    likelihood = bird.likelihoods[talk.season]
+    weight = max(2 * likelihood, 1) * 4.pow(15 - doubt)
+    Entry { number, bird, doubt, weight, is_rare: likelihood < rare_below }
   })
 
   entries.sorted_by(entry => (entry.doubt >= 4, -entry.weight, entry.doubt, entry.number))
 }
 
-fn model_verdict(source: Table, answers: [Answer]) -> Verdict {
-  entries = model_ranking(source, answers)
+fn model_verdict(source: Table, talk: Conversation) -> Verdict {
+  answers = talk.answers
+  entries = model_ranking(source, talk)
   top = entries[0]
   total = entries.sum(entry => entry.weight)
   if top.doubt >= 4 { return :request_photo(:no_match) }
@@ -83,7 +86,7 @@ test "the ranking and the verdict agree with the model" {
     talk = random_conversation(edit rng, source)
     guide = Guide.new(source)
 
-    entries = model_ranking(source, talk.answers)
+    entries = model_ranking(source, talk)
     total = F64(entries.sum(entry => entry.weight))
     expect ranking(guide, talk)
         .map(rank => (rank.species, rank.doubt, rank.share, rank.is_rare, rank.is_eliminated))
@@ -96,7 +99,7 @@ test "the ranking and the verdict agree with the model" {
           entry.doubt >= 4,
         )
       )
-    expect verdict(guide, talk) == model_verdict(source, talk.answers)
+    expect verdict(guide, talk) == model_verdict(source, talk)
   }
 }
 
@@ -104,10 +107,10 @@ test "withdrawing any answer is the same as never giving it" (seed: u32) {
   var rng = random.new(seed)
   source = random_table(edit rng)
   guide = Guide.new(source)
-  answers = random_conversation(edit rng, source).answers
+  Conversation { season, answers } = random_conversation(edit rng, source)
   for regretted in answers {
-    var withdrawn = Conversation { season: 0, answers: [] }
-    var never_given = Conversation { season: 0, answers: [] }
+    var withdrawn = Conversation { season, answers: [] }
+    var never_given = Conversation { season, answers: [] }
     for answer in answers {
       add_answer(guide, edit withdrawn, answer)
       if answer != regretted { add_answer(guide, edit never_given, answer) }

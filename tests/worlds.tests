@@ -8,8 +8,10 @@ import ./birds { told }
 pub const trait_count = 5
 pub const rare_below = 10
 
-// Returns a table with one season, whose species are often close variations of the one before.
+// Returns a table of up to three seasons, whose species are often close variations of the one
+// before.
 pub fn random_table(edit rng: random.Rng) -> Table {
+  season_count = 1 + rng.below(3)
   var species = List<Species>()
   for _ in 0..1 + rng.below(7) {
     var shows = List.filled_by(trait_count, _ => random_values(edit rng))
@@ -18,16 +20,15 @@ pub fn random_table(edit rng: random.Rng) -> Table {
       for _ in 0..rng.below(4) { shows[rng.below(trait_count)] = random_values(edit rng) }
     }
 
-    likelihood = [0, 5, 9, 10, 10, 40, 40, 700][rng.below(8)]
     species.push(Species {
       shows,
-      likelihoods: [likelihood],
+      likelihoods: List.filled_by(season_count, _ => [0, 5, 9, 10, 10, 40, 40, 700][rng.below(8)]),
       groups: [rng.below(3), 10 + rng.below(2)],
     })
   }
 
   traits = List.filled_by(trait_count, _ => Trait { value_count: 3, ease: 1 + rng.below(100) })
-  Table { traits, species, season_count: 1, rare_below }
+  Table { traits, species, season_count, rare_below }
 }
 
 fn random_values(edit rng: random.Rng) -> List<Int> {
@@ -38,16 +39,19 @@ fn random_values(edit rng: random.Rng) -> List<Int> {
 // Returns up to 12 answers about one of the species, of which some are unsure and some wrong.
 pub fn random_conversation(edit rng: random.Rng, source: Table) -> Conversation {
   bird = source.species[rng.below(source.species.size)]
-  told(0, List.filled_by(rng.below(13), _ => {
-    trait = rng.below(trait_count)
-    value = if rng.below(5) == 0 { rng.below(3) } else { bird.shows[trait][0] }
-    (
-      trait,
-      match rng.below(8) {
-        0 => Reply.not_seen
-        1 | 2 => Reply.unsure(value)
-        else => Reply.sure(value)
-      },
-    )
-  }))
+  told(
+    rng.below(source.season_count),
+    List.filled_by(rng.below(13), _ => {
+      trait = rng.below(trait_count)
+      value = if rng.below(5) == 0 { rng.below(3) } else { bird.shows[trait][0] }
+      (
+        trait,
+        match rng.below(8) {
+          0 => Reply.not_seen
+          1 | 2 => Reply.unsure(value)
+          else => Reply.sure(value)
+        },
+      )
+    }),
+  )
 }
