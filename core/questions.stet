@@ -6,6 +6,10 @@ import ./guide { Guide }
 import ./ranks { Rank, are_ranks_for }
 import ./verdicts { is_supported, is_well_clear, recording_share }
 
+// Scores this close are a tie. Rounding gives even a trait that reveals nothing a tiny score, of
+// either sign, which would otherwise choose the question.
+const score_tolerance = 1e-9
+
 // Returns the species that are still worth asking about, with the leader first: the likeliest ones,
 // and any that the leader isn't well clear of. Without those, a rarity would never be noticed.
 pub fn contenders(guide: Guide, clues: [Clue], ranks: [Rank]) -> List<Rank> {
@@ -49,7 +53,8 @@ pub fn best_question(guide: Guide, answers: [Answer], clues: [Clue], field: [Ran
     (trait, F64(ease) * information(guide, field, trait), ease)
   })
 
-  best = try scored.max_by(((_, score, ease)) => (score, ease))
+  (_, top_score, _) = try scored.max_by(((_, score, _)) => score)
+  best = try scored.max_by(((_, score, ease)) => (score >= top_score - score_tolerance, ease))
   best.0
 }
 

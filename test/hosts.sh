@@ -26,8 +26,8 @@ expect_ending() {
   fi
 }
 
-expect_ending summer "Record: Soot Crow" black black black
-expect_ending summer "Record: Soot Crow" red "undo 1" "undo 1" nonsense ranking black black black
+expect_ending summer "Record: Soot Crow" black black trees
+expect_ending summer "Record: Soot Crow" red "undo 1" "undo 1" nonsense ranking black black trees
 expect_ending winter "Record: Harbor Gull" larger black white gray pink dark-tipped pink
 expect_ending winter "Record: Frost Gull" larger white white pink plain white
 expect_ending summer "Record: some kind of warbler" - sparrow reeds "brown?" - - - reeds

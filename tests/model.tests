@@ -1,11 +1,12 @@
 // Compares the library with a plain model of README.md's rules, which calls none of its code.
 
 import random
-import /birdid { add_answer, ranking, verdict, withdraw_answer }
+import /birdid { Step, add_answer, next_step, ranking, verdict, withdraw_answer }
 import /core/answers { Answer, Conversation }
+import /core/clues { Clue }
 import /core/guide { Guide, Species, Table }
 import /core/verdicts { Verdict }
-import ./worlds { random_conversation, random_table, rare_below }
+import ./worlds { random_conversation, random_reply, random_table, rare_below }
 
 // Returns the points that the answer at this place counts against a species.
 fn points(answers: [Answer], at: Int, bird: Species) -> Int {
@@ -36,6 +37,20 @@ fn model_ranking(source: Table, talk: Conversation) -> List<Entry> {
   entries.sorted_by(entry => (entry.doubt >= 4, -entry.weight, entry.doubt, entry.number))
 }
 
+// Returns the places of the answers that stand, and that give a value which the species shows.
+fn fitting_places(answers: [Answer], bird: Species) -> List<Int> {
+  // A species that shows nothing mismatches every answer that stands.
+  nothing = Species { ..bird, shows: List.filled(bird.shows.size, []) }
+  places = List.filled_by(answers.size, at => at)
+  places.filter(at => points(answers, at, nothing) > 0 and points(answers, at, bird) == 0)
+}
+
+fn is_far_ahead(answers: [Answer], top: Entry, rival: Entry) -> Bool {
+  if not top.is_rare { return rival.doubt >= top.doubt + 3 }
+  rival.doubt >= top.doubt + 4
+    and fitting_places(answers, top.bird).any(at => points(answers, at, rival.bird) >= 2)
+}
+
 fn model_verdict(source: Table, talk: Conversation) -> Verdict {
   answers = talk.answers
   entries = model_ranking(source, talk)
@@ -43,17 +58,12 @@ fn model_verdict(source: Table, talk: Conversation) -> Verdict {
   total = entries.sum(entry => entry.weight)
   if top.doubt >= 4 { return :request_photo(:no_match) }
 
-  // A species that shows nothing mismatches every answer that stands.
-  nothing = Species { ..top.bird, shows: List.filled(source.traits.size, []) }
-  fitting = List
-    .filled_by(answers.size, at => at)
-    .filter(at => points(answers, at, nothing) > 0 and points(answers, at, top.bird) == 0)
-  if fitting.is_empty() { return :request_photo(:too_uncertain) }
+  if fitting_places(answers, top.bird).is_empty() { return :request_photo(:too_uncertain) }
 
-  is_clear = entries[1..].all(rival => if top.is_rare {
-    rival.doubt >= top.doubt + 4 and fitting.any(at => points(answers, at, rival.bird) >= 2)
+  is_clear = entries[1..].all(rival => if rival.is_rare and not top.is_rare {
+    rival.doubt >= top.doubt
   } else {
-    rival.doubt >= top.doubt + if rival.is_rare { 0 } else { 3 }
+    is_far_ahead(answers, top, rival)
   })
 
   if is_clear and 10 * top.weight >= 9 * total { return :record_species(top.number) }
@@ -79,6 +89,88 @@ fn model_verdict(source: Table, talk: Conversation) -> Verdict {
   :request_photo(:too_uncertain)
 }
 
+// Returns the species that are worth asking about: the likeliest 90%, and the leader's close
+// rivals.
+fn model_contenders(source: Table, talk: Conversation) -> List<Entry> {
+  entries = model_ranking(source, talk)
+  top = entries[0]
+  total = entries.sum(entry => entry.weight)
+  places = List.filled_by(entries.size, at => at).filter(at => {
+    10 * entries[..at].sum(entry => entry.weight) < 9 * total
+      or not is_far_ahead(talk.answers, top, entries[at])
+  })
+
+  places.map(at => entries[at])
+}
+
+// Returns the mutual information between the species and its value, by the textbook formula.
+fn model_information(field: [Entry], trait: Int) -> F64 {
+  total = F64(field.sum(entry => entry.weight))
+  var information = 0.0
+  for entry in field {
+    for value in entry.bird.shows[trait] {
+      given_species = chance_of_showing(entry.bird, trait, value)
+      overall =
+        field.sum(other => F64(other.weight) / total * chance_of_showing(other.bird, trait, value))
+      information += F64(entry.weight) / total * given_species * (given_species / overall).ln()
+    }
+  }
+
+  information
+}
+
+fn chance_of_showing(bird: Species, trait: Int, value: Int) -> F64 {
+  if bird.shows[trait].has(value) { 1.0 / F64(bird.shows[trait].size) } else { 0.0 }
+}
+
+fn model_step(source: Table, talk: Conversation) -> Step {
+  field = model_contenders(source, talk)
+  top = field[0]
+  var new = List<Int>(), parting = List<Int>(), open = List<Clue>()
+  for trait in 0..source.traits.size {
+    if field.any(entry => entry.bird.shows[trait].sorted() != top.bird.shows[trait].sorted()) {
+      parting.push(trait)
+    }
+
+    match talk.answers.filter(answer => answer.trait == trait).map(answer => answer.reply) {
+      [] => new.push(trait)
+      [:sure(value)] => open.push(Clue { trait, value, firmness: :sure })
+      [first, :sure(value)] if first != :sure(value) =>
+        open.push(Clue { trait, value, firmness: :sure })
+      else => {}
+    }
+  }
+
+  odd = open
+    .filter(clue => not top.bird.shows[clue.trait].has(clue.value))
+    .sorted_by(clue => source.traits[clue.trait].ease)
+  can_all_be_right = source.species.any(bird => every at in 0..talk.answers.size {
+    points(talk.answers, at, bird) < 2
+  })
+
+  if not odd.is_empty() and not can_all_be_right { return :revisit(odd[0]) }
+
+  is_supported = not fitting_places(talk.answers, top.bird).is_empty()
+  useful = new.filter(trait => top.doubt < 4 and (parting.has(trait) or not is_supported))
+  if not useful.is_empty() { return :ask(model_question(source, field, useful)) }
+  if not odd.is_empty() { return :revisit(odd[0]) }
+
+  deciding = open.filter(clue => parting.has(clue.trait)).sorted_by(clue => {
+    against = field.filter(entry => not entry.bird.shows[clue.trait].has(clue.value))
+    -against.sum(entry => entry.weight)
+  })
+
+  if deciding.is_empty() { :conclude(model_verdict(source, talk)) } else { :confirm(deciding[0]) }
+}
+
+// Logarithms can't be exact, so scores that agree to nine places are a tie.
+fn model_question(source: Table, field: [Entry], useful: [Int]) -> Int {
+  scores =
+    useful.map(trait => (trait, F64(source.traits[trait].ease) * model_information(field, trait)))
+  best = scores.filter(((_, score)) => scores.all(((_, other)) => other <= score + 1e-9))
+  best.sorted_by(((trait, _)) => -source.traits[trait].ease)[0].0
+}
+
 test "the ranking and the verdict agree with the model" {
   var rng = random.new(1)
   for _ in 0..5000 {
@@ -101,6 +193,32 @@ test "the ranking and the verdict agree with the model" {
       )
     expect verdict(guide, talk) == model_verdict(source, talk)
   }
+}
+
+test "each step of an interview agrees with the model" {
+  var rng = random.new(3), steps = List<Step>()
+  for _ in 0..2500 {
+    source = random_table(edit rng)
+    guide = Guide.new(source)
+    bird = source.species[rng.below(source.species.size)]
+
+    // Half of the interviews start from answers that nobody asked for.
+    var talk = random_conversation(edit rng, source)
+    if rng.below(2) == 0 { talk.answers.clear() }
+
+    loop {
+      step = next_step(guide, talk)
+      expect step == model_step(source, talk)
+      steps.push(step)
+
+      trait = step.trait() else break
+      reply = random_reply(edit rng, bird, trait)
+      add_answer(guide, edit talk, Answer { id: talk.answers.size, trait, reply })
+    }
+  }
+
+  expect steps.count(step => step is :revisit(_)) > 500
+  expect steps.count(step => step is :confirm(_)) > 500
 }
 
 test "withdrawing any answer is the same as never giving it" (seed: u32) {

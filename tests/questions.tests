@@ -1,6 +1,6 @@
 import /birdid { Step, next_step }
 import /core/answers { Reply }
-import /core/guide { Guide, Table, Trait }
+import /core/guide { Guide, Species, Table, Trait }
 import ./birds {
   back, bill, confirmed, crow, eye, harbor_gull, legs, sample_guide, sample_table, size, some_gull,
   species, summer, sure, told, warblers, winter,
@@ -44,6 +44,22 @@ test "variation within a species reveals nothing" {
 
 test "a tie goes to the earlier trait" {
   expect first_question([(50, halves), (50, halves)]) == :ask(0)
+}
+
+test "a tie goes to the easier trait" {
+  expect first_question([(40, all_differ), (80, halves)]) == :ask(1)
+}
+
+test "of traits that reveal nothing, the easier is asked, however their scores round" {
+  twin = species([[2], [2, 0]], [10], [])
+  guide = Guide.new(Table {
+    traits: [3, 72].map(ease => Trait { value_count: 3, ease }),
+    species: [twin, Species { ..twin, likelihoods: [each(1..60)] }],
+    season_count: 1,
+    rare_below: 1,
+  })
+
+  expect next_step(guide, told(0, [])) == :ask(1)
 }
 
 test "a trait that wasn't seen isn't asked again" {

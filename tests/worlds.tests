@@ -36,22 +36,24 @@ fn random_values(edit rng: random.Rng) -> List<Int> {
   if rng.below(6) == 0 { [value, (value + 1) % 3] } else { [value] }
 }
 
-// Returns up to 12 answers about one of the species, of which some are unsure and some wrong.
+// Returns up to 12 answers about one of the species.
 pub fn random_conversation(edit rng: random.Rng, source: Table) -> Conversation {
   bird = source.species[rng.below(source.species.size)]
-  told(
-    rng.below(source.season_count),
-    List.filled_by(rng.below(13), _ => {
-      trait = rng.below(trait_count)
-      value = if rng.below(5) == 0 { rng.below(3) } else { bird.shows[trait][0] }
-      (
-        trait,
-        match rng.below(8) {
-          0 => Reply.not_seen
-          1 | 2 => Reply.unsure(value)
-          else => Reply.sure(value)
-        },
-      )
-    }),
-  )
+  season = rng.below(source.season_count)
+  replies = List.filled_by(rng.below(13), _ => {
+    trait = rng.below(trait_count)
+    (trait, random_reply(edit rng, bird, trait))
+  })
+
+  told(season, replies)
+}
+
+// Returns a reply about a bird, which is sometimes unsure and sometimes wrong.
+pub fn random_reply(edit rng: random.Rng, bird: Species, trait: Int) -> Reply {
+  value = if rng.below(5) == 0 { rng.below(3) } else { bird.shows[trait][0] }
+  match rng.below(8) {
+    0 => :not_seen
+    1 | 2 => :unsure(value)
+    else => :sure(value)
+  }
 }
