@@ -101,7 +101,7 @@ test "whatever is answered, it ends, with no sure answer against the leader left
     replies = talk.answers.filter(answer => answer.trait == trait).map(answer => answer.reply)
     expect replies.size <= 3
     if replies.last() is some(:sure(value)) and not leader.shows[trait].has(value) {
-      expect replies.size >= 2
+      expect replies.size == 3 or replies == [Reply.sure(value), Reply.sure(value)]
     }
   }
 }

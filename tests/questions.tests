@@ -42,6 +42,23 @@ test "variation within a species reveals nothing" {
   expect first_question([(50, mostly_overlap), (50, halves)]) == :ask(1)
 }
 
+test "the question is the one that parts the species which are likely in this season" {
+  // The first trait only picks out the first species, and the second trait the last.
+  guide = Guide.new(Table {
+    traits: List.filled(2, Trait { value_count: 2, ease: 50 }),
+    species: [
+      species([[1], [0]], [100, 1], []),
+      species([[0], [0]], [100, 100], []),
+      species([[0], [1]], [1, 100], []),
+    ],
+    season_count: 2,
+    rare_below: 1,
+  })
+
+  expect next_step(guide, told(summer, [])) == :ask(0)
+  expect next_step(guide, told(winter, [])) == :ask(1)
+}
+
 test "a tie goes to the earlier trait" {
   expect first_question([(50, halves), (50, halves)]) == :ask(0)
 }

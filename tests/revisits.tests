@@ -26,6 +26,18 @@ test "a slip that's corrected or given up no longer counts" {
   expect step_after(summer, replies) == :conclude(:record_species(crow))
 }
 
+test "a changed answer that doesn't fit the leader is revisited, but only once" {
+  changed = confirmed(back, 2) + confirmed(legs, 2) + sure(size, 1) + sure(size, 0)
+  expect step_after(summer, changed) == :revisit(said(size, 0))
+  expect step_after(summer, changed + sure(size, 0)) == :conclude(:record_species(crow))
+}
+
+test "a hunch that turns into a sure answer against the leader is revisited" {
+  first = each(Reply.unsure(0), Reply.not_seen)
+  replies = confirmed(back, 2) + confirmed(legs, 2) + [(size, first)] + sure(size, 0)
+  expect step_after(summer, replies) == :revisit(said(size, 0))
+}
+
 test "if the volunteer stands by one side of a contradiction, the other is revisited" {
   expect step_after(summer, tiny_crow() + sure(size, 0)) == :revisit(said(back, 2))
 }
@@ -43,6 +55,12 @@ test "an answer that only a rarity fits leads to more questions, and is then rev
   expect step_after(winter, no_more) == :revisit(said(bill, 1))
   expect step_after(winter, no_more + sure(bill, 1))
     == :conclude(:request_photo(:possible_rarity(frost_gull)))
+}
+
+test "only a sure answer against that rarity brings the revisit ahead of the questions" {
+  seen = some_gull() + sure(bill, 1)
+  expect step_after(winter, seen + unsure(eye, 0)) == :ask(legs)
+  expect step_after(winter, seen + sure(eye, 0)) == :revisit(said(bill, 1))
 }
 
 fn yellow_legged() -> List<(Int, Reply)> {
