@@ -67,6 +67,10 @@ export fn ranking(guide: Guide, conversation: Conversation) -> List<Rank> fails 
     }
   }
 
+  claim if succeeds {
+    every rank in result { rules.is_true_rank(guide, conversation, rank) }
+  }
+
   // Answers about one trait never eliminate a species.
   claim if succeeds {
     every rank in result {

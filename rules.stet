@@ -3,6 +3,7 @@
 
 import ./core/answers { Answer, Conversation }
 import ./core/guide { Guide }
+import ./core/ranks { Rank }
 import ./core/verdicts { Verdict }
 
 pub spec fn is_valid_answer(guide: Guide, answer: Answer) -> Bool {
@@ -48,6 +49,24 @@ pub spec fn stands(said: [Answer], at: Int) -> Bool {
   0 <= at < said.size and every later in at + 1..said.size { said[later].trait != said[at].trait }
 }
 
+// Whether the volunteer had already given this same reply about its trait.
+pub spec fn is_repeated(said: [Answer], at: Int) -> Bool {
+  0 <= at < said.size and any before in 0..at {
+    said[before].trait == said[at].trait and said[before].reply == said[at].reply
+  }
+}
+
+// The points that the last word on a trait counts against a species.
+pub spec fn points_about(guide: Guide, said: [Answer], trait: Int, species: Int) -> Int {
+  at = said.find_last_where(answer => answer.trait == trait) else return 0
+  if not mismatches(guide, said[at], species) { return 0 }
+  if said[at].reply is :unsure(_) { 1 } else if is_repeated(said, at) { 3 } else { 2 }
+}
+
+pub spec fn points(guide: Guide, said: [Answer], species: Int) -> Int {
+  range_list(0, guide.traits.size).sum(trait => points_about(guide, said, trait, species))
+}
+
 pub spec fn is_rare(guide: Guide, species: Int, season: Int) -> Bool {
   guide.species.get(species) is some(bird)
     and bird.likelihoods.get(season) is some(likelihood)
@@ -62,6 +81,14 @@ pub spec fn is_separated(guide: Guide, said: [Answer], species: Int, other: Int)
       and shows(guide, species, said[at].trait, value)
       and not shows(guide, other, said[at].trait, value)
   }
+}
+
+// Whether a line of the ranking says what the table and the answers do about its species.
+pub spec fn is_true_rank(guide: Guide, conversation: Conversation, rank: Rank) -> Bool {
+  0 <= rank.species < guide.species.size
+    and rank.doubt == points(guide, conversation.answers, rank.species)
+    and rank.is_rare == is_rare(guide, rank.species, conversation.season)
+    and rank.is_eliminated == (rank.doubt >= 4)
 }
 
 // A rarity is only recorded if a sure answer separates it from each other species, and that species

@@ -17,17 +17,17 @@ pub spec fn are_clues_for(guide: Guide, clues: [Clue]) -> Bool {
   every clue in clues { guide.has_trait(clue.trait) }
 }
 
-// Whether the clue is no more than what the volunteer said.
-spec fn Clue.is_backed_by(self, said: [Answer]) -> Bool {
-  any at in 0..said.size {
-    rules.stands(said, at) and said[at].trait == @trait and match @firmness {
-      :unsure => said[at].reply == :unsure(@value)
-      :sure => said[at].reply == :sure(@value)
-      :confirmed => said[at].reply == :sure(@value) and any before in 0..at {
-        said[before].trait == @trait and said[before].reply == :sure(@value)
-      }
-    }
+// Whether the clue says just what this answer does, and the answer stands.
+pub spec fn Clue.is_from(self, said: [Answer], at: Int) -> Bool {
+  rules.stands(said, at) and said[at].trait == @trait and match @firmness {
+    :unsure => said[at].reply == :unsure(@value)
+    :sure => said[at].reply == :sure(@value) and not rules.is_repeated(said, at)
+    :confirmed => said[at].reply == :sure(@value) and rules.is_repeated(said, at)
   }
+}
+
+spec fn Clue.is_backed_by(self, said: [Answer]) -> Bool {
+  any at in 0..said.size { @is_from(said, at) }
 }
 
 pub spec fn are_drawn_from(clues: [Clue], said: [Answer]) -> Bool {
@@ -36,13 +36,39 @@ pub spec fn are_drawn_from(clues: [Clue], said: [Answer]) -> Bool {
   }
 }
 
+// Whether each answer that stands and gives a value has its clue.
+pub spec fn cover(guide: Guide, clues: [Clue], said: [Answer]) -> Bool {
+  every at in 0..said.size {
+    if rules.stands(said, at) and guide.has_trait(said[at].trait) and said[at].reply != :not_seen {
+      any clue in clues { clue.is_from(said, at) }
+    }
+  }
+}
+
 // Returns the clues in the order of their traits.
 pub fn gather(guide: Guide, answers: [Answer]) -> List<Clue> {
   claim are_clues_for(guide, result)
   claim are_drawn_from(result, answers)
+  claim cover(guide, result, answers)
+  claim every species: Int {
+    total_points(guide, result, species) == rules.points(guide, answers, species)
+  }
 
   var found = List<Clue>()
   for trait in 0..guide.traits.size {
+    invariant every at in 0..answers.size {
+      if rules.stands(answers, at)
+          and 0 <= answers[at].trait < trait
+          and answers[at].reply != :not_seen {
+        any clue in found { clue.is_from(answers, at) }
+      }
+    }
+
+    invariant every species: Int {
+      total_points(guide, found, species)
+        == range_list(0, trait).sum(earlier => rules.points_about(guide, answers, earlier, species))
+    }
+
     if clue_about(trait, answers) is some(clue) { found.push(clue) }
   }
 
@@ -75,6 +101,10 @@ spec fn is_misfit(guide: Guide, clue: Clue, species: Int) -> Bool {
   not rules.shows(guide, species, clue.trait, clue.value)
 }
 
+pub spec fn total_points(guide: Guide, clues: [Clue], species: Int) -> Int {
+  clues.sum(clue => if is_misfit(guide, clue, species) { clue.firmness.points } else { 0 })
+}
+
 pub spec fn has_two_misfits(guide: Guide, clues: [Clue], species: Int) -> Bool {
   any at in 0..clues.size {
     any before in 0..at {
@@ -87,6 +117,7 @@ pub spec fn has_two_misfits(guide: Guide, clues: [Clue], species: Int) -> Bool {
 pub fn doubt(guide: Guide, clues: [Clue], species: Int) -> Int {
   proved require guide.has_species(species), are_clues_for(guide, clues)
   claim result >= 0
+  claim result == total_points(guide, clues, species)
   claim if result == 3 {
     has_two_misfits(guide, clues, species) or any clue in clues {
       is_misfit(guide, clue, species) and clue.firmness == :confirmed
@@ -97,6 +128,7 @@ pub fn doubt(guide: Guide, clues: [Clue], species: Int) -> Int {
 
   var total = 0
   for at, clue in clues {
+    invariant total == total_points(guide, clues[..at], species)
     invariant total == 0 or has_two_misfits(guide, clues, species) or any before in 0..at {
       is_misfit(guide, clues[before], species) and total == clues[before].firmness.points
     }
