@@ -7,7 +7,7 @@ import ./core/clues { Clue, gather }
 import ./core/guide { Guide }
 import ./core/questions { best_question, contenders }
 import ./core/ranks { Rank, rank_all }
-import ./core/revisits { contradiction, deciding_clue, is_contradictory }
+import ./core/revisits { contradiction, contradictory_as_said, deciding_clue, is_contradictory }
 import ./core/verdicts { Verdict, decide }
 import ./rules
 
@@ -106,12 +106,22 @@ export fn next_step(guide: Guide, conversation: Conversation) -> Step fails Prob
     0 <= trait < guide.traits.size and rules.times_answered(conversation.answers, trait) < 3
   }
 
+  claim if succeeds {
+    rules.revisits_contradictions(
+      guide,
+      conversation.answers,
+      ranking(guide, conversation)[0],
+      result,
+    )
+  }
+
   conversation.check(guide)
   said = conversation.answers
   clues = gather(guide, said)
   ranks = rank_all(guide, conversation.season, clues)
   field = contenders(guide, clues, ranks)
   odd = contradiction(guide, said, clues, ranks[0])
+  proof contradictory_as_said(guide, said, clues)
 
   // If a less likely species fits everything, the answer may be right, so new questions go first.
   if odd is some(clue) and is_contradictory(guide, clues) { return :revisit(clue) }

@@ -1,7 +1,9 @@
 // The words that the library's claims are written in. They read only the table and the answers as
 // the caller gave them, and call none of the code that they judge.
 
+import ./birdid { Step }
 import ./core/answers { Answer, Conversation }
+import ./core/clues { Clue }
 import ./core/guide { Guide }
 import ./core/ranks { Rank }
 import ./core/verdicts { Verdict }
@@ -132,4 +134,53 @@ pub spec fn survives_a_slip(guide: Guide, conversation: Conversation, ending: Ve
 
 pub spec fn times_answered(said: [Answer], trait: Int) -> Int {
   said.count(answer => answer.trait == trait)
+}
+
+// Whether this is a sure answer that stands, and that the volunteer has neither repeated nor given
+// as the third about its trait.
+pub spec fn is_unchecked(said: [Answer], at: Int) -> Bool {
+  stands(said, at)
+    and said[at].reply is :sure(_)
+    and not is_repeated(said, at)
+    and times_answered(said, said[at].trait) < 3
+}
+
+pub spec fn has_unchecked_mismatch(guide: Guide, said: [Answer], species: Int) -> Bool {
+  any at in 0..said.size {
+    is_unchecked(said, at) and mismatches(guide, said[at], species)
+  }
+}
+
+pub spec fn mismatches_a_sure_answer(guide: Guide, said: [Answer], species: Int) -> Bool {
+  any at in 0..said.size {
+    stands(said, at) and said[at].reply is :sure(_) and mismatches(guide, said[at], species)
+  }
+}
+
+// Whether every species mismatches something that the volunteer is still sure of.
+pub spec fn fits_no_species(guide: Guide, said: [Answer]) -> Bool {
+  every species in 0..guide.species.size { mismatches_a_sure_answer(guide, said, species) }
+}
+
+// An unchecked answer against the leader is revisited. Only a new question may come first, and only
+// while some species fits all the sure answers.
+pub spec fn revisits_contradictions(
+  guide: Guide,
+  said: [Answer],
+  leader: Rank,
+  step: Step,
+) -> Bool {
+  match step {
+    :revisit(clue) => any at in 0..said.size {
+      is_unchecked_clue(said, at, clue) and mismatches(guide, said[at], leader.species)
+    }
+    :ask(_) =>
+      not (has_unchecked_mismatch(guide, said, leader.species) and fits_no_species(guide, said))
+    :confirm(_) | :conclude(_) => not has_unchecked_mismatch(guide, said, leader.species)
+  }
+}
+
+// Whether the clue quotes this answer, which is unchecked.
+pub spec fn is_unchecked_clue(said: [Answer], at: Int, clue: Clue) -> Bool {
+  is_unchecked(said, at) and said[at].trait == clue.trait and said[at].reply == :sure(clue.value)
 }
