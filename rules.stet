@@ -4,9 +4,31 @@
 import ./birdid { Step }
 import ./core/answers { Answer, Conversation }
 import ./core/clues { Clue }
-import ./core/guide { Guide }
+import ./core/guide { Guide, Table }
 import ./core/ranks { Rank }
 import ./core/verdicts { Verdict }
+
+pub spec fn is_valid_table(source: Table) -> Bool {
+  source.species.size >= 1
+    and source.season_count >= 1
+    and source.rare_below >= 1
+    and (every asked in source.traits { asked.value_count >= 1 and 1 <= asked.ease <= 100 })
+    and every bird in source.species {
+      bird.likelihoods.size == source.season_count
+        and (every likelihood in bird.likelihoods { likelihood >= 0 })
+        and bird.shows.size == source.traits.size
+        and every trait in 0..source.traits.size {
+          are_valid_values(bird.shows[trait], source.traits[trait].value_count)
+        }
+    }
+}
+
+// Whether these are some of a trait's values, once each.
+pub spec fn are_valid_values(values: [Int], value_count: Int) -> Bool {
+  values.size >= 1 and every at in 0..values.size {
+    0 <= values[at] < value_count and every before in 0..at { values[before] != values[at] }
+  }
+}
 
 pub spec fn is_valid_answer(guide: Guide, answer: Answer) -> Bool {
   0 <= answer.trait < guide.traits.size and match answer.reply {

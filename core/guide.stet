@@ -3,6 +3,8 @@
 // Species, traits, values and seasons are numbered from 0. Their names and the wording of the
 // questions stay with the caller.
 
+import /rules
+
 // Something that a volunteer can be asked about, such as the color of the legs.
 pub data Trait {
   // How many values there are to choose from.
@@ -63,12 +65,13 @@ pub type Guide {
   }
   claim every bird in @species {
     every trait in 0..@traits.size {
-      every value in bird.shows[trait] { @traits[trait].has_value(value) }
+      rules.are_valid_values(bird.shows[trait], @traits[trait].value_count)
     }
   }
 
 // Checks a table, and makes a guide that has its own copy of it.
 export fn Guide.new(source: Table) -> Guide fails BadTable {
+  claim succeeds == rules.is_valid_table(source)
   claim if succeeds {
     source == Table {
       traits: result.traits,
@@ -108,6 +111,8 @@ fn Species.has_valid_shows(self, traits: [Trait]) -> Bool {
 // With no values, a species would mismatch every answer. A repeat is probably a typo for another
 // value, and would skew the choice of questions.
 fn Trait.allows(self, values: [Int]) -> Bool {
+  claim result == rules.are_valid_values(values, @value_count)
+
   not values.is_empty()
     and values.all(value => @has_value(value))
     and (values.size == 1 or Set.of(values).size == values.size)
