@@ -3,11 +3,11 @@
 must not panic
 
 import ./core/answers { Answer, Conversation, Problem }
-import ./core/clues { Clue, gather }
+import ./core/clues { Clue, clues_agree, gather }
 import ./core/guide { Guide }
-import ./core/questions { best_question, contenders }
+import ./core/questions { best_question, contenders, no_rival_is_missed }
 import ./core/ranks { Rank, rank_all }
-import ./core/revisits { contradiction, contradictory_as_said, deciding_clue, is_contradictory }
+import ./core/revisits { contradiction, deciding_clue, is_contradictory }
 import ./core/verdicts { Verdict, decide }
 import ./rules
 
@@ -115,13 +115,18 @@ export fn next_step(guide: Guide, conversation: Conversation) -> Step fails Prob
     )
   }
 
+  claim if succeeds {
+    rules.asks_enough(guide, conversation.answers, ranking(guide, conversation), result)
+  }
+
   conversation.check(guide)
   said = conversation.answers
   clues = gather(guide, said)
   ranks = rank_all(guide, conversation.season, clues)
   field = contenders(guide, clues, ranks)
   odd = contradiction(guide, said, clues, ranks[0])
-  proof contradictory_as_said(guide, said, clues)
+  proof clues_agree(guide, clues, said)
+  proof no_rival_is_missed(guide, said, clues, ranks, field)
 
   // If a less likely species fits everything, the answer may be right, so new questions go first.
   if odd is some(clue) and is_contradictory(guide, clues) { return :revisit(clue) }

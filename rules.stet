@@ -193,9 +193,7 @@ pub spec fn revisits_contradictions(
   step: Step,
 ) -> Bool {
   match step {
-    :revisit(clue) => any at in 0..said.size {
-      is_unchecked_clue(said, at, clue) and mismatches(guide, said[at], leader.species)
-    }
+    :revisit(clue) => quotes_a_mismatch(guide, said, clue, leader.species)
     :ask(_) =>
       not (has_unchecked_mismatch(guide, said, leader.species) and fits_no_species(guide, said))
     :confirm(_) | :conclude(_) => not has_unchecked_mismatch(guide, said, leader.species)
@@ -205,4 +203,64 @@ pub spec fn revisits_contradictions(
 // Whether the clue quotes this answer, which is unchecked.
 pub spec fn is_unchecked_clue(said: [Answer], at: Int, clue: Clue) -> Bool {
   is_unchecked(said, at) and said[at].trait == clue.trait and said[at].reply == :sure(clue.value)
+}
+
+pub spec fn quotes_unchecked(said: [Answer], clue: Clue) -> Bool {
+  any at in 0..said.size { is_unchecked_clue(said, at, clue) }
+}
+
+pub spec fn quotes_a_mismatch(guide: Guide, said: [Answer], clue: Clue, species: Int) -> Bool {
+  quotes_unchecked(said, clue) and not shows(guide, species, clue.trait, clue.value)
+}
+
+// Whether an answer that stands, sure or not, gives a value that the species shows.
+pub spec fn is_supported(guide: Guide, said: [Answer], species: Int) -> Bool {
+  any at in 0..said.size {
+    stands(said, at) and said[at].reply != :not_seen and not mismatches(guide, said[at], species)
+  }
+}
+
+// Whether the answers alone put the leader safely ahead of a rival. A rarity needs more.
+pub spec fn is_far_ahead(guide: Guide, said: [Answer], leader: Rank, rival: Rank) -> Bool {
+  if leader.is_rare {
+    rival.doubt >= leader.doubt + 4 and is_separated(guide, said, leader.species, rival.species)
+  } else {
+    rival.doubt >= leader.doubt + 3
+  }
+}
+
+pub spec fn differ(guide: Guide, species: Int, other: Int, trait: Int) -> Bool {
+  any value: Int {
+    shows(guide, species, trait, value) != shows(guide, other, trait, value)
+  }
+}
+
+// Whether the leader differs in this trait from a species that it isn't far ahead of.
+pub spec fn could_part(guide: Guide, said: [Answer], ranks: [Rank], trait: Int) -> Bool {
+  any rival in ranks {
+    not is_far_ahead(guide, said, ranks[0], rival)
+      and differ(guide, ranks[0].species, rival.species, trait)
+  }
+}
+
+// Whether a trait that has no answer yet could part the leader from a close rival, or give it its
+// first support.
+pub spec fn has_useful_question(guide: Guide, said: [Answer], ranks: [Rank]) -> Bool {
+  ranks.size > 0 and not ranks[0].is_eliminated and any trait in 0..guide.traits.size {
+    times_answered(said, trait) == 0
+      and (could_part(guide, said, ranks, trait) or not is_supported(guide, said, ranks[0].species))
+  }
+}
+
+// A useful question comes before all but an outright contradiction, and the interview doesn't end
+// while the leader's place may turn on an unchecked answer.
+pub spec fn asks_enough(guide: Guide, said: [Answer], ranks: [Rank], step: Step) -> Bool {
+  match step {
+    :ask(trait) => times_answered(said, trait) == 0 and any rank in ranks { not rank.is_eliminated }
+    :revisit(_) => fits_no_species(guide, said) or not has_useful_question(guide, said, ranks)
+    :confirm(clue) => quotes_unchecked(said, clue) and not has_useful_question(guide, said, ranks)
+    :conclude(_) => not has_useful_question(guide, said, ranks) and every at in 0..said.size {
+      not (is_unchecked(said, at) and could_part(guide, said, ranks, said[at].trait))
+    }
+  }
 }

@@ -37,10 +37,52 @@ pub spec fn are_drawn_from(clues: [Clue], said: [Answer]) -> Bool {
 }
 
 // Whether each answer that stands and gives a value has its clue.
-pub spec fn cover(guide: Guide, clues: [Clue], said: [Answer]) -> Bool {
+spec fn cover(guide: Guide, clues: [Clue], said: [Answer]) -> Bool {
   every at in 0..said.size {
     if rules.stands(said, at) and guide.has_trait(said[at].trait) and said[at].reply != :not_seen {
       any clue in clues { clue.is_from(said, at) }
+    }
+  }
+}
+
+// Whether the clues say all that the answers do, and no more.
+pub spec fn sum_up(guide: Guide, clues: [Clue], said: [Answer]) -> Bool {
+  opaque
+  are_drawn_from(clues, said)
+    and cover(guide, clues, said)
+    and every answer in said { guide.has_trait(answer.trait) }
+}
+
+pub spec fn has_fit(guide: Guide, clues: [Clue], species: Int) -> Bool {
+  any clue in clues { not is_misfit(guide, clue, species) }
+}
+
+pub spec fn has_sure_misfit(guide: Guide, clues: [Clue], species: Int) -> Bool {
+  any clue in clues { clue.firmness != :unsure and is_misfit(guide, clue, species) }
+}
+
+pub spec fn has_separator(guide: Guide, clues: [Clue], species: Int, other: Int) -> Bool {
+  any clue in clues {
+    clue.firmness != :unsure
+      and not is_misfit(guide, clue, species)
+      and is_misfit(guide, clue, other)
+  }
+}
+
+// What the code asks of the clues is what the rules ask of the answers.
+pub proof fn clues_agree(guide: Guide, clues: [Clue], said: [Answer]) {
+  require sum_up(guide, clues, said)
+  claim every species: Int {
+    has_fit(guide, clues, species) == rules.is_supported(guide, said, species)
+  }
+
+  claim every species: Int {
+    has_sure_misfit(guide, clues, species) == rules.mismatches_a_sure_answer(guide, said, species)
+  }
+
+  claim every species: Int {
+    every other: Int {
+      has_separator(guide, clues, species, other) == rules.is_separated(guide, said, species, other)
     }
   }
 }

@@ -1,10 +1,11 @@
 // Chooses what to ask next.
 
+import /rules
 import ./answers { Answer }
-import ./clues { Clue, are_clues_for }
+import ./clues { Clue, are_clues_for, clues_agree, has_fit, sum_up }
 import ./guide { Guide }
 import ./ranks { Rank, are_ranks_for }
-import ./verdicts { is_supported, is_well_clear, recording_share }
+import ./verdicts { is_far_ahead, is_supported, is_well_clear, recording_share }
 
 // Scores this close are a tie. Rounding gives even a trait that reveals nothing a tiny score, of
 // either sign, which would otherwise choose the question.
@@ -15,10 +16,13 @@ const score_tolerance = 1e-9
 pub fn contenders(guide: Guide, clues: [Clue], ranks: [Rank]) -> List<Rank> {
   proved require are_clues_for(guide, clues), are_ranks_for(guide, ranks)
   claim are_ranks_for(guide, result)
+  claim holds_close_rivals(guide, clues, ranks, result)
 
   leader = ranks[0]
   var found: List<Rank> = [leader], share_above = leader.share
-  for rival in ranks[1..] {
+  for at, rival in ranks[1..] {
+    invariant holds_close_rivals(guide, clues, ranks[..at + 1], found)
+
     if share_above < recording_share or not is_well_clear(guide, clues, leader, rival) {
       found.push(rival)
     }
@@ -29,6 +33,47 @@ pub fn contenders(guide: Guide, clues: [Clue], ranks: [Rank]) -> List<Rank> {
   found
 }
 
+spec fn holds_close_rivals(guide: Guide, clues: [Clue], ranks: [Rank], field: [Rank]) -> Bool {
+  ranks.size > 0 and field.size > 0 and identical(field[0], ranks[0]) and every rival in ranks {
+    is_far_ahead(guide, clues, ranks[0], rival)
+      or any kept in field { kept.species == rival.species }
+  }
+}
+
+pub spec fn has_difference(guide: Guide, field: [Rank], trait: Int) -> Bool {
+  opaque
+  any rival in field { rules.differ(guide, field[0].species, rival.species, trait) }
+}
+
+spec fn has_question(guide: Guide, said: [Answer], clues: [Clue], field: [Rank]) -> Bool {
+  opaque
+  field.size > 0 and not field[0].is_eliminated and any trait in 0..guide.traits.size {
+    (every answer in said { answer.trait != trait })
+      and (has_difference(guide, field, trait) or not has_fit(guide, clues, field[0].species))
+  }
+}
+
+// A trait that could part the leader from a close rival is one in which the contenders differ.
+pub proof fn no_rival_is_missed(
+  guide: Guide,
+  said: [Answer],
+  clues: [Clue],
+  ranks: [Rank],
+  field: [Rank],
+) {
+  require sum_up(guide, clues, said), holds_close_rivals(guide, clues, ranks, field)
+  claim every trait: Int {
+    if rules.could_part(guide, said, ranks, trait) { has_difference(guide, field, trait) }
+  }
+
+  claim if rules.has_useful_question(guide, said, ranks) { has_question(guide, said, clues, field) }
+
+  clues_agree(guide, clues, said)
+  prove every trait: Int {
+    if rules.could_part(guide, said, ranks, trait) { has_difference(guide, field, trait) }
+  }
+}
+
 // Returns the new trait that's expected to reveal the most, allowing for the chance that the
 // volunteer didn't see it, or none if no new trait would help.
 pub fn best_question(guide: Guide, answers: [Answer], clues: [Clue], field: [Rank]) -> Int? {
@@ -37,12 +82,19 @@ pub fn best_question(guide: Guide, answers: [Answer], clues: [Clue], field: [Ran
     guide.has_trait(trait) and every answer in answers { answer.trait != trait }
   }
 
+  claim (result is not none) == has_question(guide, answers, clues, field)
+
   leader = field[0]
   if leader.is_eliminated { return none }
   needs_support = not is_supported(guide, clues, leader)
 
   var useful = List<Int>()
   for trait in 0..guide.traits.size {
+    invariant useful.is_empty() == every earlier in 0..trait {
+      not ((every answer in answers { answer.trait != earlier })
+        and (has_difference(guide, field, earlier) or needs_support))
+    }
+
     is_new = not answers.any(answer => answer.trait == trait)
     if is_new and (needs_support or tells_apart(guide, field, trait)) { useful.push(trait) }
   }
@@ -60,12 +112,35 @@ pub fn best_question(guide: Guide, answers: [Answer], clues: [Clue], field: [Ran
 
 pub fn tells_apart(guide: Guide, field: [Rank], trait: Int) -> Bool {
   proved require are_ranks_for(guide, field), guide.has_trait(trait)
+  claim result == has_difference(guide, field, trait)
+
+  prove every rival in field {
+    values = guide.species[rival.species].shows[trait]
+    own = guide.species[field[0].species].shows[trait]
+    rules.differ(guide, field[0].species, rival.species, trait)
+      == (values.size != own.size or any value in values { not own.has(value) })
+  } by {
+    sizes_tell(guide, field[0].species, rival.species, trait)
+  }
 
   leaders = Set.of(guide.species[field[0].species].shows[trait])
   field.any(rival => {
     values = guide.species[rival.species].shows[trait]
     values.size != leaders.size or values.any(value => not leaders.has(value))
   })
+}
+
+// A list of values has no repeats, so one that's within another and as long has the same values.
+proof fn sizes_tell(guide: Guide, leader: Int, rival: Int, trait: Int) {
+  require guide.has_species(leader), guide.has_species(rival), guide.has_trait(trait)
+
+  spec own = guide.species[leader].shows[trait]
+  spec values = guide.species[rival].shows[trait]
+  claim rules.differ(guide, leader, rival, trait)
+    == (values.size != own.size or any value in values { not own.has(value) })
+
+  if every value in values { own.has(value) } { pigeonhole(values, value => value, own) }
+  if every value in own { values.has(value) } { pigeonhole(own, value => value, values) }
 }
 
 // Returns the mutual information between the answer and the species: how hard the answer is to

@@ -2,9 +2,9 @@
 
 import /rules
 import ./answers { Answer }
-import ./clues { Clue, are_clues_for, are_drawn_from, cover }
+import ./clues { Clue, are_clues_for, has_sure_misfit, sum_up }
 import ./guide { Guide }
-import ./questions { tells_apart }
+import ./questions { has_difference, tells_apart }
 import ./ranks { Rank, are_ranks_for }
 
 // A third time settles which of two different answers was the slip.
@@ -20,34 +20,18 @@ pub fn is_contradictory(guide: Guide, clues: [Clue]) -> Bool {
   }
 }
 
-pub proof fn contradictory_as_said(guide: Guide, said: [Answer], clues: [Clue]) {
-  require are_clues_for(guide, clues), are_drawn_from(clues, said), cover(guide, clues, said)
-  require every answer in said { guide.has_trait(answer.trait) }
-  claim is_contradictory(guide, clues) == rules.fits_no_species(guide, said)
-
-  prove every species in 0..guide.species.size {
-    has_sure_misfit(guide, clues, species) == rules.mismatches_a_sure_answer(guide, said, species)
-  }
-}
-
-spec fn has_sure_misfit(guide: Guide, clues: [Clue], species: Int) -> Bool {
-  any clue in clues {
-    clue.firmness != :unsure and not rules.shows(guide, species, clue.trait, clue.value)
-  }
-}
-
 // Returns an answer to go back to that doesn't fit the leader. Of several, it's the one about the
 // trait that's hardest to observe, since that's the likeliest to be wrong.
 pub fn contradiction(guide: Guide, answers: [Answer], clues: [Clue], leader: Rank) -> Clue? {
-  proved require are_clues_for(guide, clues), leader.is_for(guide)
+  proved require are_clues_for(guide, clues), leader.is_for(guide), sum_up(guide, clues, answers)
   claim if result is some(clue) { guide.has_trait(clue.trait) and can_revisit(answers, clue) }
-  claim if result is some(clue) { clues.has(clue) and not clue.fits(guide, leader.species) }
-  claim if result is none {
-    every clue in clues {
-      clue.fits(guide, leader.species) or not can_revisit(answers, clue)
-    }
+  claim if result is some(clue) {
+    rules.quotes_a_mismatch(guide, answers, clue, leader.species)
   }
 
+  claim (result is not none) == rules.has_unchecked_mismatch(guide, answers, leader.species)
+
+  proof unchecked_as_said(guide, answers, clues)
   odd = clues.filter(clue => can_revisit(answers, clue) and not clue.fits(guide, leader.species))
   odd.min_by(clue => guide.traits[clue.trait].ease)
 }
@@ -55,11 +39,33 @@ pub fn contradiction(guide: Guide, answers: [Answer], clues: [Clue], leader: Ran
 // Returns an answer to go back to whose trait could part the contenders. Even one that fits them
 // all may be a slip that hides a difference. Of several, it's the one that counts against the most.
 pub fn deciding_clue(guide: Guide, answers: [Answer], clues: [Clue], field: [Rank]) -> Clue? {
-  proved require are_clues_for(guide, clues), are_ranks_for(guide, field)
+  proved require are_clues_for(guide, clues),
+    are_ranks_for(guide, field),
+    sum_up(guide, clues, answers)
   claim if result is some(clue) { guide.has_trait(clue.trait) and can_revisit(answers, clue) }
+  claim if result is some(clue) { rules.quotes_unchecked(answers, clue) }
+  claim if result is none {
+    every at in 0..answers.size {
+      not (rules.is_unchecked(answers, at) and has_difference(guide, field, answers[at].trait))
+    }
+  }
 
-  deciding =
-    clues.filter(clue => can_revisit(answers, clue) and tells_apart(guide, field, clue.trait))
+  proof unchecked_as_said(guide, answers, clues)
+  var deciding = List<Clue>()
+  for at, clue in clues {
+    invariant every kept in deciding {
+      guide.has_trait(kept.trait)
+        and is_open(answers, kept)
+        and rules.quotes_unchecked(answers, kept)
+    }
+
+    invariant deciding.is_empty() == every earlier in 0..at {
+      not (is_open(answers, clues[earlier]) and has_difference(guide, field, clues[earlier].trait))
+    }
+
+    if can_revisit(answers, clue) and tells_apart(guide, field, clue.trait) { deciding.push(clue) }
+  }
+
   deciding.max_by(clue => field.sum(rank => if clue.fits(guide, rank.species) {
     0.0
   } else {
@@ -69,5 +75,27 @@ pub fn deciding_clue(guide: Guide, answers: [Answer], clues: [Clue], field: [Ran
 
 // A volunteer who has owned up to being unsure isn't pressed into being sure.
 fn can_revisit(answers: [Answer], clue: Clue) -> Bool {
+  claim result == is_open(answers, clue)
+
   clue.firmness == :sure and answers.count(answer => answer.trait == clue.trait) < most_times_asked
+}
+
+spec fn is_open(said: [Answer], clue: Clue) -> Bool {
+  clue.firmness == :sure and rules.times_answered(said, clue.trait) < 3
+}
+
+// The clues that can be revisited are the unchecked answers.
+proof fn unchecked_as_said(guide: Guide, said: [Answer], clues: [Clue]) {
+  require sum_up(guide, clues, said)
+  claim every clue in clues {
+    if is_open(said, clue) { rules.quotes_unchecked(said, clue) }
+  }
+
+  claim every at in 0..said.size {
+    if rules.is_unchecked(said, at) {
+      any clue in clues {
+        is_open(said, clue) and rules.is_unchecked_clue(said, at, clue)
+      }
+    }
+  }
 }

@@ -1,7 +1,7 @@
 // Decides what the clues so far are enough to record.
 
 import /rules
-import ./clues { Clue, are_clues_for }
+import ./clues { Clue, are_clues_for, has_fit, has_separator }
 import ./guide { Guide }
 import ./ranks { Rank, are_ranks_for }
 
@@ -19,6 +19,14 @@ const safe_lead = 3
 
 // A lead that no one clue can make, even if it's confirmed.
 const rarity_lead = 4
+
+pub spec fn is_far_ahead(guide: Guide, clues: [Clue], leader: Rank, rival: Rank) -> Bool {
+  if leader.is_rare {
+    rival.doubt >= leader.doubt + 4 and has_separator(guide, clues, leader.species, rival.species)
+  } else {
+    rival.doubt >= leader.doubt + 3
+  }
+}
 
 // What the proofs of the library's rules need to know of a species or a group that's recorded.
 spec fn is_safe_species(guide: Guide, clues: [Clue], ranks: [Rank], leader: Rank) -> Bool {
@@ -67,6 +75,7 @@ pub fn decide(guide: Guide, clues: [Clue], ranks: [Rank]) -> Verdict {
 // The season alone is never a reason to record anything.
 pub fn is_supported(guide: Guide, clues: [Clue], leader: Rank) -> Bool {
   proved require are_clues_for(guide, clues), leader.is_for(guide)
+  claim result == has_fit(guide, clues, leader.species)
 
   clues.any(clue => clue.fits(guide, leader.species))
 }
@@ -90,6 +99,7 @@ fn beats(guide: Guide, clues: [Clue], leader: Rank, rival: Rank) -> Bool {
 // Returns whether the clues alone, whatever the likelihoods, put the leader safely ahead.
 pub fn is_well_clear(guide: Guide, clues: [Clue], leader: Rank, rival: Rank) -> Bool {
   proved require are_clues_for(guide, clues), leader.is_for(guide), rival.is_for(guide)
+  claim result == is_far_ahead(guide, clues, leader, rival)
 
   lead = rival.doubt - leader.doubt
   if not leader.is_rare { return lead >= safe_lead }
