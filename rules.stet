@@ -107,12 +107,59 @@ pub spec fn is_separated(guide: Guide, said: [Answer], species: Int, other: Int)
   }
 }
 
+// Each point divides a species' odds by 4.
+pub spec fn odds(against: Int) -> F64 {
+  claim 0.0 <= result <= 1.0
+
+  if against <= 0 { 1.0 } else { odds(against - 1) * 0.25 }
+}
+
+pub spec fn likelihood(guide: Guide, season: Int, species: Int) -> F64 {
+  claim 0.5 <= result <= 1e19
+
+  bird = guide.species.get(species) else return 0.5
+  max(F64(bird.likelihoods.get(season) else 0), 0.5)
+}
+
+pub spec fn all_points(guide: Guide, said: [Answer]) -> [Int] {
+  range_list(0, guide.species.size).map(species => points(guide, said, species))
+}
+
+pub spec fn least(numbers: [Int]) -> Int {
+  claim every number in numbers { result <= number }
+  claim numbers.size == 0 or any number in numbers { result == number }
+
+  last = numbers.last() else return 0
+  if numbers.size == 1 { last } else { min(least(numbers[..numbers.size - 1]), last) }
+}
+
+// `doubts` has the points against each species, which count from those of the best fit.
+pub spec fn weight(guide: Guide, season: Int, doubts: [Int], species: Int) -> F64 {
+  claim 0.0 <= result <= 1e19
+
+  likelihood(guide, season, species) * odds((doubts.get(species) else 0) - least(doubts))
+}
+
+// The weight of the first `count` species.
+pub spec fn total_weight(guide: Guide, season: Int, doubts: [Int], count: Int) -> F64 {
+  if count <= 0 { return 0.0 }
+  total_weight(guide, season, doubts, count - 1) + weight(guide, season, doubts, count - 1)
+}
+
+pub spec fn chance(guide: Guide, season: Int, doubts: [Int], species: Int) -> F64 {
+  weight(guide, season, doubts, species) / total_weight(guide, season, doubts, doubts.size)
+}
+
 // Whether a line of the ranking says what the table and the answers do about its species.
 pub spec fn is_true_rank(guide: Guide, conversation: Conversation, rank: Rank) -> Bool {
   0 <= rank.species < guide.species.size
     and rank.doubt == points(guide, conversation.answers, rank.species)
     and rank.is_rare == is_rare(guide, rank.species, conversation.season)
     and rank.is_eliminated == (rank.doubt >= 4)
+    and identical(
+      rank.share,
+      chance(guide, conversation.season, all_points(guide, conversation.answers), rank.species),
+    )
 }
 
 // A rarity is only recorded if a sure answer separates it from each other species, and that species

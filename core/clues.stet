@@ -92,6 +92,7 @@ pub fn gather(guide: Guide, answers: [Answer]) -> List<Clue> {
   claim are_clues_for(guide, result)
   claim are_drawn_from(result, answers)
   claim cover(guide, result, answers)
+  claim all_doubts(guide, result) == rules.all_points(guide, answers)
   claim every species: Int {
     total_points(guide, result, species) == rules.points(guide, answers, species)
   }
@@ -145,6 +146,10 @@ spec fn is_misfit(guide: Guide, clue: Clue, species: Int) -> Bool {
 
 pub spec fn total_points(guide: Guide, clues: [Clue], species: Int) -> Int {
   clues.sum(clue => if is_misfit(guide, clue, species) { clue.firmness.points } else { 0 })
+}
+
+pub spec fn all_doubts(guide: Guide, clues: [Clue]) -> [Int] {
+  range_list(0, guide.species.size).map(species => total_points(guide, clues, species))
 }
 
 pub spec fn has_two_misfits(guide: Guide, clues: [Clue], species: Int) -> Bool {

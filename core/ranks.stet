@@ -1,6 +1,7 @@
 // Ranks the species by how likely each is, given the season and the clues.
 
-import ./clues { Clue, are_clues_for, doubt }
+import /rules
+import ./clues { Clue, all_doubts, are_clues_for, doubt }
 import ./guide { Guide }
 
 // This is more than any one clue is worth.
@@ -45,9 +46,11 @@ pub fn rank_all(guide: Guide, season: Int, clues: [Clue]) -> List<Rank> {
     rank.doubt == doubt(guide, clues, rank.species)
       and rank.is_rare == guide.is_rare(rank.species, season)
       and rank.is_eliminated == (rank.doubt >= eliminating_doubt)
+      and identical(rank.share, rules.chance(guide, season, all_doubts(guide, clues), rank.species))
   }
 
   doubts = List.filled_by(guide.species.size, species => doubt(guide, clues, species))
+  prove doubts == all_doubts(guide, clues)
   chances = shares(guide, season, doubts)
 
   var ranks = List.filled_by(guide.species.size, species => Rank {
@@ -66,14 +69,37 @@ fn shares(guide: Guide, season: Int, doubts: [Int]) -> List<F64> {
   proved require guide.has_season(season), doubts.size == guide.species.size
   proved require every points in doubts { points >= 0 }
   claim result.size == doubts.size
+  claim every species in 0..doubts.size {
+    identical(result[species], rules.chance(guide, season, doubts, species))
+  }
 
   // Doubt is measured from the best fit, so that the weights can't all underflow to zero.
   least = doubts.min() else panic("a guide has a species")
+  prove least == rules.least(doubts)
   weights = List.filled_by(doubts.size, species => {
     likelihood = max(F64(guide.species[species].likelihoods[season]), least_likelihood)
-    likelihood * odds_per_point.powi(doubts[species] - least)
+    likelihood * odds(doubts[species] - least)
   })
 
+  prove every species in 0..doubts.size {
+    identical(weights[species], rules.weight(guide, season, doubts, species))
+  }
+
   total = weights.sum()
+  prove identical(total, rules.total_weight(guide, season, doubts, doubts.size))
   weights.map(weight => weight / total)
+}
+
+// This is `powi` written out, so that proofs can follow it.
+fn odds(points: Int) -> F64 {
+  claim identical(result, rules.odds(points))
+
+  var product = 1.0
+  for done in 0..points {
+    invariant identical(product, rules.odds(done))
+
+    product *= odds_per_point
+  }
+
+  product
 }
