@@ -71,6 +71,8 @@ export fn ranking(guide: Guide, conversation: Conversation) -> List<Rank> fails 
     every rank in result { rules.is_true_rank(guide, conversation, rank) }
   }
 
+  claim if succeeds { rules.is_in_order(result) }
+
   // Answers about one trait never eliminate a species.
   claim if succeeds {
     every rank in result {

@@ -162,6 +162,21 @@ pub spec fn is_true_rank(guide: Guide, conversation: Conversation, rank: Rank) -
     )
 }
 
+// Those still in the running come first, and then the likelier, the better fit, and the earlier in
+// the table.
+pub spec fn goes_before(one: Rank, other: Rank) -> Bool {
+  if one.is_eliminated != other.is_eliminated { return other.is_eliminated }
+  if one.share != other.share { return one.share > other.share }
+  if one.doubt != other.doubt { return one.doubt < other.doubt }
+  one.species < other.species
+}
+
+pub spec fn is_in_order(ranks: [Rank]) -> Bool {
+  every at in 0..ranks.size {
+    every before in 0..at { goes_before(ranks[before], ranks[at]) }
+  }
+}
+
 // A rarity is only recorded if a sure answer separates it from each other species, and that species
 // mismatches answers about two traits. So no one mistake makes a rarity, even if it's repeated.
 pub spec fn guards_rarities(guide: Guide, conversation: Conversation, ending: Verdict) -> Bool {

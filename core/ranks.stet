@@ -1,6 +1,7 @@
 // Ranks the species by how likely each is, given the season and the clues.
 
 import /rules
+import /proofs/chances { chance_is_a_fraction }
 import ./clues { Clue, all_doubts, are_clues_for, doubt }
 import ./guide { Guide }
 
@@ -38,6 +39,7 @@ pub fn rank_all(guide: Guide, season: Int, clues: [Clue]) -> List<Rank> {
   proved require guide.has_season(season), are_clues_for(guide, clues)
   claim are_ranks_for(guide, result)
   claim result.size == guide.species.size
+  claim rules.is_in_order(result)
   claim every species in 0..guide.species.size {
     any rank in result { rank.species == species }
   }
@@ -69,6 +71,7 @@ fn shares(guide: Guide, season: Int, doubts: [Int]) -> List<F64> {
   proved require guide.has_season(season), doubts.size == guide.species.size
   proved require every points in doubts { points >= 0 }
   claim result.size == doubts.size
+  claim every share in result { 0.0 <= share <= 1.0 }
   claim every species in 0..doubts.size {
     identical(result[species], rules.chance(guide, season, doubts, species))
   }
@@ -87,6 +90,12 @@ fn shares(guide: Guide, season: Int, doubts: [Int]) -> List<F64> {
 
   total = weights.sum()
   prove identical(total, rules.total_weight(guide, season, doubts, doubts.size))
+  prove every species in 0..doubts.size {
+    0.0 <= rules.chance(guide, season, doubts, species) <= 1.0
+  } by {
+    chance_is_a_fraction(guide, season, doubts, species)
+  }
+
   weights.map(weight => weight / total)
 }
 
