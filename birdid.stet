@@ -9,6 +9,7 @@ import ./core/questions { best_question, contenders, no_rival_is_missed }
 import ./core/ranks { Rank, rank_all }
 import ./core/revisits { contradiction, deciding_clue, is_contradictory }
 import ./core/verdicts { Verdict, decide }
+import ./proofs/chances { survivors_keep_their_place }
 import ./rules
 
 pub type Step =
@@ -82,8 +83,12 @@ export fn ranking(guide: Guide, conversation: Conversation) -> List<Rank> fails 
     }
   }
 
+  claim if succeeds { rules.forgives_one_trait(guide, conversation, result) }
+
   conversation.check(guide)
-  rank_all(guide, conversation.season, gather(guide, conversation.answers))
+  ranks = rank_all(guide, conversation.season, gather(guide, conversation.answers))
+  proof survivors_keep_their_place(guide, conversation, ranks)
+  ranks
 }
 
 // Returns what to do if there will be no more answers, as when the volunteer leaves early.

@@ -88,6 +88,8 @@ pub spec fn points_about(guide: Guide, said: [Answer], trait: Int, species: Int)
 }
 
 pub spec fn points(guide: Guide, said: [Answer], species: Int) -> Int {
+  claim result >= 0
+
   range_list(0, guide.traits.size).sum(trait => points_about(guide, said, trait, species))
 }
 
@@ -174,6 +176,40 @@ pub spec fn goes_before(one: Rank, other: Rank) -> Bool {
 pub spec fn is_in_order(ranks: [Rank]) -> Bool {
   every at in 0..ranks.size {
     every before in 0..at { goes_before(ranks[before], ranks[at]) }
+  }
+}
+
+// The likelihood of the first `count` species.
+pub spec fn total_likelihood(guide: Guide, season: Int, count: Int) -> F64 {
+  if count <= 0 { return 0.0 }
+  total_likelihood(guide, season, count - 1) + likelihood(guide, season, count - 1)
+}
+
+// Whether a share is over 0, and at least a 64th of the species' chance before any answer. The
+// factor has room for rounding.
+pub spec fn keeps_a_chance(guide: Guide, season: Int, species: Int, share: F64) -> Bool {
+  opaque
+  share > 0.0
+    and share * 64.001
+      >= likelihood(guide, season, species) / total_likelihood(guide, season, guide.species.size)
+}
+
+pub spec fn is_far_less_likely(guide: Guide, season: Int, species: Int, other: Int) -> Bool {
+  opaque
+  likelihood(guide, season, species) * 64.001 < likelihood(guide, season, other)
+}
+
+// A species that mismatches answers about just one trait keeps a real chance, and stays ahead of
+// each that's eliminated or far less likely in the season.
+pub spec fn forgives_one_trait(guide: Guide, conversation: Conversation, ranks: [Rank]) -> Bool {
+  season = conversation.season
+  every at in 0..ranks.size {
+    bird = ranks[at].species
+    mismatches_two_traits(guide, conversation.answers, bird)
+      or (keeps_a_chance(guide, season, bird, ranks[at].share) and every before in 0..at {
+        not ranks[before].is_eliminated
+          and not is_far_less_likely(guide, season, ranks[before].species, bird)
+      })
   }
 }
 
