@@ -96,6 +96,9 @@ export fn verdict(guide: Guide, conversation: Conversation) -> Verdict fails Pro
   claim succeeds == rules.is_valid(guide, conversation)
   claim if succeeds { rules.guards_rarities(guide, conversation, result) }
   claim if succeeds { rules.survives_a_slip(guide, conversation, result) }
+  claim if succeeds {
+    rules.has_grounds(guide, conversation.answers, ranking(guide, conversation), result)
+  }
 
   conversation.check(guide)
   clues = gather(guide, conversation.answers)

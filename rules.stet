@@ -362,3 +362,66 @@ pub spec fn asks_enough(guide: Guide, said: [Answer], ranks: [Rank], step: Step)
     }
   }
 }
+
+// It's 90%, with room for rounding.
+pub spec fn is_likely_enough(share: F64) -> Bool { share >= 0.9 - 1e-12 }
+
+// Whether the leader is likely enough, and far ahead of each rival. A common species only has to
+// fit no worse than a rarity.
+pub spec fn is_clear(guide: Guide, said: [Answer], ranks: [Rank], leader: Rank) -> Bool {
+  is_likely_enough(leader.share) and every rival in ranks {
+    rival.species == leader.species
+      or if rival.is_rare and not leader.is_rare {
+        rival.doubt >= leader.doubt
+      } else {
+        is_far_ahead(guide, said, leader, rival)
+      }
+  }
+}
+
+// Whether this is a rarity that fits better than every common species.
+pub spec fn is_suspect(ranks: [Rank], suspect: Rank) -> Bool {
+  suspect.is_rare and every rank in ranks { rank.is_rare or rank.doubt > suspect.doubt }
+}
+
+pub spec fn is_in(guide: Guide, species: Int, group: Int) -> Bool {
+  guide.species.get(species) is some(bird) and bird.groups.has(group)
+}
+
+// Whether a group is likely enough, and holds each common species that's close to the best fit.
+pub spec fn is_clear_group(guide: Guide, ranks: [Rank], group: Int) -> Bool {
+  opaque
+  is_likely_enough(ranks.sum(rank => if is_in(guide, rank.species, group) {
+    rank.share
+  } else {
+    0.0
+  }))
+    and every rank in ranks {
+      is_in(guide, rank.species, group)
+        or rank.is_rare
+        or any best in ranks { rank.doubt >= best.doubt + 3 }
+    }
+}
+
+// Each ending has its own grounds, so a photograph is only requested if nothing can be recorded.
+pub spec fn has_grounds(guide: Guide, said: [Answer], ranks: [Rank], ending: Verdict) -> Bool {
+  leader = ranks.first() else return false
+  if leader.is_eliminated { return ending == :request_photo(:no_match) }
+  if not is_supported(guide, said, leader.species) {
+    return ending == :request_photo(:too_uncertain)
+  }
+
+  if is_clear(guide, said, ranks, leader) { return ending == :record_species(leader.species) }
+  if any rank in ranks { is_suspect(ranks, rank) } {
+    return ending is :request_photo(:possible_rarity(species))
+      and any rank in ranks { rank.species == species and is_suspect(ranks, rank) }
+  }
+
+  if ending is :record_group(group) {
+    return is_in(guide, leader.species, group) and is_clear_group(guide, ranks, group)
+  }
+
+  ending == :request_photo(:too_uncertain) and every group: Int {
+    not (is_in(guide, leader.species, group) and is_clear_group(guide, ranks, group))
+  }
+}

@@ -1,7 +1,8 @@
 // Decides what the clues so far are enough to record.
 
 import /rules
-import ./clues { Clue, are_clues_for, has_fit, has_separator }
+import ./answers { Answer }
+import ./clues { Clue, are_clues_for, clues_agree, has_fit, has_separator, sum_up }
 import ./guide { Guide }
 import ./ranks { Rank, are_ranks_for }
 
@@ -25,6 +26,17 @@ pub spec fn is_far_ahead(guide: Guide, clues: [Clue], leader: Rank, rival: Rank)
     rival.doubt >= leader.doubt + 4 and has_separator(guide, clues, leader.species, rival.species)
   } else {
     rival.doubt >= leader.doubt + 3
+  }
+}
+
+spec fn is_clear(guide: Guide, clues: [Clue], ranks: [Rank], leader: Rank) -> Bool {
+  rules.is_likely_enough(leader.share) and every rival in ranks {
+    rival.species == leader.species
+      or if rival.is_rare and not leader.is_rare {
+        rival.doubt >= leader.doubt
+      } else {
+        is_far_ahead(guide, clues, leader, rival)
+      }
   }
 }
 
@@ -59,8 +71,20 @@ pub fn decide(guide: Guide, clues: [Clue], ranks: [Rank]) -> Verdict {
   }
 
   claim if result is :record_group(group) { is_safe_group(guide, ranks, group) }
+  claim every said: [Answer] {
+    if sum_up(guide, clues, said) { rules.has_grounds(guide, said, ranks, result) }
+  }
 
   leader = ranks[0]
+  prove every said: [Answer] {
+    if sum_up(guide, clues, said) {
+      has_fit(guide, clues, leader.species) == rules.is_supported(guide, said, leader.species)
+        and is_clear(guide, clues, ranks, leader) == rules.is_clear(guide, said, ranks, leader)
+    }
+  } by {
+    clues_agree(guide, clues, said)
+  }
+
   if leader.is_eliminated { return :request_photo(:no_match) }
   if not is_supported(guide, clues, leader) { return :request_photo(:too_uncertain) }
   if can_record(guide, clues, ranks, leader) { return :record_species(leader.species) }
@@ -83,6 +107,7 @@ pub fn is_supported(guide: Guide, clues: [Clue], leader: Rank) -> Bool {
 fn can_record(guide: Guide, clues: [Clue], ranks: [Rank], leader: Rank) -> Bool {
   proved require are_clues_for(guide, clues), are_ranks_for(guide, ranks), leader.is_for(guide)
   claim if result { is_safe_species(guide, clues, ranks, leader) }
+  claim result == is_clear(guide, clues, ranks, leader)
 
   leader.share >= recording_share
     and ranks.all(rival => rival.species == leader.species or beats(guide, clues, leader, rival))
@@ -116,6 +141,11 @@ fn separates(guide: Guide, clue: Clue, rarity: Rank, rival: Rank) -> Bool {
 
 // Returns the likeliest rarity that fits the clues better than any common species does.
 fn suspected_rarity(ranks: [Rank]) -> Int? {
+  claim (result is not none) == any rank in ranks { rules.is_suspect(ranks, rank) }
+  claim if result is some(species) {
+    any rank in ranks { rank.species == species and rules.is_suspect(ranks, rank) }
+  }
+
   best_common = ranks.filter(rank => not rank.is_rare).min_by(rank => rank.doubt)
   suspect = try ranks.first_where(
     rank => rank.is_rare and (best_common is not some(common) or rank.doubt < common.doubt)
@@ -126,6 +156,15 @@ fn suspected_rarity(ranks: [Rank]) -> Int? {
 fn narrowest_group(guide: Guide, ranks: [Rank], leader: Rank) -> Int? {
   proved require are_ranks_for(guide, ranks), leader.is_for(guide)
   claim if result is some(group) { is_safe_group(guide, ranks, group) }
+  claim if result is some(group) {
+    rules.is_in(guide, leader.species, group) and rules.is_clear_group(guide, ranks, group)
+  }
+
+  claim if result is none {
+    every group: Int {
+      not (rules.is_in(guide, leader.species, group) and rules.is_clear_group(guide, ranks, group))
+    }
+  }
 
   safe = guide.species[leader.species].groups.filter(group => can_record_group(guide, ranks, group))
   group = try safe.min_by(group => guide.species.count(bird => bird.groups.has(group)))
@@ -136,6 +175,7 @@ fn narrowest_group(guide: Guide, ranks: [Rank], leader: Rank) -> Int? {
 fn can_record_group(guide: Guide, ranks: [Rank], group: Int) -> Bool {
   proved require are_ranks_for(guide, ranks)
   claim if result { is_safe_group(guide, ranks, group) }
+  claim result == rules.is_clear_group(guide, ranks, group)
 
   best = ranks.min_by(rank => rank.doubt) else panic("a guide has a species")
   share = ranks.sum(rank => if guide.is_in(rank.species, group) { rank.share } else { 0.0 })
