@@ -10,6 +10,7 @@ import ./core/ranks { Rank, rank_all }
 import ./core/revisits { contradiction, deciding_clue, is_contradictory }
 import ./core/verdicts { Verdict, decide }
 import ./proofs/chances { survivors_keep_their_place }
+import ./proofs/endings { certain_bird_is_recorded, group_holds_a_best_fit }
 import ./rules
 
 pub type Step =
@@ -100,9 +101,19 @@ export fn verdict(guide: Guide, conversation: Conversation) -> Verdict fails Pro
     rules.has_grounds(guide, conversation.answers, ranking(guide, conversation), result)
   }
 
+  claim if succeeds { rules.records_a_certain_bird(guide, conversation, result) }
+  claim if succeeds {
+    rules.keeps_rarities_out_of_groups(guide, conversation, result)
+  }
+
   conversation.check(guide)
   clues = gather(guide, conversation.answers)
-  decide(guide, clues, rank_all(guide, conversation.season, clues))
+  ranks = rank_all(guide, conversation.season, clues)
+  ending = decide(guide, clues, ranks)
+  prove identical(ranks, ranking(guide, conversation))
+  proof certain_bird_is_recorded(guide, conversation, ranks, ending)
+  proof group_holds_a_best_fit(guide, conversation, ranks, ending)
+  ending
 }
 
 // Returns what the server should do next. It changes nothing, so it gives the same step until an

@@ -164,6 +164,14 @@ pub spec fn is_true_rank(guide: Guide, conversation: Conversation, rank: Rank) -
     )
 }
 
+// Whether the ranking has a true line for each species.
+pub spec fn lists_every_species(guide: Guide, conversation: Conversation, ranks: [Rank]) -> Bool {
+  (every rank in ranks { is_true_rank(guide, conversation, rank) })
+    and every species in 0..guide.species.size {
+      any rank in ranks { rank.species == species }
+    }
+}
+
 // Those still in the running come first, and then the likelier, the better fit, and the earlier in
 // the table.
 pub spec fn goes_before(one: Rank, other: Rank) -> Bool {
@@ -423,5 +431,60 @@ pub spec fn has_grounds(guide: Guide, said: [Answer], ranks: [Rank], ending: Ver
 
   ending == :request_photo(:too_uncertain) and every group: Int {
     not (is_in(guide, leader.species, group) and is_clear_group(guide, ranks, group))
+  }
+}
+
+// Whether a rival is so many points behind that, among n species, it has under a 10n-th of the
+// bird's odds. Enough points do that for any likelihoods.
+pub spec fn is_outweighed(guide: Guide, season: Int, bird: Int, rival: Int, lead: Int) -> Bool {
+  opaque
+  likelihood(guide, season, rival) * odds(lead)
+    <= likelihood(guide, season, bird) / (10.0 * F64(guide.species.size))
+}
+
+// Whether the answers leave no real doubt about the bird, though one trait may be mistaken.
+pub spec fn is_beyond_doubt(guide: Guide, conversation: Conversation, bird: Int) -> Bool {
+  said = conversation.answers
+  is_supported(guide, said, bird)
+    and not mismatches_two_traits(guide, said, bird)
+    and every rival in 0..guide.species.size {
+      lead = points(guide, said, rival) - points(guide, said, bird)
+      rival == bird
+        or (is_outweighed(guide, conversation.season, bird, rival, lead)
+          and if is_rare(guide, bird, conversation.season) {
+            lead >= 4 and is_separated(guide, said, bird, rival)
+          } else {
+            lead >= 3
+          })
+    }
+}
+
+// A bird that's beyond doubt is recorded. This doesn't go by the ranking, and past a billion
+// species it would have to allow for more rounding.
+pub spec fn records_a_certain_bird(
+  guide: Guide,
+  conversation: Conversation,
+  ending: Verdict,
+) -> Bool {
+  guide.species.size > 1_000_000_000 or every bird in 0..guide.species.size {
+    if is_beyond_doubt(guide, conversation, bird) { ending == :record_species(bird) }
+  }
+}
+
+// A group is only recorded if it holds a common species that fits as well as any, so a rarity can't
+// get in as a group of its own.
+pub spec fn keeps_rarities_out_of_groups(
+  guide: Guide,
+  conversation: Conversation,
+  ending: Verdict,
+) -> Bool {
+  :record_group(group) = ending else return true
+  said = conversation.answers
+  any bird in 0..guide.species.size {
+    is_in(guide, bird, group)
+      and not is_rare(guide, bird, conversation.season)
+      and every other in 0..guide.species.size {
+        points(guide, said, bird) <= points(guide, said, other)
+      }
   }
 }

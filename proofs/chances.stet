@@ -163,3 +163,105 @@ proof fn sum_is_monotonic(a: F64, b: F64, larger_a: F64, larger_b: F64) {
   require 0.0 <= a <= larger_a <= 1e37, 0.0 <= b <= larger_b <= 1e19
   claim 0.0 <= a + b <= larger_a + larger_b
 }
+
+pub proof fn outweighing_makes_likely(guide: Guide, season: Int, doubts: [Int], bird: Int) {
+  require doubts.size == guide.species.size, 0 <= bird < doubts.size <= 1_000_000_000
+  require every rival in 0..doubts.size {
+    rival == bird
+      or (doubts[rival] >= doubts[bird]
+        and rules.is_outweighed(guide, season, bird, rival, doubts[rival] - doubts[bird]))
+  }
+
+  claim chance(guide, season, doubts, bird) >= 0.9
+  claim every rival in 0..doubts.size {
+    rival == bird or chance(guide, season, doubts, rival) < chance(guide, season, doubts, bird)
+  }
+
+  spec own = likelihood(guide, season, bird)
+  spec cap = own / (10.0 * F64(doubts.size))
+  spec total = total_weight(guide, season, doubts, doubts.size)
+  prove least(doubts) == doubts[bird]
+  prove weight(guide, season, doubts, bird) == own
+  prove every rival in 0..doubts.size {
+    rival == bird or weight(guide, season, doubts, rival) <= cap
+  }
+
+  cap_is_small(own, doubts.size)
+  rivals_add_little(guide, season, doubts, bird, cap, doubts.size)
+  total_is_in_range(guide, season, doubts)
+  quotient_is_likely(weight(guide, season, doubts, bird), total, cap, doubts.size)
+  prove every rival in 0..doubts.size {
+    if rival != bird {
+      chance(guide, season, doubts, rival) < chance(guide, season, doubts, bird)
+    }
+  } by {
+    quotient_stays_ahead(
+      weight(guide, season, doubts, bird),
+      weight(guide, season, doubts, rival),
+      total,
+    )
+  }
+}
+
+proof fn cap_is_small(own: F64, count: Int) {
+  require 0.5 <= own <= 1e19, 1 <= count <= 1_000_000_000
+
+  spec cap = own / (10.0 * F64(count))
+  claim own * 1e-11 <= cap <= own * 0.11
+  claim F64(count) * cap <= own * 0.1001
+}
+
+proof fn quotient_is_likely(own: F64, total: F64, cap: F64, count: Int) {
+  require 0.5 <= own <= 1e19, 1 <= count <= 1_000_000_000, own * 1e-11 <= cap <= own
+  require F64(count) * cap <= own * 0.1001, 0.5 <= total <= own + F64(count) * cap * 1.01
+  claim own / total >= 0.9
+
+  prove total <= own * 1.11
+}
+
+// Each rival adds at most its cap to the total, and a hundredth of that for rounding.
+proof fn rivals_add_little(
+  guide: Guide,
+  season: Int,
+  doubts: [Int],
+  bird: Int,
+  cap: F64,
+  count: Int,
+) {
+  spec own = weight(guide, season, doubts, bird)
+
+  require 0 <= count <= 1_000_000_000, bird >= 0, own >= 0.5, own * 1e-11 <= cap <= own
+  require every rival in 0..count { rival == bird or weight(guide, season, doubts, rival) <= cap }
+
+  claim 0.0
+    <= total_weight(guide, season, doubts, count)
+    <= (if bird < count { own } else { 0.0 }) + F64(count) * cap * 1.01
+
+  if count > 0 {
+    rivals_add_little(guide, season, doubts, bird, cap, count - 1)
+    spec so_far = total_weight(guide, season, doubts, count - 1)
+    if bird == count - 1 {
+      bird_adds_itself(so_far, own, cap, count)
+    } else {
+      rival_adds_little(
+        so_far,
+        weight(guide, season, doubts, count - 1),
+        if bird < count { own } else { 0.0 },
+        cap,
+        count,
+      )
+    }
+  }
+}
+
+proof fn bird_adds_itself(so_far: F64, own: F64, cap: F64, count: Int) {
+  require 1 <= count <= 1_000_000_000, 0.5 <= own <= 1e19, own * 1e-11 <= cap <= own
+  require 0.0 <= so_far <= 0.0 + F64(count - 1) * cap * 1.01
+  claim 0.0 <= so_far + own <= own + F64(count) * cap * 1.01
+}
+
+proof fn rival_adds_little(so_far: F64, next: F64, own: F64, cap: F64, count: Int) {
+  require 1 <= count <= 1_000_000_000, 0.0 <= own <= 1e19, own * 1e-11 <= cap, 1e-12 <= cap <= 1e19
+  require 0.0 <= next <= cap, 0.0 <= so_far <= own + F64(count - 1) * cap * 1.01
+  claim 0.0 <= so_far + next <= own + F64(count) * cap * 1.01
+}

@@ -1,0 +1,64 @@
+// What follows from a verdict's having its grounds in a true ranking.
+
+import /core/answers { Conversation }
+import /core/guide { Guide }
+import /core/ranks { Rank }
+import /core/verdicts { Verdict }
+import /rules
+import ./chances { outweighing_makes_likely }
+
+pub proof fn group_holds_a_best_fit(
+  guide: Guide,
+  conversation: Conversation,
+  ranks: [Rank],
+  ending: Verdict,
+) {
+  require rules.lists_every_species(guide, conversation, ranks)
+  require rules.has_grounds(guide, conversation.answers, ranks, ending)
+  claim rules.keeps_rarities_out_of_groups(guide, conversation, ending)
+
+  if ending is :record_group(group) {
+    spec fewest = rules.least(ranks.map(rank => rank.doubt))
+    prove every rank in ranks { fewest <= rank.doubt }
+    prove any rank in ranks { rank.doubt == fewest }
+    prove every rank in ranks { not rules.is_suspect(ranks, rank) }
+    prove any rank in ranks { rank.doubt == fewest and not rank.is_rare }
+    prove every rank in ranks {
+      if rank.doubt == fewest and not rank.is_rare { rules.is_in(guide, rank.species, group) }
+    }
+
+    prove every other in 0..guide.species.size {
+      fewest <= rules.points(guide, conversation.answers, other)
+    }
+  }
+}
+
+pub proof fn certain_bird_is_recorded(
+  guide: Guide,
+  conversation: Conversation,
+  ranks: [Rank],
+  ending: Verdict,
+) {
+  require rules.lists_every_species(guide, conversation, ranks), rules.is_in_order(ranks)
+  require every rank in ranks {
+    if rank.is_eliminated {
+      rules.mismatches_two_traits(guide, conversation.answers, rank.species)
+    }
+  }
+
+  require rules.has_grounds(guide, conversation.answers, ranks, ending)
+  claim rules.records_a_certain_bird(guide, conversation, ending)
+
+  prove every rank in ranks {
+    if guide.species.size <= 1_000_000_000
+        and rules.is_beyond_doubt(guide, conversation, rank.species) {
+      ending == :record_species(rank.species)
+    }
+  } by {
+    spec doubts = rules.all_points(guide, conversation.answers)
+    outweighing_makes_likely(guide, conversation.season, doubts, rank.species)
+    prove not rank.is_eliminated and rank.share >= 0.9
+    prove ranks[0].species == rank.species
+    prove rules.is_clear(guide, conversation.answers, ranks, ranks[0])
+  }
+}
