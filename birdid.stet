@@ -25,6 +25,8 @@ pub type Step =
 
 // Returns the trait to ask about, or none if the interview is over.
 export fn Step.trait(self) -> Int? {
+  claim (result is none) == (self is :conclude(_))
+
   match self {
     :ask(trait) => trait
     :revisit(clue) | :confirm(clue) => clue.trait
@@ -35,6 +37,7 @@ export fn Step.trait(self) -> Int? {
 // Adds an answer about any trait, whether or not it was asked for. It overrides earlier answers
 // about that trait, which stay in the conversation in case this one is withdrawn.
 export fn add_answer(guide: Guide, edit conversation: Conversation, answer: Answer) fails Problem {
+  claim terminates
   claim succeeds
     == (rules.is_valid(guide, old conversation)
       and rules.is_valid_answer(guide, answer)
@@ -51,6 +54,7 @@ export fn add_answer(guide: Guide, edit conversation: Conversation, answer: Answ
 
 // Takes back any one answer, as if it had never been given.
 export fn withdraw_answer(edit conversation: Conversation, id: Int) fails Problem {
+  claim terminates
   claim succeeds == (old conversation.answers).any(answer => answer.id == id)
   claim conversation.season == old conversation.season
   claim conversation.answers == (old conversation.answers).filter(answer => answer.id != id)
@@ -62,6 +66,7 @@ export fn withdraw_answer(edit conversation: Conversation, id: Int) fails Proble
 // Returns every species: first those still in the running, from the likeliest down, and then the
 // eliminated ones.
 export fn ranking(guide: Guide, conversation: Conversation) -> List<Rank> fails Problem {
+  claim terminates
   claim succeeds == rules.is_valid(guide, conversation)
   claim if succeeds {
     result.size == guide.species.size and every species in 0..guide.species.size {
@@ -94,6 +99,7 @@ export fn ranking(guide: Guide, conversation: Conversation) -> List<Rank> fails 
 
 // Returns what to do if there will be no more answers, as when the volunteer leaves early.
 export fn verdict(guide: Guide, conversation: Conversation) -> Verdict fails Problem {
+  claim terminates
   claim succeeds == rules.is_valid(guide, conversation)
   claim if succeeds { rules.guards_rarities(guide, conversation, result) }
   claim if succeeds { rules.survives_a_slip(guide, conversation, result) }
@@ -119,6 +125,7 @@ export fn verdict(guide: Guide, conversation: Conversation) -> Verdict fails Pro
 // Returns what the server should do next. It changes nothing, so it gives the same step until an
 // answer is added or withdrawn.
 export fn next_step(guide: Guide, conversation: Conversation) -> Step fails Problem {
+  claim terminates
   claim succeeds == rules.is_valid(guide, conversation)
   claim if succeeds and result is :conclude(ending) { ending == verdict(guide, conversation) }
 

@@ -71,6 +71,7 @@ pub type Guide {
 
 // Checks a table, and makes a guide that has its own copy of it.
 export fn Guide.new(source: Table) -> Guide fails BadTable {
+  claim terminates
   claim succeeds == rules.is_valid_table(source)
   claim if succeeds {
     source == Table {
