@@ -33,7 +33,11 @@ pub fn random_table(edit rng: random.Rng) -> Table {
 
 fn random_values(edit rng: random.Rng) -> List<Int> {
   value = rng.below(3)
-  if rng.below(6) == 0 { [value, (value + 1) % 3] } else { [value] }
+  match rng.below(12) {
+    0 | 1 => [value, (value + 1) % 3]
+    2 => [value, (value + 1) % 3, (value + 2) % 3]
+    else => [value]
+  }
 }
 
 // Returns up to 12 answers about one of the species.
