@@ -1,0 +1,160 @@
+// When each verdict has to be given, and what must never be recorded.
+
+part of rules
+
+// A rarity is only recorded if a sure answer separates it from each other species, and that species
+// mismatches answers about two traits. So no one mistake makes a rarity, even if it's repeated.
+pub spec fn guards_rarities(guide: Guide, conversation: Conversation, ending: Verdict) -> Bool {
+  if ending is :record_species(recorded) and is_rare(guide, recorded, conversation.season) {
+    every other in 0..guide.species.size {
+      if other != recorded {
+        is_separated(guide, conversation.answers, recorded, other)
+          and mismatches_two_traits(guide, conversation.answers, other)
+      }
+    }
+  } else {
+    true
+  }
+}
+
+pub spec fn mismatches_twice(guide: Guide, said: [Answer], species: Int) -> Bool {
+  any first in 0..said.size {
+    any second in 0..said.size {
+      first != second
+        and mismatches(guide, said[first], species)
+        and mismatches(guide, said[second], species)
+    }
+  }
+}
+
+// Whichever common species the bird really was, if at most one answer about it was wrong, then
+// what's recorded is true.
+pub spec fn survives_a_slip(guide: Guide, conversation: Conversation, ending: Verdict) -> Bool {
+  every bird in 0..guide.species.size {
+    is_rare(guide, bird, conversation.season)
+      or mismatches_twice(guide, conversation.answers, bird)
+      or match ending {
+        :record_species(recorded) => recorded == bird
+        :record_group(group) => guide.species[bird].groups.has(group)
+        :request_photo(_) => true
+      }
+  }
+}
+
+// It's 90%, with room for rounding.
+pub spec fn is_likely_enough(share: F64) -> Bool { share >= 0.9 - 1e-12 }
+
+// Whether the leader is likely enough, and far ahead of each rival. A common species only has to
+// fit no worse than a rarity.
+pub spec fn is_clear(guide: Guide, said: [Answer], ranks: [Rank], leader: Rank) -> Bool {
+  is_likely_enough(leader.share) and every rival in ranks {
+    rival.species == leader.species
+      or if rival.is_rare and not leader.is_rare {
+        rival.doubt >= leader.doubt
+      } else {
+        is_far_ahead(guide, said, leader, rival)
+      }
+  }
+}
+
+// Whether this is a rarity that fits better than every common species.
+pub spec fn is_suspect(ranks: [Rank], suspect: Rank) -> Bool {
+  suspect.is_rare and every rank in ranks { rank.is_rare or rank.doubt > suspect.doubt }
+}
+
+pub spec fn is_in(guide: Guide, species: Int, group: Int) -> Bool {
+  guide.species.get(species) is some(bird) and bird.groups.has(group)
+}
+
+// Whether a group is likely enough, and holds each common species that's close to the best fit.
+pub spec fn is_clear_group(guide: Guide, ranks: [Rank], group: Int) -> Bool {
+  opaque
+  is_likely_enough(ranks.sum(rank => if is_in(guide, rank.species, group) {
+    rank.share
+  } else {
+    0.0
+  }))
+    and every rank in ranks {
+      is_in(guide, rank.species, group)
+        or rank.is_rare
+        or any best in ranks { rank.doubt >= best.doubt + 3 }
+    }
+}
+
+// Each ending has its own grounds, so a photograph is only requested if nothing can be recorded.
+pub spec fn has_grounds(guide: Guide, said: [Answer], ranks: [Rank], ending: Verdict) -> Bool {
+  leader = ranks.first() else return false
+  if leader.is_eliminated { return ending == :request_photo(:no_match) }
+  if not is_supported(guide, said, leader.species) {
+    return ending == :request_photo(:too_uncertain)
+  }
+
+  if is_clear(guide, said, ranks, leader) { return ending == :record_species(leader.species) }
+  if any rank in ranks { is_suspect(ranks, rank) } {
+    return ending is :request_photo(:possible_rarity(species))
+      and any rank in ranks { rank.species == species and is_suspect(ranks, rank) }
+  }
+
+  if ending is :record_group(group) {
+    return is_in(guide, leader.species, group) and is_clear_group(guide, ranks, group)
+  }
+
+  ending == :request_photo(:too_uncertain) and every group: Int {
+    not (is_in(guide, leader.species, group) and is_clear_group(guide, ranks, group))
+  }
+}
+
+// Whether a rival is so many points behind that, among n species, it has under a 10n-th of the
+// bird's odds. Enough points do that for any likelihoods.
+pub spec fn is_outweighed(guide: Guide, season: Int, bird: Int, rival: Int, lead: Int) -> Bool {
+  opaque
+  likelihood(guide, season, rival) * odds(lead)
+    <= likelihood(guide, season, bird) / (10.0 * F64(guide.species.size))
+}
+
+// Whether the answers leave no real doubt about the bird, though one trait may be mistaken.
+pub spec fn is_beyond_doubt(guide: Guide, conversation: Conversation, bird: Int) -> Bool {
+  said = conversation.answers
+  is_supported(guide, said, bird)
+    and not mismatches_two_traits(guide, said, bird)
+    and every rival in 0..guide.species.size {
+      lead = points(guide, said, rival) - points(guide, said, bird)
+      rival == bird
+        or (is_outweighed(guide, conversation.season, bird, rival, lead)
+          and if is_rare(guide, bird, conversation.season) {
+            lead >= 4 and is_separated(guide, said, bird, rival)
+          } else {
+            lead >= 3
+          })
+    }
+}
+
+// A bird that's beyond doubt is recorded. This doesn't go by the ranking, and past a billion
+// species it would have to allow for more rounding.
+pub spec fn records_a_certain_bird(
+  guide: Guide,
+  conversation: Conversation,
+  ending: Verdict,
+) -> Bool {
+  guide.species.size > 1_000_000_000 or every bird in 0..guide.species.size {
+    if is_beyond_doubt(guide, conversation, bird) { ending == :record_species(bird) }
+  }
+}
+
+// A group is only recorded if it holds a common species that fits as well as any, so a rarity can't
+// get in as a group of its own.
+pub spec fn keeps_rarities_out_of_groups(
+  guide: Guide,
+  conversation: Conversation,
+  ending: Verdict,
+) -> Bool {
+  :record_group(group) = ending else return true
+  said = conversation.answers
+  any bird in 0..guide.species.size {
+    is_in(guide, bird, group)
+      and not is_rare(guide, bird, conversation.season)
+      and every other in 0..guide.species.size {
+        points(guide, said, bird) <= points(guide, said, other)
+      }
+  }
+}

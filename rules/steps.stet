@@ -1,0 +1,98 @@
+// What has to be asked, or gone back to, before an interview ends.
+
+part of rules
+
+pub spec fn times_answered(said: [Answer], trait: Int) -> Int {
+  said.count(answer => answer.trait == trait)
+}
+
+// Whether this is a sure answer that stands, and that the volunteer has neither repeated nor given
+// as the third about its trait.
+pub spec fn is_unchecked(said: [Answer], at: Int) -> Bool {
+  stands(said, at)
+    and said[at].reply is :sure(_)
+    and not is_repeated(said, at)
+    and times_answered(said, said[at].trait) < 3
+}
+
+pub spec fn has_unchecked_mismatch(guide: Guide, said: [Answer], species: Int) -> Bool {
+  any at in 0..said.size {
+    is_unchecked(said, at) and mismatches(guide, said[at], species)
+  }
+}
+
+pub spec fn mismatches_a_sure_answer(guide: Guide, said: [Answer], species: Int) -> Bool {
+  any at in 0..said.size {
+    stands(said, at) and said[at].reply is :sure(_) and mismatches(guide, said[at], species)
+  }
+}
+
+// Whether every species mismatches something that the volunteer is still sure of.
+pub spec fn fits_no_species(guide: Guide, said: [Answer]) -> Bool {
+  every species in 0..guide.species.size { mismatches_a_sure_answer(guide, said, species) }
+}
+
+// An unchecked answer against the leader is revisited. Only a new question may come first, and only
+// while some species fits all the sure answers.
+pub spec fn revisits_contradictions(
+  guide: Guide,
+  said: [Answer],
+  leader: Rank,
+  step: Step,
+) -> Bool {
+  match step {
+    :revisit(clue) => quotes_a_mismatch(guide, said, clue, leader.species)
+    :ask(_) =>
+      not (has_unchecked_mismatch(guide, said, leader.species) and fits_no_species(guide, said))
+    :confirm(_) | :conclude(_) => not has_unchecked_mismatch(guide, said, leader.species)
+  }
+}
+
+// Whether the clue quotes this answer, which is unchecked.
+pub spec fn is_unchecked_clue(said: [Answer], at: Int, clue: Clue) -> Bool {
+  is_unchecked(said, at) and said[at].trait == clue.trait and said[at].reply == :sure(clue.value)
+}
+
+pub spec fn quotes_unchecked(said: [Answer], clue: Clue) -> Bool {
+  any at in 0..said.size { is_unchecked_clue(said, at, clue) }
+}
+
+pub spec fn quotes_a_mismatch(guide: Guide, said: [Answer], clue: Clue, species: Int) -> Bool {
+  quotes_unchecked(said, clue) and not shows(guide, species, clue.trait, clue.value)
+}
+
+pub spec fn differ(guide: Guide, species: Int, other: Int, trait: Int) -> Bool {
+  any value: Int {
+    shows(guide, species, trait, value) != shows(guide, other, trait, value)
+  }
+}
+
+// Whether the leader differs in this trait from a species that it isn't far ahead of.
+pub spec fn could_part(guide: Guide, said: [Answer], ranks: [Rank], trait: Int) -> Bool {
+  any rival in ranks {
+    not is_far_ahead(guide, said, ranks[0], rival)
+      and differ(guide, ranks[0].species, rival.species, trait)
+  }
+}
+
+// Whether a trait that has no answer yet could part the leader from a close rival, or give it its
+// first support.
+pub spec fn has_useful_question(guide: Guide, said: [Answer], ranks: [Rank]) -> Bool {
+  ranks.size > 0 and not ranks[0].is_eliminated and any trait in 0..guide.traits.size {
+    times_answered(said, trait) == 0
+      and (could_part(guide, said, ranks, trait) or not is_supported(guide, said, ranks[0].species))
+  }
+}
+
+// A useful question comes before all but an outright contradiction, and the interview doesn't end
+// while the leader's place may turn on an unchecked answer.
+pub spec fn asks_enough(guide: Guide, said: [Answer], ranks: [Rank], step: Step) -> Bool {
+  match step {
+    :ask(trait) => times_answered(said, trait) == 0 and any rank in ranks { not rank.is_eliminated }
+    :revisit(_) => fits_no_species(guide, said) or not has_useful_question(guide, said, ranks)
+    :confirm(clue) => quotes_unchecked(said, clue) and not has_useful_question(guide, said, ranks)
+    :conclude(_) => not has_useful_question(guide, said, ranks) and every at in 0..said.size {
+      not (is_unchecked(said, at) and could_part(guide, said, ranks, said[at].trait))
+    }
+  }
+}
