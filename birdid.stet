@@ -102,19 +102,30 @@ export fn verdict(guide: Guide, conversation: Conversation) -> Verdict fails Pro
   claim terminates
   claim succeeds == rules.is_valid(guide, conversation)
   claim if succeeds { rules.guards_rarities(guide, conversation, result) }
+  claim if succeeds {
+    rules.keeps_rarities_out_of_groups(guide, conversation, result)
+  }
+
   claim if succeeds { rules.survives_a_slip(guide, conversation, result) }
+
+  // It records whatever it can, so it can't keep the rules above by asking for a photograph.
   claim if succeeds {
     rules.has_grounds(guide, conversation.answers, ranking(guide, conversation), result)
   }
 
   claim if succeeds { rules.records_a_certain_bird(guide, conversation, result) }
-  claim if succeeds {
-    rules.keeps_rarities_out_of_groups(guide, conversation, result)
-  }
 
   conversation.check(guide)
   clues = gather(guide, conversation.answers)
   ranks = rank_all(guide, conversation.season, clues)
+
+  // Three points take two mismatches, which is why one slip can't make a safe lead.
+  prove every rank in ranks {
+    if rank.doubt >= 3 {
+      rules.mismatches_twice(guide, conversation.answers, rank.species)
+    }
+  }
+
   ending = decide(guide, clues, ranks)
   prove identical(ranks, ranking(guide, conversation))
   proof certain_bird_is_recorded(guide, conversation, ranks, ending)
