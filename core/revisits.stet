@@ -33,6 +33,16 @@ pub fn contradiction(guide: Guide, answers: [Answer], clues: [Clue], leader: Ran
 
   proof unchecked_as_said(guide, answers, clues)
   odd = clues.filter(clue => can_revisit(answers, clue) and not clue.fits(guide, leader.species))
+  prove every clue in clues {
+    if can_revisit(answers, clue) and not clue.fits(guide, leader.species) { not odd.is_empty() }
+  }
+
+  prove every clue in clues {
+    if is_open(answers, clue) and not rules.shows(guide, leader.species, clue.trait, clue.value) {
+      not odd.is_empty()
+    }
+  }
+
   odd.min_by(clue => guide.traits[clue.trait].ease)
 }
 
