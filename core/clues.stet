@@ -176,6 +176,8 @@ pub fn doubt(guide: Guide, clues: [Clue], species: Int) -> Int {
   var total = 0
   for at, clue in clues {
     invariant total == total_points(guide, clues[..at], species)
+
+    // Until there's a second misfit, the total is one clue's points.
     invariant total == 0 or has_two_misfits(guide, clues, species) or any before in 0..at {
       is_misfit(guide, clues[before], species) and total == clues[before].firmness.points
     }

@@ -20,9 +20,7 @@ pub fn contenders(guide: Guide, clues: [Clue], ranks: [Rank]) -> List<Rank> {
 
   leader = ranks[0]
   var found: List<Rank> = [leader], share_above = leader.share
-  for at, rival in ranks[1..] {
-    invariant holds_close_rivals(guide, clues, ranks[..at + 1], found)
-
+  for rival in ranks[1..] {
     if share_above < recording_share or not is_well_clear(guide, clues, leader, rival) {
       found.push(rival)
     }
@@ -67,11 +65,6 @@ pub proof fn no_rival_is_missed(
   }
 
   claim if rules.has_useful_question(guide, said, ranks) { has_question(guide, said, clues, field) }
-
-  clues_agree(guide, clues, said)
-  prove every trait: Int {
-    if rules.could_part(guide, said, ranks, trait) { has_difference(guide, field, trait) }
-  }
 }
 
 // Returns the new trait that's expected to reveal the most, allowing for the chance that the

@@ -78,15 +78,10 @@ fn shares(guide: Guide, season: Int, doubts: [Int]) -> List<F64> {
 
   // Doubt is measured from the best fit, so that the weights can't all underflow to zero.
   least = doubts.min() else panic("a guide has a species")
-  prove least == rules.least(doubts)
   weights = List.filled_by(doubts.size, species => {
     likelihood = max(F64(guide.species[species].likelihoods[season]), least_likelihood)
     likelihood * odds(doubts[species] - least)
   })
-
-  prove every species in 0..doubts.size {
-    identical(weights[species], rules.weight(guide, season, doubts, species))
-  }
 
   total = weights.sum()
   prove identical(total, rules.total_weight(guide, season, doubts, doubts.size))

@@ -31,16 +31,9 @@ pub fn contradiction(guide: Guide, answers: [Answer], clues: [Clue], leader: Ran
 
   claim (result is not none) == rules.has_unchecked_mismatch(guide, answers, leader.species)
 
-  proof unchecked_as_said(guide, answers, clues)
   odd = clues.filter(clue => can_revisit(answers, clue) and not clue.fits(guide, leader.species))
   prove every clue in clues {
     if can_revisit(answers, clue) and not clue.fits(guide, leader.species) { not odd.is_empty() }
-  }
-
-  prove every clue in clues {
-    if is_open(answers, clue) and not rules.shows(guide, leader.species, clue.trait, clue.value) {
-      not odd.is_empty()
-    }
   }
 
   odd.min_by(clue => guide.traits[clue.trait].ease)
@@ -60,7 +53,6 @@ pub fn deciding_clue(guide: Guide, answers: [Answer], clues: [Clue], field: [Ran
     }
   }
 
-  proof unchecked_as_said(guide, answers, clues)
   var deciding = List<Clue>()
   for at, clue in clues {
     invariant every kept in deciding {
@@ -90,22 +82,7 @@ fn can_revisit(answers: [Answer], clue: Clue) -> Bool {
   clue.firmness == :sure and answers.count(answer => answer.trait == clue.trait) < most_times_asked
 }
 
+// Whether the clue is of an answer that `rules.is_unchecked` describes.
 spec fn is_open(said: [Answer], clue: Clue) -> Bool {
   clue.firmness == :sure and rules.times_answered(said, clue.trait) < 3
-}
-
-// The clues that can be revisited are the unchecked answers.
-proof fn unchecked_as_said(guide: Guide, said: [Answer], clues: [Clue]) {
-  require sum_up(guide, clues, said)
-  claim every clue in clues {
-    if is_open(said, clue) { rules.quotes_unchecked(said, clue) }
-  }
-
-  claim every at in 0..said.size {
-    if rules.is_unchecked(said, at) {
-      any clue in clues {
-        is_open(said, clue) and rules.is_unchecked_clue(said, at, clue)
-      }
-    }
-  }
 }

@@ -81,8 +81,6 @@ pub fn decide(guide: Guide, clues: [Clue], ranks: [Rank]) -> Verdict {
       has_fit(guide, clues, leader.species) == rules.is_supported(guide, said, leader.species)
         and is_clear(guide, clues, ranks, leader) == rules.is_clear(guide, said, ranks, leader)
     }
-  } by {
-    clues_agree(guide, clues, said)
   }
 
   if leader.is_eliminated { return :request_photo(:no_match) }

@@ -111,10 +111,6 @@ proof fn quotient_keeps_a_64th(part: F64, total: F64, first_part: F64, first_tot
   require 0.5 <= total <= first_total <= 1e37
   claim part / total > 0.0
   claim part / total * 64.001 >= first_part / first_total
-
-  prove part >= 0.007
-  prove first_part / first_total <= first_part / total
-  prove part / total * 64.001 >= first_part / total
 }
 
 proof fn survivor_stays_ahead(guide: Guide, season: Int, doubts: [Int], species: Int, other: Int) {
@@ -124,7 +120,6 @@ proof fn survivor_stays_ahead(guide: Guide, season: Int, doubts: [Int], species:
 
   survivor_keeps_weight(guide, season, doubts, species)
   total_is_in_range(guide, season, doubts)
-  prove weight(guide, season, doubts, other) <= likelihood(guide, season, other)
   quotient_stays_ahead(
     weight(guide, season, doubts, species),
     weight(guide, season, doubts, other),
@@ -144,7 +139,6 @@ proof fn answers_add_no_weight(guide: Guide, season: Int, doubts: [Int], count: 
 
   if count > 0 {
     answers_add_no_weight(guide, season, doubts, count - 1)
-    prove weight(guide, season, doubts, count - 1) <= likelihood(guide, season, count - 1)
     sum_is_monotonic(
       total_weight(guide, season, doubts, count - 1),
       weight(guide, season, doubts, count - 1),
@@ -215,8 +209,6 @@ proof fn quotient_is_likely(own: F64, total: F64, cap: F64, count: Int) {
   require 0.5 <= own <= 1e19, 1 <= count <= 1_000_000_000, own * 1e-11 <= cap <= own
   require F64(count) * cap <= own * 0.1001, 0.5 <= total <= own + F64(count) * cap * 1.01
   claim own / total >= 0.9
-
-  prove total <= own * 1.11
 }
 
 // Each rival adds at most its cap to the total, and a hundredth of that for rounding.

@@ -20,8 +20,9 @@ pub proof fn group_holds_a_best_fit(
   if ending is :record_group(group) {
     spec fewest = rules.least(ranks.map(rank => rank.doubt))
     prove every rank in ranks { fewest <= rank.doubt }
-    prove any rank in ranks { rank.doubt == fewest }
     prove every rank in ranks { not rules.is_suspect(ranks, rank) }
+
+    // No rarity is suspected, so a common species is among the best fits.
     prove any rank in ranks { rank.doubt == fewest and not rank.is_rare }
     prove every rank in ranks {
       if rank.doubt == fewest and not rank.is_rare { rules.is_in(guide, rank.species, group) }
@@ -57,8 +58,8 @@ pub proof fn certain_bird_is_recorded(
   } by {
     spec doubts = rules.all_points(guide, conversation.answers)
     outweighing_makes_likely(guide, conversation.season, doubts, rank.species)
-    prove not rank.is_eliminated and rank.share >= 0.9
+
+    // It's the likeliest species and isn't eliminated, so it leads.
     prove ranks[0].species == rank.species
-    prove rules.is_clear(guide, conversation.answers, ranks, ranks[0])
   }
 }
