@@ -2,7 +2,7 @@
 
 import /rules
 import ./answers { Answer }
-import ./clues { Clue, are_clues_for, clues_agree, has_fit, sum_up }
+import ./clues { Clue, are_clues_for, has_fit, sum_up }
 import ./guide { Guide }
 import ./ranks { Rank, are_ranks_for }
 import ./verdicts { is_far_ahead, is_supported, is_well_clear, recording_share }

@@ -2,7 +2,7 @@
 
 import /rules
 import ./answers { Answer }
-import ./clues { Clue, are_clues_for, clues_agree, has_fit, has_separator, sum_up }
+import ./clues { Clue, are_clues_for, has_fit, has_separator, sum_up }
 import ./guide { Guide }
 import ./ranks { Rank, are_ranks_for }
 
