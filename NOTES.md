@@ -9,6 +9,9 @@
 - **Is one separating answer enough for a rarity?** The spec says that it's needed, and also that one
   answer may be mistaken. So it's needed but isn't enough: a rarity that differs from another species
   in only one trait always ends in a request for a photograph.
+- **Should a third answer that doesn't fit be put again?** Rule 5 asks both that the interview ends
+  and that any such answer is revisited. A trait is left alone once it has three answers, even ones
+  that nobody asked for, so a third that's sure and new stands unchecked, at 2 points.
 
 ## Rules that must always hold
 1. One answer that doesn't match my bird never eliminates it, even if I repeat that answer.
@@ -36,7 +39,8 @@
   in its group, once the questions that could part them have been asked.
 - A likelihood of 0 counts as 0.5, so a bird can turn up out of season.
 - A tie between species goes to the better fit, and then to the table's order. One between questions
-  goes to the easier, and one between groups to the first that the leader lists.
+  goes to the easier, and then to the table's order, and scores within a billionth count as a tie.
+  One between groups goes to the first that the leader lists.
 - A repeated answer is two answers, and each is withdrawn by its own id.
 - A species lists at least one value for every trait, and lists them all if the trait isn't known.
 - A trait has at most 65,535 values. There's no other limit on the table's size.

@@ -81,23 +81,61 @@ whose `kind` isn't one of the three, aborts the process unless the call is insid
 
 ## What's proved
 
-For every table and conversation, in the words of rules.stet and proved.stet:
-- The ranking lists every species, and marks one as eliminated only if answers about two different
-  traits mismatch it.
-- A rarity is recorded as a species only if, for each other species, the volunteer is still sure of
-  something that fits the rarity and not that species, and answers about two traits mismatch it.
-- If the bird is a common species and at most one answer is wrong, it's never recorded as another
-  species, or in a group that it isn't in. A wrong answer that's given again counts as two here.
+These hold for every table and conversation. The claims are in birdid.stet, core/guide.stet and
+proved.stet, in the words of rules.stet and rules/.
+
+**The ranking**
+- It lists every species, in order, with exactly the points and the chance that the rule above gives
+  it. The chance is as floating point works it out.
+- A species that mismatches answers about just one trait, however often, is never eliminated. It
+  keeps at least a 64th of the chance that the season alone gives it, and stays ahead of each species
+  that's eliminated, or over 64 times less likely in the season. To allow for rounding, the claim's
+  64 is 64.001.
 - Withdrawing an answer gives exactly the ranking that there would have been without it, whatever
   was answered in between.
-- No trait is asked about more than three times, so an interview that follows the steps ends.
-- An answer or a conversation is refused exactly when it's invalid, and a refusal changes nothing.
-- No call panics.
 
-Those would all hold of a library that always asked for a photograph. That it identifies birds is
-only tested, against a plain model and with simulated volunteers. So are the order of the ranking,
-the chances, the choice of questions, the revisiting of contradictions, the refusal of bad tables,
-that no rarity gets in by way of a group, and the C side.
+**The verdict**
+- A rarity is recorded as a species only if, for each other species, the volunteer is still sure of
+  something that fits the rarity and not that species, and answers about two traits mismatch it. A
+  group is recorded only if it holds a common species that fits as well as any species does.
+- If the bird is a common species and at most one answer is wrong, it's never recorded as another
+  species, or in a group that it isn't in. A wrong answer that's given again counts as two here.
+- It records a species, records a group or requests a photograph exactly when the rules above say
+  to, provided that the leader isn't eliminated and an answer fits it. Otherwise it's a photograph.
+  That the group is the smallest, and that a rarity it names is the likeliest, are only tested.
+- Enough evidence always gets a bird recorded, even with one trait mistaken. It's enough that an
+  answer fits the bird, that it leads every other species by 3 points (for a rarity, by 4 and a sure
+  answer), and that its odds are 10n times those of each, in a table of n species. This one is proved
+  for n up to a billion.
+
+**The interview**
+- It doesn't end while the leader mismatches a sure answer that stands, unless the volunteer has
+  repeated that answer, or its trait has had three. Only a new question comes before that revisit,
+  and not even that if no species fits all the sure answers. A `revisit` is only for such an answer.
+- Unless every species is eliminated, it doesn't end while an unasked trait differs between the
+  leader and a species that it doesn't lead safely. Nor does it end while such a trait has a sure
+  answer that's neither repeated nor the third.
+- No trait is asked about more than three times, so an interview that follows the steps ends. It ends
+  with what `birdid_verdict` gives.
+
+**Bad input**
+- A table, an answer or a conversation is refused exactly when it's invalid, and a refusal changes
+  nothing. `birdid_withdraw_answer` only checks that the id is there.
+- Every call ends, and none panics, as long as there's memory.
+
+## What's only tested
+
+- **Which question comes next,** which of several answers is gone back to first, and that nothing
+  needless is asked or confirmed. Every step of 2,500 random interviews is compared with a plain model
+  (tests/model.tests), as are rankings and verdicts. Their tables have up to 7 species, 5 traits and
+  3 seasons.
+- **That following the steps gathers enough evidence** to identify a bird, with simulated volunteers
+  who slip (tests/interviews.tests and hosts/c/scale.c).
+- **Which reason a refusal gives.**
+- **The C side,** including threads that share a guide. The proofs start from well-formed values. A
+  reply's `kind` is checked at run time, but a list's pointer and size have to be right.
+
+Nothing shows that the points and the 90% suit real volunteers.
 
 With 600 species and 40 traits, an interview averages 12 questions and a step takes under 1 ms. With
 11,000 and 100, a step averages about 8 ms (hosts/c/scale.c).
