@@ -3,8 +3,8 @@ import /core/answers { Reply }
 import /core/clues { Clue }
 import /core/guide { Guide }
 import ./birds {
-  back, bill, confirmed, crow, eye, field_gull, frost_gull, gulls, legs, sample_guide, sample_table,
-  size, some_gull, summer, sure, told, unsure, winter,
+  back, bill, confirmed, crow, eye, field_gull, frost_gull, gulls, harbor_gull, legs, sample_guide,
+  sample_table, size, some_gull, summer, sure, told, unsure, winter,
 }
 
 fn step_after(season: Int, replies: [(Int, Reply)]) -> Step {
@@ -36,6 +36,14 @@ test "a hunch that turns into a sure answer against the leader is revisited" {
   first = each(Reply.unsure(0), Reply.not_seen)
   replies = confirmed(back, 2) + confirmed(legs, 2) + [(size, first)] + sure(size, 0)
   expect step_after(summer, replies) == :revisit(said(size, 0))
+}
+
+test "a slip is revisited, though hunches or a confirmation came before it" {
+  seen = some_gull() + confirmed(legs, 0) + confirmed(bill, 0)
+  earlier = each(confirmed(eye, 0), unsure(eye, 0) + unsure(eye, 0), unsure(eye, 0) + sure(eye, 0))
+  slipped = seen + earlier + sure(eye, 2)
+  expect step_after(winter, slipped) == :revisit(said(eye, 2))
+  expect step_after(winter, slipped + confirmed(eye, 0)) == :conclude(:record_species(harbor_gull))
 }
 
 test "if the volunteer stands by one side of a contradiction, the other is revisited" {
