@@ -132,12 +132,13 @@ fn model_step(source: Table, talk: Conversation) -> Step {
       parting.push(trait)
     }
 
-    match talk.answers.filter(answer => answer.trait == trait).map(answer => answer.reply) {
-      [] => new.push(trait)
-      [:sure(value)] => open.push(Clue { trait, value, firmness: :sure })
-      [first, :sure(value)] if first != :sure(value) =>
-        open.push(Clue { trait, value, firmness: :sure })
-      else => {}
+    replies = talk.answers.filter(answer => answer.trait == trait).map(answer => answer.reply)
+    sure = replies.filter(reply => reply is :sure(_))
+    if replies.is_empty() { new.push(trait) }
+    if replies.last() is some(:sure(value))
+        and sure.count(reply => reply == :sure(value)) == 1
+        and Set.of(sure).size <= 2 {
+      open.push(Clue { trait, value, firmness: :sure })
     }
   }
 
