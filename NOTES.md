@@ -9,9 +9,9 @@
 - **Is one separating answer enough for a rarity?** The spec says that it's needed, and also that one
   answer may be mistaken. So it's needed but isn't enough: a rarity that differs from another species
   in only one trait always ends in a request for a photograph.
-- **Should a third answer that doesn't fit be put again?** Rule 5 asks both that the interview ends
-  and that any such answer is revisited. A trait is left alone once it has three answers, even ones
-  that nobody asked for, so a third that's sure and new stands unchecked, at 2 points.
+- **What if the volunteer is sure of three different values of one trait?** The third isn't put
+  again, and counts like any sure answer, even toward a rarity. It could instead count as unsure, or
+  be put again until a value is repeated, which could take as many questions as there are values.
 
 ## Rules that must always hold
 1. One answer that doesn't match my bird never eliminates it, even if I repeat that answer.
@@ -21,7 +21,7 @@
 4. One slip of mine never gets a common bird recorded as another species or in the wrong group, and
    never gets a false rarity recorded.
 5. The interview ends, and first any sure answer that doesn't fit the leading species is put to me
-   again.
+   again, unless I've already repeated it, or been sure of two other values of its trait.
 6. A bad table, or an answer that the table has no place for, is refused, changes nothing, and
    doesn't crash the count's server.
 

@@ -110,13 +110,14 @@ proved.stet, in the words of rules.stet and rules/.
 
 **The interview**
 - It doesn't end while the leader mismatches a sure answer that stands, unless the volunteer has
-  repeated that answer, or its trait has had three. Only a new question comes before that revisit,
-  and not even that if no species fits all the sure answers. A `revisit` is only for such an answer.
+  repeated that answer, or been sure of two other values of its trait. Only a new question comes
+  before that revisit, and not even that if no species fits all the sure answers. A `revisit` is only
+  for such an answer.
 - Unless every species is eliminated, it doesn't end while an unasked trait differs between the
   leader and a species that it doesn't lead safely. Nor does it end while such a trait has a sure
-  answer that's neither repeated nor the third.
-- No trait is asked about more than three times, so an interview that follows the steps ends. It ends
-  with what `birdid_verdict` gives.
+  answer that stands, with the same two exceptions.
+- An interview that follows the steps, from any conversation, asks about no trait more than three
+  times, so it ends. It ends with what `birdid_verdict` gives.
 
 **Bad input**
 - A table, an answer or a conversation is refused exactly when it's invalid, and a refusal changes

@@ -140,9 +140,9 @@ export fn next_step(guide: Guide, conversation: Conversation) -> Step fails Prob
   claim succeeds == rules.is_valid(guide, conversation)
   claim if succeeds and result is :conclude(ending) { ending == verdict(guide, conversation) }
 
-  // No trait is asked about more than three times, so an interview that follows the steps ends.
+  // proved.stet goes on from here to show that an interview which follows the steps ends.
   claim if succeeds and result.trait() is some(trait) {
-    0 <= trait < guide.traits.size and rules.times_answered(conversation.answers, trait) < 3
+    0 <= trait < guide.traits.size and rules.asks_left(conversation.answers, trait) > 0
   }
 
   claim if succeeds {

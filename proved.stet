@@ -1,8 +1,9 @@
-// A rule that takes several calls to state.
+// Rules that take several calls to state.
 
-import ./birdid { add_answer, ranking, withdraw_answer }
-import ./core/answers { Answer, Conversation }
+import ./birdid { add_answer, next_step, ranking, withdraw_answer }
+import ./core/answers { Answer, Conversation, Reply }
 import ./core/guide { Guide }
+import ./rules
 
 // One volunteer gives an answer, carries on, and then withdraws it. Another never gives it.
 pub fn withdrawal_leaves_no_trace(
@@ -27,4 +28,35 @@ pub fn withdrawal_leaves_no_trace(
   one = ranking(guide, withdrawn)
   other = ranking(guide, never_given)
   proof_only(identical(one, other))
+}
+
+// A server follows the steps from any conversation, and counts its questions about one trait. There
+// are at most three, whatever the replies and their ids, so the interview ends.
+pub fn times_asked(
+  guide: Guide,
+  start: Conversation,
+  replies: [(Int, Reply)],
+  watched: Int,
+) -> Int {
+  claim if succeeds { result <= 3 }
+
+  var talk = copy start, count = 0
+  for (id, reply) in replies {
+    invariant count + rules.asks_left(talk.answers, watched) <= 3
+
+    trait = next_step(guide, talk).trait() else break
+    answer = Answer { id, trait, reply }
+    proof an_answer_uses_up_an_ask(talk.answers, answer, watched)
+    add_answer(guide, edit talk, answer)
+    if trait == watched { count += 1 }
+  }
+
+  count
+}
+
+proof fn an_answer_uses_up_an_ask(said: [Answer], answer: Answer, trait: Int) {
+  spec before = rules.asks_left(said, trait)
+  spec after = rules.asks_left(said + [answer], trait)
+  claim if answer.trait != trait { after == before }
+  claim if answer.trait == trait and before > 0 { after < before }
 }

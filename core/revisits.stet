@@ -7,9 +7,6 @@ import ./guide { Guide }
 import ./questions { has_difference, tells_apart }
 import ./ranks { Rank, are_ranks_for }
 
-// A third time settles which of two different answers was the slip.
-const most_times_asked = 3
-
 // Returns whether every species is at odds with something that the volunteer is sure of.
 pub fn is_contradictory(guide: Guide, clues: [Clue]) -> Bool {
   proved require are_clues_for(guide, clues)
@@ -79,10 +76,22 @@ pub fn deciding_clue(guide: Guide, answers: [Answer], clues: [Clue], field: [Ran
 fn can_revisit(answers: [Answer], clue: Clue) -> Bool {
   claim result == is_open(answers, clue)
 
-  clue.firmness == :sure and answers.count(answer => answer.trait == clue.trait) < most_times_asked
+  clue.firmness == :sure and not is_third_value(answers, clue)
+}
+
+// Asking again settles which of two values was the slip, but after a third there's no point.
+fn is_third_value(answers: [Answer], clue: Clue) -> Bool {
+  claim result == rules.wavers(answers, clue.trait, clue.value)
+
+  other = answers.first_where(answer => disputes(answer, clue)) else return false
+  answers.any(answer => disputes(answer, clue) and answer.reply != other.reply)
+}
+
+fn disputes(answer: Answer, clue: Clue) -> Bool {
+  answer.trait == clue.trait and answer.reply is :sure(value) and value != clue.value
 }
 
 // Whether the clue is of an answer that `rules.is_unchecked` describes.
 spec fn is_open(said: [Answer], clue: Clue) -> Bool {
-  clue.firmness == :sure and rules.times_answered(said, clue.trait) < 3
+  clue.firmness == :sure and not rules.wavers(said, clue.trait, clue.value)
 }

@@ -29,6 +29,19 @@ pub spec fn is_unchecked(said: [Answer], at: Int) -> Bool {
     and not wavers(said, said[at].trait, value)
 }
 
+// The most times that a trait can still be asked about.
+pub spec fn asks_left(said: [Answer], trait: Int) -> Int {
+  claim 0 <= result <= 3
+
+  at = said.find_last_where(answer => answer.trait == trait) else return 3
+  if not is_unchecked(said, at) { return 0 }
+  if any earlier in said[..at] { earlier.trait == trait and earlier.reply is :sure(_) } {
+    1
+  } else {
+    2
+  }
+}
+
 pub spec fn has_unchecked_mismatch(guide: Guide, said: [Answer], species: Int) -> Bool {
   any at in 0..said.size {
     is_unchecked(said, at) and mismatches(guide, said[at], species)
