@@ -101,6 +101,32 @@ test "it checks for a rare look-alike before it records a common species" {
   expect step_after(winter, unchecked) == :conclude(:record_species(harbor_gull))
 }
 
+// Returns a guide to these birds, which show 1 for every trait, and to two far likelier ones. Both
+// differ from them in the first two traits, and only the less likely one in the third.
+fn beside_two_likelier(birds: [Species]) -> Guide {
+  likelier = [species([[0], [0], [1]], [3600], []), species([[0], [0], [0]], [3000], [])]
+  Guide.new(Table {
+    traits: List.filled(3, Trait { value_count: 2, ease: 50 }),
+    species: birds + likelier,
+    season_count: 1,
+    rare_below: 10,
+  })
+}
+
+test "it asks for more if that could bring a rarity up to 90%" {
+  guide = beside_two_likelier([species([[1], [1], [1]], [9], [])])
+  seen = confirmed(0, 1) + confirmed(1, 1)
+  expect next_step(guide, told(0, seen)) == :ask(2)
+  expect next_step(guide, told(0, seen + sure(2, 1))) == :conclude(:record_species(0))
+}
+
+test "it asks for more if that could bring a group up to 90%" {
+  guide = beside_two_likelier(List.filled(2, species([[1], [1], [1]], [300], [warblers])))
+  seen = confirmed(0, 1) + [(1, Reply.not_seen)]
+  expect next_step(guide, told(0, seen)) == :ask(2)
+  expect next_step(guide, told(0, seen + sure(2, 1))) == :conclude(:record_group(warblers))
+}
+
 test "even with one species, it asks until something fits" {
   var source = sample_table()
   source.species.truncate(1)
