@@ -5,6 +5,7 @@ import /birdid { add_answer, next_step, ranking, verdict }
 import /core/answers { Answer, Conversation, Reply }
 import /core/guide { Guide, Table }
 import /core/verdicts { Verdict }
+import ./birds { told }
 import ./worlds { random_table, rare_below, trait_count }
 
 // Runs an interview to its end. `reply` is given the question's number and its trait.
@@ -53,6 +54,49 @@ test "a common bird that can be told apart is picked out, wherever one slip fall
         expect ranks.all(rank => rank.species == bird or rank.doubt >= truth.doubt + 3)
         expect (ending == :record_species(bird)) == (truth.share >= 0.9)
         if ending == :record_species(bird) { recorded += 1 }
+      }
+    }
+  }
+
+  expect recorded > 3000
+}
+
+// Returns how many species a verdict leaves open. A photograph says less than any group does.
+fn breadth(source: Table, ending: Verdict) -> Int {
+  match ending {
+    :record_species(_) => 0
+    :record_group(group) => source.species.count(bird => bird.groups.has(group))
+    :request_photo(_) => source.species.size + 1
+  }
+}
+
+// Returns a true reply about a trait with these values, from someone who may not have seen it well.
+fn true_reply(edit rng: random.Rng, values: [Int]) -> Reply {
+  value = values[rng.below(values.size)]
+  match rng.below(8) {
+    0 => :not_seen
+    1 => :unsure(value)
+    else => :sure(value)
+  }
+}
+
+test "an interview records as much as asking every question twice would" {
+  var rng = random.new(4), recorded = 0
+  for _ in 0..4000 {
+    var source = random_table(edit rng)
+
+    // A wide spread leaves many birds close to 90%, where the last question matters.
+    for edit bird in source.species { bird.likelihoods[0] = rng.below(4.pow(1 + rng.below(6))) }
+
+    guide = Guide.new(source)
+    for bird in source.species {
+      known = List.filled_by(trait_count, trait => (trait, true_reply(edit rng, bird.shows[trait])))
+      (_, ending) = interview(guide, 0, (_, trait) => known[trait].1)
+      best = verdict(guide, told(0, known + known))
+      expect breadth(source, ending) <= breadth(source, best)
+      if best is :record_species(_) {
+        expect ending == best
+        recorded += 1
       }
     }
   }
