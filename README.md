@@ -70,7 +70,8 @@ whose `kind` isn't one of the three, aborts the process unless the call is insid
   point if it's unsure, 2 if it's sure, and 3 if the volunteer has been sure of it twice. Each point
   divides the species' seasonal likelihood by 4, and 4 points eliminate it.
 - **Questions.** It asks what's expected to reveal the most, times how easy it is to observe, for as
-  long as a question could part the leader from a close rival, however rare.
+  long as a question could part the leader from a close rival, however rare, or could bring the
+  leader or one of its groups up to 90%.
 - **A common species** is recorded if it has a 90% chance, leads every other common species by 3
   points, and fits no worse than any rarity.
 - **A rarity** is recorded if it has a 90% chance, leads every other species by 4 points, and is
@@ -131,7 +132,8 @@ proved.stet, in the words of rules.stet and rules/.
   (tests/model.tests), as are rankings and verdicts. Their tables have up to 7 species, 5 traits and
   3 seasons.
 - **That following the steps gathers enough evidence** to identify a bird, with simulated volunteers
-  who slip (tests/interviews.tests and hosts/c/scale.c).
+  who slip (tests/interviews.tests and hosts/c/scale.c). One who doesn't slip gets as definite a
+  record as they would by answering every question twice.
 - **Which reason a refusal gives.**
 - **The C side,** including threads that share a guide. The proofs start from well-formed values. A
   reply's `kind` is checked at run time, but a list's pointer and size have to be right.

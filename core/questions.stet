@@ -5,7 +5,7 @@ import ./answers { Answer }
 import ./clues { Clue, are_clues_for, has_fit, sum_up }
 import ./guide { Guide }
 import ./ranks { Rank, are_ranks_for }
-import ./verdicts { is_far_ahead, is_supported, is_well_clear, recording_share }
+import ./verdicts { group_share, is_far_ahead, is_supported, is_well_clear, recording_share }
 
 // Scores this close are a tie. Rounding gives even a trait that reveals nothing a tiny score, of
 // either sign, which would otherwise choose the question.
@@ -19,16 +19,33 @@ pub fn contenders(guide: Guide, clues: [Clue], ranks: [Rank]) -> List<Rank> {
   claim holds_close_rivals(guide, clues, ranks, result)
 
   leader = ranks[0]
+  enough = share_to_cover(guide, ranks)
   var found: List<Rank> = [leader], share_above = leader.share
   for rival in ranks[1..] {
-    if share_above < recording_share or not is_well_clear(guide, clues, leader, rival) {
-      found.push(rival)
-    }
+    if share_above < enough or not is_well_clear(guide, clues, leader, rival) { found.push(rival) }
 
     share_above += rival.share
   }
 
   found
+}
+
+// Returns the share that the contenders have to hold between them. If the leader or one of its
+// groups falls short of being recorded, then ruling out all the rest mustn't be enough to lift it
+// there, or a question about them could have settled the bird.
+fn share_to_cover(guide: Guide, ranks: [Rank]) -> F64 {
+  proved require are_ranks_for(guide, ranks)
+
+  leader = ranks[0]
+  var shares = guide.species[leader.species].groups.map(group => group_share(guide, ranks, group))
+  shares.push(leader.share)
+
+  var enough = recording_share
+  for share in shares {
+    if share < recording_share { enough = max(enough, share / recording_share) }
+  }
+
+  enough
 }
 
 spec fn holds_close_rivals(guide: Guide, clues: [Clue], ranks: [Rank], field: [Rank]) -> Bool {

@@ -176,11 +176,16 @@ fn can_record_group(guide: Guide, ranks: [Rank], group: Int) -> Bool {
   claim result == rules.is_clear_group(guide, ranks, group)
 
   best = ranks.min_by(rank => rank.doubt) else panic("a guide has a species")
-  share = ranks.sum(rank => if guide.is_in(rank.species, group) { rank.share } else { 0.0 })
-  share >= recording_share
+  group_share(guide, ranks, group) >= recording_share
     and ranks.all(
       rank => guide.is_in(rank.species, group)
         or rank.is_rare
         or rank.doubt - best.doubt >= safe_lead
     )
+}
+
+pub fn group_share(guide: Guide, ranks: [Rank], group: Int) -> F64 {
+  proved require are_ranks_for(guide, ranks)
+
+  ranks.sum(rank => if guide.is_in(rank.species, group) { rank.share } else { 0.0 })
 }

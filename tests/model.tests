@@ -89,14 +89,19 @@ fn model_verdict(source: Table, talk: Conversation) -> Verdict {
   :request_photo(:too_uncertain)
 }
 
-// Returns the species that are worth asking about: the likeliest 90%, and the leader's close
-// rivals.
+// Returns the species that are worth asking about: the likeliest 90%, the leader's close rivals,
+// and any that, with those below it, is all that keeps the leader or a group of its under 90%.
 fn model_contenders(source: Table, talk: Conversation) -> List<Entry> {
   entries = model_ranking(source, talk)
   top = entries[0]
   total = entries.sum(entry => entry.weight)
+  hopes = [top.weight] + top.bird.groups.map(
+    group => entries.filter(entry => entry.bird.groups.has(group)).sum(entry => entry.weight)
+  )
   places = List.filled_by(entries.size, at => at).filter(at => {
-    10 * entries[..at].sum(entry => entry.weight) < 9 * total
+    above = entries[..at].sum(entry => entry.weight)
+    10 * above < 9 * total
+      or hopes.any(weight => 9 * above <= 10 * weight < 9 * total)
       or not is_far_ahead(talk.answers, top, entries[at])
   })
 
