@@ -37,6 +37,9 @@ expect_ending summer "Please send a photograph: it matches nothing in the table.
   yellow pigeon yellow pigeon red red
 expect_ending summer "Please send a photograph: there's too little to go on." white stop
 
+# Half of a command isn't obeyed.
+expect_ending summer "Record: Soot Crow" black black "undo 1 2" trees
+
 # A country's birds, and then about as many species as the world has.
 compile scale
 dist/scale 600 40 500
