@@ -40,6 +40,18 @@ expect_ending summer "Please send a photograph: there's too little to go on." wh
 # Half of a command isn't obeyed.
 expect_ending summer "Record: Soot Crow" black black "undo 1 2" trees
 
+# Usage: expect_refused FORMAT. The line that it prints has to do just what an empty line does.
+expect_refused() {
+  printf 'black\n\nranking\n' | dist/interview summer > dist/wanted
+  printf "black\n$1\nranking\n" | dist/interview summer | diff dist/wanted -
+}
+
+# Only a whole line counts, whatever is before or after the part that makes sense.
+for line in black "black?" - stop ranking "undo 1"; do
+  for extra in x " 2" '\000x' '\rx'; do expect_refused "$line$extra"; done
+  for width in 1 98 99 100 198 5000; do expect_refused "%0${width}d$line"; done
+done
+
 # A country's birds, and then about as many species as the world has.
 compile scale
 dist/scale 600 40 500
