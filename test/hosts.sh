@@ -37,6 +37,9 @@ expect_ending summer "Please send a photograph: it matches nothing in the table.
   yellow pigeon yellow pigeon red red
 expect_ending summer "Please send a photograph: there's too little to go on." white stop
 
+# A line may end in CR LF.
+expect_ending summer "Record: Soot Crow" "$(printf 'black\r')" black trees
+
 # Half of a command isn't obeyed.
 expect_ending summer "Record: Soot Crow" black black "undo 1 2" trees
 

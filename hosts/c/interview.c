@@ -48,6 +48,27 @@ static void print_verdict(birdid_Verdict verdict) {
   }
 }
 
+// Reads a whole line, or returns false if there are no more. One that can't be held as a string
+// comes back empty, so that no part of it can pass for an answer.
+static bool read_line(char *line, size_t room) {
+  size_t size = 0;
+  int next;
+  for (; (next = getchar()) != EOF && next != '\n'; size++) {
+    if (size < room) line[size] = next;
+  }
+  if (next == EOF && size == 0) return false;
+
+  if (size >= room || memchr(line, 0, size)) size = 0;
+  if (size > 0 && line[size - 1] == '\r') size--;
+  line[size] = 0;
+  return true;
+}
+
+static bool parse_undo(const char *line, int64_t *id) {
+  char extra;
+  return sscanf(line, "undo %18" SCNd64 " %c", id, &extra) == 1;
+}
+
 // Returns false if the line isn't one of the trait's choices.
 static bool parse_reply(const char *line, int64_t trait, birdid_Reply *reply) {
   if (!strcmp(line, "-")) {
@@ -82,14 +103,12 @@ static bool interview(const birdid_Guide *guide, birdid_Conversation *talk) {
     print_question(&step, answer.trait, id);
 
     char line[100];
-    if (!fgets(line, sizeof line, stdin)) break;
-    line[strcspn(line, "\r\n")] = 0;
-    if (!strcmp(line, "stop")) break;
+    if (!read_line(line, sizeof line) || !strcmp(line, "stop")) break;
 
     int64_t withdrawn;
     if (!strcmp(line, "ranking")) {
       print_ranking(guide, talk);
-    } else if (sscanf(line, "undo %18" SCNd64, &withdrawn) == 1) {
+    } else if (parse_undo(line, &withdrawn)) {
       bool is_done = birdid_withdraw_answer(talk, withdrawn).kind == birdid_NothingOrProblem_ok;
       puts(is_done ? "Withdrawn." : "There's no such answer.");
     } else if (parse_reply(line, answer.trait, &answer.reply)) {
