@@ -55,6 +55,16 @@ for line in black "black?" - stop ranking "undo 1"; do
   for width in 1 98 99 100 198 5000; do expect_refused "%0${width}d$line"; done
 done
 
+# A failed read isn't a volunteer who has left, and a verdict that wasn't written isn't a success.
+status=0
+dist/interview summer < . > dist/transcript 2> dist/errors || status=$?
+[ "$status $(cat dist/errors)" = "1 The answers couldn't be read." ]
+[ "$(grep -c -e Record -e photograph dist/transcript)" = 0 ]
+
+status=0
+echo stop | dist/interview summer >&- 2> dist/errors || status=$?
+[ "$status $(cat dist/errors)" = "1 The interview couldn't be written." ]
+
 # A country's birds, and then about as many species as the world has.
 compile scale
 dist/scale 600 40 500
