@@ -56,7 +56,7 @@ static bool read_line(char *line, size_t room) {
   for (; (next = getchar()) != EOF && next != '\n'; size++) {
     if (size < room) line[size] = next;
   }
-  if (next == EOF && size == 0) return false;
+  if (next == EOF && (size == 0 || ferror(stdin))) return false;
 
   if (size >= room || memchr(line, 0, size)) size = 0;
   if (size > 0 && line[size - 1] == '\r') size--;
@@ -88,15 +88,16 @@ static bool parse_reply(const char *line, int64_t trait, birdid_Reply *reply) {
   return false;
 }
 
-// Asks until there's a verdict. Returns false if the library refuses the conversation.
-static bool interview(const birdid_Guide *guide, birdid_Conversation *talk) {
+// Asks until there's a verdict. Returns what went wrong, or NULL.
+static const char *interview(const birdid_Guide *guide, birdid_Conversation *talk) {
+  const char *refused = "The conversation was refused.";
   for (int64_t id = 1;;) {
     birdid_StepOrProblem next = birdid_next_step(guide, talk);
-    if (next.kind != birdid_StepOrProblem_ok) return false;
+    if (next.kind != birdid_StepOrProblem_ok) return refused;
     birdid_Step step = next.ok;
     if (step.kind == birdid_Step_conclude) {
       print_verdict(step.conclude);
-      return true;
+      return NULL;
     }
 
     birdid_Answer answer = {.id = id, .trait = birdid_Step_trait(&step).value};
@@ -112,17 +113,18 @@ static bool interview(const birdid_Guide *guide, birdid_Conversation *talk) {
       bool is_done = birdid_withdraw_answer(talk, withdrawn).kind == birdid_NothingOrProblem_ok;
       puts(is_done ? "Withdrawn." : "There's no such answer.");
     } else if (parse_reply(line, answer.trait, &answer.reply)) {
-      if (birdid_add_answer(guide, talk, &answer).kind != birdid_NothingOrProblem_ok) return false;
+      if (birdid_add_answer(guide, talk, &answer).kind != birdid_NothingOrProblem_ok) return refused;
       id++;
     } else {
       fputs(help, stdout);
     }
   }
 
+  if (ferror(stdin)) return "The answers couldn't be read.";
   birdid_VerdictOrProblem early = birdid_verdict(guide, talk);
-  if (early.kind != birdid_VerdictOrProblem_ok) return false;
+  if (early.kind != birdid_VerdictOrProblem_ok) return refused;
   print_verdict(early.ok);
-  return true;
+  return NULL;
 }
 
 int main(int argc, char **argv) {
@@ -140,9 +142,10 @@ int main(int argc, char **argv) {
   }
 
   fputs(help, stdout);
-  bool is_finished = interview(&guide.ok, &talk);
-  if (!is_finished) fputs("The conversation was refused.\n", stderr);
+  const char *problem = interview(&guide.ok, &talk);
+  if (fflush(stdout) || ferror(stdout)) problem = "The interview couldn't be written.";
+  if (problem) fprintf(stderr, "%s\n", problem);
   birdid_drop_Conversation(&talk);
   birdid_drop_Guide(&guide.ok);
-  return !is_finished;
+  return problem != NULL;
 }
