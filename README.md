@@ -91,7 +91,7 @@ proved.stet, in the words of rules.stet and rules/.
 - A species that mismatches answers about just one trait, however often, is never eliminated. It
   keeps at least a 64th of the chance that the season alone gives it, and stays ahead of each species
   that's eliminated, or over 64 times less likely in the season. To allow for rounding, the claim's
-  64 is 64.001.
+  64 is 64.001. Here and below, a mismatch doesn't count once a later answer has overridden it.
 - Withdrawing an answer gives exactly the ranking that there would have been without it, whatever
   was answered in between.
 
@@ -100,7 +100,7 @@ proved.stet, in the words of rules.stet and rules/.
   something that fits the rarity and not that species, and answers about two traits mismatch it. A
   group is recorded only if it holds a common species that fits as well as any species does.
 - If the bird is a common species and at most one answer is wrong, it's never recorded as another
-  species, or in a group that it isn't in. A wrong answer that's given again counts as two here.
+  species, or in a group that it isn't in. Being sure of the same wrong answer twice counts as two.
 - It records a species, records a group or requests a photograph exactly when the rules above say
   to, provided that the leader isn't eliminated and an answer fits it. Otherwise it's a photograph.
   That the group is the smallest, and that a rarity it names is the likeliest, are only tested.

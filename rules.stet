@@ -61,10 +61,13 @@ pub spec fn mismatches(guide: Guide, answer: Answer, species: Int) -> Bool {
   }
 }
 
+// An answer that has since been corrected doesn't count.
 pub spec fn mismatches_two_traits(guide: Guide, said: [Answer], species: Int) -> Bool {
   any first in 0..said.size {
     any second in 0..said.size {
       said[first].trait != said[second].trait
+        and stands(said, first)
+        and stands(said, second)
         and mismatches(guide, said[first], species)
         and mismatches(guide, said[second], species)
     }

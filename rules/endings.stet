@@ -17,18 +17,18 @@ pub spec fn guards_rarities(guide: Guide, conversation: Conversation, ending: Ve
   }
 }
 
+// Whether two answers that stand are against the species, or one that's sure and was given twice.
 pub spec fn mismatches_twice(guide: Guide, said: [Answer], species: Int) -> Bool {
-  any first in 0..said.size {
-    any second in 0..said.size {
-      first != second
-        and mismatches(guide, said[first], species)
-        and mismatches(guide, said[second], species)
-    }
+  mismatches_two_traits(guide, said, species) or any at in 0..said.size {
+    stands(said, at)
+      and said[at].reply is :sure(_)
+      and is_repeated(said, at)
+      and mismatches(guide, said[at], species)
   }
 }
 
-// Whichever common species the bird really was, if at most one answer about it was wrong, then
-// what's recorded is true.
+// Whichever common species the bird really was, if at most one wrong answer is left uncorrected,
+// then what's recorded is true.
 pub spec fn survives_a_slip(guide: Guide, conversation: Conversation, ending: Verdict) -> Bool {
   every bird in 0..guide.species.size {
     is_rare(guide, bird, conversation.season)
