@@ -12,6 +12,9 @@
 - **What if the volunteer is sure of three different values of one trait?** The third isn't put
   again, and counts like any sure answer, even toward a rarity. It could instead count as unsure, or
   be put again until a value is repeated, which could take as many questions as there are values.
+- **Should the server survive a malformed call without `birdid_TRY`?** A reply whose `kind` doesn't
+  exist aborts it, and so does adding an answer by a pointer into the same conversation. Refusing
+  those would change the C interface, to a plain number for `kind` and an answer passed by value.
 
 ## Rules that must always hold
 1. One answer that doesn't match my bird never eliminates it, even if I repeat that answer.

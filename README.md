@@ -61,8 +61,9 @@ int main(void) {
 Give a list of your own a `capacity` of 0. Once a conversation has been passed to `birdid_add_answer`
 or `birdid_withdraw_answer`, its answers are the library's copy, which `birdid_drop_Conversation` frees.
 
-A bad table, season, trait, value or id comes back as a failure. Running out of memory, or a reply
-whose `kind` isn't one of the three, aborts the process unless the call is inside `birdid_TRY`.
+A bad table, season, trait, value or id comes back as a failure. Three things abort the process unless
+the call is inside `birdid_TRY`: running out of memory, a reply whose `kind` isn't one of the three,
+and giving `birdid_add_answer` a pointer into the conversation's own answers.
 
 ## How it decides
 
@@ -123,7 +124,7 @@ proved.stet, in the words of rules.stet and rules/.
 **Bad input**
 - A table, an answer or a conversation is refused exactly when it's invalid, and a refusal changes
   nothing. `birdid_withdraw_answer` only checks that the id is there.
-- Every call ends, and none panics, as long as there's memory.
+- Every call ends, and none panics, apart from the three aborts above.
 
 ## What's only tested
 

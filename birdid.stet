@@ -35,7 +35,8 @@ export fn Step.trait(self) -> Int? {
 }
 
 // Adds an answer about any trait, whether or not it was asked for. It overrides earlier answers
-// about that trait, which stay in the conversation in case this one is withdrawn.
+// about that trait, which stay in the conversation in case this one is withdrawn. From C, the
+// answer mustn't point into the conversation's own list.
 export fn add_answer(guide: Guide, edit conversation: Conversation, answer: Answer) fails Problem {
   claim terminates
   claim succeeds

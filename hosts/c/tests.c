@@ -91,6 +91,18 @@ static void test_malformed_replies(const birdid_Guide *guide) {
   EXPECT(birdid_next_step(guide, &talk).kind == birdid_StepOrProblem_ok);
 }
 
+// A pointer into the list that's being edited stops the call, but a copy is just refused.
+static void test_answer_from_the_conversation(const birdid_Guide *guide) {
+  birdid_Conversation talk = {.season = SUMMER};
+  birdid_Answer answer = sure(1, LEGS, PINK);
+  EXPECT(birdid_add_answer(guide, &talk, &answer).kind == birdid_NothingOrProblem_ok);
+
+  answer = talk.answers.data[0];
+  expect_refusal(birdid_add_answer(guide, &talk, &answer), birdid_Problem_repeated_id);
+  EXPECT(birdid_TRY(NULL, birdid_add_answer(guide, &talk, &talk.answers.data[0])) != birdid_RETURNED);
+  birdid_drop_Conversation(&talk);
+}
+
 static birdid_Verdict interview_truthfully(const birdid_Guide *guide, int64_t bird) {
   birdid_Conversation talk = {.season = SUMMER};
   for (int64_t id = 0;; id++) {
@@ -138,6 +150,7 @@ int main(void) {
   test_saved_conversation(&made.ok);
   test_bad_answers(&made.ok);
   test_malformed_replies(&made.ok);
+  test_answer_from_the_conversation(&made.ok);
   test_threads_share_a_guide(&made.ok);
 
   birdid_drop_Guide(&made.ok);
