@@ -1,6 +1,10 @@
 # Notes
 
 ## Open questions about the spec
+- **Is a mistake that the volunteer repeats still one mistake?** It never eliminates the bird or makes
+  a rarity, but it can get the wrong common species or group recorded: say twice that a Harbor Gull
+  had yellow legs, and it's a Field Gull. Requiring two traits would stop that, but species that
+  differ in only one could then never be recorded as more than their group.
 - **Which species are rare?** The table has only likelihoods, so it also gives a threshold,
   `rare_below`. A species is rare in each season in which its likelihood is under that, so a summer
   visitor can be a rarity in winter.
@@ -9,6 +13,9 @@
 - **Is one separating answer enough for a rarity?** The spec says that it's needed, and also that one
   answer may be mistaken. So it's needed but isn't enough: a rarity that differs from another species
   in only one trait always ends in a request for a photograph.
+- **Can a trait that isn't known separate a rarity?** The table lists all its values, just as for one
+  that varies, so any answer fits. A little-known rarity can then be recorded only because the
+  answers rule out everything else. It could instead take a trait for which it lists fewer than all.
 - **What if the volunteer is sure of three different values of one trait?** The third isn't put
   again, and counts like any sure answer, even toward a rarity. It could instead count as unsure, or
   be put again until a value is repeated, which could take as many questions as there are values.
@@ -22,7 +29,7 @@
    rarity and not that species.
 3. If I withdraw an answer, the ranking is exactly what it would be had I never given it.
 4. One slip of mine never gets a common bird recorded as another species or in the wrong group, and
-   never gets a false rarity recorded.
+   never gets a false rarity recorded. The first half doesn't hold if I repeat the slip.
 5. The interview ends, and first any sure answer that doesn't fit the leading species is put to me
    again, unless I've already repeated it, or been sure of two other values of its trait.
 6. A bad table, or an answer that the table has no place for, is refused, changes nothing, and
@@ -33,8 +40,8 @@
   leader, or if the verdict may turn on it.
 - Only sure answers are revisited or confirmed. An unsure one is left as it is, and a trait that
   wasn't seen isn't asked again.
-- A contradiction is revisited at once if no species fits all the sure answers. Otherwise it waits
-  until the new questions have run out.
+- An answer against the leader is revisited at once if no species fits all the sure answers.
+  Otherwise it waits until the new questions have run out.
 - Once every species is eliminated, nothing new is asked. A photograph is requested unless going back
   over the answers revives one.
 - Nothing is recorded until at least one answer fits the leader, however likely the season makes it.
@@ -44,6 +51,7 @@
 - A tie between species goes to the better fit, and then to the table's order. One between questions
   goes to the easier, and then to the table's order, and scores within a billionth count as a tie.
   One between groups goes to the first that the leader lists.
-- A repeated answer is two answers, and each is withdrawn by its own id.
+- A repeated answer is two answers, and each is withdrawn by its own id. A withdrawn id is forgotten,
+  so a message that's delivered again after that is taken as new.
 - A species lists at least one value for every trait, and lists them all if the trait isn't known.
 - A trait has at most 65,535 values. There's no other limit on the table's size.

@@ -128,10 +128,9 @@ proved.stet, in the words of rules.stet and rules/.
 
 ## What's only tested
 
-- **Which question comes next,** which of several answers is gone back to first, and that nothing
-  needless is asked or confirmed. Every step of 2,500 random interviews is compared with a plain model
-  (tests/model.tests), as are rankings and verdicts. Their tables have up to 7 species, 5 traits and
-  3 seasons.
+- **Which question comes next,** and which of several answers is gone back to first. Every step of
+  2,500 random interviews is compared with a plain model (tests/model.tests), as are rankings and
+  verdicts. Their tables have up to 7 species, 5 traits and 3 seasons.
 - **That following the steps gathers enough evidence** to identify a bird, with simulated volunteers
   who slip (tests/interviews.tests and hosts/c/scale.c). One who doesn't slip gets as definite a
   record as they would by answering every question twice.
@@ -139,7 +138,8 @@ proved.stet, in the words of rules.stet and rules/.
 - **The C side,** including threads that share a guide. The proofs start from well-formed values. A
   reply's `kind` is checked at run time, but a list's pointer and size have to be right.
 
-Nothing shows that the points and the 90% suit real volunteers.
+Nothing shows that the points and the 90% suit real volunteers. It doesn't look ahead, so it now and
+then asks or confirms something that can't change the verdict.
 
 With 600 species and 40 traits, an interview averages 12 questions and a step takes under 1 ms. With
 11,000 and 100, a step averages about 8 ms (hosts/c/scale.c).
