@@ -92,13 +92,21 @@ pub spec fn is_rare(guide: Guide, species: Int, season: Int) -> Bool {
     and likelihood < guide.rare_below
 }
 
-// Whether the volunteer is still sure of something that one species shows and the other doesn't.
+// Whether some answer about this trait wouldn't fit the species.
+pub spec fn can_mismatch(guide: Guide, species: Int, trait: Int) -> Bool {
+  guide.traits.get(trait) is some(asked)
+    and any value in 0..asked.value_count { not shows(guide, species, trait, value) }
+}
+
+// Whether the volunteer is still sure of something that one species shows and the other doesn't, in
+// a trait where another answer would have counted against the first.
 pub spec fn is_separated(guide: Guide, said: [Answer], species: Int, other: Int) -> Bool {
   any at in 0..said.size {
     stands(said, at)
       and said[at].reply is :sure(value)
       and shows(guide, species, said[at].trait, value)
       and not shows(guide, other, said[at].trait, value)
+      and can_mismatch(guide, species, said[at].trait)
   }
 }
 

@@ -6,7 +6,7 @@ import /core/answers { Answer, Conversation, Reply }
 import /core/guide { Guide, Table }
 import /core/verdicts { Verdict }
 import ./birds { told }
-import ./worlds { random_table, rare_below, trait_count }
+import ./worlds { little_known_table, random_table, rare_below, trait_count }
 
 // Runs an interview to its end. `reply` is given the question's number and its trait.
 fn interview(guide: Guide, season: Int, reply: fn(Int, Int) -> Reply) -> (Conversation, Verdict) {
@@ -124,6 +124,27 @@ test "a mistake that the volunteer insists on never eliminates the bird, or make
       }
     }
   }
+}
+
+test "a bird that's unlike a rarity in all that's known of it is never recorded as that rarity" {
+  var rng = random.new(5), suspected = 0
+  for _ in 0..3000 {
+    source = little_known_table(edit rng)
+    guide = Guide.new(source)
+    for rarity, species in source.species {
+      if species.likelihoods[0] >= rare_below or source.species.size == 1 { continue }
+
+      // It's an escape, which the table needn't have.
+      seen = species.shows.map(
+        values => [0, 1, 2].first_where(value => not values.has(value)) else rng.below(3)
+      )
+      (_, ending) = interview(guide, 0, (_, trait) => :sure(seen[trait]))
+      expect ending != :record_species(rarity)
+      if ending == :request_photo(:possible_rarity(rarity)) { suspected += 1 }
+    }
+  }
+
+  expect suspected > 100
 }
 
 test "whatever is answered, it ends, with no sure answer against the leader left unchecked" (

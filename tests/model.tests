@@ -6,7 +6,7 @@ import /core/answers { Answer, Conversation }
 import /core/clues { Clue }
 import /core/guide { Guide, Species, Table }
 import /core/verdicts { Verdict }
-import ./worlds { random_conversation, random_reply, random_table, rare_below }
+import ./worlds { little_known_table, random_conversation, random_reply, random_table, rare_below }
 
 // Returns the points that the answer at this place counts against a species.
 fn points(answers: [Answer], at: Int, bird: Species) -> Int {
@@ -48,8 +48,13 @@ fn fitting_places(answers: [Answer], bird: Species) -> List<Int> {
 fn is_far_ahead(answers: [Answer], top: Entry, rival: Entry) -> Bool {
   if not top.is_rare { return rival.doubt >= top.doubt + 3 }
   rival.doubt >= top.doubt + 4
-    and fitting_places(answers, top.bird).any(at => points(answers, at, rival.bird) >= 2)
+    and fitting_places(answers, top.bird).any(
+      at => points(answers, at, rival.bird) >= 2 and not lists_all(top.bird, answers[at].trait)
+    )
 }
+
+// Each trait of a random table has three values.
+fn lists_all(bird: Species, trait: Int) -> Bool { bird.shows[trait].sorted() == [0, 1, 2] }
 
 fn model_verdict(source: Table, talk: Conversation) -> Verdict {
   answers = talk.answers
@@ -179,8 +184,8 @@ fn model_question(source: Table, field: [Entry], useful: [Int]) -> Int {
 
 test "the ranking and the verdict agree with the model" {
   var rng = random.new(1)
-  for _ in 0..5000 {
-    source = random_table(edit rng)
+  for round in 0..10_000 {
+    source = if round < 5000 { random_table(edit rng) } else { little_known_table(edit rng) }
     talk = random_conversation(edit rng, source)
     guide = Guide.new(source)
 
@@ -203,8 +208,8 @@ test "the ranking and the verdict agree with the model" {
 
 test "each step of an interview agrees with the model" {
   var rng = random.new(3), steps = List<Step>()
-  for _ in 0..2500 {
-    source = random_table(edit rng)
+  for round in 0..5000 {
+    source = if round < 2500 { random_table(edit rng) } else { little_known_table(edit rng) }
     guide = Guide.new(source)
     bird = source.species[rng.below(source.species.size)]
 

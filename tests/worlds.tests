@@ -31,6 +31,20 @@ pub fn random_table(edit rng: random.Rng) -> Table {
   Table { traits, species, season_count, rare_below }
 }
 
+// Returns a table that lists every value for about half of the traits of a species that can be
+// rare.
+pub fn little_known_table(edit rng: random.Rng) -> Table {
+  var source = random_table(edit rng)
+  for edit bird in source.species {
+    if bird.likelihoods.all(likelihood => likelihood >= rare_below) { continue }
+    for edit values in bird.shows {
+      if rng.below(2) == 0 { values = [0, 1, 2] }
+    }
+  }
+
+  source
+}
+
 fn random_values(edit rng: random.Rng) -> List<Int> {
   value = rng.below(3)
   match rng.below(12) {
