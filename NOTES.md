@@ -13,9 +13,6 @@
 - **Is one separating answer enough for a rarity?** The spec says that it's needed, and also that one
   answer may be mistaken. So it's needed but isn't enough: a rarity that differs from another species
   in only one trait always ends in a request for a photograph.
-- **Can a trait that isn't known separate a rarity?** The table lists all its values, just as for one
-  that varies, so any answer fits. A little-known rarity can then be recorded only because the
-  answers rule out everything else. It could instead take a trait for which it lists fewer than all.
 - **What if the volunteer is sure of three different values of one trait?** The third isn't put
   again, and counts like any sure answer, even toward a rarity. It could instead count as unsure, or
   be put again until a value is repeated, which could take as many questions as there are values.
@@ -26,7 +23,7 @@
 ## Rules that must always hold
 1. One answer that doesn't match my bird never eliminates it, even if I repeat that answer.
 2. A rarity is never recorded unless, for each common species, I'm sure of something that fits the
-   rarity and not that species.
+   rarity and not that species, in a trait where some other answer wouldn't have fitted the rarity.
 3. If I withdraw an answer, the ranking is exactly what it would be had I never given it.
 4. One slip of mine never gets a common bird recorded as another species or in the wrong group, and
    never gets a false rarity recorded. The first half doesn't hold if I repeat the slip.

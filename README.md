@@ -76,8 +76,11 @@ and giving `birdid_add_answer` a pointer into the conversation's own answers.
 - **A common species** is recorded if it has a 90% chance, leads every other common species by 3
   points, and fits no worse than any rarity.
 - **A rarity** is recorded if it has a 90% chance, leads every other species by 4 points, and is
-  separated from each by a sure answer. So the rarer it is, the more it takes. If it falls short, but
-  fits better than any common species, a photograph is requested.
+  separated from each. So the rarer it is, the more it takes. If it falls short, but fits better than
+  any common species, a photograph is requested.
+- **An answer separates** a rarity from another species if it's sure, fits the rarity, doesn't fit the
+  other, and is about a trait for which the rarity lists fewer than all the values. If it lists them
+  all, whether the trait varies or isn't known, the answer still gives other species their points.
 - **A group** is recorded otherwise: the leader's smallest that has a 90% chance, and holds each
   common species that's less than 3 points behind the best fit. Failing that, it's a photograph.
 
@@ -98,17 +101,18 @@ proved.stet, in the words of rules.stet and rules/.
 
 **The verdict**
 - A rarity is recorded as a species only if, for each other species, the volunteer is still sure of
-  something that fits the rarity and not that species, and answers about two traits mismatch it. A
-  group is recorded only if it holds a common species that fits as well as any species does.
+  something that fits the rarity and not that species, in a trait where some other answer wouldn't
+  have fitted the rarity, and answers about two traits mismatch that species. A group is recorded only
+  if it holds a common species that fits as well as any species does.
 - If the bird is a common species and at most one answer is wrong, it's never recorded as another
   species, or in a group that it isn't in. Being sure of the same wrong answer twice counts as two.
 - It records a species, records a group or requests a photograph exactly when the rules above say
   to, provided that the leader isn't eliminated and an answer fits it. Otherwise it's a photograph.
   That the group is the smallest, and that a rarity it names is the likeliest, are only tested.
 - Enough evidence always gets a bird recorded, even with one trait mistaken. It's enough that an
-  answer fits the bird, that it leads every other species by 3 points (for a rarity, by 4 and a sure
-  answer), and that its odds are 10n times those of each, in a table of n species. This one is proved
-  for n up to a billion.
+  answer fits the bird, that it leads every other species by 3 points (for a rarity, by 4 and a
+  separating answer), and that its odds are 10n times those of each, in a table of n species. This one
+  is proved for n up to a billion.
 
 **The interview**
 - It doesn't end while the leader mismatches a sure answer that stands, unless the volunteer has
@@ -129,7 +133,7 @@ proved.stet, in the words of rules.stet and rules/.
 ## What's only tested
 
 - **Which question comes next,** and which of several answers is gone back to first. Every step of
-  2,500 random interviews is compared with a plain model (tests/model.tests), as are rankings and
+  5,000 random interviews is compared with a plain model (tests/model.tests), as are rankings and
   verdicts. Their tables have up to 7 species, 5 traits and 3 seasons.
 - **That following the steps gathers enough evidence** to identify a bird, with simulated volunteers
   who slip (tests/interviews.tests and hosts/c/scale.c). One who doesn't slip gets as definite a

@@ -66,6 +66,7 @@ pub spec fn has_separator(guide: Guide, clues: [Clue], species: Int, other: Int)
     clue.firmness != :unsure
       and not is_misfit(guide, clue, species)
       and is_misfit(guide, clue, other)
+      and rules.can_mismatch(guide, species, clue.trait)
   }
 }
 

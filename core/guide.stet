@@ -139,6 +139,28 @@ pub fn Guide.can_show(self, species: Int, trait: Int, value: Int) -> Bool {
   @species[species].shows[trait].has(value)
 }
 
+// Returns whether any answer about this trait fits the species, because it varies or isn't known.
+pub fn Guide.lists_every_value(self, species: Int, trait: Int) -> Bool {
+  proved require @has_species(species), @has_trait(trait)
+  claim result == not rules.can_mismatch(self, species, trait)
+
+  values = @species[species].shows[trait]
+  count = @traits[trait].value_count
+  proof size_tells(values, count)
+  values.size == count
+}
+
+// A list of values has no repeats, so it has them all just if it's as long as their count.
+proof fn size_tells(values: [Int], count: Int) {
+  require rules.are_valid_values(values, count)
+  claim (values.size == count) == every value in 0..count { values.has(value) }
+
+  pigeonhole_in_range(values, value => value, 0, count)
+  if every value in 0..count { values.has(value) } {
+    pigeonhole(range_list(0, count), value => value, values)
+  }
+}
+
 pub fn Guide.is_in(self, species: Int, group: Int) -> Bool {
   proved require @has_species(species)
 

@@ -45,11 +45,7 @@ spec fn is_safe_species(guide: Guide, clues: [Clue], ranks: [Rank], leader: Rank
   every rival in ranks {
     rival.species == leader.species
       or if leader.is_rare {
-        rival.doubt >= 4 and any clue in clues {
-          clue.firmness != :unsure
-            and rules.shows(guide, leader.species, clue.trait, clue.value)
-            and not rules.shows(guide, rival.species, clue.trait, clue.value)
-        }
+        rival.doubt >= 4 and has_separator(guide, clues, leader.species, rival.species)
       } else {
         rival.is_rare or rival.doubt >= 3
       }
@@ -135,6 +131,7 @@ fn separates(guide: Guide, clue: Clue, rarity: Rank, rival: Rank) -> Bool {
   clue.firmness != :unsure
     and clue.fits(guide, rarity.species)
     and not clue.fits(guide, rival.species)
+    and not guide.lists_every_value(rarity.species, clue.trait)
 }
 
 // Returns the likeliest rarity that fits the clues better than any common species does.
