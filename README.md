@@ -72,7 +72,8 @@ and giving `birdid_add_answer` a pointer into the conversation's own answers.
   divides the species' seasonal likelihood by 4, and 4 points eliminate it.
 - **Questions.** It asks what's expected to reveal the most, times how easy it is to observe, for as
   long as a question could part the leader from a close rival, however rare, or could bring the
-  leader or one of its groups up to 90%.
+  leader or one of its groups up to 90%. Once a rarity has its lead, it goes on while a question could
+  still separate it, and leaves out the traits for which it lists every value.
 - **A common species** is recorded if it has a 90% chance, leads every other common species by 3
   points, and fits no worse than any rarity.
 - **A rarity** is recorded if it has a 90% chance, leads every other species by 4 points, and is
@@ -121,7 +122,8 @@ proved.stet, in the words of rules.stet and rules/.
   for such an answer.
 - Unless every species is eliminated, it doesn't end while an unasked trait differs between the
   leader and a species that it doesn't lead safely. Nor does it end while such a trait has a sure
-  answer that stands, with the same two exceptions.
+  answer that stands, with the same two exceptions. If a rarity has its 4 points and only lacks a
+  separating answer, this covers just the traits for which it lists fewer than all the values.
 - An interview that follows the steps, from any conversation, asks about no trait more than three
   times, so it ends. It ends with what `birdid_verdict` gives.
 

@@ -117,11 +117,12 @@ pub spec fn is_supported(guide: Guide, said: [Answer], species: Int) -> Bool {
   }
 }
 
+pub spec fn has_lead(leader: Rank, rival: Rank) -> Bool {
+  rival.doubt >= leader.doubt + if leader.is_rare { 4 } else { 3 }
+}
+
 // Whether the answers alone put the leader safely ahead of a rival. A rarity needs more.
 pub spec fn is_far_ahead(guide: Guide, said: [Answer], leader: Rank, rival: Rank) -> Bool {
-  if leader.is_rare {
-    rival.doubt >= leader.doubt + 4 and is_separated(guide, said, leader.species, rival.species)
-  } else {
-    rival.doubt >= leader.doubt + 3
-  }
+  has_lead(leader, rival)
+    and (not leader.is_rare or is_separated(guide, said, leader.species, rival.species))
 }

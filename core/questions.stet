@@ -5,29 +5,43 @@ import ./answers { Answer }
 import ./clues { Clue, are_clues_for, has_fit, sum_up }
 import ./guide { Guide }
 import ./ranks { Rank, are_ranks_for }
-import ./verdicts { group_share, is_far_ahead, is_supported, is_well_clear, recording_share }
+import ./verdicts {
+  group_share, has_lead, is_far_ahead, is_supported, is_well_clear, recording_share,
+}
 
 // Scores this close are a tie. Rounding gives even a trait that reveals nothing a tiny score, of
 // either sign, which would otherwise choose the question.
 const score_tolerance = 1e-9
 
-// Returns the species that are still worth asking about, with the leader first: the likeliest ones,
-// and any that the leader isn't well clear of. Without those, a rarity would never be noticed.
-pub fn contenders(guide: Guide, clues: [Clue], ranks: [Rank]) -> List<Rank> {
+// The species that are still worth asking about. Both lists begin with the leader.
+pub data Field {
+  all: List<Rank>,
+  // This leaves out those from which a leading rarity needs no more points, only separating.
+  close: List<Rank>,
+}
+
+pub spec fn Field.is_for(self, guide: Guide) -> Bool {
+  are_ranks_for(guide, @all) and are_ranks_for(guide, @close)
+}
+
+// Returns the likeliest species, and any that the leader isn't well clear of. Without those, a
+// rarity would never be noticed.
+pub fn contenders(guide: Guide, clues: [Clue], ranks: [Rank]) -> Field {
   proved require are_clues_for(guide, clues), are_ranks_for(guide, ranks)
-  claim are_ranks_for(guide, result)
+  claim result.is_for(guide)
   claim holds_close_rivals(guide, clues, ranks, result)
 
   leader = ranks[0]
   enough = share_to_cover(guide, ranks)
-  var found: List<Rank> = [leader], share_above = leader.share
+  var all: List<Rank> = [leader], close: List<Rank> = [leader], share_above = leader.share
   for rival in ranks[1..] {
-    if share_above < enough or not is_well_clear(guide, clues, leader, rival) { found.push(rival) }
+    if share_above < enough or not is_well_clear(guide, clues, leader, rival) { all.push(rival) }
+    if share_above < enough or not has_lead(leader, rival) { close.push(rival) }
 
     share_above += rival.share
   }
 
-  found
+  Field { all, close }
 }
 
 // Returns the share that the contenders have to hold between them. If the leader or one of its
@@ -48,23 +62,39 @@ fn share_to_cover(guide: Guide, ranks: [Rank]) -> F64 {
   enough
 }
 
-spec fn holds_close_rivals(guide: Guide, clues: [Clue], ranks: [Rank], field: [Rank]) -> Bool {
-  ranks.size > 0 and field.size > 0 and identical(field[0], ranks[0]) and every rival in ranks {
-    is_far_ahead(guide, clues, ranks[0], rival)
-      or any kept in field { kept.species == rival.species }
+spec fn holds_close_rivals(guide: Guide, clues: [Clue], ranks: [Rank], field: Field) -> Bool {
+  ranks.size > 0
+    and field.is_for(guide)
+    and identical(field.all[0], ranks[0])
+    and identical(field.close[0], ranks[0])
+    and (every rival in ranks {
+      is_far_ahead(guide, clues, ranks[0], rival)
+        or any kept in field.all { kept.species == rival.species }
+    })
+    and every rival in ranks {
+      rules.has_lead(ranks[0], rival) or any kept in field.close { kept.species == rival.species }
+    }
+}
+
+spec fn has_differing_rival(guide: Guide, rivals: [Rank], trait: Int) -> Bool {
+  any rival in rivals { rules.differ(guide, rivals[0].species, rival.species, trait) }
+}
+
+pub spec fn has_difference(guide: Guide, field: Field, trait: Int) -> Bool {
+  opaque
+  leader = field.all.first() else return false
+  if rules.can_mismatch(guide, leader.species, trait) {
+    has_differing_rival(guide, field.all, trait)
+  } else {
+    has_differing_rival(guide, field.close, trait)
   }
 }
 
-pub spec fn has_difference(guide: Guide, field: [Rank], trait: Int) -> Bool {
+spec fn has_question(guide: Guide, said: [Answer], clues: [Clue], field: Field) -> Bool {
   opaque
-  any rival in field { rules.differ(guide, field[0].species, rival.species, trait) }
-}
-
-spec fn has_question(guide: Guide, said: [Answer], clues: [Clue], field: [Rank]) -> Bool {
-  opaque
-  field.size > 0 and not field[0].is_eliminated and any trait in 0..guide.traits.size {
+  field.all.size > 0 and not field.all[0].is_eliminated and any trait in 0..guide.traits.size {
     (every answer in said { answer.trait != trait })
-      and (has_difference(guide, field, trait) or not has_fit(guide, clues, field[0].species))
+      and (has_difference(guide, field, trait) or not has_fit(guide, clues, field.all[0].species))
   }
 }
 
@@ -74,7 +104,7 @@ pub proof fn no_rival_is_missed(
   said: [Answer],
   clues: [Clue],
   ranks: [Rank],
-  field: [Rank],
+  field: Field,
 ) {
   require sum_up(guide, clues, said), holds_close_rivals(guide, clues, ranks, field)
   claim every trait: Int {
@@ -86,15 +116,15 @@ pub proof fn no_rival_is_missed(
 
 // Returns the new trait that's expected to reveal the most, allowing for the chance that the
 // volunteer didn't see it, or none if no new trait would help.
-pub fn best_question(guide: Guide, answers: [Answer], clues: [Clue], field: [Rank]) -> Int? {
-  proved require are_clues_for(guide, clues), are_ranks_for(guide, field)
+pub fn best_question(guide: Guide, answers: [Answer], clues: [Clue], field: Field) -> Int? {
+  proved require are_clues_for(guide, clues), field.is_for(guide)
   claim if result is some(trait) {
     guide.has_trait(trait) and every answer in answers { answer.trait != trait }
   }
 
   claim (result is not none) == has_question(guide, answers, clues, field)
 
-  leader = field[0]
+  leader = field.all[0]
   if leader.is_eliminated { return none }
   needs_support = not is_supported(guide, clues, leader)
 
@@ -112,7 +142,7 @@ pub fn best_question(guide: Guide, answers: [Answer], clues: [Clue], field: [Ran
   // The key is worked out once for each trait, since it reads every contender.
   scored = useful.map(trait => {
     ease = guide.traits[trait].ease
-    (trait, F64(ease) * information(guide, field, trait), ease)
+    (trait, F64(ease) * information(guide, field.all, trait), ease)
   })
 
   (_, top_score, _) = try scored.max_by(((_, score, _)) => score)
@@ -120,9 +150,19 @@ pub fn best_question(guide: Guide, answers: [Answer], clues: [Clue], field: [Ran
   best.0
 }
 
-pub fn tells_apart(guide: Guide, field: [Rank], trait: Int) -> Bool {
-  proved require are_ranks_for(guide, field), guide.has_trait(trait)
+// A trait that can't separate the leader is only worth asking about for its points.
+pub fn tells_apart(guide: Guide, field: Field, trait: Int) -> Bool {
+  proved require field.is_for(guide), guide.has_trait(trait)
   claim result == has_difference(guide, field, trait)
+
+  can_separate = not guide.lists_every_value(field.all[0].species, trait)
+  any_differs(guide, if can_separate { field.all } else { field.close }, trait)
+}
+
+// Returns whether any of these species differs from the first.
+fn any_differs(guide: Guide, field: [Rank], trait: Int) -> Bool {
+  proved require are_ranks_for(guide, field), guide.has_trait(trait)
+  claim result == has_differing_rival(guide, field, trait)
 
   prove every rival in field {
     values = guide.species[rival.species].shows[trait]

@@ -4,8 +4,8 @@ import /rules
 import ./answers { Answer }
 import ./clues { Clue, are_clues_for, has_sure_misfit, sum_up }
 import ./guide { Guide }
-import ./questions { has_difference, tells_apart }
-import ./ranks { Rank, are_ranks_for }
+import ./questions { Field, has_difference, tells_apart }
+import ./ranks { Rank }
 
 // Returns whether every species is at odds with something that the volunteer is sure of.
 pub fn is_contradictory(guide: Guide, clues: [Clue]) -> Bool {
@@ -38,10 +38,8 @@ pub fn contradiction(guide: Guide, answers: [Answer], clues: [Clue], leader: Ran
 
 // Returns an answer to go back to whose trait could part the contenders. Even one that fits them
 // all may be a slip that hides a difference. Of several, it's the one that counts against the most.
-pub fn deciding_clue(guide: Guide, answers: [Answer], clues: [Clue], field: [Rank]) -> Clue? {
-  proved require are_clues_for(guide, clues),
-    are_ranks_for(guide, field),
-    sum_up(guide, clues, answers)
+pub fn deciding_clue(guide: Guide, answers: [Answer], clues: [Clue], field: Field) -> Clue? {
+  proved require are_clues_for(guide, clues), field.is_for(guide), sum_up(guide, clues, answers)
   claim if result is some(clue) { guide.has_trait(clue.trait) and can_revisit(answers, clue) }
   claim if result is some(clue) { rules.quotes_unchecked(answers, clue) }
   claim if result is none {
@@ -65,7 +63,7 @@ pub fn deciding_clue(guide: Guide, answers: [Answer], clues: [Clue], field: [Ran
     if can_revisit(answers, clue) and tells_apart(guide, field, clue.trait) { deciding.push(clue) }
   }
 
-  deciding.max_by(clue => field.sum(rank => if clue.fits(guide, rank.species) {
+  deciding.max_by(clue => field.all.sum(rank => if clue.fits(guide, rank.species) {
     0.0
   } else {
     rank.share

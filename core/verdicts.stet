@@ -120,9 +120,15 @@ pub fn is_well_clear(guide: Guide, clues: [Clue], leader: Rank, rival: Rank) -> 
   proved require are_clues_for(guide, clues), leader.is_for(guide), rival.is_for(guide)
   claim result == is_far_ahead(guide, clues, leader, rival)
 
-  lead = rival.doubt - leader.doubt
-  if not leader.is_rare { return lead >= safe_lead }
-  lead >= rarity_lead and clues.any(clue => separates(guide, clue, leader, rival))
+  has_lead(leader, rival)
+    and (not leader.is_rare or clues.any(clue => separates(guide, clue, leader, rival)))
+}
+
+// Returns whether the leader is enough points ahead.
+pub fn has_lead(leader: Rank, rival: Rank) -> Bool {
+  proved require leader.doubt >= 0, rival.doubt >= 0
+
+  rival.doubt - leader.doubt >= if leader.is_rare { rarity_lead } else { safe_lead }
 }
 
 fn separates(guide: Guide, clue: Clue, rarity: Rank, rival: Rank) -> Bool {

@@ -94,11 +94,13 @@ pub spec fn differ(guide: Guide, species: Int, other: Int, trait: Int) -> Bool {
   }
 }
 
-// Whether the leader differs in this trait from a species that it isn't far ahead of.
+// Whether the leader differs in this trait from a species that it isn't far ahead of. If all that
+// it lacks is a separating answer, the trait has to be one that can give that.
 pub spec fn could_part(guide: Guide, said: [Answer], ranks: [Rank], trait: Int) -> Bool {
   any rival in ranks {
     not is_far_ahead(guide, said, ranks[0], rival)
       and differ(guide, ranks[0].species, rival.species, trait)
+      and (not has_lead(ranks[0], rival) or can_mismatch(guide, ranks[0].species, trait))
   }
 }
 

@@ -82,8 +82,8 @@ fn true_reply(edit rng: random.Rng, values: [Int]) -> Reply {
 
 test "an interview records as much as asking every question twice would" {
   var rng = random.new(4), recorded = 0
-  for _ in 0..4000 {
-    var source = random_table(edit rng)
+  for round in 0..8000 {
+    var source = if round < 4000 { random_table(edit rng) } else { little_known_table(edit rng) }
 
     // A wide spread leaves many birds close to 90%, where the last question matters.
     for edit bird in source.species { bird.likelihoods[0] = rng.below(4.pow(1 + rng.below(6))) }

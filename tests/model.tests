@@ -96,7 +96,8 @@ fn model_verdict(source: Table, talk: Conversation) -> Verdict {
 
 // Returns the species that are worth asking about: the likeliest 90%, the leader's close rivals,
 // and any that, with those below it, is all that keeps the leader or a group of its under 90%.
-fn model_contenders(source: Table, talk: Conversation) -> List<Entry> {
+// A question that can't separate is no use against a rival that's already 4 points behind.
+fn model_contenders(source: Table, talk: Conversation, can_separate: Bool) -> List<Entry> {
   entries = model_ranking(source, talk)
   top = entries[0]
   total = entries.sum(entry => entry.weight)
@@ -107,7 +108,8 @@ fn model_contenders(source: Table, talk: Conversation) -> List<Entry> {
     above = entries[..at].sum(entry => entry.weight)
     10 * above < 9 * total
       or hopes.any(weight => 9 * above <= 10 * weight < 9 * total)
-      or not is_far_ahead(talk.answers, top, entries[at])
+      or (not is_far_ahead(talk.answers, top, entries[at])
+        and (can_separate or entries[at].doubt < top.doubt + 4))
   })
 
   places.map(at => entries[at])
@@ -134,11 +136,12 @@ fn chance_of_showing(bird: Species, trait: Int, value: Int) -> F64 {
 }
 
 fn model_step(source: Table, talk: Conversation) -> Step {
-  field = model_contenders(source, talk)
+  field = model_contenders(source, talk, true)
   top = field[0]
   var new = List<Int>(), parting = List<Int>(), open = List<Clue>()
   for trait in 0..source.traits.size {
-    if field.any(entry => entry.bird.shows[trait].sorted() != top.bird.shows[trait].sorted()) {
+    rivals = model_contenders(source, talk, not lists_all(top.bird, trait))
+    if rivals.any(entry => entry.bird.shows[trait].sorted() != top.bird.shows[trait].sorted()) {
       parting.push(trait)
     }
 

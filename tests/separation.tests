@@ -3,7 +3,7 @@
 import /birdid { Step, add_answer, next_step, ranking, verdict, withdraw_answer }
 import /core/answers { Answer, Reply }
 import /core/guide { Guide, Table, Trait }
-import ./birds { confirmed, species, told }
+import ./birds { confirmed, species, sure, told }
 
 const legs = 0
 const bill = 1
@@ -62,4 +62,26 @@ test "a little-known species that's common is recorded" {
   var source = stray_table()
   source.species[stray].likelihoods = [50]
   expect next_step(Guide.new(source), told(0, not_plain())) == :conclude(:record_species(stray))
+}
+
+test "once a rarity has its lead, only a trait that could separate it is asked or confirmed" {
+  var source = stray_table()
+  for _ in 0..30 {
+    source.traits.push(Trait { value_count: 3, ease: 100 })
+    source.species[plain].shows.push([0])
+    source.species[stray].shows.push([0, 1, 2])
+  }
+
+  guide = Guide.new(source)
+  seen = sure(legs, 1) + sure(bill, 1)
+  expect next_step(guide, told(0, seen)) == :ask(back)
+  expect next_step(guide, told(0, seen + [(back, Reply.not_seen)]))
+    == :conclude(:request_photo(:possible_rarity(stray)))
+}
+
+test "a trait that can't separate a rarity is still asked for its points" {
+  guide = Guide.new(stray_table())
+  seen = confirmed(back, 1) + [(legs, Reply.not_seen)]
+  expect next_step(guide, told(0, seen)) == :ask(bill)
+  expect next_step(guide, told(0, seen + sure(bill, 1))) == :conclude(:record_species(stray))
 }
