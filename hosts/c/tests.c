@@ -103,6 +103,83 @@ static void test_answer_from_the_conversation(const birdid_Guide *guide) {
   birdid_drop_Conversation(&talk);
 }
 
+static void tell(const birdid_Guide *guide, birdid_Conversation *talk, birdid_Answer answer) {
+  EXPECT(birdid_add_answer(guide, talk, &answer).kind == birdid_NothingOrProblem_ok);
+}
+
+// A Frost Gull, from a volunteer who gives these answers about its back before saying white.
+static birdid_Conversation frost_gull_after(const birdid_Guide *guide, birdid_Answer *backs, size_t count) {
+  birdid_Conversation talk = {.season = WINTER};
+  tell(guide, &talk, sure(10, SIZE, LARGER));
+  tell(guide, &talk, backs[0]);
+  tell(guide, &talk, sure(11, HEAD, WHITE));
+  for (size_t at = 1; at < count; at++) tell(guide, &talk, backs[at]);
+  tell(guide, &talk, sure(12, BACK, WHITE));
+  tell(guide, &talk, sure(13, LEGS, PINK));
+  tell(guide, &talk, sure(14, WINGS, PLAIN));
+  tell(guide, &talk, sure(15, WINGS, PLAIN));
+  return talk;
+}
+
+static birdid_Rank rank_of(const birdid_Guide *guide, const birdid_Conversation *talk, int64_t bird) {
+  birdid_RankListOrProblem ranks = birdid_ranking(guide, talk);
+  EXPECT(ranks.kind == birdid_RankListOrProblem_ok);
+  size_t at = 0;
+  while (ranks.ok.data[at].species != bird) at++;
+  birdid_Rank rank = ranks.ok.data[at];
+  birdid_drop_RankList(&ranks.ok);
+  return rank;
+}
+
+static int per_mille(birdid_Rank rank) { return (int)(1000 * rank.share + 0.5); }
+
+static birdid_Verdict conclusion(const birdid_Guide *guide, const birdid_Conversation *talk) {
+  birdid_StepOrProblem next = birdid_next_step(guide, talk);
+  EXPECT(next.kind == birdid_StepOrProblem_ok && next.ok.kind == birdid_Step_conclude);
+  return next.ok.conclude;
+}
+
+static bool records(birdid_Verdict verdict, int64_t bird) {
+  return verdict.kind == birdid_Verdict_record_species && verdict.record_species == bird;
+}
+
+// Values that were withdrawn, or unsure, don't make a guess of a later one.
+static void test_not_a_guess(const birdid_Guide *guide) {
+  birdid_Answer backs[] = {sure(1, BACK, BLACK), sure(2, BACK, RED)};
+  birdid_Conversation withdrawn = frost_gull_after(guide, backs, COUNT(backs));
+  EXPECT(birdid_withdraw_answer(&withdrawn, 2).kind == birdid_NothingOrProblem_ok);
+  EXPECT(records(conclusion(guide, &withdrawn), FROST_GULL));
+  EXPECT(rank_of(guide, &withdrawn, HARBOR_GULL).doubt == 5);
+  EXPECT(per_mille(rank_of(guide, &withdrawn, FROST_GULL)) == 914);
+
+  backs[0].reply = (birdid_Reply){.kind = birdid_Reply_unsure, .unsure = BLACK};
+  backs[1].reply = (birdid_Reply){.kind = birdid_Reply_unsure, .unsure = RED};
+  birdid_Conversation hunches = frost_gull_after(guide, backs, COUNT(backs));
+  EXPECT(records(conclusion(guide, &hunches), FROST_GULL));
+  expect_same_ranking(guide, &hunches, &withdrawn);
+  birdid_drop_Conversation(&withdrawn);
+  birdid_drop_Conversation(&hunches);
+}
+
+// A third or a fourth sure value is worth 1 point, until it's repeated.
+static void test_guess(const birdid_Guide *guide) {
+  birdid_Answer backs[] = {sure(1, BACK, BLACK), sure(2, BACK, RED), sure(3, BACK, YELLOW)};
+  for (size_t count = 2; count <= 3; count++) {
+    birdid_Conversation talk = frost_gull_after(guide, backs, count);
+    birdid_Verdict verdict = conclusion(guide, &talk);
+    EXPECT(verdict.kind == birdid_Verdict_request_photo);
+    EXPECT(verdict.request_photo.kind == birdid_PhotoReason_possible_rarity);
+    EXPECT(verdict.request_photo.possible_rarity == FROST_GULL);
+    EXPECT(rank_of(guide, &talk, FROST_GULL).doubt == 0 && per_mille(rank_of(guide, &talk, FROST_GULL)) == 726);
+    EXPECT(rank_of(guide, &talk, HARBOR_GULL).doubt == 4 && rank_of(guide, &talk, SOOT_CROW).doubt == 5);
+
+    tell(guide, &talk, sure(20, BACK, WHITE));
+    EXPECT(records(conclusion(guide, &talk), FROST_GULL));
+    EXPECT(rank_of(guide, &talk, HARBOR_GULL).doubt == 6 && per_mille(rank_of(guide, &talk, FROST_GULL)) == 977);
+    birdid_drop_Conversation(&talk);
+  }
+}
+
 static birdid_Verdict interview_truthfully(const birdid_Guide *guide, int64_t bird) {
   birdid_Conversation talk = {.season = SUMMER};
   for (int64_t id = 0;; id++) {
@@ -151,6 +228,8 @@ int main(void) {
   test_bad_answers(&made.ok);
   test_malformed_replies(&made.ok);
   test_answer_from_the_conversation(&made.ok);
+  test_not_a_guess(&made.ok);
+  test_guess(&made.ok);
   test_threads_share_a_guide(&made.ok);
 
   birdid_drop_Guide(&made.ok);
