@@ -1,6 +1,6 @@
 // Rules that take several calls to state.
 
-import ./birdid { add_answer, next_step, ranking, withdraw_answer }
+import ./birdid { add_answer, next_step, ranking, verdict, withdraw_answer }
 import ./core/answers { Answer, Conversation, Reply }
 import ./core/guide { Guide }
 import ./rules
@@ -28,6 +28,21 @@ pub fn withdrawal_leaves_no_trace(
   one = ranking(guide, withdrawn)
   other = ranking(guide, never_given)
   proof_only(identical(one, other))
+}
+
+// One volunteer is sure of a trait's third value, and doesn't repeat it. Another says all the same
+// things, but is unsure of that one.
+pub proof fn guess_counts_as_unsure(
+  guide: Guide,
+  guessed: Conversation,
+  owned_up: Conversation,
+  at: Int,
+) {
+  require guessed.season == owned_up.season
+  require rules.owns_up_to_a_guess(guessed.answers, owned_up.answers, at)
+  require rules.is_valid(guide, guessed)
+  claim identical(ranking(guide, guessed), ranking(guide, owned_up))
+  claim verdict(guide, guessed) == verdict(guide, owned_up)
 }
 
 // A server follows the steps from any conversation, and counts its questions about one trait. There

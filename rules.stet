@@ -86,6 +86,27 @@ pub spec fn is_repeated(said: [Answer], at: Int) -> Bool {
   }
 }
 
+// Whether the volunteer was sure that the trait had some value other than this one.
+pub spec fn is_sure_of_another(answer: Answer, trait: Int, value: Int) -> Bool {
+  answer.trait == trait and answer.reply is :sure(other) and other != value
+}
+
+// Whether the volunteer has been sure of two values of the trait besides this one.
+pub spec fn wavers(said: [Answer], trait: Int, value: Int) -> Bool {
+  any first in said {
+    is_sure_of_another(first, trait, value) and any second in said {
+      is_sure_of_another(second, trait, value) and second.reply != first.reply
+    }
+  }
+}
+
+// Whether this answer counts as sure. It doesn't if the volunteer has wavered, and not repeated it.
+pub spec fn counts_as_sure(said: [Answer], at: Int) -> Bool {
+  0 <= at < said.size
+    and said[at].reply is :sure(value)
+    and (is_repeated(said, at) or not wavers(said, said[at].trait, value))
+}
+
 pub spec fn is_rare(guide: Guide, species: Int, season: Int) -> Bool {
   guide.species.get(species) is some(bird)
     and bird.likelihoods.get(season) is some(likelihood)
@@ -103,6 +124,7 @@ pub spec fn can_mismatch(guide: Guide, species: Int, trait: Int) -> Bool {
 pub spec fn is_separated(guide: Guide, said: [Answer], species: Int, other: Int) -> Bool {
   any at in 0..said.size {
     stands(said, at)
+      and counts_as_sure(said, at)
       and said[at].reply is :sure(value)
       and shows(guide, species, said[at].trait, value)
       and not shows(guide, other, said[at].trait, value)

@@ -6,27 +6,10 @@ pub spec fn times_answered(said: [Answer], trait: Int) -> Int {
   said.count(answer => answer.trait == trait)
 }
 
-// Whether the volunteer was sure that the trait had some value other than this one.
-pub spec fn is_sure_of_another(answer: Answer, trait: Int, value: Int) -> Bool {
-  answer.trait == trait and answer.reply is :sure(other) and other != value
-}
-
-// Whether the volunteer has been sure of two values of the trait besides this one.
-pub spec fn wavers(said: [Answer], trait: Int, value: Int) -> Bool {
-  any first in said {
-    is_sure_of_another(first, trait, value) and any second in said {
-      is_sure_of_another(second, trait, value) and second.reply != first.reply
-    }
-  }
-}
-
 // Whether this is a sure answer that stands, and that's worth putting to the volunteer again. It
 // isn't if they've repeated it, or keep changing their mind.
 pub spec fn is_unchecked(said: [Answer], at: Int) -> Bool {
-  stands(said, at)
-    and said[at].reply is :sure(value)
-    and not is_repeated(said, at)
-    and not wavers(said, said[at].trait, value)
+  stands(said, at) and counts_as_sure(said, at) and not is_repeated(said, at)
 }
 
 // The most times that a trait can still be asked about.
@@ -50,7 +33,7 @@ pub spec fn has_unchecked_mismatch(guide: Guide, said: [Answer], species: Int) -
 
 pub spec fn mismatches_a_sure_answer(guide: Guide, said: [Answer], species: Int) -> Bool {
   any at in 0..said.size {
-    stands(said, at) and said[at].reply is :sure(_) and mismatches(guide, said[at], species)
+    stands(said, at) and counts_as_sure(said, at) and mismatches(guide, said[at], species)
   }
 }
 

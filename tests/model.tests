@@ -14,9 +14,17 @@ fn points(answers: [Answer], at: Int, bird: Species) -> Int {
   if answers[at + 1..].any(later => later.trait == answer.trait) { return 0 }
   is_repeat =
     answers[..at].any(earlier => earlier.trait == answer.trait and earlier.reply == answer.reply)
+  sure = answers.filter(other => other.trait == answer.trait and other.reply is :sure(_))
+  is_guess = Set.of(sure.map(other => other.reply)).size >= 3
   match answer.reply {
     :unsure(value) if not bird.shows[answer.trait].has(value) => 1
-    :sure(value) if not bird.shows[answer.trait].has(value) => if is_repeat { 3 } else { 2 }
+    :sure(value) if not bird.shows[answer.trait].has(value) => if is_repeat {
+      3
+    } else if is_guess {
+      1
+    } else {
+      2
+    }
     else => 0
   }
 }
