@@ -13,9 +13,6 @@
 - **Is one separating answer enough for a rarity?** The spec says that it's needed, and also that one
   answer may be mistaken. So it's needed but isn't enough: a rarity that differs from another species
   in only one trait always ends in a request for a photograph.
-- **What if the volunteer is sure of three different values of one trait?** The third isn't put
-  again, and counts like any sure answer, even toward a rarity. It could instead count as unsure, or
-  be put again until a value is repeated, which could take as many questions as there are values.
 - **Should the server survive a malformed call without `birdid_TRY`?** A reply whose `kind` doesn't
   exist aborts it, and so does adding an answer by a pointer into the same conversation. Refusing
   those would change the C interface, to a plain number for `kind` and an answer passed by value.
@@ -31,6 +28,8 @@
    again, unless I've already repeated it, or been sure of two other values of its trait.
 6. A bad table, or an answer that the table has no place for, is refused, changes nothing, and
    doesn't crash the count's server.
+7. If I've been sure of three different values of a trait and haven't repeated the last, it counts
+   for just what an unsure answer would.
 
 ## Other rules that a user would notice
 - A changed answer is taken as a correction. It's only asked a third time if it doesn't fit the

@@ -70,6 +70,9 @@ and giving `birdid_add_answer` a pointer into the conversation's own answers.
 - **Points.** The latest answer about a trait counts against each species that it doesn't fit: 1
   point if it's unsure, 2 if it's sure, and 3 if the volunteer has been sure of it twice. Each point
   divides the species' seasonal likelihood by 4, and 4 points eliminate it.
+- **A guess** is a sure answer that the volunteer hasn't repeated, after they've been sure of two or
+  more other values of its trait. Unsure and withdrawn answers aren't among those. It counts as unsure
+  in every rule on this page: it's worth 1 point, separates nothing, and isn't put again.
 - **Questions.** It asks what's expected to reveal the most, times how easy it is to observe, for as
   long as a question could part the leader from a close rival, however rare, or could bring the
   leader or one of its groups up to 90%. Once a rarity has its lead, it goes on while a question could
@@ -99,6 +102,8 @@ proved.stet, in the words of rules.stet and rules/.
   64 is 64.001. Here and below, a mismatch doesn't count once a later answer has overridden it.
 - Withdrawing an answer gives exactly the ranking that there would have been without it, whatever
   was answered in between.
+- A guess gives exactly the ranking, and the verdict, that an unsure answer would in its place. That
+  the next step is the same too is only tested.
 
 **The verdict**
 - A rarity is recorded as a species only if, for each other species, the volunteer is still sure of

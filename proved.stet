@@ -2,7 +2,9 @@
 
 import ./birdid { add_answer, next_step, ranking, verdict, withdraw_answer }
 import ./core/answers { Answer, Conversation, Reply }
+import ./core/clues { gather }
 import ./core/guide { Guide }
+import ./proofs/guesses { guess_gives_the_same_clues }
 import ./rules
 
 // One volunteer gives an answer, carries on, and then withdraws it. Another never gives it.
@@ -43,6 +45,10 @@ pub proof fn guess_counts_as_unsure(
   require rules.is_valid(guide, guessed)
   claim identical(ranking(guide, guessed), ranking(guide, owned_up))
   claim verdict(guide, guessed) == verdict(guide, owned_up)
+
+  spec clues = gather(guide, guessed.answers)
+  spec other_clues = gather(guide, owned_up.answers)
+  guess_gives_the_same_clues(guide, guessed.answers, owned_up.answers, at, clues, other_clues)
 }
 
 // A server follows the steps from any conversation, and counts its questions about one trait. There

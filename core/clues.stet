@@ -20,8 +20,8 @@ pub spec fn are_clues_for(guide: Guide, clues: [Clue]) -> Bool {
 // Whether the clue says just what this answer does, and the answer stands.
 pub spec fn Clue.is_from(self, said: [Answer], at: Int) -> Bool {
   rules.stands(said, at) and said[at].trait == @trait and match @firmness {
-    :unsure => said[at].reply == :unsure(@value)
-    :sure => said[at].reply == :sure(@value) and not rules.is_repeated(said, at)
+    :unsure => said[at].reply.value() == @value and not rules.counts_as_sure(said, at)
+    :sure => said[at].reply == :sure(@value) and rules.is_unchecked(said, at)
     :confirmed => said[at].reply == :sure(@value) and rules.is_repeated(said, at)
   }
 }
@@ -119,7 +119,8 @@ pub fn gather(guide: Guide, answers: [Answer]) -> List<Clue> {
   found
 }
 
-// The latest answer stands. It's confirmed if the volunteer has been sure of it twice.
+// The latest answer stands. It's confirmed if the volunteer has been sure of it twice. Short of
+// that, it's only a guess if they've been sure of two other values.
 fn clue_about(trait: Int, answers: [Answer]) -> Clue? {
   claim if result is some(clue) { clue.trait == trait and clue.is_backed_by(answers) }
 
@@ -130,9 +131,21 @@ fn clue_about(trait: Int, answers: [Answer]) -> Clue? {
     :sure(value) => {
       is_repeat =
         answers[..latest].any(answer => answer.trait == trait and answer.reply == :sure(value))
-      Clue { trait, value, firmness: if is_repeat { :confirmed } else { :sure } }
+      if is_repeat { return Clue { trait, value, firmness: :confirmed } }
+      Clue { trait, value, firmness: if wavers(answers, trait, value) { :unsure } else { :sure } }
     }
   }
+}
+
+fn wavers(answers: [Answer], trait: Int, value: Int) -> Bool {
+  claim result == rules.wavers(answers, trait, value)
+
+  other = answers.first_where(answer => disputes(answer, trait, value)) else return false
+  answers.any(answer => disputes(answer, trait, value) and answer.reply != other.reply)
+}
+
+fn disputes(answer: Answer, trait: Int, value: Int) -> Bool {
+  answer.trait == trait and answer.reply is :sure(other) and other != value
 }
 
 pub fn Clue.fits(self, guide: Guide, species: Int) -> Bool {

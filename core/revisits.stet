@@ -21,16 +21,16 @@ pub fn is_contradictory(guide: Guide, clues: [Clue]) -> Bool {
 // trait that's hardest to observe, since that's the likeliest to be wrong.
 pub fn contradiction(guide: Guide, answers: [Answer], clues: [Clue], leader: Rank) -> Clue? {
   proved require are_clues_for(guide, clues), leader.is_for(guide), sum_up(guide, clues, answers)
-  claim if result is some(clue) { guide.has_trait(clue.trait) and can_revisit(answers, clue) }
+  claim if result is some(clue) { guide.has_trait(clue.trait) and can_revisit(clue) }
   claim if result is some(clue) {
     rules.quotes_a_mismatch(guide, answers, clue, leader.species)
   }
 
   claim (result is not none) == rules.has_unchecked_mismatch(guide, answers, leader.species)
 
-  odd = clues.filter(clue => can_revisit(answers, clue) and not clue.fits(guide, leader.species))
+  odd = clues.filter(clue => can_revisit(clue) and not clue.fits(guide, leader.species))
   prove every clue in clues {
-    if can_revisit(answers, clue) and not clue.fits(guide, leader.species) { not odd.is_empty() }
+    if can_revisit(clue) and not clue.fits(guide, leader.species) { not odd.is_empty() }
   }
 
   odd.min_by(clue => guide.traits[clue.trait].ease)
@@ -40,7 +40,7 @@ pub fn contradiction(guide: Guide, answers: [Answer], clues: [Clue], leader: Ran
 // all may be a slip that hides a difference. Of several, it's the one that counts against the most.
 pub fn deciding_clue(guide: Guide, answers: [Answer], clues: [Clue], field: Field) -> Clue? {
   proved require are_clues_for(guide, clues), field.is_for(guide), sum_up(guide, clues, answers)
-  claim if result is some(clue) { guide.has_trait(clue.trait) and can_revisit(answers, clue) }
+  claim if result is some(clue) { guide.has_trait(clue.trait) and can_revisit(clue) }
   claim if result is some(clue) { rules.quotes_unchecked(answers, clue) }
   claim if result is none {
     every at in 0..answers.size {
@@ -51,16 +51,14 @@ pub fn deciding_clue(guide: Guide, answers: [Answer], clues: [Clue], field: Fiel
   var deciding = List<Clue>()
   for at, clue in clues {
     invariant every kept in deciding {
-      guide.has_trait(kept.trait)
-        and is_open(answers, kept)
-        and rules.quotes_unchecked(answers, kept)
+      guide.has_trait(kept.trait) and can_revisit(kept) and rules.quotes_unchecked(answers, kept)
     }
 
     invariant deciding.is_empty() == every earlier in 0..at {
-      not (is_open(answers, clues[earlier]) and has_difference(guide, field, clues[earlier].trait))
+      not (can_revisit(clues[earlier]) and has_difference(guide, field, clues[earlier].trait))
     }
 
-    if can_revisit(answers, clue) and tells_apart(guide, field, clue.trait) { deciding.push(clue) }
+    if can_revisit(clue) and tells_apart(guide, field, clue.trait) { deciding.push(clue) }
   }
 
   deciding.max_by(clue => field.all.sum(rank => if clue.fits(guide, rank.species) {
@@ -70,26 +68,5 @@ pub fn deciding_clue(guide: Guide, answers: [Answer], clues: [Clue], field: Fiel
   }))
 }
 
-// A volunteer who has owned up to being unsure isn't pressed into being sure.
-fn can_revisit(answers: [Answer], clue: Clue) -> Bool {
-  claim result == is_open(answers, clue)
-
-  clue.firmness == :sure and not is_third_value(answers, clue)
-}
-
-// Asking again settles which of two values was the slip, but after a third there's no point.
-fn is_third_value(answers: [Answer], clue: Clue) -> Bool {
-  claim result == rules.wavers(answers, clue.trait, clue.value)
-
-  other = answers.first_where(answer => disputes(answer, clue)) else return false
-  answers.any(answer => disputes(answer, clue) and answer.reply != other.reply)
-}
-
-fn disputes(answer: Answer, clue: Clue) -> Bool {
-  answer.trait == clue.trait and answer.reply is :sure(value) and value != clue.value
-}
-
-// Whether the clue is of an answer that `rules.is_unchecked` describes.
-spec fn is_open(said: [Answer], clue: Clue) -> Bool {
-  clue.firmness == :sure and not rules.wavers(said, clue.trait, clue.value)
-}
+// A volunteer who has owned up to being unsure, or who is guessing, isn't pressed into being sure.
+fn can_revisit(clue: Clue) -> Bool { clue.firmness == :sure }

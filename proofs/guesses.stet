@@ -1,0 +1,56 @@
+// Why a guess and an unsure answer come to the same clues.
+
+import /core/answers { Answer }
+import /core/clues { Clue, sum_up }
+import /core/guide { Guide }
+import /rules
+
+pub proof fn guess_gives_the_same_clues(
+  guide: Guide,
+  said: [Answer],
+  other: [Answer],
+  at: Int,
+  clues: [Clue],
+  other_clues: [Clue],
+) {
+  require rules.owns_up_to_a_guess(said, other, at)
+  require sum_up(guide, clues, said), sum_up(guide, other_clues, other)
+  claim clues == other_clues
+
+  prove every place in 0..said.size {
+    every clue: Clue { clue.is_from(said, place) == clue.is_from(other, place) }
+  } by {
+    answer_gives_the_same_clue(said, other, at, place, clue)
+  }
+
+  prove every clue in clues { other_clues.has(clue) }
+  prove every clue in other_clues { clues.has(clue) }
+
+  order_tells(clues, other_clues, clues.size)
+}
+
+proof fn answer_gives_the_same_clue(
+  said: [Answer],
+  other: [Answer],
+  at: Int,
+  place: Int,
+  clue: Clue,
+) {
+  require rules.owns_up_to_a_guess(said, other, at), 0 <= place < said.size
+  claim clue.is_from(said, place) == clue.is_from(other, place)
+}
+
+spec fn is_in_trait_order(clues: [Clue]) -> Bool {
+  every at in 0..clues.size {
+    every before in 0..at { clues[before].trait < clues[at].trait }
+  }
+}
+
+// Two lists that have the same clues, in the order of their traits, begin alike.
+proof fn order_tells(one: [Clue], other: [Clue], count: Int) {
+  require is_in_trait_order(one), is_in_trait_order(other), 0 <= count <= one.size
+  require every clue in one { other.has(clue) }, every clue in other { one.has(clue) }
+  claim count <= other.size and every at in 0..count { one[at] == other[at] }
+
+  if count > 0 { order_tells(one, other, count - 1) }
+}
