@@ -13,9 +13,6 @@
 - **Is one separating answer enough for a rarity?** The spec says that it's needed, and also that one
   answer may be mistaken. So it's needed but isn't enough: a rarity that differs from another species
   in only one trait always ends in a request for a photograph.
-- **Should the server survive a malformed call without `birdid_TRY`?** A reply whose `kind` doesn't
-  exist aborts it, and so does adding an answer by a pointer into the same conversation. Refusing
-  those would change the C interface, to a plain number for `kind` and an answer passed by value.
 
 ## Rules that must always hold
 1. One answer that doesn't match my bird never eliminates it, even if I repeat that answer.
@@ -27,7 +24,8 @@
 5. The interview ends, and first any sure answer that doesn't fit the leading species is put to me
    again, unless I've already repeated it, or been sure of two other values of its trait.
 6. A bad table, or an answer that the table has no place for, is refused, changes nothing, and
-   doesn't crash the count's server.
+   doesn't crash the count's server. A malformed call, such as one with a reply whose `kind` doesn't
+   exist, needs the guard `birdid_TRY`, or it aborts the server. README.md lists the three aborts.
 7. If I've been sure of three different values of a trait and haven't repeated the last, it counts
    for just what an unsure answer would.
 

@@ -63,7 +63,21 @@ or `birdid_withdraw_answer`, its answers are the library's copy, which `birdid_d
 
 A bad table, season, trait, value or id comes back as a failure. Three things abort the process unless
 the call is inside `birdid_TRY`: running out of memory, a reply whose `kind` isn't one of the three,
-and giving `birdid_add_answer` a pointer into the conversation's own answers.
+and giving `birdid_add_answer` a pointer into the conversation's own answers. A server guards a call
+like this:
+
+```c
+#include "birdid.h"
+
+// Returns false if the call stopped. Otherwise `outcome` says whether the answer was taken.
+bool try_add_answer(const birdid_Guide *guide, birdid_Conversation *talk, const birdid_Answer *answer,
+                    birdid_NothingOrProblem *outcome) {
+  return birdid_TRY(NULL, *outcome = birdid_add_answer(guide, talk, answer)) == birdid_RETURNED;
+}
+```
+
+A call that stops may leak memory. If it was editing a conversation, don't use or free that one, but
+build it again from the answers that you saved.
 
 ## How it decides
 
@@ -146,8 +160,9 @@ proved.stet, in the words of rules.stet and rules/.
   who slip (tests/interviews.tests and hosts/c/scale.c). One who doesn't slip gets as definite a
   record as they would by answering every question twice.
 - **Which reason a refusal gives.**
-- **The C side,** including threads that share a guide. The proofs start from well-formed values. A
-  reply's `kind` is checked at run time, but a list's pointer and size have to be right.
+- **The C side,** including threads that share a guide, and the two samples above. The proofs start
+  from well-formed values. A reply's `kind` is checked at run time, but a list's pointer and size have
+  to be right.
 
 Nothing shows that the points and the 90% suit real volunteers. It doesn't look ahead, so it now and
 then asks or confirms something that can't change the verdict.

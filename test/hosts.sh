@@ -5,14 +5,24 @@ set -eu
 stet build --lib c birdid.stet -o dist/c
 
 compile() {
-  cc -O2 -Wall -Wextra -Werror -iquote dist/c "hosts/c/$1.c" dist/c/birdid_rt.c dist/c/libbirdid.a \
-    -pthread -lm -o "dist/$1"
+  cc -O2 -Wall -Wextra -Werror -iquote dist/c -iquote hosts/c "$1" dist/c/birdid_rt.c \
+    dist/c/libbirdid.a -pthread -lm -o "dist/$(basename "$1" .c)"
 }
 
-compile tests
+# Usage: readme_sample NUMBER. Prints one of README.md's blocks of C.
+readme_sample() {
+  awk -v wanted="$1" '/^```/ { is_wanted = $0 == "```c" && ++seen == wanted; next } is_wanted' README.md
+}
+
+readme_sample 1 > dist/first_sample.c
+compile dist/first_sample.c
+[ "$(dist/first_sample)" = "Soot Crow" ]
+
+readme_sample 2 > dist/c/guard_sample.h
+compile hosts/c/tests.c
 dist/tests
 
-compile interview
+compile hosts/c/interview.c
 
 # Usage: expect_ending SEASON LAST_LINE TYPED_LINE...
 expect_ending() {
@@ -66,6 +76,6 @@ echo stop | dist/interview summer >&- 2> dist/errors || status=$?
 [ "$status $(cat dist/errors)" = "1 The interview couldn't be written." ]
 
 # A country's birds, and then about as many species as the world has.
-compile scale
+compile hosts/c/scale.c
 dist/scale 600 40 500
 dist/scale 11000 100 20

@@ -3,6 +3,7 @@
 #include <stdio.h>
 #include <stdlib.h>
 #include "birds.h"
+#include "guard_sample.h"  // test/hosts.sh takes this from README.md.
 
 #define EXPECT(condition) expect(condition, __LINE__, #condition)
 
@@ -101,6 +102,20 @@ static void test_answer_from_the_conversation(const birdid_Guide *guide) {
   expect_refusal(birdid_add_answer(guide, &talk, &answer), birdid_Problem_repeated_id);
   EXPECT(birdid_TRY(NULL, birdid_add_answer(guide, &talk, &talk.answers.data[0])) != birdid_RETURNED);
   birdid_drop_Conversation(&talk);
+}
+
+static void test_guard_sample(const birdid_Guide *guide) {
+  birdid_Conversation talk = {.season = SUMMER};
+  birdid_Answer answer = sure(1, LEGS, PINK);
+  birdid_NothingOrProblem outcome;
+  EXPECT(try_add_answer(guide, &talk, &answer, &outcome) && outcome.kind == birdid_NothingOrProblem_ok);
+  EXPECT(try_add_answer(guide, &talk, &answer, &outcome));
+  expect_refusal(outcome, birdid_Problem_repeated_id);
+  birdid_drop_Conversation(&talk);
+
+  talk = (birdid_Conversation){.season = SUMMER};
+  answer.reply.kind = 99;
+  EXPECT(!try_add_answer(guide, &talk, &answer, &outcome));
 }
 
 static void tell(const birdid_Guide *guide, birdid_Conversation *talk, birdid_Answer answer) {
@@ -228,6 +243,7 @@ int main(void) {
   test_bad_answers(&made.ok);
   test_malformed_replies(&made.ok);
   test_answer_from_the_conversation(&made.ok);
+  test_guard_sample(&made.ok);
   test_not_a_guess(&made.ok);
   test_guess(&made.ok);
   test_threads_share_a_guide(&made.ok);
