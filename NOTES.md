@@ -1,18 +1,7 @@
 # Notes
 
 ## Open questions about the spec
-- **Is a mistake that the volunteer repeats still one mistake?** It never eliminates the bird or makes
-  a rarity, but it can get the wrong common species or group recorded: say twice that a Harbor Gull
-  had yellow legs, and it's a Field Gull. Requiring two traits would stop that, but species that
-  differ in only one could then never be recorded as more than their group.
-- **Which species are rare?** The table has only likelihoods, so it also gives a threshold,
-  `rare_below`. A species is rare in each season in which its likelihood is under that, so a summer
-  visitor can be a rarity in winter.
-- **Which species are a rarity's look-alikes?** The spec lists none, so the safest reading is used:
-  every species that's common in that season. Each needs a separating answer, though not the same one.
-- **Is one separating answer enough for a rarity?** The spec says that it's needed, and also that one
-  answer may be mistaken. So it's needed but isn't enough: a rarity that differs from another species
-  in only one trait always ends in a request for a photograph.
+None.
 
 ## Rules that must always hold
 1. One answer that doesn't match my bird never eliminates it, even if I repeat that answer.
@@ -39,6 +28,9 @@
 - Once every species is eliminated, nothing new is asked. A photograph is requested unless going back
   over the answers revives one.
 - Nothing is recorded until at least one answer fits the leader, however likely the season makes it.
+- A rarity that differs from another species in only one trait is never recorded. Nor is one whose
+  known traits can't separate it from each other species. In a table of one species there's nothing
+  to separate it from, so any answer that fits records it.
 - A rarity that the answers don't tell apart from a common species is recorded as that species, or
   in its group, once the questions that could part them have been asked.
 - A likelihood of 0 counts as 0.5, so a bird can turn up out of season.

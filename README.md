@@ -93,14 +93,21 @@ build it again from the answers that you saved.
   still separate it, and leaves out the traits for which it lists every value.
 - **A common species** is recorded if it has a 90% chance, leads every other common species by 3
   points, and fits no worse than any rarity.
-- **A rarity** is recorded if it has a 90% chance, leads every other species by 4 points, and is
-  separated from each. So the rarer it is, the more it takes. If it falls short, but fits better than
-  any common species, a photograph is requested.
+- **A rarity** is a species whose likelihood in the season is under the table's `rare_below`, so a
+  summer visitor can be one in winter. Every species that's common in that season is its look-alike.
+  It's recorded if it has a 90% chance, leads every other species by 4 points, and is separated from
+  each, though not necessarily by the same answer. So one separating answer is needed but isn't enough,
+  and the rarer it is, the more it takes. If it falls short, but fits better than any common species, a
+  photograph is requested.
 - **An answer separates** a rarity from another species if it's sure, fits the rarity, doesn't fit the
   other, and is about a trait for which the rarity lists fewer than all the values. If it lists them
   all, whether the trait varies or isn't known, the answer still gives other species their points.
 - **A group** is recorded otherwise: the leader's smallest that has a 90% chance, and holds each
   common species that's less than 3 points behind the best fit. Failing that, it's a photograph.
+
+A mistake that's repeated counts as two. It never eliminates the bird or makes a rarity, but it can get
+the wrong common species or group recorded: say twice that a Harbor Gull had yellow legs, and it's a
+Field Gull. That's the price of recording common species that differ in only one trait.
 
 ## What's proved
 
