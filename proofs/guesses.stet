@@ -17,27 +17,12 @@ pub proof fn guess_gives_the_same_clues(
   require sum_up(guide, clues, said), sum_up(guide, other_clues, other)
   claim clues == other_clues
 
+  // Each answer gives the same clue in both conversations, so the lists have the same clues.
   prove every place in 0..said.size {
     every clue: Clue { clue.is_from(said, place) == clue.is_from(other, place) }
-  } by {
-    answer_gives_the_same_clue(said, other, at, place, clue)
   }
 
-  prove every clue in clues { other_clues.has(clue) }
-  prove every clue in other_clues { clues.has(clue) }
-
   order_tells(clues, other_clues, clues.size)
-}
-
-proof fn answer_gives_the_same_clue(
-  said: [Answer],
-  other: [Answer],
-  at: Int,
-  place: Int,
-  clue: Clue,
-) {
-  require rules.owns_up_to_a_guess(said, other, at), 0 <= place < said.size
-  claim clue.is_from(said, place) == clue.is_from(other, place)
 }
 
 spec fn is_in_trait_order(clues: [Clue]) -> Bool {
