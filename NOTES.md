@@ -4,25 +4,34 @@
 None.
 
 ## Rules that must always hold
+These cover rough answers too. A slip is an answer that doesn't allow what the bird really showed.
+
 1. One answer that doesn't match my bird never eliminates it, even if I repeat that answer.
-2. A rarity is never recorded unless, for each common species, I'm sure of something that fits the
-   rarity and not that species, in a trait where some other answer wouldn't have fitted the rarity.
+2. A rarity is never recorded unless, for each other species, I'm sure of something that fits the
+   rarity and not that species, whichever of the values that I allowed was the true one, in a trait
+   where some other answer wouldn't have fitted the rarity.
 3. If I withdraw an answer, the ranking is exactly what it would be had I never given it.
 4. One slip of mine never gets a common bird recorded as another species or in the wrong group, and
    never gets a false rarity recorded. The first half doesn't hold if I repeat the slip.
 5. The interview ends, and first any sure answer that doesn't fit the leading species is put to me
-   again, unless I've already repeated it, or been sure of two other values of its trait.
+   again, unless I've already repeated it, or given three different sure answers about its trait.
 6. A bad table, or an answer that the table has no place for, is refused, changes nothing, and
    doesn't crash the count's server. A malformed call, such as one with a reply whose `kind` doesn't
    exist, needs the guard `birdid_TRY`, or it aborts the server. README.md lists the three aborts.
-7. If I've been sure of three different values of a trait and haven't repeated the last, it counts
-   for just what an unsure answer would.
+7. A sure answer that I haven't repeated, and that shares no value with each of two different sure
+   answers that I gave earlier about its trait, counts for just what an unsure answer would.
+8. Rewording an answer so that it allows the same values never changes the ranking, the verdict or
+   what I'm asked next.
+9. However I widen, narrow or shift my answers, the interview asks about no trait more than three
+   times.
 
 ## Other rules that a user would notice
-- A changed answer is taken as a correction. It's only asked a third time if it doesn't fit the
-  leader, or if the verdict may turn on it.
+- A changed answer is taken as a correction, unless it only widens an earlier sure one. It's only
+  asked a third time if it doesn't fit the leader, or if the verdict may turn on it.
 - Only sure answers are revisited or confirmed. An unsure one is left as it is, and a trait that
   wasn't seen isn't asked again.
+- A list that allows one value is quoted as that value, so `not sparrow or pigeon` comes back as
+  `larger`. Any other is quoted as it was given.
 - An answer against the leader is revisited at once if no species fits all the sure answers.
   Otherwise it waits until the new questions have run out.
 - Once every species is eliminated, nothing new is asked. A photograph is requested unless going back
@@ -40,4 +49,5 @@ None.
 - A repeated answer is two answers, and each is withdrawn by its own id. A withdrawn id is forgotten,
   so a message that's delivered again after that is taken as new.
 - A species lists at least one value for every trait, and lists them all if the trait isn't known.
-- A trait has at most 65,535 values. There's no other limit on the table's size.
+- A trait has at most 65,535 values. There's no other limit on the table's size, or on a list's.
+- A server that gives only plain answers needs only recompiling, and no step ever needs freeing.
