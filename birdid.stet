@@ -3,9 +3,10 @@
 must not panic
 
 import ./core/answers { Answer, Conversation, Problem }
-import ./core/clues { Clue, clues_agree, gather }
+import ./core/clues { clues_agree, gather }
 import ./core/guide { Guide }
 import ./core/questions { best_question, contenders, no_rival_is_missed }
+import ./core/quotes { Quote }
 import ./core/ranks { Rank, rank_all }
 import ./core/revisits { contradiction, deciding_clue, is_contradictory }
 import ./core/verdicts { Verdict, decide }
@@ -16,10 +17,10 @@ import ./rules
 pub type Step =
   // Ask about this trait, for the first time.
   | ask(Int)
-  // Ask about this clue's trait again, because it doesn't fit the leading species.
-  | revisit(Clue)
-  // Ask about this clue's trait again, because the verdict may turn on it.
-  | confirm(Clue)
+  // Ask about this answer's trait again, because it doesn't fit the leading species.
+  | revisit(Quote)
+  // Ask about this answer's trait again, because the verdict may turn on it.
+  | confirm(Quote)
   // No more questions would help.
   | conclude(Verdict)
 
@@ -29,7 +30,7 @@ export fn Step.trait(self) -> Int? {
 
   match self {
     :ask(trait) => trait
-    :revisit(clue) | :confirm(clue) => clue.trait
+    :revisit(quote) | :confirm(quote) => quote.trait
     :conclude(_) => none
   }
 }
@@ -169,9 +170,9 @@ export fn next_step(guide: Guide, conversation: Conversation) -> Step fails Prob
   proof no_rival_is_missed(guide, said, clues, ranks, field)
 
   // If a less likely species fits everything, the answer may be right, so new questions go first.
-  if odd is some(clue) and is_contradictory(guide, clues) { return :revisit(clue) }
+  if odd is some(clue) and is_contradictory(guide, clues) { return :revisit(clue.quote()) }
   if best_question(guide, said, clues, field) is some(trait) { return :ask(trait) }
-  if odd is some(clue) { return :revisit(clue) }
-  if deciding_clue(guide, said, clues, field) is some(clue) { return :confirm(clue) }
+  if odd is some(clue) { return :revisit(clue.quote()) }
+  if deciding_clue(guide, said, clues, field) is some(clue) { return :confirm(clue.quote()) }
   :conclude(decide(guide, clues, ranks))
 }

@@ -6,8 +6,8 @@ part rules/endings, rules/ranking, rules/steps
 
 import ./birdid { Step }
 import ./core/answers { Answer, Conversation }
-import ./core/clues { Clue }
 import ./core/guide { Guide, Table }
+import ./core/quotes { Quote }
 import ./core/ranks { Rank }
 import ./core/verdicts { Verdict }
 

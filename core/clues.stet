@@ -3,6 +3,7 @@
 import /rules
 import ./answers { Answer }
 import ./guide { Guide }
+import ./quotes { Quote }
 
 // A clue's points count against each species that doesn't fit it.
 pub table Firmness | points: Int {
@@ -11,7 +12,12 @@ pub table Firmness | points: Int {
   confirmed        | 3
 }
 
-pub data Clue { trait: Int, value: Int, firmness: Firmness }
+// What the latest answer about a trait comes to. The id is that answer's.
+pub data Clue { id: Int, trait: Int, value: Int, firmness: Firmness }
+
+pub fn Clue.quote(self) -> Quote {
+  Quote { trait: @trait, value: @value, firmness: @firmness, id: @id }
+}
 
 pub spec fn are_clues_for(guide: Guide, clues: [Clue]) -> Bool {
   every clue in clues { guide.has_trait(clue.trait) }
@@ -19,7 +25,7 @@ pub spec fn are_clues_for(guide: Guide, clues: [Clue]) -> Bool {
 
 // Whether the clue says just what this answer does, and the answer stands.
 pub spec fn Clue.is_from(self, said: [Answer], at: Int) -> Bool {
-  rules.stands(said, at) and said[at].trait == @trait and match @firmness {
+  rules.stands(said, at) and said[at].id == @id and said[at].trait == @trait and match @firmness {
     :unsure => said[at].reply.value() == @value and not rules.counts_as_sure(said, at)
     :sure => said[at].reply == :sure(@value) and rules.is_unchecked(said, at)
     :confirmed => said[at].reply == :sure(@value) and rules.is_repeated(said, at)
@@ -125,14 +131,20 @@ fn clue_about(trait: Int, answers: [Answer]) -> Clue? {
   claim if result is some(clue) { clue.trait == trait and clue.is_backed_by(answers) }
 
   latest = try answers.find_last_where(answer => answer.trait == trait)
+  id = answers[latest].id
   match answers[latest].reply {
     :not_seen => none
-    :unsure(value) => Clue { trait, value, firmness: :unsure }
+    :unsure(value) => Clue { id, trait, value, firmness: :unsure }
     :sure(value) => {
       is_repeat =
         answers[..latest].any(answer => answer.trait == trait and answer.reply == :sure(value))
-      if is_repeat { return Clue { trait, value, firmness: :confirmed } }
-      Clue { trait, value, firmness: if wavers(answers, trait, value) { :unsure } else { :sure } }
+      if is_repeat { return Clue { id, trait, value, firmness: :confirmed } }
+      Clue {
+        id,
+        trait,
+        value,
+        firmness: if wavers(answers, trait, value) { :unsure } else { :sure },
+      }
     }
   }
 }

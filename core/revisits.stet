@@ -23,7 +23,7 @@ pub fn contradiction(guide: Guide, answers: [Answer], clues: [Clue], leader: Ran
   proved require are_clues_for(guide, clues), leader.is_for(guide), sum_up(guide, clues, answers)
   claim if result is some(clue) { guide.has_trait(clue.trait) and can_revisit(clue) }
   claim if result is some(clue) {
-    rules.quotes_a_mismatch(guide, answers, clue, leader.species)
+    rules.quotes_a_mismatch(guide, answers, clue.quote(), leader.species)
   }
 
   claim (result is not none) == rules.has_unchecked_mismatch(guide, answers, leader.species)
@@ -41,7 +41,7 @@ pub fn contradiction(guide: Guide, answers: [Answer], clues: [Clue], leader: Ran
 pub fn deciding_clue(guide: Guide, answers: [Answer], clues: [Clue], field: Field) -> Clue? {
   proved require are_clues_for(guide, clues), field.is_for(guide), sum_up(guide, clues, answers)
   claim if result is some(clue) { guide.has_trait(clue.trait) and can_revisit(clue) }
-  claim if result is some(clue) { rules.quotes_unchecked(answers, clue) }
+  claim if result is some(clue) { rules.quotes_unchecked(answers, clue.quote()) }
   claim if result is none {
     every at in 0..answers.size {
       not (rules.is_unchecked(answers, at) and has_difference(guide, field, answers[at].trait))
@@ -51,7 +51,9 @@ pub fn deciding_clue(guide: Guide, answers: [Answer], clues: [Clue], field: Fiel
   var deciding = List<Clue>()
   for at, clue in clues {
     invariant every kept in deciding {
-      guide.has_trait(kept.trait) and can_revisit(kept) and rules.quotes_unchecked(answers, kept)
+      guide.has_trait(kept.trait)
+        and can_revisit(kept)
+        and rules.quotes_unchecked(answers, kept.quote())
     }
 
     invariant deciding.is_empty() == every earlier in 0..at {

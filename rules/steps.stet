@@ -51,24 +51,29 @@ pub spec fn revisits_contradictions(
   step: Step,
 ) -> Bool {
   match step {
-    :revisit(clue) => quotes_a_mismatch(guide, said, clue, leader.species)
+    :revisit(quote) => quotes_a_mismatch(guide, said, quote, leader.species)
     :ask(_) =>
       not (has_unchecked_mismatch(guide, said, leader.species) and fits_no_species(guide, said))
     :confirm(_) | :conclude(_) => not has_unchecked_mismatch(guide, said, leader.species)
   }
 }
 
-// Whether the clue quotes this answer, which is unchecked.
-pub spec fn is_unchecked_clue(said: [Answer], at: Int, clue: Clue) -> Bool {
-  is_unchecked(said, at) and said[at].trait == clue.trait and said[at].reply == :sure(clue.value)
+// Whether this is a true quote of the answer at this place, which is unchecked.
+pub spec fn is_unchecked_quote(said: [Answer], at: Int, quote: Quote) -> Bool {
+  is_unchecked(said, at)
+    and said[at].id == quote.id
+    and said[at].trait == quote.trait
+    and said[at].reply == :sure(quote.value)
 }
 
-pub spec fn quotes_unchecked(said: [Answer], clue: Clue) -> Bool {
-  any at in 0..said.size { is_unchecked_clue(said, at, clue) }
+pub spec fn quotes_unchecked(said: [Answer], quote: Quote) -> Bool {
+  any at in 0..said.size { is_unchecked_quote(said, at, quote) }
 }
 
-pub spec fn quotes_a_mismatch(guide: Guide, said: [Answer], clue: Clue, species: Int) -> Bool {
-  quotes_unchecked(said, clue) and not shows(guide, species, clue.trait, clue.value)
+pub spec fn quotes_a_mismatch(guide: Guide, said: [Answer], quote: Quote, species: Int) -> Bool {
+  any at in 0..said.size {
+    is_unchecked_quote(said, at, quote) and mismatches(guide, said[at], species)
+  }
 }
 
 pub spec fn differ(guide: Guide, species: Int, other: Int, trait: Int) -> Bool {
@@ -102,7 +107,7 @@ pub spec fn asks_enough(guide: Guide, said: [Answer], ranks: [Rank], step: Step)
   match step {
     :ask(trait) => times_answered(said, trait) == 0 and any rank in ranks { not rank.is_eliminated }
     :revisit(_) => fits_no_species(guide, said) or not has_useful_question(guide, said, ranks)
-    :confirm(clue) => quotes_unchecked(said, clue) and not has_useful_question(guide, said, ranks)
+    :confirm(quote) => quotes_unchecked(said, quote) and not has_useful_question(guide, said, ranks)
     :conclude(_) => not has_useful_question(guide, said, ranks) and every at in 0..said.size {
       not (is_unchecked(said, at) and could_part(guide, said, ranks, said[at].trait))
     }

@@ -3,8 +3,8 @@
 import random
 import /birdid { Step, add_answer, next_step, ranking, verdict, withdraw_answer }
 import /core/answers { Answer, Conversation }
-import /core/clues { Clue }
 import /core/guide { Guide, Species, Table }
+import /core/quotes { Quote }
 import /core/verdicts { Verdict }
 import ./worlds { little_known_table, random_conversation, random_reply, random_table, rare_below }
 
@@ -146,7 +146,7 @@ fn chance_of_showing(bird: Species, trait: Int, value: Int) -> F64 {
 fn model_step(source: Table, talk: Conversation) -> Step {
   field = model_contenders(source, talk, true)
   top = field[0]
-  var new = List<Int>(), parting = List<Int>(), open = List<Clue>()
+  var new = List<Int>(), parting = List<Int>(), open = List<Quote>()
   for trait in 0..source.traits.size {
     rivals = model_contenders(source, talk, not lists_all(top.bird, trait))
     if rivals.any(entry => entry.bird.shows[trait].sorted() != top.bird.shows[trait].sorted()) {
@@ -159,7 +159,8 @@ fn model_step(source: Table, talk: Conversation) -> Step {
     if replies.last() is some(:sure(value))
         and sure.count(reply => reply == :sure(value)) == 1
         and Set.of(sure).size <= 2 {
-      open.push(Clue { trait, value, firmness: :sure })
+      latest = talk.answers.last_where(answer => answer.trait == trait) else panic("it has a reply")
+      open.push(Quote { trait, value, firmness: :sure, id: latest.id })
     }
   }
 

@@ -49,7 +49,7 @@ static void test_saved_conversation(const birdid_Guide *guide) {
 
   birdid_StepOrProblem next = birdid_next_step(guide, &talk);
   EXPECT(next.kind == birdid_StepOrProblem_ok && next.ok.kind == birdid_Step_revisit);
-  EXPECT(next.ok.revisit.trait == BACK && next.ok.revisit.value == BLACK);
+  EXPECT(next.ok.revisit.trait == BACK && next.ok.revisit.value == BLACK && next.ok.revisit.id == 72);
 
   EXPECT(birdid_withdraw_answer(&talk, 72).kind == birdid_NothingOrProblem_ok);
   EXPECT(saved[1].id == 72);  // The library edits its own copy.

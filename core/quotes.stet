@@ -1,0 +1,16 @@
+// What a step tells the server about the answer that it goes back to.
+
+import ./clues { Firmness }
+
+// An answer to go back to. It holds no list, so a step never has to be freed.
+pub data Clue {
+  trait: Int,
+  value: Int,
+  firmness: Firmness,
+  // The answer's id, by which the server can find all of it in the conversation.
+  id: Int,
+}
+
+// Servers in C know the type as `birdid_Clue`. In Stet, that name is for the clues that are
+// weighed.
+pub type Quote = Clue
