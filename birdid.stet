@@ -144,7 +144,7 @@ export fn next_step(guide: Guide, conversation: Conversation) -> Step fails Prob
 
   // proved.stet goes on from here to show that an interview which follows the steps ends.
   claim if succeeds and result.trait() is some(trait) {
-    0 <= trait < guide.traits.size and rules.asks_left(conversation.answers, trait) > 0
+    0 <= trait < guide.traits.size and rules.asks_left(guide, conversation.answers, trait) > 0
   }
 
   claim if succeeds {

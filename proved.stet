@@ -41,7 +41,7 @@ pub proof fn guess_counts_as_unsure(
   at: Int,
 ) {
   require guessed.season == owned_up.season
-  require rules.owns_up_to_a_guess(guessed.answers, owned_up.answers, at)
+  require rules.owns_up_to_a_guess(guide, guessed.answers, owned_up.answers, at)
   require rules.is_valid(guide, guessed)
   claim identical(ranking(guide, guessed), ranking(guide, owned_up))
   claim verdict(guide, guessed) == verdict(guide, owned_up)
@@ -64,7 +64,7 @@ pub fn times_asked(
   var talk = copy start, count = 0
   for (id, reply) in replies {
     // Whatever the reply, it leaves fewer asks for its own trait, and no more for any other.
-    invariant count + rules.asks_left(talk.answers, watched) <= 3
+    invariant count + rules.asks_left(guide, talk.answers, watched) <= 3
 
     trait = next_step(guide, talk).trait() else break
     answer = Answer { id, trait, reply }

@@ -33,9 +33,18 @@ pub spec fn are_valid_values(values: [Int], value_count: Int) -> Bool {
   }
 }
 
+// A rough answer also has to leave a value out.
+pub spec fn is_valid_list(values: [Int], value_count: Int) -> Bool {
+  are_valid_values(values, value_count) and any value in 0..value_count { not values.has(value) }
+}
+
 pub spec fn is_valid_answer(guide: Guide, answer: Answer) -> Bool {
   0 <= answer.trait < guide.traits.size and match answer.reply {
     :sure(value) | :unsure(value) => 0 <= value < guide.traits[answer.trait].value_count
+    :sure_one_of(values)
+      | :unsure_one_of(values)
+      | :sure_none_of(values)
+      | :unsure_none_of(values) => is_valid_list(values, guide.traits[answer.trait].value_count)
     :not_seen => true
   }
 }
@@ -53,11 +62,31 @@ pub spec fn shows(guide: Guide, species: Int, trait: Int, value: Int) -> Bool {
     and values.has(value)
 }
 
-// Whether the answer gives a value, surely or not, that the species never shows.
+pub spec fn is_sure(answer: Answer) -> Bool {
+  answer.reply is :sure(_) | :sure_one_of(_) | :sure_none_of(_)
+}
+
+// Whether the answer leaves this value of its trait possible. One that wasn't seen allows nothing.
+pub spec fn allows(guide: Guide, answer: Answer, value: Int) -> Bool {
+  guide.traits.get(answer.trait) is some(asked)
+    and 0 <= value < asked.value_count
+    and match answer.reply {
+      :sure(given) | :unsure(given) => value == given
+      :sure_one_of(values) | :unsure_one_of(values) => values.has(value)
+      :sure_none_of(values) | :unsure_none_of(values) => not values.has(value)
+      :not_seen => false
+    }
+}
+
+// Whether two answers allow the same values.
+pub spec fn are_alike(guide: Guide, one: Answer, other: Answer) -> Bool {
+  every value: Int { allows(guide, one, value) == allows(guide, other, value) }
+}
+
+// Whether the trait was seen, surely or not, and the species shows nothing that the answer allows.
 pub spec fn mismatches(guide: Guide, answer: Answer, species: Int) -> Bool {
-  match answer.reply {
-    :sure(value) | :unsure(value) => not shows(guide, species, answer.trait, value)
-    :not_seen => false
+  answer.reply != :not_seen and every value: Int {
+    not (allows(guide, answer, value) and shows(guide, species, answer.trait, value))
   }
 }
 
@@ -79,32 +108,34 @@ pub spec fn stands(said: [Answer], at: Int) -> Bool {
   0 <= at < said.size and every later in at + 1..said.size { said[later].trait != said[at].trait }
 }
 
-// Whether the volunteer had already given this same reply about its trait.
-pub spec fn is_repeated(said: [Answer], at: Int) -> Bool {
-  0 <= at < said.size and any before in 0..at {
-    said[before].trait == said[at].trait and said[before].reply == said[at].reply
+// Whether the answer at `before` is a sure one about the same trait, and came earlier.
+pub spec fn is_sure_before(said: [Answer], before: Int, at: Int) -> Bool {
+  0 <= before < at < said.size and said[before].trait == said[at].trait and is_sure(said[before])
+}
+
+// Whether this answer is sure, and the volunteer had already been sure of the same.
+pub spec fn is_repeated(guide: Guide, said: [Answer], at: Int) -> Bool {
+  any before in 0..at {
+    is_sure_before(said, before, at)
+      and is_sure(said[at])
+      and are_alike(guide, said[before], said[at])
   }
 }
 
-// Whether the volunteer was sure that the trait had some value other than this one.
-pub spec fn is_sure_of_another(answer: Answer, trait: Int, value: Int) -> Bool {
-  answer.trait == trait and answer.reply is :sure(other) and other != value
-}
-
-// Whether the volunteer has been sure of two values of the trait besides this one.
-pub spec fn wavers(said: [Answer], trait: Int, value: Int) -> Bool {
-  any first in said {
-    is_sure_of_another(first, trait, value) and any second in said {
-      is_sure_of_another(second, trait, value) and second.reply != first.reply
+// Whether the volunteer had already given two different sure answers about this one's trait.
+pub spec fn wavers(guide: Guide, said: [Answer], at: Int) -> Bool {
+  any first in 0..at {
+    is_sure_before(said, first, at) and any second in 0..at {
+      is_sure_before(said, second, at) and not are_alike(guide, said[first], said[second])
     }
   }
 }
 
 // Whether this answer counts as sure. It doesn't if the volunteer has wavered, and not repeated it.
-pub spec fn counts_as_sure(said: [Answer], at: Int) -> Bool {
+pub spec fn counts_as_sure(guide: Guide, said: [Answer], at: Int) -> Bool {
   0 <= at < said.size
-    and said[at].reply is :sure(value)
-    and (is_repeated(said, at) or not wavers(said, said[at].trait, value))
+    and is_sure(said[at])
+    and (is_repeated(guide, said, at) or not wavers(guide, said, at))
 }
 
 pub spec fn is_rare(guide: Guide, species: Int, season: Int) -> Bool {
@@ -124,15 +155,14 @@ pub spec fn can_mismatch(guide: Guide, species: Int, trait: Int) -> Bool {
 pub spec fn is_separated(guide: Guide, said: [Answer], species: Int, other: Int) -> Bool {
   any at in 0..said.size {
     stands(said, at)
-      and counts_as_sure(said, at)
-      and said[at].reply is :sure(value)
-      and shows(guide, species, said[at].trait, value)
-      and not shows(guide, other, said[at].trait, value)
+      and counts_as_sure(guide, said, at)
+      and not mismatches(guide, said[at], species)
+      and mismatches(guide, said[at], other)
       and can_mismatch(guide, species, said[at].trait)
   }
 }
 
-// Whether an answer that stands, sure or not, gives a value that the species shows.
+// Whether an answer that stands, sure or not, allows a value that the species shows.
 pub spec fn is_supported(guide: Guide, said: [Answer], species: Int) -> Bool {
   any at in 0..said.size {
     stands(said, at) and said[at].reply != :not_seen and not mismatches(guide, said[at], species)

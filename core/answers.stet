@@ -3,9 +3,17 @@
 import /rules
 import ./guide { Guide }
 
-// A case that holds a number gives one of the trait's values. `not_seen` comes first, so that a
-// reply which C leaves zeroed is no evidence of anything.
-pub type Reply = not_seen | unsure(Int) | sure(Int)
+// A case that holds a number gives one of the trait's values. One that holds a list is a rough
+// answer, and lists some of those values, once each, but not all of them. `not_seen` comes first,
+// so that a reply which C leaves zeroed is no evidence of anything.
+pub type Reply =
+  | not_seen
+  | unsure(Int)
+  | sure(Int)
+  | unsure_one_of(List<Int>)
+  | sure_one_of(List<Int>)
+  | unsure_none_of(List<Int>)
+  | sure_none_of(List<Int>)
 
 pub data Answer {
   // Any number that no other answer in the conversation has, such as the id of its message. A
@@ -26,6 +34,8 @@ pub type Problem =
   | unknown_value(Int)
   | repeated_id(Int)
   | unknown_id(Int)
+  // Its list is empty, repeats a value or has all of the trait's values.
+  | bad_list(Int)
 
 Problem is Shown {
   fn text(self) -> Text {
@@ -35,16 +45,12 @@ Problem is Shown {
       :unknown_value(id) => "answer {id} gives a value that its trait doesn't have"
       :repeated_id(id) => "there's already an answer {id}"
       :unknown_id(id) => "there's no answer {id}"
+      :bad_list(id) => "answer {id} must list some of its trait's values, once each, but not all"
     }
   }
 }
 
-pub fn Reply.value(self) -> Int? {
-  match self {
-    :sure(value) | :unsure(value) => value
-    :not_seen => none
-  }
-}
+pub fn Reply.is_sure(self) -> Bool { self is :sure(_) | :sure_one_of(_) | :sure_none_of(_) }
 
 pub fn Conversation.has_id(self, id: Int) -> Bool { @answers.any(answer => answer.id == id) }
 
@@ -67,6 +73,18 @@ pub fn Conversation.check(self, guide: Guide) fails Problem {
 }
 
 pub fn Answer.check(self, guide: Guide) fails Problem {
+  claim succeeds == rules.is_valid_answer(guide, self)
+
   asked = guide.traits.get(@trait) else fail :unknown_trait(@id)
-  if @reply.value() is some(value) and not asked.has_value(value) { fail :unknown_value(@id) }
+  match @reply {
+    :not_seen => {}
+    :unsure(value) | :sure(value) => if not asked.has_value(value) { fail :unknown_value(@id) }
+    :unsure_one_of(values)
+        | :sure_one_of(values)
+        | :unsure_none_of(values)
+        | :sure_none_of(values) => {
+      if not values.all(value => asked.has_value(value)) { fail :unknown_value(@id) }
+      if not asked.allows(values) or asked.is_covered_by(values) { fail :bad_list(@id) }
+    }
+  }
 }

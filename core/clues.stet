@@ -1,9 +1,10 @@
 // Boils the answers down to at most one clue for each trait, and weighs those against a species.
 
 import /rules
+import ./allowed { Allowed, allowed_by }
 import ./answers { Answer }
 import ./guide { Guide }
-import ./quotes { Quote }
+import ./quotes { Quote, several_values }
 
 // A clue's points count against each species that doesn't fit it.
 pub table Firmness | points: Int {
@@ -13,10 +14,11 @@ pub table Firmness | points: Int {
 }
 
 // What the latest answer about a trait comes to. The id is that answer's.
-pub data Clue { id: Int, trait: Int, value: Int, firmness: Firmness }
+pub data Clue { id: Int, trait: Int, allowed: Allowed, firmness: Firmness }
 
 pub fn Clue.quote(self) -> Quote {
-  Quote { trait: @trait, value: @value, firmness: @firmness, id: @id }
+  value = if @allowed is :only(only) { only } else { several_values }
+  Quote { trait: @trait, value, firmness: @firmness, id: @id }
 }
 
 pub spec fn are_clues_for(guide: Guide, clues: [Clue]) -> Bool {
@@ -24,29 +26,34 @@ pub spec fn are_clues_for(guide: Guide, clues: [Clue]) -> Bool {
 }
 
 // Whether the clue says just what this answer does, and the answer stands.
-pub spec fn Clue.is_from(self, said: [Answer], at: Int) -> Bool {
-  rules.stands(said, at) and said[at].id == @id and said[at].trait == @trait and match @firmness {
-    :unsure => said[at].reply.value() == @value and not rules.counts_as_sure(said, at)
-    :sure => said[at].reply == :sure(@value) and rules.is_unchecked(said, at)
-    :confirmed => said[at].reply == :sure(@value) and rules.is_repeated(said, at)
-  }
+pub spec fn Clue.is_from(self, guide: Guide, said: [Answer], at: Int) -> Bool {
+  rules.stands(said, at)
+    and said[at].id == @id
+    and said[at].trait == @trait
+    and @allowed.is_of(guide, said[at])
+    and match @firmness {
+      :unsure => not rules.counts_as_sure(guide, said, at)
+      :sure => rules.is_unchecked(guide, said, at)
+      :confirmed => rules.is_repeated(guide, said, at)
+    }
 }
 
-spec fn Clue.is_backed_by(self, said: [Answer]) -> Bool {
-  any at in 0..said.size { @is_from(said, at) }
+spec fn Clue.is_backed_by(self, guide: Guide, said: [Answer]) -> Bool {
+  any at in 0..said.size { @is_from(guide, said, at) }
 }
 
-pub spec fn are_drawn_from(clues: [Clue], said: [Answer]) -> Bool {
+pub spec fn are_drawn_from(guide: Guide, clues: [Clue], said: [Answer]) -> Bool {
   every at in 0..clues.size {
-    clues[at].is_backed_by(said) and every before in 0..at { clues[before].trait < clues[at].trait }
+    clues[at].is_backed_by(guide, said)
+      and every before in 0..at { clues[before].trait < clues[at].trait }
   }
 }
 
-// Whether each answer that stands and gives a value has its clue.
+// Whether each answer that stands, and whose trait was seen, has its clue.
 spec fn cover(guide: Guide, clues: [Clue], said: [Answer]) -> Bool {
   every at in 0..said.size {
     if rules.stands(said, at) and guide.has_trait(said[at].trait) and said[at].reply != :not_seen {
-      any clue in clues { clue.is_from(said, at) }
+      any clue in clues { clue.is_from(guide, said, at) }
     }
   }
 }
@@ -54,7 +61,7 @@ spec fn cover(guide: Guide, clues: [Clue], said: [Answer]) -> Bool {
 // Whether the clues say all that the answers do, and no more.
 pub spec fn sum_up(guide: Guide, clues: [Clue], said: [Answer]) -> Bool {
   opaque
-  are_drawn_from(clues, said)
+  are_drawn_from(guide, clues, said)
     and cover(guide, clues, said)
     and every answer in said { guide.has_trait(answer.trait) }
 }
@@ -96,8 +103,9 @@ pub proof fn clues_agree(guide: Guide, clues: [Clue], said: [Answer]) {
 
 // Returns the clues in the order of their traits.
 pub fn gather(guide: Guide, answers: [Answer]) -> List<Clue> {
+  proved require every answer in answers { rules.is_valid_answer(guide, answer) }
   claim are_clues_for(guide, result)
-  claim are_drawn_from(result, answers)
+  claim are_drawn_from(guide, result, answers)
   claim cover(guide, result, answers)
   claim all_doubts(guide, result) == rules.all_points(guide, answers)
   claim every species: Int {
@@ -110,7 +118,7 @@ pub fn gather(guide: Guide, answers: [Answer]) -> List<Clue> {
       if rules.stands(answers, at)
           and 0 <= answers[at].trait < trait
           and answers[at].reply != :not_seen {
-        any clue in found { clue.is_from(answers, at) }
+        any clue in found { clue.is_from(guide, answers, at) }
       }
     }
 
@@ -119,55 +127,60 @@ pub fn gather(guide: Guide, answers: [Answer]) -> List<Clue> {
         == range_list(0, trait).sum(earlier => rules.points_about(guide, answers, earlier, species))
     }
 
-    if clue_about(trait, answers) is some(clue) { found.push(clue) }
+    if clue_about(guide, trait, answers) is some(clue) { found.push(clue) }
   }
 
   found
 }
 
 // The latest answer stands. It's confirmed if the volunteer has been sure of it twice. Short of
-// that, it's only a guess if they've been sure of two other values.
-fn clue_about(trait: Int, answers: [Answer]) -> Clue? {
-  claim if result is some(clue) { clue.trait == trait and clue.is_backed_by(answers) }
+// that, it's only a guess if they've given two other sure answers.
+fn clue_about(guide: Guide, trait: Int, answers: [Answer]) -> Clue? {
+  proved require every answer in answers { rules.is_valid_answer(guide, answer) }
+  claim if result is some(clue) { clue.trait == trait and clue.is_backed_by(guide, answers) }
 
-  latest = try answers.find_last_where(answer => answer.trait == trait)
-  id = answers[latest].id
-  match answers[latest].reply {
-    :not_seen => none
-    :unsure(value) => Clue { id, trait, value, firmness: :unsure }
-    :sure(value) => {
-      is_repeat =
-        answers[..latest].any(answer => answer.trait == trait and answer.reply == :sure(value))
-      if is_repeat { return Clue { id, trait, value, firmness: :confirmed } }
-      Clue {
-        id,
-        trait,
-        value,
-        firmness: if wavers(answers, trait, value) { :unsure } else { :sure },
-      }
-    }
+  at = try answers.find_last_where(answer => answer.trait == trait)
+  allowed = try allowed_by(guide, answers[at])
+  firmness: Firmness = if not answers[at].reply.is_sure() {
+    :unsure
+  } else if answers[..at].any(answer => sure_values(guide, answer, trait) == allowed) {
+    :confirmed
+  } else if wavers(guide, answers[..at], trait) {
+    :unsure
+  } else {
+    :sure
   }
+
+  Clue { id: answers[at].id, trait, allowed, firmness }
 }
 
-fn wavers(answers: [Answer], trait: Int, value: Int) -> Bool {
-  claim result == rules.wavers(answers, trait, value)
+// Returns whether there are two different sure answers about the trait.
+fn wavers(guide: Guide, answers: [Answer], trait: Int) -> Bool {
+  proved require every answer in answers { rules.is_valid_answer(guide, answer) }
 
-  other = answers.first_where(answer => disputes(answer, trait, value)) else return false
-  answers.any(answer => disputes(answer, trait, value) and answer.reply != other.reply)
+  first = answers.first_where(answer => answer.trait == trait and answer.reply.is_sure())
+    else return false
+  allowed = allowed_by(guide, first)
+  answers.any(answer => sure_values(guide, answer, trait) is some(other) and other != allowed)
 }
 
-fn disputes(answer: Answer, trait: Int, value: Int) -> Bool {
-  answer.trait == trait and answer.reply is :sure(other) and other != value
+// Returns what an answer allows, if it's a sure one about this trait.
+fn sure_values(guide: Guide, answer: Answer, trait: Int) -> Allowed? {
+  proved require rules.is_valid_answer(guide, answer)
+
+  if answer.trait == trait and answer.reply.is_sure() { allowed_by(guide, answer) } else { none }
 }
 
 pub fn Clue.fits(self, guide: Guide, species: Int) -> Bool {
   proved require guide.has_species(species), guide.has_trait(@trait)
 
-  guide.can_show(species, @trait, @value)
+  @allowed.has_any(guide.species[species].shows[@trait])
 }
 
 spec fn is_misfit(guide: Guide, clue: Clue, species: Int) -> Bool {
-  not rules.shows(guide, species, clue.trait, clue.value)
+  every value: Int {
+    not (clue.allowed.has(value) and rules.shows(guide, species, clue.trait, value))
+  }
 }
 
 pub spec fn total_points(guide: Guide, clues: [Clue], species: Int) -> Int {

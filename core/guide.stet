@@ -111,12 +111,21 @@ fn Species.has_valid_shows(self, traits: [Trait]) -> Bool {
 
 // With no values, a species would mismatch every answer. A repeat is probably a typo for another
 // value, and would skew the choice of questions.
-fn Trait.allows(self, values: [Int]) -> Bool {
+pub fn Trait.allows(self, values: [Int]) -> Bool {
   claim result == rules.are_valid_values(values, @value_count)
 
   not values.is_empty()
     and values.all(value => @has_value(value))
     and (values.size == 1 or Set.of(values).size == values.size)
+}
+
+// Returns whether a valid list has every one of the trait's values.
+pub fn Trait.is_covered_by(self, values: [Int]) -> Bool {
+  proved require rules.are_valid_values(values, @value_count)
+  claim result == every value in 0..@value_count { values.has(value) }
+
+  proof size_tells(values, @value_count)
+  values.size == @value_count
 }
 
 fn Species.has_valid_likelihoods(self, season_count: Int) -> Bool {
@@ -133,21 +142,12 @@ pub fn Guide.is_rare(self, species: Int, season: Int) -> Bool {
   @species[species].likelihoods[season] < @rare_below
 }
 
-pub fn Guide.can_show(self, species: Int, trait: Int, value: Int) -> Bool {
-  proved require @has_species(species), @has_trait(trait)
-
-  @species[species].shows[trait].has(value)
-}
-
 // Returns whether any answer about this trait fits the species, because it varies or isn't known.
 pub fn Guide.lists_every_value(self, species: Int, trait: Int) -> Bool {
   proved require @has_species(species), @has_trait(trait)
   claim result == not rules.can_mismatch(self, species, trait)
 
-  values = @species[species].shows[trait]
-  count = @traits[trait].value_count
-  proof size_tells(values, count)
-  values.size == count
+  @traits[trait].is_covered_by(@species[species].shows[trait])
 }
 
 // A list of values has no repeats, so it has them all just if it's as long as their count.

@@ -41,10 +41,11 @@ pub fn contradiction(guide: Guide, answers: [Answer], clues: [Clue], leader: Ran
 pub fn deciding_clue(guide: Guide, answers: [Answer], clues: [Clue], field: Field) -> Clue? {
   proved require are_clues_for(guide, clues), field.is_for(guide), sum_up(guide, clues, answers)
   claim if result is some(clue) { guide.has_trait(clue.trait) and can_revisit(clue) }
-  claim if result is some(clue) { rules.quotes_unchecked(answers, clue.quote()) }
+  claim if result is some(clue) { rules.quotes_unchecked(guide, answers, clue.quote()) }
   claim if result is none {
     every at in 0..answers.size {
-      not (rules.is_unchecked(answers, at) and has_difference(guide, field, answers[at].trait))
+      not (rules.is_unchecked(guide, answers, at)
+        and has_difference(guide, field, answers[at].trait))
     }
   }
 
@@ -53,7 +54,7 @@ pub fn deciding_clue(guide: Guide, answers: [Answer], clues: [Clue], field: Fiel
     invariant every kept in deciding {
       guide.has_trait(kept.trait)
         and can_revisit(kept)
-        and rules.quotes_unchecked(answers, kept.quote())
+        and rules.quotes_unchecked(guide, answers, kept.quote())
     }
 
     invariant deciding.is_empty() == every earlier in 0..at {

@@ -13,13 +13,15 @@ pub proof fn guess_gives_the_same_clues(
   clues: [Clue],
   other_clues: [Clue],
 ) {
-  require rules.owns_up_to_a_guess(said, other, at)
+  require rules.owns_up_to_a_guess(guide, said, other, at)
   require sum_up(guide, clues, said), sum_up(guide, other_clues, other)
   claim clues == other_clues
 
   // Each answer gives the same clue in both conversations, so the lists have the same clues.
   prove every place in 0..said.size {
-    every clue: Clue { clue.is_from(said, place) == clue.is_from(other, place) }
+    every clue: Clue {
+      clue.is_from(guide, said, place) == clue.is_from(guide, other, place)
+    }
   }
 
   order_tells(clues, other_clues, clues.size)

@@ -20,10 +20,7 @@ pub spec fn guards_rarities(guide: Guide, conversation: Conversation, ending: Ve
 // Whether two answers that stand are against the species, or one that's sure and was given twice.
 pub spec fn mismatches_twice(guide: Guide, said: [Answer], species: Int) -> Bool {
   mismatches_two_traits(guide, said, species) or any at in 0..said.size {
-    stands(said, at)
-      and said[at].reply is :sure(_)
-      and is_repeated(said, at)
-      and mismatches(guide, said[at], species)
+    stands(said, at) and is_repeated(guide, said, at) and mismatches(guide, said[at], species)
   }
 }
 

@@ -6,7 +6,7 @@ part of rules
 pub spec fn points_about(guide: Guide, said: [Answer], trait: Int, species: Int) -> Int {
   at = said.find_last_where(answer => answer.trait == trait) else return 0
   if not mismatches(guide, said[at], species) { return 0 }
-  if not counts_as_sure(said, at) { 1 } else if is_repeated(said, at) { 3 } else { 2 }
+  if not counts_as_sure(guide, said, at) { 1 } else if is_repeated(guide, said, at) { 3 } else { 2 }
 }
 
 pub spec fn points(guide: Guide, said: [Answer], species: Int) -> Int {
@@ -127,14 +127,20 @@ pub spec fn forgives_one_trait(guide: Guide, conversation: Conversation, ranks: 
   }
 }
 
-// Whether the last word on a trait is a third sure value that's new, and the other answers differ
-// from these only in being unsure of it.
-pub spec fn owns_up_to_a_guess(said: [Answer], other: [Answer], at: Int) -> Bool {
+// Whether the last word on a trait is a guess, and the other answers differ from these only in
+// being unsure of it.
+pub spec fn owns_up_to_a_guess(guide: Guide, said: [Answer], other: [Answer], at: Int) -> Bool {
   stands(said, at)
-    and said[at].reply is :sure(value)
-    and not is_repeated(said, at)
-    and wavers(said, said[at].trait, value)
+    and not is_repeated(guide, said, at)
+    and wavers(guide, said, at)
     and other.size == said.size
-    and other[at] == Answer { ..said[at], reply: :unsure(value) }
+    and other[at].id == said[at].id
+    and other[at].trait == said[at].trait
+    and (match said[at].reply {
+      :sure(value) => other[at].reply == :unsure(value)
+      :sure_one_of(values) => other[at].reply == :unsure_one_of(values)
+      :sure_none_of(values) => other[at].reply == :unsure_none_of(values)
+      else => false
+    })
     and every place in 0..said.size { place == at or other[place] == said[place] }
 }

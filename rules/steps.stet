@@ -8,32 +8,28 @@ pub spec fn times_answered(said: [Answer], trait: Int) -> Int {
 
 // Whether this is a sure answer that stands, and that's worth putting to the volunteer again. It
 // isn't if they've repeated it, or keep changing their mind.
-pub spec fn is_unchecked(said: [Answer], at: Int) -> Bool {
-  stands(said, at) and counts_as_sure(said, at) and not is_repeated(said, at)
+pub spec fn is_unchecked(guide: Guide, said: [Answer], at: Int) -> Bool {
+  stands(said, at) and counts_as_sure(guide, said, at) and not is_repeated(guide, said, at)
 }
 
 // The most times that a trait can still be asked about.
-pub spec fn asks_left(said: [Answer], trait: Int) -> Int {
+pub spec fn asks_left(guide: Guide, said: [Answer], trait: Int) -> Int {
   claim 0 <= result <= 3
 
   at = said.find_last_where(answer => answer.trait == trait) else return 3
-  if not is_unchecked(said, at) { return 0 }
-  if any earlier in said[..at] { earlier.trait == trait and earlier.reply is :sure(_) } {
-    1
-  } else {
-    2
-  }
+  if not is_unchecked(guide, said, at) { return 0 }
+  if any earlier in said[..at] { earlier.trait == trait and is_sure(earlier) } { 1 } else { 2 }
 }
 
 pub spec fn has_unchecked_mismatch(guide: Guide, said: [Answer], species: Int) -> Bool {
   any at in 0..said.size {
-    is_unchecked(said, at) and mismatches(guide, said[at], species)
+    is_unchecked(guide, said, at) and mismatches(guide, said[at], species)
   }
 }
 
 pub spec fn mismatches_a_sure_answer(guide: Guide, said: [Answer], species: Int) -> Bool {
   any at in 0..said.size {
-    stands(said, at) and counts_as_sure(said, at) and mismatches(guide, said[at], species)
+    stands(said, at) and counts_as_sure(guide, said, at) and mismatches(guide, said[at], species)
   }
 }
 
@@ -58,21 +54,28 @@ pub spec fn revisits_contradictions(
   }
 }
 
-// Whether this is a true quote of the answer at this place, which is unchecked.
-pub spec fn is_unchecked_quote(said: [Answer], at: Int, quote: Quote) -> Bool {
-  is_unchecked(said, at)
-    and said[at].id == quote.id
-    and said[at].trait == quote.trait
-    and said[at].reply == :sure(quote.value)
+spec fn is_only_value(guide: Guide, answer: Answer, value: Int) -> Bool {
+  every other: Int { allows(guide, answer, other) == (other == value) }
 }
 
-pub spec fn quotes_unchecked(said: [Answer], quote: Quote) -> Bool {
-  any at in 0..said.size { is_unchecked_quote(said, at, quote) }
+// Whether this is a true quote of the answer at this place, which is unchecked.
+pub spec fn is_unchecked_quote(guide: Guide, said: [Answer], at: Int, quote: Quote) -> Bool {
+  is_unchecked(guide, said, at)
+    and said[at].id == quote.id
+    and said[at].trait == quote.trait
+    and (every value: Int {
+      is_only_value(guide, said[at], value) == (value >= 0 and value == quote.value)
+    })
+    and quote.value >= -1
+}
+
+pub spec fn quotes_unchecked(guide: Guide, said: [Answer], quote: Quote) -> Bool {
+  any at in 0..said.size { is_unchecked_quote(guide, said, at, quote) }
 }
 
 pub spec fn quotes_a_mismatch(guide: Guide, said: [Answer], quote: Quote, species: Int) -> Bool {
   any at in 0..said.size {
-    is_unchecked_quote(said, at, quote) and mismatches(guide, said[at], species)
+    is_unchecked_quote(guide, said, at, quote) and mismatches(guide, said[at], species)
   }
 }
 
@@ -107,9 +110,10 @@ pub spec fn asks_enough(guide: Guide, said: [Answer], ranks: [Rank], step: Step)
   match step {
     :ask(trait) => times_answered(said, trait) == 0 and any rank in ranks { not rank.is_eliminated }
     :revisit(_) => fits_no_species(guide, said) or not has_useful_question(guide, said, ranks)
-    :confirm(quote) => quotes_unchecked(said, quote) and not has_useful_question(guide, said, ranks)
+    :confirm(quote) =>
+      quotes_unchecked(guide, said, quote) and not has_useful_question(guide, said, ranks)
     :conclude(_) => not has_useful_question(guide, said, ranks) and every at in 0..said.size {
-      not (is_unchecked(said, at) and could_part(guide, said, ranks, said[at].trait))
+      not (is_unchecked(guide, said, at) and could_part(guide, said, ranks, said[at].trait))
     }
   }
 }

@@ -1,6 +1,7 @@
 import /birdid { add_answer, withdraw_answer }
-import /core/answers { Answer, Reply }
-import ./birds { back, legs, sample_guide, size, summer, told }
+import /core/answers { Answer, Problem, Reply }
+import /core/guide { Guide, Table, Trait }
+import ./birds { back, legs, sample_guide, size, species, summer, told }
 
 test "answers are kept in order, even those about one trait" {
   var talk = told(summer, [])
@@ -43,4 +44,37 @@ test "any answer can be withdrawn, once" {
   expect talk.answers.map(answer => answer.id) == [0, 2]
   expect withdraw_answer(edit talk, 1) fails :unknown_id(1)
   expect talk.answers.size == 2
+}
+
+test "a list has to have some of its trait's values, once each, but not all" {
+  (values, problem) = each(
+    (List<Int>(), Problem.bad_list(8)),
+    ([0, 0], :bad_list(8)),
+    ([2, 0, 1], :bad_list(8)),
+    ([0, 3], :unknown_value(8)),
+    ([0, -1], :unknown_value(8)),
+  )
+  reply = each(
+    Reply.sure_one_of(values),
+    :unsure_one_of(values),
+    :sure_none_of(values),
+    :unsure_none_of(values),
+  )
+
+  var talk = told(summer, [(legs, :sure_none_of([1]))])
+  expect add_answer(sample_guide(), edit talk, Answer { id: 8, trait: back, reply }) fails problem
+  expect talk == told(summer, [(legs, :sure_none_of([1]))])
+}
+
+test "a trait of one value takes a plain answer, but no list" {
+  guide = Guide.new(Table {
+    traits: [Trait { value_count: 1, ease: 50 }],
+    species: [species([[0]], [5], [])],
+    season_count: 1,
+    rare_below: 1,
+  })
+
+  told(0, [(0, :sure(0))]).check(guide)
+  expect told(0, [(0, each(Reply.sure_one_of([0]), :sure_none_of([0])))])
+    .check(guide) fails :bad_list(0)
 }

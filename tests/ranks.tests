@@ -49,6 +49,25 @@ test "a species that varies fits each of its values" {
   expect rank_of(crow, summer, [(size, :sure(each(1, 2)))]).doubt == 0
 }
 
+test "a rough answer fits a species that can show any value that it allows" {
+  expect rank_of(crow, summer, [(size, each(Reply.sure_one_of([0, 1]), :sure_none_of([1])))]).doubt
+    == 0
+  expect rank_of(crow, summer, [
+    (back, each(Reply.unsure_one_of([0, 1]), :unsure_none_of([2]))),
+  ]).doubt == 1
+  expect rank_of(crow, summer, [(back, each(Reply.sure_one_of([0, 1]), :sure_none_of([2])))]).doubt
+    == 2
+}
+
+test "answers that allow the same values are the same answer" {
+  expect rank_of(crow, summer, [(back, :sure_one_of([1, 0])), (back, :sure_none_of([2]))]).doubt
+    == 3
+  expect rank_of(crow, summer, [
+    (back, :sure(0)),
+    (back, each(Reply.sure_one_of([0]), :sure_none_of([2, 1]))),
+  ]).doubt == 3
+}
+
 test "the latest answer about a trait stands" {
   expect rank_of(crow, summer, [(legs, :sure(0)), (legs, :sure(2))]).doubt == 0
   expect rank_of(crow, summer, [(legs, :sure(0)), (legs, :not_seen)]).doubt == 0

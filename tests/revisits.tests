@@ -1,7 +1,7 @@
 import /birdid { Step, next_step }
 import /core/answers { Reply }
 import /core/guide { Guide }
-import /core/quotes { Quote }
+import /core/quotes { Quote, several_values }
 import ./birds {
   back, bill, confirmed, crow, eye, field_gull, frost_gull, gulls, harbor_gull, legs, sample_guide,
   sample_table, size, some_gull, summer, sure, told, unsure, winter,
@@ -18,6 +18,14 @@ fn tiny_crow() -> List<(Int, Reply)> { sure(back, 2) + sure(size, 0) }
 
 test "answers that no species fits are revisited at once" {
   expect step_after(summer, tiny_crow()) == :revisit(said(size, 0, id: 1))
+}
+
+test "a rough answer is revisited too, and one that allows one value is quoted as that value" {
+  seen = confirmed(size, 2) + confirmed(legs, 2) + confirmed(bill, 2)
+  expect step_after(summer, seen + [(back, Reply.sure_none_of([2]))])
+    == :revisit(said(back, several_values, id: 6))
+  expect step_after(summer, seen + [(back, Reply.sure_none_of([2, 0]))])
+    == :revisit(said(back, 1, id: 6))
 }
 
 test "a slip that's corrected or given up no longer counts" {
