@@ -83,6 +83,20 @@ pub spec fn are_alike(guide: Guide, one: Answer, other: Answer) -> Bool {
   every value: Int { allows(guide, one, value) == allows(guide, other, value) }
 }
 
+// Whether the other answer allows every value that the one does.
+pub spec fn is_within(guide: Guide, one: Answer, other: Answer) -> Bool {
+  every value: Int {
+    if allows(guide, one, value) { allows(guide, other, value) }
+  }
+}
+
+// Whether two answers share no value.
+pub spec fn are_apart(guide: Guide, one: Answer, other: Answer) -> Bool {
+  every value: Int {
+    not (allows(guide, one, value) and allows(guide, other, value))
+  }
+}
+
 // Whether the trait was seen, surely or not, and the species shows nothing that the answer allows.
 pub spec fn mismatches(guide: Guide, answer: Answer, species: Int) -> Bool {
   answer.reply != :not_seen and every value: Int {
@@ -113,21 +127,34 @@ pub spec fn is_sure_before(said: [Answer], before: Int, at: Int) -> Bool {
   0 <= before < at < said.size and said[before].trait == said[at].trait and is_sure(said[before])
 }
 
-// Whether this answer is sure, and the volunteer had already been sure of the same.
+// Whether this answer is sure, and allows every value that some earlier sure one did.
 pub spec fn is_repeated(guide: Guide, said: [Answer], at: Int) -> Bool {
   any before in 0..at {
     is_sure_before(said, before, at)
       and is_sure(said[at])
-      and are_alike(guide, said[before], said[at])
+      and is_within(guide, said[before], said[at])
   }
 }
 
 // Whether the volunteer had already given two different sure answers about this one's trait.
-pub spec fn wavers(guide: Guide, said: [Answer], at: Int) -> Bool {
+pub spec fn follows_two(guide: Guide, said: [Answer], at: Int) -> Bool {
   any first in 0..at {
     is_sure_before(said, first, at) and any second in 0..at {
       is_sure_before(said, second, at) and not are_alike(guide, said[first], said[second])
     }
+  }
+}
+
+// Whether this answer shares no value with each of two different sure ones that came before it.
+pub spec fn wavers(guide: Guide, said: [Answer], at: Int) -> Bool {
+  any first in 0..at {
+    is_sure_before(said, first, at)
+      and are_apart(guide, said[first], said[at])
+      and any second in 0..at {
+        is_sure_before(said, second, at)
+          and are_apart(guide, said[second], said[at])
+          and not are_alike(guide, said[first], said[second])
+      }
   }
 }
 

@@ -66,3 +66,25 @@ pub fn Allowed.has_any(self, values: [Int]) -> Bool {
     :several(_) => values.any(value => @has(value))
   }
 }
+
+// Returns whether the other allows every value that this does.
+pub fn Allowed.is_within(self, other: Allowed) -> Bool {
+  claim result == every value: Int {
+    if @has(value) { other.has(value) }
+  }
+
+  match self {
+    :only(own) => other.has(own)
+    :several(marks) => every value in 0..marks.size { not marks[value] or other.has(value) }
+  }
+}
+
+// Returns whether the two share no value.
+pub fn Allowed.is_apart_from(self, other: Allowed) -> Bool {
+  claim result == every value: Int { not (@has(value) and other.has(value)) }
+
+  match self {
+    :only(own) => not other.has(own)
+    :several(marks) => every value in 0..marks.size { not (marks[value] and other.has(value)) }
+  }
+}

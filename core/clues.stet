@@ -14,7 +14,14 @@ pub table Firmness | points: Int {
 }
 
 // What the latest answer about a trait comes to. The id is that answer's.
-pub data Clue { id: Int, trait: Int, allowed: Allowed, firmness: Firmness }
+pub data Clue {
+  id: Int,
+  trait: Int,
+  allowed: Allowed,
+  firmness: Firmness,
+  // A volunteer isn't pressed about what they're unsure of, have repeated, or keep changing.
+  can_revisit: Bool,
+}
 
 pub fn Clue.quote(self) -> Quote {
   value = if @allowed is :only(only) { only } else { several_values }
@@ -31,9 +38,10 @@ pub spec fn Clue.is_from(self, guide: Guide, said: [Answer], at: Int) -> Bool {
     and said[at].id == @id
     and said[at].trait == @trait
     and @allowed.is_of(guide, said[at])
+    and @can_revisit == rules.is_unchecked(guide, said, at)
     and match @firmness {
       :unsure => not rules.counts_as_sure(guide, said, at)
-      :sure => rules.is_unchecked(guide, said, at)
+      :sure => rules.counts_as_sure(guide, said, at) and not rules.is_repeated(guide, said, at)
       :confirmed => rules.is_repeated(guide, said, at)
     }
 }
@@ -133,35 +141,47 @@ pub fn gather(guide: Guide, answers: [Answer]) -> List<Clue> {
   found
 }
 
-// The latest answer stands. It's confirmed if the volunteer has been sure of it twice. Short of
-// that, it's only a guess if they've given two other sure answers.
+// The latest answer stands. It's confirmed if it takes in all of an earlier sure answer. Short of
+// that, it's only a guess if it shares nothing with two different ones.
 fn clue_about(guide: Guide, trait: Int, answers: [Answer]) -> Clue? {
   proved require every answer in answers { rules.is_valid_answer(guide, answer) }
   claim if result is some(clue) { clue.trait == trait and clue.is_backed_by(guide, answers) }
 
   at = try answers.find_last_where(answer => answer.trait == trait)
   allowed = try allowed_by(guide, answers[at])
+  earlier = answers[..at]
   firmness: Firmness = if not answers[at].reply.is_sure() {
     :unsure
-  } else if answers[..at].any(answer => sure_values(guide, answer, trait) == allowed) {
+  } else if earlier.any(
+    answer => sure_values(guide, answer, trait) is some(other) and other.is_within(allowed)
+  ) {
     :confirmed
-  } else if wavers(guide, answers[..at], trait) {
+  } else if has_two_different(guide, earlier, trait, other => other.is_apart_from(allowed)) {
     :unsure
   } else {
     :sure
   }
 
-  Clue { id: answers[at].id, trait, allowed, firmness }
+  can_revisit = firmness == :sure and not has_two_different(guide, earlier, trait, _ => true)
+  Clue { id: answers[at].id, trait, allowed, firmness, can_revisit }
 }
 
-// Returns whether there are two different sure answers about the trait.
-fn wavers(guide: Guide, answers: [Answer], trait: Int) -> Bool {
+// Returns whether two different sure answers about the trait pass the test.
+fn has_two_different(
+  guide: Guide,
+  answers: [Answer],
+  trait: Int,
+  passes: pure fn(Allowed) -> Bool,
+) -> Bool {
   proved require every answer in answers { rules.is_valid_answer(guide, answer) }
 
-  first = answers.first_where(answer => answer.trait == trait and answer.reply.is_sure())
-    else return false
-  allowed = allowed_by(guide, first)
-  answers.any(answer => sure_values(guide, answer, trait) is some(other) and other != allowed)
+  first = answers.first_where(
+    answer => sure_values(guide, answer, trait) is some(one) and passes(one)
+  ) else return false
+  one = allowed_by(guide, first)
+  answers.any(
+    answer => sure_values(guide, answer, trait) is some(other) and other != one and passes(other)
+  )
 }
 
 // Returns what an answer allows, if it's a sure one about this trait.

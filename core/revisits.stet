@@ -21,16 +21,16 @@ pub fn is_contradictory(guide: Guide, clues: [Clue]) -> Bool {
 // trait that's hardest to observe, since that's the likeliest to be wrong.
 pub fn contradiction(guide: Guide, answers: [Answer], clues: [Clue], leader: Rank) -> Clue? {
   proved require are_clues_for(guide, clues), leader.is_for(guide), sum_up(guide, clues, answers)
-  claim if result is some(clue) { guide.has_trait(clue.trait) and can_revisit(clue) }
+  claim if result is some(clue) { guide.has_trait(clue.trait) and clue.can_revisit }
   claim if result is some(clue) {
     rules.quotes_a_mismatch(guide, answers, clue.quote(), leader.species)
   }
 
   claim (result is not none) == rules.has_unchecked_mismatch(guide, answers, leader.species)
 
-  odd = clues.filter(clue => can_revisit(clue) and not clue.fits(guide, leader.species))
+  odd = clues.filter(clue => clue.can_revisit and not clue.fits(guide, leader.species))
   prove every clue in clues {
-    if can_revisit(clue) and not clue.fits(guide, leader.species) { not odd.is_empty() }
+    if clue.can_revisit and not clue.fits(guide, leader.species) { not odd.is_empty() }
   }
 
   odd.min_by(clue => guide.traits[clue.trait].ease)
@@ -40,7 +40,7 @@ pub fn contradiction(guide: Guide, answers: [Answer], clues: [Clue], leader: Ran
 // all may be a slip that hides a difference. Of several, it's the one that counts against the most.
 pub fn deciding_clue(guide: Guide, answers: [Answer], clues: [Clue], field: Field) -> Clue? {
   proved require are_clues_for(guide, clues), field.is_for(guide), sum_up(guide, clues, answers)
-  claim if result is some(clue) { guide.has_trait(clue.trait) and can_revisit(clue) }
+  claim if result is some(clue) { guide.has_trait(clue.trait) and clue.can_revisit }
   claim if result is some(clue) { rules.quotes_unchecked(guide, answers, clue.quote()) }
   claim if result is none {
     every at in 0..answers.size {
@@ -53,15 +53,15 @@ pub fn deciding_clue(guide: Guide, answers: [Answer], clues: [Clue], field: Fiel
   for at, clue in clues {
     invariant every kept in deciding {
       guide.has_trait(kept.trait)
-        and can_revisit(kept)
+        and kept.can_revisit
         and rules.quotes_unchecked(guide, answers, kept.quote())
     }
 
     invariant deciding.is_empty() == every earlier in 0..at {
-      not (can_revisit(clues[earlier]) and has_difference(guide, field, clues[earlier].trait))
+      not (clues[earlier].can_revisit and has_difference(guide, field, clues[earlier].trait))
     }
 
-    if can_revisit(clue) and tells_apart(guide, field, clue.trait) { deciding.push(clue) }
+    if clue.can_revisit and tells_apart(guide, field, clue.trait) { deciding.push(clue) }
   }
 
   deciding.max_by(clue => field.all.sum(rank => if clue.fits(guide, rank.species) {
@@ -70,6 +70,3 @@ pub fn deciding_clue(guide: Guide, answers: [Answer], clues: [Clue], field: Fiel
     rank.share
   }))
 }
-
-// A volunteer who has owned up to being unsure, or who is guessing, isn't pressed into being sure.
-fn can_revisit(clue: Clue) -> Bool { clue.firmness == :sure }

@@ -7,9 +7,12 @@ pub spec fn times_answered(said: [Answer], trait: Int) -> Int {
 }
 
 // Whether this is a sure answer that stands, and that's worth putting to the volunteer again. It
-// isn't if they've repeated it, or keep changing their mind.
+// isn't if they've repeated it, or it's their third different sure answer.
 pub spec fn is_unchecked(guide: Guide, said: [Answer], at: Int) -> Bool {
-  stands(said, at) and counts_as_sure(guide, said, at) and not is_repeated(guide, said, at)
+  stands(said, at)
+    and is_sure(said[at])
+    and not is_repeated(guide, said, at)
+    and not follows_two(guide, said, at)
 }
 
 // The most times that a trait can still be asked about.

@@ -195,6 +195,120 @@ static void test_guess(const birdid_Guide *guide) {
   }
 }
 
+#define PLAINLY(value) ((birdid_Reply){.kind = birdid_Reply_sure, .sure = value})
+#define ROUGHLY(form, ...) ((birdid_Reply){.kind = birdid_Reply_##form, .form = INTS(__VA_ARGS__)})
+#define ONE_OF(...) ROUGHLY(sure_one_of, __VA_ARGS__)
+#define NONE_OF(...) ROUGHLY(sure_none_of, __VA_ARGS__)
+
+// Returns the new answer's id.
+static int64_t say(const birdid_Guide *guide, birdid_Conversation *talk, int64_t trait, birdid_Reply reply) {
+  int64_t id = talk->answers.size ? talk->answers.data[talk->answers.size - 1].id + 1 : 100;
+  tell(guide, talk, (birdid_Answer){.id = id, .trait = trait, .reply = reply});
+  return id;
+}
+
+static birdid_Rank leader(const birdid_Guide *guide, const birdid_Conversation *talk) {
+  birdid_RankListOrProblem ranks = birdid_ranking(guide, talk);
+  EXPECT(ranks.kind == birdid_RankListOrProblem_ok);
+  birdid_Rank rank = ranks.ok.data[0];
+  birdid_drop_RankList(&ranks.ok);
+  return rank;
+}
+
+// `points` has a digit for each species, in the table's order.
+static bool has_points(const birdid_Guide *guide, const birdid_Conversation *talk, const char *points) {
+  for (int64_t bird = 0; points[bird]; bird++) {
+    if (rank_of(guide, talk, bird).doubt != points[bird] - '0') return false;
+  }
+  return true;
+}
+
+static void test_rough_points(const birdid_Guide *guide) {
+  struct { birdid_Reply back; const char *points; int64_t leader; int per_mille; } cases[] = {
+    {ONE_OF(GRAY, BROWN), "0020000002", HARBOR_GULL, 305},
+    {ONE_OF(BROWN, GRAY), "0020000002", HARBOR_GULL, 305},
+    {NONE_OF(BLACK, WHITE, PINK, YELLOW, RED), "0020000002", HARBOR_GULL, 305},
+    {ROUGHLY(unsure_one_of, GRAY, BROWN), "0010000001", HARBOR_GULL, 288},
+    {ROUGHLY(unsure_one_of, BROWN, GRAY), "0010000001", HARBOR_GULL, 288},
+    {ROUGHLY(unsure_none_of, BLACK, WHITE, PINK, YELLOW, RED), "0010000001", HARBOR_GULL, 288},
+    {NONE_OF(GRAY, BROWN), "2202222220", SOOT_CROW, 823},
+  };
+  for (size_t at = 0; at < COUNT(cases); at++) {
+    birdid_Conversation talk = {.season = WINTER};
+    say(guide, &talk, BACK, cases[at].back);
+    EXPECT(has_points(guide, &talk, cases[at].points));
+    birdid_Rank first = leader(guide, &talk);
+    EXPECT(first.species == cases[at].leader && per_mille(first) == cases[at].per_mille);
+    birdid_drop_Conversation(&talk);
+  }
+}
+
+static void test_rough_answer_replaces_another(const birdid_Guide *guide) {
+  birdid_Conversation talk = {.season = WINTER};
+  say(guide, &talk, LEGS, NONE_OF(PINK));
+  int64_t second = say(guide, &talk, LEGS, NONE_OF(RED));
+  EXPECT(has_points(guide, &talk, "0002000000"));
+  EXPECT(birdid_withdraw_answer(&talk, second).kind == birdid_NothingOrProblem_ok);
+  EXPECT(has_points(guide, &talk, "2020020220"));
+  birdid_drop_Conversation(&talk);
+}
+
+// A Harbor Gull or a Field Gull, with these answers about its legs.
+#define LARGE_GULL(guide, ...) large_gull(guide, (birdid_Reply[]){__VA_ARGS__}, COUNT(((birdid_Reply[]){__VA_ARGS__})))
+
+static birdid_Conversation large_gull(const birdid_Guide *guide, const birdid_Reply *legs, size_t count) {
+  birdid_Conversation talk = {.season = WINTER};
+  say(guide, &talk, SIZE, PLAINLY(LARGER));
+  say(guide, &talk, PLACE, PLAINLY(SHORE));
+  say(guide, &talk, BACK, PLAINLY(GRAY));
+  say(guide, &talk, BACK, PLAINLY(GRAY));
+  say(guide, &talk, HEAD, PLAINLY(WHITE));
+  say(guide, &talk, BILL, PLAINLY(YELLOW));
+  say(guide, &talk, WINGS, PLAINLY(DARK_TIPPED));
+  for (size_t at = 0; at < count; at++) say(guide, &talk, LEGS, legs[at]);
+  return talk;
+}
+
+static void test_widening_and_narrowing(const birdid_Guide *guide) {
+  birdid_Conversation talk = LARGE_GULL(guide, PLAINLY(PINK), ONE_OF(PINK, RED));
+  EXPECT(rank_of(guide, &talk, FIELD_GULL).doubt == 3);
+  EXPECT(records(conclusion(guide, &talk), HARBOR_GULL) && per_mille(leader(guide, &talk)) == 989);
+  birdid_drop_Conversation(&talk);
+
+  talk = LARGE_GULL(guide, ONE_OF(PINK, RED), PLAINLY(PINK));
+  EXPECT(rank_of(guide, &talk, FIELD_GULL).doubt == 2);
+  birdid_StepOrProblem next = birdid_next_step(guide, &talk);
+  EXPECT(next.kind == birdid_StepOrProblem_ok && next.ok.kind == birdid_Step_confirm);
+  EXPECT(next.ok.confirm.trait == LEGS && next.ok.confirm.value == PINK && next.ok.confirm.id == 108);
+  birdid_drop_Conversation(&talk);
+
+  talk = LARGE_GULL(guide, NONE_OF(PINK, YELLOW));
+  EXPECT(leader(guide, &talk).species == HARBOR_GULL && leader(guide, &talk).doubt == 2);
+  next = birdid_next_step(guide, &talk);
+  EXPECT(next.kind == birdid_StepOrProblem_ok && next.ok.kind == birdid_Step_revisit);
+  EXPECT(next.ok.revisit.trait == LEGS && next.ok.revisit.value == birdid_several_values && next.ok.revisit.id == 107);
+  birdid_drop_Conversation(&talk);
+}
+
+static bool records_group(birdid_Verdict verdict, int64_t group) {
+  return verdict.kind == birdid_Verdict_record_group && verdict.record_group == group;
+}
+
+// A third different answer isn't put again, whether it narrows the others down or is a guess.
+static void test_third_answer(const birdid_Guide *guide) {
+  birdid_Conversation talk = LARGE_GULL(guide, NONE_OF(BLACK), ONE_OF(PINK, RED), PLAINLY(PINK));
+  EXPECT(rank_of(guide, &talk, FIELD_GULL).doubt == 2);
+  EXPECT(records_group(conclusion(guide, &talk), LARGE_GULLS));
+  say(guide, &talk, LEGS, PLAINLY(PINK));
+  EXPECT(records(conclusion(guide, &talk), HARBOR_GULL) && per_mille(leader(guide, &talk)) == 992);
+  birdid_drop_Conversation(&talk);
+
+  talk = LARGE_GULL(guide, ONE_OF(BLACK, RED), ONE_OF(GRAY, BROWN), PLAINLY(PINK));
+  EXPECT(rank_of(guide, &talk, FIELD_GULL).doubt == 1 && per_mille(rank_of(guide, &talk, HARBOR_GULL)) == 888);
+  EXPECT(records_group(conclusion(guide, &talk), LARGE_GULLS));
+  birdid_drop_Conversation(&talk);
+}
+
 static birdid_Verdict interview_truthfully(const birdid_Guide *guide, int64_t bird) {
   birdid_Conversation talk = {.season = SUMMER};
   for (int64_t id = 0;; id++) {
@@ -246,6 +360,10 @@ int main(void) {
   test_guard_sample(&made.ok);
   test_not_a_guess(&made.ok);
   test_guess(&made.ok);
+  test_rough_points(&made.ok);
+  test_rough_answer_replaces_another(&made.ok);
+  test_widening_and_narrowing(&made.ok);
+  test_third_answer(&made.ok);
   test_threads_share_a_guide(&made.ok);
 
   birdid_drop_Guide(&made.ok);
