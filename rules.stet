@@ -177,13 +177,16 @@ pub spec fn can_mismatch(guide: Guide, species: Int, trait: Int) -> Bool {
     and any value in 0..asked.value_count { not shows(guide, species, trait, value) }
 }
 
-// Whether the volunteer is still sure of something that one species shows and the other doesn't, in
-// a trait where another answer would have counted against the first.
+// Whether the volunteer is still sure of something that one species shows and the other doesn't,
+// whichever allowed value was the true one, in a trait where another answer would have counted
+// against the first.
 pub spec fn is_separated(guide: Guide, said: [Answer], species: Int, other: Int) -> Bool {
   any at in 0..said.size {
     stands(said, at)
       and counts_as_sure(guide, said, at)
-      and not mismatches(guide, said[at], species)
+      and (every value: Int {
+        if allows(guide, said[at], value) { shows(guide, species, said[at].trait, value) }
+      })
       and mismatches(guide, said[at], other)
       and can_mismatch(guide, species, said[at].trait)
   }

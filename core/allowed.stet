@@ -67,6 +67,21 @@ pub fn Allowed.has_any(self, values: [Int]) -> Bool {
   }
 }
 
+// Returns whether every allowed value is one of these.
+pub fn Allowed.is_among(self, values: [Int]) -> Bool {
+  claim result == every value: Int {
+    if @has(value) { values.has(value) }
+  }
+
+  match self {
+    :only(own) => values.has(own)
+    :several(marks) => {
+      given = Set.of(values)
+      every value in 0..marks.size { not marks[value] or given.has(value) }
+    }
+  }
+}
+
 // Returns whether the other allows every value that this does.
 pub fn Allowed.is_within(self, other: Allowed) -> Bool {
   claim result == every value: Int {

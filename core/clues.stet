@@ -82,12 +82,18 @@ pub spec fn has_sure_misfit(guide: Guide, clues: [Clue], species: Int) -> Bool {
   any clue in clues { clue.firmness != :unsure and is_misfit(guide, clue, species) }
 }
 
+// Whether the clue is sure evidence of something that the species shows, and might not have.
+pub spec fn is_sighting(guide: Guide, clue: Clue, species: Int) -> Bool {
+  clue.firmness != :unsure
+    and (every value: Int {
+      if clue.allowed.has(value) { rules.shows(guide, species, clue.trait, value) }
+    })
+    and rules.can_mismatch(guide, species, clue.trait)
+}
+
 pub spec fn has_separator(guide: Guide, clues: [Clue], species: Int, other: Int) -> Bool {
   any clue in clues {
-    clue.firmness != :unsure
-      and not is_misfit(guide, clue, species)
-      and is_misfit(guide, clue, other)
-      and rules.can_mismatch(guide, species, clue.trait)
+    is_sighting(guide, clue, species) and is_misfit(guide, clue, other)
   }
 }
 

@@ -6,7 +6,7 @@ import ./clues { Clue, are_clues_for, has_fit, sum_up }
 import ./guide { Guide }
 import ./ranks { Rank, are_ranks_for }
 import ./verdicts {
-  group_share, has_lead, is_far_ahead, is_supported, is_well_clear, recording_share,
+  group_share, has_lead, is_far_ahead, is_supported, is_well_clear, recording_share, sightings_of,
 }
 
 // Scores this close are a tie. Rounding gives even a trait that reveals nothing a tiny score, of
@@ -33,9 +33,13 @@ pub fn contenders(guide: Guide, clues: [Clue], ranks: [Rank]) -> Field {
 
   leader = ranks[0]
   enough = share_to_cover(guide, ranks)
+  sightings = sightings_of(guide, clues, leader)
   var all: List<Rank> = [leader], close: List<Rank> = [leader], share_above = leader.share
   for rival in ranks[1..] {
-    if share_above < enough or not is_well_clear(guide, clues, leader, rival) { all.push(rival) }
+    if share_above < enough or not is_well_clear(guide, sightings, leader, rival) {
+      all.push(rival)
+    }
+
     if share_above < enough or not has_lead(leader, rival) { close.push(rival) }
 
     share_above += rival.share

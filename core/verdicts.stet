@@ -2,7 +2,7 @@
 
 import /rules
 import ./answers { Answer }
-import ./clues { Clue, are_clues_for, has_fit, has_separator, sum_up }
+import ./clues { Clue, are_clues_for, has_fit, has_separator, is_sighting, sum_up }
 import ./guide { Guide }
 import ./ranks { Rank, are_ranks_for }
 
@@ -27,6 +27,10 @@ pub spec fn is_far_ahead(guide: Guide, clues: [Clue], leader: Rank, rival: Rank)
   } else {
     rival.doubt >= leader.doubt + 3
   }
+}
+
+pub spec fn are_sightings(guide: Guide, clues: [Clue], leader: Rank) -> Bool {
+  are_clues_for(guide, clues) and every clue in clues { is_sighting(guide, clue, leader.species) }
 }
 
 spec fn is_clear(guide: Guide, clues: [Clue], ranks: [Rank], leader: Rank) -> Bool {
@@ -103,25 +107,28 @@ fn can_record(guide: Guide, clues: [Clue], ranks: [Rank], leader: Rank) -> Bool 
   claim if result { is_safe_species(guide, clues, ranks, leader) }
   claim result == is_clear(guide, clues, ranks, leader)
 
+  sightings = sightings_of(guide, clues, leader)
   leader.share >= recording_share
-    and ranks.all(rival => rival.species == leader.species or beats(guide, clues, leader, rival))
+    and ranks.all(
+      rival => rival.species == leader.species or beats(guide, sightings, leader, rival)
+    )
 }
 
-fn beats(guide: Guide, clues: [Clue], leader: Rank, rival: Rank) -> Bool {
-  proved require are_clues_for(guide, clues), leader.is_for(guide), rival.is_for(guide)
+fn beats(guide: Guide, sightings: [Clue], leader: Rank, rival: Rank) -> Bool {
+  proved require are_sightings(guide, sightings, leader), leader.is_for(guide), rival.is_for(guide)
 
   // A common bird needn't be told apart from a rarity, as long as it fits no worse.
   if rival.is_rare and not leader.is_rare { return rival.doubt >= leader.doubt }
-  is_well_clear(guide, clues, leader, rival)
+  is_well_clear(guide, sightings, leader, rival)
 }
 
 // Returns whether the clues alone, whatever the likelihoods, put the leader safely ahead.
-pub fn is_well_clear(guide: Guide, clues: [Clue], leader: Rank, rival: Rank) -> Bool {
-  proved require are_clues_for(guide, clues), leader.is_for(guide), rival.is_for(guide)
-  claim result == is_far_ahead(guide, clues, leader, rival)
+pub fn is_well_clear(guide: Guide, sightings: [Clue], leader: Rank, rival: Rank) -> Bool {
+  proved require are_sightings(guide, sightings, leader), leader.is_for(guide), rival.is_for(guide)
+  claim result == is_far_ahead(guide, sightings, leader, rival)
 
   has_lead(leader, rival)
-    and (not leader.is_rare or clues.any(clue => separates(guide, clue, leader, rival)))
+    and (not leader.is_rare or sightings.any(clue => not clue.fits(guide, rival.species)))
 }
 
 // Returns whether the leader is enough points ahead.
@@ -131,13 +138,21 @@ pub fn has_lead(leader: Rank, rival: Rank) -> Bool {
   rival.doubt - leader.doubt >= if leader.is_rare { rarity_lead } else { safe_lead }
 }
 
-fn separates(guide: Guide, clue: Clue, rarity: Rank, rival: Rank) -> Bool {
-  proved require guide.has_trait(clue.trait), rarity.is_for(guide), rival.is_for(guide)
+// Returns the clues that separate a leading rarity from any species that they don't fit. They're
+// found once for all its rivals, since a rough answer may allow thousands of values.
+pub fn sightings_of(guide: Guide, clues: [Clue], leader: Rank) -> List<Clue> {
+  proved require are_clues_for(guide, clues), leader.is_for(guide)
+  claim are_sightings(guide, result, leader)
+  claim every rival: Rank {
+    is_far_ahead(guide, result, leader, rival) == is_far_ahead(guide, clues, leader, rival)
+  }
 
-  clue.firmness != :unsure
-    and clue.fits(guide, rarity.species)
-    and not clue.fits(guide, rival.species)
-    and not guide.lists_every_value(rarity.species, clue.trait)
+  if not leader.is_rare { return [] }
+  clues.filter(
+    clue => clue.firmness != :unsure
+      and not guide.lists_every_value(leader.species, clue.trait)
+      and clue.allowed.is_among(guide.species[leader.species].shows[clue.trait])
+  )
 }
 
 // Returns the likeliest rarity that fits the clues better than any common species does.

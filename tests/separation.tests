@@ -85,3 +85,19 @@ test "a trait that can't separate a rarity is still asked for its points" {
   expect next_step(guide, told(0, seen)) == :ask(bill)
   expect next_step(guide, told(0, seen + sure(bill, 1))) == :conclude(:record_species(stray))
 }
+
+test "a rough answer separates a rarity only if it can show every value that's allowed" {
+  var source = stray_table()
+  talk = told(0, not_plain() + [(back, each(Reply.sure_none_of([0]), :sure_one_of([1, 2])))])
+  expect verdict(Guide.new(source), talk) == :request_photo(:possible_rarity(stray))
+
+  source.species[stray].shows[back] = [2, 1]
+  expect verdict(Guide.new(source), talk) == :record_species(stray)
+}
+
+test "a rough answer's points count toward a rarity's lead" {
+  guide = Guide.new(stray_table())
+  seen = confirmed(back, 1)
+  expect verdict(guide, told(0, seen)) == :request_photo(:possible_rarity(stray))
+  expect verdict(guide, told(0, seen + [(legs, Reply.sure_none_of([0]))])) == :record_species(stray)
+}

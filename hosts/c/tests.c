@@ -309,6 +309,32 @@ static void test_third_answer(const birdid_Guide *guide) {
   birdid_drop_Conversation(&talk);
 }
 
+static bool suspects(birdid_Verdict verdict, int64_t bird) {
+  return verdict.kind == birdid_Verdict_request_photo &&
+         verdict.request_photo.kind == birdid_PhotoReason_possible_rarity && verdict.request_photo.possible_rarity == bird;
+}
+
+// "Not dark-tipped" is no sighting of plain wings.
+static void test_rough_rarity(const birdid_Guide *guide) {
+  birdid_Conversation talk = {.season = WINTER};
+  say(guide, &talk, SIZE, PLAINLY(LARGER));
+  say(guide, &talk, PLACE, PLAINLY(SHORE));
+  say(guide, &talk, HEAD, PLAINLY(WHITE));
+  say(guide, &talk, LEGS, PLAINLY(PINK));
+  say(guide, &talk, BILL, PLAINLY(YELLOW));
+  for (int times = 0; times < 2; times++) say(guide, &talk, BACK, ONE_OF(WHITE, BLACK));
+  for (int times = 0; times < 2; times++) say(guide, &talk, WINGS, NONE_OF(DARK_TIPPED));
+  EXPECT(rank_of(guide, &talk, FROST_GULL).doubt == 0 && per_mille(rank_of(guide, &talk, FROST_GULL)) == 964);
+  EXPECT(rank_of(guide, &talk, HARBOR_GULL).doubt == 6 && rank_of(guide, &talk, SOOT_CROW).doubt == 6);
+  EXPECT(suspects(conclusion(guide, &talk), FROST_GULL));
+
+  int64_t white = say(guide, &talk, BACK, PLAINLY(WHITE));
+  EXPECT(records(conclusion(guide, &talk), FROST_GULL) && per_mille(leader(guide, &talk)) == 929);
+  EXPECT(birdid_withdraw_answer(&talk, white).kind == birdid_NothingOrProblem_ok);
+  EXPECT(suspects(conclusion(guide, &talk), FROST_GULL));
+  birdid_drop_Conversation(&talk);
+}
+
 static birdid_Verdict interview_truthfully(const birdid_Guide *guide, int64_t bird) {
   birdid_Conversation talk = {.season = SUMMER};
   for (int64_t id = 0;; id++) {
@@ -364,6 +390,7 @@ int main(void) {
   test_rough_answer_replaces_another(&made.ok);
   test_widening_and_narrowing(&made.ok);
   test_third_answer(&made.ok);
+  test_rough_rarity(&made.ok);
   test_threads_share_a_guide(&made.ok);
 
   birdid_drop_Guide(&made.ok);
