@@ -2,6 +2,7 @@
 #include <pthread.h>
 #include <stdio.h>
 #include <stdlib.h>
+#include <time.h>
 #include "birds.h"
 #include "guard_sample.h"  // test/hosts.sh takes this from README.md.
 
@@ -335,6 +336,79 @@ static void test_rough_rarity(const birdid_Guide *guide) {
   birdid_drop_Conversation(&talk);
 }
 
+// Returns a rough reply of one of the four kinds, which all hold a list in the same place.
+static birdid_Reply listing(int kind, birdid_IntList values) {
+  return (birdid_Reply){.kind = kind, .sure_one_of = values};
+}
+
+static void test_bad_lists(const birdid_Guide *guide) {
+  int kinds[] = {birdid_Reply_sure_one_of, birdid_Reply_unsure_one_of, birdid_Reply_sure_none_of, birdid_Reply_unsure_none_of};
+  struct { birdid_IntList values; int problem; } cases[] = {
+    {{NULL, 0, 0}, birdid_Problem_bad_list},
+    {INTS(PLAIN, PLAIN), birdid_Problem_bad_list},
+    {INTS(PLAIN, 3), birdid_Problem_unknown_value},
+    {INTS(PLAIN, -1), birdid_Problem_unknown_value},
+    {INTS(PLAIN, BARRED, DARK_TIPPED), birdid_Problem_bad_list},
+  };
+  for (size_t kind = 0; kind < COUNT(kinds); kind++) {
+    for (size_t at = 0; at < COUNT(cases); at++) {
+      birdid_Answer saved[] = {{1, WINGS, NONE_OF(BARRED)}, {2, WINGS, listing(kinds[kind], cases[at].values)}};
+      birdid_Conversation before = {WINTER, {saved, 1, 0}}, talk = before;
+      expect_refusal(birdid_add_answer(guide, &talk, &saved[1]), cases[at].problem);
+      EXPECT(talk.answers.size == 1);
+      expect_same_ranking(guide, &talk, &before);
+      birdid_drop_Conversation(&talk);
+
+      birdid_Conversation built = {WINTER, LIST(saved)};
+      EXPECT(birdid_ranking(guide, &built).kind == birdid_RankListOrProblem_failed);
+      EXPECT(birdid_verdict(guide, &built).kind == birdid_VerdictOrProblem_failed);
+      EXPECT(birdid_next_step(guide, &built).kind == birdid_StepOrProblem_failed);
+    }
+  }
+}
+
+// The library copies a list, whether it's in a new answer or in a conversation that the server built.
+static void test_lists_are_copied(const birdid_Guide *guide) {
+  int64_t backs[] = {GRAY, BROWN}, legs[] = {RED};
+  birdid_Answer saved[] = {{1, BACK, {.kind = birdid_Reply_sure_one_of, .sure_one_of = LIST(backs)}}};
+  birdid_Conversation talk = {WINTER, LIST(saved)};
+  say(guide, &talk, LEGS, (birdid_Reply){.kind = birdid_Reply_sure_none_of, .sure_none_of = LIST(legs)});
+  backs[0] = backs[1] = legs[0] = -1;
+  EXPECT(has_points(guide, &talk, "0022000002"));
+
+  // A server may repeat a reply that it found in the conversation, and each answer has its own list.
+  for (int times = 0; times < 20; times++) say(guide, &talk, BACK, talk.answers.data[0].reply);
+  EXPECT(birdid_withdraw_answer(&talk, 1).kind == birdid_NothingOrProblem_ok);
+  EXPECT(has_points(guide, &talk, "0032000003"));
+  birdid_drop_Conversation(&talk);
+}
+
+static void test_longest_list(void) {
+  enum { MOST = 65535 };
+  static int64_t all_but_0[MOST - 1];
+  for (int value = 1; value < MOST; value++) all_but_0[value - 1] = value;
+
+  birdid_Trait wide[] = {{.value_count = MOST, .ease = 50}};
+  birdid_Species pair[] = {{SHOWS(INTS(0)), INTS(100), {0}}, {SHOWS(INTS(MOST - 1)), INTS(100), {0}}};
+  birdid_GuideOrBadTable made = birdid_Guide_new(&(birdid_Table){LIST(wide), LIST(pair), 1, 10});
+  EXPECT(made.kind == birdid_GuideOrBadTable_ok);
+
+  birdid_Reply forms[] = {NONE_OF(0), {.kind = birdid_Reply_sure_one_of, .sure_one_of = LIST(all_but_0)}};
+  for (int first = 0; first < 2; first++) {
+    clock_t start = clock();
+    birdid_Conversation talk = {0};
+    say(&made.ok, &talk, 0, forms[first]);
+    EXPECT(has_points(&made.ok, &talk, "20"));
+    EXPECT(birdid_next_step(&made.ok, &talk).ok.kind == birdid_Step_confirm);
+    say(&made.ok, &talk, 0, forms[1 - first]);
+    EXPECT(has_points(&made.ok, &talk, "30"));
+    EXPECT(records(conclusion(&made.ok, &talk), 1) && records(birdid_verdict(&made.ok, &talk).ok, 1));
+    birdid_drop_Conversation(&talk);
+    EXPECT(clock() - start < CLOCKS_PER_SEC / 2);
+  }
+  birdid_drop_Guide(&made.ok);
+}
+
 static birdid_Verdict interview_truthfully(const birdid_Guide *guide, int64_t bird) {
   birdid_Conversation talk = {.season = SUMMER};
   for (int64_t id = 0;; id++) {
@@ -374,7 +448,25 @@ static void test_threads_share_a_guide(birdid_Guide *guide) {
   for (size_t at = 0; at < COUNT(threads); at++) EXPECT(pthread_join(threads[at], NULL) == 0);
 }
 
+static _Atomic long blocks_in_use;
+
+static void *counted(void *block) {
+  blocks_in_use++;
+  return block;
+}
+
+static void *counted_malloc(size_t size) { return counted(malloc(size)); }
+static void *counted_calloc(size_t size) { return counted(calloc(1, size)); }
+
+static void counted_free(void *block) {
+  blocks_in_use--;
+  free(block);
+}
+
 int main(void) {
+  static const birdid_Allocator allocator = {counted_malloc, counted_calloc, realloc, counted_free};
+  birdid_use_allocator(&allocator);
+
   birdid_GuideOrBadTable made = birdid_Guide_new(&birds);
   EXPECT(made.kind == birdid_GuideOrBadTable_ok);
 
@@ -391,8 +483,14 @@ int main(void) {
   test_widening_and_narrowing(&made.ok);
   test_third_answer(&made.ok);
   test_rough_rarity(&made.ok);
+  test_bad_lists(&made.ok);
+  test_lists_are_copied(&made.ok);
+  test_longest_list();
   test_threads_share_a_guide(&made.ok);
 
+  // No test frees a step, so this shows that none needs it.
+  EXPECT(blocks_in_use > 0);
   birdid_drop_Guide(&made.ok);
+  EXPECT(blocks_in_use == 0);
   puts("The C tests passed.");
 }
