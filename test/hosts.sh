@@ -60,9 +60,49 @@ expect_refused() {
 }
 
 # Only a whole line counts, whatever is before or after the part that makes sense.
-for line in black "black?" - stop ranking "undo 1"; do
+for line in black "black?" "black or red" "not red?" - stop ranking "undo 1"; do
   for extra in x " 2" '\000x' '\rx'; do expect_refused "$line$extra"; done
   for width in 1 98 99 100 198 5000; do expect_refused "%0${width}d$line"; done
+done
+
+# A volunteer who remembers a Harbor Gull roughly has three answers put to them again.
+expect_ending winter "Record: Harbor Gull" "not sparrow" "gray or brown" "pink or red" "yellow or pink" \
+  - - - "yellow or pink" "pink or red" "gray or brown"
+cat > dist/wanted <<END
+You said yellow or pink. Just to be sure:
+8. What color was its bill?
+You said pink or red. Just to be sure:
+9. What color were its legs?
+You said gray or brown. Just to be sure:
+10. What color was its back?
+Record: Harbor Gull
+END
+sed -n '/^You said/,$p' dist/transcript | sed 's/ (.*//' | diff dist/wanted -
+
+# Usage: expect_line WANTED_LINE TYPED_LINE...
+expect_line() {
+  wanted=$1
+  shift
+  printf '%s\n' "$@" | dist/interview winter > dist/transcript
+  grep -qxF "$wanted" dist/transcript || { cat dist/transcript; echo "Expected: $wanted"; exit 1; }
+}
+
+expect_line "You said not red or black. Just to be sure:" larger gray "not red or black" - gray
+expect_line "You said pink or yellow or red, which is surprising." larger "pink or yellow or red"
+expect_line "You said red, which is surprising." larger "not gray or brown or black or white or pink or yellow"
+for back in "gray or brown" "not black or white or pink or yellow or red"; do
+  expect_line "  30.5%  Harbor Gull" - "$back" ranking
+  expect_line "  28.8%  Harbor Gull" - "$back?" ranking
+done
+
+# A list that's refused, or isn't whole, brings the help and the same question again.
+dist/interview winter < /dev/null | sed '$d' > dist/opening
+grep -q "gray or brown, not red, not red or black" dist/opening
+cat dist/opening dist/opening > dist/wanted
+for line in "pigeon or pigeon" "sparrow or pigeon or larger" not "pigeon or" "not " "pigeon or " \
+  "not pigeon or pigeon?" "not larger or sparrow or pigeon" "pigeon? or larger" "pigeon or not larger" \
+  "not not pigeon" "pigeon or red" "not -"; do
+  echo "$line" | dist/interview winter | sed '$d' | diff dist/wanted -
 done
 
 # A failed read isn't a volunteer who has left, and a verdict that wasn't written isn't a success.

@@ -4,15 +4,35 @@
 #include <string.h>
 #include "birds.h"
 
+enum { LINE_ROOM = 100 };
+
 static const char help[] =
   "Answer with a choice, adding ? if you're unsure, or with - if you didn't see.\n"
+  "A rough answer will do, such as: gray or brown, not red, not red or black.\n"
   "You can also say: undo NUMBER, ranking, stop.\n";
 
-static void print_question(const birdid_Step *step, int64_t trait, int64_t id) {
+// A step only goes back to a sure answer that's in the conversation.
+static void print_quote(const birdid_Conversation *talk, birdid_Clue clue, const char *remark) {
+  const char *const *choices = questions[clue.trait].choices;
+  fputs("You said ", stdout);
+  if (clue.value != birdid_several_values) {
+    fputs(choices[clue.value], stdout);
+  } else {
+    const birdid_Answer *answer = talk->answers.data;
+    while (answer->id != clue.id) answer++;
+    bool is_none_of = answer->reply.kind == birdid_Reply_sure_none_of;
+    birdid_IntList values = is_none_of ? answer->reply.sure_none_of : answer->reply.sure_one_of;
+    if (is_none_of) fputs("not ", stdout);
+    for (size_t at = 0; at < values.size; at++) printf("%s%s", at ? " or " : "", choices[values.data[at]]);
+  }
+  puts(remark);
+}
+
+static void print_question(const birdid_Conversation *talk, const birdid_Step *step, int64_t trait, int64_t id) {
   if (step->kind == birdid_Step_revisit) {
-    printf("You said %s, which is surprising.\n", questions[trait].choices[step->revisit.value]);
+    print_quote(talk, step->revisit, ", which is surprising.");
   } else if (step->kind == birdid_Step_confirm) {
-    printf("You said %s. Just to be sure:\n", questions[trait].choices[step->confirm.value]);
+    print_quote(talk, step->confirm, ". Just to be sure:");
   }
 
   printf("%" PRId64 ". %s (", id, questions[trait].text);
@@ -69,23 +89,50 @@ static bool parse_undo(const char *line, int64_t *id) {
   return sscanf(line, "undo %18" SCNd64 " %c", id, &extra) == 1;
 }
 
-// Returns false if the line isn't one of the trait's choices.
-static bool parse_reply(const char *line, int64_t trait, birdid_Reply *reply) {
+// Moves past these words, if the text begins with them.
+static bool skip(const char **text, const char *words) {
+  if (strncmp(*text, words, strlen(words))) return false;
+  *text += strlen(words);
+  return true;
+}
+
+// Moves past one of the trait's choices, or returns false if the text doesn't begin with one.
+static bool parse_choice(const char **text, int64_t trait, int64_t *value) {
+  for (*value = 0; *value < traits[trait].value_count; ++*value) {
+    const char *rest = *text;
+    if (!skip(&rest, questions[trait].choices[*value])) continue;
+    if (strcmp(rest, "") && strcmp(rest, "?") && strncmp(rest, " or ", 4)) continue;
+    *text = rest;
+    return true;
+  }
+  return false;
+}
+
+// Returns false if the line isn't made of the trait's choices. A rough reply points into `values`.
+static bool parse_reply(const char *line, int64_t trait, int64_t values[LINE_ROOM], birdid_Reply *reply) {
   if (!strcmp(line, "-")) {
     *reply = (birdid_Reply){.kind = birdid_Reply_not_seen};
     return true;
   }
 
-  for (int value = 0; value < traits[trait].value_count; value++) {
-    const char *choice = questions[trait].choices[value];
-    if (strncmp(line, choice, strlen(choice))) continue;
-    const char *rest = line + strlen(choice);
-    if (!strcmp(rest, "")) *reply = (birdid_Reply){.kind = birdid_Reply_sure, .sure = value};
-    else if (!strcmp(rest, "?")) *reply = (birdid_Reply){.kind = birdid_Reply_unsure, .unsure = value};
-    else continue;
-    return true;
+  bool is_none_of = skip(&line, "not ");
+  birdid_IntList list = {values, 0, 0};
+  do {
+    if (!parse_choice(&line, trait, &values[list.size++])) return false;
+  } while (skip(&line, " or "));
+
+  bool is_unsure = skip(&line, "?");
+  if (is_none_of) {
+    *reply = is_unsure ? (birdid_Reply){.kind = birdid_Reply_unsure_none_of, .unsure_none_of = list}
+                       : (birdid_Reply){.kind = birdid_Reply_sure_none_of, .sure_none_of = list};
+  } else if (list.size > 1) {
+    *reply = is_unsure ? (birdid_Reply){.kind = birdid_Reply_unsure_one_of, .unsure_one_of = list}
+                       : (birdid_Reply){.kind = birdid_Reply_sure_one_of, .sure_one_of = list};
+  } else {
+    *reply = is_unsure ? (birdid_Reply){.kind = birdid_Reply_unsure, .unsure = values[0]}
+                       : (birdid_Reply){.kind = birdid_Reply_sure, .sure = values[0]};
   }
-  return false;
+  return true;
 }
 
 // Asks until there's a verdict. Returns what went wrong, or NULL.
@@ -101,20 +148,22 @@ static const char *interview(const birdid_Guide *guide, birdid_Conversation *tal
     }
 
     birdid_Answer answer = {.id = id, .trait = birdid_Step_trait(&step).value};
-    print_question(&step, answer.trait, id);
+    print_question(talk, &step, answer.trait, id);
 
-    char line[100];
+    char line[LINE_ROOM];
     if (!read_line(line, sizeof line) || !strcmp(line, "stop")) break;
 
-    int64_t withdrawn;
+    int64_t withdrawn, values[LINE_ROOM];
     if (!strcmp(line, "ranking")) {
       print_ranking(guide, talk);
     } else if (parse_undo(line, &withdrawn)) {
       bool is_done = birdid_withdraw_answer(talk, withdrawn).kind == birdid_NothingOrProblem_ok;
       puts(is_done ? "Withdrawn." : "There's no such answer.");
-    } else if (parse_reply(line, answer.trait, &answer.reply)) {
-      if (birdid_add_answer(guide, talk, &answer).kind != birdid_NothingOrProblem_ok) return refused;
-      id++;
+    } else if (parse_reply(line, answer.trait, values, &answer.reply)) {
+      birdid_NothingOrProblem added = birdid_add_answer(guide, talk, &answer);
+      if (added.kind == birdid_NothingOrProblem_ok) id++;
+      else if (added.failed.kind == birdid_Problem_bad_list) fputs(help, stdout);
+      else return refused;
     } else {
       fputs(help, stdout);
     }

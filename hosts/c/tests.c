@@ -244,6 +244,22 @@ static void test_rough_points(const birdid_Guide *guide) {
   }
 }
 
+// test/hosts.sh has the same interview at the terminal.
+static void test_rough_interview(const birdid_Guide *guide) {
+  birdid_Reply memory[COUNT(traits)] = {
+    [SIZE] = NONE_OF(SPARROW_SIZED), [BACK] = ONE_OF(GRAY, BROWN), [LEGS] = ONE_OF(PINK, RED), [BILL] = ONE_OF(YELLOW, PINK),
+  };
+  birdid_Conversation talk = {.season = WINTER};
+  for (int asked = 0; asked < 10; asked++) {
+    birdid_Step step = birdid_next_step(guide, &talk).ok;
+    EXPECT(step.kind == (asked < 7 ? birdid_Step_ask : birdid_Step_confirm));
+    int64_t trait = birdid_Step_trait(&step).value;
+    say(guide, &talk, trait, memory[trait]);
+  }
+  EXPECT(records(conclusion(guide, &talk), HARBOR_GULL) && per_mille(leader(guide, &talk)) == 980);
+  birdid_drop_Conversation(&talk);
+}
+
 static void test_rough_answer_replaces_another(const birdid_Guide *guide) {
   birdid_Conversation talk = {.season = WINTER};
   say(guide, &talk, LEGS, NONE_OF(PINK));
@@ -479,6 +495,7 @@ int main(void) {
   test_not_a_guess(&made.ok);
   test_guess(&made.ok);
   test_rough_points(&made.ok);
+  test_rough_interview(&made.ok);
   test_rough_answer_replaces_another(&made.ok);
   test_widening_and_narrowing(&made.ok);
   test_third_answer(&made.ok);
