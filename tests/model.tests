@@ -6,34 +6,47 @@ import /core/answers { Answer, Conversation }
 import /core/guide { Guide, Species, Table }
 import /core/quotes { Quote }
 import /core/verdicts { Verdict }
-import ./worlds { little_known_table, random_conversation, random_reply, random_table, rare_below }
+import ./worlds {
+  little_known_table, random_conversation, random_reply, random_table, rare_below, Said,
+  roomy_table, rough_conversation, rough_reply, spelled_out, all_values, trait_count,
+}
+
+fn fits(answer: Said, bird: Species) -> Bool {
+  answer.values.any(value => bird.shows[answer.trait].has(value))
+}
+
+// Returns the different sure answers about the same trait that came before this place.
+fn sure_before(answers: [Said], at: Int) -> Set<List<Int>> {
+  sure = answers[..at].filter(other => other.trait == answers[at].trait and other.is_sure)
+  Set.of(sure.map(other => other.values))
+}
 
 // Returns the points that the answer at this place counts against a species.
-fn points(answers: [Answer], at: Int, bird: Species) -> Int {
+fn points(answers: [Said], at: Int, bird: Species) -> Int {
   answer = answers[at]
   if answers[at + 1..].any(later => later.trait == answer.trait) { return 0 }
-  is_repeat =
-    answers[..at].any(earlier => earlier.trait == answer.trait and earlier.reply == answer.reply)
-  sure = answers.filter(other => other.trait == answer.trait and other.reply is :sure(_))
-  is_guess = Set.of(sure.map(other => other.reply)).size >= 3
-  match answer.reply {
-    :unsure(value) if not bird.shows[answer.trait].has(value) => 1
-    :sure(value) if not bird.shows[answer.trait].has(value) => if is_repeat {
-      3
-    } else if is_guess {
-      1
-    } else {
-      2
-    }
-    else => 0
+  if answer.values.is_empty() or fits(answer, bird) { return 0 }
+  if not answer.is_sure { return 1 }
+
+  earlier = sure_before(answers, at)
+  if earlier.any(values => values.all(value => answer.values.has(value))) { return 3 }
+  if earlier.count(values => values.all(value => not answer.values.has(value))) >= 2 {
+    1
+  } else {
+    2
   }
+}
+
+// A species that shows nothing mismatches every answer that stands.
+fn worth(answers: [Said], at: Int) -> Int {
+  points(answers, at, Species { shows: List.filled(trait_count, []), likelihoods: [], groups: [] })
 }
 
 // The weight is a whole number, so the model is exact.
 data Entry { number: Int, bird: Species, doubt: Int, weight: Int, is_rare: Bool }
 
 fn model_ranking(source: Table, talk: Conversation) -> List<Entry> {
-  answers = talk.answers
+  answers = spelled_out(source, talk)
   entries = List.filled_by(source.species.size, number => {
     bird = source.species[number]
     doubt = List.filled_by(answers.size, at => points(answers, at, bird)).sum()
@@ -45,27 +58,28 @@ fn model_ranking(source: Table, talk: Conversation) -> List<Entry> {
   entries.sorted_by(entry => (entry.doubt >= 4, -entry.weight, entry.doubt, entry.number))
 }
 
-// Returns the places of the answers that stand, and that give a value which the species shows.
-fn fitting_places(answers: [Answer], bird: Species) -> List<Int> {
-  // A species that shows nothing mismatches every answer that stands.
-  nothing = Species { ..bird, shows: List.filled(bird.shows.size, []) }
+// Returns the places of the answers that stand, and that allow a value which the species shows.
+fn fitting_places(answers: [Said], bird: Species) -> List<Int> {
   places = List.filled_by(answers.size, at => at)
-  places.filter(at => points(answers, at, nothing) > 0 and points(answers, at, bird) == 0)
+  places.filter(at => worth(answers, at) > 0 and fits(answers[at], bird))
 }
 
-fn is_far_ahead(answers: [Answer], top: Entry, rival: Entry) -> Bool {
+fn is_far_ahead(source: Table, answers: [Said], top: Entry, rival: Entry) -> Bool {
   if not top.is_rare { return rival.doubt >= top.doubt + 3 }
   rival.doubt >= top.doubt + 4
     and fitting_places(answers, top.bird).any(
-      at => points(answers, at, rival.bird) >= 2 and not lists_all(top.bird, answers[at].trait)
+      at => points(answers, at, rival.bird) >= 2
+        and not lists_all(source, top.bird, answers[at].trait)
+        and answers[at].values.all(value => top.bird.shows[answers[at].trait].has(value))
     )
 }
 
-// Each trait of a random table has three values.
-fn lists_all(bird: Species, trait: Int) -> Bool { bird.shows[trait].sorted() == [0, 1, 2] }
+fn lists_all(source: Table, bird: Species, trait: Int) -> Bool {
+  bird.shows[trait].sorted() == all_values(source.traits[trait].value_count)
+}
 
 fn model_verdict(source: Table, talk: Conversation) -> Verdict {
-  answers = talk.answers
+  answers = spelled_out(source, talk)
   entries = model_ranking(source, talk)
   top = entries[0]
   total = entries.sum(entry => entry.weight)
@@ -76,7 +90,7 @@ fn model_verdict(source: Table, talk: Conversation) -> Verdict {
   is_clear = entries[1..].all(rival => if rival.is_rare and not top.is_rare {
     rival.doubt >= top.doubt
   } else {
-    is_far_ahead(answers, top, rival)
+    is_far_ahead(source, answers, top, rival)
   })
 
   if is_clear and 10 * top.weight >= 9 * total { return :record_species(top.number) }
@@ -106,6 +120,7 @@ fn model_verdict(source: Table, talk: Conversation) -> Verdict {
 // and any that, with those below it, is all that keeps the leader or a group of its under 90%.
 // A question that can't separate is no use against a rival that's already 4 points behind.
 fn model_contenders(source: Table, talk: Conversation, can_separate: Bool) -> List<Entry> {
+  answers = spelled_out(source, talk)
   entries = model_ranking(source, talk)
   top = entries[0]
   total = entries.sum(entry => entry.weight)
@@ -116,7 +131,7 @@ fn model_contenders(source: Table, talk: Conversation, can_separate: Bool) -> Li
     above = entries[..at].sum(entry => entry.weight)
     10 * above < 9 * total
       or hopes.any(weight => 9 * above <= 10 * weight < 9 * total)
-      or (not is_far_ahead(talk.answers, top, entries[at])
+      or (not is_far_ahead(source, answers, top, entries[at])
         and (can_separate or entries[at].doubt < top.doubt + 4))
   })
 
@@ -144,46 +159,51 @@ fn chance_of_showing(bird: Species, trait: Int, value: Int) -> F64 {
 }
 
 fn model_step(source: Table, talk: Conversation) -> Step {
+  answers = spelled_out(source, talk)
   field = model_contenders(source, talk, true)
   top = field[0]
-  var new = List<Int>(), parting = List<Int>(), open = List<Quote>()
+  var new = List<Int>(), parting = List<Int>(), open = List<Said>()
   for trait in 0..source.traits.size {
-    rivals = model_contenders(source, talk, not lists_all(top.bird, trait))
+    rivals = model_contenders(source, talk, not lists_all(source, top.bird, trait))
     if rivals.any(entry => entry.bird.shows[trait].sorted() != top.bird.shows[trait].sorted()) {
       parting.push(trait)
     }
 
-    replies = talk.answers.filter(answer => answer.trait == trait).map(answer => answer.reply)
-    sure = replies.filter(reply => reply is :sure(_))
-    if replies.is_empty() { new.push(trait) }
-    if replies.last() is some(:sure(value))
-        and sure.count(reply => reply == :sure(value)) == 1
-        and Set.of(sure).size <= 2 {
-      latest = talk.answers.last_where(answer => answer.trait == trait) else panic("it has a reply")
-      open.push(Quote { trait, value, firmness: :sure, id: latest.id })
+    if answers.find_last_where(answer => answer.trait == trait) is some(at) {
+      if worth(answers, at) == 2 and sure_before(answers, at).size < 2 { open.push(answers[at]) }
+    } else {
+      new.push(trait)
     }
   }
 
   odd = open
-    .filter(clue => not top.bird.shows[clue.trait].has(clue.value))
+    .filter(clue => not fits(clue, top.bird))
     .sorted_by(clue => source.traits[clue.trait].ease)
-  can_all_be_right = source.species.any(bird => every at in 0..talk.answers.size {
-    points(talk.answers, at, bird) < 2
-  })
+  can_all_be_right =
+    source.species.any(bird => every at in 0..answers.size { points(answers, at, bird) < 2 })
 
-  if not odd.is_empty() and not can_all_be_right { return :revisit(odd[0]) }
+  if not odd.is_empty() and not can_all_be_right { return :revisit(quote(odd[0])) }
 
-  is_supported = not fitting_places(talk.answers, top.bird).is_empty()
+  is_supported = not fitting_places(answers, top.bird).is_empty()
   useful = new.filter(trait => top.doubt < 4 and (parting.has(trait) or not is_supported))
   if not useful.is_empty() { return :ask(model_question(source, field, useful)) }
-  if not odd.is_empty() { return :revisit(odd[0]) }
+  if not odd.is_empty() { return :revisit(quote(odd[0])) }
 
   deciding = open.filter(clue => parting.has(clue.trait)).sorted_by(clue => {
-    against = field.filter(entry => not entry.bird.shows[clue.trait].has(clue.value))
+    against = field.filter(entry => not fits(clue, entry.bird))
     -against.sum(entry => entry.weight)
   })
 
-  if deciding.is_empty() { :conclude(model_verdict(source, talk)) } else { :confirm(deciding[0]) }
+  if deciding.is_empty() {
+    :conclude(model_verdict(source, talk))
+  } else {
+    :confirm(quote(deciding[0]))
+  }
+}
+
+fn quote(answer: Said) -> Quote {
+  value = if answer.values is [only] { only } else { -1 }
+  Quote { trait: answer.trait, value, firmness: :sure, id: answer.id }
 }
 
 // Logarithms can't be exact, so scores that agree to nine places are a tie.
@@ -194,27 +214,29 @@ fn model_question(source: Table, field: [Entry], useful: [Int]) -> Int {
   best.sorted_by(((trait, _)) => -source.traits[trait].ease)[0].0
 }
 
+fn expect_agreement(source: Table, talk: Conversation) {
+  guide = Guide.new(source)
+  entries = model_ranking(source, talk)
+  total = F64(entries.sum(entry => entry.weight))
+  expect ranking(guide, talk)
+      .map(rank => (rank.species, rank.doubt, rank.share, rank.is_rare, rank.is_eliminated))
+    == entries.map(
+      entry => (
+        entry.number,
+        entry.doubt,
+        F64(entry.weight) / total,
+        entry.is_rare,
+        entry.doubt >= 4,
+      )
+    )
+  expect verdict(guide, talk) == model_verdict(source, talk)
+}
+
 test "the ranking and the verdict agree with the model" {
   var rng = random.new(1)
   for round in 0..10_000 {
     source = if round < 5000 { random_table(edit rng) } else { little_known_table(edit rng) }
-    talk = random_conversation(edit rng, source)
-    guide = Guide.new(source)
-
-    entries = model_ranking(source, talk)
-    total = F64(entries.sum(entry => entry.weight))
-    expect ranking(guide, talk)
-        .map(rank => (rank.species, rank.doubt, rank.share, rank.is_rare, rank.is_eliminated))
-      == entries.map(
-        entry => (
-          entry.number,
-          entry.doubt,
-          F64(entry.weight) / total,
-          entry.is_rare,
-          entry.doubt >= 4,
-        )
-      )
-    expect verdict(guide, talk) == model_verdict(source, talk)
+    expect_agreement(source, random_conversation(edit rng, source))
   }
 }
 
@@ -244,11 +266,42 @@ test "each step of an interview agrees with the model" {
   expect steps.count(step => step is :confirm(_)) > 500
 }
 
+test "each step of an interview with rough answers agrees with the model" {
+  var rng = random.new(7), steps = List<Step>()
+  for _ in 0..6000 {
+    source = roomy_table(edit rng)
+    guide = Guide.new(source)
+    bird = source.species[rng.below(source.species.size)]
+    var talk = rough_conversation(edit rng, source)
+    if rng.below(2) == 0 { talk.answers.clear() }
+
+    loop {
+      expect_agreement(source, talk)
+      step = next_step(guide, talk)
+      expect step == model_step(source, talk)
+      steps.push(step)
+
+      trait = step.trait() else break
+      reply = rough_reply(edit rng, source, bird, trait)
+      add_answer(guide, edit talk, Answer { id: 100 + talk.answers.size, trait, reply })
+    }
+  }
+
+  expect steps.count(step => step is :revisit(quoted) and quoted.value == -1) > 500
+  expect steps.count(step => step is :confirm(quoted) and quoted.value == -1) > 500
+}
+
 test "withdrawing any answer is the same as never giving it" (seed: u32) {
   var rng = random.new(seed)
-  source = random_table(edit rng)
+  is_rough = each(false, true)
+  source = if is_rough { roomy_table(edit rng) } else { random_table(edit rng) }
   guide = Guide.new(source)
-  Conversation { season, answers } = random_conversation(edit rng, source)
+  Conversation { season, answers } = if is_rough {
+    rough_conversation(edit rng, source)
+  } else {
+    random_conversation(edit rng, source)
+  }
+
   for regretted in answers {
     var withdrawn = Conversation { season, answers: [] }
     var never_given = Conversation { season, answers: [] }

@@ -10,14 +10,16 @@ pub const rare_below = 10
 
 // Returns a table of up to three seasons, whose species are often close variations of the one
 // before.
-pub fn random_table(edit rng: random.Rng) -> Table {
+pub fn random_table(edit rng: random.Rng, value_count: u16 = 3) -> Table {
   season_count = 1 + rng.below(3)
   var species = List<Species>()
   for _ in 0..1 + rng.below(7) {
-    var shows = List.filled_by(trait_count, _ => random_values(edit rng))
+    var shows = List.filled_by(trait_count, _ => random_values(edit rng, value_count))
     if species.last() is some(relative) and rng.below(3) > 0 {
       shows = relative.shows
-      for _ in 0..rng.below(4) { shows[rng.below(trait_count)] = random_values(edit rng) }
+      for _ in 0..rng.below(4) {
+        shows[rng.below(trait_count)] = random_values(edit rng, value_count)
+      }
     }
 
     species.push(Species {
@@ -27,29 +29,31 @@ pub fn random_table(edit rng: random.Rng) -> Table {
     })
   }
 
-  traits = List.filled_by(trait_count, _ => Trait { value_count: 3, ease: 1 + rng.below(100) })
+  traits = List.filled_by(trait_count, _ => Trait { value_count, ease: 1 + rng.below(100) })
   Table { traits, species, season_count, rare_below }
 }
 
 // Returns a table that lists every value for about half of the traits of a species that can be
 // rare.
-pub fn little_known_table(edit rng: random.Rng) -> Table {
-  var source = random_table(edit rng)
+pub fn little_known_table(edit rng: random.Rng, value_count: u16 = 3) -> Table {
+  var source = random_table(edit rng, value_count)
   for edit bird in source.species {
     if bird.likelihoods.all(likelihood => likelihood >= rare_below) { continue }
     for edit values in bird.shows {
-      if rng.below(2) == 0 { values = [0, 1, 2] }
+      if rng.below(2) == 0 { values = all_values(value_count) }
     }
   }
 
   source
 }
 
-fn random_values(edit rng: random.Rng) -> List<Int> {
-  value = rng.below(3)
+pub fn all_values(value_count: Int) -> List<Int> { List.filled_by(value_count, value => value) }
+
+fn random_values(edit rng: random.Rng, value_count: Int) -> List<Int> {
+  value = rng.below(value_count)
   match rng.below(12) {
-    0 | 1 => [value, (value + 1) % 3]
-    2 => [value, (value + 1) % 3, (value + 2) % 3]
+    0 | 1 => [value, (value + 1) % value_count]
+    2 => [value, (value + 1) % value_count, (value + 2) % value_count]
     else => [value]
   }
 }
@@ -74,4 +78,76 @@ pub fn random_reply(edit rng: random.Rng, bird: Species, trait: Int) -> Reply {
     1 | 2 => :unsure(value)
     else => :sure(value)
   }
+}
+
+// Returns a table whose traits have three to five values, which leaves room for rough answers.
+pub fn roomy_table(edit rng: random.Rng) -> Table {
+  value_count = u16(3 + rng.below(3))
+  if rng.below(3) == 0 {
+    little_known_table(edit rng, value_count)
+  } else {
+    random_table(edit rng, value_count)
+  }
+}
+
+// Returns up to 20 answers about one of the species, many of them rough.
+pub fn rough_conversation(edit rng: random.Rng, source: Table) -> Conversation {
+  bird = source.species[rng.below(source.species.size)]
+  season = rng.below(source.season_count)
+  replies = List.filled_by(rng.below(21), _ => {
+    trait = rng.below(trait_count)
+    (trait, rough_reply(edit rng, source, bird, trait))
+  })
+
+  told(season, replies)
+}
+
+// Returns a reply about a bird, which is often rough, sometimes unsure and sometimes wrong.
+pub fn rough_reply(edit rng: random.Rng, source: Table, bird: Species, trait: Int) -> Reply {
+  if rng.below(10) == 0 { return :not_seen }
+  value_count = source.traits[trait].value_count
+  seen = if rng.below(4) == 0 { rng.below(value_count) } else { bird.shows[trait][0] }
+  worded(edit rng, blurred(edit rng, seen, value_count), value_count, is_sure: rng.below(6) > 0)
+}
+
+// Returns this value and perhaps some others, but never all of them.
+pub fn blurred(edit rng: random.Rng, seen: Int, value_count: Int) -> List<Int> {
+  var others = all_values(value_count).filter(value => value != seen)
+  rng.shuffle(edit others)
+  [seen] + others[..if rng.below(3) == 0 { 0 } else { rng.below(others.size) }]
+}
+
+// Returns a reply that allows these values, in any form and order.
+pub fn worded(edit rng: random.Rng, allowed: [Int], value_count: Int, is_sure: Bool) -> Reply {
+  if allowed is [value] and rng.below(2) == 0 {
+    return if is_sure { :sure(value) } else { :unsure(value) }
+  }
+
+  is_one_of = rng.below(2) == 0
+  var listed = all_values(value_count).filter(value => allowed.has(value) == is_one_of)
+  rng.shuffle(edit listed)
+  match (is_sure, is_one_of) {
+    (true, true) => :sure_one_of(listed)
+    (true, false) => :sure_none_of(listed)
+    (false, true) => :unsure_one_of(listed)
+    (false, false) => :unsure_none_of(listed)
+  }
+}
+
+// An answer with the values that it allows spelled out, in order. One that wasn't seen has none.
+pub data Said { id: Int, trait: Int, values: List<Int>, is_sure: Bool }
+
+pub fn spelled_out(source: Table, talk: Conversation) -> List<Said> {
+  talk.answers.map(answer => {
+    all = all_values(source.traits[answer.trait].value_count)
+    values: List<Int> = match answer.reply {
+      :not_seen => []
+      :sure(value) | :unsure(value) => [value]
+      :sure_one_of(listed) | :unsure_one_of(listed) => listed.sorted()
+      :sure_none_of(listed) | :unsure_none_of(listed) => all.filter(value => not listed.has(value))
+    }
+
+    is_sure = answer.reply is :sure(_) | :sure_one_of(_) | :sure_none_of(_)
+    Said { id: answer.id, trait: answer.trait, values, is_sure }
+  })
 }
