@@ -3,8 +3,8 @@
 import random
 import /birdid { next_step, ranking, verdict }
 import /core/answers { Reply }
-import /core/guide { Guide }
-import ./birds { told }
+import /core/guide { Guide, Table, Trait }
+import ./birds { species, told }
 import ./worlds { random_conversation, random_table, trait_count }
 
 test "a third sure value that isn't repeated does just what an unsure answer would" {
@@ -31,4 +31,25 @@ test "a third sure value that isn't repeated does just what an unsure answer wou
     expect verdict(guide, guessed) == verdict(guide, owned_up)
     expect next_step(guide, guessed) == next_step(guide, owned_up)
   }
+}
+
+test "a rough answer is a guess if it shares nothing with each of two different sure ones" {
+  guide = Guide.new(Table {
+    traits: [Trait { value_count: 7, ease: 50 }],
+    species: [species([[6]], [50], [])],
+    season_count: 1,
+    rare_below: 1,
+  })
+
+  (earlier, points): (List<Reply>, Int) = each(
+    ([Reply.sure(2), :sure_one_of([2, 3])], 1),
+    ([:sure(2), :sure_none_of([0, 1]), :sure_one_of([1, 4])], 1),
+    ([:sure(2), :sure_one_of([1, 3])], 2),
+    ([:sure_one_of([2, 3]), :sure_none_of([0, 1, 4, 5, 6])], 2),
+    ([:sure(2), :unsure_one_of([3, 4])], 2),
+    ([:sure(2), :sure(3), :unsure(0)], 1),
+    ([:sure(1), :sure(2), :sure(3)], 3),
+  )
+  replies = earlier + [Reply.sure_one_of([0, 1])]
+  expect ranking(guide, told(0, replies.map(reply => (0, reply))))[0].doubt == points
 }

@@ -1,0 +1,116 @@
+// What has to hold however roughly the volunteer answers.
+
+import random
+import /birdid { add_answer, next_step, ranking, verdict }
+import /core/answers { Answer }
+import /core/guide { Guide }
+import ./birds { told }
+import ./worlds {
+  blurred, rare_below, roomy_table, rough_conversation, rough_reply, spelled_out, trait_count,
+  worded,
+}
+
+test "rewording the answers changes nothing" {
+  var rng = random.new(8)
+  for _ in 0..5000 {
+    source = roomy_table(edit rng)
+    guide = Guide.new(source)
+    talk = rough_conversation(edit rng, source)
+    var reworded = copy talk
+    for at, said in spelled_out(source, talk) {
+      if said.values.is_empty() { continue }
+      value_count = source.traits[said.trait].value_count
+      reworded.answers[at].reply = worded(edit rng, said.values, value_count, said.is_sure)
+    }
+
+    expect ranking(guide, reworded) == ranking(guide, talk)
+    expect verdict(guide, reworded) == verdict(guide, talk)
+    expect next_step(guide, reworded) == next_step(guide, talk)
+  }
+}
+
+test "however the answers widen, narrow or shift, no trait is asked over three times" {
+  var rng = random.new(9), thirds = 0
+  for _ in 0..5000 {
+    source = roomy_table(edit rng)
+    guide = Guide.new(source)
+    var talk = told(0, []), times = List.filled(trait_count, 0)
+    loop {
+      trait = next_step(guide, talk).trait() else break
+      times[trait] += 1
+      expect times[trait] <= 3
+
+      value_count = source.traits[trait].value_count
+      allowed = blurred(edit rng, rng.below(value_count), value_count)
+      reply = worded(edit rng, allowed, value_count, is_sure: true)
+      add_answer(guide, edit talk, Answer { id: talk.answers.size, trait, reply })
+    }
+
+    thirds += times.count(count => count == 3)
+  }
+
+  expect thirds > 1000
+}
+
+test "one slip among rough answers never gets a false record" {
+  var rng = random.new(10), recorded = 0
+  for _ in 0..3000 {
+    source = roomy_table(edit rng)
+    guide = Guide.new(source)
+    for bird, species in source.species {
+      slip = rng.below(8)
+      var talk = told(0, [])
+      loop {
+        trait = next_step(guide, talk).trait() else break
+        value_count = source.traits[trait].value_count
+        seen = species.shows[trait][0]
+        var allowed = blurred(edit rng, seen, value_count)
+        if talk.answers.size == slip {
+          allowed =
+            blurred(edit rng, (seen + 1) % value_count, value_count).filter(value => value != seen)
+        }
+
+        reply = worded(edit rng, allowed, value_count, is_sure: true)
+        add_answer(guide, edit talk, Answer { id: talk.answers.size, trait, reply })
+      }
+
+      expect ranking(guide, talk).any(rank => rank.species == bird and not rank.is_eliminated)
+      is_common = species.likelihoods[0] >= rare_below
+      match verdict(guide, talk) {
+        :record_species(named) if named == bird => recorded += 1
+        :record_species(named) =>
+          expect not is_common and source.species[named].likelihoods[0] >= rare_below
+        :record_group(group) => expect not is_common or species.groups.has(group)
+        :request_photo(_) => {}
+      }
+    }
+  }
+
+  expect recorded > 1000
+}
+
+test "a rarity is only recorded on answers that tell for it, whichever allowed value was true" {
+  var rng = random.new(11), recorded = 0
+  for _ in 0..20_000 {
+    source = roomy_table(edit rng)
+    talk = rough_conversation(edit rng, source)
+    :record_species(rarity) = verdict(Guide.new(source), talk) else continue
+    own = source.species[rarity]
+    if own.likelihoods[talk.season] >= rare_below or source.species.size == 1 { continue }
+
+    recorded += 1
+    said = spelled_out(source, talk)
+    for other, bird in source.species {
+      expect other == rarity
+        or said.any(
+          answer => answer.is_sure
+            and answer.values.all(
+              value => own.shows[answer.trait].has(value)
+                and not bird.shows[answer.trait].has(value)
+            )
+        )
+    }
+  }
+
+  expect recorded > 50
+}
