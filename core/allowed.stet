@@ -4,7 +4,8 @@ import /rules
 import ./answers { Answer }
 import ./guide { Guide }
 
-// A set of values has only one form, so `==` tells whether two answers are the same answer.
+// A set of values has only one form, so nothing that's worked out from it can depend on the
+// wording.
 pub type Allowed =
   | only(Int)
   // Whether each of the trait's values is allowed. At least two are.
@@ -22,15 +23,13 @@ pub spec fn Allowed.is_of(self, guide: Guide, answer: Answer) -> Bool {
   }
 }
 
-// Returns none if the trait wasn't seen.
-pub fn allowed_by(guide: Guide, answer: Answer) -> Allowed? {
-  proved require rules.is_valid_answer(guide, answer)
-  claim (result is none) == (answer.reply is :not_seen)
-  claim if result is some(allowed) { allowed.is_of(guide, answer) }
+pub fn allowed_by(guide: Guide, answer: Answer) -> Allowed {
+  proved require rules.is_valid_answer(guide, answer), answer.reply is not :not_seen
+  claim result.is_of(guide, answer)
 
   count = guide.traits[answer.trait].value_count
   match answer.reply {
-    :not_seen => none
+    :not_seen => panic("the trait was seen")
     :unsure(value) | :sure(value) => :only(value)
     :unsure_one_of(values) | :sure_one_of(values) => simplest(mark(values, count, true))
     :unsure_none_of(values) | :sure_none_of(values) => simplest(mark(values, count, false))
@@ -92,6 +91,10 @@ pub fn Allowed.is_within(self, other: Allowed) -> Bool {
     :only(own) => other.has(own)
     :several(marks) => every value in 0..marks.size { not marks[value] or other.has(value) }
   }
+}
+
+pub fn Allowed.is_same_as(self, other: Allowed) -> Bool {
+  @is_within(other) and other.is_within(self)
 }
 
 // Returns whether the two share no value.

@@ -127,6 +127,7 @@ pub fn gather(guide: Guide, answers: [Answer]) -> List<Clue> {
   }
 
   var found = List<Clue>()
+  found.reserve(min(answers.size, guide.traits.size))
   for trait in 0..guide.traits.size {
     invariant every at in 0..answers.size {
       if rules.stands(answers, at)
@@ -154,47 +155,69 @@ fn clue_about(guide: Guide, trait: Int, answers: [Answer]) -> Clue? {
   claim if result is some(clue) { clue.trait == trait and clue.is_backed_by(guide, answers) }
 
   at = try answers.find_last_where(answer => answer.trait == trait)
-  allowed = try allowed_by(guide, answers[at])
-  earlier = answers[..at]
-  firmness: Firmness = if not answers[at].reply.is_sure() {
-    :unsure
-  } else if earlier.any(
-    answer => sure_values(guide, answer, trait) is some(other) and other.is_within(allowed)
-  ) {
-    :confirmed
-  } else if has_two_different(guide, earlier, trait, other => other.is_apart_from(allowed)) {
-    :unsure
+  if answers[at].reply is :not_seen { return none }
+  allowed = allowed_by(guide, answers[at])
+  (firmness, can_revisit): (Firmness, Bool) = if not answers[at].reply.is_sure() {
+    (:unsure, false)
+  } else if repeats(guide, answers, at, allowed) {
+    (:confirmed, false)
+  } else if not follows_two(guide, answers, at) {
+    (:sure, true)
   } else {
-    :sure
+    (if wavers(guide, answers, at, allowed) { :unsure } else { :sure }, false)
   }
 
-  can_revisit = firmness == :sure and not has_two_different(guide, earlier, trait, _ => true)
   Clue { id: answers[at].id, trait, allowed, firmness, can_revisit }
 }
 
-// Returns whether two different sure answers about the trait pass the test.
-fn has_two_different(
-  guide: Guide,
-  answers: [Answer],
-  trait: Int,
-  passes: pure fn(Allowed) -> Bool,
-) -> Bool {
-  proved require every answer in answers { rules.is_valid_answer(guide, answer) }
-
-  first = answers.first_where(
-    answer => sure_values(guide, answer, trait) is some(one) and passes(one)
-  ) else return false
-  one = allowed_by(guide, first)
-  answers.any(
-    answer => sure_values(guide, answer, trait) is some(other) and other != one and passes(other)
-  )
+spec fn is_sure_answer(guide: Guide, said: [Answer], at: Int, allowed: Allowed) -> Bool {
+  0 <= at < said.size and rules.is_sure(said[at]) and allowed.is_of(guide, said[at])
 }
 
-// Returns what an answer allows, if it's a sure one about this trait.
-fn sure_values(guide: Guide, answer: Answer, trait: Int) -> Allowed? {
-  proved require rules.is_valid_answer(guide, answer)
+fn repeats(guide: Guide, answers: [Answer], at: Int, allowed: Allowed) -> Bool {
+  proved require every answer in answers { rules.is_valid_answer(guide, answer) }
+  proved require is_sure_answer(guide, answers, at, allowed)
+  claim result == rules.is_repeated(guide, answers, at)
 
-  if answer.trait == trait and answer.reply.is_sure() { allowed_by(guide, answer) } else { none }
+  any before in 0..at {
+    is_sure_about(answers[before], answers[at].trait)
+      and allowed_by(guide, answers[before]).is_within(allowed)
+  }
+}
+
+fn follows_two(guide: Guide, answers: [Answer], at: Int) -> Bool {
+  proved require 0 <= at < answers.size,
+    every answer in answers { rules.is_valid_answer(guide, answer) }
+  claim result == rules.follows_two(guide, answers, at)
+
+  trait = answers[at].trait
+  first = answers[..at].find_where(answer => is_sure_about(answer, trait)) else return false
+  one = allowed_by(guide, answers[first])
+  any second in first + 1..at {
+    is_sure_about(answers[second], trait) and not allowed_by(guide, answers[second]).is_same_as(one)
+  }
+}
+
+fn wavers(guide: Guide, answers: [Answer], at: Int, allowed: Allowed) -> Bool {
+  proved require every answer in answers { rules.is_valid_answer(guide, answer) }
+  proved require is_sure_answer(guide, answers, at, allowed)
+  claim result == rules.wavers(guide, answers, at)
+
+  trait = answers[at].trait
+  first = answers[..at].find_where(
+    answer => is_sure_about(answer, trait) and allowed_by(guide, answer).is_apart_from(allowed)
+  ) else return false
+  one = allowed_by(guide, answers[first])
+  any second in first + 1..at {
+    is_sure_about(answers[second], trait) and {
+      other = allowed_by(guide, answers[second])
+      other.is_apart_from(allowed) and not other.is_same_as(one)
+    }
+  }
+}
+
+fn is_sure_about(answer: Answer, trait: Int) -> Bool {
+  answer.trait == trait and answer.reply.is_sure()
 }
 
 pub fn Clue.fits(self, guide: Guide, species: Int) -> Bool {
