@@ -99,8 +99,17 @@ pub spec fn are_apart(guide: Guide, one: Answer, other: Answer) -> Bool {
 
 // Whether the trait was seen, surely or not, and the species shows nothing that the answer allows.
 pub spec fn mismatches(guide: Guide, answer: Answer, species: Int) -> Bool {
+  opaque
   answer.reply != :not_seen and every value: Int {
     not (allows(guide, answer, value) and shows(guide, species, answer.trait, value))
+  }
+}
+
+// Whether the species shows every value that the answer allows.
+pub spec fn fits_throughout(guide: Guide, answer: Answer, species: Int) -> Bool {
+  opaque
+  every value: Int {
+    if allows(guide, answer, value) { shows(guide, species, answer.trait, value) }
   }
 }
 
@@ -129,6 +138,7 @@ pub spec fn is_sure_before(said: [Answer], before: Int, at: Int) -> Bool {
 
 // Whether this answer is sure, and allows every value that some earlier sure one did.
 pub spec fn is_repeated(guide: Guide, said: [Answer], at: Int) -> Bool {
+  opaque
   any before in 0..at {
     is_sure_before(said, before, at)
       and is_sure(said[at])
@@ -138,6 +148,7 @@ pub spec fn is_repeated(guide: Guide, said: [Answer], at: Int) -> Bool {
 
 // Whether the volunteer had already given two different sure answers about this one's trait.
 pub spec fn follows_two(guide: Guide, said: [Answer], at: Int) -> Bool {
+  opaque
   any first in 0..at {
     is_sure_before(said, first, at) and any second in 0..at {
       is_sure_before(said, second, at) and not are_alike(guide, said[first], said[second])
@@ -147,6 +158,7 @@ pub spec fn follows_two(guide: Guide, said: [Answer], at: Int) -> Bool {
 
 // Whether this answer shares no value with each of two different sure ones that came before it.
 pub spec fn wavers(guide: Guide, said: [Answer], at: Int) -> Bool {
+  opaque
   any first in 0..at {
     is_sure_before(said, first, at)
       and are_apart(guide, said[first], said[at])
@@ -184,9 +196,7 @@ pub spec fn is_separated(guide: Guide, said: [Answer], species: Int, other: Int)
   any at in 0..said.size {
     stands(said, at)
       and counts_as_sure(guide, said, at)
-      and (every value: Int {
-        if allows(guide, said[at], value) { shows(guide, species, said[at].trait, value) }
-      })
+      and fits_throughout(guide, said[at], species)
       and mismatches(guide, said[at], other)
       and can_mismatch(guide, species, said[at].trait)
   }

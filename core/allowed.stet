@@ -13,6 +13,7 @@ pub type Allowed =
 
 // Whether these are just the values that the answer allows, in their one form.
 pub spec fn Allowed.is_of(self, guide: Guide, answer: Answer) -> Bool {
+  opaque
   (every value: Int { @has(value) == rules.allows(guide, answer, value) }) and match self {
     :only(_) => true
     :several(marks) => guide.traits.get(answer.trait) is some(asked)
@@ -20,6 +21,23 @@ pub spec fn Allowed.is_of(self, guide: Guide, answer: Answer) -> Bool {
       and any last in 0..marks.size {
         marks[last] and any first in 0..last { marks[first] }
       }
+  }
+}
+
+pub proof fn has_one_form(guide: Guide, answer: Answer, one: Allowed, other: Allowed) {
+  require one.is_of(guide, answer), other.is_of(guide, answer)
+  claim one == other
+
+  prove every value: Int { one.has(value) == other.has(value) }
+
+  if one is :only(value) { prove one.has(value) and other.has(value) }
+
+  if one is :several(marks) {
+    prove every value in 0..marks.size { marks[value] == other.has(value) }
+  }
+
+  if other is :several(marks) {
+    prove every value in 0..marks.size { marks[value] == one.has(value) }
   }
 }
 

@@ -32,12 +32,37 @@ pub spec fn are_clues_for(guide: Guide, clues: [Clue]) -> Bool {
   every clue in clues { guide.has_trait(clue.trait) }
 }
 
+// What follows from a clue's allowing the values that an answer does.
+pub spec fn Clue.agrees_with(self, guide: Guide, answer: Answer) -> Bool {
+  answer.reply != :not_seen
+    and rules.is_quoted_value(guide, answer, @quote().value)
+    and (every species: Int {
+      is_misfit(guide, self, species) == rules.mismatches(guide, answer, species)
+    })
+    and every species: Int {
+      fits_throughout(guide, self, species) == rules.fits_throughout(guide, answer, species)
+    }
+}
+
+pub proof fn same_values_agree(guide: Guide, clue: Clue, answer: Answer) {
+  require clue.trait == answer.trait, clue.allowed.is_of(guide, answer)
+  claim clue.agrees_with(guide, answer)
+
+  match clue.allowed {
+    :only(value) => prove rules.allows(guide, answer, value)
+    :several(marks) => prove every value in 0..marks.size {
+      marks[value] == rules.allows(guide, answer, value)
+    }
+  }
+}
+
 // Whether the clue says just what this answer does, and the answer stands.
 pub spec fn Clue.is_from(self, guide: Guide, said: [Answer], at: Int) -> Bool {
   rules.stands(said, at)
     and said[at].id == @id
     and said[at].trait == @trait
     and @allowed.is_of(guide, said[at])
+    and @agrees_with(guide, said[at])
     and @can_revisit == rules.is_unchecked(guide, said, at)
     and match @firmness {
       :unsure => not rules.counts_as_sure(guide, said, at)
@@ -85,9 +110,7 @@ pub spec fn has_sure_misfit(guide: Guide, clues: [Clue], species: Int) -> Bool {
 // Whether the clue is sure evidence of something that the species shows, and might not have.
 pub spec fn is_sighting(guide: Guide, clue: Clue, species: Int) -> Bool {
   clue.firmness != :unsure
-    and (every value: Int {
-      if clue.allowed.has(value) { rules.shows(guide, species, clue.trait, value) }
-    })
+    and fits_throughout(guide, clue, species)
     and rules.can_mismatch(guide, species, clue.trait)
 }
 
@@ -167,7 +190,12 @@ fn clue_about(guide: Guide, trait: Int, answers: [Answer]) -> Clue? {
     (if wavers(guide, answers, at, allowed) { :unsure } else { :sure }, false)
   }
 
-  Clue { id: answers[at].id, trait, allowed, firmness, can_revisit }
+  clue = Clue { id: answers[at].id, trait, allowed, firmness, can_revisit }
+  proof same_values_agree(guide, clue, answers[at])
+  prove if rules.wavers(guide, answers, at) { rules.follows_two(guide, answers, at) }
+  prove if rules.is_repeated(guide, answers, at) { rules.is_sure(answers[at]) }
+  prove clue.is_from(guide, answers, at)
+  clue
 }
 
 spec fn is_sure_answer(guide: Guide, said: [Answer], at: Int, allowed: Allowed) -> Bool {
@@ -223,10 +251,20 @@ fn is_sure_about(answer: Answer, trait: Int) -> Bool {
 pub fn Clue.fits(self, guide: Guide, species: Int) -> Bool {
   proved require guide.has_species(species), guide.has_trait(@trait)
 
+  claim result == not is_misfit(guide, self, species)
+
   @allowed.has_any(guide.species[species].shows[@trait])
 }
 
+spec fn fits_throughout(guide: Guide, clue: Clue, species: Int) -> Bool {
+  opaque
+  every value: Int {
+    if clue.allowed.has(value) { rules.shows(guide, species, clue.trait, value) }
+  }
+}
+
 spec fn is_misfit(guide: Guide, clue: Clue, species: Int) -> Bool {
+  opaque
   every value: Int {
     not (clue.allowed.has(value) and rules.shows(guide, species, clue.trait, value))
   }

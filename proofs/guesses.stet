@@ -4,6 +4,7 @@ import /core/answers { Answer }
 import /core/clues { Clue, sum_up }
 import /core/guide { Guide }
 import /rules
+import ./same_clues { alike_answers_agree, lists_follow }
 
 pub proof fn guess_gives_the_same_clues(
   guide: Guide,
@@ -17,27 +18,38 @@ pub proof fn guess_gives_the_same_clues(
   require sum_up(guide, clues, said), sum_up(guide, other_clues, other)
   claim clues == other_clues
 
-  // Each answer gives the same clue in both conversations, so the lists have the same clues.
   prove every place in 0..said.size {
     every clue: Clue {
       clue.is_from(guide, said, place) == clue.is_from(guide, other, place)
     }
+  } by {
+    guess_gives_the_same_clue(guide, said, other, at, place, clue)
   }
 
-  order_tells(clues, other_clues, clues.size)
+  lists_follow(guide, said, other, clues, other_clues)
 }
 
-spec fn is_in_trait_order(clues: [Clue]) -> Bool {
-  every at in 0..clues.size {
-    every before in 0..at { clues[before].trait < clues[at].trait }
+proof fn guess_gives_the_same_clue(
+  guide: Guide,
+  said: [Answer],
+  other: [Answer],
+  at: Int,
+  place: Int,
+  clue: Clue,
+) {
+  require rules.owns_up_to_a_guess(guide, said, other, at), 0 <= place < said.size
+  claim clue.is_from(guide, said, place) == clue.is_from(guide, other, place)
+
+  prove rules.stands(said, place) == rules.stands(other, place)
+  prove rules.are_alike(guide, said[place], other[place])
+
+  alike_answers_agree(guide, clue, said[place], other[place])
+  if place != at and rules.stands(said, place) {
+    prove rules.is_repeated(guide, said, place) == rules.is_repeated(guide, other, place)
+    prove rules.follows_two(guide, said, place) == rules.follows_two(guide, other, place)
+    prove rules.wavers(guide, said, place) == rules.wavers(guide, other, place)
   }
-}
 
-// Two lists that have the same clues, in the order of their traits, begin alike.
-proof fn order_tells(one: [Clue], other: [Clue], count: Int) {
-  require is_in_trait_order(one), is_in_trait_order(other), 0 <= count <= one.size
-  require every clue in one { other.has(clue) }, every clue in other { one.has(clue) }
-  claim count <= other.size and every at in 0..count { one[at] == other[at] }
-
-  if count > 0 { order_tells(one, other, count - 1) }
+  prove rules.follows_two(guide, said, at)
+  prove not rules.is_repeated(guide, other, at)
 }

@@ -57,8 +57,17 @@ pub spec fn revisits_contradictions(
   }
 }
 
-spec fn is_only_value(guide: Guide, answer: Answer, value: Int) -> Bool {
-  every other: Int { allows(guide, answer, other) == (other == value) }
+// Whether this is the one value that the answer allows, or is -1 and the answer allows several.
+pub spec fn is_quoted_value(guide: Guide, answer: Answer, value: Int) -> Bool {
+  opaque
+  if value == -1 {
+    any one: Int {
+      allows(guide, answer, one)
+        and any other: Int { other != one and allows(guide, answer, other) }
+    }
+  } else {
+    every other: Int { allows(guide, answer, other) == (other == value) }
+  }
 }
 
 // Whether this is a true quote of the answer at this place, which is unchecked.
@@ -66,10 +75,7 @@ pub spec fn is_unchecked_quote(guide: Guide, said: [Answer], at: Int, quote: Quo
   is_unchecked(guide, said, at)
     and said[at].id == quote.id
     and said[at].trait == quote.trait
-    and (every value: Int {
-      is_only_value(guide, said[at], value) == (value >= 0 and value == quote.value)
-    })
-    and quote.value >= -1
+    and is_quoted_value(guide, said[at], quote.value)
 }
 
 pub spec fn quotes_unchecked(guide: Guide, said: [Answer], quote: Quote) -> Bool {
