@@ -162,17 +162,28 @@ export fn next_step(guide: Guide, conversation: Conversation) -> Step fails Prob
 
   conversation.check(guide)
   said = conversation.answers
+
+  // The step is chosen from just these two, so it can't depend on how an answer was worded.
+  asked = said.map(answer => answer.trait)
   clues = gather(guide, said)
+
   ranks = rank_all(guide, conversation.season, clues)
   field = contenders(guide, clues, ranks)
-  odd = contradiction(guide, said, clues, ranks[0])
+  odd = contradiction(guide, clues, ranks[0])
   proof clues_agree(guide, clues, said)
+  prove identical(ranks, ranking(guide, conversation))
+  prove (odd is not none) == rules.has_unchecked_mismatch(guide, said, ranks[0].species)
+  prove if odd is some(clue) {
+    rules.quotes_a_mismatch(guide, said, clue.quote(), ranks[0].species)
+  }
+
+  prove is_contradictory(guide, clues) == rules.fits_no_species(guide, said)
   proof no_rival_is_missed(guide, said, clues, ranks, field)
 
   // If a less likely species fits everything, the answer may be right, so new questions go first.
   if odd is some(clue) and is_contradictory(guide, clues) { return :revisit(clue.quote()) }
-  if best_question(guide, said, clues, field) is some(trait) { return :ask(trait) }
+  if best_question(guide, asked, clues, field) is some(trait) { return :ask(trait) }
   if odd is some(clue) { return :revisit(clue.quote()) }
-  if deciding_clue(guide, said, clues, field) is some(clue) { return :confirm(clue.quote()) }
+  if deciding_clue(guide, clues, field) is some(clue) { return :confirm(clue.quote()) }
   :conclude(decide(guide, clues, ranks))
 }

@@ -5,6 +5,7 @@ import ./core/answers { Answer, Conversation, Reply }
 import ./core/clues { gather }
 import ./core/guide { Guide }
 import ./proofs/guesses { guess_gives_the_same_clues }
+import ./proofs/rewording { rewording_gives_the_same_clues }
 import ./rules
 
 // One volunteer gives an answer, carries on, and then withdraws it. Another never gives it.
@@ -32,7 +33,7 @@ pub fn withdrawal_leaves_no_trace(
   proof_only(identical(one, other))
 }
 
-// One volunteer is sure of a trait's third value, and doesn't repeat it. Another says all the same
+// One volunteer gives a sure answer that's a guess. Another says all the same
 // things, but is unsure of that one.
 pub proof fn guess_counts_as_unsure(
   guide: Guide,
@@ -49,6 +50,20 @@ pub proof fn guess_counts_as_unsure(
   spec clues = gather(guide, guessed.answers)
   spec other_clues = gather(guide, owned_up.answers)
   guess_gives_the_same_clues(guide, guessed.answers, owned_up.answers, at, clues, other_clues)
+}
+
+// Two volunteers give the same answers, but may word any of them differently.
+pub proof fn wording_is_ignored(guide: Guide, talk: Conversation, reworded: Conversation) {
+  require talk.season == reworded.season, rules.is_reworded(guide, talk.answers, reworded.answers)
+  require rules.is_valid(guide, talk), rules.is_valid(guide, reworded)
+  claim identical(ranking(guide, talk), ranking(guide, reworded))
+  claim verdict(guide, talk) == verdict(guide, reworded)
+  claim next_step(guide, talk) == next_step(guide, reworded)
+
+  spec clues = gather(guide, talk.answers)
+  spec other_clues = gather(guide, reworded.answers)
+  rewording_gives_the_same_clues(guide, talk.answers, reworded.answers, clues, other_clues)
+  prove talk.answers.map(answer => answer.trait) == reworded.answers.map(answer => answer.trait)
 }
 
 // A server follows the steps from any conversation, and counts its questions about one trait. There

@@ -94,10 +94,10 @@ pub spec fn has_difference(guide: Guide, field: Field, trait: Int) -> Bool {
   }
 }
 
-spec fn has_question(guide: Guide, said: [Answer], clues: [Clue], field: Field) -> Bool {
+spec fn has_question(guide: Guide, asked: [Int], clues: [Clue], field: Field) -> Bool {
   opaque
   field.all.size > 0 and not field.all[0].is_eliminated and any trait in 0..guide.traits.size {
-    (every answer in said { answer.trait != trait })
+    not asked.has(trait)
       and (has_difference(guide, field, trait) or not has_fit(guide, clues, field.all[0].species))
   }
 }
@@ -115,18 +115,18 @@ pub proof fn no_rival_is_missed(
     if rules.could_part(guide, said, ranks, trait) { has_difference(guide, field, trait) }
   }
 
-  claim if rules.has_useful_question(guide, said, ranks) { has_question(guide, said, clues, field) }
+  claim if rules.has_useful_question(guide, said, ranks) {
+    has_question(guide, said.map(answer => answer.trait), clues, field)
+  }
 }
 
 // Returns the new trait that's expected to reveal the most, allowing for the chance that the
 // volunteer didn't see it, or none if no new trait would help.
-pub fn best_question(guide: Guide, answers: [Answer], clues: [Clue], field: Field) -> Int? {
+pub fn best_question(guide: Guide, asked: [Int], clues: [Clue], field: Field) -> Int? {
   proved require are_clues_for(guide, clues), field.is_for(guide)
-  claim if result is some(trait) {
-    guide.has_trait(trait) and every answer in answers { answer.trait != trait }
-  }
+  claim if result is some(trait) { guide.has_trait(trait) and not asked.has(trait) }
 
-  claim (result is not none) == has_question(guide, answers, clues, field)
+  claim (result is not none) == has_question(guide, asked, clues, field)
 
   leader = field.all[0]
   if leader.is_eliminated { return none }
@@ -135,11 +135,10 @@ pub fn best_question(guide: Guide, answers: [Answer], clues: [Clue], field: Fiel
   var useful = List<Int>()
   for trait in 0..guide.traits.size {
     invariant useful.is_empty() == every earlier in 0..trait {
-      not ((every answer in answers { answer.trait != earlier })
-        and (has_difference(guide, field, earlier) or needs_support))
+      not (not asked.has(earlier) and (has_difference(guide, field, earlier) or needs_support))
     }
 
-    is_new = not answers.any(answer => answer.trait == trait)
+    is_new = not asked.has(trait)
     if is_new and (needs_support or tells_apart(guide, field, trait)) { useful.push(trait) }
   }
 

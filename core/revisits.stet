@@ -19,14 +19,20 @@ pub fn is_contradictory(guide: Guide, clues: [Clue]) -> Bool {
 
 // Returns an answer to go back to that doesn't fit the leader. Of several, it's the one about the
 // trait that's hardest to observe, since that's the likeliest to be wrong.
-pub fn contradiction(guide: Guide, answers: [Answer], clues: [Clue], leader: Rank) -> Clue? {
-  proved require are_clues_for(guide, clues), leader.is_for(guide), sum_up(guide, clues, answers)
+pub fn contradiction(guide: Guide, clues: [Clue], leader: Rank) -> Clue? {
+  proved require are_clues_for(guide, clues), leader.is_for(guide)
   claim if result is some(clue) { guide.has_trait(clue.trait) and clue.can_revisit }
-  claim if result is some(clue) {
-    rules.quotes_a_mismatch(guide, answers, clue.quote(), leader.species)
+  claim every said: [Answer] {
+    if sum_up(guide, clues, said) and result is some(clue) {
+      rules.quotes_a_mismatch(guide, said, clue.quote(), leader.species)
+    }
   }
 
-  claim (result is not none) == rules.has_unchecked_mismatch(guide, answers, leader.species)
+  claim every said: [Answer] {
+    if sum_up(guide, clues, said) {
+      (result is not none) == rules.has_unchecked_mismatch(guide, said, leader.species)
+    }
+  }
 
   odd = clues.filter(clue => clue.can_revisit and not clue.fits(guide, leader.species))
   prove every clue in clues {
@@ -38,25 +44,26 @@ pub fn contradiction(guide: Guide, answers: [Answer], clues: [Clue], leader: Ran
 
 // Returns an answer to go back to whose trait could part the contenders. Even one that fits them
 // all may be a slip that hides a difference. Of several, it's the one that counts against the most.
-pub fn deciding_clue(guide: Guide, answers: [Answer], clues: [Clue], field: Field) -> Clue? {
-  proved require are_clues_for(guide, clues), field.is_for(guide), sum_up(guide, clues, answers)
+pub fn deciding_clue(guide: Guide, clues: [Clue], field: Field) -> Clue? {
+  proved require are_clues_for(guide, clues), field.is_for(guide)
   claim if result is some(clue) { guide.has_trait(clue.trait) and clue.can_revisit }
-  claim if result is some(clue) { rules.quotes_unchecked(guide, answers, clue.quote()) }
-  claim if result is none {
-    every at in 0..answers.size {
-      not (rules.is_unchecked(guide, answers, at)
-        and has_difference(guide, field, answers[at].trait))
+  claim every said: [Answer] {
+    if sum_up(guide, clues, said) and result is some(clue) {
+      rules.quotes_unchecked(guide, said, clue.quote())
+    }
+  }
+
+  claim every said: [Answer] {
+    if sum_up(guide, clues, said) and result is none {
+      every at in 0..said.size {
+        not (rules.is_unchecked(guide, said, at) and has_difference(guide, field, said[at].trait))
+      }
     }
   }
 
   var deciding = List<Clue>()
   for at, clue in clues {
-    invariant every kept in deciding {
-      guide.has_trait(kept.trait)
-        and kept.can_revisit
-        and rules.quotes_unchecked(guide, answers, kept.quote())
-    }
-
+    invariant every kept in deciding { kept.can_revisit and clues.has(kept) }
     invariant deciding.is_empty() == every earlier in 0..at {
       not (clues[earlier].can_revisit and has_difference(guide, field, clues[earlier].trait))
     }

@@ -144,3 +144,13 @@ pub spec fn owns_up_to_a_guess(guide: Guide, said: [Answer], other: [Answer], at
     })
     and every place in 0..said.size { place == at or other[place] == said[place] }
 }
+
+// Whether the answers differ only in their wording: each is as sure, and allows the same values.
+pub spec fn is_reworded(guide: Guide, said: [Answer], other: [Answer]) -> Bool {
+  other.size == said.size and every at in 0..said.size {
+    other[at].id == said[at].id
+      and other[at].trait == said[at].trait
+      and is_sure(other[at]) == is_sure(said[at])
+      and are_alike(guide, said[at], other[at])
+  }
+}

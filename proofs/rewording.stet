@@ -1,0 +1,53 @@
+// Why answers that allow the same values come to the same clues.
+
+import /core/answers { Answer }
+import /core/clues { Clue, sum_up }
+import /core/guide { Guide }
+import /rules
+import ./same_clues { alike_answers_agree, lists_follow }
+
+pub proof fn rewording_gives_the_same_clues(
+  guide: Guide,
+  said: [Answer],
+  other: [Answer],
+  clues: [Clue],
+  other_clues: [Clue],
+) {
+  require rules.is_reworded(guide, said, other)
+  require sum_up(guide, clues, said), sum_up(guide, other_clues, other)
+  claim clues == other_clues
+
+  prove every at in 0..said.size {
+    every clue: Clue {
+      clue.is_from(guide, said, at) == clue.is_from(guide, other, at)
+    }
+  } by {
+    history_is_the_same(guide, said, other, at)
+    alike_answers_agree(guide, clue, said[at], other[at])
+  }
+
+  lists_follow(guide, said, other, clues, other_clues)
+}
+
+proof fn history_is_the_same(guide: Guide, said: [Answer], other: [Answer], at: Int) {
+  require rules.is_reworded(guide, said, other), 0 <= at < said.size
+  claim rules.stands(said, at) == rules.stands(other, at)
+  claim rules.is_repeated(guide, said, at) == rules.is_repeated(guide, other, at)
+  claim rules.follows_two(guide, said, at) == rules.follows_two(guide, other, at)
+  claim rules.wavers(guide, said, at) == rules.wavers(guide, other, at)
+
+  prove every before in 0..at {
+    rules.is_sure_before(said, before, at) == rules.is_sure_before(other, before, at)
+      and rules.is_within(guide, said[before], said[at])
+        == rules.is_within(guide, other[before], other[at])
+      and rules.are_apart(guide, said[before], said[at])
+        == rules.are_apart(guide, other[before], other[at])
+  }
+
+  prove every first in 0..at {
+    every second in 0..at {
+      rules.are_alike(guide, said[first], said[second])
+        == rules.are_alike(guide, other[first], other[second])
+    }
+  }
+}
