@@ -11,7 +11,9 @@ import ./core/ranks { Rank, rank_all }
 import ./core/revisits { contradiction, deciding_clue, is_contradictory }
 import ./core/verdicts { Verdict, decide }
 import ./proofs/chances { survivors_keep_their_place }
-import ./proofs/endings { certain_bird_is_recorded, group_holds_a_best_fit }
+import ./proofs/endings {
+  certain_bird_is_recorded, group_holds_a_best_fit, repeats_share_a_mistake,
+}
 import ./rules
 
 pub type Step =
@@ -122,6 +124,7 @@ export fn verdict(guide: Guide, conversation: Conversation) -> Verdict fails Pro
   ranks = rank_all(guide, conversation.season, clues)
 
   // Three points take two mismatches, which is why one slip can't make a safe lead.
+  proof repeats_share_a_mistake(guide, conversation.answers)
   prove every rank in ranks {
     if rank.doubt >= 3 {
       rules.mismatches_twice(guide, conversation.answers, rank.species)

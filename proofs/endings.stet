@@ -1,6 +1,6 @@
-// What follows from a verdict's having its grounds in a true ranking.
+// Lemmas for the verdict's claims, most of which follow from its having grounds in a true ranking.
 
-import /core/answers { Conversation }
+import /core/answers { Answer, Conversation }
 import /core/guide { Guide }
 import /core/ranks { Rank }
 import /core/verdicts { Verdict }
@@ -61,5 +61,18 @@ pub proof fn certain_bird_is_recorded(
 
     // It's the likeliest species and isn't eliminated, so it leads.
     prove ranks[0].species == rank.species
+  }
+}
+
+// A repeat takes in all of an earlier answer, so if it's wrong, that one was too.
+pub proof fn repeats_share_a_mistake(guide: Guide, said: [Answer]) {
+  claim every at in 0..said.size {
+    every species: Int {
+      if rules.is_repeated(guide, said, at) and rules.mismatches(guide, said[at], species) {
+        any before in 0..at {
+          rules.is_sure_before(said, before, at) and rules.mismatches(guide, said[before], species)
+        }
+      }
+    }
   }
 }

@@ -17,10 +17,16 @@ pub spec fn guards_rarities(guide: Guide, conversation: Conversation, ending: Ve
   }
 }
 
-// Whether two answers that stand are against the species, or one that's sure and was given twice.
+// Whether two answers that stand are against the species, or one that repeats an earlier sure
+// answer which was against it too. So widening a true answer can never pass for a second slip.
 pub spec fn mismatches_twice(guide: Guide, said: [Answer], species: Int) -> Bool {
   mismatches_two_traits(guide, said, species) or any at in 0..said.size {
-    stands(said, at) and is_repeated(guide, said, at) and mismatches(guide, said[at], species)
+    stands(said, at)
+      and is_repeated(guide, said, at)
+      and mismatches(guide, said[at], species)
+      and any before in 0..at {
+        is_sure_before(said, before, at) and mismatches(guide, said[before], species)
+      }
   }
 }
 
