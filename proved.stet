@@ -46,10 +46,12 @@ pub proof fn guess_counts_as_unsure(
   require rules.is_valid(guide, guessed)
   claim identical(ranking(guide, guessed), ranking(guide, owned_up))
   claim verdict(guide, guessed) == verdict(guide, owned_up)
+  claim next_step(guide, guessed) == next_step(guide, owned_up)
 
   spec clues = gather(guide, guessed.answers)
   spec other_clues = gather(guide, owned_up.answers)
   guess_gives_the_same_clues(guide, guessed.answers, owned_up.answers, at, clues, other_clues)
+  prove guessed.answers.map(answer => answer.trait) == owned_up.answers.map(answer => answer.trait)
 }
 
 // Two volunteers give the same answers, but may word any of them differently.
