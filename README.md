@@ -12,7 +12,8 @@ a rarity.
     out/interview winter
 
 That interviews you about the made-up birds in hosts/c/birds.h. For a gull and one slip, answer
-`larger`, `black`, `white`, `gray`, `pink`, `dark-tipped` and `pink`.
+`larger`, `black`, `white`, `gray`, `pink`, `dark-tipped` and `pink`. It also takes rough answers, such
+as `gray or brown`, `not red` and `not red or black?`, where the `?` means unsure.
 
 ## Call it from C
 
@@ -53,7 +54,7 @@ int main(void) {
 |-|-|
 | `birdid_Guide_new` | Checks the table, and copies it |
 | `birdid_next_step` | Says to `ask` about a trait, `revisit` a contradiction, `confirm` a deciding answer, or `conclude` |
-| `birdid_add_answer` | Takes an answer that's `sure`, `unsure` or `not_seen` |
+| `birdid_add_answer` | Takes an answer that's `sure`, `unsure`, `not_seen` or rough |
 | `birdid_withdraw_answer` | Takes back any one answer, by its id |
 | `birdid_ranking` | Lists every species, with its chance. Free it with `birdid_drop_RankList` |
 | `birdid_verdict` | Says what to do now, if the volunteer leaves early |
@@ -61,8 +62,18 @@ int main(void) {
 Give a list of your own a `capacity` of 0. Once a conversation has been passed to `birdid_add_answer`
 or `birdid_withdraw_answer`, its answers are the library's copy, which `birdid_drop_Conversation` frees.
 
-A bad table, season, trait, value or id comes back as a failure. Three things abort the process unless
-the call is inside `birdid_TRY`: running out of memory, a reply whose `kind` isn't one of the three,
+A rough reply is `sure_one_of`, `sure_none_of`, `unsure_one_of` or `unsure_none_of`, and holds a list
+of values, as in `{.kind = birdid_Reply_sure_one_of, .sure_one_of = {values, 2, 0}}`. The list is
+refused if it's empty, repeats a value, has one that the trait lacks, or has them all. You may free or
+reuse it as soon as the answer has been added. The conversation's copy lasts until that answer is
+withdrawn or the conversation is freed, so to save a rough answer, copy the values themselves.
+
+A step never has to be freed. A `revisit` or a `confirm` gives the answer's `id`, and its `value` if it
+allows just one. Otherwise `value` is `birdid_several_values`, and you quote the answer that has that
+id in the conversation, as hosts/c/interview.c does.
+
+A bad table, season, trait, value, list or id comes back as a failure. Three things abort the process
+unless the call is inside `birdid_TRY`: running out of memory, a reply whose `kind` doesn't exist,
 and giving `birdid_add_answer` a pointer into the conversation's own answers. A server guards a call
 like this:
 
@@ -81,12 +92,17 @@ build it again from the answers that you saved.
 
 ## How it decides
 
+- **An answer allows** the values that it leaves possible, and fits a species that can show any of
+  them. Two answers that allow the same values are the same answer, whatever their form or order.
 - **Points.** The latest answer about a trait counts against each species that it doesn't fit: 1
-  point if it's unsure, 2 if it's sure, and 3 if the volunteer has been sure of it twice. Each point
-  divides the species' seasonal likelihood by 4, and 4 points eliminate it.
-- **A guess** is a sure answer that the volunteer hasn't repeated, after they've been sure of two or
-  more other values of its trait. Unsure and withdrawn answers aren't among those. It counts as unsure
-  in every rule on this page: it's worth 1 point, separates nothing, and isn't put again.
+  point if it's unsure, 2 if it's sure, and 3 if it's a repeat. Each point divides the species'
+  seasonal likelihood by 4, and 4 points eliminate it. To rule out two values, one answer names both.
+- **A repeat** is a sure answer that allows every value that some earlier sure answer about its trait
+  allowed. So "pink or red" repeats "pink", but "pink" doesn't repeat "pink or red".
+- **A guess** is a sure answer that isn't a repeat, and shares no value with each of two different
+  earlier sure answers about its trait. Unsure and withdrawn answers play no part in repeats or guesses.
+  It counts as unsure in every rule on this page: it's worth 1 point, separates nothing, and isn't put
+  again. Nor is any other third different sure answer put again, though that keeps its points.
 - **Questions.** It asks what's expected to reveal the most, times how easy it is to observe, for as
   long as a question could part the leader from a close rival, however rare, or could bring the
   leader or one of its groups up to 90%. Once a rarity has its lead, it goes on while a question could
@@ -99,9 +115,10 @@ build it again from the answers that you saved.
   each, though not necessarily by the same answer. So one separating answer is needed but isn't enough,
   and the rarer it is, the more it takes. If it falls short, but fits better than any common species, a
   photograph is requested.
-- **An answer separates** a rarity from another species if it's sure, fits the rarity, doesn't fit the
-  other, and is about a trait for which the rarity lists fewer than all the values. If it lists them
-  all, whether the trait varies or isn't known, the answer still gives other species their points.
+- **An answer separates** a rarity from another species if it's sure, allows only values that the
+  rarity can show, doesn't fit the other, and is about a trait for which the rarity lists fewer than
+  all the values. (It lists them all if the trait varies that much or isn't known.) An answer that
+  doesn't separate still gives other species their points.
 - **A group** is recorded otherwise: the leader's smallest that has a 90% chance, and holds each
   common species that's less than 3 points behind the best fit. Failing that, it's a photograph.
 
@@ -111,8 +128,8 @@ Field Gull. That's the price of recording common species that differ in only one
 
 ## What's proved
 
-These hold for every table and conversation. The claims are in birdid.stet, core/guide.stet and
-proved.stet, in the words of rules.stet and rules/.
+These hold for every table and conversation, with plain or rough answers. The claims are in
+birdid.stet, core/guide.stet and proved.stet, in the words of rules.stet and rules/.
 
 **The ranking**
 - It lists every species, in order, with exactly the points and the chance that the rule above gives
@@ -123,16 +140,19 @@ proved.stet, in the words of rules.stet and rules/.
   64 is 64.001. Here and below, a mismatch doesn't count once a later answer has overridden it.
 - Withdrawing an answer gives exactly the ranking that there would have been without it, whatever
   was answered in between.
-- A guess gives exactly the ranking, and the verdict, that an unsure answer would in its place. That
-  the next step is the same too is only tested.
+- A guess gives exactly the ranking, the verdict and the next step that an unsure answer would in its
+  place.
+- Rewording any answers so that they allow the same values changes none of those three.
 
 **The verdict**
 - A rarity is recorded as a species only if, for each other species, the volunteer is still sure of
-  something that fits the rarity and not that species, in a trait where some other answer wouldn't
-  have fitted the rarity, and answers about two traits mismatch that species. A group is recorded only
-  if it holds a common species that fits as well as any species does.
+  something that fits the rarity and not that species, whichever allowed value was the true one, in a
+  trait where some other answer wouldn't have fitted the rarity, and answers about two traits mismatch
+  that species. A group is recorded only if it holds a common species that fits as well as any species
+  does.
 - If the bird is a common species and at most one answer is wrong, it's never recorded as another
-  species, or in a group that it isn't in. Being sure of the same wrong answer twice counts as two.
+  species, or in a group that it isn't in. A wrong answer that repeats an earlier wrong one counts as
+  two.
 - It records a species, records a group or requests a photograph exactly when the rules above say
   to, provided that the leader isn't eliminated and an answer fits it. Otherwise it's a photograph.
   That the group is the smallest, and that a rarity it names is the likeliest, are only tested.
@@ -143,9 +163,11 @@ proved.stet, in the words of rules.stet and rules/.
 
 **The interview**
 - It doesn't end while the leader mismatches a sure answer that stands, unless the volunteer has
-  repeated that answer, or been sure of two other values of its trait. Only a new question comes
-  before that revisit, and not even that if no species fits all the sure answers. A `revisit` is only
-  for such an answer.
+  repeated that answer, or given three different sure answers about its trait. Only a new question
+  comes before that revisit, and not even that if no species fits all the sure answers. A `revisit` is
+  only for such an answer.
+- A `revisit` or a `confirm` gives the id and the trait of the answer that it goes back to, and its
+  value if it allows just one, or else `birdid_several_values`.
 - Unless every species is eliminated, it doesn't end while an unasked trait differs between the
   leader and a species that it doesn't lead safely. Nor does it end while such a trait has a sure
   answer that stands, with the same two exceptions. If a rarity has its 4 points and only lacks a
@@ -161,18 +183,20 @@ proved.stet, in the words of rules.stet and rules/.
 ## What's only tested
 
 - **Which question comes next,** and which of several answers is gone back to first. Every step of
-  5,000 random interviews is compared with a plain model (tests/model.tests), as are rankings and
-  verdicts. Their tables have up to 7 species, 5 traits and 3 seasons.
+  11,000 random interviews, 6,000 of them with rough answers, is compared with a plain model
+  (tests/model.tests), as are rankings and verdicts. Their tables have up to 7 species, 5 traits of up
+  to 5 values, and 3 seasons.
 - **That following the steps gathers enough evidence** to identify a bird, with simulated volunteers
-  who slip (tests/interviews.tests and hosts/c/scale.c). One who doesn't slip gets as definite a
-  record as they would by answering every question twice.
+  who give plain answers, and slip (tests/interviews.tests and hosts/c/scale.c). One who doesn't slip
+  gets as definite a record as they would by answering every question twice.
 - **Which reason a refusal gives.**
-- **The C side,** including threads that share a guide, and the two samples above. The proofs start
-  from well-formed values. A reply's `kind` is checked at run time, but a list's pointer and size have
-  to be right.
+- **The C side,** including threads that share a guide, that lists are copied and nothing leaks, the
+  terminal caller, and the two samples above. The proofs start from well-formed values. A reply's
+  `kind` is checked at run time, but a list's pointer and size have to be right.
 
 Nothing shows that the points and the 90% suit real volunteers. It doesn't look ahead, so it now and
 then asks or confirms something that can't change the verdict.
 
 With 600 species and 40 traits, an interview averages 12 questions and a step takes under 1 ms. With
-11,000 and 100, a step averages about 8 ms (hosts/c/scale.c).
+11,000 and 100, a step averages about 8 ms (hosts/c/scale.c). A rough answer costs time in proportion
+to its trait's values: about half a millisecond a call, for the longest list of the largest trait.
