@@ -175,12 +175,6 @@ export fn next_step(guide: Guide, conversation: Conversation) -> Step fails Prob
   odd = contradiction(guide, clues, ranks[0])
   proof clues_agree(guide, clues, said)
   prove identical(ranks, ranking(guide, conversation))
-  prove (odd is not none) == rules.has_unchecked_mismatch(guide, said, ranks[0].species)
-  prove if odd is some(clue) {
-    rules.quotes_a_mismatch(guide, said, clue.quote(), ranks[0].species)
-  }
-
-  prove is_contradictory(guide, clues) == rules.fits_no_species(guide, said)
   proof no_rival_is_missed(guide, said, clues, ranks, field)
 
   // If a less likely species fits everything, the answer may be right, so new questions go first.

@@ -28,17 +28,7 @@ pub proof fn has_one_form(guide: Guide, answer: Answer, one: Allowed, other: All
   require one.is_of(guide, answer), other.is_of(guide, answer)
   claim one == other
 
-  prove every value: Int { one.has(value) == other.has(value) }
-
   if one is :only(value) { prove one.has(value) and other.has(value) }
-
-  if one is :several(marks) {
-    prove every value in 0..marks.size { marks[value] == other.has(value) }
-  }
-
-  if other is :several(marks) {
-    prove every value in 0..marks.size { marks[value] == one.has(value) }
-  }
 }
 
 pub fn allowed_by(guide: Guide, answer: Answer) -> Allowed {

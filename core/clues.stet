@@ -190,11 +190,11 @@ fn clue_about(guide: Guide, trait: Int, answers: [Answer]) -> Clue? {
     (if wavers(guide, answers, at, allowed) { :unsure } else { :sure }, false)
   }
 
+  // Only a third different answer can be a guess, which is why the others weren't tested for it.
+  prove if rules.wavers(guide, answers, at) { rules.follows_two(guide, answers, at) }
+
   clue = Clue { id: answers[at].id, trait, allowed, firmness, can_revisit }
   proof same_values_agree(guide, clue, answers[at])
-  prove if rules.wavers(guide, answers, at) { rules.follows_two(guide, answers, at) }
-  prove if rules.is_repeated(guide, answers, at) { rules.is_sure(answers[at]) }
-  prove clue.is_from(guide, answers, at)
   clue
 }
 

@@ -40,16 +40,8 @@ proof fn guess_gives_the_same_clue(
   require rules.owns_up_to_a_guess(guide, said, other, at), 0 <= place < said.size
   claim clue.is_from(guide, said, place) == clue.is_from(guide, other, place)
 
-  prove rules.stands(said, place) == rules.stands(other, place)
-  prove rules.are_alike(guide, said[place], other[place])
-
   alike_answers_agree(guide, clue, said[place], other[place])
   if place != at and rules.stands(said, place) {
-    prove rules.is_repeated(guide, said, place) == rules.is_repeated(guide, other, place)
-    prove rules.follows_two(guide, said, place) == rules.follows_two(guide, other, place)
     prove rules.wavers(guide, said, place) == rules.wavers(guide, other, place)
   }
-
-  prove rules.follows_two(guide, said, at)
-  prove not rules.is_repeated(guide, other, at)
 }

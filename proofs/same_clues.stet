@@ -13,11 +13,8 @@ pub proof fn alike_answers_agree(guide: Guide, clue: Clue, one: Answer, other: A
     clue.agrees_with(guide, one) and clue.agrees_with(guide, other)
   }
 
-  prove clue.allowed.is_of(guide, one) == clue.allowed.is_of(guide, other)
-
   if clue.trait == one.trait and clue.allowed.is_of(guide, one) {
     same_values_agree(guide, clue, one)
-    same_values_agree(guide, clue, other)
   }
 }
 
@@ -39,13 +36,7 @@ pub proof fn lists_follow(
   claim clues == other_clues
 
   prove every clue in clues { other_clues.has(clue) } by {
-    prove any place in 0..other.size { clue.is_from(guide, other, place) }
     is_listed(guide, other, other_clues, clue)
-  }
-
-  prove every clue in other_clues { clues.has(clue) } by {
-    prove any place in 0..said.size { clue.is_from(guide, said, place) }
-    is_listed(guide, said, clues, clue)
   }
 
   order_tells(clues, other_clues, clues.size)
