@@ -1,7 +1,9 @@
 # Notes
 
 ## Open questions about the spec
-None.
+- Is it a guess to narrow down a guess? After "black", "red" and "pink or gray", a sure "pink" shares
+  no value with the first two, so it's a guess by rule 7, though the ticket adds that narrowing down is
+  never guessing. I kept to the rule. It takes a fourth answer, which the interview never asks for.
 
 ## Rules that must always hold
 These cover rough answers too. A slip is an answer that doesn't allow what the bird really showed.

@@ -44,6 +44,7 @@ test "a rough answer is a guess if it shares nothing with each of two different 
   (earlier, points): (List<Reply>, Int) = each(
     ([Reply.sure(2), :sure_one_of([2, 3])], 1),
     ([:sure(2), :sure_none_of([0, 1]), :sure_one_of([1, 4])], 1),
+    ([:sure(2), :sure(3), :sure_one_of([0, 1, 4])], 1),
     ([:sure(2), :sure_one_of([1, 3])], 2),
     ([:sure_one_of([2, 3]), :sure_none_of([0, 1, 4, 5, 6])], 2),
     ([:sure(2), :unsure_one_of([3, 4])], 2),
