@@ -1,9 +1,11 @@
 # Notes
 
 ## Open questions about the spec
-- Is it a guess to narrow down a guess? After "black", "red" and "pink or gray", a sure "pink" shares
-  no value with the first two, so it's a guess by rule 7, though the ticket adds that narrowing down is
-  never guessing. I kept to the rule. It takes a fourth answer, which the interview never asks for.
+- Should a limit cut off a revisit? The ticket that added limits says that the next step concludes at
+  the limit, and doesn't mention rule 5, which puts a sure answer against the leader again first. I kept
+  rule 5, so an interview can run past its limit, by revisits alone. In winter, with a limit of 3,
+  "larger", "back black" and "head white" get a fourth question, about the back. A server that needs a
+  hard stop can call `birdid_verdict` instead of asking it.
 
 ## Rules that must always hold
 These cover rough answers too. A slip is an answer that doesn't allow what the bird really showed.
@@ -17,15 +19,21 @@ These cover rough answers too. A slip is an answer that doesn't allow what the b
    never gets a false rarity recorded. The first half doesn't hold if I repeat the slip.
 5. The interview ends, and first any sure answer that doesn't fit the leading species is put to me
    again, unless I've already repeated it, or given three different sure answers about its trait.
+   This holds at my limit too.
 6. A bad table, or an answer that the table has no place for, is refused, changes nothing, and
    doesn't crash the count's server. A malformed call, such as one with a reply whose `kind` doesn't
    exist, needs the guard `birdid_TRY`, or it aborts the server. README.md lists the three aborts.
 7. A sure answer that I haven't repeated, and that shares no value with each of two different sure
    answers that I gave earlier about its trait, counts for just what an unsure answer would.
+   That's so even if it narrows down a guess.
 8. Rewording an answer so that it allows the same values never changes the ranking, the verdict or
    what I'm asked next.
 9. However I widen, narrow or shift my answers, the interview asks about no trait more than three
    times.
+10. A limit of 0 or more never changes the ranking or the verdict for the same answers.
+11. With no limit, or until I reach mine, I'm asked exactly what I'd be asked without one.
+12. Once my conversation holds as many answers as my limit, or more, I'm asked nothing but what rule 5
+    calls for, and then get the verdict for the answers so far. No answer is refused for coming late.
 
 ## Other rules that a user would notice
 - A changed answer is taken as a correction, unless it only widens an earlier sure one. It's only
@@ -35,7 +43,7 @@ These cover rough answers too. A slip is an answer that doesn't allow what the b
 - A list that allows one value is quoted as that value, so `not sparrow or pigeon` comes back as
   `larger`. Any other is quoted as it was given.
 - An answer against the leader is revisited at once if no species fits all the sure answers.
-  Otherwise it waits until the new questions have run out.
+  Otherwise it waits until the new questions have run out, or the limit is reached.
 - Once every species is eliminated, nothing new is asked. A photograph is requested unless going back
   over the answers revives one.
 - Nothing is recorded until at least one answer fits the leader, however likely the season makes it.
@@ -52,4 +60,6 @@ These cover rough answers too. A slip is an answer that doesn't allow what the b
   so a message that's delivered again after that is taken as new.
 - A species lists at least one value for every trait, and lists them all if the trait isn't known.
 - A trait has at most 65,535 values. There's no other limit on the table's size, or on a list's.
-- A server that gives only plain answers needs only recompiling, and no step ever needs freeing.
+- A negative limit is reported after an unknown season, and before anything wrong with an answer.
+- A server that gives only plain answers and sets no limit needs only recompiling, and no step ever
+  needs freeing.
