@@ -47,6 +47,7 @@ export fn add_answer(guide: Guide, edit conversation: Conversation, answer: Answ
       and rules.is_valid_answer(guide, answer)
       and every earlier in old conversation.answers { earlier.id != answer.id })
   claim conversation.season == old conversation.season
+  claim conversation.limit == old conversation.limit
   claim if succeeds { conversation.answers == old conversation.answers + [answer] }
   claim if fails { conversation == old conversation }
 
@@ -61,6 +62,7 @@ export fn withdraw_answer(edit conversation: Conversation, id: Int) fails Proble
   claim terminates
   claim succeeds == (old conversation.answers).any(answer => answer.id == id)
   claim conversation.season == old conversation.season
+  claim conversation.limit == old conversation.limit
   claim conversation.answers == (old conversation.answers).filter(answer => answer.id != id)
 
   if not conversation.has_id(id) { fail :unknown_id(id) }

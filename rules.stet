@@ -51,9 +51,11 @@ pub spec fn is_valid_answer(guide: Guide, answer: Answer) -> Bool {
 
 pub spec fn is_valid(guide: Guide, conversation: Conversation) -> Bool {
   said = conversation.answers
-  0 <= conversation.season < guide.season_count and every at in 0..said.size {
-    is_valid_answer(guide, said[at]) and every before in 0..at { said[before].id != said[at].id }
-  }
+  0 <= conversation.season < guide.season_count
+    and conversation.limit >= 0
+    and every at in 0..said.size {
+      is_valid_answer(guide, said[at]) and every before in 0..at { said[before].id != said[at].id }
+    }
 }
 
 pub spec fn shows(guide: Guide, species: Int, trait: Int, value: Int) -> Bool {

@@ -25,7 +25,13 @@ pub data Answer {
 
 // All that's known of one sighting, with the oldest answer first. The library keeps nothing between
 // calls, so the server may save this, and build it again later.
-pub data Conversation { season: Int, answers: List<Answer> }
+pub data Conversation {
+  season: Int,
+  answers: List<Answer>,
+  // How many answers the volunteer has time for, or 0 for no limit. The server may change it at any
+  // time.
+  limit: Int = 0,
+}
 
 // A case that holds a number gives the id of the answer.
 pub type Problem =
@@ -36,6 +42,7 @@ pub type Problem =
   | unknown_id(Int)
   // Its list is empty, repeats a value or has all of the trait's values.
   | bad_list(Int)
+  | negative_limit
 
 Problem is Shown {
   fn text(self) -> Text {
@@ -46,6 +53,7 @@ Problem is Shown {
       :repeated_id(id) => "there's already an answer {id}"
       :unknown_id(id) => "there's no answer {id}"
       :bad_list(id) => "answer {id} must list some of its trait's values, once each, but not all"
+      :negative_limit => "the limit is negative"
     }
   }
 }
@@ -59,6 +67,7 @@ pub fn Conversation.check(self, guide: Guide) fails Problem {
   claim succeeds == rules.is_valid(guide, self)
 
   if not guide.has_season(@season) { fail :unknown_season }
+  if @limit < 0 { fail :negative_limit }
 
   var ids = Set<Int>()
   for at, answer in @answers {

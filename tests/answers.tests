@@ -38,6 +38,14 @@ test "a conversation that the server built is checked too" {
   expect talk.check(sample_guide()) fails :repeated_id(0)
 }
 
+test "a negative limit is reported after a bad season, and before a bad answer" {
+  var talk = told(summer, [(9, :sure(1))])
+  talk.limit = each(-1, Int.min_value())
+  expect talk.check(sample_guide()) fails :negative_limit
+  talk.season = 2
+  expect talk.check(sample_guide()) fails :unknown_season
+}
+
 test "any answer can be withdrawn, once" {
   var talk = told(summer, [(legs, :sure(1)), (size, :sure(2)), (legs, :sure(1))])
   withdraw_answer(edit talk, 1)

@@ -296,7 +296,7 @@ test "withdrawing any answer is the same as never giving it" (seed: u32) {
   is_rough = each(false, true)
   source = if is_rough { roomy_table(edit rng) } else { random_table(edit rng) }
   guide = Guide.new(source)
-  Conversation { season, answers } = if is_rough {
+  Conversation { season, answers, .. } = if is_rough {
     rough_conversation(edit rng, source)
   } else {
     random_conversation(edit rng, source)

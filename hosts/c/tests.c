@@ -369,13 +369,13 @@ static void test_bad_lists(const birdid_Guide *guide) {
   for (size_t kind = 0; kind < COUNT(kinds); kind++) {
     for (size_t at = 0; at < COUNT(cases); at++) {
       birdid_Answer saved[] = {{1, WINGS, NONE_OF(BARRED)}, {2, WINGS, listing(kinds[kind], cases[at].values)}};
-      birdid_Conversation before = {WINTER, {saved, 1, 0}}, talk = before;
+      birdid_Conversation before = {.season = WINTER, .answers = {saved, 1, 0}}, talk = before;
       expect_refusal(birdid_add_answer(guide, &talk, &saved[1]), cases[at].problem);
       EXPECT(talk.answers.size == 1);
       expect_same_ranking(guide, &talk, &before);
       birdid_drop_Conversation(&talk);
 
-      birdid_Conversation built = {WINTER, LIST(saved)};
+      birdid_Conversation built = {.season = WINTER, .answers = LIST(saved)};
       EXPECT(birdid_ranking(guide, &built).kind == birdid_RankListOrProblem_failed);
       EXPECT(birdid_verdict(guide, &built).kind == birdid_VerdictOrProblem_failed);
       EXPECT(birdid_next_step(guide, &built).kind == birdid_StepOrProblem_failed);
@@ -387,7 +387,7 @@ static void test_bad_lists(const birdid_Guide *guide) {
 static void test_lists_are_copied(const birdid_Guide *guide) {
   int64_t backs[] = {GRAY, BROWN}, legs[] = {RED};
   birdid_Answer saved[] = {{1, BACK, {.kind = birdid_Reply_sure_one_of, .sure_one_of = LIST(backs)}}};
-  birdid_Conversation talk = {WINTER, LIST(saved)};
+  birdid_Conversation talk = {.season = WINTER, .answers = LIST(saved)};
   say(guide, &talk, LEGS, (birdid_Reply){.kind = birdid_Reply_sure_none_of, .sure_none_of = LIST(legs)});
   backs[0] = backs[1] = legs[0] = -1;
   EXPECT(has_points(guide, &talk, "0022000002"));
@@ -423,6 +423,32 @@ static void test_longest_list(void) {
     EXPECT(clock() - start < CLOCKS_PER_SEC / 2);
   }
   birdid_drop_Guide(&made.ok);
+}
+
+static void expect_refused_everywhere(const birdid_Guide *guide, birdid_Conversation *talk, int problem) {
+  birdid_Answer answer = sure(9, LEGS, PINK);
+  expect_refusal(birdid_add_answer(guide, talk, &answer), problem);
+  birdid_RankListOrProblem ranks = birdid_ranking(guide, talk);
+  EXPECT(ranks.kind == birdid_RankListOrProblem_failed && ranks.failed.kind == problem);
+  birdid_VerdictOrProblem verdict = birdid_verdict(guide, talk);
+  EXPECT(verdict.kind == birdid_VerdictOrProblem_failed && verdict.failed.kind == problem);
+  birdid_StepOrProblem next = birdid_next_step(guide, talk);
+  EXPECT(next.kind == birdid_StepOrProblem_failed && next.failed.kind == problem);
+}
+
+static void test_negative_limit(const birdid_Guide *guide) {
+  birdid_Answer saved[] = {sure(1, SIZE, LARGER), sure(2, BACK, GRAY)};
+  birdid_Conversation talk = {.season = WINTER, .answers = LIST(saved), .limit = -1};
+  expect_refused_everywhere(guide, &talk, birdid_Problem_negative_limit);
+  EXPECT(talk.season == WINTER && talk.limit == -1 && talk.answers.size == 2);
+  EXPECT(talk.answers.data[0].id == 1 && talk.answers.data[1].id == 2);
+
+  EXPECT(birdid_withdraw_answer(&talk, 1).kind == birdid_NothingOrProblem_ok);
+  EXPECT(talk.limit == -1 && talk.answers.size == 1 && talk.answers.data[0].id == 2);
+
+  talk.season = 2;
+  expect_refused_everywhere(guide, &talk, birdid_Problem_unknown_season);
+  birdid_drop_Conversation(&talk);
 }
 
 static birdid_Verdict interview_truthfully(const birdid_Guide *guide, int64_t bird) {
@@ -503,6 +529,7 @@ int main(void) {
   test_bad_lists(&made.ok);
   test_lists_are_copied(&made.ok);
   test_longest_list();
+  test_negative_limit(&made.ok);
   test_threads_share_a_guide(&made.ok);
 
   // No test frees a step, so this shows that none needs it.
