@@ -23,7 +23,7 @@ pub type Step =
   | revisit(Quote)
   // Ask about this answer's trait again, because the verdict may turn on it.
   | confirm(Quote)
-  // No more questions would help.
+  // No more questions would help, or the limit has been reached.
   | conclude(Verdict)
 
 // Returns the trait to ask about, or none if the interview is over.
@@ -141,7 +141,8 @@ export fn verdict(guide: Guide, conversation: Conversation) -> Verdict fails Pro
 }
 
 // Returns what the server should do next. It changes nothing, so it gives the same step until an
-// answer is added or withdrawn.
+// answer is added or withdrawn, or the limit is changed. At the limit it concludes, once any answer
+// against the leading species has been revisited.
 export fn next_step(guide: Guide, conversation: Conversation) -> Step fails Problem {
   claim terminates
   claim succeeds == rules.is_valid(guide, conversation)
@@ -161,9 +162,11 @@ export fn next_step(guide: Guide, conversation: Conversation) -> Step fails Prob
     )
   }
 
-  claim if succeeds {
+  claim if succeeds and rules.has_time(conversation) {
     rules.asks_enough(guide, conversation.answers, ranking(guide, conversation), result)
   }
+
+  claim if succeeds and not rules.has_time(conversation) { result is :revisit(_) | :conclude(_) }
 
   conversation.check(guide)
   said = conversation.answers
@@ -173,10 +176,17 @@ export fn next_step(guide: Guide, conversation: Conversation) -> Step fails Prob
   clues = gather(guide, said)
 
   ranks = rank_all(guide, conversation.season, clues)
-  field = contenders(guide, clues, ranks)
   odd = contradiction(guide, clues, ranks[0])
   proof clues_agree(guide, clues, said)
   prove identical(ranks, ranking(guide, conversation))
+
+  // Running out of time doesn't excuse an answer against the leader from being put again.
+  if conversation.is_at_limit() {
+    if odd is some(clue) { return :revisit(clue.quote()) }
+    return :conclude(decide(guide, clues, ranks))
+  }
+
+  field = contenders(guide, clues, ranks)
   proof no_rival_is_missed(guide, said, clues, ranks, field)
 
   // If a less likely species fits everything, the answer may be right, so new questions go first.

@@ -62,6 +62,8 @@ pub fn Reply.is_sure(self) -> Bool { self is :sure(_) | :sure_one_of(_) | :sure_
 
 pub fn Conversation.has_id(self, id: Int) -> Bool { @answers.any(answer => answer.id == id) }
 
+pub fn Conversation.is_at_limit(self) -> Bool { 0 < @limit <= @answers.size }
+
 // Fails unless the conversation makes sense for this guide.
 pub fn Conversation.check(self, guide: Guide) fails Problem {
   claim succeeds == rules.is_valid(guide, self)

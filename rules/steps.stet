@@ -2,6 +2,11 @@
 
 part of rules
 
+// Whether the volunteer has no limit, or hasn't reached it. Every answer counts.
+pub spec fn has_time(conversation: Conversation) -> Bool {
+  conversation.limit == 0 or conversation.answers.size < conversation.limit
+}
+
 pub spec fn times_answered(said: [Answer], trait: Int) -> Int {
   said.count(answer => answer.trait == trait)
 }

@@ -182,6 +182,14 @@ fn model_step(source: Table, talk: Conversation) -> Step {
   can_all_be_right =
     source.species.any(bird => every at in 0..answers.size { points(answers, at, bird) < 2 })
 
+  if talk.limit != 0 and answers.size >= talk.limit {
+    return if odd.is_empty() {
+      :conclude(model_verdict(source, talk))
+    } else {
+      :revisit(quote(odd[0]))
+    }
+  }
+
   if not odd.is_empty() and not can_all_be_right { return :revisit(quote(odd[0])) }
 
   is_supported = not fitting_places(answers, top.bird).is_empty()
@@ -289,6 +297,32 @@ test "each step of an interview with rough answers agrees with the model" {
 
   expect steps.count(step => step is :revisit(quoted) and quoted.value == -1) > 500
   expect steps.count(step => step is :confirm(quoted) and quoted.value == -1) > 500
+}
+
+test "each step of an interview whose limit changes agrees with the model" {
+  var rng = random.new(12), late_steps = List<Step>()
+  for _ in 0..4000 {
+    source = roomy_table(edit rng)
+    guide = Guide.new(source)
+    bird = source.species[rng.below(source.species.size)]
+    var talk = rough_conversation(edit rng, source)
+    if rng.below(2) == 0 { talk.answers.clear() }
+
+    loop {
+      if talk.limit == 0 or rng.below(4) == 0 { talk.limit = rng.below(talk.answers.size + 6) }
+      expect_agreement(source, talk)
+      step = next_step(guide, talk)
+      expect step == model_step(source, talk)
+      if 0 < talk.limit <= talk.answers.size { late_steps.push(step) }
+
+      trait = step.trait() else break
+      reply = rough_reply(edit rng, source, bird, trait)
+      add_answer(guide, edit talk, Answer { id: 100 + talk.answers.size, trait, reply })
+    }
+  }
+
+  expect late_steps.count(step => step is :revisit(_)) > 500
+  expect late_steps.count(step => step is :conclude(_)) > 500
 }
 
 test "withdrawing any answer is the same as never giving it" (seed: u32) {

@@ -425,6 +425,90 @@ static void test_longest_list(void) {
   birdid_drop_Guide(&made.ok);
 }
 
+static bool asks(const birdid_Guide *guide, const birdid_Conversation *talk, int kind, int64_t trait) {
+  birdid_StepOrProblem next = birdid_next_step(guide, talk);
+  return next.kind == birdid_StepOrProblem_ok && next.ok.kind == kind && birdid_Step_trait(&next.ok).value == trait;
+}
+
+static void test_limits(const birdid_Guide *guide) {
+  birdid_Answer saved[] = {sure(1, SIZE, LARGER), sure(2, BACK, GRAY), sure(3, LEGS, PINK)};
+  struct { int64_t limit; bool is_reached; } cases[] = {{3, true}, {2, true}, {4, false}, {0, false}, {INT64_MAX, false}};
+  for (size_t at = 0; at < COUNT(cases); at++) {
+    birdid_Conversation talk = {.season = WINTER, .answers = LIST(saved), .limit = cases[at].limit};
+    if (cases[at].is_reached) EXPECT(records_group(conclusion(guide, &talk), LARGE_GULLS));
+    else EXPECT(asks(guide, &talk, birdid_Step_ask, WINGS));
+    EXPECT(per_mille(rank_of(guide, &talk, HARBOR_GULL)) == 959);
+  }
+}
+
+static void test_changed_limit_and_late_answer(const birdid_Guide *guide) {
+  birdid_Conversation talk = {.season = WINTER, .limit = 4};
+  say(guide, &talk, SIZE, PLAINLY(LARGER));
+  say(guide, &talk, BACK, PLAINLY(GRAY));
+  say(guide, &talk, LEGS, PLAINLY(PINK));
+  say(guide, &talk, WINGS, PLAINLY(DARK_TIPPED));
+  EXPECT(records_group(conclusion(guide, &talk), LARGE_GULLS));
+
+  talk.limit = 5;
+  EXPECT(asks(guide, &talk, birdid_Step_confirm, LEGS));
+
+  talk.limit = 4;
+  say(guide, &talk, LEGS, PLAINLY(PINK));
+  EXPECT(records(conclusion(guide, &talk), HARBOR_GULL) && per_mille(leader(guide, &talk)) == 991);
+  birdid_drop_Conversation(&talk);
+}
+
+// An answer that wasn't seen, or was overridden, counts. A withdrawn or refused one doesn't.
+static void test_what_counts_toward_a_limit(const birdid_Guide *guide) {
+  birdid_Conversation talk = {.season = WINTER, .limit = 3};
+  int64_t first = say(guide, &talk, SIZE, PLAINLY(LARGER));
+  int64_t not_seen = say(guide, &talk, BACK, (birdid_Reply){.kind = birdid_Reply_not_seen});
+  say(guide, &talk, BACK, ROUGHLY(unsure_one_of, GRAY, BROWN));
+  birdid_Verdict verdict = conclusion(guide, &talk);
+  EXPECT(verdict.kind == birdid_Verdict_request_photo && verdict.request_photo.kind == birdid_PhotoReason_too_uncertain);
+
+  EXPECT(birdid_withdraw_answer(&talk, not_seen).kind == birdid_NothingOrProblem_ok);
+  EXPECT(asks(guide, &talk, birdid_Step_ask, LEGS));
+
+  birdid_Answer answer = sure(first, LEGS, PINK);
+  expect_refusal(birdid_add_answer(guide, &talk, &answer), birdid_Problem_repeated_id);
+  EXPECT(asks(guide, &talk, birdid_Step_ask, LEGS));
+  birdid_drop_Conversation(&talk);
+}
+
+static void test_rarity_at_the_limit(const birdid_Guide *guide) {
+  birdid_Answer saved[] = {sure(1, SIZE, LARGER), sure(2, BACK, WHITE), sure(3, HEAD, WHITE), sure(4, WINGS, PLAIN)};
+  birdid_Conversation talk = {.season = WINTER, .answers = LIST(saved), .limit = 4};
+  EXPECT(suspects(conclusion(guide, &talk), FROST_GULL) && per_mille(rank_of(guide, &talk, FROST_GULL)) == 572);
+}
+
+static void test_ending_before_the_limit(const birdid_Guide *guide) {
+  birdid_Answer saved[] = {sure(1, SIZE, LARGER), sure(2, BACK, BLACK), sure(3, HEAD, BLACK)};
+  birdid_Conversation talk = {.season = WINTER, .answers = LIST(saved), .limit = 10};
+  EXPECT(records(conclusion(guide, &talk), SOOT_CROW));
+}
+
+// Rule 5 in NOTES.md outranks the limit.
+static void test_revisit_at_the_limit(const birdid_Guide *guide) {
+  birdid_Answer saved[] = {sure(1, SIZE, LARGER), sure(2, BACK, BLACK), sure(3, HEAD, WHITE)};
+  birdid_Conversation talk = {.season = WINTER, .answers = LIST(saved), .limit = 3};
+  EXPECT(asks(guide, &talk, birdid_Step_revisit, BACK));
+  say(guide, &talk, BACK, PLAINLY(GRAY));
+  EXPECT(records_group(conclusion(guide, &talk), GULLS));
+  birdid_drop_Conversation(&talk);
+
+  // A Frost Gull fits this, so with time to spare, the revisit would wait for the new questions.
+  talk = (birdid_Conversation){.season = WINTER, .limit = 2};
+  say(guide, &talk, BACK, PLAINLY(WHITE));
+  EXPECT(birdid_next_step(guide, &talk).ok.kind == birdid_Step_ask);
+  talk.limit = 1;
+  EXPECT(asks(guide, &talk, birdid_Step_revisit, BACK));
+  say(guide, &talk, BACK, PLAINLY(WHITE));
+  birdid_Verdict verdict = conclusion(guide, &talk);
+  EXPECT(verdict.kind == birdid_Verdict_request_photo && verdict.request_photo.kind == birdid_PhotoReason_too_uncertain);
+  birdid_drop_Conversation(&talk);
+}
+
 static void expect_refused_everywhere(const birdid_Guide *guide, birdid_Conversation *talk, int problem) {
   birdid_Answer answer = sure(9, LEGS, PINK);
   expect_refusal(birdid_add_answer(guide, talk, &answer), problem);
@@ -529,6 +613,12 @@ int main(void) {
   test_bad_lists(&made.ok);
   test_lists_are_copied(&made.ok);
   test_longest_list();
+  test_limits(&made.ok);
+  test_changed_limit_and_late_answer(&made.ok);
+  test_what_counts_toward_a_limit(&made.ok);
+  test_rarity_at_the_limit(&made.ok);
+  test_ending_before_the_limit(&made.ok);
+  test_revisit_at_the_limit(&made.ok);
   test_negative_limit(&made.ok);
   test_threads_share_a_guide(&made.ok);
 
