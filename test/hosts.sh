@@ -24,11 +24,11 @@ dist/tests
 
 compile hosts/c/interview.c
 
-# Usage: expect_ending SEASON LAST_LINE TYPED_LINE...
+# Usage: expect_ending "SEASON [LIMIT]" LAST_LINE TYPED_LINE...
 expect_ending() {
-  season=$1 wanted=$2
+  arguments=$1 wanted=$2
   shift 2
-  printf '%s\n' "$@" | dist/interview "$season" > dist/transcript
+  printf '%s\n' "$@" | dist/interview $arguments > dist/transcript
   if [ "$(tail -n 1 dist/transcript)" != "$wanted" ]; then
     cat dist/transcript
     echo "Expected: $wanted"
@@ -104,6 +104,41 @@ for line in "pigeon or pigeon" "sparrow or pigeon or larger" not "pigeon or" "no
   "not not pigeon" "pigeon or red" "not -"; do
   echo "$line" | dist/interview winter | sed '$d' | diff dist/wanted -
 done
+
+# Prints the number of each question in the last transcript, on one line.
+question_numbers() { sed -n 's/^\([0-9]*\)\. .*/\1/p' dist/transcript | paste -sd ' ' -; }
+
+# Only the answers that are taken and kept count toward a limit.
+for limit in 3 000000003; do
+  expect_ending "winter $limit" "Record: some kind of large gull" \
+    larger purple gray ranking "undo 2" gray pink
+  [ "$(question_numbers)" = "1 2 2 3 3 3 4" ]
+done
+
+for arguments in winter "winter 0" "winter 999999999"; do
+  expect_ending "$arguments" "Record: Harbor Gull" larger gray pink dark-tipped pink
+done
+
+# The limit is in decimal, even after a 0, and a surprising answer is put again past it.
+expect_ending "winter 09" "Record: Harbor Gull" "not sparrow" "gray or brown" "pink or red" \
+  "yellow or pink" - - - "yellow or pink" "pink or red"
+[ "$(question_numbers)" = "1 2 3 4 5 6 7 8 9" ]
+expect_ending "winter 3" "Record: some kind of gull" larger black white gray
+[ "$(question_numbers)" = "1 2 3 4" ]
+
+# Usage: expect_usage ARGUMENT...
+expect_usage() {
+  status=0
+  dist/interview "$@" < /dev/null > dist/transcript 2> dist/errors || status=$?
+  [ "$status $(cat dist/errors)" = "2 usage: interview summer|winter [QUESTION_LIMIT]" ]
+  [ ! -s dist/transcript ]
+}
+
+for limit in -1 ten 3x +3 1234567890 0000000003 "" " 3" "3 "; do expect_usage winter "$limit"; done
+expect_usage winter 3 4
+expect_usage spring 3
+expect_usage 3
+expect_usage
 
 # A failed read isn't a volunteer who has left, and a verdict that wasn't written isn't a success.
 status=0

@@ -1,6 +1,7 @@
 // Interviews you at the terminal about one of the made-up birds in birds.h.
 #include <inttypes.h>
 #include <stdio.h>
+#include <stdlib.h>
 #include <string.h>
 #include "birds.h"
 
@@ -176,11 +177,25 @@ static const char *interview(const birdid_Guide *guide, birdid_Conversation *tal
   return NULL;
 }
 
+// Returns false unless the text is one to nine digits.
+static bool parse_limit(const char *text, int64_t *limit) {
+  size_t digits = strspn(text, "0123456789");
+  if (digits < 1 || digits > 9 || text[digits]) return false;
+  *limit = atol(text);
+  return true;
+}
+
+// Returns false unless the arguments are a season, and perhaps a limit.
+static bool parse_arguments(int argc, char **argv, birdid_Conversation *talk) {
+  if (argc != 2 && argc != 3) return false;
+  while (talk->season < SEASON_COUNT && strcmp(argv[1], season_names[talk->season])) talk->season++;
+  return talk->season < SEASON_COUNT && (argc == 2 || parse_limit(argv[2], &talk->limit));
+}
+
 int main(int argc, char **argv) {
   birdid_Conversation talk = {0};
-  while (argc == 2 && talk.season < SEASON_COUNT && strcmp(argv[1], season_names[talk.season])) talk.season++;
-  if (argc != 2 || talk.season == SEASON_COUNT) {
-    fputs("usage: interview summer|winter\n", stderr);
+  if (!parse_arguments(argc, argv, &talk)) {
+    fputs("usage: interview summer|winter [QUESTION_LIMIT]\n", stderr);
     return 2;
   }
 
