@@ -41,7 +41,7 @@ pub proof fn guess_counts_as_unsure(
   owned_up: Conversation,
   at: Int,
 ) {
-  require guessed.season == owned_up.season
+  require guessed.season == owned_up.season, guessed.limit == owned_up.limit
   require rules.owns_up_to_a_guess(guide, guessed.answers, owned_up.answers, at)
   require rules.is_valid(guide, guessed)
   claim identical(ranking(guide, guessed), ranking(guide, owned_up))
@@ -56,7 +56,8 @@ pub proof fn guess_counts_as_unsure(
 
 // Two volunteers give the same answers, but may word any of them differently.
 pub proof fn wording_is_ignored(guide: Guide, talk: Conversation, reworded: Conversation) {
-  require talk.season == reworded.season, rules.is_reworded(guide, talk.answers, reworded.answers)
+  require talk.season == reworded.season, talk.limit == reworded.limit
+  require rules.is_reworded(guide, talk.answers, reworded.answers)
   require rules.is_valid(guide, talk), rules.is_valid(guide, reworded)
   claim identical(ranking(guide, talk), ranking(guide, reworded))
   claim verdict(guide, talk) == verdict(guide, reworded)
@@ -66,6 +67,21 @@ pub proof fn wording_is_ignored(guide: Guide, talk: Conversation, reworded: Conv
   spec other_clues = gather(guide, reworded.answers)
   rewording_gives_the_same_clues(guide, talk.answers, reworded.answers, clues, other_clues)
   prove talk.answers.map(answer => answer.trait) == reworded.answers.map(answer => answer.trait)
+}
+
+// Two volunteers give the same answers. One has no limit, and the other has any that's allowed.
+pub proof fn limit_only_cuts_short(guide: Guide, unlimited: Conversation, limited: Conversation) {
+  require limited.season == unlimited.season, limited.answers == unlimited.answers
+  require unlimited.limit == 0, limited.limit >= 0, rules.is_valid(guide, unlimited)
+  claim rules.is_valid(guide, limited)
+  claim identical(ranking(guide, limited), ranking(guide, unlimited))
+  claim verdict(guide, limited) == verdict(guide, unlimited)
+  claim if rules.has_time(limited) { next_step(guide, limited) == next_step(guide, unlimited) }
+
+  // A limit never prolongs an interview.
+  claim if next_step(guide, unlimited) is :conclude(_) {
+    next_step(guide, limited) == next_step(guide, unlimited)
+  }
 }
 
 // A server follows the steps from any conversation, and counts its questions about one trait. There
