@@ -13,7 +13,8 @@ a rarity.
 
 That interviews you about the made-up birds in hosts/c/birds.h. For a gull and one slip, answer
 `larger`, `black`, `white`, `gray`, `pink`, `dark-tipped` and `pink`. It also takes rough answers, such
-as `gray or brown`, `not red` and `not red or black?`, where the `?` means unsure.
+as `gray or brown`, `not red` and `not red or black?`, where the `?` means unsure. If you only have
+time for ten questions, run `out/interview winter 10`. That limit has one to nine digits.
 
 ## Call it from C
 
@@ -62,6 +63,12 @@ int main(void) {
 Give a list of your own a `capacity` of 0. Once a conversation has been passed to `birdid_add_answer`
 or `birdid_withdraw_answer`, its answers are the library's copy, which `birdid_drop_Conversation` frees.
 
+A conversation's `limit` is how many answers the volunteer has time for, as in
+`{.season = SUMMER, .limit = 10}`. Save it with the rest, and change it whenever you like. It's 0 for
+none, which is what an initializer that leaves it out gives, and a negative one is refused as
+`negative_limit`. **A `revisit` can still come after the limit** (see below). To stop regardless, call
+`birdid_verdict`.
+
 A rough reply is `sure_one_of`, `sure_none_of`, `unsure_one_of` or `unsure_none_of`, and holds a list
 of values, as in `{.kind = birdid_Reply_sure_one_of, .sure_one_of = {values, 2, 0}}`. The list is
 refused if it's empty, repeats a value, has one that the trait lacks, or has them all. You may free or
@@ -72,10 +79,10 @@ A step never has to be freed. A `revisit` or a `confirm` gives the answer's `id`
 allows just one. Otherwise `value` is `birdid_several_values`, and you quote the answer that has that
 id in the conversation, as hosts/c/interview.c does.
 
-A bad table, season, trait, value, list or id comes back as a failure. Three things abort the process
-unless the call is inside `birdid_TRY`: running out of memory, a reply whose `kind` doesn't exist,
-and giving `birdid_add_answer` a pointer into the conversation's own answers. A server guards a call
-like this:
+A bad table, season, limit, trait, value, list or id comes back as a failure. Three things abort the
+process unless the call is inside `birdid_TRY`: running out of memory, a reply whose `kind` doesn't
+exist, and giving `birdid_add_answer` a pointer into the conversation's own answers. A server guards a
+call like this:
 
 ```c
 #include "birdid.h"
@@ -107,6 +114,11 @@ build it again from the answers that you saved.
   long as a question could part the leader from a close rival, however rare, or could bring the
   leader or one of its groups up to 90%. Once a rarity has its lead, it goes on while a question could
   still separate it, and leaves out the traits for which it lists every value.
+- **A limit** is reached once the conversation holds that many answers or more, of any kind, even
+  overridden ones. Nothing new is then asked, and nothing is confirmed. A sure answer that doesn't fit
+  the leader is still revisited, as it is before any interview ends, and then the step concludes with
+  the verdict for the answers so far. A late answer is still taken, and raising the limit or
+  withdrawing an answer can reopen the interview.
 - **A common species** is recorded if it has a 90% chance, leads every other common species by 3
   points, and fits no worse than any rarity.
 - **A rarity** is a species whose likelihood in the season is under the table's `rare_below`, so a
@@ -168,12 +180,19 @@ birdid.stet, core/guide.stet and proved.stet, in the words of rules.stet and rul
   only for such an answer.
 - A `revisit` or a `confirm` gives the id and the trait of the answer that it goes back to, and its
   value if it allows just one, or else `birdid_several_values`.
-- Unless every species is eliminated, it doesn't end while an unasked trait differs between the
-  leader and a species that it doesn't lead safely. Nor does it end while such a trait has a sure
-  answer that stands, with the same two exceptions. If a rarity has its 4 points and only lacks a
+- Unless every species is eliminated, it doesn't end short of its limit while an unasked trait differs
+  between the leader and a species that it doesn't lead safely. Nor does it while such a trait has a
+  sure answer that stands, with the same two exceptions. If a rarity has its 4 points and only lacks a
   separating answer, this covers just the traits for which it lists fewer than all the values.
 - An interview that follows the steps, from any conversation, asks about no trait more than three
   times, so it ends. It ends with what `birdid_verdict` gives.
+
+**The limit**
+- A limit of 0 or more changes neither the ranking nor the verdict, and gets no answer refused. Adding
+  or withdrawing an answer leaves the limit as it was.
+- Until it's reached, the next step is exactly what it would be with no limit.
+- Once it's reached, the next step is a `revisit` if the first rule on the interview calls for one, and
+  otherwise concludes. It always concludes if it would have with no limit.
 
 **Bad input**
 - A table, an answer or a conversation is refused exactly when it's invalid, and a refusal changes
@@ -183,12 +202,12 @@ birdid.stet, core/guide.stet and proved.stet, in the words of rules.stet and rul
 ## What's only tested
 
 - **Which question comes next,** and which of several answers is gone back to first. Every step of
-  11,000 random interviews, 6,000 of them with rough answers, is compared with a plain model
-  (tests/model.tests), as are rankings and verdicts. Their tables have up to 7 species, 5 traits of up
-  to 5 values, and 3 seasons.
+  15,000 random interviews, 10,000 of them with rough answers and 4,000 with limits, is compared with a
+  plain model (tests/model.tests), as are rankings and verdicts. Their tables have up to 7 species,
+  5 traits of up to 5 values, and 3 seasons.
 - **That following the steps gathers enough evidence** to identify a bird, with simulated volunteers
-  who give plain answers, and slip (tests/interviews.tests and hosts/c/scale.c). One who doesn't slip
-  gets as definite a record as they would by answering every question twice.
+  who have no limit, give plain answers, and slip (tests/interviews.tests and hosts/c/scale.c). One who
+  doesn't slip gets as definite a record as they would by answering every question twice.
 - **Which reason a refusal gives.**
 - **The C side,** including threads that share a guide, that lists are copied and nothing leaks, the
   terminal caller, and the two samples above. The proofs start from well-formed values. A reply's
