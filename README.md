@@ -108,8 +108,9 @@ build it again from the answers that you saved.
   allowed. So "pink or red" repeats "pink", but "pink" doesn't repeat "pink or red".
 - **A guess** is a sure answer that isn't a repeat, and shares no value with each of two different
   earlier sure answers about its trait. Unsure and withdrawn answers play no part in repeats or guesses.
-  It counts as unsure in every rule on this page: it's worth 1 point, separates nothing, and isn't put
-  again. Nor is any other third different sure answer put again, though that keeps its points.
+  It counts as unsure: it's worth 1 point, separates nothing, and isn't put again. But it's still an
+  earlier sure answer when a later one is judged a repeat or a guess. No other third different sure
+  answer is put again either, though that keeps its points.
 - **Questions.** It asks what's expected to reveal the most, times how easy it is to observe, for as
   long as a question could part the leader from a close rival, however rare, or could bring the
   leader or one of its groups up to 90%. Once a rarity has its lead, it goes on while a question could
@@ -141,58 +142,62 @@ Field Gull. That's the price of recording common species that differ in only one
 ## What's proved
 
 These hold for every table and conversation, with plain or rough answers. The claims are in
-birdid.stet, core/guide.stet and proved.stet, in the words of rules.stet and rules/.
+birdid.stet, core/guide.stet and proved.stet, in the words of rules.stet and rules/. A species
+*mismatches* an answer that doesn't fit it, until a later answer about that trait overrides that one.
+The *leader* is the first species in the ranking.
 
 **The ranking**
-- It lists every species, in order, with exactly the points and the chance that the rule above gives
+- It lists every species, in order, with exactly the points and the chance that "How it decides" gives
   it. The chance is as floating point works it out.
 - A species that mismatches answers about just one trait, however often, is never eliminated. It
   keeps at least a 64th of the chance that the season alone gives it, and stays ahead of each species
   that's eliminated, or over 64 times less likely in the season. To allow for rounding, the claim's
-  64 is 64.001. Here and below, a mismatch doesn't count once a later answer has overridden it.
+  64 is 64.001.
 - Withdrawing an answer gives exactly the ranking that there would have been without it, whatever
   was answered in between.
-- A guess gives exactly the ranking, the verdict and the next step that an unsure answer would in its
-  place.
+- While a guess is the latest answer about its trait, it gives exactly the ranking, the verdict and the
+  next step that an unsure answer would in its place.
 - Rewording any answers so that they allow the same values changes none of those three.
 
 **The verdict**
-- A rarity is recorded as a species only if, for each other species, the volunteer is still sure of
-  something that fits the rarity and not that species, whichever allowed value was the true one, in a
-  trait where some other answer wouldn't have fitted the rarity, and answers about two traits mismatch
-  that species. A group is recorded only if it holds a common species that fits as well as any species
-  does.
+- A rarity is recorded as a species only if each other species mismatches answers about two traits, and
+  is separated from the rarity by an answer that hasn't been overridden.
+- A group is recorded only if it holds a common species that fits as well as any species does.
 - If the bird is a common species and at most one answer is wrong, it's never recorded as another
   species, or in a group that it isn't in. A wrong answer that repeats an earlier wrong one counts as
-  two.
-- It records a species, records a group or requests a photograph exactly when the rules above say
+  two. **A rare bird has no such promise.** Even with no wrong answer, it can be recorded as a common
+  species, or in that one's group, if what marks it out wasn't seen, or the interview was cut short.
+- It records a species, records a group or requests a photograph exactly when "How it decides" says
   to, provided that the leader isn't eliminated and an answer fits it. Otherwise it's a photograph.
   That the group is the smallest, and that a rarity it names is the likeliest, are only tested.
-- Enough evidence always gets a bird recorded, even with one trait mistaken. It's enough that an
-  answer fits the bird, that it leads every other species by 3 points (for a rarity, by 4 and a
-  separating answer), and that its odds are 10n times those of each, in a table of n species. This one
-  is proved for n up to a billion.
+- Enough evidence always gets a bird recorded, provided that it mismatches answers about at most one
+  trait. It's enough that an answer fits the bird, that it leads every other species by 3 points (for a
+  rarity, by 4 and a separating answer), and that it's 10n times as likely as each, in a table of n
+  species. This one is proved for n up to a billion.
 
 **The interview**
-- It doesn't end while the leader mismatches a sure answer that stands, unless the volunteer has
-  repeated that answer, or given three different sure answers about its trait. Only a new question
-  comes before that revisit, and not even that if no species fits all the sure answers. A `revisit` is
-  only for such an answer.
+
+A sure answer is *unchecked* if it's the latest about its trait, unless it's a repeat, or the volunteer
+has given three different sure answers about that trait.
+- The interview doesn't end while the leader mismatches an unchecked answer. Only a new question comes
+  before that revisit, and not even that if no species fits all the sure answers. A `revisit` is only
+  for such an answer.
 - A `revisit` or a `confirm` gives the id and the trait of the answer that it goes back to, and its
   value if it allows just one, or else `birdid_several_values`.
-- Unless every species is eliminated, it doesn't end short of its limit while an unasked trait differs
-  between the leader and a species that it doesn't lead safely. Nor does it while such a trait has a
-  sure answer that stands, with the same two exceptions. If a rarity has its 4 points and only lacks a
-  separating answer, this covers just the traits for which it lists fewer than all the values.
-- An interview that follows the steps, from any conversation, asks about no trait more than three
-  times, so it ends. It ends with what `birdid_verdict` gives.
+- It doesn't end short of its limit while a trait in which the leader differs from a close rival is
+  unasked or has an unchecked answer, unless every species is eliminated. A rival is close if it's less
+  than 3 points behind, or less than 4 behind a rarity. One that's further behind a rarity, but not yet
+  separated from it, counts too, in the traits for which the rarity lists fewer than all the values.
+- An interview that follows the steps, from any conversation, and withdraws nothing, asks about no trait
+  more than three times, so it ends. It ends with what `birdid_verdict` gives.
 
 **The limit**
 - A limit of 0 or more changes neither the ranking nor the verdict, and gets no answer refused. Adding
   or withdrawing an answer leaves the limit as it was.
 - Until it's reached, the next step is exactly what it would be with no limit.
-- Once it's reached, the next step is a `revisit` if the first rule on the interview calls for one, and
-  otherwise concludes. It always concludes if it would have with no limit.
+- Once it's reached, the next step is a `revisit` if the leader mismatches an unchecked answer, so an
+  interview can run past its limit. Otherwise it concludes, as it always does if it would have with no
+  limit.
 
 **Bad input**
 - A table, an answer or a conversation is refused exactly when it's invalid, and a refusal changes
@@ -214,7 +219,8 @@ birdid.stet, core/guide.stet and proved.stet, in the words of rules.stet and rul
   `kind` is checked at run time, but a list's pointer and size have to be right.
 
 Nothing shows that the points and the 90% suit real volunteers. It doesn't look ahead, so it now and
-then asks or confirms something that can't change the verdict.
+then asks or confirms something that can't change the verdict. A single rarity with few known traits
+can make most interviews several times longer than the average below (REVIEWS.md).
 
 With 600 species and 40 traits, an interview averages 12 questions and a step takes under 1 ms. With
 11,000 and 100, a step averages about 8 ms (hosts/c/scale.c). A rough answer costs time in proportion
