@@ -535,6 +535,52 @@ static void test_negative_limit(const birdid_Guide *guide) {
   birdid_drop_Conversation(&talk);
 }
 
+// The library has no call for this, so a server does it by hand.
+static birdid_Conversation copy_of(const birdid_Conversation *talk) {
+  return (birdid_Conversation){talk->season, {talk->answers.data, talk->answers.size, 0}, talk->limit};
+}
+
+static void test_previewed_withdrawal(const birdid_Guide *guide) {
+  birdid_Conversation talk = {.season = WINTER, .limit = 10};
+  say(guide, &talk, SIZE, PLAINLY(LARGER));
+  int64_t back = say(guide, &talk, BACK, ONE_OF(GRAY, BROWN));
+
+  birdid_Conversation trial = copy_of(&talk);
+  EXPECT(birdid_withdraw_answer(&trial, back).kind == birdid_NothingOrProblem_ok);
+  EXPECT(trial.limit == 10 && asks(guide, &trial, birdid_Step_ask, BACK));
+  birdid_drop_Conversation(&trial);
+  EXPECT(talk.answers.size == 2 && per_mille(rank_of(guide, &talk, HARBOR_GULL)) == 599);
+  EXPECT(asks(guide, &talk, birdid_Step_ask, LEGS));
+
+  // The original may go first, too.
+  trial = copy_of(&talk);
+  birdid_drop_Conversation(&talk);
+  EXPECT(per_mille(rank_of(guide, &trial, HARBOR_GULL)) == 599 && asks(guide, &trial, birdid_Step_ask, LEGS));
+  EXPECT(birdid_withdraw_answer(&trial, back).kind == birdid_NothingOrProblem_ok);
+  EXPECT(asks(guide, &trial, birdid_Step_ask, BACK));
+  birdid_drop_Conversation(&trial);
+}
+
+static void test_copy_of_a_built_conversation(const birdid_Guide *guide) {
+  int64_t backs[] = {GRAY, BROWN};
+  birdid_Answer saved[] = {sure(1, SIZE, LARGER), {2, BACK, listing(birdid_Reply_sure_one_of, (birdid_IntList)LIST(backs))}};
+  birdid_Conversation trial = copy_of(&(birdid_Conversation){.season = WINTER, .answers = LIST(saved)});
+  backs[0] = backs[1] = -1;
+  saved[0] = saved[1] = sure(3, LEGS, RED);
+
+  birdid_Answer as_given[] = {sure(1, SIZE, LARGER), {2, BACK, ONE_OF(GRAY, BROWN)}};
+  expect_same_ranking(guide, &trial, &(birdid_Conversation){.season = WINTER, .answers = LIST(as_given)});
+  birdid_drop_Conversation(&trial);
+
+  trial = copy_of(&(birdid_Conversation){.season = WINTER});
+  EXPECT(trial.season == WINTER && trial.answers.size == 0 && asks(guide, &trial, birdid_Step_ask, SIZE));
+  birdid_drop_Conversation(&trial);
+
+  trial = copy_of(&(birdid_Conversation){.season = 2, .answers = LIST(as_given), .limit = -1});
+  EXPECT(trial.season == 2 && trial.limit == -1 && trial.answers.size == 2);
+  birdid_drop_Conversation(&trial);
+}
+
 static birdid_Verdict interview_truthfully(const birdid_Guide *guide, int64_t bird) {
   birdid_Conversation talk = {.season = SUMMER};
   for (int64_t id = 0;; id++) {
@@ -620,6 +666,8 @@ int main(void) {
   test_ending_before_the_limit(&made.ok);
   test_revisit_at_the_limit(&made.ok);
   test_negative_limit(&made.ok);
+  test_previewed_withdrawal(&made.ok);
+  test_copy_of_a_built_conversation(&made.ok);
   test_threads_share_a_guide(&made.ok);
 
   // No test frees a step, so this shows that none needs it.
