@@ -2,6 +2,7 @@
 #include <pthread.h>
 #include <stdio.h>
 #include <stdlib.h>
+#include <string.h>
 #include <time.h>
 #include "birds.h"
 #include "guard_sample.h"  // test/hosts.sh takes this from README.md.
@@ -581,6 +582,105 @@ static void test_copy_of_a_built_conversation(const birdid_Guide *guide) {
   birdid_drop_Conversation(&trial);
 }
 
+enum { MOST_ANSWERS = 8, MOST_VALUES = 3 };
+
+// What a conversation should hold. It has no pointers, so nothing else can change it.
+typedef struct {
+  int64_t season, limit;
+  size_t count;
+  struct { int64_t id, trait, values[MOST_VALUES]; size_t size; int kind; } answers[MOST_ANSWERS];
+} Saved;
+
+static bool is_rough(int kind) { return kind >= birdid_Reply_unsure_one_of; }
+
+// Adds an answer of any kind. Its list may be empty or have a repeat, and its id may be in use.
+static void save_random_answer(Saved *saved) {
+  size_t at = saved->count++;
+  saved->answers[at].id = rand() % 100;
+  saved->answers[at].trait = BACK + rand() % 4;
+  saved->answers[at].kind = rand() % (birdid_Reply_sure_none_of + 1);
+  saved->answers[at].size = rand() % (MOST_VALUES + 1);
+  for (int value = 0; value < MOST_VALUES; value++) saved->answers[at].values[value] = rand() % COUNT(colors);
+}
+
+// A rough answer points into `saved`.
+static birdid_Answer saved_answer(Saved *saved, size_t at) {
+  int kind = saved->answers[at].kind;
+  int64_t *values = saved->answers[at].values;
+  birdid_Reply reply = is_rough(kind) ? listing(kind, (birdid_IntList){values, saved->answers[at].size, 0})
+                                      : (birdid_Reply){.kind = kind, .sure = values[0]};
+  return (birdid_Answer){saved->answers[at].id, saved->answers[at].trait, reply};
+}
+
+static void expect_as_saved(const birdid_Conversation *talk, const Saved *saved) {
+  EXPECT(talk->season == saved->season && talk->limit == saved->limit && talk->answers.size == saved->count);
+  for (size_t at = 0; at < saved->count; at++) {
+    birdid_Answer answer = talk->answers.data[at];
+    const int64_t *values = saved->answers[at].values;
+    EXPECT(answer.id == saved->answers[at].id && answer.trait == saved->answers[at].trait);
+    EXPECT(answer.reply.kind == saved->answers[at].kind);
+    if (is_rough(answer.reply.kind)) {
+      birdid_IntList list = answer.reply.sure_one_of;
+      EXPECT(list.size == saved->answers[at].size);
+      for (size_t value = 0; value < list.size; value++) EXPECT(list.data[value] == values[value]);
+    } else if (answer.reply.kind != birdid_Reply_not_seen) {
+      EXPECT(answer.reply.sure == values[0]);
+    }
+  }
+}
+
+// Returns a copy of a conversation that the server built, and has since overwritten. It may be invalid.
+static birdid_Conversation copy_of_a_random_one(Saved *saved) {
+  *saved = (Saved){.season = rand() % 10 ? WINTER : SEASON_COUNT, .limit = rand() % 10 - 1};
+  for (int left = rand() % 4; left > 0; left--) save_random_answer(saved);
+
+  static Saved own;
+  static birdid_Answer answers[MOST_ANSWERS];
+  own = *saved;
+  for (size_t at = 0; at < own.count; at++) answers[at] = saved_answer(&own, at);
+  birdid_Conversation copy = copy_of(&(birdid_Conversation){own.season, {answers, own.count, 0}, own.limit});
+  memset(&own, -1, sizeof own);
+  memset(answers, -1, sizeof answers);
+  return copy;
+}
+
+// Conversations are copied from each other, edited and freed in any order. Each has to hold just what was
+// done to it.
+static void test_copies_share_nothing(const birdid_Guide *guide) {
+  enum { TALK_COUNT = 4 };
+  birdid_Conversation talks[TALK_COUNT] = {0};
+  Saved all_saved[TALK_COUNT] = {0};
+  srand(1);
+  for (int round = 0; round < 100000; round++) {
+    int chosen = rand() % TALK_COUNT, other = (chosen + 1 + rand() % (TALK_COUNT - 1)) % TALK_COUNT;
+    birdid_Conversation *talk = &talks[chosen];
+    Saved *saved = &all_saved[chosen];
+    int action = rand() % 10;
+    if (action == 0) {
+      birdid_drop_Conversation(talk);
+      *talk = copy_of_a_random_one(saved);
+    } else if (action <= 2) {
+      birdid_drop_Conversation(talk);
+      *talk = copy_of(&talks[other]);
+      *saved = all_saved[other];
+    } else if (action <= 4 && saved->count > 0) {
+      int64_t id = saved->answers[rand() % saved->count].id;
+      EXPECT(birdid_withdraw_answer(talk, id).kind == birdid_NothingOrProblem_ok);
+      size_t kept = 0;
+      for (size_t at = 0; at < saved->count; at++) {
+        if (saved->answers[at].id != id) saved->answers[kept++] = saved->answers[at];
+      }
+      saved->count = kept;
+    } else if (saved->count < MOST_ANSWERS) {
+      save_random_answer(saved);
+      birdid_Answer answer = saved_answer(saved, saved->count - 1);
+      if (birdid_add_answer(guide, talk, &answer).kind != birdid_NothingOrProblem_ok) saved->count--;
+    }
+    for (int at = 0; at < TALK_COUNT; at++) expect_as_saved(&talks[at], &all_saved[at]);
+  }
+  for (int at = 0; at < TALK_COUNT; at++) birdid_drop_Conversation(&talks[at]);
+}
+
 static birdid_Verdict interview_truthfully(const birdid_Guide *guide, int64_t bird) {
   birdid_Conversation talk = {.season = SUMMER};
   for (int64_t id = 0;; id++) {
@@ -666,6 +766,7 @@ int main(void) {
   test_ending_before_the_limit(&made.ok);
   test_revisit_at_the_limit(&made.ok);
   test_negative_limit(&made.ok);
+  test_copies_share_nothing(&made.ok);
   test_previewed_withdrawal(&made.ok);
   test_copy_of_a_built_conversation(&made.ok);
   test_threads_share_a_guide(&made.ok);
