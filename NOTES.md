@@ -34,6 +34,8 @@ These cover rough answers too. A slip is an answer that doesn't allow what the b
 11. With no limit, or until I reach mine, I'm asked exactly what I'd be asked without one.
 12. Once my conversation holds as many answers as my limit, or more, I'm asked nothing but what rule 5
     calls for, and then get the verdict for the answers so far. No answer is refused for coming late.
+13. Nothing that's done to a copy from `birdid_copy_conversation` changes the original, or the other
+    way round.
 
 ## Other rules that a user would notice
 - A changed answer is taken as a correction, unless it only widens an earlier sure one. It's only

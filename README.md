@@ -57,6 +57,7 @@ int main(void) {
 | `birdid_next_step` | Says to `ask` about a trait, `revisit` a contradiction, `confirm` a deciding answer, or `conclude` |
 | `birdid_add_answer` | Takes an answer that's `sure`, `unsure`, `not_seen` or rough |
 | `birdid_withdraw_answer` | Takes back any one answer, by its id |
+| `birdid_copy_conversation` | Copies any conversation, even one that would be refused. Free the copy with `birdid_drop_Conversation` |
 | `birdid_ranking` | Lists every species, with its chance. Free it with `birdid_drop_RankList` |
 | `birdid_verdict` | Says what to do now, if the volunteer leaves early |
 
@@ -74,6 +75,28 @@ of values, as in `{.kind = birdid_Reply_sure_one_of, .sure_one_of = {values, 2, 
 refused if it's empty, repeats a value, has one that the trait lacks, or has them all. You may free or
 reuse it as soon as the answer has been added. The conversation's copy lasts until that answer is
 withdrawn or the conversation is freed, so to save a rough answer, copy the values themselves.
+
+To try something out, work on a copy. It has the same season, limit and answers, and shares nothing
+with the original, so either may be edited or freed first.
+
+```c
+#include "birdid.h"
+
+// Returns the step that would come next if this answer were withdrawn.
+birdid_StepOrProblem preview_withdrawal(const birdid_Guide *guide, const birdid_Conversation *talk, int64_t id) {
+  birdid_Conversation trial = birdid_copy_conversation(talk);
+  birdid_NothingOrProblem withdrawn = birdid_withdraw_answer(&trial, id);
+  birdid_StepOrProblem next = withdrawn.kind == birdid_NothingOrProblem_ok
+    ? birdid_next_step(guide, &trial)
+    : (birdid_StepOrProblem){.kind = birdid_StepOrProblem_failed, .failed = withdrawn.failed};
+  birdid_drop_Conversation(&trial);
+  return next;
+}
+```
+
+**Don't copy a conversation or its answers by hand.** Editing or freeing such a copy takes a rough
+answer's list from the original, even if you gave the copy's `answers` a `capacity` of 0. The original
+then reads freed memory, and freeing it can abort the server, even inside `birdid_TRY`.
 
 A step never has to be freed. A `revisit` or a `confirm` gives the answer's `id`, and its `value` if it
 allows just one. Otherwise `value` is `birdid_several_values`, and you quote the answer that has that
@@ -199,6 +222,9 @@ has given three different sure answers about that trait.
   interview can run past its limit. Otherwise it concludes, as it always does if it would have with no
   limit.
 
+**A copy** has the same season, limit and answers as the original, whether or not that's valid. That it
+shares no memory with it in C is only tested.
+
 **Bad input**
 - A table, an answer or a conversation is refused exactly when it's invalid, and a refusal changes
   nothing. `birdid_withdraw_answer` only checks that the id is there.
@@ -214,9 +240,10 @@ has given three different sure answers about that trait.
   who have no limit, give plain answers, and slip (tests/interviews.tests and hosts/c/scale.c). One who
   doesn't slip gets as definite a record as they would by answering every question twice.
 - **Which reason a refusal gives.**
-- **The C side,** including threads that share a guide, that lists are copied and nothing leaks, the
-  terminal caller, and the two samples above. The proofs start from well-formed values. A reply's
-  `kind` is checked at run time, but a list's pointer and size have to be right.
+- **The C side,** including threads that share a guide, that lists are copied and nothing leaks, that
+  copies share nothing, the terminal caller, and the three samples above. The proofs start from
+  well-formed values. A reply's `kind` is checked at run time, but a list's pointer and size have to be
+  right.
 
 Nothing shows that the points and the 90% suit real volunteers. It doesn't look ahead, so it now and
 then asks or confirms something that can't change the verdict. A single rarity with few known traits

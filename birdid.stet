@@ -69,6 +69,15 @@ export fn withdraw_answer(edit conversation: Conversation, id: Int) fails Proble
   conversation.answers.retain(answer => answer.id != id)
 }
 
+// Returns a copy that shares nothing with the original, even of a conversation that would be
+// refused. From C, free it with `birdid_drop_Conversation`.
+export fn copy_conversation(conversation: Conversation) -> Conversation {
+  claim terminates
+  claim result == conversation
+
+  conversation
+}
+
 // Returns every species: first those still in the running, from the likeliest down, and then the
 // eliminated ones.
 export fn ranking(guide: Guide, conversation: Conversation) -> List<Rank> fails Problem {

@@ -24,7 +24,9 @@ pub data Answer {
 }
 
 // All that's known of one sighting, with the oldest answer first. The library keeps nothing between
-// calls, so the server may save this, and build it again later.
+// calls, so the server may save this, and build it again later. Copy one with `copy_conversation`,
+// since editing or freeing a copy that C made by hand takes a rough answer's list from the
+// original.
 pub data Conversation {
   season: Int,
   answers: List<Answer>,

@@ -18,7 +18,8 @@ readme_sample 1 > dist/first_sample.c
 compile dist/first_sample.c
 [ "$(dist/first_sample)" = "Soot Crow" ]
 
-readme_sample 2 > dist/c/guard_sample.h
+readme_sample 2 > dist/c/preview_sample.h
+readme_sample 3 > dist/c/guard_sample.h
 compile hosts/c/tests.c
 dist/tests
 

@@ -5,7 +5,8 @@
 #include <string.h>
 #include <time.h>
 #include "birds.h"
-#include "guard_sample.h"  // test/hosts.sh takes this from README.md.
+#include "guard_sample.h"  // test/hosts.sh takes these two from README.md.
+#include "preview_sample.h"
 
 #define EXPECT(condition) expect(condition, __LINE__, #condition)
 
@@ -536,17 +537,12 @@ static void test_negative_limit(const birdid_Guide *guide) {
   birdid_drop_Conversation(&talk);
 }
 
-// The library has no call for this, so a server does it by hand.
-static birdid_Conversation copy_of(const birdid_Conversation *talk) {
-  return (birdid_Conversation){talk->season, {talk->answers.data, talk->answers.size, 0}, talk->limit};
-}
-
 static void test_previewed_withdrawal(const birdid_Guide *guide) {
   birdid_Conversation talk = {.season = WINTER, .limit = 10};
   say(guide, &talk, SIZE, PLAINLY(LARGER));
   int64_t back = say(guide, &talk, BACK, ONE_OF(GRAY, BROWN));
 
-  birdid_Conversation trial = copy_of(&talk);
+  birdid_Conversation trial = birdid_copy_conversation(&talk);
   EXPECT(birdid_withdraw_answer(&trial, back).kind == birdid_NothingOrProblem_ok);
   EXPECT(trial.limit == 10 && asks(guide, &trial, birdid_Step_ask, BACK));
   birdid_drop_Conversation(&trial);
@@ -554,7 +550,7 @@ static void test_previewed_withdrawal(const birdid_Guide *guide) {
   EXPECT(asks(guide, &talk, birdid_Step_ask, LEGS));
 
   // The original may go first, too.
-  trial = copy_of(&talk);
+  trial = birdid_copy_conversation(&talk);
   birdid_drop_Conversation(&talk);
   EXPECT(per_mille(rank_of(guide, &trial, HARBOR_GULL)) == 599 && asks(guide, &trial, birdid_Step_ask, LEGS));
   EXPECT(birdid_withdraw_answer(&trial, back).kind == birdid_NothingOrProblem_ok);
@@ -562,10 +558,23 @@ static void test_previewed_withdrawal(const birdid_Guide *guide) {
   birdid_drop_Conversation(&trial);
 }
 
+static void test_preview_sample(const birdid_Guide *guide) {
+  birdid_Conversation talk = {.season = WINTER};
+  say(guide, &talk, SIZE, PLAINLY(LARGER));
+  int64_t back = say(guide, &talk, BACK, ONE_OF(GRAY, BROWN));
+
+  birdid_StepOrProblem next = preview_withdrawal(guide, &talk, back);
+  EXPECT(next.kind == birdid_StepOrProblem_ok && next.ok.kind == birdid_Step_ask && next.ok.ask == BACK);
+  next = preview_withdrawal(guide, &talk, back + 1);
+  EXPECT(next.kind == birdid_StepOrProblem_failed && next.failed.kind == birdid_Problem_unknown_id);
+  EXPECT(asks(guide, &talk, birdid_Step_ask, LEGS));
+  birdid_drop_Conversation(&talk);
+}
+
 static void test_copy_of_a_built_conversation(const birdid_Guide *guide) {
   int64_t backs[] = {GRAY, BROWN};
   birdid_Answer saved[] = {sure(1, SIZE, LARGER), {2, BACK, listing(birdid_Reply_sure_one_of, (birdid_IntList)LIST(backs))}};
-  birdid_Conversation trial = copy_of(&(birdid_Conversation){.season = WINTER, .answers = LIST(saved)});
+  birdid_Conversation trial = birdid_copy_conversation(&(birdid_Conversation){.season = WINTER, .answers = LIST(saved)});
   backs[0] = backs[1] = -1;
   saved[0] = saved[1] = sure(3, LEGS, RED);
 
@@ -573,11 +582,11 @@ static void test_copy_of_a_built_conversation(const birdid_Guide *guide) {
   expect_same_ranking(guide, &trial, &(birdid_Conversation){.season = WINTER, .answers = LIST(as_given)});
   birdid_drop_Conversation(&trial);
 
-  trial = copy_of(&(birdid_Conversation){.season = WINTER});
+  trial = birdid_copy_conversation(&(birdid_Conversation){.season = WINTER});
   EXPECT(trial.season == WINTER && trial.answers.size == 0 && asks(guide, &trial, birdid_Step_ask, SIZE));
   birdid_drop_Conversation(&trial);
 
-  trial = copy_of(&(birdid_Conversation){.season = 2, .answers = LIST(as_given), .limit = -1});
+  trial = birdid_copy_conversation(&(birdid_Conversation){.season = 2, .answers = LIST(as_given), .limit = -1});
   EXPECT(trial.season == 2 && trial.limit == -1 && trial.answers.size == 2);
   birdid_drop_Conversation(&trial);
 }
@@ -638,7 +647,8 @@ static birdid_Conversation copy_of_a_random_one(Saved *saved) {
   static birdid_Answer answers[MOST_ANSWERS];
   own = *saved;
   for (size_t at = 0; at < own.count; at++) answers[at] = saved_answer(&own, at);
-  birdid_Conversation copy = copy_of(&(birdid_Conversation){own.season, {answers, own.count, 0}, own.limit});
+  birdid_Conversation built = {.season = own.season, .answers = {answers, own.count, 0}, .limit = own.limit};
+  birdid_Conversation copy = birdid_copy_conversation(&built);
   memset(&own, -1, sizeof own);
   memset(answers, -1, sizeof answers);
   return copy;
@@ -661,7 +671,7 @@ static void test_copies_share_nothing(const birdid_Guide *guide) {
       *talk = copy_of_a_random_one(saved);
     } else if (action <= 2) {
       birdid_drop_Conversation(talk);
-      *talk = copy_of(&talks[other]);
+      *talk = birdid_copy_conversation(&talks[other]);
       *saved = all_saved[other];
     } else if (action <= 4 && saved->count > 0) {
       int64_t id = saved->answers[rand() % saved->count].id;
@@ -766,9 +776,10 @@ int main(void) {
   test_ending_before_the_limit(&made.ok);
   test_revisit_at_the_limit(&made.ok);
   test_negative_limit(&made.ok);
-  test_copies_share_nothing(&made.ok);
   test_previewed_withdrawal(&made.ok);
+  test_preview_sample(&made.ok);
   test_copy_of_a_built_conversation(&made.ok);
+  test_copies_share_nothing(&made.ok);
   test_threads_share_a_guide(&made.ok);
 
   // No test frees a step, so this shows that none needs it.
