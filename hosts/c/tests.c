@@ -354,6 +354,31 @@ static void test_rough_rarity(const birdid_Guide *guide) {
   birdid_drop_Conversation(&talk);
 }
 
+// A Frost Gull in all but its head, which the volunteer calls red, and then says this of.
+static birdid_Conversation red_headed_gull(const birdid_Guide *guide, birdid_Reply head) {
+  birdid_Conversation talk = {.season = WINTER};
+  say(guide, &talk, SIZE, PLAINLY(LARGER));
+  say(guide, &talk, BACK, PLAINLY(WHITE));
+  say(guide, &talk, HEAD, PLAINLY(RED));
+  say(guide, &talk, HEAD, head);
+  say(guide, &talk, LEGS, PLAINLY(PINK));
+  say(guide, &talk, WINGS, PLAINLY(PLAIN));
+  say(guide, &talk, BILL, PLAINLY(YELLOW));
+  say(guide, &talk, BACK, PLAINLY(WHITE));
+  return talk;
+}
+
+static void test_repeat_against_a_rarity(const birdid_Guide *guide) {
+  struct { birdid_Reply head; int per_mille; } cases[] = {{PLAINLY(RED), 926}, {ONE_OF(RED, BROWN), 912}};
+  for (size_t at = 0; at < COUNT(cases); at++) {
+    birdid_Conversation talk = red_headed_gull(guide, cases[at].head);
+    birdid_Rank gull = rank_of(guide, &talk, FROST_GULL);
+    EXPECT(gull.doubt == 3 && per_mille(gull) == cases[at].per_mille);
+    EXPECT(suspects(conclusion(guide, &talk), FROST_GULL));
+    birdid_drop_Conversation(&talk);
+  }
+}
+
 // Returns a rough reply of one of the four kinds, which all hold a list in the same place.
 static birdid_Reply listing(int kind, birdid_IntList values) {
   return (birdid_Reply){.kind = kind, .sure_one_of = values};
@@ -430,6 +455,28 @@ static void test_longest_list(void) {
 static bool asks(const birdid_Guide *guide, const birdid_Conversation *talk, int kind, int64_t trait) {
   birdid_StepOrProblem next = birdid_next_step(guide, talk);
   return next.kind == birdid_StepOrProblem_ok && next.ok.kind == kind && birdid_Step_trait(&next.ok).value == trait;
+}
+
+static void test_repeat_that_no_longer_stands(const birdid_Guide *guide) {
+  birdid_Conversation talk = red_headed_gull(guide, PLAINLY(RED));
+  say(guide, &talk, HEAD, PLAINLY(WHITE));
+  EXPECT(records(conclusion(guide, &talk), FROST_GULL) && per_mille(leader(guide, &talk)) == 929);
+  birdid_drop_Conversation(&talk);
+
+  talk = red_headed_gull(guide, PLAINLY(RED));
+  EXPECT(birdid_withdraw_answer(&talk, talk.answers.data[3].id).kind == birdid_NothingOrProblem_ok);
+  EXPECT(asks(guide, &talk, birdid_Step_revisit, HEAD));
+  EXPECT(records(birdid_verdict(guide, &talk).ok, FROST_GULL) && per_mille(leader(guide, &talk)) == 926);
+  birdid_drop_Conversation(&talk);
+}
+
+static void test_repeat_against_a_common_species(const birdid_Guide *guide) {
+  birdid_Answer saved[] = {
+    sure(1, SIZE, LARGER), sure(2, BACK, GRAY), sure(3, LEGS, PINK), sure(4, LEGS, PINK),
+    sure(5, WINGS, DARK_TIPPED), sure(6, HEAD, RED), sure(7, HEAD, RED), sure(8, BILL, YELLOW),
+  };
+  birdid_Conversation talk = {.season = WINTER, .answers = LIST(saved)};
+  EXPECT(records(conclusion(guide, &talk), HARBOR_GULL) && per_mille(leader(guide, &talk)) == 992);
 }
 
 static void test_limits(const birdid_Guide *guide) {
@@ -769,6 +816,9 @@ int main(void) {
   test_bad_lists(&made.ok);
   test_lists_are_copied(&made.ok);
   test_longest_list();
+  test_repeat_that_no_longer_stands(&made.ok);
+  test_repeat_against_a_common_species(&made.ok);
+  test_repeat_against_a_rarity(&made.ok);
   test_limits(&made.ok);
   test_changed_limit_and_late_answer(&made.ok);
   test_what_counts_toward_a_limit(&made.ok);
