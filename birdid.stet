@@ -117,6 +117,7 @@ export fn verdict(guide: Guide, conversation: Conversation) -> Verdict fails Pro
   claim terminates
   claim succeeds == rules.is_valid(guide, conversation)
   claim if succeeds { rules.guards_rarities(guide, conversation, result) }
+  claim if succeeds { rules.heeds_repeats(guide, conversation, result) }
   claim if succeeds {
     rules.keeps_rarities_out_of_groups(guide, conversation, result)
   }

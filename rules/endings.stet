@@ -17,6 +17,20 @@ pub spec fn guards_rarities(guide: Guide, conversation: Conversation, ending: Ve
   }
 }
 
+// Whether the last word on some trait is a repeat that doesn't fit the species.
+pub spec fn mismatches_a_repeat(guide: Guide, said: [Answer], species: Int) -> Bool {
+  any at in 0..said.size {
+    stands(said, at) and is_repeated(guide, said, at) and mismatches(guide, said[at], species)
+  }
+}
+
+// A rarity is never recorded while the volunteer insists on something that it doesn't show.
+pub spec fn heeds_repeats(guide: Guide, conversation: Conversation, ending: Verdict) -> Bool {
+  :record_species(recorded) = ending else return true
+  not (is_rare(guide, recorded, conversation.season)
+    and mismatches_a_repeat(guide, conversation.answers, recorded))
+}
+
 // Whether two answers that stand are against the species, or one that repeats an earlier sure
 // answer which was against it too. So widening a true answer can never pass for a second slip.
 pub spec fn mismatches_twice(guide: Guide, said: [Answer], species: Int) -> Bool {
