@@ -36,6 +36,8 @@ These cover rough answers too. A slip is an answer that doesn't allow what the b
     calls for, and then get the verdict for the answers so far. No answer is refused for coming late.
 13. Nothing that's done to a copy from `birdid_copy_conversation` changes the original, or the other
     way round.
+14. A rarity is never recorded while an answer that I've repeated stands against it. An answer stands
+    while it's the latest about its trait.
 
 ## Other rules that a user would notice
 - A changed answer is taken as a correction, unless it only widens an earlier sure one. It's only

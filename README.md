@@ -150,7 +150,9 @@ build it again from the answers that you saved.
   It's recorded if it has a 90% chance, leads every other species by 4 points, and is separated from
   each, though not necessarily by the same answer. So one separating answer is needed but isn't enough,
   and the rarer it is, the more it takes. If it falls short, but fits better than any common species, a
-  photograph is requested.
+  photograph is requested. So it is while the latest answer about some trait is a repeat that doesn't
+  fit the rarity, however strong the rest, since an escape or a hybrid looks just like that. A common
+  species is forgiven such an answer.
 - **An answer separates** a rarity from another species if it's sure, allows only values that the
   rarity can show, doesn't fit the other, and is about a trait for which the rarity lists fewer than
   all the values. (It lists them all if the trait varies that much or isn't known.) An answer that
@@ -185,6 +187,7 @@ The *leader* is the first species in the ranking.
 **The verdict**
 - A rarity is recorded as a species only if each other species mismatches answers about two traits, and
   is separated from the rarity by an answer that hasn't been overridden.
+- A rarity is never recorded as a species while it mismatches a repeat.
 - A group is recorded only if it holds a common species that fits as well as any species does.
 - If the bird is a common species and at most one answer is wrong, it's never recorded as another
   species, or in a group that it isn't in. A wrong answer that repeats an earlier wrong one counts as
@@ -196,7 +199,8 @@ The *leader* is the first species in the ranking.
 - Enough evidence always gets a bird recorded, provided that it mismatches answers about at most one
   trait. It's enough that an answer fits the bird, that it leads every other species by 3 points (for a
   rarity, by 4 and a separating answer), and that it's 10n times as likely as each, in a table of n
-  species. This one is proved for n up to a billion.
+  species. A rarity that mismatches a repeat is named in a request for a photograph instead. This one is
+  proved for n up to a billion.
 
 **The interview**
 

@@ -107,6 +107,12 @@ pub spec fn has_sure_misfit(guide: Guide, clues: [Clue], species: Int) -> Bool {
   any clue in clues { clue.firmness != :unsure and is_misfit(guide, clue, species) }
 }
 
+pub spec fn has_confirmed_misfit(guide: Guide, clues: [Clue], species: Int) -> Bool {
+  any clue in clues {
+    clue.firmness == :confirmed and is_misfit(guide, clue, species)
+  }
+}
+
 // Whether the clue is sure evidence of something that the species shows, and might not have.
 pub spec fn is_sighting(guide: Guide, clue: Clue, species: Int) -> Bool {
   clue.firmness != :unsure

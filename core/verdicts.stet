@@ -2,7 +2,9 @@
 
 import /rules
 import ./answers { Answer }
-import ./clues { Clue, are_clues_for, has_fit, has_separator, is_sighting, sum_up }
+import ./clues {
+  Clue, are_clues_for, has_confirmed_misfit, has_fit, has_separator, is_sighting, sum_up,
+}
 import ./guide { Guide }
 import ./ranks { Rank, are_ranks_for }
 
@@ -79,13 +81,21 @@ pub fn decide(guide: Guide, clues: [Clue], ranks: [Rank]) -> Verdict {
   prove every said: [Answer] {
     if sum_up(guide, clues, said) {
       has_fit(guide, clues, leader.species) == rules.is_supported(guide, said, leader.species)
+        and has_confirmed_misfit(guide, clues, leader.species)
+          == rules.mismatches_a_repeat(guide, said, leader.species)
         and is_clear(guide, clues, ranks, leader) == rules.is_clear(guide, said, ranks, leader)
     }
   }
 
   if leader.is_eliminated { return :request_photo(:no_match) }
   if not is_supported(guide, clues, leader) { return :request_photo(:too_uncertain) }
-  if can_record(guide, clues, ranks, leader) { return :record_species(leader.species) }
+  if can_record(guide, clues, ranks, leader) {
+    if is_disputed_rarity(guide, clues, leader) {
+      return :request_photo(:possible_rarity(leader.species))
+    }
+
+    return :record_species(leader.species)
+  }
 
   // This comes before the groups, so that a rarity is neither lost in one nor let in by one.
   if suspected_rarity(ranks) is some(species) { return :request_photo(:possible_rarity(species)) }
@@ -100,6 +110,15 @@ pub fn is_supported(guide: Guide, clues: [Clue], leader: Rank) -> Bool {
   claim result == has_fit(guide, clues, leader.species)
 
   clues.any(clue => clue.fits(guide, leader.species))
+}
+
+// A volunteer who insists on something that a rarity never shows may have an escape or a hybrid.
+fn is_disputed_rarity(guide: Guide, clues: [Clue], leader: Rank) -> Bool {
+  proved require are_clues_for(guide, clues), leader.is_for(guide)
+  claim result == (leader.is_rare and has_confirmed_misfit(guide, clues, leader.species))
+
+  leader.is_rare
+    and clues.any(clue => clue.firmness == :confirmed and not clue.fits(guide, leader.species))
 }
 
 fn can_record(guide: Guide, clues: [Clue], ranks: [Rank], leader: Rank) -> Bool {

@@ -53,7 +53,7 @@ pub proof fn certain_bird_is_recorded(
   prove every rank in ranks {
     if guide.species.size <= 1_000_000_000
         and rules.is_beyond_doubt(guide, conversation, rank.species) {
-      ending == :record_species(rank.species)
+      rules.is_ending_for(guide, conversation.answers, rank.species, rank.is_rare, ending)
     }
   } by {
     spec doubts = rules.all_points(guide, conversation.answers)

@@ -98,6 +98,21 @@ pub spec fn is_clear_group(guide: Guide, ranks: [Rank], group: Int) -> Bool {
     }
 }
 
+// What a species that's clear of its rivals gets. Only a common one is forgiven a repeat.
+pub spec fn is_ending_for(
+  guide: Guide,
+  said: [Answer],
+  bird: Int,
+  is_rarity: Bool,
+  ending: Verdict,
+) -> Bool {
+  if is_rarity and mismatches_a_repeat(guide, said, bird) {
+    ending == :request_photo(:possible_rarity(bird))
+  } else {
+    ending == :record_species(bird)
+  }
+}
+
 // Each ending has its own grounds, so a photograph is only requested if nothing can be recorded.
 pub spec fn has_grounds(guide: Guide, said: [Answer], ranks: [Rank], ending: Verdict) -> Bool {
   leader = ranks.first() else return false
@@ -106,7 +121,10 @@ pub spec fn has_grounds(guide: Guide, said: [Answer], ranks: [Rank], ending: Ver
     return ending == :request_photo(:too_uncertain)
   }
 
-  if is_clear(guide, said, ranks, leader) { return ending == :record_species(leader.species) }
+  if is_clear(guide, said, ranks, leader) {
+    return is_ending_for(guide, said, leader.species, leader.is_rare, ending)
+  }
+
   if any rank in ranks { is_suspect(ranks, rank) } {
     return ending is :request_photo(:possible_rarity(species))
       and any rank in ranks { rank.species == species and is_suspect(ranks, rank) }
@@ -146,15 +164,23 @@ pub spec fn is_beyond_doubt(guide: Guide, conversation: Conversation, bird: Int)
     }
 }
 
-// A bird that's beyond doubt is recorded. This doesn't go by the ranking, and past a billion
-// species it would have to allow for more rounding.
+// A bird that's beyond doubt is recorded, unless it's a rarity that mismatches a repeat. This
+// doesn't go by the ranking, and past a billion species it would have to allow for more rounding.
 pub spec fn records_a_certain_bird(
   guide: Guide,
   conversation: Conversation,
   ending: Verdict,
 ) -> Bool {
   guide.species.size > 1_000_000_000 or every bird in 0..guide.species.size {
-    if is_beyond_doubt(guide, conversation, bird) { ending == :record_species(bird) }
+    if is_beyond_doubt(guide, conversation, bird) {
+      is_ending_for(
+        guide,
+        conversation.answers,
+        bird,
+        is_rare(guide, bird, conversation.season),
+        ending,
+      )
+    }
   }
 }
 

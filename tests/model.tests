@@ -93,7 +93,11 @@ fn model_verdict(source: Table, talk: Conversation) -> Verdict {
     is_far_ahead(source, answers, top, rival)
   })
 
-  if is_clear and 10 * top.weight >= 9 * total { return :record_species(top.number) }
+  if is_clear and 10 * top.weight >= 9 * total {
+    is_insisted_against = any at in 0..answers.size { points(answers, at, top.bird) == 3 }
+    if top.is_rare and is_insisted_against { return :request_photo(:possible_rarity(top.number)) }
+    return :record_species(top.number)
+  }
 
   for entry in entries {
     if entry.is_rare and entries.all(other => other.is_rare or other.doubt > entry.doubt) {
