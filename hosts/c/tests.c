@@ -479,6 +479,68 @@ static void test_repeat_against_a_common_species(const birdid_Guide *guide) {
   EXPECT(records(conclusion(guide, &talk), HARBOR_GULL) && per_mille(leader(guide, &talk)) == 992);
 }
 
+#define ANY_OF_THREE INTS(0, 1, 2)
+#define ANY_COLOR INTS(GRAY, BROWN, BLACK, WHITE, PINK, YELLOW, RED)
+
+// The number of a species that's added at the end of the sample table.
+enum { NEWCOMER = COUNT(species) };
+
+static birdid_Guide guide_with(birdid_Species newcomer) {
+  birdid_Species all[NEWCOMER + 1] = {[NEWCOMER] = newcomer};
+  memcpy(all, species, sizeof species);
+  birdid_Table table = birds;
+  table.species = (birdid_SpeciesList)LIST(all);
+  birdid_GuideOrBadTable made = birdid_Guide_new(&table);
+  EXPECT(made.kind == birdid_GuideOrBadTable_ok);
+  return made.ok;
+}
+
+// The Motley Duck is common, and could look like anything.
+static birdid_Guide guide_with_a_duck(void) {
+  return guide_with((birdid_Species){
+    SHOWS(INTS(LARGER), INTS(SHORE), ANY_COLOR, ANY_COLOR, ANY_COLOR, ANY_COLOR, ANY_OF_THREE), INTS(100, 100), {0}});
+}
+
+static void test_well_described_rarity(void) {
+  birdid_Guide guide = guide_with_a_duck();
+  birdid_Conversation talk = {.season = WINTER};
+  say(&guide, &talk, SIZE, PLAINLY(LARGER));
+  for (int times = 0; times < 2; times++) {
+    for (int trait = BACK; trait <= WINGS; trait++) {
+      say(&guide, &talk, trait, PLAINLY(species[FROST_GULL].shows.data[trait].data[0]));
+    }
+  }
+  birdid_Rank duck = rank_of(&guide, &talk, NEWCOMER), gull = rank_of(&guide, &talk, FROST_GULL);
+  EXPECT(duck.doubt == 0 && per_mille(duck) == 925 && gull.doubt == 0 && per_mille(gull) == 74);
+  EXPECT(suspects(conclusion(&guide, &talk), FROST_GULL));
+  birdid_drop_Conversation(&talk);
+  birdid_drop_Guide(&guide);
+}
+
+// It takes equal points, and two traits that speak for the rarity.
+static void test_barely_described_rarity(void) {
+  birdid_Guide guide = guide_with_a_duck();
+  struct { int64_t legs; birdid_Reply wings; int64_t gull_doubt; int duck_per_mille; bool is_duck; } cases[] = {
+    {PINK, PLAINLY(PLAIN), 0, 915, false},
+    {PINK, NONE_OF(DARK_TIPPED), 0, 914, true},
+    {RED, PLAINLY(PLAIN), 1, 972, true},
+  };
+  for (size_t at = 0; at < COUNT(cases); at++) {
+    birdid_Answer saved[] = {
+      sure(1, SIZE, LARGER), sure(2, BACK, WHITE), sure(3, BACK, WHITE),
+      {4, HEAD, {.kind = birdid_Reply_unsure, .unsure = WHITE}},
+      {5, LEGS, {.kind = birdid_Reply_unsure, .unsure = cases[at].legs}},
+      {6, WINGS, cases[at].wings},
+    };
+    birdid_Conversation talk = {.season = WINTER, .answers = LIST(saved)};
+    EXPECT(rank_of(&guide, &talk, FROST_GULL).doubt == cases[at].gull_doubt);
+    EXPECT(per_mille(rank_of(&guide, &talk, NEWCOMER)) == cases[at].duck_per_mille);
+    birdid_Verdict verdict = birdid_verdict(&guide, &talk).ok;
+    EXPECT(cases[at].is_duck ? records(verdict, NEWCOMER) : suspects(verdict, FROST_GULL));
+  }
+  birdid_drop_Guide(&guide);
+}
+
 static void test_limits(const birdid_Guide *guide) {
   birdid_Answer saved[] = {sure(1, SIZE, LARGER), sure(2, BACK, GRAY), sure(3, LEGS, PINK)};
   struct { int64_t limit; bool is_reached; } cases[] = {{3, true}, {2, true}, {4, false}, {0, false}, {INT64_MAX, false}};
@@ -819,6 +881,8 @@ int main(void) {
   test_repeat_that_no_longer_stands(&made.ok);
   test_repeat_against_a_common_species(&made.ok);
   test_repeat_against_a_rarity(&made.ok);
+  test_well_described_rarity();
+  test_barely_described_rarity();
   test_limits(&made.ok);
   test_changed_limit_and_late_answer(&made.ok);
   test_what_counts_toward_a_limit(&made.ok);
