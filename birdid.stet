@@ -122,6 +122,7 @@ export fn verdict(guide: Guide, conversation: Conversation) -> Verdict fails Pro
     rules.keeps_rarities_out_of_groups(guide, conversation, result)
   }
 
+  claim if succeeds { rules.loses_no_rarity(guide, conversation, result) }
   claim if succeeds { rules.survives_a_slip(guide, conversation, result) }
 
   // It records whatever it can, so it can't keep the rules above by asking for a photograph.

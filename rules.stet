@@ -204,6 +204,27 @@ pub spec fn is_separated(guide: Guide, said: [Answer], species: Int, other: Int)
   }
 }
 
+// Whether the volunteer is still sure of something that a rarity is known to show, whichever
+// allowed value was the true one, in a trait where any answer would have fitted the common species.
+pub spec fn speaks_for(guide: Guide, said: [Answer], at: Int, rarity: Int, common: Int) -> Bool {
+  stands(said, at)
+    and counts_as_sure(guide, said, at)
+    and fits_throughout(guide, said[at], rarity)
+    and can_mismatch(guide, rarity, said[at].trait)
+    and not can_mismatch(guide, common, said[at].trait)
+}
+
+pub spec fn two_traits_speak_for(guide: Guide, said: [Answer], rarity: Int, common: Int) -> Bool {
+  opaque
+  any first in 0..said.size {
+    any second in 0..said.size {
+      said[first].trait != said[second].trait
+        and speaks_for(guide, said, first, rarity, common)
+        and speaks_for(guide, said, second, rarity, common)
+    }
+  }
+}
+
 // Whether an answer that stands, sure or not, allows a value that the species shows.
 pub spec fn is_supported(guide: Guide, said: [Answer], species: Int) -> Bool {
   any at in 0..said.size {

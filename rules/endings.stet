@@ -184,6 +184,34 @@ pub spec fn records_a_certain_bird(
   }
 }
 
+// Whether this is a common species that accounts for the answers as well as the rarity does.
+pub spec fn explains_away(
+  guide: Guide,
+  conversation: Conversation,
+  bird: Int,
+  rarity: Int,
+) -> Bool {
+  said = conversation.answers
+  lead = points(guide, said, rarity) - points(guide, said, bird)
+  not is_rare(guide, bird, conversation.season)
+    and (lead > 0 or lead == 0 and not two_traits_speak_for(guide, said, rarity, bird))
+}
+
+// A rarity is never lost in the record of a common species, or of a group, that it fits better
+// than.
+pub spec fn loses_no_rarity(guide: Guide, conversation: Conversation, ending: Verdict) -> Bool {
+  every rarity in 0..guide.species.size {
+    not is_rare(guide, rarity, conversation.season) or match ending {
+      :record_species(recorded) => is_rare(guide, recorded, conversation.season)
+        or explains_away(guide, conversation, recorded, rarity)
+      :record_group(group) => any bird in 0..guide.species.size {
+        is_in(guide, bird, group) and explains_away(guide, conversation, bird, rarity)
+      }
+      :request_photo(_) => true
+    }
+  }
+}
+
 // A group is only recorded if it holds a common species that fits as well as any, so a rarity can't
 // get in as a group of its own.
 pub spec fn keeps_rarities_out_of_groups(

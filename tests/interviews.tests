@@ -6,7 +6,9 @@ import /core/answers { Answer, Conversation, Reply }
 import /core/guide { Guide, Table }
 import /core/verdicts { Verdict }
 import ./birds { told }
-import ./worlds { little_known_table, random_table, rare_below, trait_count }
+import ./worlds {
+  all_values, little_known_table, patchy_table, random_table, rare_below, trait_count,
+}
 
 // Runs an interview to its end. `reply` is given the question's number and its trait.
 fn interview(guide: Guide, season: Int, reply: fn(Int, Int) -> Reply) -> (Conversation, Verdict) {
@@ -145,6 +147,32 @@ test "a bird that's unlike a rarity in all that's known of it is never recorded 
   }
 
   expect suspected > 100
+}
+
+test "a well-described rarity is never recorded as a common species that merely could look like it" {
+  var rng = random.new(13), rivaled = 0
+  for _ in 0..5000 {
+    source = patchy_table(edit rng)
+    guide = Guide.new(source)
+    commons = source.species.filter(bird => bird.likelihoods[0] >= rare_below)
+    for rarity in source.species {
+      if rarity.likelihoods[0] >= rare_below { continue }
+
+      // Each common species that could be this bird lists every value for two of its known traits.
+      seen = rarity.shows.map(values => values[rng.below(values.size)])
+      rivals =
+        commons.filter(bird => every trait in 0..trait_count { bird.shows[trait].has(seen[trait]) })
+      known = all_values(trait_count).filter(trait => rarity.shows[trait].size < 3)
+      if rivals.any(bird => known.count(trait => bird.shows[trait].size == 3) < 2) { continue }
+
+      (_, ending) = interview(guide, 0, (_, trait) => :sure(seen[trait]))
+      expect ending is not :record_group(_)
+      if ending is :record_species(recorded) { expect source.species[recorded] == rarity }
+      if not rivals.is_empty() { rivaled += 1 }
+    }
+  }
+
+  expect rivaled > 300
 }
 
 test "whatever is answered, it ends, with no sure answer against the leader left unchecked" (

@@ -47,6 +47,19 @@ pub fn little_known_table(edit rng: random.Rng, value_count: u16 = 3) -> Table {
   source
 }
 
+// Returns a table in which any species may be little known, common or rare.
+pub fn patchy_table(edit rng: random.Rng, value_count: u16 = 3) -> Table {
+  var source = random_table(edit rng, value_count)
+  for edit bird in source.species {
+    unknown_fifths = rng.below(5)
+    for edit values in bird.shows {
+      if rng.below(5) < unknown_fifths { values = all_values(value_count) }
+    }
+  }
+
+  source
+}
+
 pub fn all_values(value_count: Int) -> List<Int> { List.filled_by(value_count, value => value) }
 
 fn random_values(edit rng: random.Rng, value_count: Int) -> List<Int> {
