@@ -144,14 +144,18 @@ build it again from the answers that you saved.
   the verdict for the answers so far. A late answer is still taken, and raising the limit or
   withdrawing an answer can reopen the interview.
 - **A common species** is recorded if it has a 90% chance, leads every other common species by 3
-  points, and fits no worse than any rarity.
+  points, and no rarity fits better.
+- **A rarity fits better** than a common species if it has fewer points. It also does with equal points,
+  if there are two traits like this: the common species lists every value, the rarity lists fewer, and
+  the latest answer counts as sure and allows only values that the rarity can show. With fewer than two
+  such traits the common species can still be recorded, even if the bird was the rarity.
 - **A rarity** is a species whose likelihood in the season is under the table's `rare_below`, so a
   summer visitor can be one in winter. Every species that's common in that season is its look-alike.
   It's recorded if it has a 90% chance, leads every other species by 4 points, and is separated from
   each, though not necessarily by the same answer. So one separating answer is needed but isn't enough,
-  and the rarer it is, the more it takes. If it falls short, but fits better than any common species, a
-  photograph is requested. So it is while the latest answer about some trait is a repeat that doesn't
-  fit the rarity, however strong the rest, since an escape or a hybrid looks just like that. A common
+  and the rarer it is, the more it takes. If it falls short, but fits better than every common species, a
+  photograph is requested. One is also requested in place of its record while the latest answer about
+  some trait is a repeat that doesn't fit it, since an escape or a hybrid looks just like that. A common
   species is forgiven such an answer.
 - **An answer separates** a rarity from another species if it's sure, allows only values that the
   rarity can show, doesn't fit the other, and is about a trait for which the rarity lists fewer than
@@ -188,7 +192,9 @@ The *leader* is the first species in the ranking.
 - A rarity is recorded as a species only if each other species mismatches answers about two traits, and
   is separated from the rarity by an answer that hasn't been overridden.
 - A rarity is never recorded as a species while it mismatches a repeat.
-- A group is recorded only if it holds a common species that fits as well as any species does.
+- A common species is never recorded while a rarity fits better.
+- A group is recorded only if it holds a common species that has as few points as any species does,
+  and no rarity fits better than all of its common species.
 - If the bird is a common species and at most one answer is wrong, it's never recorded as another
   species, or in a group that it isn't in. A wrong answer that repeats an earlier wrong one counts as
   two. **A rare bird has no such promise.** Even with no wrong answer, it can be recorded as a common

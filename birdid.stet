@@ -12,7 +12,7 @@ import ./core/revisits { contradiction, deciding_clue, is_contradictory }
 import ./core/verdicts { Verdict, decide }
 import ./proofs/chances { survivors_keep_their_place }
 import ./proofs/endings {
-  certain_bird_is_recorded, group_holds_a_best_fit, repeats_share_a_mistake,
+  certain_bird_is_recorded, group_holds_a_best_fit, no_rarity_is_lost, repeats_share_a_mistake,
 }
 import ./rules
 
@@ -148,6 +148,7 @@ export fn verdict(guide: Guide, conversation: Conversation) -> Verdict fails Pro
   prove identical(ranks, ranking(guide, conversation))
   proof certain_bird_is_recorded(guide, conversation, ranks, ending)
   proof group_holds_a_best_fit(guide, conversation, ranks, ending)
+  proof no_rarity_is_lost(guide, conversation, ranks, ending)
   ending
 }
 

@@ -126,6 +126,28 @@ pub spec fn has_separator(guide: Guide, clues: [Clue], species: Int, other: Int)
   }
 }
 
+pub spec fn speaks_for(guide: Guide, clue: Clue, rarity: Int, common: Int) -> Bool {
+  is_sighting(guide, clue, rarity) and not rules.can_mismatch(guide, common, clue.trait)
+}
+
+pub spec fn two_clues_speak_for(guide: Guide, clues: [Clue], rarity: Int, common: Int) -> Bool {
+  opaque
+  any at in 0..clues.size {
+    speaks_for(guide, clues[at], rarity, common)
+      and any before in 0..at { speaks_for(guide, clues[before], rarity, common) }
+  }
+}
+
+pub proof fn two_clues_are_two_traits(guide: Guide, clues: [Clue], said: [Answer]) {
+  require sum_up(guide, clues, said)
+  claim every rarity: Int {
+    every common: Int {
+      two_clues_speak_for(guide, clues, rarity, common)
+        == rules.two_traits_speak_for(guide, said, rarity, common)
+    }
+  }
+}
+
 // What the code asks of the clues is what the rules ask of the answers.
 pub proof fn clues_agree(guide: Guide, clues: [Clue], said: [Answer]) {
   require sum_up(guide, clues, said)
@@ -260,6 +282,15 @@ pub fn Clue.fits(self, guide: Guide, species: Int) -> Bool {
   claim result == not is_misfit(guide, self, species)
 
   @allowed.has_any(guide.species[species].shows[@trait])
+}
+
+pub fn Clue.is_sighting_of(self, guide: Guide, species: Int) -> Bool {
+  proved require guide.has_species(species), guide.has_trait(@trait)
+  claim result == is_sighting(guide, self, species)
+
+  @firmness != :unsure
+    and not guide.lists_every_value(species, @trait)
+    and @allowed.is_among(guide.species[species].shows[@trait])
 }
 
 spec fn fits_throughout(guide: Guide, clue: Clue, species: Int) -> Bool {

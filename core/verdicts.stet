@@ -3,7 +3,8 @@
 import /rules
 import ./answers { Answer }
 import ./clues {
-  Clue, are_clues_for, has_confirmed_misfit, has_fit, has_separator, is_sighting, sum_up,
+  Clue, are_clues_for, has_confirmed_misfit, has_fit, has_separator, is_sighting, speaks_for,
+  sum_up, two_clues_are_two_traits, two_clues_speak_for,
 }
 import ./guide { Guide }
 import ./ranks { Rank, are_ranks_for }
@@ -35,11 +36,22 @@ pub spec fn are_sightings(guide: Guide, clues: [Clue], leader: Rank) -> Bool {
   are_clues_for(guide, clues) and every clue in clues { is_sighting(guide, clue, leader.species) }
 }
 
+spec fn is_better_fit(guide: Guide, clues: [Clue], rarity: Rank, common: Rank) -> Bool {
+  rarity.doubt < common.doubt
+    or (rarity.doubt == common.doubt
+      and two_clues_speak_for(guide, clues, rarity.species, common.species))
+}
+
+spec fn is_suspect(guide: Guide, clues: [Clue], ranks: [Rank], suspect: Rank) -> Bool {
+  suspect.is_rare
+    and every rank in ranks { rank.is_rare or is_better_fit(guide, clues, suspect, rank) }
+}
+
 spec fn is_clear(guide: Guide, clues: [Clue], ranks: [Rank], leader: Rank) -> Bool {
   rules.is_likely_enough(leader.share) and every rival in ranks {
     rival.species == leader.species
       or if rival.is_rare and not leader.is_rare {
-        rival.doubt >= leader.doubt
+        not is_better_fit(guide, clues, rival, leader)
       } else {
         is_far_ahead(guide, clues, leader, rival)
       }
@@ -84,7 +96,12 @@ pub fn decide(guide: Guide, clues: [Clue], ranks: [Rank]) -> Verdict {
         and has_confirmed_misfit(guide, clues, leader.species)
           == rules.mismatches_a_repeat(guide, said, leader.species)
         and is_clear(guide, clues, ranks, leader) == rules.is_clear(guide, said, ranks, leader)
+        and every rank in ranks {
+          is_suspect(guide, clues, ranks, rank) == rules.is_suspect(guide, said, ranks, rank)
+        }
     }
+  } by {
+    if sum_up(guide, clues, said) { two_clues_are_two_traits(guide, clues, said) }
   }
 
   if leader.is_eliminated { return :request_photo(:no_match) }
@@ -98,7 +115,9 @@ pub fn decide(guide: Guide, clues: [Clue], ranks: [Rank]) -> Verdict {
   }
 
   // This comes before the groups, so that a rarity is neither lost in one nor let in by one.
-  if suspected_rarity(ranks) is some(species) { return :request_photo(:possible_rarity(species)) }
+  if suspected_rarity(guide, clues, ranks) is some(species) {
+    return :request_photo(:possible_rarity(species))
+  }
 
   group = narrowest_group(guide, ranks, leader) else return :request_photo(:too_uncertain)
   :record_group(group)
@@ -129,16 +148,43 @@ fn can_record(guide: Guide, clues: [Clue], ranks: [Rank], leader: Rank) -> Bool 
   sightings = sightings_of(guide, clues, leader)
   leader.share >= recording_share
     and ranks.all(
-      rival => rival.species == leader.species or beats(guide, sightings, leader, rival)
+      rival => rival.species == leader.species or beats(guide, clues, sightings, leader, rival)
     )
 }
 
-fn beats(guide: Guide, sightings: [Clue], leader: Rank, rival: Rank) -> Bool {
+fn beats(guide: Guide, clues: [Clue], sightings: [Clue], leader: Rank, rival: Rank) -> Bool {
+  proved require are_clues_for(guide, clues)
   proved require are_sightings(guide, sightings, leader), leader.is_for(guide), rival.is_for(guide)
 
   // A common bird needn't be told apart from a rarity, as long as it fits no worse.
-  if rival.is_rare and not leader.is_rare { return rival.doubt >= leader.doubt }
+  if rival.is_rare and not leader.is_rare { return not fits_better(guide, clues, rival, leader) }
   is_well_clear(guide, sightings, leader, rival)
+}
+
+// No answer gives points to a species that lists every value. So with equal points, a rarity fits
+// better if it was seen in two traits for which the common species does.
+fn fits_better(guide: Guide, clues: [Clue], rarity: Rank, common: Rank) -> Bool {
+  proved require are_clues_for(guide, clues), rarity.is_for(guide), common.is_for(guide)
+  claim result == is_better_fit(guide, clues, rarity, common)
+
+  if rarity.doubt != common.doubt { return rarity.doubt < common.doubt }
+
+  var is_second = false
+  for at, clue in clues {
+    invariant is_second == any before in 0..at {
+      speaks_for(guide, clues[before], rarity.species, common.species)
+    }
+
+    invariant not two_clues_speak_for(guide, clues[..at], rarity.species, common.species)
+
+    if guide.lists_every_value(common.species, clue.trait)
+        and clue.is_sighting_of(guide, rarity.species) {
+      if is_second { return true }
+      is_second = true
+    }
+  }
+
+  false
 }
 
 // Returns whether the clues alone, whatever the likelihoods, put the leader safely ahead.
@@ -167,25 +213,42 @@ pub fn sightings_of(guide: Guide, clues: [Clue], leader: Rank) -> List<Clue> {
   }
 
   if not leader.is_rare { return [] }
-  clues.filter(
-    clue => clue.firmness != :unsure
-      and not guide.lists_every_value(leader.species, clue.trait)
-      and clue.allowed.is_among(guide.species[leader.species].shows[clue.trait])
-  )
+  clues.filter(clue => clue.is_sighting_of(guide, leader.species))
 }
 
 // Returns the likeliest rarity that fits the clues better than any common species does.
-fn suspected_rarity(ranks: [Rank]) -> Int? {
-  claim (result is not none) == any rank in ranks { rules.is_suspect(ranks, rank) }
+fn suspected_rarity(guide: Guide, clues: [Clue], ranks: [Rank]) -> Int? {
+  proved require are_clues_for(guide, clues), are_ranks_for(guide, ranks)
+  claim (result is not none) == any rank in ranks { is_suspect(guide, clues, ranks, rank) }
   claim if result is some(species) {
-    any rank in ranks { rank.species == species and rules.is_suspect(ranks, rank) }
+    any rank in ranks {
+      rank.species == species and is_suspect(guide, clues, ranks, rank)
+    }
   }
 
-  best_common = ranks.filter(rank => not rank.is_rare).min_by(rank => rank.doubt)
+  commons = ranks.filter(rank => not rank.is_rare)
+  toughest = toughest_of(guide, clues, commons)
+
+  // Trying the toughest first saves comparing each rarity with each common species.
   suspect = try ranks.first_where(
-    rank => rank.is_rare and (best_common is not some(common) or rank.doubt < common.doubt)
+    rank => rank.is_rare
+      and (toughest is not some(common) or fits_better(guide, clues, rank, common))
+      and commons.all(common => fits_better(guide, clues, rank, common))
   )
   suspect.species
+}
+
+// Of the species that have the fewest points, returns the one that the most clues could count
+// against.
+fn toughest_of(guide: Guide, clues: [Clue], ranks: [Rank]) -> Rank? {
+  proved require are_clues_for(guide, clues), every rank in ranks { rank.is_for(guide) }
+  claim if result is some(toughest) {
+    any rank in ranks { identical(rank, toughest) }
+  }
+
+  best = try ranks.min_by(rank => rank.doubt)
+  closest = ranks.filter(rank => rank.doubt == best.doubt)
+  closest.min_by(rank => clues.count(clue => guide.lists_every_value(rank.species, clue.trait)))
 }
 
 fn narrowest_group(guide: Guide, ranks: [Rank], leader: Rank) -> Int? {

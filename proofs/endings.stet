@@ -20,7 +20,9 @@ pub proof fn group_holds_a_best_fit(
   if ending is :record_group(group) {
     spec fewest = rules.least(ranks.map(rank => rank.doubt))
     prove every rank in ranks { fewest <= rank.doubt }
-    prove every rank in ranks { not rules.is_suspect(ranks, rank) }
+    prove every rank in ranks {
+      not rules.is_suspect(guide, conversation.answers, ranks, rank)
+    }
 
     // No rarity is suspected, so a common species is among the best fits.
     prove any rank in ranks { rank.doubt == fewest and not rank.is_rare }
@@ -30,6 +32,24 @@ pub proof fn group_holds_a_best_fit(
 
     prove every other in 0..guide.species.size {
       fewest <= rules.points(guide, conversation.answers, other)
+    }
+  }
+}
+
+pub proof fn no_rarity_is_lost(
+  guide: Guide,
+  conversation: Conversation,
+  ranks: [Rank],
+  ending: Verdict,
+) {
+  require rules.lists_every_species(guide, conversation, ranks)
+  require rules.has_grounds(guide, conversation.answers, ranks, ending)
+  claim rules.loses_no_rarity(guide, conversation, ending)
+
+  if ending is :record_group(group) {
+    group_holds_a_best_fit(guide, conversation, ranks, ending)
+    prove every rank in ranks {
+      not rules.is_suspect(guide, conversation.answers, ranks, rank)
     }
   }
 }

@@ -61,13 +61,21 @@ pub spec fn survives_a_slip(guide: Guide, conversation: Conversation, ending: Ve
 // It's 90%, with room for rounding.
 pub spec fn is_likely_enough(share: F64) -> Bool { share >= 0.9 - 1e-12 }
 
+// Whether a rarity has fewer points than a common species, or as many and two traits that speak for
+// it.
+pub spec fn fits_better(guide: Guide, said: [Answer], rarity: Rank, common: Rank) -> Bool {
+  rarity.doubt < common.doubt
+    or (rarity.doubt == common.doubt
+      and two_traits_speak_for(guide, said, rarity.species, common.species))
+}
+
 // Whether the leader is likely enough, and far ahead of each rival. A common species only has to
 // fit no worse than a rarity.
 pub spec fn is_clear(guide: Guide, said: [Answer], ranks: [Rank], leader: Rank) -> Bool {
   is_likely_enough(leader.share) and every rival in ranks {
     rival.species == leader.species
       or if rival.is_rare and not leader.is_rare {
-        rival.doubt >= leader.doubt
+        not fits_better(guide, said, rival, leader)
       } else {
         is_far_ahead(guide, said, leader, rival)
       }
@@ -75,8 +83,9 @@ pub spec fn is_clear(guide: Guide, said: [Answer], ranks: [Rank], leader: Rank) 
 }
 
 // Whether this is a rarity that fits better than every common species.
-pub spec fn is_suspect(ranks: [Rank], suspect: Rank) -> Bool {
-  suspect.is_rare and every rank in ranks { rank.is_rare or rank.doubt > suspect.doubt }
+pub spec fn is_suspect(guide: Guide, said: [Answer], ranks: [Rank], suspect: Rank) -> Bool {
+  suspect.is_rare
+    and every rank in ranks { rank.is_rare or fits_better(guide, said, suspect, rank) }
 }
 
 pub spec fn is_in(guide: Guide, species: Int, group: Int) -> Bool {
@@ -125,9 +134,10 @@ pub spec fn has_grounds(guide: Guide, said: [Answer], ranks: [Rank], ending: Ver
     return is_ending_for(guide, said, leader.species, leader.is_rare, ending)
   }
 
-  if any rank in ranks { is_suspect(ranks, rank) } {
-    return ending is :request_photo(:possible_rarity(species))
-      and any rank in ranks { rank.species == species and is_suspect(ranks, rank) }
+  if any rank in ranks { is_suspect(guide, said, ranks, rank) } {
+    return ending is :request_photo(:possible_rarity(species)) and any rank in ranks {
+      rank.species == species and is_suspect(guide, said, ranks, rank)
+    }
   }
 
   if ending is :record_group(group) {

@@ -7,8 +7,8 @@ import /core/guide { Guide, Species, Table }
 import /core/quotes { Quote }
 import /core/verdicts { Verdict }
 import ./worlds {
-  little_known_table, random_conversation, random_reply, random_table, rare_below, Said,
-  roomy_table, rough_conversation, rough_reply, spelled_out, all_values, trait_count,
+  little_known_table, patchy_table, random_conversation, random_reply, random_table, rare_below,
+  Said, roomy_table, rough_conversation, rough_reply, spelled_out, all_values, trait_count,
 }
 
 fn fits(answer: Said, bird: Species) -> Bool {
@@ -78,6 +78,18 @@ fn lists_all(source: Table, bird: Species, trait: Int) -> Bool {
   bird.shows[trait].sorted() == all_values(source.traits[trait].value_count)
 }
 
+fn fits_better(source: Table, answers: [Said], rarity: Entry, common: Entry) -> Bool {
+  telling = fitting_places(answers, rarity.bird).count(at => {
+    Said { trait, values, .. } = answers[at]
+    lists_all(source, common.bird, trait)
+      and not lists_all(source, rarity.bird, trait)
+      and worth(answers, at) >= 2
+      and values.all(value => rarity.bird.shows[trait].has(value))
+  })
+
+  rarity.doubt < common.doubt or (rarity.doubt == common.doubt and telling >= 2)
+}
+
 fn model_verdict(source: Table, talk: Conversation) -> Verdict {
   answers = spelled_out(source, talk)
   entries = model_ranking(source, talk)
@@ -88,7 +100,7 @@ fn model_verdict(source: Table, talk: Conversation) -> Verdict {
   if fitting_places(answers, top.bird).is_empty() { return :request_photo(:too_uncertain) }
 
   is_clear = entries[1..].all(rival => if rival.is_rare and not top.is_rare {
-    rival.doubt >= top.doubt
+    not fits_better(source, answers, rival, top)
   } else {
     is_far_ahead(source, answers, top, rival)
   })
@@ -100,7 +112,8 @@ fn model_verdict(source: Table, talk: Conversation) -> Verdict {
   }
 
   for entry in entries {
-    if entry.is_rare and entries.all(other => other.is_rare or other.doubt > entry.doubt) {
+    if entry.is_rare
+        and entries.all(other => other.is_rare or fits_better(source, answers, entry, other)) {
       return :request_photo(:possible_rarity(entry.number))
     }
   }
@@ -280,8 +293,13 @@ test "each step of an interview agrees with the model" {
 
 test "each step of an interview with rough answers agrees with the model" {
   var rng = random.new(7), steps = List<Step>()
-  for _ in 0..6000 {
-    source = roomy_table(edit rng)
+  for round in 0..9000 {
+    source = if round < 6000 {
+      roomy_table(edit rng)
+    } else {
+      patchy_table(edit rng, u16(3 + rng.below(3)))
+    }
+
     guide = Guide.new(source)
     bird = source.species[rng.below(source.species.size)]
     var talk = rough_conversation(edit rng, source)
