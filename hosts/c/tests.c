@@ -541,6 +541,63 @@ static void test_barely_described_rarity(void) {
   birdid_drop_Guide(&guide);
 }
 
+// The Stray is rare, and all that's known of it is its back.
+static birdid_Guide guide_with_a_stray(int64_t back) {
+  return guide_with((birdid_Species){
+    SHOWS(ANY_OF_THREE, ANY_OF_THREE, INTS(back), ANY_COLOR, ANY_COLOR, ANY_COLOR, ANY_OF_THREE), INTS(0, 0), {0}});
+}
+
+// Answers each question from what was seen. `log` gets the questions, as in "size, back, confirm size".
+static birdid_Verdict logged_interview(const birdid_Guide *guide, const int64_t *seen, char log[static 400]) {
+  static const char *const trait_names[] = {"size", "place", "back", "head", "legs", "bill", "wings"};
+  static const char *const verbs[] = {[birdid_Step_ask] = "", [birdid_Step_revisit] = "revisit ", [birdid_Step_confirm] = "confirm "};
+  birdid_Conversation talk = {.season = WINTER};
+  for (;;) {
+    birdid_StepOrProblem next = birdid_next_step(guide, &talk);
+    EXPECT(next.kind == birdid_StepOrProblem_ok && talk.answers.size <= 3 * COUNT(traits));
+    if (next.ok.kind == birdid_Step_conclude) {
+      birdid_drop_Conversation(&talk);
+      return next.ok.conclude;
+    }
+
+    int64_t trait = birdid_Step_trait(&next.ok).value;
+    log += sprintf(log, "%s%s%s", talk.answers.size ? ", " : "", verbs[next.ok.kind], trait_names[trait]);
+    say(guide, &talk, trait, PLAINLY(seen[trait]));
+  }
+}
+
+static int question_count(const char *log) {
+  int count = 1;
+  for (; *log; log++) count += *log == ',';
+  return count;
+}
+
+static const int64_t shore_crow[] = {LARGER, SHORE, BLACK, BLACK, BLACK, BLACK, PLAIN};
+
+static void test_little_known_rarity_that_falls_behind(void) {
+  birdid_Guide guide = guide_with_a_stray(RED);
+  char log[400];
+  EXPECT(records(logged_interview(&guide, shore_crow, log), SOOT_CROW));
+  EXPECT(!strcmp(log, "size, back, bill, confirm back"));
+
+  const int64_t harbor_gull[] = {LARGER, SHORE, GRAY, WHITE, PINK, YELLOW, DARK_TIPPED};
+  EXPECT(records(logged_interview(&guide, harbor_gull, log), HARBOR_GULL));
+  EXPECT(!strcmp(log, "size, back, legs, wings, confirm legs, confirm back"));
+
+  const int64_t frost_gull[] = {LARGER, SHORE, WHITE, WHITE, PINK, YELLOW, PLAIN};
+  EXPECT(suspects(logged_interview(&guide, frost_gull, log), FROST_GULL));
+  EXPECT(question_count(log) == 6);
+  birdid_drop_Guide(&guide);
+}
+
+static void test_little_known_rarity_that_fits_as_well(void) {
+  birdid_Guide guide = guide_with_a_stray(BLACK);
+  char log[400];
+  EXPECT(records(logged_interview(&guide, shore_crow, log), SOOT_CROW));
+  EXPECT(question_count(log) == 7 && !strstr(log, "confirm") && !strstr(log, "revisit"));
+  birdid_drop_Guide(&guide);
+}
+
 static void test_limits(const birdid_Guide *guide) {
   birdid_Answer saved[] = {sure(1, SIZE, LARGER), sure(2, BACK, GRAY), sure(3, LEGS, PINK)};
   struct { int64_t limit; bool is_reached; } cases[] = {{3, true}, {2, true}, {4, false}, {0, false}, {INT64_MAX, false}};
@@ -883,6 +940,8 @@ int main(void) {
   test_repeat_against_a_rarity(&made.ok);
   test_well_described_rarity();
   test_barely_described_rarity();
+  test_little_known_rarity_that_falls_behind();
+  test_little_known_rarity_that_fits_as_well();
   test_limits(&made.ok);
   test_changed_limit_and_late_answer(&made.ok);
   test_what_counts_toward_a_limit(&made.ok);
