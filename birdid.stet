@@ -178,6 +178,10 @@ export fn next_step(guide: Guide, conversation: Conversation) -> Step fails Prob
     rules.asks_enough(guide, conversation.answers, ranking(guide, conversation), result)
   }
 
+  claim if succeeds {
+    rules.asks_for_a_reason(guide, conversation.answers, ranking(guide, conversation), result)
+  }
+
   claim if succeeds and not rules.has_time(conversation) { result is :revisit(_) | :conclude(_) }
 
   conversation.check(guide)

@@ -131,3 +131,27 @@ pub spec fn asks_enough(guide: Guide, said: [Answer], ranks: [Rank], step: Step)
     }
   }
 }
+
+// Whether a rival could be a reason to ask about a trait for the first time, or else to confirm it.
+// No answer counts against a rarity that lists every value, but a new one may count against the
+// leader.
+pub spec fn is_a_reason(guide: Guide, leader: Rank, rival: Rank, trait: Int, is_new: Bool) -> Bool {
+  differ(guide, leader.species, rival.species, trait)
+    and (not rival.is_rare
+      or can_mismatch(guide, rival.species, trait)
+      or (is_new and rival.doubt <= leader.doubt))
+}
+
+// Nothing is asked or confirmed unless some species is a reason to, or the leader has no support
+// yet.
+pub spec fn asks_for_a_reason(guide: Guide, said: [Answer], ranks: [Rank], step: Step) -> Bool {
+  leader = ranks.first() else return false
+  match step {
+    :ask(trait) => not is_supported(guide, said, leader.species)
+      or any rival in ranks { is_a_reason(guide, leader, rival, trait, is_new: true) }
+    :confirm(quote) => any rival in ranks {
+      is_a_reason(guide, leader, rival, quote.trait, is_new: false)
+    }
+    :revisit(_) | :conclude(_) => true
+  }
+}

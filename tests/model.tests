@@ -181,7 +181,11 @@ fn model_step(source: Table, talk: Conversation) -> Step {
   top = field[0]
   var new = List<Int>(), parting = List<Int>(), open = List<Said>()
   for trait in 0..source.traits.size {
-    rivals = model_contenders(source, talk, not lists_all(source, top.bird, trait))
+    is_new = answers.all(answer => answer.trait != trait)
+    rivals = model_contenders(source, talk, not lists_all(source, top.bird, trait)).filter(
+      entry => not (entry.is_rare and lists_all(source, entry.bird, trait))
+        or (is_new and entry.doubt <= top.doubt)
+    )
     if rivals.any(entry => entry.bird.shows[trait].sorted() != top.bird.shows[trait].sorted()) {
       parting.push(trait)
     }
