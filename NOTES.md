@@ -6,6 +6,10 @@
   rule 5, so an interview can run past its limit, by revisits alone. In winter, with a limit of 3,
   "larger", "back black" and "head white" get a fourth question, about the back. A server that needs a
   hard stop can call `birdid_verdict` instead of asking it.
+- Is the bill in the ticket's case 7 a slip for the head? The case has the Soot Crow asked "its size,
+  back and bill", but the ticket also leaves questions scored as they are. The head parts the crow from
+  the same gulls and is easier to observe, so it's the third question, as it was before. I kept the
+  scoring. It's still 4 questions, and the crow is recorded.
 
 ## Rules that must always hold
 These cover rough answers too. A slip is an answer that doesn't allow what the bird really showed.

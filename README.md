@@ -138,6 +138,10 @@ build it again from the answers that you saved.
   long as a question could part the leader from a close rival, however rare, or could bring the
   leader or one of its groups up to 90%. Once a rarity has its lead, it goes on while a question could
   still separate it, and leaves out the traits for which it lists every value.
+- **A little-known rarity** that isn't the leader is no reason to confirm a trait for which it lists every
+  value. It's a reason to ask that trait only while it has no more points than the leader. So it still
+  lengthens an interview while it fits as well as the leader. It can also keep other rarities from being
+  recorded, since only its known traits can put it 4 points behind them.
 - **A limit** is reached once the conversation holds that many answers or more, of any kind, even
   overridden ones. Nothing new is then asked, and nothing is confirmed. A sure answer that doesn't fit
   the leader is still revisited, as it is before any interview ends, and then the step concludes with
@@ -221,6 +225,11 @@ has given three different sure answers about that trait.
   unasked or has an unchecked answer, unless every species is eliminated. A rival is close if it's less
   than 3 points behind, or less than 4 behind a rarity. One that's further behind a rarity, but not yet
   separated from it, counts too, in the traits for which the rarity lists fewer than all the values.
+  A rival that's rare and lists every value of the trait only counts if the trait is unasked, and it has
+  no more points than the leader.
+- Nothing is asked or confirmed unless the leader differs in that trait from some species, other than a
+  rarity that doesn't count in that way. The exception is a new question while no answer fits the leader.
+  That the species is also close or likely enough to matter is only tested.
 - An interview that follows the steps, from any conversation, and withdraws nothing, asks about no trait
   more than three times, so it ends. It ends with what `birdid_verdict` gives.
 
@@ -256,8 +265,7 @@ shares no memory with it in C is only tested.
   right.
 
 Nothing shows that the points and the 90% suit real volunteers. It doesn't look ahead, so it now and
-then asks or confirms something that can't change the verdict. A single rarity with few known traits
-can make most interviews several times longer than the average below (REVIEWS.md).
+then asks or confirms something that can't change the verdict.
 
 With 600 species and 40 traits, an interview averages 12 questions and a step takes under 1 ms. With
 11,000 and 100, a step averages about 8 ms (hosts/c/scale.c). A rough answer costs time in proportion

@@ -5,7 +5,7 @@ must not panic
 import ./core/answers { Answer, Conversation, Problem }
 import ./core/clues { clues_agree, gather }
 import ./core/guide { Guide }
-import ./core/questions { best_question, contenders, no_rival_is_missed }
+import ./core/questions { best_question, contenders, no_reason_is_made_up, no_rival_is_missed }
 import ./core/quotes { Quote }
 import ./core/ranks { Rank, rank_all }
 import ./core/revisits { contradiction, deciding_clue, is_contradictory }
@@ -204,6 +204,7 @@ export fn next_step(guide: Guide, conversation: Conversation) -> Step fails Prob
 
   field = contenders(guide, clues, ranks)
   proof no_rival_is_missed(guide, said, clues, ranks, field)
+  proof no_reason_is_made_up(guide, clues, ranks, field)
 
   // If a less likely species fits everything, the answer may be right, so new questions go first.
   if odd is some(clue) and is_contradictory(guide, clues) { return :revisit(clue.quote()) }

@@ -24,12 +24,22 @@ pub spec fn Field.is_for(self, guide: Guide) -> Bool {
   are_ranks_for(guide, @all) and are_ranks_for(guide, @close)
 }
 
+spec fn Field.is_drawn_from(self, ranks: [Rank]) -> Bool {
+  (every kept in @all {
+    any rank in ranks { identical(rank, kept) }
+  })
+    and every kept in @close {
+      any rank in ranks { identical(rank, kept) }
+    }
+}
+
 // Returns the likeliest species, and any that the leader isn't well clear of. Without those, a
 // rarity would never be noticed.
 pub fn contenders(guide: Guide, clues: [Clue], ranks: [Rank]) -> Field {
   proved require are_clues_for(guide, clues), are_ranks_for(guide, ranks)
   claim result.is_for(guide)
   claim holds_close_rivals(guide, clues, ranks, result)
+  claim result.is_drawn_from(ranks)
 
   leader = ranks[0]
   enough = share_to_cover(guide, ranks)
@@ -73,24 +83,24 @@ spec fn holds_close_rivals(guide: Guide, clues: [Clue], ranks: [Rank], field: Fi
     and identical(field.close[0], ranks[0])
     and (every rival in ranks {
       is_far_ahead(guide, clues, ranks[0], rival)
-        or any kept in field.all { kept.species == rival.species }
+        or any kept in field.all { identical(kept, rival) }
     })
     and every rival in ranks {
-      rules.has_lead(ranks[0], rival) or any kept in field.close { kept.species == rival.species }
+      rules.has_lead(ranks[0], rival) or any kept in field.close { identical(kept, rival) }
     }
 }
 
-spec fn has_differing_rival(guide: Guide, rivals: [Rank], trait: Int) -> Bool {
-  any rival in rivals { rules.differ(guide, rivals[0].species, rival.species, trait) }
+spec fn has_reason_among(guide: Guide, rivals: [Rank], trait: Int, is_new: Bool) -> Bool {
+  any rival in rivals { rules.is_a_reason(guide, rivals[0], rival, trait, is_new) }
 }
 
-pub spec fn has_difference(guide: Guide, field: Field, trait: Int) -> Bool {
+pub spec fn has_reason(guide: Guide, field: Field, trait: Int, is_new: Bool) -> Bool {
   opaque
   leader = field.all.first() else return false
   if rules.can_mismatch(guide, leader.species, trait) {
-    has_differing_rival(guide, field.all, trait)
+    has_reason_among(guide, field.all, trait, is_new)
   } else {
-    has_differing_rival(guide, field.close, trait)
+    has_reason_among(guide, field.close, trait, is_new)
   }
 }
 
@@ -98,11 +108,12 @@ spec fn has_question(guide: Guide, asked: [Int], clues: [Clue], field: Field) ->
   opaque
   field.all.size > 0 and not field.all[0].is_eliminated and any trait in 0..guide.traits.size {
     not asked.has(trait)
-      and (has_difference(guide, field, trait) or not has_fit(guide, clues, field.all[0].species))
+      and (has_reason(guide, field, trait, is_new: true)
+        or not has_fit(guide, clues, field.all[0].species))
   }
 }
 
-// A trait that could part the leader from a close rival is one in which the contenders differ.
+// If a trait could part the leader from a close rival, a contender is a reason to put it.
 pub proof fn no_rival_is_missed(
   guide: Guide,
   said: [Answer],
@@ -112,11 +123,27 @@ pub proof fn no_rival_is_missed(
 ) {
   require sum_up(guide, clues, said), holds_close_rivals(guide, clues, ranks, field)
   claim every trait: Int {
-    if rules.could_part(guide, said, ranks, trait) { has_difference(guide, field, trait) }
+    every is_new: Bool {
+      if rules.could_part(guide, said, ranks, trait, is_new) {
+        has_reason(guide, field, trait, is_new)
+      }
+    }
   }
 
   claim if rules.has_useful_question(guide, said, ranks) {
     has_question(guide, said.map(answer => answer.trait), clues, field)
+  }
+}
+
+// A contender that's a reason to put a trait is a species in the ranking.
+pub proof fn no_reason_is_made_up(guide: Guide, clues: [Clue], ranks: [Rank], field: Field) {
+  require holds_close_rivals(guide, clues, ranks, field), field.is_drawn_from(ranks)
+  claim every trait: Int {
+    every is_new: Bool {
+      if has_reason(guide, field, trait, is_new) {
+        any rival in ranks { rules.is_a_reason(guide, ranks[0], rival, trait, is_new) }
+      }
+    }
   }
 }
 
@@ -125,6 +152,9 @@ pub proof fn no_rival_is_missed(
 pub fn best_question(guide: Guide, asked: [Int], clues: [Clue], field: Field) -> Int? {
   proved require are_clues_for(guide, clues), field.is_for(guide)
   claim if result is some(trait) { guide.has_trait(trait) and not asked.has(trait) }
+  claim if result is some(trait) {
+    has_reason(guide, field, trait, is_new: true) or not has_fit(guide, clues, field.all[0].species)
+  }
 
   claim (result is not none) == has_question(guide, asked, clues, field)
 
@@ -134,12 +164,19 @@ pub fn best_question(guide: Guide, asked: [Int], clues: [Clue], field: Field) ->
 
   var useful = List<Int>()
   for trait in 0..guide.traits.size {
+    invariant every kept in useful {
+      needs_support or has_reason(guide, field, kept, is_new: true)
+    }
+
     invariant useful.is_empty() == every earlier in 0..trait {
-      not (not asked.has(earlier) and (has_difference(guide, field, earlier) or needs_support))
+      not (not asked.has(earlier)
+        and (has_reason(guide, field, earlier, is_new: true) or needs_support))
     }
 
     is_new = not asked.has(trait)
-    if is_new and (needs_support or tells_apart(guide, field, trait)) { useful.push(trait) }
+    if is_new and (needs_support or is_worth_putting(guide, field, trait, is_new)) {
+      useful.push(trait)
+    }
   }
 
   // The key is worked out once for each trait, since it reads every contender.
@@ -153,19 +190,20 @@ pub fn best_question(guide: Guide, asked: [Int], clues: [Clue], field: Field) ->
   best.0
 }
 
-// A trait that can't separate the leader is only worth asking about for its points.
-pub fn tells_apart(guide: Guide, field: Field, trait: Int) -> Bool {
+// Returns whether a contender is a reason to ask about a new trait, or else to confirm an answered
+// one. A trait that can't separate the leader is only worth putting for its points.
+pub fn is_worth_putting(guide: Guide, field: Field, trait: Int, is_new: Bool) -> Bool {
   proved require field.is_for(guide), guide.has_trait(trait)
-  claim result == has_difference(guide, field, trait)
+  claim result == has_reason(guide, field, trait, is_new)
 
   can_separate = not guide.lists_every_value(field.all[0].species, trait)
-  any_differs(guide, if can_separate { field.all } else { field.close }, trait)
+  any_is_a_reason(guide, if can_separate { field.all } else { field.close }, trait, is_new)
 }
 
-// Returns whether any of these species differs from the first.
-fn any_differs(guide: Guide, field: [Rank], trait: Int) -> Bool {
+// Returns whether any of these species differs from the first in a way that's worth a question.
+fn any_is_a_reason(guide: Guide, field: [Rank], trait: Int, is_new: Bool) -> Bool {
   proved require are_ranks_for(guide, field), guide.has_trait(trait)
-  claim result == has_differing_rival(guide, field, trait)
+  claim result == has_reason_among(guide, field, trait, is_new)
 
   prove every rival in field {
     values = guide.species[rival.species].shows[trait]
@@ -179,8 +217,19 @@ fn any_differs(guide: Guide, field: [Rank], trait: Int) -> Bool {
   leaders = Set.of(guide.species[field[0].species].shows[trait])
   field.any(rival => {
     values = guide.species[rival.species].shows[trait]
-    values.size != leaders.size or values.any(value => not leaders.has(value))
+    differs = values.size != leaders.size or values.any(value => not leaders.has(value))
+    differs and not is_passed_over(guide, field[0], rival, trait, is_new)
   })
+}
+
+// No answer can count against a rarity that lists every value. While it has no more points than the
+// leader, a new one could still show that it fits better.
+fn is_passed_over(guide: Guide, leader: Rank, rival: Rank, trait: Int, is_new: Bool) -> Bool {
+  proved require rival.is_for(guide), guide.has_trait(trait)
+
+  rival.is_rare
+    and guide.lists_every_value(rival.species, trait)
+    and not (is_new and rival.doubt <= leader.doubt)
 }
 
 // A list of values has no repeats, so one that's within another and as long has the same values.

@@ -4,7 +4,7 @@ import /rules
 import ./answers { Answer }
 import ./clues { Clue, are_clues_for, has_sure_misfit, sum_up }
 import ./guide { Guide }
-import ./questions { Field, has_difference, tells_apart }
+import ./questions { Field, has_reason, is_worth_putting }
 import ./ranks { Rank }
 
 // Returns whether every species is at odds with something that the volunteer is sure of.
@@ -47,6 +47,7 @@ pub fn contradiction(guide: Guide, clues: [Clue], leader: Rank) -> Clue? {
 pub fn deciding_clue(guide: Guide, clues: [Clue], field: Field) -> Clue? {
   proved require are_clues_for(guide, clues), field.is_for(guide)
   claim if result is some(clue) { guide.has_trait(clue.trait) and clue.can_revisit }
+  claim if result is some(clue) { has_reason(guide, field, clue.trait, is_new: false) }
   claim every said: [Answer] {
     if sum_up(guide, clues, said) and result is some(clue) {
       rules.quotes_unchecked(guide, said, clue.quote())
@@ -56,19 +57,26 @@ pub fn deciding_clue(guide: Guide, clues: [Clue], field: Field) -> Clue? {
   claim every said: [Answer] {
     if sum_up(guide, clues, said) and result is none {
       every at in 0..said.size {
-        not (rules.is_unchecked(guide, said, at) and has_difference(guide, field, said[at].trait))
+        not (rules.is_unchecked(guide, said, at)
+          and has_reason(guide, field, said[at].trait, is_new: false))
       }
     }
   }
 
   var deciding = List<Clue>()
   for at, clue in clues {
-    invariant every kept in deciding { kept.can_revisit and clues.has(kept) }
-    invariant deciding.is_empty() == every earlier in 0..at {
-      not (clues[earlier].can_revisit and has_difference(guide, field, clues[earlier].trait))
+    invariant every kept in deciding {
+      kept.can_revisit and clues.has(kept) and has_reason(guide, field, kept.trait, is_new: false)
     }
 
-    if clue.can_revisit and tells_apart(guide, field, clue.trait) { deciding.push(clue) }
+    invariant deciding.is_empty() == every earlier in 0..at {
+      not (clues[earlier].can_revisit
+        and has_reason(guide, field, clues[earlier].trait, is_new: false))
+    }
+
+    if clue.can_revisit and is_worth_putting(guide, field, clue.trait, is_new: false) {
+      deciding.push(clue)
+    }
   }
 
   deciding.max_by(clue => field.all.sum(rank => if clue.fits(guide, rank.species) {

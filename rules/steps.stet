@@ -99,12 +99,28 @@ pub spec fn differ(guide: Guide, species: Int, other: Int, trait: Int) -> Bool {
   }
 }
 
-// Whether the leader differs in this trait from a species that it isn't far ahead of. If all that
-// it lacks is a separating answer, the trait has to be one that can give that.
-pub spec fn could_part(guide: Guide, said: [Answer], ranks: [Rank], trait: Int) -> Bool {
+// Whether a rival could be a reason to ask about a trait for the first time, or else to confirm it.
+// No answer counts against a rarity that lists every value, but a new one may count against the
+// leader.
+pub spec fn is_a_reason(guide: Guide, leader: Rank, rival: Rank, trait: Int, is_new: Bool) -> Bool {
+  differ(guide, leader.species, rival.species, trait)
+    and (not rival.is_rare
+      or can_mismatch(guide, rival.species, trait)
+      or (is_new and rival.doubt <= leader.doubt))
+}
+
+// Whether a species that the leader isn't far ahead of is a reason to put this trait. If all that
+// the leader lacks is a separating answer, the trait has to be one that can give that.
+pub spec fn could_part(
+  guide: Guide,
+  said: [Answer],
+  ranks: [Rank],
+  trait: Int,
+  is_new: Bool,
+) -> Bool {
   any rival in ranks {
     not is_far_ahead(guide, said, ranks[0], rival)
-      and differ(guide, ranks[0].species, rival.species, trait)
+      and is_a_reason(guide, ranks[0], rival, trait, is_new)
       and (not has_lead(ranks[0], rival) or can_mismatch(guide, ranks[0].species, trait))
   }
 }
@@ -114,7 +130,8 @@ pub spec fn could_part(guide: Guide, said: [Answer], ranks: [Rank], trait: Int) 
 pub spec fn has_useful_question(guide: Guide, said: [Answer], ranks: [Rank]) -> Bool {
   ranks.size > 0 and not ranks[0].is_eliminated and any trait in 0..guide.traits.size {
     times_answered(said, trait) == 0
-      and (could_part(guide, said, ranks, trait) or not is_supported(guide, said, ranks[0].species))
+      and (could_part(guide, said, ranks, trait, is_new: true)
+        or not is_supported(guide, said, ranks[0].species))
   }
 }
 
@@ -127,19 +144,10 @@ pub spec fn asks_enough(guide: Guide, said: [Answer], ranks: [Rank], step: Step)
     :confirm(quote) =>
       quotes_unchecked(guide, said, quote) and not has_useful_question(guide, said, ranks)
     :conclude(_) => not has_useful_question(guide, said, ranks) and every at in 0..said.size {
-      not (is_unchecked(guide, said, at) and could_part(guide, said, ranks, said[at].trait))
+      not (is_unchecked(guide, said, at)
+        and could_part(guide, said, ranks, said[at].trait, is_new: false))
     }
   }
-}
-
-// Whether a rival could be a reason to ask about a trait for the first time, or else to confirm it.
-// No answer counts against a rarity that lists every value, but a new one may count against the
-// leader.
-pub spec fn is_a_reason(guide: Guide, leader: Rank, rival: Rank, trait: Int, is_new: Bool) -> Bool {
-  differ(guide, leader.species, rival.species, trait)
-    and (not rival.is_rare
-      or can_mismatch(guide, rival.species, trait)
-      or (is_new and rival.doubt <= leader.doubt))
 }
 
 // Nothing is asked or confirmed unless some species is a reason to, or the leader has no support

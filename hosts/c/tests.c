@@ -566,19 +566,13 @@ static birdid_Verdict logged_interview(const birdid_Guide *guide, const int64_t 
   }
 }
 
-static int question_count(const char *log) {
-  int count = 1;
-  for (; *log; log++) count += *log == ',';
-  return count;
-}
-
 static const int64_t shore_crow[] = {LARGER, SHORE, BLACK, BLACK, BLACK, BLACK, PLAIN};
 
 static void test_little_known_rarity_that_falls_behind(void) {
   birdid_Guide guide = guide_with_a_stray(RED);
   char log[400];
   EXPECT(records(logged_interview(&guide, shore_crow, log), SOOT_CROW));
-  EXPECT(!strcmp(log, "size, back, bill, confirm back"));
+  EXPECT(!strcmp(log, "size, back, head, confirm back"));  // NOTES.md has a question about the head.
 
   const int64_t harbor_gull[] = {LARGER, SHORE, GRAY, WHITE, PINK, YELLOW, DARK_TIPPED};
   EXPECT(records(logged_interview(&guide, harbor_gull, log), HARBOR_GULL));
@@ -586,7 +580,7 @@ static void test_little_known_rarity_that_falls_behind(void) {
 
   const int64_t frost_gull[] = {LARGER, SHORE, WHITE, WHITE, PINK, YELLOW, PLAIN};
   EXPECT(suspects(logged_interview(&guide, frost_gull, log), FROST_GULL));
-  EXPECT(question_count(log) == 6);
+  EXPECT(!strcmp(log, "size, back, head, legs, wings, confirm back"));
   birdid_drop_Guide(&guide);
 }
 
@@ -594,7 +588,7 @@ static void test_little_known_rarity_that_fits_as_well(void) {
   birdid_Guide guide = guide_with_a_stray(BLACK);
   char log[400];
   EXPECT(records(logged_interview(&guide, shore_crow, log), SOOT_CROW));
-  EXPECT(question_count(log) == 7 && !strstr(log, "confirm") && !strstr(log, "revisit"));
+  EXPECT(!strcmp(log, "size, back, head, bill, legs, place, wings"));
   birdid_drop_Guide(&guide);
 }
 
