@@ -42,6 +42,8 @@ These cover rough answers too. A slip is an answer that doesn't allow what the b
     way round.
 14. A rarity is never recorded while an answer that I've repeated stands against it. An answer stands
     while it's the latest about its trait.
+15. If I truly describe a bird in the table, with no limit, nothing is recorded where answering every
+    question twice would get a photograph of a possible rarity.
 
 ## Other rules that a user would notice
 - A changed answer is taken as a correction, unless it only widens an earlier sure one. It's only

@@ -7,7 +7,8 @@ import /core/guide { Guide, Table }
 import /core/verdicts { Verdict }
 import ./birds { told }
 import ./worlds {
-  all_values, little_known_table, patchy_table, random_table, rare_below, trait_count,
+  all_values, blurred, worded, little_known_table, patchy_table, random_table, rare_below,
+  trait_count,
 }
 
 // Runs an interview to its end. `reply` is given the question's number and its trait.
@@ -84,8 +85,12 @@ fn true_reply(edit rng: random.Rng, values: [Int]) -> Reply {
 
 test "an interview records as much as asking every question twice would" {
   var rng = random.new(4), recorded = 0
-  for round in 0..8000 {
-    var source = if round < 4000 { random_table(edit rng) } else { little_known_table(edit rng) }
+  for round in 0..12_000 {
+    var source = match round / 4000 {
+      0 => random_table(edit rng)
+      1 => little_known_table(edit rng)
+      else => patchy_table(edit rng)
+    }
 
     // A wide spread leaves many birds close to 90%, where the last question matters.
     for edit bird in source.species { bird.likelihoods[0] = rng.below(4.pow(1 + rng.below(6))) }
@@ -104,6 +109,33 @@ test "an interview records as much as asking every question twice would" {
   }
 
   expect recorded > 3000
+}
+
+test "nothing is recorded where answering every question twice would suspect a rarity" {
+  var rng = random.new(14), suspected = 0
+  for _ in 0..10_000 {
+    value_count = u16(3 + rng.below(3))
+    var source = patchy_table(edit rng, value_count)
+    for edit bird in source.species { bird.likelihoods[0] = rng.below(4.pow(1 + rng.below(6))) }
+
+    guide = Guide.new(source)
+    for bird in source.species {
+      known = List.filled_by(trait_count, trait => {
+        values = bird.shows[trait]
+        allowed = blurred(edit rng, values[rng.below(values.size)], value_count)
+        rough = worded(edit rng, allowed, value_count, is_sure: rng.below(6) > 0)
+        (trait, if rng.below(3) == 0 { rough } else { true_reply(edit rng, values) })
+      })
+
+      if verdict(guide, told(0, known + known)) is :request_photo(:possible_rarity(_)) {
+        (_, ending) = interview(guide, 0, (_, trait) => known[trait].1)
+        expect ending is :request_photo(_)
+        suspected += 1
+      }
+    }
+  }
+
+  expect suspected > 3000
 }
 
 test "a mistake that the volunteer insists on never eliminates the bird, or makes a false rarity" (
