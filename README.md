@@ -230,6 +230,9 @@ has given three different sure answers about that trait.
 - Nothing is asked or confirmed unless the leader differs in that trait from some species, other than a
   rarity that doesn't count in that way. The exception is a new question while no answer fits the leader.
   That the species is also close or likely enough to matter is only tested.
+- If every answer is true of a bird in the table, and a trait always gets the same reply, then an interview
+  that ends with no limit records nothing where giving those replies twice, with true ones to any other
+  questions, would get a photograph of a possible rarity.
 - An interview that follows the steps, from any conversation, and withdraws nothing, asks about no trait
   more than three times, so it ends. It ends with what `birdid_verdict` gives.
 
@@ -252,7 +255,7 @@ shares no memory with it in C is only tested.
 ## What's only tested
 
 - **Which question comes next,** and which of several answers is gone back to first. Every step of
-  15,000 random interviews, 10,000 of them with rough answers and 4,000 with limits, is compared with a
+  18,000 random interviews, 13,000 of them with rough answers and 4,000 with limits, is compared with a
   plain model (tests/model.tests), as are rankings and verdicts. Their tables have up to 7 species,
   5 traits of up to 5 values, and 3 seasons.
 - **That following the steps gathers enough evidence** to identify a bird, with simulated volunteers

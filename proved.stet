@@ -4,6 +4,7 @@ import ./birdid { add_answer, next_step, ranking, verdict, withdraw_answer }
 import ./core/answers { Answer, Conversation, Reply }
 import ./core/clues { gather }
 import ./core/guide { Guide }
+import ./proofs/full_answers { full_answers_suspect_no_more }
 import ./proofs/guesses { guess_gives_the_same_clues }
 import ./proofs/rewording { rewording_gives_the_same_clues }
 import ./rules
@@ -81,6 +82,37 @@ pub proof fn limit_only_cuts_short(guide: Guide, unlimited: Conversation, limite
   // A limit never prolongs an interview.
   claim if next_step(guide, unlimited) is :conclude(_) {
     next_step(guide, limited) == next_step(guide, unlimited)
+  }
+}
+
+// Two volunteers truly describe the same bird. One has no limit, and stops when the interview ends.
+// The other says it all twice, and may answer any other questions too.
+pub proof fn stopping_misses_no_rarity(
+  guide: Guide,
+  talk: Conversation,
+  full: Conversation,
+  bird: Int,
+) {
+  require talk.season == full.season, talk.limit == 0
+  require rules.is_valid(guide, talk), rules.is_valid(guide, full)
+  require rules.are_given_in_full(talk.answers, full.answers)
+  require guide.has_species(bird), rules.describe(guide, full.answers, bird)
+  claim if next_step(guide, talk) is :conclude(ending)
+      and verdict(guide, full) is :request_photo(:possible_rarity(_)) {
+    ending is :request_photo(_)
+  }
+
+  if next_step(guide, talk) is :conclude(ending) {
+    full_answers_suspect_no_more(
+      guide,
+      talk,
+      full,
+      bird,
+      ranking(guide, talk),
+      ranking(guide, full),
+      ending,
+      verdict(guide, full),
+    )
   }
 }
 

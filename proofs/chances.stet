@@ -9,7 +9,7 @@ import /rules {
 }
 
 // No list in code is longer than this.
-const most_species = 1 << 48
+pub const most_species = 1 << 48
 
 pub proof fn chance_is_a_fraction(guide: Guide, season: Int, doubts: [Int], species: Int) {
   require 0 <= species < doubts.size <= most_species
@@ -256,4 +256,71 @@ proof fn rival_adds_little(so_far: F64, next: F64, own: F64, cap: F64, count: In
   require 1 <= count <= 1_000_000_000, 0.0 <= own <= 1e19, own * 1e-11 <= cap, 1e-12 <= cap <= 1e19
   require 0.0 <= next <= cap, 0.0 <= so_far <= own + F64(count - 1) * cap * 1.01
   claim 0.0 <= so_far + next <= own + F64(count) * cap * 1.01
+}
+
+// More points against its rivals never lower the chance of a species that has none.
+pub proof fn chance_only_grows(guide: Guide, season: Int, doubts: [Int], more: [Int], bird: Int) {
+  require 0 <= bird < doubts.size <= most_species, more.size == doubts.size, more[bird] == 0
+  require every species in 0..doubts.size { 0 <= doubts[species] <= more[species] }
+  claim chance(guide, season, doubts, bird) <= chance(guide, season, more, bird)
+
+  prove least(doubts) == 0 and least(more) == 0
+  prove every species in 0..doubts.size {
+    weight(guide, season, more, species) <= weight(guide, season, doubts, species)
+  } by {
+    odds_only_fall(doubts[species], more[species])
+    product_is_monotonic(
+      likelihood(guide, season, species),
+      odds(more[species]),
+      odds(doubts[species]),
+    )
+  }
+
+  total_only_falls(guide, season, doubts, more, doubts.size)
+  total_is_in_range(guide, season, doubts)
+  total_is_in_range(guide, season, more)
+  quotient_is_monotonic(
+    weight(guide, season, doubts, bird),
+    total_weight(guide, season, more, doubts.size),
+    total_weight(guide, season, doubts, doubts.size),
+  )
+}
+
+proof fn odds_only_fall(points: Int, more: Int) {
+  require 0 <= points <= more
+  claim odds(more) <= odds(points)
+
+  if more > points { odds_only_fall(points, more - 1) }
+}
+
+proof fn product_is_monotonic(factor: F64, smaller: F64, larger: F64) {
+  require 0.5 <= factor <= 1e19, 0.0 <= smaller <= larger <= 1.0
+  claim factor * smaller <= factor * larger
+}
+
+proof fn quotient_is_monotonic(part: F64, smaller: F64, larger: F64) {
+  require 0.0 <= part <= 1e19, 0.5 <= smaller <= larger <= 1e37
+  claim part / larger <= part / smaller
+}
+
+proof fn total_only_falls(guide: Guide, season: Int, doubts: [Int], more: [Int], count: Int) {
+  require 0 <= count <= most_species
+  require every species in 0..count {
+    weight(guide, season, more, species) <= weight(guide, season, doubts, species)
+  }
+
+  claim 0.0
+    <= total_weight(guide, season, more, count)
+    <= total_weight(guide, season, doubts, count)
+
+  if count > 0 {
+    total_only_falls(guide, season, doubts, more, count - 1)
+    total_holds_each(guide, season, doubts, count - 1)
+    sum_is_monotonic(
+      total_weight(guide, season, more, count - 1),
+      weight(guide, season, more, count - 1),
+      total_weight(guide, season, doubts, count - 1),
+      weight(guide, season, doubts, count - 1),
+    )
+  }
 }

@@ -163,3 +163,26 @@ pub spec fn asks_for_a_reason(guide: Guide, said: [Answer], ranks: [Rank], step:
     :revisit(_) | :conclude(_) => true
   }
 }
+
+// Whether every answer about a trait gives the same reply.
+pub spec fn is_steady(said: [Answer]) -> Bool {
+  every one in said {
+    every other in said { one.trait != other.trait or one.reply == other.reply }
+  }
+}
+
+// Whether the full answers say all that these do, and perhaps more, and say everything twice.
+pub spec fn are_given_in_full(said: [Answer], full: [Answer]) -> Bool {
+  is_steady(full)
+    and (every answer in said {
+      any same in full { same.trait == answer.trait and same.reply == answer.reply }
+    })
+    and every at in 0..full.size {
+      not stands(full, at) or any before in 0..at { full[before].trait == full[at].trait }
+    }
+}
+
+// Whether every answer is true of this species.
+pub spec fn describe(guide: Guide, said: [Answer], species: Int) -> Bool {
+  every answer in said { not mismatches(guide, answer, species) }
+}
