@@ -175,8 +175,6 @@ fn fits_better(guide: Guide, clues: [Clue], rarity: Rank, common: Rank) -> Bool 
       speaks_for(guide, clues[before], rarity.species, common.species)
     }
 
-    invariant not two_clues_speak_for(guide, clues[..at], rarity.species, common.species)
-
     if guide.lists_every_value(common.species, clue.trait)
         and clue.is_sighting_of(guide, rarity.species) {
       if is_second { return true }

@@ -269,11 +269,6 @@ pub proof fn chance_only_grows(guide: Guide, season: Int, doubts: [Int], more: [
     weight(guide, season, more, species) <= weight(guide, season, doubts, species)
   } by {
     odds_only_fall(doubts[species], more[species])
-    product_is_monotonic(
-      likelihood(guide, season, species),
-      odds(more[species]),
-      odds(doubts[species]),
-    )
   }
 
   total_only_falls(guide, season, doubts, more, doubts.size)
@@ -291,11 +286,6 @@ proof fn odds_only_fall(points: Int, more: Int) {
   claim odds(more) <= odds(points)
 
   if more > points { odds_only_fall(points, more - 1) }
-}
-
-proof fn product_is_monotonic(factor: F64, smaller: F64, larger: F64) {
-  require 0.5 <= factor <= 1e19, 0.0 <= smaller <= larger <= 1.0
-  claim factor * smaller <= factor * larger
 }
 
 proof fn quotient_is_monotonic(part: F64, smaller: F64, larger: F64) {

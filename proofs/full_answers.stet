@@ -49,14 +49,9 @@ pub proof fn full_answers_suspect_no_more(
 
   if ending is :record_species(recorded) and rules.is_rare(guide, recorded, talk.season) {
     recorded_rarity_stays(guide, talk, full, bird, ranks, full_ranks)
-    prove not rules.mismatches_a_repeat(guide, full.answers, bird)
   } else if ending is not :request_photo(_) {
     all_differences_are_asked(guide, talk, ranks)
     no_rarity_is_suspected(guide, talk, full, bird, full_ranks)
-    prove not (full_ranks[0].is_rare
-        and rules.is_clear(guide, full.answers, full_ranks, full_ranks[0])) by {
-      prove not rules.is_suspect(guide, full.answers, full_ranks, full_ranks[0])
-    }
   }
 }
 
@@ -97,10 +92,9 @@ proof fn no_rarity_is_suspected(
   claim every rank in full_ranks { not rules.is_suspect(guide, full.answers, full_ranks, rank) }
 
   best_fits_stay(guide, talk.answers, full.answers, bird)
-  prove any common in 0..guide.species.size {
-    not rules.is_rare(guide, common, talk.season) and points(guide, talk.answers, common) == 0
-  }
 
+  // The bird is common, or is explained away by one that is. Only a rarity with no points could fit
+  // better.
   prove any rank in full_ranks { not rank.is_rare and rank.doubt == 0 }
   prove every rank in full_ranks {
     every common in 0..guide.species.size {
@@ -126,7 +120,6 @@ proof fn best_fits_stay(guide: Guide, said: [Answer], full: [Answer], bird: Int)
   }
 
   points_only_grow(guide, said, full, bird)
-  no_points_is_no_mismatch(guide, full, bird)
 }
 
 proof fn best_fit_stays(guide: Guide, said: [Answer], full: [Answer], bird: Int, species: Int) {
@@ -135,16 +128,15 @@ proof fn best_fit_stays(guide: Guide, said: [Answer], full: [Answer], bird: Int,
   claim (points(guide, said, species) == 0) == (points(guide, full, species) == 0)
 
   points_only_grow(guide, said, full, bird)
-  points_only_grow(guide, said, full, species)
   no_points_is_no_mismatch(guide, full, bird)
   no_points_is_no_mismatch(guide, said, species)
-  no_points_is_no_mismatch(guide, full, species)
   prove every answer in full {
     if points(guide, said, species) == 0 { not rules.mismatches(guide, answer, species) }
   } by {
     if said.find_where(given => given.trait == answer.trait) is some(at) {
       same_reply_is_the_same(guide, said[at], answer)
     } else if points(guide, said, species) == 0 {
+      // The trait wasn't asked, so this species shows just what the bird does.
       prove not rules.differ(guide, bird, species, answer.trait)
     }
   }
@@ -174,11 +166,8 @@ proof fn nothing_more_speaks(
       }
     }
   } by {
-    prove rules.differ(guide, rarity, common, full[at].trait)
     if said.find_last_where(given => given.trait == full[at].trait) is some(place) {
-      same_reply_is_the_same(guide, said[place], full[at])
       nobody_steady_guesses(guide, said, place)
-      prove rules.speaks_for(guide, said, place, rarity, common)
     }
   }
 }
@@ -255,13 +244,6 @@ proof fn points_only_grow(guide: Guide, said: [Answer], full: [Answer], species:
   prove every trait: Int {
     rules.points_about(guide, said, trait, species)
       <= rules.points_about(guide, full, trait, species)
-  } by {
-    if said.find_last_where(answer => answer.trait == trait) is some(place)
-        and full.find_last_where(answer => answer.trait == trait) is some(at) {
-      same_reply_is_the_same(guide, said[place], full[at])
-      prove rules.stands(full, at)
-      prove if rules.is_sure(full[at]) { rules.is_repeated(guide, full, at) }
-    }
   }
 }
 
@@ -273,10 +255,6 @@ proof fn no_points_is_no_mismatch(guide: Guide, said: [Answer], species: Int) {
   prove every answer in said {
     if rules.mismatches(guide, answer, species) {
       rules.points_about(guide, said, answer.trait, species) > 0
-    }
-  } by {
-    if said.find_last_where(same => same.trait == answer.trait) is some(at) {
-      same_reply_is_the_same(guide, answer, said[at])
     }
   }
 }
