@@ -1,11 +1,6 @@
 # Notes
 
 ## Open questions about the spec
-- Should a limit cut off a revisit? The ticket that added limits says that the next step concludes at
-  the limit, and doesn't mention rule 5, which puts a sure answer against the leader again first. I kept
-  rule 5, so an interview can run past its limit, by revisits alone. In winter, with a limit of 3,
-  "larger", "back black" and "head white" get a fourth question, about the back. A server that needs a
-  hard stop can call `birdid_verdict` instead of asking it.
 - Is the bill in the ticket's case 7 a slip for the head? The case has the Soot Crow asked "its size,
   back and bill", but the ticket also leaves questions scored as they are. The head parts the crow from
   the same gulls and is easier to observe, so it's the third question, as it was before. I kept the
@@ -28,8 +23,9 @@ These cover rough answers too. A slip is an answer that doesn't allow what the b
    doesn't crash the count's server. A malformed call, such as one with a reply whose `kind` doesn't
    exist, needs the guard `birdid_TRY`, or it aborts the server. README.md lists the three aborts.
 7. A sure answer that I haven't repeated, and that shares no value with each of two different sure
-   answers that I gave earlier about its trait, counts for just what an unsure answer would.
-   That's so even if it narrows down a guess.
+   answers that I gave earlier about its trait, counts for just what an unsure answer would, while
+   it's the latest. That's so even if it narrows down a guess. When a later answer is judged a repeat or
+   a guess, it's still one of the earlier sure answers.
 8. Rewording an answer so that it allows the same values never changes the ranking, the verdict or
    what I'm asked next.
 9. However I widen, narrow or shift my answers, the interview asks about no trait more than three
@@ -60,16 +56,16 @@ These cover rough answers too. A slip is an answer that doesn't allow what the b
 - A rarity that differs from another species in only one trait is never recorded. Nor is one whose
   known traits can't separate it from each other species. In a table of one species there's nothing
   to separate it from, so any answer that fits records it.
-- A rarity that the answers don't tell apart from a common species is recorded as that species, or
-  in its group, once the questions that could part them have been asked.
-- A likelihood of 0 counts as 0.5, so a bird can turn up out of season.
+- A rarity that fits no better than a common species can be recorded as that species, or in its group.
+  With no limit, the questions that could part them come first. At a limit, or from `birdid_verdict`,
+  they may not have been asked, and the verdict doesn't say so.
 - A tie between species goes to the better fit, and then to the table's order. One between questions
   goes to the easier, and then to the table's order, and scores within a billionth count as a tie.
   One between groups goes to the first that the leader lists.
-- A repeated answer is two answers, and each is withdrawn by its own id. A withdrawn id is forgotten,
-  so a message that's delivered again after that is taken as new.
+- A repeated answer is two answers, and each is withdrawn by its own id.
 - A species lists at least one value for every trait, and lists them all if the trait isn't known.
 - A trait has at most 65,535 values. There's no other limit on the table's size, or on a list's.
 - A negative limit is reported after an unknown season, and before anything wrong with an answer.
-- A server that gives only plain answers and sets no limit needs only recompiling, and no step ever
-  needs freeing.
+- A server from before limits and rough answers has to be recompiled, and has to leave `limit` 0. So it
+  needs a change too if it fills in a conversation that it hasn't zeroed, or if it initializes one by
+  position and compiles with `-Wextra -Werror`.

@@ -67,8 +67,14 @@ or `birdid_withdraw_answer`, its answers are the library's copy, which `birdid_d
 A conversation's `limit` is how many answers the volunteer has time for, as in
 `{.season = SUMMER, .limit = 10}`. Save it with the rest, and change it whenever you like. It's 0 for
 none, which is what an initializer that leaves it out gives, and a negative one is refused as
-`negative_limit`. **A `revisit` can still come after the limit** (see below). To stop regardless, call
-`birdid_verdict`.
+`negative_limit`. If you fill in a conversation field by field, zero it first or set `limit` too, since
+junk there is taken for a limit. **A `revisit` can still come after the limit** (see below). To stop
+regardless, call `birdid_verdict`. Either way of stopping early can get a rarity recorded as a common
+species, with no slip and no warning, since the questions that would part them may not have been asked.
+
+An answer is refused if the conversation already has its `id`, so a message that's delivered twice counts
+once. But a withdrawn id is forgotten. If that message comes again it's taken as new, and can override
+its own correction or count as a repeat, so the server has to remember which ids it has withdrawn.
 
 A rough reply is `sure_one_of`, `sure_none_of`, `unsure_one_of` or `unsure_none_of`, and holds a list
 of values, as in `{.kind = birdid_Reply_sure_one_of, .sure_one_of = {values, 2, 0}}`. The list is
@@ -127,6 +133,8 @@ build it again from the answers that you saved.
 - **Points.** The latest answer about a trait counts against each species that it doesn't fit: 1
   point if it's unsure, 2 if it's sure, and 3 if it's a repeat. Each point divides the species'
   seasonal likelihood by 4, and 4 points eliminate it. To rule out two values, one answer names both.
+- **A likelihood of 0** counts as 0.5, so a bird can turn up out of season. That's so on any scale, so the
+  scale matters: the larger the table's numbers, the more it takes to record a species that has a 0.
 - **A repeat** is a sure answer that allows every value that some earlier sure answer about its trait
   allowed. So "pink or red" repeats "pink", but "pink" doesn't repeat "pink or red".
 - **A guess** is a sure answer that isn't a repeat, and shares no value with each of two different
@@ -172,6 +180,10 @@ A mistake that's repeated counts as two. It never eliminates the bird or makes a
 the wrong common species or group recorded: say twice that a Harbor Gull had yellow legs, and it's a
 Field Gull. That's the price of recording common species that differ in only one trait.
 
+One trait is worth at most 3 points, which is a factor of 64. So a common species never reaches 90%, and
+is never recorded as itself, if one that differs from it in only one trait is over 7.1 times as likely
+(64 / 9). It gets its group or a photograph instead.
+
 ## What's proved
 
 These hold for every table and conversation, with plain or rough answers. The claims are in
@@ -202,7 +214,8 @@ The *leader* is the first species in the ranking.
 - If the bird is a common species and at most one answer is wrong, it's never recorded as another
   species, or in a group that it isn't in. A wrong answer that repeats an earlier wrong one counts as
   two. **A rare bird has no such promise.** Even with no wrong answer, it can be recorded as a common
-  species, or in that one's group, if what marks it out wasn't seen, or the interview was cut short.
+  species, or in that one's group, if what marks it out wasn't seen, the interview was cut short, or
+  the common species could show all that was seen and fewer than two traits make the rarity fit better.
 - It records a species, records a group or requests a photograph exactly when "How it decides" says
   to, provided that the leader isn't eliminated and an answer fits it. Otherwise it's a photograph.
   That the group is the smallest, and that a rarity it names is the likeliest, are only tested.
@@ -230,9 +243,9 @@ has given three different sure answers about that trait.
 - Nothing is asked or confirmed unless the leader differs in that trait from some species, other than a
   rarity that doesn't count in that way. The exception is a new question while no answer fits the leader.
   That the species is also close or likely enough to matter is only tested.
-- If every answer is true of a bird in the table, and a trait always gets the same reply, then an interview
-  that ends with no limit records nothing where giving those replies twice, with true ones to any other
-  questions, would get a photograph of a possible rarity.
+- If every answer is true of a bird in the table, and a trait always gets the same reply, then an
+  interview that ends with no limit records nothing where giving those replies twice, and true ones twice
+  to any other questions, would get a photograph of a possible rarity.
 - An interview that follows the steps, from any conversation, and withdraws nothing, asks about no trait
   more than three times, so it ends. It ends with what `birdid_verdict` gives.
 

@@ -110,3 +110,7 @@ The numbers go on from the review above.
     field by field, in memory that it hasn't zeroed, now has junk for a limit. Bytes of 0xFF get it refused
     as `negative_limit`, and a small number would cut interviews short with no warning. One that initializes
     it by position, as 9468aa4's tests.c does, no longer compiles with `-Wextra -Werror`.
+
+## What the owner decided
+Cases 1, 7, 8 and 9 led to the call that copies a conversation, and to new rules on little-known species
+and repeated answers, which README.md gives. The other cases stay as they are.

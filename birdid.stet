@@ -112,7 +112,8 @@ export fn ranking(guide: Guide, conversation: Conversation) -> List<Rank> fails 
   ranks
 }
 
-// Returns what to do if there will be no more answers, as when the volunteer leaves early.
+// Returns what to do if there will be no more answers, as when the volunteer leaves early. A rarity
+// that the answers so far don't mark out can be recorded as a common species.
 export fn verdict(guide: Guide, conversation: Conversation) -> Verdict fails Problem {
   claim terminates
   claim succeeds == rules.is_valid(guide, conversation)

@@ -34,7 +34,7 @@ pub fn withdrawal_leaves_no_trace(
   proof_only(identical(one, other))
 }
 
-// One volunteer gives a sure answer that's a guess. Another says all the same
+// One volunteer gives a guess as their latest answer about a trait. Another says all the same
 // things, but is unsure of that one.
 pub proof fn guess_counts_as_unsure(
   guide: Guide,

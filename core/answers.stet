@@ -17,7 +17,8 @@ pub type Reply =
 
 pub data Answer {
   // Any number that no other answer in the conversation has, such as the id of its message. A
-  // message that's delivered twice is then refused, and can't pass for a confirmation.
+  // message that's delivered twice is then refused, unless its answer has been withdrawn. A
+  // withdrawn id is forgotten, so that message would be taken as new, and could count as a repeat.
   id: Int,
   trait: Int,
   reply: Reply,
@@ -31,7 +32,8 @@ pub data Conversation {
   season: Int,
   answers: List<Answer>,
   // How many answers the volunteer has time for, or 0 for no limit. The server may change it at any
-  // time.
+  // time, and has to set or zero it. A limit can end an interview before the questions that would
+  // tell a rarity from a common species.
   limit: Int = 0,
 }
 

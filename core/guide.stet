@@ -16,7 +16,8 @@ pub data Trait {
 pub data Species {
   // For each trait, the values that this species can show. There are several if it varies.
   shows: List<List<Int>>,
-  // For each season, how often it's seen, on any scale, such as reports in 10,000 visits.
+  // For each season, how often it's seen, such as reports in 10,000 visits. The scale matters,
+  // because 0 counts as 0.5 on every scale.
   likelihoods: List<Int>,
   // The broader groups that it belongs to, by any numbers that the caller likes.
   groups: List<Int>,
