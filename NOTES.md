@@ -1,11 +1,5 @@
 # Notes
 
-## Open questions about the spec
-- Is the bill in the ticket's case 7 a slip for the head? The case has the Soot Crow asked "its size,
-  back and bill", but the ticket also leaves questions scored as they are. The head parts the crow from
-  the same gulls and is easier to observe, so it's the third question, as it was before. I kept the
-  scoring. It's still 4 questions, and the crow is recorded.
-
 ## Rules that must always hold
 These cover rough answers too. A slip is an answer that doesn't allow what the bird really showed.
 

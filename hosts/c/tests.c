@@ -572,7 +572,7 @@ static void test_little_known_rarity_that_falls_behind(void) {
   birdid_Guide guide = guide_with_a_stray(RED);
   char log[400];
   EXPECT(records(logged_interview(&guide, shore_crow, log), SOOT_CROW));
-  EXPECT(!strcmp(log, "size, back, head, confirm back"));  // NOTES.md has a question about the head.
+  EXPECT(!strcmp(log, "size, back, head, confirm back"));
 
   const int64_t harbor_gull[] = {LARGER, SHORE, GRAY, WHITE, PINK, YELLOW, DARK_TIPPED};
   EXPECT(records(logged_interview(&guide, harbor_gull, log), HARBOR_GULL));
