@@ -16,6 +16,9 @@ static void expect(bool is_true, int line, const char *text) {
   exit(1);
 }
 
+// The blocks that the library holds, and how many of them a test had to leave unfreed.
+static _Atomic long blocks_in_use, blocks_abandoned;
+
 static void test_bad_table(void) {
   birdid_Table table = birds;
   table.season_count = 3;
@@ -97,14 +100,17 @@ static void test_malformed_replies(const birdid_Guide *guide) {
 
 // A pointer into the list that's being edited stops the call, but a copy is just refused.
 static void test_answer_from_the_conversation(const birdid_Guide *guide) {
+  long blocks_before = blocks_in_use;
   birdid_Conversation talk = {.season = SUMMER};
   birdid_Answer answer = sure(1, LEGS, PINK);
   EXPECT(birdid_add_answer(guide, &talk, &answer).kind == birdid_NothingOrProblem_ok);
 
+  // The conversation mustn't be freed once a call has stopped in it, so its blocks are written off.
+  blocks_abandoned += blocks_in_use - blocks_before;
+
   answer = talk.answers.data[0];
   expect_refusal(birdid_add_answer(guide, &talk, &answer), birdid_Problem_repeated_id);
   EXPECT(birdid_TRY(NULL, birdid_add_answer(guide, &talk, &talk.answers.data[0])) != birdid_RETURNED);
-  birdid_drop_Conversation(&talk);
 }
 
 static void test_guard_sample(const birdid_Guide *guide) {
@@ -396,16 +402,18 @@ static void test_bad_lists(const birdid_Guide *guide) {
   for (size_t kind = 0; kind < COUNT(kinds); kind++) {
     for (size_t at = 0; at < COUNT(cases); at++) {
       birdid_Answer saved[] = {{1, WINGS, NONE_OF(BARRED)}, {2, WINGS, listing(kinds[kind], cases[at].values)}};
-      birdid_Conversation before = {.season = WINTER, .answers = {saved, 1, 0}}, talk = before;
-      expect_refusal(birdid_add_answer(guide, &talk, &saved[1]), cases[at].problem);
-      EXPECT(talk.answers.size == 1);
-      expect_same_ranking(guide, &talk, &before);
-      birdid_drop_Conversation(&talk);
-
       birdid_Conversation built = {.season = WINTER, .answers = LIST(saved)};
       EXPECT(birdid_ranking(guide, &built).kind == birdid_RankListOrProblem_failed);
       EXPECT(birdid_verdict(guide, &built).kind == birdid_VerdictOrProblem_failed);
       EXPECT(birdid_next_step(guide, &built).kind == birdid_StepOrProblem_failed);
+
+      birdid_Conversation talk = {.season = WINTER, .answers = {saved, 1, 0}};
+      birdid_Conversation before = birdid_copy_conversation(&talk);
+      expect_refusal(birdid_add_answer(guide, &talk, &saved[1]), cases[at].problem);
+      EXPECT(talk.answers.size == 1);
+      expect_same_ranking(guide, &talk, &before);
+      birdid_drop_Conversation(&talk);
+      birdid_drop_Conversation(&before);
     }
   }
 }
@@ -890,8 +898,6 @@ static void test_threads_share_a_guide(birdid_Guide *guide) {
   for (size_t at = 0; at < COUNT(threads); at++) EXPECT(pthread_join(threads[at], NULL) == 0);
 }
 
-static _Atomic long blocks_in_use;
-
 static void *counted(void *block) {
   blocks_in_use++;
   return block;
@@ -950,8 +956,8 @@ int main(void) {
   test_threads_share_a_guide(&made.ok);
 
   // No test frees a step, so this shows that none needs it.
-  EXPECT(blocks_in_use > 0);
+  EXPECT(blocks_in_use > blocks_abandoned);
   birdid_drop_Guide(&made.ok);
-  EXPECT(blocks_in_use == 0);
+  EXPECT(blocks_in_use == blocks_abandoned);
   puts("The C tests passed.");
 }
