@@ -19,6 +19,22 @@ static void expect(bool is_true, int line, const char *text) {
 // The blocks that the library holds, and how many of them a test had to leave unfreed.
 static _Atomic long blocks_in_use, blocks_abandoned;
 
+#define NOT_SEEN ((birdid_Reply){.kind = birdid_Reply_not_seen})
+#define SURE(value) ((birdid_Reply){.kind = birdid_Reply_sure, .sure = value})
+#define UNSURE(value) ((birdid_Reply){.kind = birdid_Reply_unsure, .unsure = value})
+#define ROUGHLY(form, ...) ((birdid_Reply){.kind = birdid_Reply_##form, .form = INTS(__VA_ARGS__)})
+#define ONE_OF(...) ROUGHLY(sure_one_of, __VA_ARGS__)
+#define NONE_OF(...) ROUGHLY(sure_none_of, __VA_ARGS__)
+
+static bool is_done(birdid_NothingOrProblem outcome) { return outcome.kind == birdid_NothingOrProblem_ok; }
+
+// Adds an answer, and returns its id, which is 1 for the first and then one more than the latest's.
+static int64_t say(const birdid_Guide *guide, birdid_Conversation *talk, int64_t trait, birdid_Reply reply) {
+  int64_t id = talk->answers.size ? talk->answers.data[talk->answers.size - 1].id + 1 : 1;
+  EXPECT(is_done(birdid_add_answer(guide, talk, &(birdid_Answer){id, trait, reply})));
+  return id;
+}
+
 static void test_bad_table(void) {
   birdid_Table table = birds;
   table.season_count = 3;
@@ -29,10 +45,6 @@ static void test_bad_table(void) {
   made = birdid_Guide_new(&(birdid_Table){0});
   EXPECT(made.kind == birdid_GuideOrBadTable_failed);
   EXPECT(made.failed.kind == birdid_BadTable_no_species);
-}
-
-static birdid_Answer sure(int64_t id, int64_t trait, int64_t value) {
-  return (birdid_Answer){.id = id, .trait = trait, .reply = {.kind = birdid_Reply_sure, .sure = value}};
 }
 
 static void expect_same_ranking(const birdid_Guide *guide, const birdid_Conversation *one,
@@ -50,14 +62,14 @@ static void expect_same_ranking(const birdid_Guide *guide, const birdid_Conversa
 
 // The server builds a conversation from answers that it saved, and carries on with it.
 static void test_saved_conversation(const birdid_Guide *guide) {
-  birdid_Answer saved[] = {sure(71, SIZE, LARGER), sure(72, BACK, BLACK), sure(73, HEAD, WHITE)};
+  birdid_Answer saved[] = {{71, SIZE, SURE(LARGER)}, {72, BACK, SURE(BLACK)}, {73, HEAD, SURE(WHITE)}};
   birdid_Conversation talk = {.season = WINTER, .answers = LIST(saved)};
 
   birdid_StepOrProblem next = birdid_next_step(guide, &talk);
   EXPECT(next.kind == birdid_StepOrProblem_ok && next.ok.kind == birdid_Step_revisit);
   EXPECT(next.ok.revisit.trait == BACK && next.ok.revisit.value == BLACK && next.ok.revisit.id == 72);
 
-  EXPECT(birdid_withdraw_answer(&talk, 72).kind == birdid_NothingOrProblem_ok);
+  EXPECT(is_done(birdid_withdraw_answer(&talk, 72)));
   EXPECT(saved[1].id == 72);  // The library edits its own copy.
 
   birdid_Answer without[] = {saved[0], saved[2]};
@@ -71,8 +83,8 @@ static void expect_refusal(birdid_NothingOrProblem outcome, int problem) {
 
 static void test_bad_answers(const birdid_Guide *guide) {
   birdid_Conversation talk = {.season = SUMMER};
-  birdid_Answer good = sure(1, LEGS, PINK), no_trait = sure(2, INT64_MIN, 0), no_value = sure(3, LEGS, INT64_MAX);
-  EXPECT(birdid_add_answer(guide, &talk, &good).kind == birdid_NothingOrProblem_ok);
+  birdid_Answer good = {1, LEGS, SURE(PINK)}, no_trait = {2, INT64_MIN, SURE(0)}, no_value = {3, LEGS, SURE(INT64_MAX)};
+  EXPECT(is_done(birdid_add_answer(guide, &talk, &good)));
 
   expect_refusal(birdid_add_answer(guide, &talk, &good), birdid_Problem_repeated_id);
   expect_refusal(birdid_add_answer(guide, &talk, &no_trait), birdid_Problem_unknown_trait);
@@ -102,22 +114,21 @@ static void test_malformed_replies(const birdid_Guide *guide) {
 static void test_answer_from_the_conversation(const birdid_Guide *guide) {
   long blocks_before = blocks_in_use;
   birdid_Conversation talk = {.season = SUMMER};
-  birdid_Answer answer = sure(1, LEGS, PINK);
-  EXPECT(birdid_add_answer(guide, &talk, &answer).kind == birdid_NothingOrProblem_ok);
+  say(guide, &talk, LEGS, SURE(PINK));
 
   // The conversation mustn't be freed once a call has stopped in it, so its blocks are written off.
   blocks_abandoned += blocks_in_use - blocks_before;
 
-  answer = talk.answers.data[0];
+  birdid_Answer answer = talk.answers.data[0];
   expect_refusal(birdid_add_answer(guide, &talk, &answer), birdid_Problem_repeated_id);
   EXPECT(birdid_TRY(NULL, birdid_add_answer(guide, &talk, &talk.answers.data[0])) != birdid_RETURNED);
 }
 
 static void test_guard_sample(const birdid_Guide *guide) {
   birdid_Conversation talk = {.season = SUMMER};
-  birdid_Answer answer = sure(1, LEGS, PINK);
+  birdid_Answer answer = {1, LEGS, SURE(PINK)};
   birdid_NothingOrProblem outcome;
-  EXPECT(try_add_answer(guide, &talk, &answer, &outcome) && outcome.kind == birdid_NothingOrProblem_ok);
+  EXPECT(try_add_answer(guide, &talk, &answer, &outcome) && is_done(outcome));
   EXPECT(try_add_answer(guide, &talk, &answer, &outcome));
   expect_refusal(outcome, birdid_Problem_repeated_id);
   birdid_drop_Conversation(&talk);
@@ -127,21 +138,18 @@ static void test_guard_sample(const birdid_Guide *guide) {
   EXPECT(!try_add_answer(guide, &talk, &answer, &outcome));
 }
 
-static void tell(const birdid_Guide *guide, birdid_Conversation *talk, birdid_Answer answer) {
-  EXPECT(birdid_add_answer(guide, talk, &answer).kind == birdid_NothingOrProblem_ok);
-}
-
-// A Frost Gull, from a volunteer who gives these answers about its back before saying white.
+// A Frost Gull, from a volunteer who gives these answers about its back before saying white. The ids
+// are out of order, since it's the answers' own order that counts.
 static birdid_Conversation frost_gull_after(const birdid_Guide *guide, birdid_Answer *backs, size_t count) {
   birdid_Conversation talk = {.season = WINTER};
-  tell(guide, &talk, sure(10, SIZE, LARGER));
-  tell(guide, &talk, backs[0]);
-  tell(guide, &talk, sure(11, HEAD, WHITE));
-  for (size_t at = 1; at < count; at++) tell(guide, &talk, backs[at]);
-  tell(guide, &talk, sure(12, BACK, WHITE));
-  tell(guide, &talk, sure(13, LEGS, PINK));
-  tell(guide, &talk, sure(14, WINGS, PLAIN));
-  tell(guide, &talk, sure(15, WINGS, PLAIN));
+  EXPECT(is_done(birdid_add_answer(guide, &talk, &(birdid_Answer){30, SIZE, SURE(LARGER)})));
+  EXPECT(is_done(birdid_add_answer(guide, &talk, &backs[0])));
+  say(guide, &talk, HEAD, SURE(WHITE));
+  for (size_t at = 1; at < count; at++) EXPECT(is_done(birdid_add_answer(guide, &talk, &backs[at])));
+  say(guide, &talk, BACK, SURE(WHITE));
+  say(guide, &talk, LEGS, SURE(PINK));
+  say(guide, &talk, WINGS, SURE(PLAIN));
+  say(guide, &talk, WINGS, SURE(PLAIN));
   return talk;
 }
 
@@ -169,15 +177,15 @@ static bool records(birdid_Verdict verdict, int64_t bird) {
 
 // Values that were withdrawn, or unsure, don't make a guess of a later one.
 static void test_not_a_guess(const birdid_Guide *guide) {
-  birdid_Answer backs[] = {sure(1, BACK, BLACK), sure(2, BACK, RED)};
+  birdid_Answer backs[] = {{20, BACK, SURE(BLACK)}, {10, BACK, SURE(RED)}};
   birdid_Conversation withdrawn = frost_gull_after(guide, backs, COUNT(backs));
-  EXPECT(birdid_withdraw_answer(&withdrawn, 2).kind == birdid_NothingOrProblem_ok);
+  EXPECT(is_done(birdid_withdraw_answer(&withdrawn, 10)));
   EXPECT(records(conclusion(guide, &withdrawn), FROST_GULL));
   EXPECT(rank_of(guide, &withdrawn, HARBOR_GULL).doubt == 5);
   EXPECT(per_mille(rank_of(guide, &withdrawn, FROST_GULL)) == 914);
 
-  backs[0].reply = (birdid_Reply){.kind = birdid_Reply_unsure, .unsure = BLACK};
-  backs[1].reply = (birdid_Reply){.kind = birdid_Reply_unsure, .unsure = RED};
+  backs[0].reply = UNSURE(BLACK);
+  backs[1].reply = UNSURE(RED);
   birdid_Conversation hunches = frost_gull_after(guide, backs, COUNT(backs));
   EXPECT(records(conclusion(guide, &hunches), FROST_GULL));
   expect_same_ranking(guide, &hunches, &withdrawn);
@@ -187,7 +195,7 @@ static void test_not_a_guess(const birdid_Guide *guide) {
 
 // A third or a fourth sure value is worth 1 point, until it's repeated.
 static void test_guess(const birdid_Guide *guide) {
-  birdid_Answer backs[] = {sure(1, BACK, BLACK), sure(2, BACK, RED), sure(3, BACK, YELLOW)};
+  birdid_Answer backs[] = {{20, BACK, SURE(BLACK)}, {10, BACK, SURE(RED)}, {1, BACK, SURE(YELLOW)}};
   for (size_t count = 2; count <= 3; count++) {
     birdid_Conversation talk = frost_gull_after(guide, backs, count);
     birdid_Verdict verdict = conclusion(guide, &talk);
@@ -197,23 +205,11 @@ static void test_guess(const birdid_Guide *guide) {
     EXPECT(rank_of(guide, &talk, FROST_GULL).doubt == 0 && per_mille(rank_of(guide, &talk, FROST_GULL)) == 726);
     EXPECT(rank_of(guide, &talk, HARBOR_GULL).doubt == 4 && rank_of(guide, &talk, SOOT_CROW).doubt == 5);
 
-    tell(guide, &talk, sure(20, BACK, WHITE));
+    say(guide, &talk, BACK, SURE(WHITE));
     EXPECT(records(conclusion(guide, &talk), FROST_GULL));
     EXPECT(rank_of(guide, &talk, HARBOR_GULL).doubt == 6 && per_mille(rank_of(guide, &talk, FROST_GULL)) == 977);
     birdid_drop_Conversation(&talk);
   }
-}
-
-#define PLAINLY(value) ((birdid_Reply){.kind = birdid_Reply_sure, .sure = value})
-#define ROUGHLY(form, ...) ((birdid_Reply){.kind = birdid_Reply_##form, .form = INTS(__VA_ARGS__)})
-#define ONE_OF(...) ROUGHLY(sure_one_of, __VA_ARGS__)
-#define NONE_OF(...) ROUGHLY(sure_none_of, __VA_ARGS__)
-
-// Returns the new answer's id.
-static int64_t say(const birdid_Guide *guide, birdid_Conversation *talk, int64_t trait, birdid_Reply reply) {
-  int64_t id = talk->answers.size ? talk->answers.data[talk->answers.size - 1].id + 1 : 100;
-  tell(guide, talk, (birdid_Answer){.id = id, .trait = trait, .reply = reply});
-  return id;
 }
 
 static birdid_Rank leader(const birdid_Guide *guide, const birdid_Conversation *talk) {
@@ -273,7 +269,7 @@ static void test_rough_answer_replaces_another(const birdid_Guide *guide) {
   say(guide, &talk, LEGS, NONE_OF(PINK));
   int64_t second = say(guide, &talk, LEGS, NONE_OF(RED));
   EXPECT(has_points(guide, &talk, "0002000000"));
-  EXPECT(birdid_withdraw_answer(&talk, second).kind == birdid_NothingOrProblem_ok);
+  EXPECT(is_done(birdid_withdraw_answer(&talk, second)));
   EXPECT(has_points(guide, &talk, "2020020220"));
   birdid_drop_Conversation(&talk);
 }
@@ -283,35 +279,35 @@ static void test_rough_answer_replaces_another(const birdid_Guide *guide) {
 
 static birdid_Conversation large_gull(const birdid_Guide *guide, const birdid_Reply *legs, size_t count) {
   birdid_Conversation talk = {.season = WINTER};
-  say(guide, &talk, SIZE, PLAINLY(LARGER));
-  say(guide, &talk, PLACE, PLAINLY(SHORE));
-  say(guide, &talk, BACK, PLAINLY(GRAY));
-  say(guide, &talk, BACK, PLAINLY(GRAY));
-  say(guide, &talk, HEAD, PLAINLY(WHITE));
-  say(guide, &talk, BILL, PLAINLY(YELLOW));
-  say(guide, &talk, WINGS, PLAINLY(DARK_TIPPED));
+  say(guide, &talk, SIZE, SURE(LARGER));
+  say(guide, &talk, PLACE, SURE(SHORE));
+  say(guide, &talk, BACK, SURE(GRAY));
+  say(guide, &talk, BACK, SURE(GRAY));
+  say(guide, &talk, HEAD, SURE(WHITE));
+  say(guide, &talk, BILL, SURE(YELLOW));
+  say(guide, &talk, WINGS, SURE(DARK_TIPPED));
   for (size_t at = 0; at < count; at++) say(guide, &talk, LEGS, legs[at]);
   return talk;
 }
 
 static void test_widening_and_narrowing(const birdid_Guide *guide) {
-  birdid_Conversation talk = LARGE_GULL(guide, PLAINLY(PINK), ONE_OF(PINK, RED));
+  birdid_Conversation talk = LARGE_GULL(guide, SURE(PINK), ONE_OF(PINK, RED));
   EXPECT(rank_of(guide, &talk, FIELD_GULL).doubt == 3);
   EXPECT(records(conclusion(guide, &talk), HARBOR_GULL) && per_mille(leader(guide, &talk)) == 989);
   birdid_drop_Conversation(&talk);
 
-  talk = LARGE_GULL(guide, ONE_OF(PINK, RED), PLAINLY(PINK));
+  talk = LARGE_GULL(guide, ONE_OF(PINK, RED), SURE(PINK));
   EXPECT(rank_of(guide, &talk, FIELD_GULL).doubt == 2);
   birdid_StepOrProblem next = birdid_next_step(guide, &talk);
   EXPECT(next.kind == birdid_StepOrProblem_ok && next.ok.kind == birdid_Step_confirm);
-  EXPECT(next.ok.confirm.trait == LEGS && next.ok.confirm.value == PINK && next.ok.confirm.id == 108);
+  EXPECT(next.ok.confirm.trait == LEGS && next.ok.confirm.value == PINK && next.ok.confirm.id == 9);
   birdid_drop_Conversation(&talk);
 
   talk = LARGE_GULL(guide, NONE_OF(PINK, YELLOW));
   EXPECT(leader(guide, &talk).species == HARBOR_GULL && leader(guide, &talk).doubt == 2);
   next = birdid_next_step(guide, &talk);
   EXPECT(next.kind == birdid_StepOrProblem_ok && next.ok.kind == birdid_Step_revisit);
-  EXPECT(next.ok.revisit.trait == LEGS && next.ok.revisit.value == birdid_several_values && next.ok.revisit.id == 107);
+  EXPECT(next.ok.revisit.trait == LEGS && next.ok.revisit.value == birdid_several_values && next.ok.revisit.id == 8);
   birdid_drop_Conversation(&talk);
 }
 
@@ -321,14 +317,14 @@ static bool records_group(birdid_Verdict verdict, int64_t group) {
 
 // A third different answer isn't put again, whether it narrows the others down or is a guess.
 static void test_third_answer(const birdid_Guide *guide) {
-  birdid_Conversation talk = LARGE_GULL(guide, NONE_OF(BLACK), ONE_OF(PINK, RED), PLAINLY(PINK));
+  birdid_Conversation talk = LARGE_GULL(guide, NONE_OF(BLACK), ONE_OF(PINK, RED), SURE(PINK));
   EXPECT(rank_of(guide, &talk, FIELD_GULL).doubt == 2);
   EXPECT(records_group(conclusion(guide, &talk), LARGE_GULLS));
-  say(guide, &talk, LEGS, PLAINLY(PINK));
+  say(guide, &talk, LEGS, SURE(PINK));
   EXPECT(records(conclusion(guide, &talk), HARBOR_GULL) && per_mille(leader(guide, &talk)) == 992);
   birdid_drop_Conversation(&talk);
 
-  talk = LARGE_GULL(guide, ONE_OF(BLACK, RED), ONE_OF(GRAY, BROWN), PLAINLY(PINK));
+  talk = LARGE_GULL(guide, ONE_OF(BLACK, RED), ONE_OF(GRAY, BROWN), SURE(PINK));
   EXPECT(rank_of(guide, &talk, FIELD_GULL).doubt == 1 && per_mille(rank_of(guide, &talk, HARBOR_GULL)) == 888);
   EXPECT(records_group(conclusion(guide, &talk), LARGE_GULLS));
   birdid_drop_Conversation(&talk);
@@ -342,20 +338,20 @@ static bool suspects(birdid_Verdict verdict, int64_t bird) {
 // "Not dark-tipped" is no sighting of plain wings.
 static void test_rough_rarity(const birdid_Guide *guide) {
   birdid_Conversation talk = {.season = WINTER};
-  say(guide, &talk, SIZE, PLAINLY(LARGER));
-  say(guide, &talk, PLACE, PLAINLY(SHORE));
-  say(guide, &talk, HEAD, PLAINLY(WHITE));
-  say(guide, &talk, LEGS, PLAINLY(PINK));
-  say(guide, &talk, BILL, PLAINLY(YELLOW));
+  say(guide, &talk, SIZE, SURE(LARGER));
+  say(guide, &talk, PLACE, SURE(SHORE));
+  say(guide, &talk, HEAD, SURE(WHITE));
+  say(guide, &talk, LEGS, SURE(PINK));
+  say(guide, &talk, BILL, SURE(YELLOW));
   for (int times = 0; times < 2; times++) say(guide, &talk, BACK, ONE_OF(WHITE, BLACK));
   for (int times = 0; times < 2; times++) say(guide, &talk, WINGS, NONE_OF(DARK_TIPPED));
   EXPECT(rank_of(guide, &talk, FROST_GULL).doubt == 0 && per_mille(rank_of(guide, &talk, FROST_GULL)) == 964);
   EXPECT(rank_of(guide, &talk, HARBOR_GULL).doubt == 6 && rank_of(guide, &talk, SOOT_CROW).doubt == 6);
   EXPECT(suspects(conclusion(guide, &talk), FROST_GULL));
 
-  int64_t white = say(guide, &talk, BACK, PLAINLY(WHITE));
+  int64_t white = say(guide, &talk, BACK, SURE(WHITE));
   EXPECT(records(conclusion(guide, &talk), FROST_GULL) && per_mille(leader(guide, &talk)) == 929);
-  EXPECT(birdid_withdraw_answer(&talk, white).kind == birdid_NothingOrProblem_ok);
+  EXPECT(is_done(birdid_withdraw_answer(&talk, white)));
   EXPECT(suspects(conclusion(guide, &talk), FROST_GULL));
   birdid_drop_Conversation(&talk);
 }
@@ -363,19 +359,19 @@ static void test_rough_rarity(const birdid_Guide *guide) {
 // A Frost Gull in all but its head, which the volunteer calls red, and then says this of.
 static birdid_Conversation red_headed_gull(const birdid_Guide *guide, birdid_Reply head) {
   birdid_Conversation talk = {.season = WINTER};
-  say(guide, &talk, SIZE, PLAINLY(LARGER));
-  say(guide, &talk, BACK, PLAINLY(WHITE));
-  say(guide, &talk, HEAD, PLAINLY(RED));
+  say(guide, &talk, SIZE, SURE(LARGER));
+  say(guide, &talk, BACK, SURE(WHITE));
+  say(guide, &talk, HEAD, SURE(RED));
   say(guide, &talk, HEAD, head);
-  say(guide, &talk, LEGS, PLAINLY(PINK));
-  say(guide, &talk, WINGS, PLAINLY(PLAIN));
-  say(guide, &talk, BILL, PLAINLY(YELLOW));
-  say(guide, &talk, BACK, PLAINLY(WHITE));
+  say(guide, &talk, LEGS, SURE(PINK));
+  say(guide, &talk, WINGS, SURE(PLAIN));
+  say(guide, &talk, BILL, SURE(YELLOW));
+  say(guide, &talk, BACK, SURE(WHITE));
   return talk;
 }
 
 static void test_repeat_against_a_rarity(const birdid_Guide *guide) {
-  struct { birdid_Reply head; int per_mille; } cases[] = {{PLAINLY(RED), 926}, {ONE_OF(RED, BROWN), 912}};
+  struct { birdid_Reply head; int per_mille; } cases[] = {{SURE(RED), 926}, {ONE_OF(RED, BROWN), 912}};
   for (size_t at = 0; at < COUNT(cases); at++) {
     birdid_Conversation talk = red_headed_gull(guide, cases[at].head);
     birdid_Rank gull = rank_of(guide, &talk, FROST_GULL);
@@ -429,7 +425,7 @@ static void test_lists_are_copied(const birdid_Guide *guide) {
 
   // A server may repeat a reply that it found in the conversation, and each answer has its own list.
   for (int times = 0; times < 20; times++) say(guide, &talk, BACK, talk.answers.data[0].reply);
-  EXPECT(birdid_withdraw_answer(&talk, 1).kind == birdid_NothingOrProblem_ok);
+  EXPECT(is_done(birdid_withdraw_answer(&talk, 1)));
   EXPECT(has_points(guide, &talk, "0032000003"));
   birdid_drop_Conversation(&talk);
 }
@@ -466,13 +462,13 @@ static bool asks(const birdid_Guide *guide, const birdid_Conversation *talk, int
 }
 
 static void test_repeat_that_no_longer_stands(const birdid_Guide *guide) {
-  birdid_Conversation talk = red_headed_gull(guide, PLAINLY(RED));
-  say(guide, &talk, HEAD, PLAINLY(WHITE));
+  birdid_Conversation talk = red_headed_gull(guide, SURE(RED));
+  say(guide, &talk, HEAD, SURE(WHITE));
   EXPECT(records(conclusion(guide, &talk), FROST_GULL) && per_mille(leader(guide, &talk)) == 929);
   birdid_drop_Conversation(&talk);
 
-  talk = red_headed_gull(guide, PLAINLY(RED));
-  EXPECT(birdid_withdraw_answer(&talk, talk.answers.data[3].id).kind == birdid_NothingOrProblem_ok);
+  talk = red_headed_gull(guide, SURE(RED));
+  EXPECT(is_done(birdid_withdraw_answer(&talk, talk.answers.data[3].id)));
   EXPECT(asks(guide, &talk, birdid_Step_revisit, HEAD));
   EXPECT(records(birdid_verdict(guide, &talk).ok, FROST_GULL) && per_mille(leader(guide, &talk)) == 926);
   birdid_drop_Conversation(&talk);
@@ -480,8 +476,8 @@ static void test_repeat_that_no_longer_stands(const birdid_Guide *guide) {
 
 static void test_repeat_against_a_common_species(const birdid_Guide *guide) {
   birdid_Answer saved[] = {
-    sure(1, SIZE, LARGER), sure(2, BACK, GRAY), sure(3, LEGS, PINK), sure(4, LEGS, PINK),
-    sure(5, WINGS, DARK_TIPPED), sure(6, HEAD, RED), sure(7, HEAD, RED), sure(8, BILL, YELLOW),
+    {1, SIZE, SURE(LARGER)}, {2, BACK, SURE(GRAY)}, {3, LEGS, SURE(PINK)}, {4, LEGS, SURE(PINK)},
+    {5, WINGS, SURE(DARK_TIPPED)}, {6, HEAD, SURE(RED)}, {7, HEAD, SURE(RED)}, {8, BILL, SURE(YELLOW)},
   };
   birdid_Conversation talk = {.season = WINTER, .answers = LIST(saved)};
   EXPECT(records(conclusion(guide, &talk), HARBOR_GULL) && per_mille(leader(guide, &talk)) == 992);
@@ -512,10 +508,10 @@ static birdid_Guide guide_with_a_duck(void) {
 static void test_well_described_rarity(void) {
   birdid_Guide guide = guide_with_a_duck();
   birdid_Conversation talk = {.season = WINTER};
-  say(&guide, &talk, SIZE, PLAINLY(LARGER));
+  say(&guide, &talk, SIZE, SURE(LARGER));
   for (int times = 0; times < 2; times++) {
     for (int trait = BACK; trait <= WINGS; trait++) {
-      say(&guide, &talk, trait, PLAINLY(species[FROST_GULL].shows.data[trait].data[0]));
+      say(&guide, &talk, trait, SURE(species[FROST_GULL].shows.data[trait].data[0]));
     }
   }
   birdid_Rank duck = rank_of(&guide, &talk, NEWCOMER), gull = rank_of(&guide, &talk, FROST_GULL);
@@ -529,16 +525,14 @@ static void test_well_described_rarity(void) {
 static void test_barely_described_rarity(void) {
   birdid_Guide guide = guide_with_a_duck();
   struct { int64_t legs; birdid_Reply wings; int64_t gull_doubt; int duck_per_mille; bool is_duck; } cases[] = {
-    {PINK, PLAINLY(PLAIN), 0, 915, false},
+    {PINK, SURE(PLAIN), 0, 915, false},
     {PINK, NONE_OF(DARK_TIPPED), 0, 914, true},
-    {RED, PLAINLY(PLAIN), 1, 972, true},
+    {RED, SURE(PLAIN), 1, 972, true},
   };
   for (size_t at = 0; at < COUNT(cases); at++) {
     birdid_Answer saved[] = {
-      sure(1, SIZE, LARGER), sure(2, BACK, WHITE), sure(3, BACK, WHITE),
-      {4, HEAD, {.kind = birdid_Reply_unsure, .unsure = WHITE}},
-      {5, LEGS, {.kind = birdid_Reply_unsure, .unsure = cases[at].legs}},
-      {6, WINGS, cases[at].wings},
+      {1, SIZE, SURE(LARGER)}, {2, BACK, SURE(WHITE)}, {3, BACK, SURE(WHITE)},
+      {4, HEAD, UNSURE(WHITE)}, {5, LEGS, UNSURE(cases[at].legs)}, {6, WINGS, cases[at].wings},
     };
     birdid_Conversation talk = {.season = WINTER, .answers = LIST(saved)};
     EXPECT(rank_of(&guide, &talk, FROST_GULL).doubt == cases[at].gull_doubt);
@@ -570,7 +564,7 @@ static birdid_Verdict logged_interview(const birdid_Guide *guide, const int64_t 
 
     int64_t trait = birdid_Step_trait(&next.ok).value;
     log += sprintf(log, "%s%s%s", talk.answers.size ? ", " : "", verbs[next.ok.kind], trait_names[trait]);
-    say(guide, &talk, trait, PLAINLY(seen[trait]));
+    say(guide, &talk, trait, SURE(seen[trait]));
   }
 }
 
@@ -601,7 +595,7 @@ static void test_little_known_rarity_that_fits_as_well(void) {
 }
 
 static void test_limits(const birdid_Guide *guide) {
-  birdid_Answer saved[] = {sure(1, SIZE, LARGER), sure(2, BACK, GRAY), sure(3, LEGS, PINK)};
+  birdid_Answer saved[] = {{1, SIZE, SURE(LARGER)}, {2, BACK, SURE(GRAY)}, {3, LEGS, SURE(PINK)}};
   struct { int64_t limit; bool is_reached; } cases[] = {{3, true}, {2, true}, {4, false}, {0, false}, {INT64_MAX, false}};
   for (size_t at = 0; at < COUNT(cases); at++) {
     birdid_Conversation talk = {.season = WINTER, .answers = LIST(saved), .limit = cases[at].limit};
@@ -613,17 +607,17 @@ static void test_limits(const birdid_Guide *guide) {
 
 static void test_changed_limit_and_late_answer(const birdid_Guide *guide) {
   birdid_Conversation talk = {.season = WINTER, .limit = 4};
-  say(guide, &talk, SIZE, PLAINLY(LARGER));
-  say(guide, &talk, BACK, PLAINLY(GRAY));
-  say(guide, &talk, LEGS, PLAINLY(PINK));
-  say(guide, &talk, WINGS, PLAINLY(DARK_TIPPED));
+  say(guide, &talk, SIZE, SURE(LARGER));
+  say(guide, &talk, BACK, SURE(GRAY));
+  say(guide, &talk, LEGS, SURE(PINK));
+  say(guide, &talk, WINGS, SURE(DARK_TIPPED));
   EXPECT(records_group(conclusion(guide, &talk), LARGE_GULLS));
 
   talk.limit = 5;
   EXPECT(asks(guide, &talk, birdid_Step_confirm, LEGS));
 
   talk.limit = 4;
-  say(guide, &talk, LEGS, PLAINLY(PINK));
+  say(guide, &talk, LEGS, SURE(PINK));
   EXPECT(records(conclusion(guide, &talk), HARBOR_GULL) && per_mille(leader(guide, &talk)) == 991);
   birdid_drop_Conversation(&talk);
 }
@@ -631,56 +625,56 @@ static void test_changed_limit_and_late_answer(const birdid_Guide *guide) {
 // An answer that wasn't seen, or was overridden, counts. A withdrawn or refused one doesn't.
 static void test_what_counts_toward_a_limit(const birdid_Guide *guide) {
   birdid_Conversation talk = {.season = WINTER, .limit = 3};
-  int64_t first = say(guide, &talk, SIZE, PLAINLY(LARGER));
-  int64_t not_seen = say(guide, &talk, BACK, (birdid_Reply){.kind = birdid_Reply_not_seen});
+  int64_t first = say(guide, &talk, SIZE, SURE(LARGER));
+  int64_t not_seen = say(guide, &talk, BACK, NOT_SEEN);
   say(guide, &talk, BACK, ROUGHLY(unsure_one_of, GRAY, BROWN));
   birdid_Verdict verdict = conclusion(guide, &talk);
   EXPECT(verdict.kind == birdid_Verdict_request_photo && verdict.request_photo.kind == birdid_PhotoReason_too_uncertain);
 
-  EXPECT(birdid_withdraw_answer(&talk, not_seen).kind == birdid_NothingOrProblem_ok);
+  EXPECT(is_done(birdid_withdraw_answer(&talk, not_seen)));
   EXPECT(asks(guide, &talk, birdid_Step_ask, LEGS));
 
-  birdid_Answer answer = sure(first, LEGS, PINK);
+  birdid_Answer answer = {first, LEGS, SURE(PINK)};
   expect_refusal(birdid_add_answer(guide, &talk, &answer), birdid_Problem_repeated_id);
   EXPECT(asks(guide, &talk, birdid_Step_ask, LEGS));
   birdid_drop_Conversation(&talk);
 }
 
 static void test_rarity_at_the_limit(const birdid_Guide *guide) {
-  birdid_Answer saved[] = {sure(1, SIZE, LARGER), sure(2, BACK, WHITE), sure(3, HEAD, WHITE), sure(4, WINGS, PLAIN)};
+  birdid_Answer saved[] = {{1, SIZE, SURE(LARGER)}, {2, BACK, SURE(WHITE)}, {3, HEAD, SURE(WHITE)}, {4, WINGS, SURE(PLAIN)}};
   birdid_Conversation talk = {.season = WINTER, .answers = LIST(saved), .limit = 4};
   EXPECT(suspects(conclusion(guide, &talk), FROST_GULL) && per_mille(rank_of(guide, &talk, FROST_GULL)) == 572);
 }
 
 static void test_ending_before_the_limit(const birdid_Guide *guide) {
-  birdid_Answer saved[] = {sure(1, SIZE, LARGER), sure(2, BACK, BLACK), sure(3, HEAD, BLACK)};
+  birdid_Answer saved[] = {{1, SIZE, SURE(LARGER)}, {2, BACK, SURE(BLACK)}, {3, HEAD, SURE(BLACK)}};
   birdid_Conversation talk = {.season = WINTER, .answers = LIST(saved), .limit = 10};
   EXPECT(records(conclusion(guide, &talk), SOOT_CROW));
 }
 
 // Rule 5 in NOTES.md outranks the limit.
 static void test_revisit_at_the_limit(const birdid_Guide *guide) {
-  birdid_Answer saved[] = {sure(1, SIZE, LARGER), sure(2, BACK, BLACK), sure(3, HEAD, WHITE)};
+  birdid_Answer saved[] = {{1, SIZE, SURE(LARGER)}, {2, BACK, SURE(BLACK)}, {3, HEAD, SURE(WHITE)}};
   birdid_Conversation talk = {.season = WINTER, .answers = LIST(saved), .limit = 3};
   EXPECT(asks(guide, &talk, birdid_Step_revisit, BACK));
-  say(guide, &talk, BACK, PLAINLY(GRAY));
+  say(guide, &talk, BACK, SURE(GRAY));
   EXPECT(records_group(conclusion(guide, &talk), GULLS));
   birdid_drop_Conversation(&talk);
 
   // A Frost Gull fits this, so with time to spare, the revisit would wait for the new questions.
   talk = (birdid_Conversation){.season = WINTER, .limit = 2};
-  say(guide, &talk, BACK, PLAINLY(WHITE));
+  say(guide, &talk, BACK, SURE(WHITE));
   EXPECT(birdid_next_step(guide, &talk).ok.kind == birdid_Step_ask);
   talk.limit = 1;
   EXPECT(asks(guide, &talk, birdid_Step_revisit, BACK));
-  say(guide, &talk, BACK, PLAINLY(WHITE));
+  say(guide, &talk, BACK, SURE(WHITE));
   birdid_Verdict verdict = conclusion(guide, &talk);
   EXPECT(verdict.kind == birdid_Verdict_request_photo && verdict.request_photo.kind == birdid_PhotoReason_too_uncertain);
   birdid_drop_Conversation(&talk);
 }
 
 static void expect_refused_everywhere(const birdid_Guide *guide, birdid_Conversation *talk, int problem) {
-  birdid_Answer answer = sure(9, LEGS, PINK);
+  birdid_Answer answer = {9, LEGS, SURE(PINK)};
   expect_refusal(birdid_add_answer(guide, talk, &answer), problem);
   birdid_RankListOrProblem ranks = birdid_ranking(guide, talk);
   EXPECT(ranks.kind == birdid_RankListOrProblem_failed && ranks.failed.kind == problem);
@@ -691,13 +685,13 @@ static void expect_refused_everywhere(const birdid_Guide *guide, birdid_Conversa
 }
 
 static void test_negative_limit(const birdid_Guide *guide) {
-  birdid_Answer saved[] = {sure(1, SIZE, LARGER), sure(2, BACK, GRAY)};
+  birdid_Answer saved[] = {{1, SIZE, SURE(LARGER)}, {2, BACK, SURE(GRAY)}};
   birdid_Conversation talk = {.season = WINTER, .answers = LIST(saved), .limit = -1};
   expect_refused_everywhere(guide, &talk, birdid_Problem_negative_limit);
   EXPECT(talk.season == WINTER && talk.limit == -1 && talk.answers.size == 2);
   EXPECT(talk.answers.data[0].id == 1 && talk.answers.data[1].id == 2);
 
-  EXPECT(birdid_withdraw_answer(&talk, 1).kind == birdid_NothingOrProblem_ok);
+  EXPECT(is_done(birdid_withdraw_answer(&talk, 1)));
   EXPECT(talk.limit == -1 && talk.answers.size == 1 && talk.answers.data[0].id == 2);
 
   talk.season = 2;
@@ -707,11 +701,11 @@ static void test_negative_limit(const birdid_Guide *guide) {
 
 static void test_previewed_withdrawal(const birdid_Guide *guide) {
   birdid_Conversation talk = {.season = WINTER, .limit = 10};
-  say(guide, &talk, SIZE, PLAINLY(LARGER));
+  say(guide, &talk, SIZE, SURE(LARGER));
   int64_t back = say(guide, &talk, BACK, ONE_OF(GRAY, BROWN));
 
   birdid_Conversation trial = birdid_copy_conversation(&talk);
-  EXPECT(birdid_withdraw_answer(&trial, back).kind == birdid_NothingOrProblem_ok);
+  EXPECT(is_done(birdid_withdraw_answer(&trial, back)));
   EXPECT(trial.limit == 10 && asks(guide, &trial, birdid_Step_ask, BACK));
   birdid_drop_Conversation(&trial);
   EXPECT(talk.answers.size == 2 && per_mille(rank_of(guide, &talk, HARBOR_GULL)) == 599);
@@ -721,14 +715,14 @@ static void test_previewed_withdrawal(const birdid_Guide *guide) {
   trial = birdid_copy_conversation(&talk);
   birdid_drop_Conversation(&talk);
   EXPECT(per_mille(rank_of(guide, &trial, HARBOR_GULL)) == 599 && asks(guide, &trial, birdid_Step_ask, LEGS));
-  EXPECT(birdid_withdraw_answer(&trial, back).kind == birdid_NothingOrProblem_ok);
+  EXPECT(is_done(birdid_withdraw_answer(&trial, back)));
   EXPECT(asks(guide, &trial, birdid_Step_ask, BACK));
   birdid_drop_Conversation(&trial);
 }
 
 static void test_preview_sample(const birdid_Guide *guide) {
   birdid_Conversation talk = {.season = WINTER};
-  say(guide, &talk, SIZE, PLAINLY(LARGER));
+  say(guide, &talk, SIZE, SURE(LARGER));
   int64_t back = say(guide, &talk, BACK, ONE_OF(GRAY, BROWN));
 
   birdid_StepOrProblem next = preview_withdrawal(guide, &talk, back);
@@ -741,12 +735,12 @@ static void test_preview_sample(const birdid_Guide *guide) {
 
 static void test_copy_of_a_built_conversation(const birdid_Guide *guide) {
   int64_t backs[] = {GRAY, BROWN};
-  birdid_Answer saved[] = {sure(1, SIZE, LARGER), {2, BACK, listing(birdid_Reply_sure_one_of, (birdid_IntList)LIST(backs))}};
+  birdid_Answer saved[] = {{1, SIZE, SURE(LARGER)}, {2, BACK, listing(birdid_Reply_sure_one_of, (birdid_IntList)LIST(backs))}};
   birdid_Conversation trial = birdid_copy_conversation(&(birdid_Conversation){.season = WINTER, .answers = LIST(saved)});
   backs[0] = backs[1] = -1;
-  saved[0] = saved[1] = sure(3, LEGS, RED);
+  saved[0] = saved[1] = (birdid_Answer){3, LEGS, SURE(RED)};
 
-  birdid_Answer as_given[] = {sure(1, SIZE, LARGER), {2, BACK, ONE_OF(GRAY, BROWN)}};
+  birdid_Answer as_given[] = {{1, SIZE, SURE(LARGER)}, {2, BACK, ONE_OF(GRAY, BROWN)}};
   expect_same_ranking(guide, &trial, &(birdid_Conversation){.season = WINTER, .answers = LIST(as_given)});
   birdid_drop_Conversation(&trial);
 
@@ -843,7 +837,7 @@ static void test_copies_share_nothing(const birdid_Guide *guide) {
       *saved = all_saved[other];
     } else if (action <= 4 && saved->count > 0) {
       int64_t id = saved->answers[rand() % saved->count].id;
-      EXPECT(birdid_withdraw_answer(talk, id).kind == birdid_NothingOrProblem_ok);
+      EXPECT(is_done(birdid_withdraw_answer(talk, id)));
       size_t kept = 0;
       for (size_t at = 0; at < saved->count; at++) {
         if (saved->answers[at].id != id) saved->answers[kept++] = saved->answers[at];
@@ -852,7 +846,7 @@ static void test_copies_share_nothing(const birdid_Guide *guide) {
     } else if (saved->count < MOST_ANSWERS) {
       save_random_answer(saved);
       birdid_Answer answer = saved_answer(saved, saved->count - 1);
-      if (birdid_add_answer(guide, talk, &answer).kind != birdid_NothingOrProblem_ok) saved->count--;
+      if (!is_done(birdid_add_answer(guide, talk, &answer))) saved->count--;
     }
     for (int at = 0; at < TALK_COUNT; at++) expect_as_saved(&talks[at], &all_saved[at]);
   }
@@ -861,7 +855,7 @@ static void test_copies_share_nothing(const birdid_Guide *guide) {
 
 static birdid_Verdict interview_truthfully(const birdid_Guide *guide, int64_t bird) {
   birdid_Conversation talk = {.season = SUMMER};
-  for (int64_t id = 0;; id++) {
+  for (;;) {
     birdid_StepOrProblem next = birdid_next_step(guide, &talk);
     EXPECT(next.kind == birdid_StepOrProblem_ok);
     if (next.ok.kind == birdid_Step_conclude) {
@@ -870,8 +864,7 @@ static birdid_Verdict interview_truthfully(const birdid_Guide *guide, int64_t bi
     }
 
     int64_t trait = birdid_Step_trait(&next.ok).value;
-    birdid_Answer answer = sure(id, trait, species[bird].shows.data[trait].data[0]);
-    EXPECT(birdid_add_answer(guide, &talk, &answer).kind == birdid_NothingOrProblem_ok);
+    say(guide, &talk, trait, SURE(species[bird].shows.data[trait].data[0]));
   }
 }
 
