@@ -163,6 +163,14 @@ static birdid_Rank rank_of(const birdid_Guide *guide, const birdid_Conversation 
   return rank;
 }
 
+static birdid_Rank leader(const birdid_Guide *guide, const birdid_Conversation *talk) {
+  birdid_RankListOrProblem ranks = birdid_ranking(guide, talk);
+  EXPECT(ranks.kind == birdid_RankListOrProblem_ok);
+  birdid_Rank rank = ranks.ok.data[0];
+  birdid_drop_RankList(&ranks.ok);
+  return rank;
+}
+
 static int per_mille(birdid_Rank rank) { return (int)(1000 * rank.share + 0.5); }
 
 static birdid_Verdict conclusion(const birdid_Guide *guide, const birdid_Conversation *talk) {
@@ -173,6 +181,53 @@ static birdid_Verdict conclusion(const birdid_Guide *guide, const birdid_Convers
 
 static bool records(birdid_Verdict verdict, int64_t bird) {
   return verdict.kind == birdid_Verdict_record_species && verdict.record_species == bird;
+}
+
+static bool records_group(birdid_Verdict verdict, int64_t group) {
+  return verdict.kind == birdid_Verdict_record_group && verdict.record_group == group;
+}
+
+static bool suspects(birdid_Verdict verdict, int64_t bird) {
+  return verdict.kind == birdid_Verdict_request_photo &&
+         verdict.request_photo.kind == birdid_PhotoReason_possible_rarity && verdict.request_photo.possible_rarity == bird;
+}
+
+static bool is_too_uncertain(birdid_Verdict verdict) {
+  return verdict.kind == birdid_Verdict_request_photo && verdict.request_photo.kind == birdid_PhotoReason_too_uncertain;
+}
+
+// What a volunteer says about each trait, however often it's asked. One that's left out wasn't seen.
+typedef struct { birdid_Reply about[COUNT(traits)]; } Memory;
+
+// Returns a sure memory of the first value that the species lists for each trait.
+static Memory memory_of(int64_t bird) {
+  Memory memory;
+  for (size_t trait = 0; trait < COUNT(traits); trait++) memory.about[trait] = SURE(species[bird].shows.data[trait].data[0]);
+  return memory;
+}
+
+// How an interview went. The log has its questions, as in "size, back, confirm size".
+typedef struct { birdid_Verdict verdict; birdid_Rank leader; size_t question_count; char log[400]; } Interview;
+
+static Interview interview(const birdid_Guide *guide, int64_t season, Memory memory) {
+  static const char *const trait_names[] = {"size", "place", "back", "head", "legs", "bill", "wings"};
+  static const char *const verbs[] = {[birdid_Step_ask] = "", [birdid_Step_revisit] = "revisit ", [birdid_Step_confirm] = "confirm "};
+  birdid_Conversation talk = {.season = season};
+  Interview held = {0};
+  for (char *log = held.log;; held.question_count++) {
+    birdid_StepOrProblem next = birdid_next_step(guide, &talk);
+    EXPECT(next.kind == birdid_StepOrProblem_ok && held.question_count <= 3 * COUNT(traits));
+    if (next.ok.kind == birdid_Step_conclude) {
+      held.verdict = next.ok.conclude;
+      held.leader = leader(guide, &talk);
+      birdid_drop_Conversation(&talk);
+      return held;
+    }
+
+    int64_t trait = birdid_Step_trait(&next.ok).value;
+    log += sprintf(log, "%s%s%s", held.question_count ? ", " : "", verbs[next.ok.kind], trait_names[trait]);
+    say(guide, &talk, trait, memory.about[trait]);
+  }
 }
 
 // Values that were withdrawn, or unsure, don't make a guess of a later one.
@@ -198,10 +253,7 @@ static void test_guess(const birdid_Guide *guide) {
   birdid_Answer backs[] = {{20, BACK, SURE(BLACK)}, {10, BACK, SURE(RED)}, {1, BACK, SURE(YELLOW)}};
   for (size_t count = 2; count <= 3; count++) {
     birdid_Conversation talk = frost_gull_after(guide, backs, count);
-    birdid_Verdict verdict = conclusion(guide, &talk);
-    EXPECT(verdict.kind == birdid_Verdict_request_photo);
-    EXPECT(verdict.request_photo.kind == birdid_PhotoReason_possible_rarity);
-    EXPECT(verdict.request_photo.possible_rarity == FROST_GULL);
+    EXPECT(suspects(conclusion(guide, &talk), FROST_GULL));
     EXPECT(rank_of(guide, &talk, FROST_GULL).doubt == 0 && per_mille(rank_of(guide, &talk, FROST_GULL)) == 726);
     EXPECT(rank_of(guide, &talk, HARBOR_GULL).doubt == 4 && rank_of(guide, &talk, SOOT_CROW).doubt == 5);
 
@@ -210,14 +262,6 @@ static void test_guess(const birdid_Guide *guide) {
     EXPECT(rank_of(guide, &talk, HARBOR_GULL).doubt == 6 && per_mille(rank_of(guide, &talk, FROST_GULL)) == 977);
     birdid_drop_Conversation(&talk);
   }
-}
-
-static birdid_Rank leader(const birdid_Guide *guide, const birdid_Conversation *talk) {
-  birdid_RankListOrProblem ranks = birdid_ranking(guide, talk);
-  EXPECT(ranks.kind == birdid_RankListOrProblem_ok);
-  birdid_Rank rank = ranks.ok.data[0];
-  birdid_drop_RankList(&ranks.ok);
-  return rank;
 }
 
 // `points` has a digit for each species, in the table's order.
@@ -250,18 +294,11 @@ static void test_rough_points(const birdid_Guide *guide) {
 
 // test/hosts.sh has the same interview at the terminal.
 static void test_rough_interview(const birdid_Guide *guide) {
-  birdid_Reply memory[COUNT(traits)] = {
+  Interview held = interview(guide, WINTER, (Memory){{
     [SIZE] = NONE_OF(SPARROW_SIZED), [BACK] = ONE_OF(GRAY, BROWN), [LEGS] = ONE_OF(PINK, RED), [BILL] = ONE_OF(YELLOW, PINK),
-  };
-  birdid_Conversation talk = {.season = WINTER};
-  for (int asked = 0; asked < 10; asked++) {
-    birdid_Step step = birdid_next_step(guide, &talk).ok;
-    EXPECT(step.kind == (asked < 7 ? birdid_Step_ask : birdid_Step_confirm));
-    int64_t trait = birdid_Step_trait(&step).value;
-    say(guide, &talk, trait, memory[trait]);
-  }
-  EXPECT(records(conclusion(guide, &talk), HARBOR_GULL) && per_mille(leader(guide, &talk)) == 980);
-  birdid_drop_Conversation(&talk);
+  }});
+  EXPECT(!strcmp(held.log, "size, back, legs, bill, place, head, wings, confirm bill, confirm legs, confirm back"));
+  EXPECT(records(held.verdict, HARBOR_GULL) && per_mille(held.leader) == 980);
 }
 
 static void test_rough_answer_replaces_another(const birdid_Guide *guide) {
@@ -311,10 +348,6 @@ static void test_widening_and_narrowing(const birdid_Guide *guide) {
   birdid_drop_Conversation(&talk);
 }
 
-static bool records_group(birdid_Verdict verdict, int64_t group) {
-  return verdict.kind == birdid_Verdict_record_group && verdict.record_group == group;
-}
-
 // A third different answer isn't put again, whether it narrows the others down or is a guess.
 static void test_third_answer(const birdid_Guide *guide) {
   birdid_Conversation talk = LARGE_GULL(guide, NONE_OF(BLACK), ONE_OF(PINK, RED), SURE(PINK));
@@ -328,11 +361,6 @@ static void test_third_answer(const birdid_Guide *guide) {
   EXPECT(rank_of(guide, &talk, FIELD_GULL).doubt == 1 && per_mille(rank_of(guide, &talk, HARBOR_GULL)) == 888);
   EXPECT(records_group(conclusion(guide, &talk), LARGE_GULLS));
   birdid_drop_Conversation(&talk);
-}
-
-static bool suspects(birdid_Verdict verdict, int64_t bird) {
-  return verdict.kind == birdid_Verdict_request_photo &&
-         verdict.request_photo.kind == birdid_PhotoReason_possible_rarity && verdict.request_photo.possible_rarity == bird;
 }
 
 // "Not dark-tipped" is no sighting of plain wings.
@@ -549,48 +577,29 @@ static birdid_Guide guide_with_a_stray(int64_t back) {
     SHOWS(ANY_OF_THREE, ANY_OF_THREE, INTS(back), ANY_COLOR, ANY_COLOR, ANY_COLOR, ANY_OF_THREE), INTS(0, 0), {0}});
 }
 
-// Answers each question from what was seen. `log` gets the questions, as in "size, back, confirm size".
-static birdid_Verdict logged_interview(const birdid_Guide *guide, const int64_t *seen, char log[static 400]) {
-  static const char *const trait_names[] = {"size", "place", "back", "head", "legs", "bill", "wings"};
-  static const char *const verbs[] = {[birdid_Step_ask] = "", [birdid_Step_revisit] = "revisit ", [birdid_Step_confirm] = "confirm "};
-  birdid_Conversation talk = {.season = WINTER};
-  for (;;) {
-    birdid_StepOrProblem next = birdid_next_step(guide, &talk);
-    EXPECT(next.kind == birdid_StepOrProblem_ok && talk.answers.size <= 3 * COUNT(traits));
-    if (next.ok.kind == birdid_Step_conclude) {
-      birdid_drop_Conversation(&talk);
-      return next.ok.conclude;
-    }
-
-    int64_t trait = birdid_Step_trait(&next.ok).value;
-    log += sprintf(log, "%s%s%s", talk.answers.size ? ", " : "", verbs[next.ok.kind], trait_names[trait]);
-    say(guide, &talk, trait, SURE(seen[trait]));
-  }
+static Interview interview_shore_crow(const birdid_Guide *guide) {
+  Memory crow = memory_of(SOOT_CROW);
+  crow.about[SIZE] = SURE(LARGER);
+  return interview(guide, WINTER, crow);
 }
-
-static const int64_t shore_crow[] = {LARGER, SHORE, BLACK, BLACK, BLACK, BLACK, PLAIN};
 
 static void test_little_known_rarity_that_falls_behind(void) {
   birdid_Guide guide = guide_with_a_stray(RED);
-  char log[400];
-  EXPECT(records(logged_interview(&guide, shore_crow, log), SOOT_CROW));
-  EXPECT(!strcmp(log, "size, back, head, confirm back"));
+  Interview held = interview_shore_crow(&guide);
+  EXPECT(records(held.verdict, SOOT_CROW) && !strcmp(held.log, "size, back, head, confirm back"));
 
-  const int64_t harbor_gull[] = {LARGER, SHORE, GRAY, WHITE, PINK, YELLOW, DARK_TIPPED};
-  EXPECT(records(logged_interview(&guide, harbor_gull, log), HARBOR_GULL));
-  EXPECT(!strcmp(log, "size, back, legs, wings, confirm legs, confirm back"));
+  held = interview(&guide, WINTER, memory_of(HARBOR_GULL));
+  EXPECT(records(held.verdict, HARBOR_GULL) && !strcmp(held.log, "size, back, legs, wings, confirm legs, confirm back"));
 
-  const int64_t frost_gull[] = {LARGER, SHORE, WHITE, WHITE, PINK, YELLOW, PLAIN};
-  EXPECT(suspects(logged_interview(&guide, frost_gull, log), FROST_GULL));
-  EXPECT(!strcmp(log, "size, back, head, legs, wings, confirm back"));
+  held = interview(&guide, WINTER, memory_of(FROST_GULL));
+  EXPECT(suspects(held.verdict, FROST_GULL) && !strcmp(held.log, "size, back, head, legs, wings, confirm back"));
   birdid_drop_Guide(&guide);
 }
 
 static void test_little_known_rarity_that_fits_as_well(void) {
   birdid_Guide guide = guide_with_a_stray(BLACK);
-  char log[400];
-  EXPECT(records(logged_interview(&guide, shore_crow, log), SOOT_CROW));
-  EXPECT(!strcmp(log, "size, back, head, bill, legs, place, wings"));
+  Interview held = interview_shore_crow(&guide);
+  EXPECT(records(held.verdict, SOOT_CROW) && !strcmp(held.log, "size, back, head, bill, legs, place, wings"));
   birdid_drop_Guide(&guide);
 }
 
@@ -628,8 +637,7 @@ static void test_what_counts_toward_a_limit(const birdid_Guide *guide) {
   int64_t first = say(guide, &talk, SIZE, SURE(LARGER));
   int64_t not_seen = say(guide, &talk, BACK, NOT_SEEN);
   say(guide, &talk, BACK, ROUGHLY(unsure_one_of, GRAY, BROWN));
-  birdid_Verdict verdict = conclusion(guide, &talk);
-  EXPECT(verdict.kind == birdid_Verdict_request_photo && verdict.request_photo.kind == birdid_PhotoReason_too_uncertain);
+  EXPECT(is_too_uncertain(conclusion(guide, &talk)));
 
   EXPECT(is_done(birdid_withdraw_answer(&talk, not_seen)));
   EXPECT(asks(guide, &talk, birdid_Step_ask, LEGS));
@@ -668,8 +676,7 @@ static void test_revisit_at_the_limit(const birdid_Guide *guide) {
   talk.limit = 1;
   EXPECT(asks(guide, &talk, birdid_Step_revisit, BACK));
   say(guide, &talk, BACK, SURE(WHITE));
-  birdid_Verdict verdict = conclusion(guide, &talk);
-  EXPECT(verdict.kind == birdid_Verdict_request_photo && verdict.request_photo.kind == birdid_PhotoReason_too_uncertain);
+  EXPECT(is_too_uncertain(conclusion(guide, &talk)));
   birdid_drop_Conversation(&talk);
 }
 
@@ -853,32 +860,11 @@ static void test_copies_share_nothing(const birdid_Guide *guide) {
   for (int at = 0; at < TALK_COUNT; at++) birdid_drop_Conversation(&talks[at]);
 }
 
-static birdid_Verdict interview_truthfully(const birdid_Guide *guide, int64_t bird) {
-  birdid_Conversation talk = {.season = SUMMER};
-  for (;;) {
-    birdid_StepOrProblem next = birdid_next_step(guide, &talk);
-    EXPECT(next.kind == birdid_StepOrProblem_ok);
-    if (next.ok.kind == birdid_Step_conclude) {
-      birdid_drop_Conversation(&talk);
-      return next.ok.conclude;
-    }
-
-    int64_t trait = birdid_Step_trait(&next.ok).value;
-    say(guide, &talk, trait, SURE(species[bird].shows.data[trait].data[0]));
-  }
-}
-
 static void *interview_every_bird(void *guide) {
   for (size_t round = 0; round < 200 * COUNT(species); round++) {
     int64_t bird = round % COUNT(species);
-    birdid_Verdict verdict = interview_truthfully(guide, bird);
-    if (bird == FROST_GULL || bird == CRIMSON_FINCH) {
-      EXPECT(verdict.kind == birdid_Verdict_request_photo);
-      EXPECT(verdict.request_photo.kind == birdid_PhotoReason_possible_rarity);
-      EXPECT(verdict.request_photo.possible_rarity == bird);
-    } else {
-      EXPECT(verdict.kind == birdid_Verdict_record_species && verdict.record_species == bird);
-    }
+    birdid_Verdict verdict = interview(guide, SUMMER, memory_of(bird)).verdict;
+    EXPECT(bird == FROST_GULL || bird == CRIMSON_FINCH ? suspects(verdict, bird) : records(verdict, bird));
   }
   return NULL;
 }
