@@ -4,9 +4,12 @@ set -eu
 
 stet build --lib c birdid.stet -o dist/c
 
+# Usage: compile PROGRAM SOURCE...
 compile() {
-  cc -O2 -Wall -Wextra -Werror -iquote dist/c -iquote hosts/c "$1" dist/c/birdid_rt.c \
-    dist/c/libbirdid.a -pthread -lm -o "dist/$(basename "$1" .c)"
+  program=$1
+  shift
+  cc -O2 -Wall -Wextra -Werror -iquote dist/c -iquote hosts/c "$@" dist/c/birdid_rt.c \
+    dist/c/libbirdid.a -pthread -lm -o "dist/$program"
 }
 
 # Usage: readme_sample NUMBER. Prints one of README.md's blocks of C.
@@ -15,15 +18,15 @@ readme_sample() {
 }
 
 readme_sample 1 > dist/first_sample.c
-compile dist/first_sample.c
+compile first_sample dist/first_sample.c
 [ "$(dist/first_sample)" = "Soot Crow" ]
 
 readme_sample 2 > dist/c/preview_sample.h
 readme_sample 3 > dist/c/guard_sample.h
-compile hosts/c/tests.c
+compile tests hosts/c/tests/*.c
 dist/tests
 
-compile hosts/c/interview.c
+compile interview hosts/c/interview.c
 
 # Usage: expect_ending "SEASON [LIMIT]" LAST_LINE TYPED_LINE...
 expect_ending() {
@@ -152,6 +155,6 @@ echo stop | dist/interview summer >&- 2> dist/errors || status=$?
 [ "$status $(cat dist/errors)" = "1 The interview couldn't be written." ]
 
 # A country's birds, and then about as many species as the world has.
-compile hosts/c/scale.c
+compile scale hosts/c/scale.c
 dist/scale 600 40 500
 dist/scale 11000 100 20

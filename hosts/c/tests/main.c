@@ -4,36 +4,12 @@
 #include <stdlib.h>
 #include <string.h>
 #include <time.h>
-#include "birds.h"
-#include "guard_sample.h"  // test/hosts.sh takes these two from README.md.
+#include "guard_sample.h"  // test/hosts.sh takes the samples from README.md.
+#include "helpers.h"
 #include "preview_sample.h"
-
-#define EXPECT(condition) expect(condition, __LINE__, #condition)
-
-static void expect(bool is_true, int line, const char *text) {
-  if (is_true) return;
-  fprintf(stderr, "tests.c:%d: failed: %s\n", line, text);
-  exit(1);
-}
 
 // The blocks that the library holds, and how many of them a test had to leave unfreed.
 static _Atomic long blocks_in_use, blocks_abandoned;
-
-#define NOT_SEEN ((birdid_Reply){.kind = birdid_Reply_not_seen})
-#define SURE(value) ((birdid_Reply){.kind = birdid_Reply_sure, .sure = value})
-#define UNSURE(value) ((birdid_Reply){.kind = birdid_Reply_unsure, .unsure = value})
-#define ROUGHLY(form, ...) ((birdid_Reply){.kind = birdid_Reply_##form, .form = INTS(__VA_ARGS__)})
-#define ONE_OF(...) ROUGHLY(sure_one_of, __VA_ARGS__)
-#define NONE_OF(...) ROUGHLY(sure_none_of, __VA_ARGS__)
-
-static bool is_done(birdid_NothingOrProblem outcome) { return outcome.kind == birdid_NothingOrProblem_ok; }
-
-// Adds an answer, and returns its id, which is 1 for the first and then one more than the latest's.
-static int64_t say(const birdid_Guide *guide, birdid_Conversation *talk, int64_t trait, birdid_Reply reply) {
-  int64_t id = talk->answers.size ? talk->answers.data[talk->answers.size - 1].id + 1 : 1;
-  EXPECT(is_done(birdid_add_answer(guide, talk, &(birdid_Answer){id, trait, reply})));
-  return id;
-}
 
 static void test_bad_table(void) {
   birdid_Table table = birds;
@@ -45,19 +21,6 @@ static void test_bad_table(void) {
   made = birdid_Guide_new(&(birdid_Table){0});
   EXPECT(made.kind == birdid_GuideOrBadTable_failed);
   EXPECT(made.failed.kind == birdid_BadTable_no_species);
-}
-
-static void expect_same_ranking(const birdid_Guide *guide, const birdid_Conversation *one,
-                                const birdid_Conversation *other) {
-  birdid_RankListOrProblem a = birdid_ranking(guide, one), b = birdid_ranking(guide, other);
-  EXPECT(a.kind == birdid_RankListOrProblem_ok && b.kind == birdid_RankListOrProblem_ok);
-  EXPECT(a.ok.size == COUNT(species) && b.ok.size == COUNT(species));
-  for (size_t at = 0; at < a.ok.size; at++) {
-    EXPECT(a.ok.data[at].species == b.ok.data[at].species);
-    EXPECT(a.ok.data[at].doubt == b.ok.data[at].doubt && a.ok.data[at].share == b.ok.data[at].share);
-  }
-  birdid_drop_RankList(&a.ok);
-  birdid_drop_RankList(&b.ok);
 }
 
 // The server builds a conversation from answers that it saved, and carries on with it.
@@ -75,10 +38,6 @@ static void test_saved_conversation(const birdid_Guide *guide) {
   birdid_Answer without[] = {saved[0], saved[2]};
   expect_same_ranking(guide, &talk, &(birdid_Conversation){.season = WINTER, .answers = LIST(without)});
   birdid_drop_Conversation(&talk);
-}
-
-static void expect_refusal(birdid_NothingOrProblem outcome, int problem) {
-  EXPECT(outcome.kind == birdid_NothingOrProblem_failed && outcome.failed.kind == problem);
 }
 
 static void test_bad_answers(const birdid_Guide *guide) {
@@ -153,83 +112,6 @@ static birdid_Conversation frost_gull_after(const birdid_Guide *guide, birdid_An
   return talk;
 }
 
-static birdid_Rank rank_of(const birdid_Guide *guide, const birdid_Conversation *talk, int64_t bird) {
-  birdid_RankListOrProblem ranks = birdid_ranking(guide, talk);
-  EXPECT(ranks.kind == birdid_RankListOrProblem_ok);
-  size_t at = 0;
-  while (ranks.ok.data[at].species != bird) at++;
-  birdid_Rank rank = ranks.ok.data[at];
-  birdid_drop_RankList(&ranks.ok);
-  return rank;
-}
-
-static birdid_Rank leader(const birdid_Guide *guide, const birdid_Conversation *talk) {
-  birdid_RankListOrProblem ranks = birdid_ranking(guide, talk);
-  EXPECT(ranks.kind == birdid_RankListOrProblem_ok);
-  birdid_Rank rank = ranks.ok.data[0];
-  birdid_drop_RankList(&ranks.ok);
-  return rank;
-}
-
-static int per_mille(birdid_Rank rank) { return (int)(1000 * rank.share + 0.5); }
-
-static birdid_Verdict conclusion(const birdid_Guide *guide, const birdid_Conversation *talk) {
-  birdid_StepOrProblem next = birdid_next_step(guide, talk);
-  EXPECT(next.kind == birdid_StepOrProblem_ok && next.ok.kind == birdid_Step_conclude);
-  return next.ok.conclude;
-}
-
-static bool records(birdid_Verdict verdict, int64_t bird) {
-  return verdict.kind == birdid_Verdict_record_species && verdict.record_species == bird;
-}
-
-static bool records_group(birdid_Verdict verdict, int64_t group) {
-  return verdict.kind == birdid_Verdict_record_group && verdict.record_group == group;
-}
-
-static bool suspects(birdid_Verdict verdict, int64_t bird) {
-  return verdict.kind == birdid_Verdict_request_photo &&
-         verdict.request_photo.kind == birdid_PhotoReason_possible_rarity && verdict.request_photo.possible_rarity == bird;
-}
-
-static bool is_too_uncertain(birdid_Verdict verdict) {
-  return verdict.kind == birdid_Verdict_request_photo && verdict.request_photo.kind == birdid_PhotoReason_too_uncertain;
-}
-
-// What a volunteer says about each trait, however often it's asked. One that's left out wasn't seen.
-typedef struct { birdid_Reply about[COUNT(traits)]; } Memory;
-
-// Returns a sure memory of the first value that the species lists for each trait.
-static Memory memory_of(int64_t bird) {
-  Memory memory;
-  for (size_t trait = 0; trait < COUNT(traits); trait++) memory.about[trait] = SURE(species[bird].shows.data[trait].data[0]);
-  return memory;
-}
-
-// How an interview went. The log has its questions, as in "size, back, confirm size".
-typedef struct { birdid_Verdict verdict; birdid_Rank leader; size_t question_count; char log[400]; } Interview;
-
-static Interview interview(const birdid_Guide *guide, int64_t season, Memory memory) {
-  static const char *const trait_names[] = {"size", "place", "back", "head", "legs", "bill", "wings"};
-  static const char *const verbs[] = {[birdid_Step_ask] = "", [birdid_Step_revisit] = "revisit ", [birdid_Step_confirm] = "confirm "};
-  birdid_Conversation talk = {.season = season};
-  Interview held = {0};
-  for (char *log = held.log;; held.question_count++) {
-    birdid_StepOrProblem next = birdid_next_step(guide, &talk);
-    EXPECT(next.kind == birdid_StepOrProblem_ok && held.question_count <= 3 * COUNT(traits));
-    if (next.ok.kind == birdid_Step_conclude) {
-      held.verdict = next.ok.conclude;
-      held.leader = leader(guide, &talk);
-      birdid_drop_Conversation(&talk);
-      return held;
-    }
-
-    int64_t trait = birdid_Step_trait(&next.ok).value;
-    log += sprintf(log, "%s%s%s", held.question_count ? ", " : "", verbs[next.ok.kind], trait_names[trait]);
-    say(guide, &talk, trait, memory.about[trait]);
-  }
-}
-
 // Values that were withdrawn, or unsure, don't make a guess of a later one.
 static void test_not_a_guess(const birdid_Guide *guide) {
   birdid_Answer backs[] = {{20, BACK, SURE(BLACK)}, {10, BACK, SURE(RED)}};
@@ -262,14 +144,6 @@ static void test_guess(const birdid_Guide *guide) {
     EXPECT(rank_of(guide, &talk, HARBOR_GULL).doubt == 6 && per_mille(rank_of(guide, &talk, FROST_GULL)) == 977);
     birdid_drop_Conversation(&talk);
   }
-}
-
-// `points` has a digit for each species, in the table's order.
-static bool has_points(const birdid_Guide *guide, const birdid_Conversation *talk, const char *points) {
-  for (int64_t bird = 0; points[bird]; bird++) {
-    if (rank_of(guide, talk, bird).doubt != points[bird] - '0') return false;
-  }
-  return true;
 }
 
 static void test_rough_points(const birdid_Guide *guide) {
@@ -409,11 +283,6 @@ static void test_repeat_against_a_rarity(const birdid_Guide *guide) {
   }
 }
 
-// Returns a rough reply of one of the four kinds, which all hold a list in the same place.
-static birdid_Reply listing(int kind, birdid_IntList values) {
-  return (birdid_Reply){.kind = kind, .sure_one_of = values};
-}
-
 static void test_bad_lists(const birdid_Guide *guide) {
   int kinds[] = {birdid_Reply_sure_one_of, birdid_Reply_unsure_one_of, birdid_Reply_sure_none_of, birdid_Reply_unsure_none_of};
   struct { birdid_IntList values; int problem; } cases[] = {
@@ -465,28 +334,22 @@ static void test_longest_list(void) {
 
   birdid_Trait wide[] = {{.value_count = MOST, .ease = 50}};
   birdid_Species pair[] = {{SHOWS(INTS(0)), INTS(100), {0}}, {SHOWS(INTS(MOST - 1)), INTS(100), {0}}};
-  birdid_GuideOrBadTable made = birdid_Guide_new(&(birdid_Table){LIST(wide), LIST(pair), 1, 10});
-  EXPECT(made.kind == birdid_GuideOrBadTable_ok);
+  birdid_Guide guide = guide_to(&(birdid_Table){LIST(wide), LIST(pair), 1, 10});
 
   birdid_Reply forms[] = {NONE_OF(0), {.kind = birdid_Reply_sure_one_of, .sure_one_of = LIST(all_but_0)}};
   for (int first = 0; first < 2; first++) {
     clock_t start = clock();
     birdid_Conversation talk = {0};
-    say(&made.ok, &talk, 0, forms[first]);
-    EXPECT(has_points(&made.ok, &talk, "20"));
-    EXPECT(birdid_next_step(&made.ok, &talk).ok.kind == birdid_Step_confirm);
-    say(&made.ok, &talk, 0, forms[1 - first]);
-    EXPECT(has_points(&made.ok, &talk, "30"));
-    EXPECT(records(conclusion(&made.ok, &talk), 1) && records(birdid_verdict(&made.ok, &talk).ok, 1));
+    say(&guide, &talk, 0, forms[first]);
+    EXPECT(has_points(&guide, &talk, "20"));
+    EXPECT(birdid_next_step(&guide, &talk).ok.kind == birdid_Step_confirm);
+    say(&guide, &talk, 0, forms[1 - first]);
+    EXPECT(has_points(&guide, &talk, "30"));
+    EXPECT(records(conclusion(&guide, &talk), 1) && records(birdid_verdict(&guide, &talk).ok, 1));
     birdid_drop_Conversation(&talk);
     EXPECT(clock() - start < CLOCKS_PER_SEC / 2);
   }
-  birdid_drop_Guide(&made.ok);
-}
-
-static bool asks(const birdid_Guide *guide, const birdid_Conversation *talk, int kind, int64_t trait) {
-  birdid_StepOrProblem next = birdid_next_step(guide, talk);
-  return next.kind == birdid_StepOrProblem_ok && next.ok.kind == kind && birdid_Step_trait(&next.ok).value == trait;
+  birdid_drop_Guide(&guide);
 }
 
 static void test_repeat_that_no_longer_stands(const birdid_Guide *guide) {
@@ -522,9 +385,7 @@ static birdid_Guide guide_with(birdid_Species newcomer) {
   memcpy(all, species, sizeof species);
   birdid_Table table = birds;
   table.species = (birdid_SpeciesList)LIST(all);
-  birdid_GuideOrBadTable made = birdid_Guide_new(&table);
-  EXPECT(made.kind == birdid_GuideOrBadTable_ok);
-  return made.ok;
+  return guide_to(&table);
 }
 
 // The Motley Duck is common, and could look like anything.
@@ -894,49 +755,48 @@ int main(void) {
   static const birdid_Allocator allocator = {counted_malloc, counted_calloc, realloc, counted_free};
   birdid_use_allocator(&allocator);
 
-  birdid_GuideOrBadTable made = birdid_Guide_new(&birds);
-  EXPECT(made.kind == birdid_GuideOrBadTable_ok);
+  birdid_Guide guide = guide_to(&birds);
 
   test_bad_table();
-  test_saved_conversation(&made.ok);
-  test_bad_answers(&made.ok);
-  test_malformed_replies(&made.ok);
-  test_answer_from_the_conversation(&made.ok);
-  test_guard_sample(&made.ok);
-  test_not_a_guess(&made.ok);
-  test_guess(&made.ok);
-  test_rough_points(&made.ok);
-  test_rough_interview(&made.ok);
-  test_rough_answer_replaces_another(&made.ok);
-  test_widening_and_narrowing(&made.ok);
-  test_third_answer(&made.ok);
-  test_rough_rarity(&made.ok);
-  test_bad_lists(&made.ok);
-  test_lists_are_copied(&made.ok);
+  test_saved_conversation(&guide);
+  test_bad_answers(&guide);
+  test_malformed_replies(&guide);
+  test_answer_from_the_conversation(&guide);
+  test_guard_sample(&guide);
+  test_not_a_guess(&guide);
+  test_guess(&guide);
+  test_rough_points(&guide);
+  test_rough_interview(&guide);
+  test_rough_answer_replaces_another(&guide);
+  test_widening_and_narrowing(&guide);
+  test_third_answer(&guide);
+  test_rough_rarity(&guide);
+  test_bad_lists(&guide);
+  test_lists_are_copied(&guide);
   test_longest_list();
-  test_repeat_that_no_longer_stands(&made.ok);
-  test_repeat_against_a_common_species(&made.ok);
-  test_repeat_against_a_rarity(&made.ok);
+  test_repeat_that_no_longer_stands(&guide);
+  test_repeat_against_a_common_species(&guide);
+  test_repeat_against_a_rarity(&guide);
   test_well_described_rarity();
   test_barely_described_rarity();
   test_little_known_rarity_that_falls_behind();
   test_little_known_rarity_that_fits_as_well();
-  test_limits(&made.ok);
-  test_changed_limit_and_late_answer(&made.ok);
-  test_what_counts_toward_a_limit(&made.ok);
-  test_rarity_at_the_limit(&made.ok);
-  test_ending_before_the_limit(&made.ok);
-  test_revisit_at_the_limit(&made.ok);
-  test_negative_limit(&made.ok);
-  test_previewed_withdrawal(&made.ok);
-  test_preview_sample(&made.ok);
-  test_copy_of_a_built_conversation(&made.ok);
-  test_copies_share_nothing(&made.ok);
-  test_threads_share_a_guide(&made.ok);
+  test_limits(&guide);
+  test_changed_limit_and_late_answer(&guide);
+  test_what_counts_toward_a_limit(&guide);
+  test_rarity_at_the_limit(&guide);
+  test_ending_before_the_limit(&guide);
+  test_revisit_at_the_limit(&guide);
+  test_negative_limit(&guide);
+  test_previewed_withdrawal(&guide);
+  test_preview_sample(&guide);
+  test_copy_of_a_built_conversation(&guide);
+  test_copies_share_nothing(&guide);
+  test_threads_share_a_guide(&guide);
 
   // No test frees a step, so this shows that none needs it.
   EXPECT(blocks_in_use > blocks_abandoned);
-  birdid_drop_Guide(&made.ok);
+  birdid_drop_Guide(&guide);
   EXPECT(blocks_in_use == blocks_abandoned);
   puts("The C tests passed.");
 }
