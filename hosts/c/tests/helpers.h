@@ -6,6 +6,10 @@
 #include <string.h>
 #include "birds.h"
 
+// Each file has one of these, which is given a guide to the table in birds.h.
+void run_ranking_tests(const birdid_Guide *guide);
+void run_repeat_tests(const birdid_Guide *guide);
+
 #define EXPECT(condition) expect(condition, __FILE__, __LINE__, #condition)
 
 static inline void expect(bool is_true, const char *file, int line, const char *text) {

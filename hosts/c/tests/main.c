@@ -3,7 +3,6 @@
 #include <stdio.h>
 #include <stdlib.h>
 #include <string.h>
-#include <time.h>
 #include "guard_sample.h"  // test/hosts.sh takes the samples from README.md.
 #include "helpers.h"
 #include "preview_sample.h"
@@ -97,75 +96,6 @@ static void test_guard_sample(const birdid_Guide *guide) {
   EXPECT(!try_add_answer(guide, &talk, &answer, &outcome));
 }
 
-// A Frost Gull, from a volunteer who gives these answers about its back before saying white. The ids
-// are out of order, since it's the answers' own order that counts.
-static birdid_Conversation frost_gull_after(const birdid_Guide *guide, birdid_Answer *backs, size_t count) {
-  birdid_Conversation talk = {.season = WINTER};
-  EXPECT(is_done(birdid_add_answer(guide, &talk, &(birdid_Answer){30, SIZE, SURE(LARGER)})));
-  EXPECT(is_done(birdid_add_answer(guide, &talk, &backs[0])));
-  say(guide, &talk, HEAD, SURE(WHITE));
-  for (size_t at = 1; at < count; at++) EXPECT(is_done(birdid_add_answer(guide, &talk, &backs[at])));
-  say(guide, &talk, BACK, SURE(WHITE));
-  say(guide, &talk, LEGS, SURE(PINK));
-  say(guide, &talk, WINGS, SURE(PLAIN));
-  say(guide, &talk, WINGS, SURE(PLAIN));
-  return talk;
-}
-
-// Values that were withdrawn, or unsure, don't make a guess of a later one.
-static void test_not_a_guess(const birdid_Guide *guide) {
-  birdid_Answer backs[] = {{20, BACK, SURE(BLACK)}, {10, BACK, SURE(RED)}};
-  birdid_Conversation withdrawn = frost_gull_after(guide, backs, COUNT(backs));
-  EXPECT(is_done(birdid_withdraw_answer(&withdrawn, 10)));
-  EXPECT(records(conclusion(guide, &withdrawn), FROST_GULL));
-  EXPECT(rank_of(guide, &withdrawn, HARBOR_GULL).doubt == 5);
-  EXPECT(per_mille(rank_of(guide, &withdrawn, FROST_GULL)) == 914);
-
-  backs[0].reply = UNSURE(BLACK);
-  backs[1].reply = UNSURE(RED);
-  birdid_Conversation hunches = frost_gull_after(guide, backs, COUNT(backs));
-  EXPECT(records(conclusion(guide, &hunches), FROST_GULL));
-  expect_same_ranking(guide, &hunches, &withdrawn);
-  birdid_drop_Conversation(&withdrawn);
-  birdid_drop_Conversation(&hunches);
-}
-
-// A third or a fourth sure value is worth 1 point, until it's repeated.
-static void test_guess(const birdid_Guide *guide) {
-  birdid_Answer backs[] = {{20, BACK, SURE(BLACK)}, {10, BACK, SURE(RED)}, {1, BACK, SURE(YELLOW)}};
-  for (size_t count = 2; count <= 3; count++) {
-    birdid_Conversation talk = frost_gull_after(guide, backs, count);
-    EXPECT(suspects(conclusion(guide, &talk), FROST_GULL));
-    EXPECT(rank_of(guide, &talk, FROST_GULL).doubt == 0 && per_mille(rank_of(guide, &talk, FROST_GULL)) == 726);
-    EXPECT(rank_of(guide, &talk, HARBOR_GULL).doubt == 4 && rank_of(guide, &talk, SOOT_CROW).doubt == 5);
-
-    say(guide, &talk, BACK, SURE(WHITE));
-    EXPECT(records(conclusion(guide, &talk), FROST_GULL));
-    EXPECT(rank_of(guide, &talk, HARBOR_GULL).doubt == 6 && per_mille(rank_of(guide, &talk, FROST_GULL)) == 977);
-    birdid_drop_Conversation(&talk);
-  }
-}
-
-static void test_rough_points(const birdid_Guide *guide) {
-  struct { birdid_Reply back; const char *points; int64_t leader; int per_mille; } cases[] = {
-    {ONE_OF(GRAY, BROWN), "0020000002", HARBOR_GULL, 305},
-    {ONE_OF(BROWN, GRAY), "0020000002", HARBOR_GULL, 305},
-    {NONE_OF(BLACK, WHITE, PINK, YELLOW, RED), "0020000002", HARBOR_GULL, 305},
-    {ROUGHLY(unsure_one_of, GRAY, BROWN), "0010000001", HARBOR_GULL, 288},
-    {ROUGHLY(unsure_one_of, BROWN, GRAY), "0010000001", HARBOR_GULL, 288},
-    {ROUGHLY(unsure_none_of, BLACK, WHITE, PINK, YELLOW, RED), "0010000001", HARBOR_GULL, 288},
-    {NONE_OF(GRAY, BROWN), "2202222220", SOOT_CROW, 823},
-  };
-  for (size_t at = 0; at < COUNT(cases); at++) {
-    birdid_Conversation talk = {.season = WINTER};
-    say(guide, &talk, BACK, cases[at].back);
-    EXPECT(has_points(guide, &talk, cases[at].points));
-    birdid_Rank first = leader(guide, &talk);
-    EXPECT(first.species == cases[at].leader && per_mille(first) == cases[at].per_mille);
-    birdid_drop_Conversation(&talk);
-  }
-}
-
 // test/hosts.sh has the same interview at the terminal.
 static void test_rough_interview(const birdid_Guide *guide) {
   Interview held = interview(guide, WINTER, (Memory){{
@@ -173,68 +103,6 @@ static void test_rough_interview(const birdid_Guide *guide) {
   }});
   EXPECT(!strcmp(held.log, "size, back, legs, bill, place, head, wings, confirm bill, confirm legs, confirm back"));
   EXPECT(records(held.verdict, HARBOR_GULL) && per_mille(held.leader) == 980);
-}
-
-static void test_rough_answer_replaces_another(const birdid_Guide *guide) {
-  birdid_Conversation talk = {.season = WINTER};
-  say(guide, &talk, LEGS, NONE_OF(PINK));
-  int64_t second = say(guide, &talk, LEGS, NONE_OF(RED));
-  EXPECT(has_points(guide, &talk, "0002000000"));
-  EXPECT(is_done(birdid_withdraw_answer(&talk, second)));
-  EXPECT(has_points(guide, &talk, "2020020220"));
-  birdid_drop_Conversation(&talk);
-}
-
-// A Harbor Gull or a Field Gull, with these answers about its legs.
-#define LARGE_GULL(guide, ...) large_gull(guide, (birdid_Reply[]){__VA_ARGS__}, COUNT(((birdid_Reply[]){__VA_ARGS__})))
-
-static birdid_Conversation large_gull(const birdid_Guide *guide, const birdid_Reply *legs, size_t count) {
-  birdid_Conversation talk = {.season = WINTER};
-  say(guide, &talk, SIZE, SURE(LARGER));
-  say(guide, &talk, PLACE, SURE(SHORE));
-  say(guide, &talk, BACK, SURE(GRAY));
-  say(guide, &talk, BACK, SURE(GRAY));
-  say(guide, &talk, HEAD, SURE(WHITE));
-  say(guide, &talk, BILL, SURE(YELLOW));
-  say(guide, &talk, WINGS, SURE(DARK_TIPPED));
-  for (size_t at = 0; at < count; at++) say(guide, &talk, LEGS, legs[at]);
-  return talk;
-}
-
-static void test_widening_and_narrowing(const birdid_Guide *guide) {
-  birdid_Conversation talk = LARGE_GULL(guide, SURE(PINK), ONE_OF(PINK, RED));
-  EXPECT(rank_of(guide, &talk, FIELD_GULL).doubt == 3);
-  EXPECT(records(conclusion(guide, &talk), HARBOR_GULL) && per_mille(leader(guide, &talk)) == 989);
-  birdid_drop_Conversation(&talk);
-
-  talk = LARGE_GULL(guide, ONE_OF(PINK, RED), SURE(PINK));
-  EXPECT(rank_of(guide, &talk, FIELD_GULL).doubt == 2);
-  birdid_StepOrProblem next = birdid_next_step(guide, &talk);
-  EXPECT(next.kind == birdid_StepOrProblem_ok && next.ok.kind == birdid_Step_confirm);
-  EXPECT(next.ok.confirm.trait == LEGS && next.ok.confirm.value == PINK && next.ok.confirm.id == 9);
-  birdid_drop_Conversation(&talk);
-
-  talk = LARGE_GULL(guide, NONE_OF(PINK, YELLOW));
-  EXPECT(leader(guide, &talk).species == HARBOR_GULL && leader(guide, &talk).doubt == 2);
-  next = birdid_next_step(guide, &talk);
-  EXPECT(next.kind == birdid_StepOrProblem_ok && next.ok.kind == birdid_Step_revisit);
-  EXPECT(next.ok.revisit.trait == LEGS && next.ok.revisit.value == birdid_several_values && next.ok.revisit.id == 8);
-  birdid_drop_Conversation(&talk);
-}
-
-// A third different answer isn't put again, whether it narrows the others down or is a guess.
-static void test_third_answer(const birdid_Guide *guide) {
-  birdid_Conversation talk = LARGE_GULL(guide, NONE_OF(BLACK), ONE_OF(PINK, RED), SURE(PINK));
-  EXPECT(rank_of(guide, &talk, FIELD_GULL).doubt == 2);
-  EXPECT(records_group(conclusion(guide, &talk), LARGE_GULLS));
-  say(guide, &talk, LEGS, SURE(PINK));
-  EXPECT(records(conclusion(guide, &talk), HARBOR_GULL) && per_mille(leader(guide, &talk)) == 992);
-  birdid_drop_Conversation(&talk);
-
-  talk = LARGE_GULL(guide, ONE_OF(BLACK, RED), ONE_OF(GRAY, BROWN), SURE(PINK));
-  EXPECT(rank_of(guide, &talk, FIELD_GULL).doubt == 1 && per_mille(rank_of(guide, &talk, HARBOR_GULL)) == 888);
-  EXPECT(records_group(conclusion(guide, &talk), LARGE_GULLS));
-  birdid_drop_Conversation(&talk);
 }
 
 // "Not dark-tipped" is no sighting of plain wings.
@@ -325,31 +193,6 @@ static void test_lists_are_copied(const birdid_Guide *guide) {
   EXPECT(is_done(birdid_withdraw_answer(&talk, 1)));
   EXPECT(has_points(guide, &talk, "0032000003"));
   birdid_drop_Conversation(&talk);
-}
-
-static void test_longest_list(void) {
-  enum { MOST = 65535 };
-  static int64_t all_but_0[MOST - 1];
-  for (int value = 1; value < MOST; value++) all_but_0[value - 1] = value;
-
-  birdid_Trait wide[] = {{.value_count = MOST, .ease = 50}};
-  birdid_Species pair[] = {{SHOWS(INTS(0)), INTS(100), {0}}, {SHOWS(INTS(MOST - 1)), INTS(100), {0}}};
-  birdid_Guide guide = guide_to(&(birdid_Table){LIST(wide), LIST(pair), 1, 10});
-
-  birdid_Reply forms[] = {NONE_OF(0), {.kind = birdid_Reply_sure_one_of, .sure_one_of = LIST(all_but_0)}};
-  for (int first = 0; first < 2; first++) {
-    clock_t start = clock();
-    birdid_Conversation talk = {0};
-    say(&guide, &talk, 0, forms[first]);
-    EXPECT(has_points(&guide, &talk, "20"));
-    EXPECT(birdid_next_step(&guide, &talk).ok.kind == birdid_Step_confirm);
-    say(&guide, &talk, 0, forms[1 - first]);
-    EXPECT(has_points(&guide, &talk, "30"));
-    EXPECT(records(conclusion(&guide, &talk), 1) && records(birdid_verdict(&guide, &talk).ok, 1));
-    birdid_drop_Conversation(&talk);
-    EXPECT(clock() - start < CLOCKS_PER_SEC / 2);
-  }
-  birdid_drop_Guide(&guide);
 }
 
 static void test_repeat_that_no_longer_stands(const birdid_Guide *guide) {
@@ -763,17 +606,10 @@ int main(void) {
   test_malformed_replies(&guide);
   test_answer_from_the_conversation(&guide);
   test_guard_sample(&guide);
-  test_not_a_guess(&guide);
-  test_guess(&guide);
-  test_rough_points(&guide);
   test_rough_interview(&guide);
-  test_rough_answer_replaces_another(&guide);
-  test_widening_and_narrowing(&guide);
-  test_third_answer(&guide);
   test_rough_rarity(&guide);
   test_bad_lists(&guide);
   test_lists_are_copied(&guide);
-  test_longest_list();
   test_repeat_that_no_longer_stands(&guide);
   test_repeat_against_a_common_species(&guide);
   test_repeat_against_a_rarity(&guide);
@@ -793,6 +629,8 @@ int main(void) {
   test_copy_of_a_built_conversation(&guide);
   test_copies_share_nothing(&guide);
   test_threads_share_a_guide(&guide);
+  run_ranking_tests(&guide);
+  run_repeat_tests(&guide);
 
   // No test frees a step, so this shows that none needs it.
   EXPECT(blocks_in_use > blocks_abandoned);
