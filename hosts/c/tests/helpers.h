@@ -9,6 +9,8 @@
 // Each file has one of these, which is given a guide to the table in birds.h.
 void run_ranking_tests(const birdid_Guide *guide);
 void run_repeat_tests(const birdid_Guide *guide);
+void run_rarity_tests(const birdid_Guide *guide);
+void run_limit_tests(const birdid_Guide *guide);
 
 #define EXPECT(condition) expect(condition, __FILE__, __LINE__, #condition)
 
