@@ -6,11 +6,16 @@
 #include <string.h>
 #include "birds.h"
 
+// The blocks that the library holds, and how many of them a test had to leave unfreed.
+extern _Atomic long blocks_in_use, blocks_abandoned;
+
 // Each file has one of these, which is given a guide to the table in birds.h.
 void run_ranking_tests(const birdid_Guide *guide);
 void run_repeat_tests(const birdid_Guide *guide);
 void run_rarity_tests(const birdid_Guide *guide);
 void run_limit_tests(const birdid_Guide *guide);
+void run_bad_input_tests(const birdid_Guide *guide);
+void run_interview_tests(const birdid_Guide *guide);
 
 #define EXPECT(condition) expect(condition, __FILE__, __LINE__, #condition)
 
