@@ -16,6 +16,7 @@ void run_rarity_tests(const birdid_Guide *guide);
 void run_limit_tests(const birdid_Guide *guide);
 void run_bad_input_tests(const birdid_Guide *guide);
 void run_interview_tests(const birdid_Guide *guide);
+void run_conversation_tests(const birdid_Guide *guide);
 
 #define EXPECT(condition) expect(condition, __FILE__, __LINE__, #condition)
 
