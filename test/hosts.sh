@@ -130,6 +130,11 @@ expect_ending "winter 09" "Record: Harbor Gull" "not sparrow" "gray or brown" "p
 expect_ending "winter 3" "Record: some kind of gull" larger black white gray
 [ "$(question_numbers)" = "1 2 3 4" ]
 
+# A limit can end an interview before the questions that would mark out a rarity.
+expect_ending "winter 3" "Record: Hedge Finch" sparrow "brown?" brown
+expect_ending winter "Record: Reed Chatter" sparrow "brown?" brown reeds brown gray plain
+[ "$(question_numbers)" = "1 2 3 4 5 6 7" ]
+
 # Usage: expect_usage ARGUMENT...
 expect_usage() {
   status=0

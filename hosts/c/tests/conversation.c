@@ -189,6 +189,27 @@ static void test_copies_share_nothing(const birdid_Guide *guide) {
   for (int at = 0; at < TALK_COUNT; at++) birdid_drop_Conversation(&talks[at]);
 }
 
+// An answer that's delivered again is refused, unless it has been withdrawn.
+static void test_withdrawn_id_is_forgotten(const birdid_Guide *guide) {
+  birdid_Conversation talk = {.season = WINTER};
+  say(guide, &talk, SIZE, SURE(LARGER));
+  say(guide, &talk, BACK, SURE(GRAY));
+  say(guide, &talk, LEGS, SURE(YELLOW));
+  say(guide, &talk, WINGS, SURE(DARK_TIPPED));
+  birdid_Answer fifth = {5, LEGS, SURE(YELLOW)};
+  EXPECT(is_done(birdid_add_answer(guide, &talk, &fifth)));
+  EXPECT(records(conclusion(guide, &talk), FIELD_GULL) && per_mille(leader(guide, &talk)) == 968);
+  expect_refusal(birdid_add_answer(guide, &talk, &fifth), birdid_Problem_repeated_id);
+
+  EXPECT(is_done(birdid_withdraw_answer(&talk, 5)));
+  for (int64_t id = 6; id <= 7; id++) EXPECT(is_done(birdid_add_answer(guide, &talk, &(birdid_Answer){id, LEGS, SURE(PINK)})));
+  EXPECT(records(conclusion(guide, &talk), HARBOR_GULL) && per_mille(leader(guide, &talk)) == 991);
+
+  EXPECT(is_done(birdid_add_answer(guide, &talk, &fifth)));
+  EXPECT(records(conclusion(guide, &talk), FIELD_GULL) && per_mille(leader(guide, &talk)) == 968);
+  birdid_drop_Conversation(&talk);
+}
+
 void run_conversation_tests(const birdid_Guide *guide) {
   test_saved_conversation(guide);
   test_lists_are_copied(guide);
@@ -196,4 +217,5 @@ void run_conversation_tests(const birdid_Guide *guide) {
   test_preview_sample(guide);
   test_copy_of_a_built_conversation(guide);
   test_copies_share_nothing(guide);
+  test_withdrawn_id_is_forgotten(guide);
 }

@@ -9,9 +9,10 @@
 // The blocks that the library holds, and how many of them a test had to leave unfreed.
 extern _Atomic long blocks_in_use, blocks_abandoned;
 
-// Each file has one of these, which is given a guide to the table in birds.h.
+// Each runs the tests in one file. The guide is to the table in birds.h.
 void run_ranking_tests(const birdid_Guide *guide);
 void run_repeat_tests(const birdid_Guide *guide);
+void run_verdict_tests(void);
 void run_rarity_tests(const birdid_Guide *guide);
 void run_limit_tests(const birdid_Guide *guide);
 void run_bad_input_tests(const birdid_Guide *guide);
@@ -30,6 +31,13 @@ static inline birdid_Guide guide_to(const birdid_Table *table) {
   birdid_GuideOrBadTable made = birdid_Guide_new(table);
   EXPECT(made.kind == birdid_GuideOrBadTable_ok);
   return made.ok;
+}
+
+// Returns the table in birds.h, with its species copied to `all`, where a test can change them.
+static inline birdid_Table sample_table(birdid_Species all[static COUNT(species)]) {
+  birdid_Table table = birds;
+  table.species.data = memcpy(all, species, sizeof species);
+  return table;
 }
 
 // ---- Giving answers ----
@@ -90,7 +98,7 @@ static inline bool has_points(const birdid_Guide *guide, const birdid_Conversati
 }
 
 static inline void expect_same_ranking(const birdid_Guide *guide, const birdid_Conversation *one,
-                                const birdid_Conversation *other) {
+                                       const birdid_Conversation *other) {
   birdid_RankListOrProblem a = birdid_ranking(guide, one), b = birdid_ranking(guide, other);
   EXPECT(a.kind == birdid_RankListOrProblem_ok && b.kind == birdid_RankListOrProblem_ok);
   EXPECT(a.ok.size == COUNT(species) && b.ok.size == COUNT(species));
@@ -113,6 +121,12 @@ static inline birdid_Verdict conclusion(const birdid_Guide *guide, const birdid_
   birdid_StepOrProblem next = birdid_next_step(guide, talk);
   EXPECT(next.kind == birdid_StepOrProblem_ok && next.ok.kind == birdid_Step_conclude);
   return next.ok.conclude;
+}
+
+static inline birdid_Verdict verdict_now(const birdid_Guide *guide, const birdid_Conversation *talk) {
+  birdid_VerdictOrProblem verdict = birdid_verdict(guide, talk);
+  EXPECT(verdict.kind == birdid_VerdictOrProblem_ok);
+  return verdict.ok;
 }
 
 static inline bool records(birdid_Verdict verdict, int64_t bird) {

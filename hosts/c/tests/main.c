@@ -21,9 +21,9 @@ int main(void) {
   birdid_use_allocator(&allocator);
 
   birdid_Guide guide = guide_to(&birds);
-
   run_ranking_tests(&guide);
   run_repeat_tests(&guide);
+  run_verdict_tests();
   run_rarity_tests(&guide);
   run_limit_tests(&guide);
   run_bad_input_tests(&guide);

@@ -50,15 +50,28 @@ static void test_longest_list(void) {
     EXPECT(birdid_next_step(&guide, &talk).ok.kind == birdid_Step_confirm);
     say(&guide, &talk, 0, forms[1 - first]);
     EXPECT(has_points(&guide, &talk, "30"));
-    EXPECT(records(conclusion(&guide, &talk), 1) && records(birdid_verdict(&guide, &talk).ok, 1));
+    EXPECT(records(conclusion(&guide, &talk), 1) && records(verdict_now(&guide, &talk), 1));
     birdid_drop_Conversation(&talk);
     EXPECT(clock() - start < CLOCKS_PER_SEC / 2);
   }
   birdid_drop_Guide(&guide);
 }
 
+// Equal chances go to the fewer points, and then to the table's order.
+static void test_tied_chances(const birdid_Guide *guide) {
+  birdid_Answer saved[] = {{1, SIZE, SURE(SPARROW_SIZED)}};
+  birdid_RankListOrProblem ranks = birdid_ranking(guide, &(birdid_Conversation){.season = WINTER, .answers = LIST(saved)});
+  EXPECT(ranks.kind == birdid_RankListOrProblem_ok);
+  const birdid_Rank *last = ranks.ok.data + ranks.ok.size - 3;
+  EXPECT(last[0].species == REED_CHATTER && last[1].species == SEDGE_CHATTER && last[2].species == FROST_GULL);
+  EXPECT(last[0].share == last[1].share && last[1].share == last[2].share);
+  EXPECT(last[0].doubt == 0 && last[1].doubt == 0 && last[2].doubt == 2);
+  birdid_drop_RankList(&ranks.ok);
+}
+
 void run_ranking_tests(const birdid_Guide *guide) {
   test_rough_points(guide);
   test_rough_answer_replaces_another(guide);
   test_longest_list();
+  test_tied_chances(guide);
 }

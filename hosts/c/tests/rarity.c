@@ -23,9 +23,8 @@ enum { NEWCOMER = COUNT(species) };
 
 static birdid_Guide guide_with(birdid_Species newcomer) {
   birdid_Species all[NEWCOMER + 1] = {[NEWCOMER] = newcomer};
-  memcpy(all, species, sizeof species);
-  birdid_Table table = birds;
-  table.species = (birdid_SpeciesList)LIST(all);
+  birdid_Table table = sample_table(all);
+  table.species.size++;
   return guide_to(&table);
 }
 
@@ -88,7 +87,7 @@ static void test_repeat_that_no_longer_stands(const birdid_Guide *guide) {
   talk = red_headed_gull(guide, SURE(RED));
   EXPECT(is_done(birdid_withdraw_answer(&talk, talk.answers.data[3].id)));
   EXPECT(asks(guide, &talk, birdid_Step_revisit, HEAD));
-  EXPECT(records(birdid_verdict(guide, &talk).ok, FROST_GULL) && per_mille(leader(guide, &talk)) == 926);
+  EXPECT(records(verdict_now(guide, &talk), FROST_GULL) && per_mille(leader(guide, &talk)) == 926);
   birdid_drop_Conversation(&talk);
 }
 
@@ -133,7 +132,7 @@ static void test_barely_described_rarity(void) {
     birdid_Conversation talk = {.season = WINTER, .answers = LIST(saved)};
     EXPECT(rank_of(&guide, &talk, FROST_GULL).doubt == cases[at].gull_doubt);
     EXPECT(per_mille(rank_of(&guide, &talk, NEWCOMER)) == cases[at].duck_per_mille);
-    birdid_Verdict verdict = birdid_verdict(&guide, &talk).ok;
+    birdid_Verdict verdict = verdict_now(&guide, &talk);
     EXPECT(cases[at].is_duck ? records(verdict, NEWCOMER) : suspects(verdict, FROST_GULL));
   }
   birdid_drop_Guide(&guide);
@@ -159,6 +158,41 @@ static void test_little_known_rarity_that_fits_as_well(void) {
   birdid_drop_Guide(&guide);
 }
 
+static void test_likeliest_suspect_is_named(const birdid_Guide *guide) {
+  birdid_Answer saved[] = {{1, SIZE, SURE(SPARROW_SIZED)}, {2, PLACE, SURE(REEDS)}, {3, BACK, SURE(BROWN)}, {4, BILL, SURE(BROWN)}};
+  birdid_Conversation talk = {.season = WINTER, .answers = LIST(saved)};
+  EXPECT(leader(guide, &talk).species == LEAF_WARBLER && per_mille(leader(guide, &talk)) == 354);
+  EXPECT(suspects(verdict_now(guide, &talk), REED_CHATTER));
+
+  birdid_Species all[COUNT(species)];
+  birdid_Table table = sample_table(all);
+  all[SEDGE_CHATTER].likelihoods = (birdid_IntList)INTS(150, 1);
+  birdid_Guide changed = guide_to(&table);
+  EXPECT(suspects(verdict_now(&changed, &talk), SEDGE_CHATTER));
+  birdid_drop_Guide(&changed);
+}
+
+// A likelihood of 0 counts as 0.5 on every scale.
+static void test_scale_of_the_likelihoods(const birdid_Guide *guide) {
+  Interview held = interview(guide, WINTER, memory_of(REED_CHATTER));
+  EXPECT(records(held.verdict, REED_CHATTER) && held.question_count == 7 && per_mille(held.leader) == 966);
+
+  birdid_Species all[COUNT(species)];
+  birdid_Table table = sample_table(all);
+  int64_t scaled[COUNT(species)][SEASON_COUNT];
+  for (size_t bird = 0; bird < COUNT(species); bird++) {
+    for (int season = 0; season < SEASON_COUNT; season++) scaled[bird][season] = 1000 * species[bird].likelihoods.data[season];
+    all[bird].likelihoods.data = scaled[bird];
+  }
+  table.rare_below *= 1000;
+
+  birdid_Guide changed = guide_to(&table);
+  held = interview(&changed, WINTER, memory_of(REED_CHATTER));
+  EXPECT(suspects(held.verdict, REED_CHATTER) && held.question_count == 13);
+  EXPECT(held.leader.species == REED_CHATTER && per_mille(held.leader) == 772);
+  birdid_drop_Guide(&changed);
+}
+
 void run_rarity_tests(const birdid_Guide *guide) {
   test_rough_rarity(guide);
   test_repeat_against_a_rarity(guide);
@@ -168,4 +202,6 @@ void run_rarity_tests(const birdid_Guide *guide) {
   test_barely_described_rarity();
   test_little_known_rarity_that_falls_behind();
   test_little_known_rarity_that_fits_as_well();
+  test_likeliest_suspect_is_named(guide);
+  test_scale_of_the_likelihoods(guide);
 }

@@ -102,9 +102,23 @@ static void test_not_a_guess(const birdid_Guide *guide) {
   birdid_drop_Conversation(&hunches);
 }
 
+// A guess is still an earlier sure answer, so it can make a guess of a later one.
+static void test_answer_after_a_guess(const birdid_Guide *guide) {
+  birdid_Answer saved[] = {
+    {1, SIZE, SURE(LARGER)}, {2, HEAD, SURE(WHITE)}, {3, BACK, UNSURE(BROWN)},
+    {4, LEGS, ONE_OF(PINK, RED)}, {5, LEGS, ONE_OF(GRAY, BROWN)}, {6, LEGS, SURE(WHITE)}, {7, LEGS, SURE(PINK)},
+  };
+  birdid_Conversation talk = {.season = WINTER, .answers = LIST(saved)};
+  EXPECT(records_group(verdict_now(guide, &talk), LARGE_GULLS) && per_mille(rank_of(guide, &talk, HARBOR_GULL)) == 957);
+
+  saved[5].reply = UNSURE(WHITE);
+  EXPECT(records(verdict_now(guide, &talk), HARBOR_GULL) && per_mille(leader(guide, &talk)) == 984);
+}
+
 void run_repeat_tests(const birdid_Guide *guide) {
   test_widening_and_narrowing(guide);
   test_third_answer(guide);
   test_guess(guide);
   test_not_a_guess(guide);
+  test_answer_after_a_guess(guide);
 }
