@@ -1,5 +1,7 @@
-// A small made-up table that the tests share.
+// A small made-up table that the tests share. It isn't the sample in hosts/c/birds.h, which has
+// other traits and species.
 
+import /birdid { Step, next_step }
 import /core/answers { Answer, Conversation, Reply }
 import /core/guide { Guide, Species, Table, Trait }
 
@@ -13,10 +15,10 @@ pub const eye = 4
 pub const summer = 0
 pub const winter = 1
 
-pub const harbor_gull = 0
-pub const field_gull = 1     // It differs from the harbor gull only in its legs.
-pub const frost_gull = 2     // It's rare, and differs from the harbor gull in its bill and its eye.
-pub const ghost_gull = 3     // It's rare, and differs from the harbor gull only in its eye.
+pub const pier_gull = 0
+pub const moor_gull = 1      // It differs from the pier gull only in its legs.
+pub const ice_gull = 2       // It's rare, and differs from the pier gull in its bill and its eye.
+pub const ghost_gull = 3     // It's rare, and differs from the pier gull only in its eye.
 pub const reed_warbler = 4   // It's rare in winter.
 pub const sedge_warbler = 5  // So is this, and the table can't tell the two apart.
 pub const crow = 6           // Its size varies.
@@ -57,6 +59,10 @@ pub fn told(season: Int, replies: [(Int, Reply)]) -> Conversation {
   answers =
     List.filled_by(replies.size, id => Answer { id, trait: replies[id].0, reply: replies[id].1 })
   Conversation { season, answers }
+}
+
+pub fn step_after(season: Int, replies: [(Int, Reply)]) -> Step {
+  next_step(sample_guide(), told(season, replies))
 }
 
 pub fn sure(trait: Int, value: Int) -> List<(Int, Reply)> { [(trait, :sure(value))] }

@@ -2,12 +2,8 @@ import /birdid { Step, next_step }
 import /core/answers { Reply }
 import /core/guide { Guide, Species, Table, Trait }
 import ./birds {
-  back, bill, confirmed, crow, eye, harbor_gull, legs, sample_guide, sample_table, size, some_gull,
-  species, summer, sure, told, warblers, winter,
-}
-
-fn step_after(season: Int, replies: [(Int, Reply)]) -> Step {
-  next_step(sample_guide(), told(season, replies))
+  back, bill, confirmed, crow, eye, pier_gull, legs, sample_guide, sample_table, size, some_gull,
+  step_after, species, summer, sure, told, warblers, winter,
 }
 
 // Returns the first question about four equally likely species, given each trait's ease and the
@@ -98,7 +94,7 @@ test "it checks for a rare look-alike before it records a common species" {
   expect step_after(winter, seen + [(bill, Reply.not_seen)]) == :ask(eye)
 
   unchecked = seen + [(bill, Reply.not_seen), (eye, Reply.not_seen)]
-  expect step_after(winter, unchecked) == :conclude(:record_species(harbor_gull))
+  expect step_after(winter, unchecked) == :conclude(:record_species(pier_gull))
 }
 
 // Returns a guide to these birds, which show 1 for every trait, and to two far likelier ones. Both
@@ -133,7 +129,7 @@ test "even with one species, it asks until something fits" {
   guide = Guide.new(source)
   expect next_step(guide, told(summer, [])) == :ask(size)
   expect next_step(guide, told(summer, [(size, :not_seen)])) == :ask(back)
-  expect next_step(guide, told(summer, sure(back, 0))) == :conclude(:record_species(harbor_gull))
+  expect next_step(guide, told(summer, sure(back, 0))) == :conclude(:record_species(pier_gull))
 }
 
 test "with no traits, all that it can do is ask for a photograph" {

@@ -3,7 +3,7 @@ import /core/answers { Answer, Reply }
 import /core/guide { Guide, Table, Trait }
 import /core/ranks { Rank }
 import ./birds {
-  back, bill, crow, eye, field_gull, frost_gull, ghost_gull, harbor_gull, legs, reed_warbler,
+  back, bill, crow, eye, moor_gull, ice_gull, ghost_gull, pier_gull, legs, reed_warbler,
   sample_guide, sedge_warbler, size, species, summer, told, winter,
 }
 
@@ -18,9 +18,9 @@ fn rank_of(bird: Int, season: Int, replies: [(Int, Reply)]) -> Rank {
 
 test "with no answers, the season decides, and a tie keeps the table's order" {
   expect order(summer, [])
-    == [crow, harbor_gull, field_gull, reed_warbler, sedge_warbler, ghost_gull, frost_gull]
+    == [crow, pier_gull, moor_gull, reed_warbler, sedge_warbler, ghost_gull, ice_gull]
   expect order(winter, [])
-    == [harbor_gull, crow, field_gull, frost_gull, ghost_gull, reed_warbler, sedge_warbler]
+    == [pier_gull, crow, moor_gull, ice_gull, ghost_gull, reed_warbler, sedge_warbler]
 }
 
 test "a summer bird is a rarity in winter, but isn't ruled out" {
@@ -40,9 +40,9 @@ test "a firmer mismatch counts for more, but one trait never eliminates" {
 
 test "two sure mismatches eliminate a species, which then ranks below even a rarity" {
   replies: List<(Int, Reply)> = [(bill, :sure(1)), (eye, :sure(1))]
-  expect rank_of(harbor_gull, summer, replies).is_eliminated
-  expect rank_of(harbor_gull, summer, replies).share > rank_of(frost_gull, summer, replies).share
-  expect order(summer, replies)[..2] == [frost_gull, crow]
+  expect rank_of(pier_gull, summer, replies).is_eliminated
+  expect rank_of(pier_gull, summer, replies).share > rank_of(ice_gull, summer, replies).share
+  expect order(summer, replies)[..2] == [ice_gull, crow]
 }
 
 test "a species that varies fits each of its values" {

@@ -1,14 +1,10 @@
-import /birdid { Step, next_step }
+import /birdid { next_step }
 import /core/answers { Reply }
 import /core/guide { Guide }
 import /core/quotes { Quote, several_values }
 import ./birds {
-  back, bill, confirmed, crow, eye, field_gull, frost_gull, gulls, harbor_gull, legs, sample_guide,
-  sample_table, size, some_gull, summer, sure, told, unsure, winter,
-}
-
-fn step_after(season: Int, replies: [(Int, Reply)]) -> Step {
-  next_step(sample_guide(), told(season, replies))
+  back, bill, confirmed, crow, eye, moor_gull, ice_gull, gulls, pier_gull, legs, sample_table, size,
+  some_gull, step_after, summer, sure, told, unsure, winter,
 }
 
 fn said(trait: Int, value: Int, id: Int) -> Quote { Quote { trait, value, firmness: :sure, id } }
@@ -51,7 +47,7 @@ test "a slip is revisited, though hunches or a confirmation came before it" {
   earlier = each(confirmed(eye, 0), unsure(eye, 0) + unsure(eye, 0), unsure(eye, 0) + sure(eye, 0))
   slipped = seen + earlier + sure(eye, 2)
   expect step_after(winter, slipped) == :revisit(said(eye, 2, id: 7 + earlier.size))
-  expect step_after(winter, slipped + confirmed(eye, 0)) == :conclude(:record_species(harbor_gull))
+  expect step_after(winter, slipped + confirmed(eye, 0)) == :conclude(:record_species(pier_gull))
 }
 
 test "if the volunteer stands by one side of a contradiction, the other is revisited" {
@@ -70,7 +66,7 @@ test "an answer that only a rarity fits leads to more questions, and is then rev
   no_more = seen + [(eye, Reply.not_seen)]
   expect step_after(winter, no_more) == :revisit(said(bill, 1, id: 5))
   expect step_after(winter, no_more + sure(bill, 1))
-    == :conclude(:request_photo(:possible_rarity(frost_gull)))
+    == :conclude(:request_photo(:possible_rarity(ice_gull)))
 }
 
 test "only a sure answer against that rarity brings the revisit ahead of the questions" {
@@ -86,13 +82,13 @@ fn yellow_legged() -> List<(Int, Reply)> {
 test "the one answer that parts two look-alikes is confirmed" {
   expect step_after(summer, yellow_legged()) == :confirm(said(legs, 1, id: 5))
   expect step_after(summer, yellow_legged() + sure(legs, 1))
-    == :conclude(:record_species(field_gull))
+    == :conclude(:record_species(moor_gull))
 }
 
 test "a changed answer is asked a third time, and no more" {
   changed = yellow_legged() + sure(legs, 0)
   expect step_after(summer, changed) == :confirm(said(legs, 0, id: 6))
-  expect step_after(summer, changed + sure(legs, 1)) == :conclude(:record_species(field_gull))
+  expect step_after(summer, changed + sure(legs, 1)) == :conclude(:record_species(moor_gull))
 
   wavering = changed + sure(legs, 2) + sure(back, 0) + sure(size, 2) + sure(bill, 0) + sure(eye, 0)
   expect step_after(summer, wavering) == :conclude(:record_group(gulls))
@@ -110,7 +106,7 @@ test "once every species is eliminated for good, it asks nothing new" {
 
 test "a slip that fits both look-alikes is gone back to as well" {
   var source = sample_table()
-  source.species[field_gull].shows[legs] = [0, 1]
+  source.species[moor_gull].shows[legs] = [0, 1]
   talk = told(summer, yellow_legged() + sure(legs, 0) + sure(bill, 0) + sure(eye, 0))
   expect next_step(Guide.new(source), talk) == :confirm(said(legs, 0, id: 6))
 }

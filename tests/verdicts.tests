@@ -3,7 +3,7 @@ import /core/answers { Reply }
 import /core/guide { Guide, Table, Trait }
 import /core/verdicts { Verdict }
 import ./birds {
-  back, bill, confirmed, crow, eye, field_gull, frost_gull, ghost_gull, gulls, harbor_gull, legs,
+  back, bill, confirmed, crow, eye, moor_gull, ice_gull, ghost_gull, gulls, pier_gull, legs,
   reed_warbler, sample_guide, sample_table, size, some_gull, sure, unsure, songbirds, species,
   summer, told, warblers, winter,
 }
@@ -31,7 +31,7 @@ test "one mistaken answer is tolerated, even if it's confirmed" {
 test "look-alikes are recorded as their group until they're told apart" {
   expect verdict_on(summer, some_gull()) == :record_group(gulls)
   expect verdict_on(summer, some_gull() + sure(legs, 1)) == :record_group(gulls)
-  expect verdict_on(summer, some_gull() + confirmed(legs, 1)) == :record_species(field_gull)
+  expect verdict_on(summer, some_gull() + confirmed(legs, 1)) == :record_species(moor_gull)
 }
 
 test "the narrowest safe group is chosen" {
@@ -44,22 +44,22 @@ test "a group isn't recorded on one answer, however likely it is" {
 }
 
 test "a rarity that fits no better doesn't hold up a common species" {
-  expect verdict_on(winter, some_gull() + confirmed(legs, 0)) == :record_species(harbor_gull)
+  expect verdict_on(winter, some_gull() + confirmed(legs, 0)) == :record_species(pier_gull)
 }
 
 test "a rarity that fits better needs a photograph, though the common species is likelier" {
   replies = some_gull() + confirmed(legs, 0) + unsure(bill, 1)
   expect ranking(sample_guide(), told(winter, replies))[0].share > 0.9
-  expect verdict_on(winter, replies) == :request_photo(:possible_rarity(frost_gull))
+  expect verdict_on(winter, replies) == :request_photo(:possible_rarity(ice_gull))
 }
 
 test "the rarer a species is, the more it takes" {
   seen = some_gull() + confirmed(legs, 0) + sure(bill, 1) + sure(eye, 1)
-  expect verdict_on(winter, seen) == :request_photo(:possible_rarity(frost_gull))
+  expect verdict_on(winter, seen) == :request_photo(:possible_rarity(ice_gull))
 
   checked = seen + sure(bill, 1) + sure(eye, 1)
-  expect verdict_on(winter, checked) == :record_species(frost_gull)
-  expect verdict_on(summer, checked) == :request_photo(:possible_rarity(frost_gull))
+  expect verdict_on(winter, checked) == :record_species(ice_gull)
+  expect verdict_on(summer, checked) == :request_photo(:possible_rarity(ice_gull))
 }
 
 test "one trait never makes a rarity, even one that's barely rare" {
@@ -99,7 +99,7 @@ test "nothing is recorded from the season alone" {
   source.species.truncate(1)
   expect verdict(Guide.new(source), told(summer, [])) == :request_photo(:too_uncertain)
   expect verdict(Guide.new(source), told(summer, sure(size, 0))) == :request_photo(:too_uncertain)
-  expect verdict(Guide.new(source), told(summer, sure(size, 2))) == :record_species(harbor_gull)
+  expect verdict(Guide.new(source), told(summer, sure(size, 2))) == :record_species(pier_gull)
 }
 
 test "a bad conversation gets no verdict" {
