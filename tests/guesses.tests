@@ -5,14 +5,14 @@ import /birdid { next_step, ranking, verdict }
 import /core/answers { Reply }
 import /core/guide { Guide, Table, Trait }
 import ./birds { species, told }
-import ./worlds { random_conversation, random_table, trait_count }
+import ./worlds { random_conversation, random_table, rare_below, trait_count }
 
 test "a third sure value that isn't repeated does just what an unsure answer would" {
   var rng = random.new(6)
   for _ in 0..5000 {
     source = random_table(edit rng)
     guide = Guide.new(source)
-    talk = random_conversation(edit rng, source)
+    talk = random_conversation(edit rng, source, :plain)
     replies = talk.answers.map(answer => (answer.trait, answer.reply))
     trait = rng.below(trait_count)
     value = rng.below(3)

@@ -6,10 +6,7 @@ import /core/answers { Answer, Conversation, Reply }
 import /core/guide { Guide, Table }
 import /core/verdicts { Verdict }
 import ./birds { told }
-import ./worlds {
-  all_values, blurred, worded, little_known_table, patchy_table, random_table, rare_below,
-  trait_count,
-}
+import ./worlds { all_values, blurred, random_table, rare_below, trait_count, worded }
 
 // Runs an interview to its end. `reply` is given the question's number and its trait.
 fn interview(guide: Guide, season: Int, reply: fn(Int, Int) -> Reply) -> (Conversation, Verdict) {
@@ -88,8 +85,8 @@ test "an interview records as much as asking every question twice would" {
   for round in 0..12_000 {
     var source = match round / 4000 {
       0 => random_table(edit rng)
-      1 => little_known_table(edit rng)
-      else => patchy_table(edit rng)
+      1 => random_table(edit rng, :in_rarities)
+      else => random_table(edit rng, :anywhere)
     }
 
     // A wide spread leaves many birds close to 90%, where the last question matters.
@@ -115,7 +112,7 @@ test "nothing is recorded where answering every question twice would suspect a r
   var rng = random.new(14), suspected = 0
   for _ in 0..10_000 {
     value_count = u16(3 + rng.below(3))
-    var source = patchy_table(edit rng, value_count)
+    var source = random_table(edit rng, :anywhere, value_count)
     for edit bird in source.species { bird.likelihoods[0] = rng.below(4.pow(1 + rng.below(6))) }
 
     guide = Guide.new(source)
@@ -163,7 +160,7 @@ test "a mistake that the volunteer insists on never eliminates the bird, or make
 test "a bird that's unlike a rarity in all that's known of it is never recorded as that rarity" {
   var rng = random.new(5), suspected = 0
   for _ in 0..3000 {
-    source = little_known_table(edit rng)
+    source = random_table(edit rng, :in_rarities)
     guide = Guide.new(source)
     for rarity, species in source.species {
       if species.likelihoods[0] >= rare_below or source.species.size == 1 { continue }
@@ -184,7 +181,7 @@ test "a bird that's unlike a rarity in all that's known of it is never recorded 
 test "a well-described rarity is never recorded as a common species that merely could look like it" {
   var rng = random.new(13), rivaled = 0
   for _ in 0..5000 {
-    source = patchy_table(edit rng)
+    source = random_table(edit rng, :anywhere)
     guide = Guide.new(source)
     commons = source.species.filter(bird => bird.likelihoods[0] >= rare_below)
     for rarity in source.species {

@@ -7,8 +7,8 @@ import /core/guide { Guide, Species, Table }
 import /core/quotes { Quote }
 import /core/verdicts { Verdict }
 import ./worlds {
-  little_known_table, patchy_table, random_conversation, random_reply, random_table, rare_below,
-  Said, roomy_table, rough_conversation, rough_reply, spelled_out, all_values, trait_count,
+  Said, Wording, all_values, random_conversation, random_reply, random_table, rare_below,
+  roomy_table, spelled_out, trait_count,
 }
 
 fn fits(answer: Said, bird: Species) -> Bool {
@@ -264,20 +264,30 @@ fn expect_agreement(source: Table, talk: Conversation) {
 test "the ranking and the verdict agree with the model" {
   var rng = random.new(1)
   for round in 0..10_000 {
-    source = if round < 5000 { random_table(edit rng) } else { little_known_table(edit rng) }
-    expect_agreement(source, random_conversation(edit rng, source))
+    source = if round < 5000 {
+      random_table(edit rng)
+    } else {
+      random_table(edit rng, :in_rarities)
+    }
+
+    expect_agreement(source, random_conversation(edit rng, source, :plain))
   }
 }
 
 test "each step of an interview agrees with the model" {
   var rng = random.new(3), steps = List<Step>()
   for round in 0..5000 {
-    source = if round < 2500 { random_table(edit rng) } else { little_known_table(edit rng) }
+    source = if round < 2500 {
+      random_table(edit rng)
+    } else {
+      random_table(edit rng, :in_rarities)
+    }
+
     guide = Guide.new(source)
     bird = source.species[rng.below(source.species.size)]
 
     // Half of the interviews start from answers that nobody asked for.
-    var talk = random_conversation(edit rng, source)
+    var talk = random_conversation(edit rng, source, :plain)
     if rng.below(2) == 0 { talk.answers.clear() }
 
     loop {
@@ -286,7 +296,7 @@ test "each step of an interview agrees with the model" {
       steps.push(step)
 
       trait = step.trait() else break
-      reply = random_reply(edit rng, bird, trait)
+      reply = random_reply(edit rng, source, bird, trait, :plain)
       add_answer(guide, edit talk, Answer { id: talk.answers.size, trait, reply })
     }
   }
@@ -301,12 +311,12 @@ test "each step of an interview with rough answers agrees with the model" {
     source = if round < 6000 {
       roomy_table(edit rng)
     } else {
-      patchy_table(edit rng, u16(3 + rng.below(3)))
+      random_table(edit rng, :anywhere, u16(3 + rng.below(3)))
     }
 
     guide = Guide.new(source)
     bird = source.species[rng.below(source.species.size)]
-    var talk = rough_conversation(edit rng, source)
+    var talk = random_conversation(edit rng, source, :rough)
     if rng.below(2) == 0 { talk.answers.clear() }
 
     loop {
@@ -316,7 +326,7 @@ test "each step of an interview with rough answers agrees with the model" {
       steps.push(step)
 
       trait = step.trait() else break
-      reply = rough_reply(edit rng, source, bird, trait)
+      reply = random_reply(edit rng, source, bird, trait, :rough)
       add_answer(guide, edit talk, Answer { id: 100 + talk.answers.size, trait, reply })
     }
   }
@@ -331,7 +341,7 @@ test "each step of an interview whose limit changes agrees with the model" {
     source = roomy_table(edit rng)
     guide = Guide.new(source)
     bird = source.species[rng.below(source.species.size)]
-    var talk = rough_conversation(edit rng, source)
+    var talk = random_conversation(edit rng, source, :rough)
     if rng.below(2) == 0 { talk.answers.clear() }
 
     loop {
@@ -342,7 +352,7 @@ test "each step of an interview whose limit changes agrees with the model" {
       if 0 < talk.limit <= talk.answers.size { late_steps.push(step) }
 
       trait = step.trait() else break
-      reply = rough_reply(edit rng, source, bird, trait)
+      reply = random_reply(edit rng, source, bird, trait, :rough)
       add_answer(guide, edit talk, Answer { id: 100 + talk.answers.size, trait, reply })
     }
   }
@@ -353,15 +363,10 @@ test "each step of an interview whose limit changes agrees with the model" {
 
 test "withdrawing any answer is the same as never giving it" (seed: u32) {
   var rng = random.new(seed)
-  is_rough = each(false, true)
-  source = if is_rough { roomy_table(edit rng) } else { random_table(edit rng) }
+  wording = each(Wording.all)
+  source = if wording == :rough { roomy_table(edit rng) } else { random_table(edit rng) }
   guide = Guide.new(source)
-  Conversation { season, answers, .. } = if is_rough {
-    rough_conversation(edit rng, source)
-  } else {
-    random_conversation(edit rng, source)
-  }
-
+  Conversation { season, answers, .. } = random_conversation(edit rng, source, wording)
   for regretted in answers {
     var withdrawn = Conversation { season, answers: [] }
     var never_given = Conversation { season, answers: [] }

@@ -6,8 +6,7 @@ import /core/answers { Answer }
 import /core/guide { Guide }
 import ./birds { told }
 import ./worlds {
-  blurred, rare_below, roomy_table, rough_conversation, rough_reply, spelled_out, trait_count,
-  worded,
+  blurred, random_conversation, rare_below, roomy_table, spelled_out, trait_count, worded,
 }
 
 test "rewording the answers changes nothing" {
@@ -15,7 +14,7 @@ test "rewording the answers changes nothing" {
   for _ in 0..5000 {
     source = roomy_table(edit rng)
     guide = Guide.new(source)
-    talk = rough_conversation(edit rng, source)
+    talk = random_conversation(edit rng, source, :rough)
     var reworded = copy talk
     for at, said in spelled_out(source, talk) {
       if said.values.is_empty() { continue }
@@ -93,7 +92,7 @@ test "a rarity is only recorded on answers that tell for it, whichever allowed v
   var rng = random.new(11), recorded = 0
   for _ in 0..20_000 {
     source = roomy_table(edit rng)
-    talk = rough_conversation(edit rng, source)
+    talk = random_conversation(edit rng, source, :rough)
     :record_species(rarity) = verdict(Guide.new(source), talk) else continue
     own = source.species[rarity]
     if own.likelihoods[talk.season] >= rare_below or source.species.size == 1 { continue }

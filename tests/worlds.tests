@@ -8,9 +8,17 @@ import ./birds { told }
 pub const trait_count = 5
 pub const rare_below = 10
 
+// Which species may be little known, and list every value of some traits.
+pub type Gaps = nowhere | in_rarities | anywhere
+
+pub table Wording | most_answers: Int {
+  plain           | 12
+  rough           | 20
+}
+
 // Returns a table of up to three seasons, whose species are often close variations of the one
 // before.
-pub fn random_table(edit rng: random.Rng, value_count: u16 = 3) -> Table {
+pub fn random_table(edit rng: random.Rng, gaps: Gaps = :nowhere, value_count: u16 = 3) -> Table {
   season_count = 1 + rng.below(3)
   var species = List<Species>()
   for _ in 0..1 + rng.below(7) {
@@ -30,34 +38,27 @@ pub fn random_table(edit rng: random.Rng, value_count: u16 = 3) -> Table {
   }
 
   traits = List.filled_by(trait_count, _ => Trait { value_count, ease: 1 + rng.below(100) })
+  for edit bird in species {
+    can_be_rare = bird.likelihoods.any(likelihood => likelihood < rare_below)
+    (unknown, out_of) = match gaps {
+      :anywhere => (rng.below(5), 5)
+      :in_rarities if can_be_rare => (1, 2)
+      :in_rarities | :nowhere => continue
+    }
+
+    for edit values in bird.shows {
+      if rng.below(out_of) < unknown { values = all_values(value_count) }
+    }
+  }
+
   Table { traits, species, season_count, rare_below }
 }
 
-// Returns a table that lists every value for about half of the traits of a species that can be
-// rare.
-pub fn little_known_table(edit rng: random.Rng, value_count: u16 = 3) -> Table {
-  var source = random_table(edit rng, value_count)
-  for edit bird in source.species {
-    if bird.likelihoods.all(likelihood => likelihood >= rare_below) { continue }
-    for edit values in bird.shows {
-      if rng.below(2) == 0 { values = all_values(value_count) }
-    }
-  }
-
-  source
-}
-
-// Returns a table in which any species may be little known, common or rare.
-pub fn patchy_table(edit rng: random.Rng, value_count: u16 = 3) -> Table {
-  var source = random_table(edit rng, value_count)
-  for edit bird in source.species {
-    unknown_fifths = rng.below(5)
-    for edit values in bird.shows {
-      if rng.below(5) < unknown_fifths { values = all_values(value_count) }
-    }
-  }
-
-  source
+// Returns a table whose traits have three to five values, which leaves room for rough answers.
+pub fn roomy_table(edit rng: random.Rng) -> Table {
+  value_count = u16(3 + rng.below(3))
+  gaps: Gaps = if rng.below(3) == 0 { :in_rarities } else { :nowhere }
+  random_table(edit rng, gaps, value_count)
 }
 
 pub fn all_values(value_count: Int) -> List<Int> { List.filled_by(value_count, value => value) }
@@ -71,20 +72,33 @@ fn random_values(edit rng: random.Rng, value_count: Int) -> List<Int> {
   }
 }
 
-// Returns up to 12 answers about one of the species.
-pub fn random_conversation(edit rng: random.Rng, source: Table) -> Conversation {
+// Returns some answers about one of the species.
+pub fn random_conversation(edit rng: random.Rng, source: Table, wording: Wording) -> Conversation {
   bird = source.species[rng.below(source.species.size)]
   season = rng.below(source.season_count)
-  replies = List.filled_by(rng.below(13), _ => {
+  replies = List.filled_by(rng.below(wording.most_answers + 1), _ => {
     trait = rng.below(trait_count)
-    (trait, random_reply(edit rng, bird, trait))
+    (trait, random_reply(edit rng, source, bird, trait, wording))
   })
 
   told(season, replies)
 }
 
 // Returns a reply about a bird, which is sometimes unsure and sometimes wrong.
-pub fn random_reply(edit rng: random.Rng, bird: Species, trait: Int) -> Reply {
+pub fn random_reply(
+  edit rng: random.Rng,
+  source: Table,
+  bird: Species,
+  trait: Int,
+  wording: Wording,
+) -> Reply {
+  match wording {
+    :plain => plain_reply(edit rng, bird, trait)
+    :rough => rough_reply(edit rng, source, bird, trait)
+  }
+}
+
+fn plain_reply(edit rng: random.Rng, bird: Species, trait: Int) -> Reply {
   value = if rng.below(5) == 0 { rng.below(3) } else { bird.shows[trait][0] }
   match rng.below(8) {
     0 => :not_seen
@@ -93,30 +107,7 @@ pub fn random_reply(edit rng: random.Rng, bird: Species, trait: Int) -> Reply {
   }
 }
 
-// Returns a table whose traits have three to five values, which leaves room for rough answers.
-pub fn roomy_table(edit rng: random.Rng) -> Table {
-  value_count = u16(3 + rng.below(3))
-  if rng.below(3) == 0 {
-    little_known_table(edit rng, value_count)
-  } else {
-    random_table(edit rng, value_count)
-  }
-}
-
-// Returns up to 20 answers about one of the species, many of them rough.
-pub fn rough_conversation(edit rng: random.Rng, source: Table) -> Conversation {
-  bird = source.species[rng.below(source.species.size)]
-  season = rng.below(source.season_count)
-  replies = List.filled_by(rng.below(21), _ => {
-    trait = rng.below(trait_count)
-    (trait, rough_reply(edit rng, source, bird, trait))
-  })
-
-  told(season, replies)
-}
-
-// Returns a reply about a bird, which is often rough, sometimes unsure and sometimes wrong.
-pub fn rough_reply(edit rng: random.Rng, source: Table, bird: Species, trait: Int) -> Reply {
+fn rough_reply(edit rng: random.Rng, source: Table, bird: Species, trait: Int) -> Reply {
   if rng.below(10) == 0 { return :not_seen }
   value_count = source.traits[trait].value_count
   seen = if rng.below(4) == 0 { rng.below(value_count) } else { bird.shows[trait][0] }
