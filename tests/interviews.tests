@@ -1,28 +1,13 @@
 // Runs whole interviews with simulated volunteers.
 
 import random
-import /birdid { add_answer, next_step, ranking, verdict }
-import /core/answers { Answer, Conversation, Reply }
+import /birdid { ranking, verdict }
+import /core/answers { Reply }
 import /core/guide { Guide, Table }
 import /core/verdicts { Verdict }
 import ./birds { told }
+import ./volunteers { interview }
 import ./worlds { all_values, blurred, random_table, rare_below, trait_count, worded }
-
-// Runs an interview to its end. `reply` is given the question's number and its trait.
-fn interview(guide: Guide, season: Int, reply: fn(Int, Int) -> Reply) -> (Conversation, Verdict) {
-  var talk = Conversation { season, answers: [] }
-  loop {
-    trait = match next_step(guide, talk) {
-      :ask(new) => new
-      :revisit(clue) | :confirm(clue) => clue.trait
-      :conclude(ending) => return (talk, ending)
-    }
-
-    id = talk.answers.size
-    expect id < 3 * trait_count
-    add_answer(guide, edit talk, Answer { id, trait, reply: reply(id, trait) })
-  }
-}
 
 // Returns whether this species differs from each other one in some trait.
 fn is_distinct(source: Table, bird: Int) -> Bool {

@@ -261,15 +261,45 @@ fn expect_agreement(source: Table, talk: Conversation) {
   expect verdict(guide, talk) == model_verdict(source, talk)
 }
 
+// An interview's steps, and those of them that came once its limit was reached.
+data Transcript { steps: List<Step> = [], late_steps: List<Step> = [] }
+
+// Runs an interview about one of the species, and compares it with the model before each answer.
+fn checked_interview(
+  edit rng: random.Rng,
+  source: Table,
+  wording: Wording,
+  changes_limit: Bool = false,
+) -> Transcript {
+  guide = Guide.new(source)
+  bird = source.species[rng.below(source.species.size)]
+
+  // Half of the interviews start from answers that nobody asked for.
+  var talk = random_conversation(edit rng, source, wording)
+  if rng.below(2) == 0 { talk.answers.clear() }
+
+  var transcript = Transcript {}
+  loop {
+    if changes_limit and (talk.limit == 0 or rng.below(4) == 0) {
+      talk.limit = rng.below(talk.answers.size + 6)
+    }
+
+    expect_agreement(source, talk)
+    step = next_step(guide, talk)
+    expect step == model_step(source, talk)
+    transcript.steps.push(step)
+    if 0 < talk.limit <= talk.answers.size { transcript.late_steps.push(step) }
+
+    trait = step.trait() else return transcript
+    reply = random_reply(edit rng, source, bird, trait, wording)
+    add_answer(guide, edit talk, Answer { id: 100 + talk.answers.size, trait, reply })
+  }
+}
+
 test "the ranking and the verdict agree with the model" {
   var rng = random.new(1)
   for round in 0..10_000 {
-    source = if round < 5000 {
-      random_table(edit rng)
-    } else {
-      random_table(edit rng, :in_rarities)
-    }
-
+    source = random_table(edit rng, if round < 5000 { :nowhere } else { :in_rarities })
     expect_agreement(source, random_conversation(edit rng, source, :plain))
   }
 }
@@ -277,28 +307,8 @@ test "the ranking and the verdict agree with the model" {
 test "each step of an interview agrees with the model" {
   var rng = random.new(3), steps = List<Step>()
   for round in 0..5000 {
-    source = if round < 2500 {
-      random_table(edit rng)
-    } else {
-      random_table(edit rng, :in_rarities)
-    }
-
-    guide = Guide.new(source)
-    bird = source.species[rng.below(source.species.size)]
-
-    // Half of the interviews start from answers that nobody asked for.
-    var talk = random_conversation(edit rng, source, :plain)
-    if rng.below(2) == 0 { talk.answers.clear() }
-
-    loop {
-      step = next_step(guide, talk)
-      expect step == model_step(source, talk)
-      steps.push(step)
-
-      trait = step.trait() else break
-      reply = random_reply(edit rng, source, bird, trait, :plain)
-      add_answer(guide, edit talk, Answer { id: talk.answers.size, trait, reply })
-    }
+    source = random_table(edit rng, if round < 2500 { :nowhere } else { :in_rarities })
+    steps += checked_interview(edit rng, source, :plain).steps
   }
 
   expect steps.count(step => step is :revisit(_)) > 500
@@ -314,21 +324,7 @@ test "each step of an interview with rough answers agrees with the model" {
       random_table(edit rng, :anywhere, u16(3 + rng.below(3)))
     }
 
-    guide = Guide.new(source)
-    bird = source.species[rng.below(source.species.size)]
-    var talk = random_conversation(edit rng, source, :rough)
-    if rng.below(2) == 0 { talk.answers.clear() }
-
-    loop {
-      expect_agreement(source, talk)
-      step = next_step(guide, talk)
-      expect step == model_step(source, talk)
-      steps.push(step)
-
-      trait = step.trait() else break
-      reply = random_reply(edit rng, source, bird, trait, :rough)
-      add_answer(guide, edit talk, Answer { id: 100 + talk.answers.size, trait, reply })
-    }
+    steps += checked_interview(edit rng, source, :rough).steps
   }
 
   expect steps.count(step => step is :revisit(quoted) and quoted.value == -1) > 500
@@ -339,22 +335,7 @@ test "each step of an interview whose limit changes agrees with the model" {
   var rng = random.new(12), late_steps = List<Step>()
   for _ in 0..4000 {
     source = roomy_table(edit rng)
-    guide = Guide.new(source)
-    bird = source.species[rng.below(source.species.size)]
-    var talk = random_conversation(edit rng, source, :rough)
-    if rng.below(2) == 0 { talk.answers.clear() }
-
-    loop {
-      if talk.limit == 0 or rng.below(4) == 0 { talk.limit = rng.below(talk.answers.size + 6) }
-      expect_agreement(source, talk)
-      step = next_step(guide, talk)
-      expect step == model_step(source, talk)
-      if 0 < talk.limit <= talk.answers.size { late_steps.push(step) }
-
-      trait = step.trait() else break
-      reply = random_reply(edit rng, source, bird, trait, :rough)
-      add_answer(guide, edit talk, Answer { id: 100 + talk.answers.size, trait, reply })
-    }
+    late_steps += checked_interview(edit rng, source, :rough, changes_limit: true).late_steps
   }
 
   expect late_steps.count(step => step is :revisit(_)) > 500

@@ -1,10 +1,9 @@
 // What has to hold however roughly the volunteer answers.
 
 import random
-import /birdid { add_answer, next_step, ranking, verdict }
-import /core/answers { Answer }
+import /birdid { next_step, ranking, verdict }
 import /core/guide { Guide }
-import ./birds { told }
+import ./volunteers { interview }
 import ./worlds {
   blurred, random_conversation, rare_below, roomy_table, spelled_out, trait_count, worded,
 }
@@ -33,18 +32,15 @@ test "however the answers widen, narrow or shift, no trait is asked over three t
   for _ in 0..5000 {
     source = roomy_table(edit rng)
     guide = Guide.new(source)
-    var talk = told(0, []), times = List.filled(trait_count, 0)
-    loop {
-      trait = next_step(guide, talk).trait() else break
+    var times = List.filled(trait_count, 0)
+    _ = interview(guide, 0, (_, trait) => {
       times[trait] += 1
-      expect times[trait] <= 3
-
       value_count = source.traits[trait].value_count
       allowed = blurred(edit rng, rng.below(value_count), value_count)
-      reply = worded(edit rng, allowed, value_count, is_sure: true)
-      add_answer(guide, edit talk, Answer { id: talk.answers.size, trait, reply })
-    }
+      worded(edit rng, allowed, value_count, is_sure: true)
+    })
 
+    expect times.all(count => count <= 3)
     thirds += times.count(count => count == 3)
   }
 
@@ -58,20 +54,17 @@ test "one slip among rough answers never gets a false record" {
     guide = Guide.new(source)
     for bird, species in source.species {
       slip = rng.below(8)
-      var talk = told(0, [])
-      loop {
-        trait = next_step(guide, talk).trait() else break
+      (talk, _) = interview(guide, 0, (id, trait) => {
         value_count = source.traits[trait].value_count
         seen = species.shows[trait][0]
         var allowed = blurred(edit rng, seen, value_count)
-        if talk.answers.size == slip {
+        if id == slip {
           allowed =
             blurred(edit rng, (seen + 1) % value_count, value_count).filter(value => value != seen)
         }
 
-        reply = worded(edit rng, allowed, value_count, is_sure: true)
-        add_answer(guide, edit talk, Answer { id: talk.answers.size, trait, reply })
-      }
+        worded(edit rng, allowed, value_count, is_sure: true)
+      })
 
       expect ranking(guide, talk).any(rank => rank.species == bird and not rank.is_eliminated)
       is_common = species.likelihoods[0] >= rare_below
