@@ -172,7 +172,7 @@ pub fn gather(guide: Guide, answers: [Answer]) -> List<Clue> {
   claim are_clues_for(guide, result)
   claim are_drawn_from(guide, result, answers)
   claim cover(guide, result, answers)
-  claim all_doubts(guide, result) == rules.all_points(guide, answers)
+  claim all_points(guide, result) == rules.all_points(guide, answers)
   claim every species: Int {
     total_points(guide, result, species) == rules.points(guide, answers, species)
   }
@@ -311,7 +311,7 @@ pub spec fn total_points(guide: Guide, clues: [Clue], species: Int) -> Int {
   clues.sum(clue => if is_misfit(guide, clue, species) { clue.firmness.points } else { 0 })
 }
 
-pub spec fn all_doubts(guide: Guide, clues: [Clue]) -> [Int] {
+pub spec fn all_points(guide: Guide, clues: [Clue]) -> [Int] {
   range_list(0, guide.species.size).map(species => total_points(guide, clues, species))
 }
 
@@ -324,7 +324,7 @@ pub spec fn has_two_misfits(guide: Guide, clues: [Clue], species: Int) -> Bool {
 }
 
 // Returns the points that count against a species.
-pub fn doubt(guide: Guide, clues: [Clue], species: Int) -> Int {
+pub fn points_against(guide: Guide, clues: [Clue], species: Int) -> Int {
   proved require guide.has_species(species), are_clues_for(guide, clues)
   claim result >= 0
   claim result == total_points(guide, clues, species)

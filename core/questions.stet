@@ -6,7 +6,7 @@ import ./clues { Clue, are_clues_for, has_fit, sum_up }
 import ./guide { Guide }
 import ./ranks { Rank, are_ranks_for }
 import ./verdicts {
-  group_share, has_lead, is_far_ahead, is_supported, is_well_clear, recording_share, sightings_of,
+  group_chance, has_lead, is_far_ahead, is_supported, is_well_clear, recording_chance, sightings_of,
 }
 
 // Scores this close are a tie. Rounding gives even a trait that reveals nothing a tiny score, of
@@ -42,35 +42,35 @@ pub fn contenders(guide: Guide, clues: [Clue], ranks: [Rank]) -> Field {
   claim result.is_drawn_from(ranks)
 
   leader = ranks[0]
-  enough = share_to_cover(guide, ranks)
+  enough = chance_to_cover(guide, ranks)
   sightings = sightings_of(guide, clues, leader)
-  var all: List<Rank> = [leader], close: List<Rank> = [leader], share_above = leader.share
+  var all: List<Rank> = [leader], close: List<Rank> = [leader], chance_above = leader.share
   for rival in ranks[1..] {
-    if share_above < enough or not is_well_clear(guide, sightings, leader, rival) {
+    if chance_above < enough or not is_well_clear(guide, sightings, leader, rival) {
       all.push(rival)
     }
 
-    if share_above < enough or not has_lead(leader, rival) { close.push(rival) }
+    if chance_above < enough or not has_lead(leader, rival) { close.push(rival) }
 
-    share_above += rival.share
+    chance_above += rival.share
   }
 
   Field { all, close }
 }
 
-// Returns the share that the contenders have to hold between them. If the leader or one of its
+// Returns the chance that the contenders have to hold between them. If the leader or one of its
 // groups falls short of being recorded, then ruling out all the rest mustn't be enough to lift it
 // there, or a question about them could have settled the bird.
-fn share_to_cover(guide: Guide, ranks: [Rank]) -> F64 {
+fn chance_to_cover(guide: Guide, ranks: [Rank]) -> F64 {
   proved require are_ranks_for(guide, ranks)
 
   leader = ranks[0]
-  var shares = guide.species[leader.species].groups.map(group => group_share(guide, ranks, group))
-  shares.push(leader.share)
+  var chances = guide.species[leader.species].groups.map(group => group_chance(guide, ranks, group))
+  chances.push(leader.share)
 
-  var enough = recording_share
-  for share in shares {
-    if share < recording_share { enough = max(enough, share / recording_share) }
+  var enough = recording_chance
+  for chance in chances {
+    if chance < recording_chance { enough = max(enough, chance / recording_chance) }
   }
 
   enough

@@ -2,22 +2,23 @@
 
 import /rules
 import /proofs/chances { chance_is_a_fraction }
-import ./clues { Clue, all_doubts, are_clues_for, doubt }
+import ./clues { Clue, all_points, are_clues_for, points_against }
 import ./guide { Guide }
 
 // This is more than any one clue is worth.
-const eliminating_doubt = 4
+const eliminating_points = 4
 
-// Each point of doubt multiplies a species' odds by this. As a power of two, it keeps ties exact.
+// Each point multiplies a species' odds by this. As a power of two, it keeps ties exact.
 const odds_per_point = 0.25
 
 // A species that the table never expects in a season can still turn up.
 const least_likelihood = 0.5
 
-// How one species stands.
+// How one species stands. The C interface fixes the names `doubt` and `share`, for what are called
+// points and chance everywhere else.
 pub data Rank {
   species: Int,
-  // The points against it: 1 for each mismatch that's unsure, 2 if it's sure and 3 if confirmed.
+  // The points against it: 1 for each mismatch that's unsure, 2 if it's sure and 3 for a repeat.
   doubt: Int,
   // Its chance of being the bird, from 0 to 1, if the bird is in the table at all.
   share: F64,
@@ -45,50 +46,50 @@ pub fn rank_all(guide: Guide, season: Int, clues: [Clue]) -> List<Rank> {
   }
 
   claim every rank in result {
-    rank.doubt == doubt(guide, clues, rank.species)
+    rank.doubt == points_against(guide, clues, rank.species)
       and rank.is_rare == guide.is_rare(rank.species, season)
-      and rank.is_eliminated == (rank.doubt >= eliminating_doubt)
-      and identical(rank.share, rules.chance(guide, season, all_doubts(guide, clues), rank.species))
+      and rank.is_eliminated == (rank.doubt >= eliminating_points)
+      and identical(rank.share, rules.chance(guide, season, all_points(guide, clues), rank.species))
   }
 
-  doubts = List.filled_by(guide.species.size, species => doubt(guide, clues, species))
-  prove doubts == all_doubts(guide, clues)
-  chances = shares(guide, season, doubts)
+  points = List.filled_by(guide.species.size, species => points_against(guide, clues, species))
+  prove points == all_points(guide, clues)
+  chances = chances_of(guide, season, points)
 
   var ranks = List.filled_by(guide.species.size, species => Rank {
     species,
-    doubt: doubts[species],
+    doubt: points[species],
     share: chances[species],
     is_rare: guide.is_rare(species, season),
-    is_eliminated: doubts[species] >= eliminating_doubt,
+    is_eliminated: points[species] >= eliminating_points,
   })
 
   ranks.sort_by(rank => (rank.is_eliminated, -rank.share, rank.doubt))
   ranks
 }
 
-fn shares(guide: Guide, season: Int, doubts: [Int]) -> List<F64> {
-  proved require guide.has_season(season), doubts.size == guide.species.size
-  proved require every points in doubts { points >= 0 }
-  claim result.size == doubts.size
-  claim every share in result { 0.0 <= share <= 1.0 }
-  claim every species in 0..doubts.size {
-    identical(result[species], rules.chance(guide, season, doubts, species))
+fn chances_of(guide: Guide, season: Int, points: [Int]) -> List<F64> {
+  proved require guide.has_season(season), points.size == guide.species.size
+  proved require every total in points { total >= 0 }
+  claim result.size == points.size
+  claim every chance in result { 0.0 <= chance <= 1.0 }
+  claim every species in 0..points.size {
+    identical(result[species], rules.chance(guide, season, points, species))
   }
 
-  // Doubt is measured from the best fit, so that the weights can't all underflow to zero.
-  least = doubts.min() else panic("a guide has a species")
-  weights = List.filled_by(doubts.size, species => {
+  // Points are counted from the best fit, so that the weights can't all underflow to zero.
+  least = points.min() else panic("a guide has a species")
+  weights = List.filled_by(points.size, species => {
     likelihood = max(F64(guide.species[species].likelihoods[season]), least_likelihood)
-    likelihood * odds(doubts[species] - least)
+    likelihood * odds(points[species] - least)
   })
 
   total = weights.sum()
-  prove identical(total, rules.total_weight(guide, season, doubts, doubts.size))
-  prove every species in 0..doubts.size {
-    0.0 <= rules.chance(guide, season, doubts, species) <= 1.0
+  prove identical(total, rules.total_weight(guide, season, points, points.size))
+  prove every species in 0..points.size {
+    0.0 <= rules.chance(guide, season, points, species) <= 1.0
   } by {
-    chance_is_a_fraction(guide, season, doubts, species)
+    chance_is_a_fraction(guide, season, points, species)
   }
 
   weights.map(weight => weight / total)

@@ -14,9 +14,9 @@ pub type PhotoReason = too_uncertain | possible_rarity(Int) | no_match
 
 pub type Verdict = record_species(Int) | record_group(Int) | request_photo(PhotoReason)
 
-// The least share that a species or a group needs in order to be recorded. It's 90%, with room for
-// the rounding in a sum of shares.
-pub const recording_share = 0.9 - 1e-12
+// The least chance that a species or a group needs in order to be recorded. It's 90%, with room for
+// the rounding in a sum of chances.
+pub const recording_chance = 0.9 - 1e-12
 
 // A lead in points that one slip can't make. It takes two clues, or a confirmed one.
 const safe_lead = 3
@@ -146,7 +146,7 @@ fn can_record(guide: Guide, clues: [Clue], ranks: [Rank], leader: Rank) -> Bool 
   claim result == is_clear(guide, clues, ranks, leader)
 
   sightings = sightings_of(guide, clues, leader)
-  leader.share >= recording_share
+  leader.share >= recording_chance
     and ranks.all(
       rival => rival.species == leader.species or beats(guide, clues, sightings, leader, rival)
     )
@@ -274,7 +274,7 @@ fn can_record_group(guide: Guide, ranks: [Rank], group: Int) -> Bool {
   claim result == rules.is_clear_group(guide, ranks, group)
 
   best = ranks.min_by(rank => rank.doubt) else panic("a guide has a species")
-  group_share(guide, ranks, group) >= recording_share
+  group_chance(guide, ranks, group) >= recording_chance
     and ranks.all(
       rank => guide.is_in(rank.species, group)
         or rank.is_rare
@@ -282,7 +282,7 @@ fn can_record_group(guide: Guide, ranks: [Rank], group: Int) -> Bool {
     )
 }
 
-pub fn group_share(guide: Guide, ranks: [Rank], group: Int) -> F64 {
+pub fn group_chance(guide: Guide, ranks: [Rank], group: Int) -> F64 {
   proved require are_ranks_for(guide, ranks)
 
   ranks.sum(rank => if guide.is_in(rank.species, group) { rank.share } else { 0.0 })

@@ -11,36 +11,36 @@ import /rules {
 // No list in code is longer than this.
 pub const most_species = 1 << 48
 
-pub proof fn chance_is_a_fraction(guide: Guide, season: Int, doubts: [Int], species: Int) {
-  require 0 <= species < doubts.size <= most_species
-  claim 0.0 <= chance(guide, season, doubts, species) <= 1.0
+pub proof fn chance_is_a_fraction(guide: Guide, season: Int, points: [Int], species: Int) {
+  require 0 <= species < points.size <= most_species
+  claim 0.0 <= chance(guide, season, points, species) <= 1.0
 
-  total_is_in_range(guide, season, doubts)
+  total_is_in_range(guide, season, points)
 }
 
-proof fn total_is_in_range(guide: Guide, season: Int, doubts: [Int]) {
-  require 1 <= doubts.size <= most_species
+proof fn total_is_in_range(guide: Guide, season: Int, points: [Int]) {
+  require 1 <= points.size <= most_species
 
-  spec total = total_weight(guide, season, doubts, doubts.size)
+  spec total = total_weight(guide, season, points, points.size)
   claim 0.5 <= total <= 1e37
-  claim every species in 0..doubts.size { weight(guide, season, doubts, species) <= total }
+  claim every species in 0..points.size { weight(guide, season, points, species) <= total }
 
-  total_holds_each(guide, season, doubts, doubts.size)
-  if doubts.find(least(doubts)) is some(best) { prove weight(guide, season, doubts, best) >= 0.5 }
+  total_holds_each(guide, season, points, points.size)
+  if points.find(least(points)) is some(best) { prove weight(guide, season, points, best) >= 0.5 }
 }
 
-proof fn total_holds_each(guide: Guide, season: Int, doubts: [Int], count: Int) {
+proof fn total_holds_each(guide: Guide, season: Int, points: [Int], count: Int) {
   require 0 <= count <= most_species
 
-  spec total = total_weight(guide, season, doubts, count)
+  spec total = total_weight(guide, season, points, count)
   claim 0.0 <= total <= F64(count) * 2e19
-  claim every species in 0..count { weight(guide, season, doubts, species) <= total }
+  claim every species in 0..count { weight(guide, season, points, species) <= total }
 
   if count > 0 {
-    total_holds_each(guide, season, doubts, count - 1)
+    total_holds_each(guide, season, points, count - 1)
     sum_is_in_range(
-      total_weight(guide, season, doubts, count - 1),
-      weight(guide, season, doubts, count - 1),
+      total_weight(guide, season, points, count - 1),
+      weight(guide, season, points, count - 1),
       count,
     )
   }
@@ -64,11 +64,11 @@ pub proof fn survivors_keep_their_place(guide: Guide, conversation: Conversation
   claim rules.forgives_one_trait(guide, conversation, ranks)
 
   spec season = conversation.season
-  spec doubts = rules.all_points(guide, conversation.answers)
+  spec points = rules.all_points(guide, conversation.answers)
   prove every rank in ranks {
     if not rank.is_eliminated { keeps_a_chance(guide, season, rank.species, rank.share) }
   } by {
-    survivor_keeps_a_chance(guide, season, doubts, rank.species)
+    survivor_keeps_a_chance(guide, season, points, rank.species)
   }
 
   prove every rank in ranks {
@@ -78,31 +78,31 @@ pub proof fn survivors_keep_their_place(guide: Guide, conversation: Conversation
       }
     }
   } by {
-    survivor_stays_ahead(guide, season, doubts, rank.species, other.species)
+    survivor_stays_ahead(guide, season, points, rank.species, other.species)
   }
 }
 
 // Three points leave a 64th of the weight.
-proof fn survivor_keeps_weight(guide: Guide, season: Int, doubts: [Int], species: Int) {
-  require 0 <= species < doubts.size, doubts[species] <= 3, every doubt in doubts { doubt >= 0 }
-  claim weight(guide, season, doubts, species) * 64.0001 >= likelihood(guide, season, species)
+proof fn survivor_keeps_weight(guide: Guide, season: Int, points: [Int], species: Int) {
+  require 0 <= species < points.size, points[species] <= 3, every own in points { own >= 0 }
+  claim weight(guide, season, points, species) * 64.0001 >= likelihood(guide, season, species)
 
-  prove odds(doubts[species] - least(doubts)) >= 0.015625
+  prove odds(points[species] - least(points)) >= 0.015625
 }
 
-proof fn survivor_keeps_a_chance(guide: Guide, season: Int, doubts: [Int], species: Int) {
-  require doubts.size == guide.species.size, doubts.size <= most_species
-  require 0 <= species < doubts.size, doubts[species] <= 3, every doubt in doubts { doubt >= 0 }
-  claim keeps_a_chance(guide, season, species, chance(guide, season, doubts, species))
+proof fn survivor_keeps_a_chance(guide: Guide, season: Int, points: [Int], species: Int) {
+  require points.size == guide.species.size, points.size <= most_species
+  require 0 <= species < points.size, points[species] <= 3, every own in points { own >= 0 }
+  claim keeps_a_chance(guide, season, species, chance(guide, season, points, species))
 
-  survivor_keeps_weight(guide, season, doubts, species)
-  total_is_in_range(guide, season, doubts)
-  answers_add_no_weight(guide, season, doubts, doubts.size)
+  survivor_keeps_weight(guide, season, points, species)
+  total_is_in_range(guide, season, points)
+  answers_add_no_weight(guide, season, points, points.size)
   quotient_keeps_a_64th(
-    weight(guide, season, doubts, species),
-    total_weight(guide, season, doubts, doubts.size),
+    weight(guide, season, points, species),
+    total_weight(guide, season, points, points.size),
     likelihood(guide, season, species),
-    total_likelihood(guide, season, doubts.size),
+    total_likelihood(guide, season, points.size),
   )
 }
 
@@ -113,17 +113,17 @@ proof fn quotient_keeps_a_64th(part: F64, total: F64, first_part: F64, first_tot
   claim part / total * 64.001 >= first_part / first_total
 }
 
-proof fn survivor_stays_ahead(guide: Guide, season: Int, doubts: [Int], species: Int, other: Int) {
-  require doubts.size <= most_species, is_far_less_likely(guide, season, other, species)
-  require 0 <= species < doubts.size, doubts[species] <= 3, every doubt in doubts { doubt >= 0 }
-  claim chance(guide, season, doubts, other) < chance(guide, season, doubts, species)
+proof fn survivor_stays_ahead(guide: Guide, season: Int, points: [Int], species: Int, other: Int) {
+  require points.size <= most_species, is_far_less_likely(guide, season, other, species)
+  require 0 <= species < points.size, points[species] <= 3, every own in points { own >= 0 }
+  claim chance(guide, season, points, other) < chance(guide, season, points, species)
 
-  survivor_keeps_weight(guide, season, doubts, species)
-  total_is_in_range(guide, season, doubts)
+  survivor_keeps_weight(guide, season, points, species)
+  total_is_in_range(guide, season, points)
   quotient_stays_ahead(
-    weight(guide, season, doubts, species),
-    weight(guide, season, doubts, other),
-    total_weight(guide, season, doubts, doubts.size),
+    weight(guide, season, points, species),
+    weight(guide, season, points, other),
+    total_weight(guide, season, points, points.size),
   )
 }
 
@@ -132,16 +132,16 @@ proof fn quotient_stays_ahead(part: F64, smaller: F64, total: F64) {
   claim smaller / total < part / total
 }
 
-proof fn answers_add_no_weight(guide: Guide, season: Int, doubts: [Int], count: Int) {
+proof fn answers_add_no_weight(guide: Guide, season: Int, points: [Int], count: Int) {
   require 0 <= count <= most_species
-  claim 0.0 <= total_weight(guide, season, doubts, count) <= total_likelihood(guide, season, count)
+  claim 0.0 <= total_weight(guide, season, points, count) <= total_likelihood(guide, season, count)
   claim total_likelihood(guide, season, count) <= F64(count) * 2e19
 
   if count > 0 {
-    answers_add_no_weight(guide, season, doubts, count - 1)
+    answers_add_no_weight(guide, season, points, count - 1)
     sum_is_monotonic(
-      total_weight(guide, season, doubts, count - 1),
-      weight(guide, season, doubts, count - 1),
+      total_weight(guide, season, points, count - 1),
+      weight(guide, season, points, count - 1),
       total_likelihood(guide, season, count - 1),
       likelihood(guide, season, count - 1),
     )
@@ -158,40 +158,40 @@ proof fn sum_is_monotonic(a: F64, b: F64, larger_a: F64, larger_b: F64) {
   claim 0.0 <= a + b <= larger_a + larger_b
 }
 
-pub proof fn outweighing_makes_likely(guide: Guide, season: Int, doubts: [Int], bird: Int) {
-  require doubts.size == guide.species.size, 0 <= bird < doubts.size <= 1_000_000_000
-  require every rival in 0..doubts.size {
+pub proof fn outweighing_makes_likely(guide: Guide, season: Int, points: [Int], bird: Int) {
+  require points.size == guide.species.size, 0 <= bird < points.size <= 1_000_000_000
+  require every rival in 0..points.size {
     rival == bird
-      or (doubts[rival] >= doubts[bird]
-        and rules.is_outweighed(guide, season, bird, rival, doubts[rival] - doubts[bird]))
+      or (points[rival] >= points[bird]
+        and rules.is_outweighed(guide, season, bird, rival, points[rival] - points[bird]))
   }
 
-  claim chance(guide, season, doubts, bird) >= 0.9
-  claim every rival in 0..doubts.size {
-    rival == bird or chance(guide, season, doubts, rival) < chance(guide, season, doubts, bird)
+  claim chance(guide, season, points, bird) >= 0.9
+  claim every rival in 0..points.size {
+    rival == bird or chance(guide, season, points, rival) < chance(guide, season, points, bird)
   }
 
   spec own = likelihood(guide, season, bird)
-  spec cap = own / (10.0 * F64(doubts.size))
-  spec total = total_weight(guide, season, doubts, doubts.size)
-  prove least(doubts) == doubts[bird]
-  prove weight(guide, season, doubts, bird) == own
-  prove every rival in 0..doubts.size {
-    rival == bird or weight(guide, season, doubts, rival) <= cap
+  spec cap = own / (10.0 * F64(points.size))
+  spec total = total_weight(guide, season, points, points.size)
+  prove least(points) == points[bird]
+  prove weight(guide, season, points, bird) == own
+  prove every rival in 0..points.size {
+    rival == bird or weight(guide, season, points, rival) <= cap
   }
 
-  cap_is_small(own, doubts.size)
-  rivals_add_little(guide, season, doubts, bird, cap, doubts.size)
-  total_is_in_range(guide, season, doubts)
-  quotient_is_likely(weight(guide, season, doubts, bird), total, cap, doubts.size)
-  prove every rival in 0..doubts.size {
+  cap_is_small(own, points.size)
+  rivals_add_little(guide, season, points, bird, cap, points.size)
+  total_is_in_range(guide, season, points)
+  quotient_is_likely(weight(guide, season, points, bird), total, cap, points.size)
+  prove every rival in 0..points.size {
     if rival != bird {
-      chance(guide, season, doubts, rival) < chance(guide, season, doubts, bird)
+      chance(guide, season, points, rival) < chance(guide, season, points, bird)
     }
   } by {
     quotient_stays_ahead(
-      weight(guide, season, doubts, bird),
-      weight(guide, season, doubts, rival),
+      weight(guide, season, points, bird),
+      weight(guide, season, points, rival),
       total,
     )
   }
@@ -215,29 +215,29 @@ proof fn quotient_is_likely(own: F64, total: F64, cap: F64, count: Int) {
 proof fn rivals_add_little(
   guide: Guide,
   season: Int,
-  doubts: [Int],
+  points: [Int],
   bird: Int,
   cap: F64,
   count: Int,
 ) {
-  spec own = weight(guide, season, doubts, bird)
+  spec own = weight(guide, season, points, bird)
 
   require 0 <= count <= 1_000_000_000, bird >= 0, own >= 0.5, own * 1e-11 <= cap <= own
-  require every rival in 0..count { rival == bird or weight(guide, season, doubts, rival) <= cap }
+  require every rival in 0..count { rival == bird or weight(guide, season, points, rival) <= cap }
 
   claim 0.0
-    <= total_weight(guide, season, doubts, count)
+    <= total_weight(guide, season, points, count)
     <= (if bird < count { own } else { 0.0 }) + F64(count) * cap * 1.01
 
   if count > 0 {
-    rivals_add_little(guide, season, doubts, bird, cap, count - 1)
-    spec so_far = total_weight(guide, season, doubts, count - 1)
+    rivals_add_little(guide, season, points, bird, cap, count - 1)
+    spec so_far = total_weight(guide, season, points, count - 1)
     if bird == count - 1 {
       bird_adds_itself(so_far, own, cap, count)
     } else {
       rival_adds_little(
         so_far,
-        weight(guide, season, doubts, count - 1),
+        weight(guide, season, points, count - 1),
         if bird < count { own } else { 0.0 },
         cap,
         count,
@@ -259,25 +259,25 @@ proof fn rival_adds_little(so_far: F64, next: F64, own: F64, cap: F64, count: In
 }
 
 // More points against its rivals never lower the chance of a species that has none.
-pub proof fn chance_only_grows(guide: Guide, season: Int, doubts: [Int], more: [Int], bird: Int) {
-  require 0 <= bird < doubts.size <= most_species, more.size == doubts.size, more[bird] == 0
-  require every species in 0..doubts.size { 0 <= doubts[species] <= more[species] }
-  claim chance(guide, season, doubts, bird) <= chance(guide, season, more, bird)
+pub proof fn chance_only_grows(guide: Guide, season: Int, points: [Int], more: [Int], bird: Int) {
+  require 0 <= bird < points.size <= most_species, more.size == points.size, more[bird] == 0
+  require every species in 0..points.size { 0 <= points[species] <= more[species] }
+  claim chance(guide, season, points, bird) <= chance(guide, season, more, bird)
 
-  prove least(doubts) == 0 and least(more) == 0
-  prove every species in 0..doubts.size {
-    weight(guide, season, more, species) <= weight(guide, season, doubts, species)
+  prove least(points) == 0 and least(more) == 0
+  prove every species in 0..points.size {
+    weight(guide, season, more, species) <= weight(guide, season, points, species)
   } by {
-    odds_only_fall(doubts[species], more[species])
+    odds_only_fall(points[species], more[species])
   }
 
-  total_only_falls(guide, season, doubts, more, doubts.size)
-  total_is_in_range(guide, season, doubts)
+  total_only_falls(guide, season, points, more, points.size)
+  total_is_in_range(guide, season, points)
   total_is_in_range(guide, season, more)
   quotient_is_monotonic(
-    weight(guide, season, doubts, bird),
-    total_weight(guide, season, more, doubts.size),
-    total_weight(guide, season, doubts, doubts.size),
+    weight(guide, season, points, bird),
+    total_weight(guide, season, more, points.size),
+    total_weight(guide, season, points, points.size),
   )
 }
 
@@ -293,24 +293,24 @@ proof fn quotient_is_monotonic(part: F64, smaller: F64, larger: F64) {
   claim part / larger <= part / smaller
 }
 
-proof fn total_only_falls(guide: Guide, season: Int, doubts: [Int], more: [Int], count: Int) {
+proof fn total_only_falls(guide: Guide, season: Int, points: [Int], more: [Int], count: Int) {
   require 0 <= count <= most_species
   require every species in 0..count {
-    weight(guide, season, more, species) <= weight(guide, season, doubts, species)
+    weight(guide, season, more, species) <= weight(guide, season, points, species)
   }
 
   claim 0.0
     <= total_weight(guide, season, more, count)
-    <= total_weight(guide, season, doubts, count)
+    <= total_weight(guide, season, points, count)
 
   if count > 0 {
-    total_only_falls(guide, season, doubts, more, count - 1)
-    total_holds_each(guide, season, doubts, count - 1)
+    total_only_falls(guide, season, points, more, count - 1)
+    total_holds_each(guide, season, points, count - 1)
     sum_is_monotonic(
       total_weight(guide, season, more, count - 1),
       weight(guide, season, more, count - 1),
-      total_weight(guide, season, doubts, count - 1),
-      weight(guide, season, doubts, count - 1),
+      total_weight(guide, season, points, count - 1),
+      weight(guide, season, points, count - 1),
     )
   }
 }

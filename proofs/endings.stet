@@ -76,8 +76,8 @@ pub proof fn certain_bird_is_recorded(
       rules.is_ending_for(guide, conversation.answers, rank.species, rank.is_rare, ending)
     }
   } by {
-    spec doubts = rules.all_points(guide, conversation.answers)
-    outweighing_makes_likely(guide, conversation.season, doubts, rank.species)
+    spec points = rules.all_points(guide, conversation.answers)
+    outweighing_makes_likely(guide, conversation.season, points, rank.species)
 
     // It's the likeliest species and isn't eliminated, so it leads.
     prove ranks[0].species == rank.species

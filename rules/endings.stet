@@ -59,7 +59,7 @@ pub spec fn survives_a_slip(guide: Guide, conversation: Conversation, ending: Ve
 }
 
 // It's 90%, with room for rounding.
-pub spec fn is_likely_enough(share: F64) -> Bool { share >= 0.9 - 1e-12 }
+pub spec fn is_likely_enough(chance: F64) -> Bool { chance >= 0.9 - 1e-12 }
 
 // Whether a rarity has fewer points than a common species, or as many and two traits that speak for
 // it.

@@ -41,21 +41,21 @@ pub spec fn least(numbers: [Int]) -> Int {
   if numbers.size == 1 { last } else { min(least(numbers[..numbers.size - 1]), last) }
 }
 
-// `doubts` has the points against each species, which count from those of the best fit.
-pub spec fn weight(guide: Guide, season: Int, doubts: [Int], species: Int) -> F64 {
+// `points` has the points against each species, which count from those of the best fit.
+pub spec fn weight(guide: Guide, season: Int, points: [Int], species: Int) -> F64 {
   claim 0.0 <= result <= 1e19
 
-  likelihood(guide, season, species) * odds((doubts.get(species) else 0) - least(doubts))
+  likelihood(guide, season, species) * odds((points.get(species) else 0) - least(points))
 }
 
 // The weight of the first `count` species.
-pub spec fn total_weight(guide: Guide, season: Int, doubts: [Int], count: Int) -> F64 {
+pub spec fn total_weight(guide: Guide, season: Int, points: [Int], count: Int) -> F64 {
   if count <= 0 { return 0.0 }
-  total_weight(guide, season, doubts, count - 1) + weight(guide, season, doubts, count - 1)
+  total_weight(guide, season, points, count - 1) + weight(guide, season, points, count - 1)
 }
 
-pub spec fn chance(guide: Guide, season: Int, doubts: [Int], species: Int) -> F64 {
-  weight(guide, season, doubts, species) / total_weight(guide, season, doubts, doubts.size)
+pub spec fn chance(guide: Guide, season: Int, points: [Int], species: Int) -> F64 {
+  weight(guide, season, points, species) / total_weight(guide, season, points, points.size)
 }
 
 // Whether a line of the ranking says what the table and the answers do about its species.
@@ -99,12 +99,12 @@ pub spec fn total_likelihood(guide: Guide, season: Int, count: Int) -> F64 {
   total_likelihood(guide, season, count - 1) + likelihood(guide, season, count - 1)
 }
 
-// Whether a share is over 0, and at least a 64th of the species' chance before any answer. The
+// Whether a species' chance is over 0, and at least a 64th of what it was before any answer. The
 // factor has room for rounding.
-pub spec fn keeps_a_chance(guide: Guide, season: Int, species: Int, share: F64) -> Bool {
+pub spec fn keeps_a_chance(guide: Guide, season: Int, species: Int, kept: F64) -> Bool {
   opaque
-  share > 0.0
-    and share * 64.001
+  kept > 0.0
+    and kept * 64.001
       >= likelihood(guide, season, species) / total_likelihood(guide, season, guide.species.size)
 }
 

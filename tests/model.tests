@@ -22,7 +22,7 @@ fn sure_before(answers: [Said], at: Int) -> Set<List<Int>> {
 }
 
 // Returns the points that the answer at this place counts against a species.
-fn points(answers: [Said], at: Int, bird: Species) -> Int {
+fn points_at(answers: [Said], at: Int, bird: Species) -> Int {
   answer = answers[at]
   if answers[at + 1..].any(later => later.trait == answer.trait) { return 0 }
   if answer.values.is_empty() or fits(answer, bird) { return 0 }
@@ -39,23 +39,27 @@ fn points(answers: [Said], at: Int, bird: Species) -> Int {
 
 // A species that shows nothing mismatches every answer that stands.
 fn worth(answers: [Said], at: Int) -> Int {
-  points(answers, at, Species { shows: List.filled(trait_count, []), likelihoods: [], groups: [] })
+  points_at(answers, at, Species {
+    shows: List.filled(trait_count, []),
+    likelihoods: [],
+    groups: [],
+  })
 }
 
 // The weight is a whole number, so the model is exact.
-data Entry { number: Int, bird: Species, doubt: Int, weight: Int, is_rare: Bool }
+data Entry { number: Int, bird: Species, points: Int, weight: Int, is_rare: Bool }
 
 fn model_ranking(source: Table, talk: Conversation) -> List<Entry> {
   answers = spelled_out(source, talk)
   entries = List.filled_by(source.species.size, number => {
     bird = source.species[number]
-    doubt = List.filled_by(answers.size, at => points(answers, at, bird)).sum()
+    points = List.filled_by(answers.size, at => points_at(answers, at, bird)).sum()
     likelihood = bird.likelihoods[talk.season]
-    weight = max(2 * likelihood, 1) * 4.pow(15 - doubt)
-    Entry { number, bird, doubt, weight, is_rare: likelihood < rare_below }
+    weight = max(2 * likelihood, 1) * 4.pow(15 - points)
+    Entry { number, bird, points, weight, is_rare: likelihood < rare_below }
   })
 
-  entries.sorted_by(entry => (entry.doubt >= 4, -entry.weight, entry.doubt, entry.number))
+  entries.sorted_by(entry => (entry.points >= 4, -entry.weight, entry.points, entry.number))
 }
 
 // Returns the places of the answers that stand, and that allow a value which the species shows.
@@ -65,10 +69,10 @@ fn fitting_places(answers: [Said], bird: Species) -> List<Int> {
 }
 
 fn is_far_ahead(source: Table, answers: [Said], top: Entry, rival: Entry) -> Bool {
-  if not top.is_rare { return rival.doubt >= top.doubt + 3 }
-  rival.doubt >= top.doubt + 4
+  if not top.is_rare { return rival.points >= top.points + 3 }
+  rival.points >= top.points + 4
     and fitting_places(answers, top.bird).any(
-      at => points(answers, at, rival.bird) >= 2
+      at => points_at(answers, at, rival.bird) >= 2
         and not lists_all(source, top.bird, answers[at].trait)
         and answers[at].values.all(value => top.bird.shows[answers[at].trait].has(value))
     )
@@ -87,7 +91,7 @@ fn fits_better(source: Table, answers: [Said], rarity: Entry, common: Entry) -> 
       and values.all(value => rarity.bird.shows[trait].has(value))
   })
 
-  rarity.doubt < common.doubt or (rarity.doubt == common.doubt and telling >= 2)
+  rarity.points < common.points or (rarity.points == common.points and telling >= 2)
 }
 
 fn model_verdict(source: Table, talk: Conversation) -> Verdict {
@@ -95,7 +99,7 @@ fn model_verdict(source: Table, talk: Conversation) -> Verdict {
   entries = model_ranking(source, talk)
   top = entries[0]
   total = entries.sum(entry => entry.weight)
-  if top.doubt >= 4 { return :request_photo(:no_match) }
+  if top.points >= 4 { return :request_photo(:no_match) }
 
   if fitting_places(answers, top.bird).is_empty() { return :request_photo(:too_uncertain) }
 
@@ -106,7 +110,7 @@ fn model_verdict(source: Table, talk: Conversation) -> Verdict {
   })
 
   if is_clear and 10 * top.weight >= 9 * total {
-    is_insisted_against = any at in 0..answers.size { points(answers, at, top.bird) == 3 }
+    is_insisted_against = any at in 0..answers.size { points_at(answers, at, top.bird) == 3 }
     if top.is_rare and is_insisted_against { return :request_photo(:possible_rarity(top.number)) }
     return :record_species(top.number)
   }
@@ -119,7 +123,7 @@ fn model_verdict(source: Table, talk: Conversation) -> Verdict {
   }
 
   close = entries.filter(
-    entry => not entry.is_rare and entries.all(other => entry.doubt < other.doubt + 3)
+    entry => not entry.is_rare and entries.all(other => entry.points < other.points + 3)
   )
   for group in top.bird.groups.sorted_by(
     group => entries.count(entry => entry.bird.groups.has(group))
@@ -149,7 +153,7 @@ fn model_contenders(source: Table, talk: Conversation, can_separate: Bool) -> Li
     10 * above < 9 * total
       or hopes.any(weight => 9 * above <= 10 * weight < 9 * total)
       or (not is_far_ahead(source, answers, top, entries[at])
-        and (can_separate or entries[at].doubt < top.doubt + 4))
+        and (can_separate or entries[at].points < top.points + 4))
   })
 
   places.map(at => entries[at])
@@ -184,7 +188,7 @@ fn model_step(source: Table, talk: Conversation) -> Step {
     is_new = answers.all(answer => answer.trait != trait)
     rivals = model_contenders(source, talk, not lists_all(source, top.bird, trait)).filter(
       entry => not (entry.is_rare and lists_all(source, entry.bird, trait))
-        or (is_new and entry.doubt <= top.doubt)
+        or (is_new and entry.points <= top.points)
     )
     if rivals.any(entry => entry.bird.shows[trait].sorted() != top.bird.shows[trait].sorted()) {
       parting.push(trait)
@@ -201,7 +205,7 @@ fn model_step(source: Table, talk: Conversation) -> Step {
     .filter(clue => not fits(clue, top.bird))
     .sorted_by(clue => source.traits[clue.trait].ease)
   can_all_be_right =
-    source.species.any(bird => every at in 0..answers.size { points(answers, at, bird) < 2 })
+    source.species.any(bird => every at in 0..answers.size { points_at(answers, at, bird) < 2 })
 
   if talk.limit != 0 and answers.size >= talk.limit {
     return if odd.is_empty() {
@@ -214,7 +218,7 @@ fn model_step(source: Table, talk: Conversation) -> Step {
   if not odd.is_empty() and not can_all_be_right { return :revisit(quote(odd[0])) }
 
   is_supported = not fitting_places(answers, top.bird).is_empty()
-  useful = new.filter(trait => top.doubt < 4 and (parting.has(trait) or not is_supported))
+  useful = new.filter(trait => top.points < 4 and (parting.has(trait) or not is_supported))
   if not useful.is_empty() { return :ask(model_question(source, field, useful)) }
   if not odd.is_empty() { return :revisit(quote(odd[0])) }
 
@@ -252,10 +256,10 @@ fn expect_agreement(source: Table, talk: Conversation) {
     == entries.map(
       entry => (
         entry.number,
-        entry.doubt,
+        entry.points,
         F64(entry.weight) / total,
         entry.is_rare,
-        entry.doubt >= 4,
+        entry.points >= 4,
       )
     )
   expect verdict(guide, talk) == model_verdict(source, talk)

@@ -93,7 +93,7 @@ test "withdrawing the first of two like answers leaves the other unconfirmed" {
   expect ranking(sample_guide(), talk) == ranking(sample_guide(), without)
 }
 
-test "shares survive the largest likelihoods and hundreds of mismatches" {
+test "chances survive the largest likelihoods and hundreds of mismatches" {
   extreme = species(List.filled(600, [0]), [Int.max_value()], [])
   traits = List.filled(600, Trait { value_count: 2, ease: 50 })
   guide = Guide.new(Table { traits, species: [extreme, extreme], season_count: 1, rare_below: 1 })

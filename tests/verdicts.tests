@@ -106,7 +106,7 @@ test "a bad conversation gets no verdict" {
   expect verdict(sample_guide(), told(2, [])) fails :unknown_season
 }
 
-test "a group with exactly 90% is recorded, though its shares add up to a little less" {
+test "a group with exactly 90% is recorded, though its chances add up to a little less" {
   guide = Guide.new(Table {
     traits: [Trait { value_count: 1, ease: 50 }],
     species: [

@@ -119,7 +119,7 @@ static void test_well_described_rarity(void) {
 // It takes equal points, and two traits that speak for the rarity.
 static void test_barely_described_rarity(void) {
   birdid_Guide guide = guide_with_a_duck();
-  struct { int64_t legs; birdid_Reply wings; int64_t gull_doubt; int duck_per_mille; bool is_duck; } cases[] = {
+  struct { int64_t legs; birdid_Reply wings; int64_t gull_points; int duck_per_mille; bool is_duck; } cases[] = {
     {PINK, SURE(PLAIN), 0, 915, false},
     {PINK, NONE_OF(DARK_TIPPED), 0, 914, true},
     {RED, SURE(PLAIN), 1, 972, true},
@@ -130,7 +130,7 @@ static void test_barely_described_rarity(void) {
       {4, HEAD, UNSURE(WHITE)}, {5, LEGS, UNSURE(cases[at].legs)}, {6, WINGS, cases[at].wings},
     };
     birdid_Conversation talk = {.season = WINTER, .answers = LIST(saved)};
-    EXPECT(rank_of(&guide, &talk, FROST_GULL).doubt == cases[at].gull_doubt);
+    EXPECT(rank_of(&guide, &talk, FROST_GULL).doubt == cases[at].gull_points);
     EXPECT(per_mille(rank_of(&guide, &talk, NEWCOMER)) == cases[at].duck_per_mille);
     birdid_Verdict verdict = verdict_now(&guide, &talk);
     EXPECT(cases[at].is_duck ? records(verdict, NEWCOMER) : suspects(verdict, FROST_GULL));
