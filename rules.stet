@@ -139,7 +139,7 @@ pub spec fn is_sure_before(said: [Answer], before: Int, at: Int) -> Bool {
 }
 
 // Whether this answer is sure, and allows every value that some earlier sure one did.
-pub spec fn is_repeated(guide: Guide, said: [Answer], at: Int) -> Bool {
+pub spec fn is_repeat(guide: Guide, said: [Answer], at: Int) -> Bool {
   opaque
   any before in 0..at {
     is_sure_before(said, before, at)
@@ -158,11 +158,13 @@ pub spec fn follows_two(guide: Guide, said: [Answer], at: Int) -> Bool {
   }
 }
 
-// Whether this answer shares no value with each of two different sure ones that came before it.
-pub spec fn wavers(guide: Guide, said: [Answer], at: Int) -> Bool {
+// Whether this answer is sure, isn't a repeat, and shares no value with each of two different sure
+// ones that came before it.
+pub spec fn is_guess(guide: Guide, said: [Answer], at: Int) -> Bool {
   opaque
-  any first in 0..at {
+  not is_repeat(guide, said, at) and any first in 0..at {
     is_sure_before(said, first, at)
+      and is_sure(said[at])
       and are_apart(guide, said[first], said[at])
       and any second in 0..at {
         is_sure_before(said, second, at)
@@ -172,11 +174,9 @@ pub spec fn wavers(guide: Guide, said: [Answer], at: Int) -> Bool {
   }
 }
 
-// Whether this answer counts as sure. It doesn't if the volunteer has wavered, and not repeated it.
+// Whether this answer counts as sure. A guess doesn't.
 pub spec fn counts_as_sure(guide: Guide, said: [Answer], at: Int) -> Bool {
-  0 <= at < said.size
-    and is_sure(said[at])
-    and (is_repeated(guide, said, at) or not wavers(guide, said, at))
+  0 <= at < said.size and is_sure(said[at]) and not is_guess(guide, said, at)
 }
 
 pub spec fn is_rare(guide: Guide, species: Int, season: Int) -> Bool {

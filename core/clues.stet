@@ -3,15 +3,9 @@
 import /rules
 import ./allowed { Allowed, allowed_by }
 import ./answers { Answer }
+import ./firmness { Firmness, judge }
 import ./guide { Guide }
 import ./quotes { Quote, several_values }
-
-// A clue's points count against each species that doesn't fit it.
-pub table Firmness | points: Int {
-  unsure           | 1
-  sure             | 2
-  confirmed        | 3
-}
 
 // What the latest answer about a trait comes to. The id is that answer's.
 pub data Clue {
@@ -19,7 +13,7 @@ pub data Clue {
   trait: Int,
   allowed: Allowed,
   firmness: Firmness,
-  // A volunteer isn't pressed about what they're unsure of, have repeated, or keep changing.
+  // Whether it's worth putting to the volunteer again.
   can_revisit: Bool,
 }
 
@@ -64,11 +58,7 @@ pub spec fn Clue.is_from(self, guide: Guide, said: [Answer], at: Int) -> Bool {
     and @allowed.is_of(guide, said[at])
     and @agrees_with(guide, said[at])
     and @can_revisit == rules.is_unchecked(guide, said, at)
-    and match @firmness {
-      :unsure => not rules.counts_as_sure(guide, said, at)
-      :sure => rules.counts_as_sure(guide, said, at) and not rules.is_repeated(guide, said, at)
-      :confirmed => rules.is_repeated(guide, said, at)
-    }
+    and @firmness.is_of(guide, said, at)
 }
 
 spec fn Clue.is_backed_by(self, guide: Guide, said: [Answer]) -> Bool {
@@ -199,8 +189,7 @@ pub fn gather(guide: Guide, answers: [Answer]) -> List<Clue> {
   found
 }
 
-// The latest answer stands. It's confirmed if it takes in all of an earlier sure answer. Short of
-// that, it's only a guess if it shares nothing with two different ones.
+// Only the latest answer about a trait stands.
 fn clue_about(guide: Guide, trait: Int, answers: [Answer]) -> Clue? {
   proved require every answer in answers { rules.is_valid_answer(guide, answer) }
   claim if result is some(clue) { clue.trait == trait and clue.is_backed_by(guide, answers) }
@@ -208,72 +197,10 @@ fn clue_about(guide: Guide, trait: Int, answers: [Answer]) -> Clue? {
   at = try answers.find_last_where(answer => answer.trait == trait)
   if answers[at].reply is :not_seen { return none }
   allowed = allowed_by(guide, answers[at])
-  (firmness, can_revisit): (Firmness, Bool) = if not answers[at].reply.is_sure() {
-    (:unsure, false)
-  } else if repeats(guide, answers, at, allowed) {
-    (:confirmed, false)
-  } else if not follows_two(guide, answers, at) {
-    (:sure, true)
-  } else {
-    (if wavers(guide, answers, at, allowed) { :unsure } else { :sure }, false)
-  }
-
-  // Only a third different answer can be a guess, which is why the others weren't tested for it.
-  prove if rules.wavers(guide, answers, at) { rules.follows_two(guide, answers, at) }
-
+  (firmness, can_revisit) = judge(guide, answers, at, allowed)
   clue = Clue { id: answers[at].id, trait, allowed, firmness, can_revisit }
   proof same_values_agree(guide, clue, answers[at])
   clue
-}
-
-spec fn is_sure_answer(guide: Guide, said: [Answer], at: Int, allowed: Allowed) -> Bool {
-  0 <= at < said.size and rules.is_sure(said[at]) and allowed.is_of(guide, said[at])
-}
-
-fn repeats(guide: Guide, answers: [Answer], at: Int, allowed: Allowed) -> Bool {
-  proved require every answer in answers { rules.is_valid_answer(guide, answer) }
-  proved require is_sure_answer(guide, answers, at, allowed)
-  claim result == rules.is_repeated(guide, answers, at)
-
-  any before in 0..at {
-    is_sure_about(answers[before], answers[at].trait)
-      and allowed_by(guide, answers[before]).is_within(allowed)
-  }
-}
-
-fn follows_two(guide: Guide, answers: [Answer], at: Int) -> Bool {
-  proved require 0 <= at < answers.size,
-    every answer in answers { rules.is_valid_answer(guide, answer) }
-  claim result == rules.follows_two(guide, answers, at)
-
-  trait = answers[at].trait
-  first = answers[..at].find_where(answer => is_sure_about(answer, trait)) else return false
-  one = allowed_by(guide, answers[first])
-  any second in first + 1..at {
-    is_sure_about(answers[second], trait) and not allowed_by(guide, answers[second]).is_same_as(one)
-  }
-}
-
-fn wavers(guide: Guide, answers: [Answer], at: Int, allowed: Allowed) -> Bool {
-  proved require every answer in answers { rules.is_valid_answer(guide, answer) }
-  proved require is_sure_answer(guide, answers, at, allowed)
-  claim result == rules.wavers(guide, answers, at)
-
-  trait = answers[at].trait
-  first = answers[..at].find_where(
-    answer => is_sure_about(answer, trait) and allowed_by(guide, answer).is_apart_from(allowed)
-  ) else return false
-  one = allowed_by(guide, answers[first])
-  any second in first + 1..at {
-    is_sure_about(answers[second], trait) and {
-      other = allowed_by(guide, answers[second])
-      other.is_apart_from(allowed) and not other.is_same_as(one)
-    }
-  }
-}
-
-fn is_sure_about(answer: Answer, trait: Int) -> Bool {
-  answer.trait == trait and answer.reply.is_sure()
 }
 
 pub fn Clue.fits(self, guide: Guide, species: Int) -> Bool {

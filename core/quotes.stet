@@ -1,6 +1,6 @@
 // What a step tells the server about the answer that it goes back to.
 
-import ./clues { Firmness }
+import ./firmness { Firmness }
 
 // A quote's value, if its answer allows more than one.
 export const several_values = -1

@@ -18,10 +18,10 @@ pub type Verdict = record_species(Int) | record_group(Int) | request_photo(Photo
 // the rounding in a sum of chances.
 pub const recording_chance = 0.9 - 1e-12
 
-// A lead in points that one slip can't make. It takes two clues, or a confirmed one.
+// A lead in points that one slip can't make. It takes two clues, or a repeat.
 const safe_lead = 3
 
-// A lead that no one clue can make, even if it's confirmed.
+// A lead that no one clue can make, even if it's a repeat.
 const rarity_lead = 4
 
 pub spec fn is_far_ahead(guide: Guide, clues: [Clue], leader: Rank, rival: Rank) -> Bool {

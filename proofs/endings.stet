@@ -88,7 +88,7 @@ pub proof fn certain_bird_is_recorded(
 pub proof fn repeats_share_a_mistake(guide: Guide, said: [Answer]) {
   claim every at in 0..said.size {
     every species: Int {
-      if rules.is_repeated(guide, said, at) and rules.mismatches(guide, said[at], species) {
+      if rules.is_repeat(guide, said, at) and rules.mismatches(guide, said[at], species) {
         any before in 0..at {
           rules.is_sure_before(said, before, at) and rules.mismatches(guide, said[before], species)
         }

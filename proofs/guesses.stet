@@ -42,6 +42,6 @@ proof fn guess_gives_the_same_clue(
 
   alike_answers_agree(guide, clue, said[place], other[place])
   if place != at and rules.stands(said, place) {
-    prove rules.wavers(guide, said, place) == rules.wavers(guide, other, place)
+    prove rules.is_guess(guide, said, place) == rules.is_guess(guide, other, place)
   }
 }

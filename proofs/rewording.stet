@@ -32,9 +32,9 @@ pub proof fn rewording_gives_the_same_clues(
 proof fn history_is_the_same(guide: Guide, said: [Answer], other: [Answer], at: Int) {
   require rules.is_reworded(guide, said, other), 0 <= at < said.size
   claim rules.stands(said, at) == rules.stands(other, at)
-  claim rules.is_repeated(guide, said, at) == rules.is_repeated(guide, other, at)
+  claim rules.is_repeat(guide, said, at) == rules.is_repeat(guide, other, at)
   claim rules.follows_two(guide, said, at) == rules.follows_two(guide, other, at)
-  claim rules.wavers(guide, said, at) == rules.wavers(guide, other, at)
+  claim rules.is_guess(guide, said, at) == rules.is_guess(guide, other, at)
 
   prove every before in 0..at {
     rules.is_sure_before(said, before, at) == rules.is_sure_before(other, before, at)

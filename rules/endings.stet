@@ -20,7 +20,7 @@ pub spec fn guards_rarities(guide: Guide, conversation: Conversation, ending: Ve
 // Whether the last word on some trait is a repeat that doesn't fit the species.
 pub spec fn mismatches_a_repeat(guide: Guide, said: [Answer], species: Int) -> Bool {
   any at in 0..said.size {
-    stands(said, at) and is_repeated(guide, said, at) and mismatches(guide, said[at], species)
+    stands(said, at) and is_repeat(guide, said, at) and mismatches(guide, said[at], species)
   }
 }
 
@@ -36,7 +36,7 @@ pub spec fn heeds_repeats(guide: Guide, conversation: Conversation, ending: Verd
 pub spec fn mismatches_twice(guide: Guide, said: [Answer], species: Int) -> Bool {
   mismatches_two_traits(guide, said, species) or any at in 0..said.size {
     stands(said, at)
-      and is_repeated(guide, said, at)
+      and is_repeat(guide, said, at)
       and mismatches(guide, said[at], species)
       and any before in 0..at {
         is_sure_before(said, before, at) and mismatches(guide, said[before], species)

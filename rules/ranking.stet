@@ -6,7 +6,7 @@ part of rules
 pub spec fn points_about(guide: Guide, said: [Answer], trait: Int, species: Int) -> Int {
   at = said.find_last_where(answer => answer.trait == trait) else return 0
   if not mismatches(guide, said[at], species) { return 0 }
-  if not counts_as_sure(guide, said, at) { 1 } else if is_repeated(guide, said, at) { 3 } else { 2 }
+  if not counts_as_sure(guide, said, at) { 1 } else if is_repeat(guide, said, at) { 3 } else { 2 }
 }
 
 pub spec fn points(guide: Guide, said: [Answer], species: Int) -> Int {
@@ -131,8 +131,7 @@ pub spec fn forgives_one_trait(guide: Guide, conversation: Conversation, ranks: 
 // being unsure of it.
 pub spec fn owns_up_to_a_guess(guide: Guide, said: [Answer], other: [Answer], at: Int) -> Bool {
   stands(said, at)
-    and not is_repeated(guide, said, at)
-    and wavers(guide, said, at)
+    and is_guess(guide, said, at)
     and other.size == said.size
     and other[at].id == said[at].id
     and other[at].trait == said[at].trait

@@ -16,7 +16,7 @@ pub spec fn times_answered(said: [Answer], trait: Int) -> Int {
 pub spec fn is_unchecked(guide: Guide, said: [Answer], at: Int) -> Bool {
   stands(said, at)
     and is_sure(said[at])
-    and not is_repeated(guide, said, at)
+    and not is_repeat(guide, said, at)
     and not follows_two(guide, said, at)
 }
 

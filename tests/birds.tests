@@ -68,8 +68,8 @@ pub fn step_after(season: Int, replies: [(Int, Reply)]) -> Step {
 pub fn sure(trait: Int, value: Int) -> List<(Int, Reply)> { [(trait, :sure(value))] }
 pub fn unsure(trait: Int, value: Int) -> List<(Int, Reply)> { [(trait, :unsure(value))] }
 
-pub fn confirmed(trait: Int, value: Int) -> List<(Int, Reply)> {
+pub fn repeated(trait: Int, value: Int) -> List<(Int, Reply)> {
   sure(trait, value) + sure(trait, value)
 }
 
-pub fn some_gull() -> List<(Int, Reply)> { sure(size, 2) + confirmed(back, 0) }
+pub fn some_gull() -> List<(Int, Reply)> { sure(size, 2) + repeated(back, 0) }

@@ -2,8 +2,8 @@ import /birdid { Step, next_step }
 import /core/answers { Reply }
 import /core/guide { Guide, Species, Table, Trait }
 import ./birds {
-  back, bill, confirmed, crow, eye, pier_gull, legs, sample_guide, sample_table, size, some_gull,
-  step_after, species, summer, sure, told, warblers, winter,
+  back, bill, crow, eye, legs, pier_gull, repeated, sample_guide, sample_table, size, some_gull,
+  species, step_after, summer, sure, told, warblers, winter,
 }
 
 // Returns the first question about four equally likely species, given each trait's ease and the
@@ -89,7 +89,7 @@ test "it asks nothing more about species that the table can't tell apart" {
 }
 
 test "it checks for a rare look-alike before it records a common species" {
-  seen = some_gull() + confirmed(legs, 0)
+  seen = some_gull() + repeated(legs, 0)
   expect step_after(winter, seen) == :ask(bill)
   expect step_after(winter, seen + [(bill, Reply.not_seen)]) == :ask(eye)
 
@@ -111,14 +111,14 @@ fn beside_two_likelier(birds: [Species]) -> Guide {
 
 test "it asks for more if that could bring a rarity up to 90%" {
   guide = beside_two_likelier([species([[1], [1], [1]], [9], [])])
-  seen = confirmed(0, 1) + confirmed(1, 1)
+  seen = repeated(0, 1) + repeated(1, 1)
   expect next_step(guide, told(0, seen)) == :ask(2)
   expect next_step(guide, told(0, seen + sure(2, 1))) == :conclude(:record_species(0))
 }
 
 test "it asks for more if that could bring a group up to 90%" {
   guide = beside_two_likelier(List.filled(2, species([[1], [1], [1]], [300], [warblers])))
-  seen = confirmed(0, 1) + [(1, Reply.not_seen)]
+  seen = repeated(0, 1) + [(1, Reply.not_seen)]
   expect next_step(guide, told(0, seen)) == :ask(2)
   expect next_step(guide, told(0, seen + sure(2, 1))) == :conclude(:record_group(warblers))
 }

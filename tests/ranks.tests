@@ -3,7 +3,7 @@ import /core/answers { Answer, Reply }
 import /core/guide { Guide, Table, Trait }
 import /core/ranks { Rank }
 import ./birds {
-  back, bill, crow, eye, moor_gull, ice_gull, ghost_gull, pier_gull, legs, reed_warbler,
+  back, bill, crow, eye, ghost_gull, ice_gull, legs, moor_gull, pier_gull, reed_warbler,
   sample_guide, sedge_warbler, size, species, summer, told, winter,
 }
 
@@ -86,7 +86,7 @@ test "withdrawing a correction brings back the answer that it overrode" {
   expect ranking(guide, talk) == before
 }
 
-test "withdrawing the first of two like answers leaves the other unconfirmed" {
+test "withdrawing the first of two like answers leaves the other unrepeated" {
   var talk = told(summer, [(legs, :sure(1)), (size, :sure(2)), (legs, :sure(1))])
   withdraw_answer(edit talk, 0)
   without = told(summer, [(size, :sure(2)), (legs, :sure(1))])

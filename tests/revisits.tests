@@ -3,7 +3,7 @@ import /core/answers { Reply }
 import /core/guide { Guide }
 import /core/quotes { Quote, several_values }
 import ./birds {
-  back, bill, confirmed, crow, eye, moor_gull, ice_gull, gulls, pier_gull, legs, sample_table, size,
+  back, bill, crow, eye, gulls, ice_gull, legs, moor_gull, pier_gull, repeated, sample_table, size,
   some_gull, step_after, summer, sure, told, unsure, winter,
 }
 
@@ -17,7 +17,7 @@ test "answers that no species fits are revisited at once" {
 }
 
 test "a rough answer is revisited too, and one that allows one value is quoted as that value" {
-  seen = confirmed(size, 2) + confirmed(legs, 2) + confirmed(bill, 2)
+  seen = repeated(size, 2) + repeated(legs, 2) + repeated(bill, 2)
   expect step_after(summer, seen + [(back, Reply.sure_none_of([2]))])
     == :revisit(said(back, several_values, id: 6))
   expect step_after(summer, seen + [(back, Reply.sure_none_of([2, 0]))])
@@ -31,23 +31,23 @@ test "a slip that's corrected or given up no longer counts" {
 }
 
 test "a changed answer that doesn't fit the leader is revisited, but only once" {
-  changed = confirmed(back, 2) + confirmed(legs, 2) + sure(size, 1) + sure(size, 0)
+  changed = repeated(back, 2) + repeated(legs, 2) + sure(size, 1) + sure(size, 0)
   expect step_after(summer, changed) == :revisit(said(size, 0, id: 5))
   expect step_after(summer, changed + sure(size, 0)) == :conclude(:record_species(crow))
 }
 
 test "a hunch that turns into a sure answer against the leader is revisited" {
   first = each(Reply.unsure(0), Reply.not_seen)
-  replies = confirmed(back, 2) + confirmed(legs, 2) + [(size, first)] + sure(size, 0)
+  replies = repeated(back, 2) + repeated(legs, 2) + [(size, first)] + sure(size, 0)
   expect step_after(summer, replies) == :revisit(said(size, 0, id: 5))
 }
 
-test "a slip is revisited, though hunches or a confirmation came before it" {
-  seen = some_gull() + confirmed(legs, 0) + confirmed(bill, 0)
-  earlier = each(confirmed(eye, 0), unsure(eye, 0) + unsure(eye, 0), unsure(eye, 0) + sure(eye, 0))
+test "a slip is revisited, though hunches or a repeat came before it" {
+  seen = some_gull() + repeated(legs, 0) + repeated(bill, 0)
+  earlier = each(repeated(eye, 0), unsure(eye, 0) + unsure(eye, 0), unsure(eye, 0) + sure(eye, 0))
   slipped = seen + earlier + sure(eye, 2)
   expect step_after(winter, slipped) == :revisit(said(eye, 2, id: 7 + earlier.size))
-  expect step_after(winter, slipped + confirmed(eye, 0)) == :conclude(:record_species(pier_gull))
+  expect step_after(winter, slipped + repeated(eye, 0)) == :conclude(:record_species(pier_gull))
 }
 
 test "if the volunteer stands by one side of a contradiction, the other is revisited" {
@@ -55,12 +55,12 @@ test "if the volunteer stands by one side of a contradiction, the other is revis
 }
 
 test "of two odd answers, the one that's harder to observe is revisited first" {
-  replies = confirmed(back, 2) + confirmed(legs, 2) + sure(size, 0) + sure(eye, 1)
+  replies = repeated(back, 2) + repeated(legs, 2) + sure(size, 0) + sure(eye, 1)
   expect step_after(summer, replies) == :revisit(said(eye, 1, id: 5))
 }
 
 test "an answer that only a rarity fits leads to more questions, and is then revisited" {
-  seen = some_gull() + confirmed(legs, 0) + sure(bill, 1)
+  seen = some_gull() + repeated(legs, 0) + sure(bill, 1)
   expect step_after(winter, seen) == :ask(eye)
 
   no_more = seen + [(eye, Reply.not_seen)]
@@ -90,17 +90,17 @@ test "a changed answer is asked a third time, and no more" {
   expect step_after(summer, changed) == :confirm(said(legs, 0, id: 6))
   expect step_after(summer, changed + sure(legs, 1)) == :conclude(:record_species(moor_gull))
 
-  wavering = changed + sure(legs, 2) + sure(back, 0) + sure(size, 2) + sure(bill, 0) + sure(eye, 0)
-  expect step_after(summer, wavering) == :conclude(:record_group(gulls))
+  guessed = changed + sure(legs, 2) + sure(back, 0) + sure(size, 2) + sure(bill, 0) + sure(eye, 0)
+  expect step_after(summer, guessed) == :conclude(:record_group(gulls))
 }
 
 test "an unsure answer isn't revisited" {
-  replies = some_gull() + confirmed(bill, 0) + confirmed(eye, 0) + unsure(legs, 1)
+  replies = some_gull() + repeated(bill, 0) + repeated(eye, 0) + unsure(legs, 1)
   expect step_after(summer, replies) == :conclude(:record_group(gulls))
 }
 
 test "once every species is eliminated for good, it asks nothing new" {
-  replies = confirmed(size, 0) + confirmed(back, 2) + confirmed(legs, 1) + confirmed(bill, 1)
+  replies = repeated(size, 0) + repeated(back, 2) + repeated(legs, 1) + repeated(bill, 1)
   expect step_after(summer, replies) == :conclude(:request_photo(:no_match))
 }
 

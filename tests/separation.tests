@@ -3,7 +3,7 @@
 import /birdid { Step, add_answer, next_step, ranking, verdict, withdraw_answer }
 import /core/answers { Answer, Reply }
 import /core/guide { Guide, Table, Trait }
-import ./birds { confirmed, species, sure, told }
+import ./birds { repeated, species, sure, told }
 
 const legs = 0
 const bill = 1
@@ -22,7 +22,7 @@ fn stray_table() -> Table {
   }
 }
 
-fn not_plain() -> List<(Int, Reply)> { confirmed(legs, 1) + confirmed(bill, 1) }
+fn not_plain() -> List<(Int, Reply)> { repeated(legs, 1) + repeated(bill, 1) }
 
 test "traits for which a rarity lists every value give points, but don't get it recorded" {
   guide = Guide.new(stray_table())
@@ -81,7 +81,7 @@ test "once a rarity has its lead, only a trait that could separate it is asked o
 
 test "a trait that can't separate a rarity is still asked for its points" {
   guide = Guide.new(stray_table())
-  seen = confirmed(back, 1) + [(legs, Reply.not_seen)]
+  seen = repeated(back, 1) + [(legs, Reply.not_seen)]
   expect next_step(guide, told(0, seen)) == :ask(bill)
   expect next_step(guide, told(0, seen + sure(bill, 1))) == :conclude(:record_species(stray))
 }
@@ -97,7 +97,7 @@ test "a rough answer separates a rarity only if it can show every value that's a
 
 test "a rough answer's points count toward a rarity's lead" {
   guide = Guide.new(stray_table())
-  seen = confirmed(back, 1)
+  seen = repeated(back, 1)
   expect verdict(guide, told(0, seen)) == :request_photo(:possible_rarity(stray))
   expect verdict(guide, told(0, seen + [(legs, Reply.sure_none_of([0]))])) == :record_species(stray)
 }

@@ -3,18 +3,18 @@ import /core/answers { Reply }
 import /core/guide { Guide, Table, Trait }
 import /core/verdicts { Verdict }
 import ./birds {
-  back, bill, confirmed, crow, eye, moor_gull, ice_gull, ghost_gull, gulls, pier_gull, legs,
-  reed_warbler, sample_guide, sample_table, size, some_gull, sure, unsure, songbirds, species,
-  summer, told, warblers, winter,
+  back, bill, crow, eye, ghost_gull, gulls, ice_gull, legs, moor_gull, pier_gull, reed_warbler,
+  repeated, sample_guide, sample_table, size, some_gull, songbirds, species, summer, sure, told,
+  unsure, warblers, winter,
 }
 
 fn verdict_on(season: Int, replies: [(Int, Reply)]) -> Verdict {
   verdict(sample_guide(), told(season, replies))
 }
 
-test "a common species takes two clues against each rival, or a confirmed one" {
+test "a common species takes two clues against each rival, or a repeat" {
   expect verdict_on(summer, sure(back, 2)) == :request_photo(:too_uncertain)
-  expect verdict_on(summer, confirmed(back, 2)) == :record_species(crow)
+  expect verdict_on(summer, repeated(back, 2)) == :record_species(crow)
   expect verdict_on(summer, sure(back, 2) + unsure(legs, 2)) == :record_species(crow)
 }
 
@@ -23,20 +23,20 @@ test "enough unsure answers record a common species" {
     == :record_species(crow)
 }
 
-test "one mistaken answer is tolerated, even if it's confirmed" {
-  replies = confirmed(size, 0) + confirmed(back, 2) + confirmed(legs, 2)
+test "one mistaken answer is tolerated, even if it's repeated" {
+  replies = repeated(size, 0) + repeated(back, 2) + repeated(legs, 2)
   expect verdict_on(summer, replies) == :record_species(crow)
 }
 
 test "look-alikes are recorded as their group until they're told apart" {
   expect verdict_on(summer, some_gull()) == :record_group(gulls)
   expect verdict_on(summer, some_gull() + sure(legs, 1)) == :record_group(gulls)
-  expect verdict_on(summer, some_gull() + confirmed(legs, 1)) == :record_species(moor_gull)
+  expect verdict_on(summer, some_gull() + repeated(legs, 1)) == :record_species(moor_gull)
 }
 
 test "the narrowest safe group is chosen" {
   expect verdict_on(summer, sure(size, 0) + sure(back, 1)) == :record_group(warblers)
-  expect verdict_on(summer, confirmed(bill, 2)) == :record_group(songbirds)
+  expect verdict_on(summer, repeated(bill, 2)) == :record_group(songbirds)
 }
 
 test "a group isn't recorded on one answer, however likely it is" {
@@ -44,17 +44,17 @@ test "a group isn't recorded on one answer, however likely it is" {
 }
 
 test "a rarity that fits no better doesn't hold up a common species" {
-  expect verdict_on(winter, some_gull() + confirmed(legs, 0)) == :record_species(pier_gull)
+  expect verdict_on(winter, some_gull() + repeated(legs, 0)) == :record_species(pier_gull)
 }
 
 test "a rarity that fits better needs a photograph, though the common species is likelier" {
-  replies = some_gull() + confirmed(legs, 0) + unsure(bill, 1)
+  replies = some_gull() + repeated(legs, 0) + unsure(bill, 1)
   expect ranking(sample_guide(), told(winter, replies))[0].share > 0.9
   expect verdict_on(winter, replies) == :request_photo(:possible_rarity(ice_gull))
 }
 
 test "the rarer a species is, the more it takes" {
-  seen = some_gull() + confirmed(legs, 0) + sure(bill, 1) + sure(eye, 1)
+  seen = some_gull() + repeated(legs, 0) + sure(bill, 1) + sure(eye, 1)
   expect verdict_on(winter, seen) == :request_photo(:possible_rarity(ice_gull))
 
   checked = seen + sure(bill, 1) + sure(eye, 1)
@@ -66,7 +66,7 @@ test "one trait never makes a rarity, even one that's barely rare" {
   var source = sample_table()
   source.rare_below = 400
   source.species[ghost_gull].likelihoods[winter] = 399
-  talk = told(winter, some_gull() + confirmed(legs, 0) + confirmed(eye, 2))
+  talk = told(winter, some_gull() + repeated(legs, 0) + repeated(eye, 2))
   expect ranking(Guide.new(source), talk)[0].share > 0.9
   expect verdict(Guide.new(source), talk) == :request_photo(:possible_rarity(ghost_gull))
 }
@@ -85,7 +85,7 @@ test "unsure answers never make a rarity, however many there are" {
 }
 
 test "a group of rarities isn't a way around the rule" {
-  replies = confirmed(size, 0) + confirmed(back, 1) + confirmed(bill, 2) + confirmed(legs, 0)
+  replies = repeated(size, 0) + repeated(back, 1) + repeated(bill, 2) + repeated(legs, 0)
   expect verdict_on(winter, replies) == :request_photo(:possible_rarity(reed_warbler))
 }
 
