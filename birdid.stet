@@ -3,12 +3,12 @@
 must not panic
 
 import ./core/answers { Answer, Conversation, Problem }
-import ./core/clues { clues_agree, gather }
+import ./core/findings { findings_agree, gather }
 import ./core/guide { Guide }
 import ./core/questions { best_question, contenders, no_reason_is_made_up, no_rival_is_missed }
 import ./core/quotes { Quote }
 import ./core/ranks { Rank, rank_all }
-import ./core/revisits { contradiction, deciding_clue, is_contradictory }
+import ./core/revisits { contradiction, deciding_finding, is_contradictory }
 import ./core/verdicts { Verdict, decide }
 import ./proofs/chances { survivors_keep_their_place }
 import ./proofs/endings {
@@ -134,8 +134,8 @@ export fn verdict(guide: Guide, conversation: Conversation) -> Verdict fails Pro
   claim if succeeds { rules.records_a_certain_bird(guide, conversation, result) }
 
   conversation.check(guide)
-  clues = gather(guide, conversation.answers)
-  ranks = rank_all(guide, conversation.season, clues)
+  findings = gather(guide, conversation.answers)
+  ranks = rank_all(guide, conversation.season, findings)
 
   // Three points take two mismatches, which is why one slip can't make a safe lead.
   proof repeats_share_a_mistake(guide, conversation.answers)
@@ -145,7 +145,7 @@ export fn verdict(guide: Guide, conversation: Conversation) -> Verdict fails Pro
     }
   }
 
-  ending = decide(guide, clues, ranks)
+  ending = decide(guide, findings, ranks)
   prove identical(ranks, ranking(guide, conversation))
   proof certain_bird_is_recorded(guide, conversation, ranks, ending)
   proof group_holds_a_best_fit(guide, conversation, ranks, ending)
@@ -190,27 +190,27 @@ export fn next_step(guide: Guide, conversation: Conversation) -> Step fails Prob
 
   // The step is chosen from just these two, so it can't depend on how an answer was worded.
   asked = said.map(answer => answer.trait)
-  clues = gather(guide, said)
+  findings = gather(guide, said)
 
-  ranks = rank_all(guide, conversation.season, clues)
-  odd = contradiction(guide, clues, ranks[0])
-  proof clues_agree(guide, clues, said)
+  ranks = rank_all(guide, conversation.season, findings)
+  odd = contradiction(guide, findings, ranks[0])
+  proof findings_agree(guide, findings, said)
   prove identical(ranks, ranking(guide, conversation))
 
   // Running out of time doesn't excuse an answer against the leader from being put again.
   if conversation.is_at_limit() {
-    if odd is some(clue) { return :revisit(clue.quote()) }
-    return :conclude(decide(guide, clues, ranks))
+    if odd is some(finding) { return :revisit(finding.quote()) }
+    return :conclude(decide(guide, findings, ranks))
   }
 
-  field = contenders(guide, clues, ranks)
-  proof no_rival_is_missed(guide, said, clues, ranks, field)
-  proof no_reason_is_made_up(guide, clues, ranks, field)
+  field = contenders(guide, findings, ranks)
+  proof no_rival_is_missed(guide, said, findings, ranks, field)
+  proof no_reason_is_made_up(guide, findings, ranks, field)
 
   // If a less likely species fits everything, the answer may be right, so new questions go first.
-  if odd is some(clue) and is_contradictory(guide, clues) { return :revisit(clue.quote()) }
-  if best_question(guide, asked, clues, field) is some(trait) { return :ask(trait) }
-  if odd is some(clue) { return :revisit(clue.quote()) }
-  if deciding_clue(guide, clues, field) is some(clue) { return :confirm(clue.quote()) }
-  :conclude(decide(guide, clues, ranks))
+  if odd is some(finding) and is_contradictory(guide, findings) { return :revisit(finding.quote()) }
+  if best_question(guide, asked, findings, field) is some(trait) { return :ask(trait) }
+  if odd is some(finding) { return :revisit(finding.quote()) }
+  if deciding_finding(guide, findings, field) is some(finding) { return :confirm(finding.quote()) }
+  :conclude(decide(guide, findings, ranks))
 }

@@ -2,11 +2,11 @@
 
 import ./birdid { add_answer, next_step, ranking, verdict, withdraw_answer }
 import ./core/answers { Answer, Conversation, Reply }
-import ./core/clues { gather }
+import ./core/findings { gather }
 import ./core/guide { Guide }
 import ./proofs/full_answers { full_answers_suspect_no_more }
-import ./proofs/guesses { guess_gives_the_same_clues }
-import ./proofs/rewording { rewording_gives_the_same_clues }
+import ./proofs/guesses { guess_gives_the_same_findings }
+import ./proofs/rewording { rewording_gives_the_same_findings }
 import ./rules
 
 // One volunteer gives an answer, carries on, and then withdraws it. Another never gives it.
@@ -49,9 +49,11 @@ pub proof fn guess_counts_as_unsure(
   claim verdict(guide, guessed) == verdict(guide, owned_up)
   claim next_step(guide, guessed) == next_step(guide, owned_up)
 
-  spec clues = gather(guide, guessed.answers)
-  spec other_clues = gather(guide, owned_up.answers)
-  guess_gives_the_same_clues(guide, guessed.answers, owned_up.answers, at, clues, other_clues)
+  spec findings = gather(guide, guessed.answers)
+  spec other_findings = gather(guide, owned_up.answers)
+  guess_gives_the_same_findings(
+    guide, guessed.answers, owned_up.answers, at, findings, other_findings,
+  )
   prove guessed.answers.map(answer => answer.trait) == owned_up.answers.map(answer => answer.trait)
 }
 
@@ -64,9 +66,9 @@ pub proof fn wording_is_ignored(guide: Guide, talk: Conversation, reworded: Conv
   claim verdict(guide, talk) == verdict(guide, reworded)
   claim next_step(guide, talk) == next_step(guide, reworded)
 
-  spec clues = gather(guide, talk.answers)
-  spec other_clues = gather(guide, reworded.answers)
-  rewording_gives_the_same_clues(guide, talk.answers, reworded.answers, clues, other_clues)
+  spec findings = gather(guide, talk.answers)
+  spec other_findings = gather(guide, reworded.answers)
+  rewording_gives_the_same_findings(guide, talk.answers, reworded.answers, findings, other_findings)
   prove talk.answers.map(answer => answer.trait) == reworded.answers.map(answer => answer.trait)
 }
 

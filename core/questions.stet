@@ -2,7 +2,7 @@
 
 import /rules
 import ./answers { Answer }
-import ./clues { Clue, are_clues_for, has_fit, sum_up }
+import ./findings { Finding, are_findings_for, has_fit, sum_up }
 import ./guide { Guide }
 import ./ranks { Rank, are_ranks_for }
 import ./verdicts {
@@ -35,15 +35,15 @@ spec fn Field.is_drawn_from(self, ranks: [Rank]) -> Bool {
 
 // Returns the likeliest species, and any that the leader isn't well clear of. Without those, a
 // rarity would never be noticed.
-pub fn contenders(guide: Guide, clues: [Clue], ranks: [Rank]) -> Field {
-  proved require are_clues_for(guide, clues), are_ranks_for(guide, ranks)
+pub fn contenders(guide: Guide, findings: [Finding], ranks: [Rank]) -> Field {
+  proved require are_findings_for(guide, findings), are_ranks_for(guide, ranks)
   claim result.is_for(guide)
-  claim holds_close_rivals(guide, clues, ranks, result)
+  claim holds_close_rivals(guide, findings, ranks, result)
   claim result.is_drawn_from(ranks)
 
   leader = ranks[0]
   enough = chance_to_cover(guide, ranks)
-  sightings = sightings_of(guide, clues, leader)
+  sightings = sightings_of(guide, findings, leader)
   var all: List<Rank> = [leader], close: List<Rank> = [leader], chance_above = leader.share
   for rival in ranks[1..] {
     if chance_above < enough or not is_well_clear(guide, sightings, leader, rival) {
@@ -76,13 +76,13 @@ fn chance_to_cover(guide: Guide, ranks: [Rank]) -> F64 {
   enough
 }
 
-spec fn holds_close_rivals(guide: Guide, clues: [Clue], ranks: [Rank], field: Field) -> Bool {
+spec fn holds_close_rivals(guide: Guide, findings: [Finding], ranks: [Rank], field: Field) -> Bool {
   ranks.size > 0
     and field.is_for(guide)
     and identical(field.all[0], ranks[0])
     and identical(field.close[0], ranks[0])
     and (every rival in ranks {
-      is_far_ahead(guide, clues, ranks[0], rival)
+      is_far_ahead(guide, findings, ranks[0], rival)
         or any kept in field.all { identical(kept, rival) }
     })
     and every rival in ranks {
@@ -104,12 +104,12 @@ pub spec fn has_reason(guide: Guide, field: Field, trait: Int, is_new: Bool) -> 
   }
 }
 
-spec fn has_question(guide: Guide, asked: [Int], clues: [Clue], field: Field) -> Bool {
+spec fn has_question(guide: Guide, asked: [Int], findings: [Finding], field: Field) -> Bool {
   opaque
   field.all.size > 0 and not field.all[0].is_eliminated and any trait in 0..guide.traits.size {
     not asked.has(trait)
       and (has_reason(guide, field, trait, is_new: true)
-        or not has_fit(guide, clues, field.all[0].species))
+        or not has_fit(guide, findings, field.all[0].species))
   }
 }
 
@@ -117,11 +117,11 @@ spec fn has_question(guide: Guide, asked: [Int], clues: [Clue], field: Field) ->
 pub proof fn no_rival_is_missed(
   guide: Guide,
   said: [Answer],
-  clues: [Clue],
+  findings: [Finding],
   ranks: [Rank],
   field: Field,
 ) {
-  require sum_up(guide, clues, said), holds_close_rivals(guide, clues, ranks, field)
+  require sum_up(guide, findings, said), holds_close_rivals(guide, findings, ranks, field)
   claim every trait: Int {
     every is_new: Bool {
       if rules.could_part(guide, said, ranks, trait, is_new) {
@@ -131,13 +131,13 @@ pub proof fn no_rival_is_missed(
   }
 
   claim if rules.has_useful_question(guide, said, ranks) {
-    has_question(guide, said.map(answer => answer.trait), clues, field)
+    has_question(guide, said.map(answer => answer.trait), findings, field)
   }
 }
 
 // A contender that's a reason to put a trait is a species in the ranking.
-pub proof fn no_reason_is_made_up(guide: Guide, clues: [Clue], ranks: [Rank], field: Field) {
-  require holds_close_rivals(guide, clues, ranks, field), field.is_drawn_from(ranks)
+pub proof fn no_reason_is_made_up(guide: Guide, findings: [Finding], ranks: [Rank], field: Field) {
+  require holds_close_rivals(guide, findings, ranks, field), field.is_drawn_from(ranks)
   claim every trait: Int {
     every is_new: Bool {
       if has_reason(guide, field, trait, is_new) {
@@ -149,18 +149,19 @@ pub proof fn no_reason_is_made_up(guide: Guide, clues: [Clue], ranks: [Rank], fi
 
 // Returns the new trait that's expected to reveal the most, allowing for the chance that the
 // volunteer didn't see it, or none if no new trait would help.
-pub fn best_question(guide: Guide, asked: [Int], clues: [Clue], field: Field) -> Int? {
-  proved require are_clues_for(guide, clues), field.is_for(guide)
+pub fn best_question(guide: Guide, asked: [Int], findings: [Finding], field: Field) -> Int? {
+  proved require are_findings_for(guide, findings), field.is_for(guide)
   claim if result is some(trait) { guide.has_trait(trait) and not asked.has(trait) }
   claim if result is some(trait) {
-    has_reason(guide, field, trait, is_new: true) or not has_fit(guide, clues, field.all[0].species)
+    has_reason(guide, field, trait, is_new: true)
+      or not has_fit(guide, findings, field.all[0].species)
   }
 
-  claim (result is not none) == has_question(guide, asked, clues, field)
+  claim (result is not none) == has_question(guide, asked, findings, field)
 
   leader = field.all[0]
   if leader.is_eliminated { return none }
-  needs_support = not is_supported(guide, clues, leader)
+  needs_support = not is_supported(guide, findings, leader)
 
   var useful = List<Int>()
   for trait in 0..guide.traits.size {

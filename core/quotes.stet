@@ -15,6 +15,5 @@ pub data Clue {
   id: Int,
 }
 
-// Servers in C know the type as `birdid_Clue`. In Stet, that name is for the clues that are
-// weighed.
+// The C interface fixes the name `Clue`, for what's called a quote everywhere else.
 pub type Quote = Clue

@@ -1,11 +1,11 @@
-// Ranks the species by how likely each is, given the season and the clues.
+// Ranks the species by how likely each is, given the season and the findings.
 
 import /rules
 import /proofs/chances { chance_is_a_fraction }
-import ./clues { Clue, all_points, are_clues_for, points_against }
+import ./findings { Finding, all_points, are_findings_for, points_against }
 import ./guide { Guide }
 
-// This is more than any one clue is worth.
+// This is more than any one finding is worth.
 const eliminating_points = 4
 
 // Each point multiplies a species' odds by this. As a power of two, it keeps ties exact.
@@ -36,8 +36,8 @@ pub spec fn are_ranks_for(guide: Guide, ranks: [Rank]) -> Bool {
 
 // Returns every species: first those still in the running, from the likeliest down, and then the
 // eliminated ones. A tie goes to the better fit, and then to the earlier place in the table.
-pub fn rank_all(guide: Guide, season: Int, clues: [Clue]) -> List<Rank> {
-  proved require guide.has_season(season), are_clues_for(guide, clues)
+pub fn rank_all(guide: Guide, season: Int, findings: [Finding]) -> List<Rank> {
+  proved require guide.has_season(season), are_findings_for(guide, findings)
   claim are_ranks_for(guide, result)
   claim result.size == guide.species.size
   claim rules.is_in_order(result)
@@ -46,14 +46,17 @@ pub fn rank_all(guide: Guide, season: Int, clues: [Clue]) -> List<Rank> {
   }
 
   claim every rank in result {
-    rank.doubt == points_against(guide, clues, rank.species)
+    rank.doubt == points_against(guide, findings, rank.species)
       and rank.is_rare == guide.is_rare(rank.species, season)
       and rank.is_eliminated == (rank.doubt >= eliminating_points)
-      and identical(rank.share, rules.chance(guide, season, all_points(guide, clues), rank.species))
+      and identical(
+        rank.share,
+        rules.chance(guide, season, all_points(guide, findings), rank.species),
+      )
   }
 
-  points = List.filled_by(guide.species.size, species => points_against(guide, clues, species))
-  prove points == all_points(guide, clues)
+  points = List.filled_by(guide.species.size, species => points_against(guide, findings, species))
+  prove points == all_points(guide, findings)
   chances = chances_of(guide, season, points)
 
   var ranks = List.filled_by(guide.species.size, species => Rank {

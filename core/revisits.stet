@@ -2,60 +2,61 @@
 
 import /rules
 import ./answers { Answer }
-import ./clues { Clue, are_clues_for, has_sure_misfit, sum_up }
+import ./findings { Finding, are_findings_for, has_sure_misfit, sum_up }
 import ./guide { Guide }
 import ./questions { Field, has_reason, is_worth_putting }
 import ./ranks { Rank }
 
 // Returns whether every species is at odds with something that the volunteer is sure of.
-pub fn is_contradictory(guide: Guide, clues: [Clue]) -> Bool {
-  proved require are_clues_for(guide, clues)
-  claim result == every species in 0..guide.species.size { has_sure_misfit(guide, clues, species) }
+pub fn is_contradictory(guide: Guide, findings: [Finding]) -> Bool {
+  proved require are_findings_for(guide, findings)
+  claim result
+    == every species in 0..guide.species.size { has_sure_misfit(guide, findings, species) }
 
   every species in 0..guide.species.size {
-    clues.any(clue => clue.firmness != :unsure and not clue.fits(guide, species))
+    findings.any(finding => finding.firmness != :unsure and not finding.fits(guide, species))
   }
 }
 
 // Returns an answer to go back to that doesn't fit the leader. Of several, it's the one about the
 // trait that's hardest to observe, since that's the likeliest to be wrong.
-pub fn contradiction(guide: Guide, clues: [Clue], leader: Rank) -> Clue? {
-  proved require are_clues_for(guide, clues), leader.is_for(guide)
-  claim if result is some(clue) { guide.has_trait(clue.trait) and clue.can_revisit }
+pub fn contradiction(guide: Guide, findings: [Finding], leader: Rank) -> Finding? {
+  proved require are_findings_for(guide, findings), leader.is_for(guide)
+  claim if result is some(finding) { guide.has_trait(finding.trait) and finding.can_revisit }
   claim every said: [Answer] {
-    if sum_up(guide, clues, said) and result is some(clue) {
-      rules.quotes_a_mismatch(guide, said, clue.quote(), leader.species)
+    if sum_up(guide, findings, said) and result is some(finding) {
+      rules.quotes_a_mismatch(guide, said, finding.quote(), leader.species)
     }
   }
 
   claim every said: [Answer] {
-    if sum_up(guide, clues, said) {
+    if sum_up(guide, findings, said) {
       (result is not none) == rules.has_unchecked_mismatch(guide, said, leader.species)
     }
   }
 
-  odd = clues.filter(clue => clue.can_revisit and not clue.fits(guide, leader.species))
-  prove every clue in clues {
-    if clue.can_revisit and not clue.fits(guide, leader.species) { not odd.is_empty() }
+  odd = findings.filter(finding => finding.can_revisit and not finding.fits(guide, leader.species))
+  prove every finding in findings {
+    if finding.can_revisit and not finding.fits(guide, leader.species) { not odd.is_empty() }
   }
 
-  odd.min_by(clue => guide.traits[clue.trait].ease)
+  odd.min_by(finding => guide.traits[finding.trait].ease)
 }
 
 // Returns an answer to go back to whose trait could part the contenders. Even one that fits them
 // all may be a slip that hides a difference. Of several, it's the one that counts against the most.
-pub fn deciding_clue(guide: Guide, clues: [Clue], field: Field) -> Clue? {
-  proved require are_clues_for(guide, clues), field.is_for(guide)
-  claim if result is some(clue) { guide.has_trait(clue.trait) and clue.can_revisit }
-  claim if result is some(clue) { has_reason(guide, field, clue.trait, is_new: false) }
+pub fn deciding_finding(guide: Guide, findings: [Finding], field: Field) -> Finding? {
+  proved require are_findings_for(guide, findings), field.is_for(guide)
+  claim if result is some(finding) { guide.has_trait(finding.trait) and finding.can_revisit }
+  claim if result is some(finding) { has_reason(guide, field, finding.trait, is_new: false) }
   claim every said: [Answer] {
-    if sum_up(guide, clues, said) and result is some(clue) {
-      rules.quotes_unchecked(guide, said, clue.quote())
+    if sum_up(guide, findings, said) and result is some(finding) {
+      rules.quotes_unchecked(guide, said, finding.quote())
     }
   }
 
   claim every said: [Answer] {
-    if sum_up(guide, clues, said) and result is none {
+    if sum_up(guide, findings, said) and result is none {
       every at in 0..said.size {
         not (rules.is_unchecked(guide, said, at)
           and has_reason(guide, field, said[at].trait, is_new: false))
@@ -63,23 +64,25 @@ pub fn deciding_clue(guide: Guide, clues: [Clue], field: Field) -> Clue? {
     }
   }
 
-  var deciding = List<Clue>()
-  for at, clue in clues {
+  var deciding = List<Finding>()
+  for at, finding in findings {
     invariant every kept in deciding {
-      kept.can_revisit and clues.has(kept) and has_reason(guide, field, kept.trait, is_new: false)
+      kept.can_revisit
+        and findings.has(kept)
+        and has_reason(guide, field, kept.trait, is_new: false)
     }
 
     invariant deciding.is_empty() == every earlier in 0..at {
-      not (clues[earlier].can_revisit
-        and has_reason(guide, field, clues[earlier].trait, is_new: false))
+      not (findings[earlier].can_revisit
+        and has_reason(guide, field, findings[earlier].trait, is_new: false))
     }
 
-    if clue.can_revisit and is_worth_putting(guide, field, clue.trait, is_new: false) {
-      deciding.push(clue)
+    if finding.can_revisit and is_worth_putting(guide, field, finding.trait, is_new: false) {
+      deciding.push(finding)
     }
   }
 
-  deciding.max_by(clue => field.all.sum(rank => if clue.fits(guide, rank.species) {
+  deciding.max_by(finding => field.all.sum(rank => if finding.fits(guide, rank.species) {
     0.0
   } else {
     rank.share

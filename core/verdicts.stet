@@ -1,10 +1,10 @@
-// Decides what the clues so far are enough to record.
+// Decides what the findings so far are enough to record.
 
 import /rules
 import ./answers { Answer }
-import ./clues {
-  Clue, are_clues_for, has_confirmed_misfit, has_fit, has_separator, is_sighting, speaks_for,
-  sum_up, two_clues_are_two_traits, two_clues_speak_for,
+import ./findings {
+  Finding, are_findings_for, has_confirmed_misfit, has_fit, has_separator, is_sighting, speaks_for,
+  sum_up, two_findings_are_two_traits, two_findings_speak_for,
 }
 import ./guide { Guide }
 import ./ranks { Rank, are_ranks_for }
@@ -18,52 +18,55 @@ pub type Verdict = record_species(Int) | record_group(Int) | request_photo(Photo
 // the rounding in a sum of chances.
 pub const recording_chance = 0.9 - 1e-12
 
-// A lead in points that one slip can't make. It takes two clues, or a repeat.
+// A lead in points that one slip can't make. It takes two findings, or a repeat.
 const safe_lead = 3
 
-// A lead that no one clue can make, even if it's a repeat.
+// A lead that no one finding can make, even if it's a repeat.
 const rarity_lead = 4
 
-pub spec fn is_far_ahead(guide: Guide, clues: [Clue], leader: Rank, rival: Rank) -> Bool {
+pub spec fn is_far_ahead(guide: Guide, findings: [Finding], leader: Rank, rival: Rank) -> Bool {
   if leader.is_rare {
-    rival.doubt >= leader.doubt + 4 and has_separator(guide, clues, leader.species, rival.species)
+    rival.doubt >= leader.doubt + 4
+      and has_separator(guide, findings, leader.species, rival.species)
   } else {
     rival.doubt >= leader.doubt + 3
   }
 }
 
-pub spec fn are_sightings(guide: Guide, clues: [Clue], leader: Rank) -> Bool {
-  are_clues_for(guide, clues) and every clue in clues { is_sighting(guide, clue, leader.species) }
+pub spec fn are_sightings(guide: Guide, findings: [Finding], leader: Rank) -> Bool {
+  are_findings_for(guide, findings)
+    and every finding in findings { is_sighting(guide, finding, leader.species) }
 }
 
-spec fn is_better_fit(guide: Guide, clues: [Clue], rarity: Rank, common: Rank) -> Bool {
+spec fn is_better_fit(guide: Guide, findings: [Finding], rarity: Rank, common: Rank) -> Bool {
   rarity.doubt < common.doubt
     or (rarity.doubt == common.doubt
-      and two_clues_speak_for(guide, clues, rarity.species, common.species))
+      and two_findings_speak_for(guide, findings, rarity.species, common.species))
 }
 
-spec fn is_suspect(guide: Guide, clues: [Clue], ranks: [Rank], suspect: Rank) -> Bool {
-  suspect.is_rare
-    and every rank in ranks { rank.is_rare or is_better_fit(guide, clues, suspect, rank) }
+spec fn is_suspect(guide: Guide, findings: [Finding], ranks: [Rank], suspect: Rank) -> Bool {
+  suspect.is_rare and every rank in ranks {
+    rank.is_rare or is_better_fit(guide, findings, suspect, rank)
+  }
 }
 
-spec fn is_clear(guide: Guide, clues: [Clue], ranks: [Rank], leader: Rank) -> Bool {
+spec fn is_clear(guide: Guide, findings: [Finding], ranks: [Rank], leader: Rank) -> Bool {
   rules.is_likely_enough(leader.share) and every rival in ranks {
     rival.species == leader.species
       or if rival.is_rare and not leader.is_rare {
-        not is_better_fit(guide, clues, rival, leader)
+        not is_better_fit(guide, findings, rival, leader)
       } else {
-        is_far_ahead(guide, clues, leader, rival)
+        is_far_ahead(guide, findings, leader, rival)
       }
   }
 }
 
 // What the proofs of the library's rules need to know of a species or a group that's recorded.
-spec fn is_safe_species(guide: Guide, clues: [Clue], ranks: [Rank], leader: Rank) -> Bool {
+spec fn is_safe_species(guide: Guide, findings: [Finding], ranks: [Rank], leader: Rank) -> Bool {
   every rival in ranks {
     rival.species == leader.species
       or if leader.is_rare {
-        rival.doubt >= 4 and has_separator(guide, clues, leader.species, rival.species)
+        rival.doubt >= 4 and has_separator(guide, findings, leader.species, rival.species)
       } else {
         rival.is_rare or rival.doubt >= 3
       }
@@ -78,36 +81,36 @@ spec fn is_safe_group(guide: Guide, ranks: [Rank], group: Int) -> Bool {
   }
 }
 
-pub fn decide(guide: Guide, clues: [Clue], ranks: [Rank]) -> Verdict {
-  proved require are_clues_for(guide, clues), are_ranks_for(guide, ranks)
+pub fn decide(guide: Guide, findings: [Finding], ranks: [Rank]) -> Verdict {
+  proved require are_findings_for(guide, findings), are_ranks_for(guide, ranks)
   claim if result is :record_species(recorded) {
-    recorded == ranks[0].species and is_safe_species(guide, clues, ranks, ranks[0])
+    recorded == ranks[0].species and is_safe_species(guide, findings, ranks, ranks[0])
   }
 
   claim if result is :record_group(group) { is_safe_group(guide, ranks, group) }
   claim every said: [Answer] {
-    if sum_up(guide, clues, said) { rules.has_grounds(guide, said, ranks, result) }
+    if sum_up(guide, findings, said) { rules.has_grounds(guide, said, ranks, result) }
   }
 
   leader = ranks[0]
   prove every said: [Answer] {
-    if sum_up(guide, clues, said) {
-      has_fit(guide, clues, leader.species) == rules.is_supported(guide, said, leader.species)
-        and has_confirmed_misfit(guide, clues, leader.species)
+    if sum_up(guide, findings, said) {
+      has_fit(guide, findings, leader.species) == rules.is_supported(guide, said, leader.species)
+        and has_confirmed_misfit(guide, findings, leader.species)
           == rules.mismatches_a_repeat(guide, said, leader.species)
-        and is_clear(guide, clues, ranks, leader) == rules.is_clear(guide, said, ranks, leader)
+        and is_clear(guide, findings, ranks, leader) == rules.is_clear(guide, said, ranks, leader)
         and every rank in ranks {
-          is_suspect(guide, clues, ranks, rank) == rules.is_suspect(guide, said, ranks, rank)
+          is_suspect(guide, findings, ranks, rank) == rules.is_suspect(guide, said, ranks, rank)
         }
     }
   } by {
-    if sum_up(guide, clues, said) { two_clues_are_two_traits(guide, clues, said) }
+    if sum_up(guide, findings, said) { two_findings_are_two_traits(guide, findings, said) }
   }
 
   if leader.is_eliminated { return :request_photo(:no_match) }
-  if not is_supported(guide, clues, leader) { return :request_photo(:too_uncertain) }
-  if can_record(guide, clues, ranks, leader) {
-    if is_disputed_rarity(guide, clues, leader) {
+  if not is_supported(guide, findings, leader) { return :request_photo(:too_uncertain) }
+  if can_record(guide, findings, ranks, leader) {
+    if is_disputed_rarity(guide, findings, leader) {
       return :request_photo(:possible_rarity(leader.species))
     }
 
@@ -115,7 +118,7 @@ pub fn decide(guide: Guide, clues: [Clue], ranks: [Rank]) -> Verdict {
   }
 
   // This comes before the groups, so that a rarity is neither lost in one nor let in by one.
-  if suspected_rarity(guide, clues, ranks) is some(species) {
+  if suspected_rarity(guide, findings, ranks) is some(species) {
     return :request_photo(:possible_rarity(species))
   }
 
@@ -124,59 +127,69 @@ pub fn decide(guide: Guide, clues: [Clue], ranks: [Rank]) -> Verdict {
 }
 
 // The season alone is never a reason to record anything.
-pub fn is_supported(guide: Guide, clues: [Clue], leader: Rank) -> Bool {
-  proved require are_clues_for(guide, clues), leader.is_for(guide)
-  claim result == has_fit(guide, clues, leader.species)
+pub fn is_supported(guide: Guide, findings: [Finding], leader: Rank) -> Bool {
+  proved require are_findings_for(guide, findings), leader.is_for(guide)
+  claim result == has_fit(guide, findings, leader.species)
 
-  clues.any(clue => clue.fits(guide, leader.species))
+  findings.any(finding => finding.fits(guide, leader.species))
 }
 
 // A volunteer who insists on something that a rarity never shows may have an escape or a hybrid.
-fn is_disputed_rarity(guide: Guide, clues: [Clue], leader: Rank) -> Bool {
-  proved require are_clues_for(guide, clues), leader.is_for(guide)
-  claim result == (leader.is_rare and has_confirmed_misfit(guide, clues, leader.species))
+fn is_disputed_rarity(guide: Guide, findings: [Finding], leader: Rank) -> Bool {
+  proved require are_findings_for(guide, findings), leader.is_for(guide)
+  claim result == (leader.is_rare and has_confirmed_misfit(guide, findings, leader.species))
 
   leader.is_rare
-    and clues.any(clue => clue.firmness == :confirmed and not clue.fits(guide, leader.species))
-}
-
-fn can_record(guide: Guide, clues: [Clue], ranks: [Rank], leader: Rank) -> Bool {
-  proved require are_clues_for(guide, clues), are_ranks_for(guide, ranks), leader.is_for(guide)
-  claim if result { is_safe_species(guide, clues, ranks, leader) }
-  claim result == is_clear(guide, clues, ranks, leader)
-
-  sightings = sightings_of(guide, clues, leader)
-  leader.share >= recording_chance
-    and ranks.all(
-      rival => rival.species == leader.species or beats(guide, clues, sightings, leader, rival)
+    and findings.any(
+      finding => finding.firmness == :confirmed and not finding.fits(guide, leader.species)
     )
 }
 
-fn beats(guide: Guide, clues: [Clue], sightings: [Clue], leader: Rank, rival: Rank) -> Bool {
-  proved require are_clues_for(guide, clues)
+fn can_record(guide: Guide, findings: [Finding], ranks: [Rank], leader: Rank) -> Bool {
+  proved require are_findings_for(guide, findings),
+    are_ranks_for(guide, ranks),
+    leader.is_for(guide)
+  claim if result { is_safe_species(guide, findings, ranks, leader) }
+  claim result == is_clear(guide, findings, ranks, leader)
+
+  sightings = sightings_of(guide, findings, leader)
+  leader.share >= recording_chance
+    and ranks.all(
+      rival => rival.species == leader.species or beats(guide, findings, sightings, leader, rival)
+    )
+}
+
+fn beats(
+  guide: Guide,
+  findings: [Finding],
+  sightings: [Finding],
+  leader: Rank,
+  rival: Rank,
+) -> Bool {
+  proved require are_findings_for(guide, findings)
   proved require are_sightings(guide, sightings, leader), leader.is_for(guide), rival.is_for(guide)
 
   // A common bird needn't be told apart from a rarity, as long as it fits no worse.
-  if rival.is_rare and not leader.is_rare { return not fits_better(guide, clues, rival, leader) }
+  if rival.is_rare and not leader.is_rare { return not fits_better(guide, findings, rival, leader) }
   is_well_clear(guide, sightings, leader, rival)
 }
 
 // No answer gives points to a species that lists every value. So with equal points, a rarity fits
 // better if it was seen in two traits for which the common species does.
-fn fits_better(guide: Guide, clues: [Clue], rarity: Rank, common: Rank) -> Bool {
-  proved require are_clues_for(guide, clues), rarity.is_for(guide), common.is_for(guide)
-  claim result == is_better_fit(guide, clues, rarity, common)
+fn fits_better(guide: Guide, findings: [Finding], rarity: Rank, common: Rank) -> Bool {
+  proved require are_findings_for(guide, findings), rarity.is_for(guide), common.is_for(guide)
+  claim result == is_better_fit(guide, findings, rarity, common)
 
   if rarity.doubt != common.doubt { return rarity.doubt < common.doubt }
 
   var is_second = false
-  for at, clue in clues {
+  for at, finding in findings {
     invariant is_second == any before in 0..at {
-      speaks_for(guide, clues[before], rarity.species, common.species)
+      speaks_for(guide, findings[before], rarity.species, common.species)
     }
 
-    if guide.lists_every_value(common.species, clue.trait)
-        and clue.is_sighting_of(guide, rarity.species) {
+    if guide.lists_every_value(common.species, finding.trait)
+        and finding.is_sighting_of(guide, rarity.species) {
       if is_second { return true }
       is_second = true
     }
@@ -185,13 +198,13 @@ fn fits_better(guide: Guide, clues: [Clue], rarity: Rank, common: Rank) -> Bool 
   false
 }
 
-// Returns whether the clues alone, whatever the likelihoods, put the leader safely ahead.
-pub fn is_well_clear(guide: Guide, sightings: [Clue], leader: Rank, rival: Rank) -> Bool {
+// Returns whether the findings alone, whatever the likelihoods, put the leader safely ahead.
+pub fn is_well_clear(guide: Guide, sightings: [Finding], leader: Rank, rival: Rank) -> Bool {
   proved require are_sightings(guide, sightings, leader), leader.is_for(guide), rival.is_for(guide)
   claim result == is_far_ahead(guide, sightings, leader, rival)
 
   has_lead(leader, rival)
-    and (not leader.is_rare or sightings.any(clue => not clue.fits(guide, rival.species)))
+    and (not leader.is_rare or sightings.any(finding => not finding.fits(guide, rival.species)))
 }
 
 // Returns whether the leader is enough points ahead.
@@ -201,52 +214,54 @@ pub fn has_lead(leader: Rank, rival: Rank) -> Bool {
   rival.doubt - leader.doubt >= if leader.is_rare { rarity_lead } else { safe_lead }
 }
 
-// Returns the clues that separate a leading rarity from any species that they don't fit. They're
+// Returns the findings that separate a leading rarity from any species that they don't fit. They're
 // found once for all its rivals, since a rough answer may allow thousands of values.
-pub fn sightings_of(guide: Guide, clues: [Clue], leader: Rank) -> List<Clue> {
-  proved require are_clues_for(guide, clues), leader.is_for(guide)
+pub fn sightings_of(guide: Guide, findings: [Finding], leader: Rank) -> List<Finding> {
+  proved require are_findings_for(guide, findings), leader.is_for(guide)
   claim are_sightings(guide, result, leader)
   claim every rival: Rank {
-    is_far_ahead(guide, result, leader, rival) == is_far_ahead(guide, clues, leader, rival)
+    is_far_ahead(guide, result, leader, rival) == is_far_ahead(guide, findings, leader, rival)
   }
 
   if not leader.is_rare { return [] }
-  clues.filter(clue => clue.is_sighting_of(guide, leader.species))
+  findings.filter(finding => finding.is_sighting_of(guide, leader.species))
 }
 
-// Returns the likeliest rarity that fits the clues better than any common species does.
-fn suspected_rarity(guide: Guide, clues: [Clue], ranks: [Rank]) -> Int? {
-  proved require are_clues_for(guide, clues), are_ranks_for(guide, ranks)
-  claim (result is not none) == any rank in ranks { is_suspect(guide, clues, ranks, rank) }
+// Returns the likeliest rarity that fits the findings better than any common species does.
+fn suspected_rarity(guide: Guide, findings: [Finding], ranks: [Rank]) -> Int? {
+  proved require are_findings_for(guide, findings), are_ranks_for(guide, ranks)
+  claim (result is not none) == any rank in ranks { is_suspect(guide, findings, ranks, rank) }
   claim if result is some(species) {
     any rank in ranks {
-      rank.species == species and is_suspect(guide, clues, ranks, rank)
+      rank.species == species and is_suspect(guide, findings, ranks, rank)
     }
   }
 
   commons = ranks.filter(rank => not rank.is_rare)
-  toughest = toughest_of(guide, clues, commons)
+  toughest = toughest_of(guide, findings, commons)
 
   // Trying the toughest first saves comparing each rarity with each common species.
   suspect = try ranks.first_where(
     rank => rank.is_rare
-      and (toughest is not some(common) or fits_better(guide, clues, rank, common))
-      and commons.all(common => fits_better(guide, clues, rank, common))
+      and (toughest is not some(common) or fits_better(guide, findings, rank, common))
+      and commons.all(common => fits_better(guide, findings, rank, common))
   )
   suspect.species
 }
 
-// Of the species that have the fewest points, returns the one that the most clues could count
+// Of the species that have the fewest points, returns the one that the most findings could count
 // against.
-fn toughest_of(guide: Guide, clues: [Clue], ranks: [Rank]) -> Rank? {
-  proved require are_clues_for(guide, clues), every rank in ranks { rank.is_for(guide) }
+fn toughest_of(guide: Guide, findings: [Finding], ranks: [Rank]) -> Rank? {
+  proved require are_findings_for(guide, findings), every rank in ranks { rank.is_for(guide) }
   claim if result is some(toughest) {
     any rank in ranks { identical(rank, toughest) }
   }
 
   best = try ranks.min_by(rank => rank.doubt)
   closest = ranks.filter(rank => rank.doubt == best.doubt)
-  closest.min_by(rank => clues.count(clue => guide.lists_every_value(rank.species, clue.trait)))
+  closest.min_by(
+    rank => findings.count(finding => guide.lists_every_value(rank.species, finding.trait))
+  )
 }
 
 fn narrowest_group(guide: Guide, ranks: [Rank], leader: Rank) -> Int? {

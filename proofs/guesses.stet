@@ -1,46 +1,46 @@
-// Why a guess and an unsure answer come to the same clues.
+// Why a guess and an unsure answer come to the same findings.
 
 import /core/answers { Answer }
-import /core/clues { Clue, sum_up }
+import /core/findings { Finding, sum_up }
 import /core/guide { Guide }
 import /rules
-import ./same_clues { alike_answers_agree, lists_follow }
+import ./same_findings { alike_answers_agree, lists_follow }
 
-pub proof fn guess_gives_the_same_clues(
+pub proof fn guess_gives_the_same_findings(
   guide: Guide,
   said: [Answer],
   other: [Answer],
   at: Int,
-  clues: [Clue],
-  other_clues: [Clue],
+  findings: [Finding],
+  other_findings: [Finding],
 ) {
   require rules.owns_up_to_a_guess(guide, said, other, at)
-  require sum_up(guide, clues, said), sum_up(guide, other_clues, other)
-  claim clues == other_clues
+  require sum_up(guide, findings, said), sum_up(guide, other_findings, other)
+  claim findings == other_findings
 
   prove every place in 0..said.size {
-    every clue: Clue {
-      clue.is_from(guide, said, place) == clue.is_from(guide, other, place)
+    every finding: Finding {
+      finding.is_from(guide, said, place) == finding.is_from(guide, other, place)
     }
   } by {
-    guess_gives_the_same_clue(guide, said, other, at, place, clue)
+    guess_gives_the_same_finding(guide, said, other, at, place, finding)
   }
 
-  lists_follow(guide, said, other, clues, other_clues)
+  lists_follow(guide, said, other, findings, other_findings)
 }
 
-proof fn guess_gives_the_same_clue(
+proof fn guess_gives_the_same_finding(
   guide: Guide,
   said: [Answer],
   other: [Answer],
   at: Int,
   place: Int,
-  clue: Clue,
+  finding: Finding,
 ) {
   require rules.owns_up_to_a_guess(guide, said, other, at), 0 <= place < said.size
-  claim clue.is_from(guide, said, place) == clue.is_from(guide, other, place)
+  claim finding.is_from(guide, said, place) == finding.is_from(guide, other, place)
 
-  alike_answers_agree(guide, clue, said[place], other[place])
+  alike_answers_agree(guide, finding, said[place], other[place])
   if place != at and rules.stands(said, place) {
     prove rules.is_guess(guide, said, place) == rules.is_guess(guide, other, place)
   }

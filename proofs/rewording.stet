@@ -1,32 +1,32 @@
-// Why answers that allow the same values come to the same clues.
+// Why answers that allow the same values come to the same findings.
 
 import /core/answers { Answer }
-import /core/clues { Clue, sum_up }
+import /core/findings { Finding, sum_up }
 import /core/guide { Guide }
 import /rules
-import ./same_clues { alike_answers_agree, lists_follow }
+import ./same_findings { alike_answers_agree, lists_follow }
 
-pub proof fn rewording_gives_the_same_clues(
+pub proof fn rewording_gives_the_same_findings(
   guide: Guide,
   said: [Answer],
   other: [Answer],
-  clues: [Clue],
-  other_clues: [Clue],
+  findings: [Finding],
+  other_findings: [Finding],
 ) {
   require rules.is_reworded(guide, said, other)
-  require sum_up(guide, clues, said), sum_up(guide, other_clues, other)
-  claim clues == other_clues
+  require sum_up(guide, findings, said), sum_up(guide, other_findings, other)
+  claim findings == other_findings
 
   prove every at in 0..said.size {
-    every clue: Clue {
-      clue.is_from(guide, said, at) == clue.is_from(guide, other, at)
+    every finding: Finding {
+      finding.is_from(guide, said, at) == finding.is_from(guide, other, at)
     }
   } by {
     history_is_the_same(guide, said, other, at)
-    alike_answers_agree(guide, clue, said[at], other[at])
+    alike_answers_agree(guide, finding, said[at], other[at])
   }
 
-  lists_follow(guide, said, other, clues, other_clues)
+  lists_follow(guide, said, other, findings, other_findings)
 }
 
 proof fn history_is_the_same(guide: Guide, said: [Answer], other: [Answer], at: Int) {

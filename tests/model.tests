@@ -202,8 +202,8 @@ fn model_step(source: Table, talk: Conversation) -> Step {
   }
 
   odd = open
-    .filter(clue => not fits(clue, top.bird))
-    .sorted_by(clue => source.traits[clue.trait].ease)
+    .filter(answer => not fits(answer, top.bird))
+    .sorted_by(answer => source.traits[answer.trait].ease)
   can_all_be_right =
     source.species.any(bird => every at in 0..answers.size { points_at(answers, at, bird) < 2 })
 
@@ -222,8 +222,8 @@ fn model_step(source: Table, talk: Conversation) -> Step {
   if not useful.is_empty() { return :ask(model_question(source, field, useful)) }
   if not odd.is_empty() { return :revisit(quote(odd[0])) }
 
-  deciding = open.filter(clue => parting.has(clue.trait)).sorted_by(clue => {
-    against = field.filter(entry => not fits(clue, entry.bird))
+  deciding = open.filter(answer => parting.has(answer.trait)).sorted_by(answer => {
+    against = field.filter(entry => not fits(answer, entry.bird))
     -against.sum(entry => entry.weight)
   })
 

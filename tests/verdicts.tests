@@ -12,7 +12,7 @@ fn verdict_on(season: Int, replies: [(Int, Reply)]) -> Verdict {
   verdict(sample_guide(), told(season, replies))
 }
 
-test "a common species takes two clues against each rival, or a repeat" {
+test "a common species takes two findings against each rival, or a repeat" {
   expect verdict_on(summer, sure(back, 2)) == :request_photo(:too_uncertain)
   expect verdict_on(summer, repeated(back, 2)) == :record_species(crow)
   expect verdict_on(summer, sure(back, 2) + unsure(legs, 2)) == :record_species(crow)

@@ -13,14 +13,14 @@ static const char help[] =
   "You can also say: undo NUMBER, ranking, stop.\n";
 
 // A step only goes back to a sure answer that's in the conversation.
-static void print_quote(const birdid_Conversation *talk, birdid_Clue clue, const char *remark) {
-  const char *const *choices = questions[clue.trait].choices;
+static void print_quote(const birdid_Conversation *talk, birdid_Clue quote, const char *remark) {
+  const char *const *choices = questions[quote.trait].choices;
   fputs("You said ", stdout);
-  if (clue.value != birdid_several_values) {
-    fputs(choices[clue.value], stdout);
+  if (quote.value != birdid_several_values) {
+    fputs(choices[quote.value], stdout);
   } else {
     const birdid_Answer *answer = talk->answers.data;
-    while (answer->id != clue.id) answer++;
+    while (answer->id != quote.id) answer++;
     bool is_none_of = answer->reply.kind == birdid_Reply_sure_none_of;
     birdid_IntList values = is_none_of ? answer->reply.sure_none_of : answer->reply.sure_one_of;
     if (is_none_of) fputs("not ", stdout);

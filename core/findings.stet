@@ -1,0 +1,294 @@
+// Boils the answers down to at most one finding for each trait, and weighs those against a species.
+
+import /rules
+import ./allowed { Allowed, allowed_by }
+import ./answers { Answer }
+import ./firmness { Firmness, judge }
+import ./guide { Guide }
+import ./quotes { Quote, several_values }
+
+// What the latest answer about a trait comes to. The id is that answer's.
+pub data Finding {
+  id: Int,
+  trait: Int,
+  allowed: Allowed,
+  firmness: Firmness,
+  // Whether it's worth putting to the volunteer again.
+  can_revisit: Bool,
+}
+
+pub fn Finding.quote(self) -> Quote {
+  value = if @allowed is :only(only) { only } else { several_values }
+  Quote { trait: @trait, value, firmness: @firmness, id: @id }
+}
+
+pub spec fn are_findings_for(guide: Guide, findings: [Finding]) -> Bool {
+  every finding in findings { guide.has_trait(finding.trait) }
+}
+
+// What follows from a finding's allowing the values that an answer does.
+pub spec fn Finding.agrees_with(self, guide: Guide, answer: Answer) -> Bool {
+  answer.reply != :not_seen
+    and rules.is_quoted_value(guide, answer, @quote().value)
+    and (every species: Int {
+      is_misfit(guide, self, species) == rules.mismatches(guide, answer, species)
+    })
+    and every species: Int {
+      fits_throughout(guide, self, species) == rules.fits_throughout(guide, answer, species)
+    }
+}
+
+pub proof fn same_values_agree(guide: Guide, finding: Finding, answer: Answer) {
+  require finding.trait == answer.trait, finding.allowed.is_of(guide, answer)
+  claim finding.agrees_with(guide, answer)
+
+  match finding.allowed {
+    :only(value) => prove rules.allows(guide, answer, value)
+    :several(marks) => prove every value in 0..marks.size {
+      marks[value] == rules.allows(guide, answer, value)
+    }
+  }
+}
+
+// Whether the finding says just what this answer does, and the answer stands.
+pub spec fn Finding.is_from(self, guide: Guide, said: [Answer], at: Int) -> Bool {
+  rules.stands(said, at)
+    and said[at].id == @id
+    and said[at].trait == @trait
+    and @allowed.is_of(guide, said[at])
+    and @agrees_with(guide, said[at])
+    and @can_revisit == rules.is_unchecked(guide, said, at)
+    and @firmness.is_of(guide, said, at)
+}
+
+spec fn Finding.is_backed_by(self, guide: Guide, said: [Answer]) -> Bool {
+  any at in 0..said.size { @is_from(guide, said, at) }
+}
+
+pub spec fn are_drawn_from(guide: Guide, findings: [Finding], said: [Answer]) -> Bool {
+  every at in 0..findings.size {
+    findings[at].is_backed_by(guide, said)
+      and every before in 0..at { findings[before].trait < findings[at].trait }
+  }
+}
+
+// Whether each answer that stands, and whose trait was seen, has its finding.
+spec fn cover(guide: Guide, findings: [Finding], said: [Answer]) -> Bool {
+  every at in 0..said.size {
+    if rules.stands(said, at) and guide.has_trait(said[at].trait) and said[at].reply != :not_seen {
+      any finding in findings { finding.is_from(guide, said, at) }
+    }
+  }
+}
+
+// Whether the findings say all that the answers do, and no more.
+pub spec fn sum_up(guide: Guide, findings: [Finding], said: [Answer]) -> Bool {
+  opaque
+  are_drawn_from(guide, findings, said)
+    and cover(guide, findings, said)
+    and every answer in said { guide.has_trait(answer.trait) }
+}
+
+pub spec fn has_fit(guide: Guide, findings: [Finding], species: Int) -> Bool {
+  any finding in findings { not is_misfit(guide, finding, species) }
+}
+
+pub spec fn has_sure_misfit(guide: Guide, findings: [Finding], species: Int) -> Bool {
+  any finding in findings {
+    finding.firmness != :unsure and is_misfit(guide, finding, species)
+  }
+}
+
+pub spec fn has_confirmed_misfit(guide: Guide, findings: [Finding], species: Int) -> Bool {
+  any finding in findings {
+    finding.firmness == :confirmed and is_misfit(guide, finding, species)
+  }
+}
+
+// Whether the finding is sure evidence of something that the species shows, and might not have.
+pub spec fn is_sighting(guide: Guide, finding: Finding, species: Int) -> Bool {
+  finding.firmness != :unsure
+    and fits_throughout(guide, finding, species)
+    and rules.can_mismatch(guide, species, finding.trait)
+}
+
+pub spec fn has_separator(guide: Guide, findings: [Finding], species: Int, other: Int) -> Bool {
+  any finding in findings {
+    is_sighting(guide, finding, species) and is_misfit(guide, finding, other)
+  }
+}
+
+pub spec fn speaks_for(guide: Guide, finding: Finding, rarity: Int, common: Int) -> Bool {
+  is_sighting(guide, finding, rarity) and not rules.can_mismatch(guide, common, finding.trait)
+}
+
+pub spec fn two_findings_speak_for(
+  guide: Guide,
+  findings: [Finding],
+  rarity: Int,
+  common: Int,
+) -> Bool {
+  opaque
+  any at in 0..findings.size {
+    speaks_for(guide, findings[at], rarity, common)
+      and any before in 0..at { speaks_for(guide, findings[before], rarity, common) }
+  }
+}
+
+pub proof fn two_findings_are_two_traits(guide: Guide, findings: [Finding], said: [Answer]) {
+  require sum_up(guide, findings, said)
+  claim every rarity: Int {
+    every common: Int {
+      two_findings_speak_for(guide, findings, rarity, common)
+        == rules.two_traits_speak_for(guide, said, rarity, common)
+    }
+  }
+}
+
+// What the code asks of the findings is what the rules ask of the answers.
+pub proof fn findings_agree(guide: Guide, findings: [Finding], said: [Answer]) {
+  require sum_up(guide, findings, said)
+  claim every species: Int {
+    has_fit(guide, findings, species) == rules.is_supported(guide, said, species)
+  }
+
+  claim every species: Int {
+    has_sure_misfit(guide, findings, species)
+      == rules.mismatches_a_sure_answer(guide, said, species)
+  }
+
+  claim every species: Int {
+    every other: Int {
+      has_separator(guide, findings, species, other)
+        == rules.is_separated(guide, said, species, other)
+    }
+  }
+}
+
+// Returns the findings in the order of their traits.
+pub fn gather(guide: Guide, answers: [Answer]) -> List<Finding> {
+  proved require every answer in answers { rules.is_valid_answer(guide, answer) }
+  claim are_findings_for(guide, result)
+  claim are_drawn_from(guide, result, answers)
+  claim cover(guide, result, answers)
+  claim all_points(guide, result) == rules.all_points(guide, answers)
+  claim every species: Int {
+    total_points(guide, result, species) == rules.points(guide, answers, species)
+  }
+
+  var found = List<Finding>()
+  found.reserve(min(answers.size, guide.traits.size))
+  for trait in 0..guide.traits.size {
+    invariant every at in 0..answers.size {
+      if rules.stands(answers, at)
+          and 0 <= answers[at].trait < trait
+          and answers[at].reply != :not_seen {
+        any finding in found { finding.is_from(guide, answers, at) }
+      }
+    }
+
+    invariant every species: Int {
+      total_points(guide, found, species)
+        == range_list(0, trait).sum(earlier => rules.points_about(guide, answers, earlier, species))
+    }
+
+    if finding_about(guide, trait, answers) is some(finding) { found.push(finding) }
+  }
+
+  found
+}
+
+// Only the latest answer about a trait stands.
+fn finding_about(guide: Guide, trait: Int, answers: [Answer]) -> Finding? {
+  proved require every answer in answers { rules.is_valid_answer(guide, answer) }
+  claim if result is some(finding) {
+    finding.trait == trait and finding.is_backed_by(guide, answers)
+  }
+
+  at = try answers.find_last_where(answer => answer.trait == trait)
+  if answers[at].reply is :not_seen { return none }
+  allowed = allowed_by(guide, answers[at])
+  (firmness, can_revisit) = judge(guide, answers, at, allowed)
+  finding = Finding { id: answers[at].id, trait, allowed, firmness, can_revisit }
+  proof same_values_agree(guide, finding, answers[at])
+  finding
+}
+
+pub fn Finding.fits(self, guide: Guide, species: Int) -> Bool {
+  proved require guide.has_species(species), guide.has_trait(@trait)
+
+  claim result == not is_misfit(guide, self, species)
+
+  @allowed.has_any(guide.species[species].shows[@trait])
+}
+
+pub fn Finding.is_sighting_of(self, guide: Guide, species: Int) -> Bool {
+  proved require guide.has_species(species), guide.has_trait(@trait)
+  claim result == is_sighting(guide, self, species)
+
+  @firmness != :unsure
+    and not guide.lists_every_value(species, @trait)
+    and @allowed.is_among(guide.species[species].shows[@trait])
+}
+
+spec fn fits_throughout(guide: Guide, finding: Finding, species: Int) -> Bool {
+  opaque
+  every value: Int {
+    if finding.allowed.has(value) { rules.shows(guide, species, finding.trait, value) }
+  }
+}
+
+spec fn is_misfit(guide: Guide, finding: Finding, species: Int) -> Bool {
+  opaque
+  every value: Int {
+    not (finding.allowed.has(value) and rules.shows(guide, species, finding.trait, value))
+  }
+}
+
+pub spec fn total_points(guide: Guide, findings: [Finding], species: Int) -> Int {
+  findings.sum(finding => if is_misfit(guide, finding, species) {
+    finding.firmness.points
+  } else {
+    0
+  })
+}
+
+pub spec fn all_points(guide: Guide, findings: [Finding]) -> [Int] {
+  range_list(0, guide.species.size).map(species => total_points(guide, findings, species))
+}
+
+pub spec fn has_two_misfits(guide: Guide, findings: [Finding], species: Int) -> Bool {
+  any at in 0..findings.size {
+    any before in 0..at {
+      is_misfit(guide, findings[before], species) and is_misfit(guide, findings[at], species)
+    }
+  }
+}
+
+// Returns the points that count against a species.
+pub fn points_against(guide: Guide, findings: [Finding], species: Int) -> Int {
+  proved require guide.has_species(species), are_findings_for(guide, findings)
+  claim result >= 0
+  claim result == total_points(guide, findings, species)
+  claim if result == 3 {
+    has_two_misfits(guide, findings, species) or any finding in findings {
+      is_misfit(guide, finding, species) and finding.firmness == :confirmed
+    }
+  }
+
+  claim if result >= 4 { has_two_misfits(guide, findings, species) }
+
+  var total = 0
+  for at, finding in findings {
+    invariant total == total_points(guide, findings[..at], species)
+
+    // Until there's a second misfit, the total is one finding's points.
+    invariant total == 0 or has_two_misfits(guide, findings, species) or any before in 0..at {
+      is_misfit(guide, findings[before], species) and total == findings[before].firmness.points
+    }
+
+    if not finding.fits(guide, species) { total += finding.firmness.points }
+  }
+
+  total
+}
