@@ -99,7 +99,7 @@ pub fn Answer.check(self, guide: Guide) fails Problem {
         | :unsure_none_of(values)
         | :sure_none_of(values) => {
       if not values.all(value => asked.has_value(value)) { fail :unknown_value(@id) }
-      if not asked.allows(values) or asked.is_covered_by(values) { fail :bad_list(@id) }
+      if not asked.are_valid_values(values) or asked.is_covered_by(values) { fail :bad_list(@id) }
     }
   }
 }

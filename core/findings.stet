@@ -65,7 +65,7 @@ spec fn Finding.is_backed_by(self, guide: Guide, said: [Answer]) -> Bool {
   any at in 0..said.size { @is_from(guide, said, at) }
 }
 
-pub spec fn are_drawn_from(guide: Guide, findings: [Finding], said: [Answer]) -> Bool {
+pub spec fn are_backed_by(guide: Guide, findings: [Finding], said: [Answer]) -> Bool {
   every at in 0..findings.size {
     findings[at].is_backed_by(guide, said)
       and every before in 0..at { findings[before].trait < findings[at].trait }
@@ -73,7 +73,7 @@ pub spec fn are_drawn_from(guide: Guide, findings: [Finding], said: [Answer]) ->
 }
 
 // Whether each answer that stands, and whose trait was seen, has its finding.
-spec fn cover(guide: Guide, findings: [Finding], said: [Answer]) -> Bool {
+spec fn are_complete_for(guide: Guide, findings: [Finding], said: [Answer]) -> Bool {
   every at in 0..said.size {
     if rules.stands(said, at) and guide.has_trait(said[at].trait) and said[at].reply != :not_seen {
       any finding in findings { finding.is_from(guide, said, at) }
@@ -82,10 +82,10 @@ spec fn cover(guide: Guide, findings: [Finding], said: [Answer]) -> Bool {
 }
 
 // Whether the findings say all that the answers do, and no more.
-pub spec fn sum_up(guide: Guide, findings: [Finding], said: [Answer]) -> Bool {
+pub spec fn are_gathered_from(guide: Guide, findings: [Finding], said: [Answer]) -> Bool {
   opaque
-  are_drawn_from(guide, findings, said)
-    and cover(guide, findings, said)
+  are_backed_by(guide, findings, said)
+    and are_complete_for(guide, findings, said)
     and every answer in said { guide.has_trait(answer.trait) }
 }
 
@@ -106,7 +106,7 @@ pub spec fn has_confirmed_misfit(guide: Guide, findings: [Finding], species: Int
 }
 
 // Whether the finding is sure evidence of something that the species shows, and might not have.
-pub spec fn is_sighting(guide: Guide, finding: Finding, species: Int) -> Bool {
+pub spec fn can_separate_spec(guide: Guide, finding: Finding, species: Int) -> Bool {
   finding.firmness != :unsure
     and fits_throughout(guide, finding, species)
     and rules.can_mismatch(guide, species, finding.trait)
@@ -114,12 +114,12 @@ pub spec fn is_sighting(guide: Guide, finding: Finding, species: Int) -> Bool {
 
 pub spec fn has_separator(guide: Guide, findings: [Finding], species: Int, other: Int) -> Bool {
   any finding in findings {
-    is_sighting(guide, finding, species) and is_misfit(guide, finding, other)
+    can_separate_spec(guide, finding, species) and is_misfit(guide, finding, other)
   }
 }
 
 pub spec fn speaks_for(guide: Guide, finding: Finding, rarity: Int, common: Int) -> Bool {
-  is_sighting(guide, finding, rarity) and not rules.can_mismatch(guide, common, finding.trait)
+  can_separate_spec(guide, finding, rarity) and not rules.can_mismatch(guide, common, finding.trait)
 }
 
 pub spec fn two_findings_speak_for(
@@ -136,7 +136,7 @@ pub spec fn two_findings_speak_for(
 }
 
 pub proof fn two_findings_are_two_traits(guide: Guide, findings: [Finding], said: [Answer]) {
-  require sum_up(guide, findings, said)
+  require are_gathered_from(guide, findings, said)
   claim every rarity: Int {
     every common: Int {
       two_findings_speak_for(guide, findings, rarity, common)
@@ -147,7 +147,7 @@ pub proof fn two_findings_are_two_traits(guide: Guide, findings: [Finding], said
 
 // What the code asks of the findings is what the rules ask of the answers.
 pub proof fn findings_agree(guide: Guide, findings: [Finding], said: [Answer]) {
-  require sum_up(guide, findings, said)
+  require are_gathered_from(guide, findings, said)
   claim every species: Int {
     has_fit(guide, findings, species) == rules.is_supported(guide, said, species)
   }
@@ -169,8 +169,8 @@ pub proof fn findings_agree(guide: Guide, findings: [Finding], said: [Answer]) {
 pub fn gather(guide: Guide, answers: [Answer]) -> List<Finding> {
   proved require every answer in answers { rules.is_valid_answer(guide, answer) }
   claim are_findings_for(guide, result)
-  claim are_drawn_from(guide, result, answers)
-  claim cover(guide, result, answers)
+  claim are_backed_by(guide, result, answers)
+  claim are_complete_for(guide, result, answers)
   claim all_points(guide, result) == rules.all_points(guide, answers)
   claim every species: Int {
     total_points(guide, result, species) == rules.points(guide, answers, species)
@@ -222,9 +222,9 @@ pub fn Finding.fits(self, guide: Guide, species: Int) -> Bool {
   @allowed.has_any(guide.species[species].shows[@trait])
 }
 
-pub fn Finding.is_sighting_of(self, guide: Guide, species: Int) -> Bool {
+pub fn Finding.can_separate(self, guide: Guide, species: Int) -> Bool {
   proved require guide.has_species(species), guide.has_trait(@trait)
-  claim result == is_sighting(guide, self, species)
+  claim result == can_separate_spec(guide, self, species)
 
   @firmness != :unsure
     and not guide.lists_every_value(species, @trait)

@@ -107,12 +107,13 @@ pub fn Trait.has_value(self, value: Int) -> Bool { 0 <= value < @value_count }
 fn Trait.is_valid(self) -> Bool { @value_count >= 1 and 1 <= @ease <= 100 }
 
 fn Species.has_valid_shows(self, traits: [Trait]) -> Bool {
-  @shows.size == traits.size and every at in 0..traits.size { traits[at].allows(@shows[at]) }
+  @shows.size == traits.size
+    and every at in 0..traits.size { traits[at].are_valid_values(@shows[at]) }
 }
 
 // With no values, a species would mismatch every answer. A repeat is probably a typo for another
 // value, and would skew the choice of questions.
-pub fn Trait.allows(self, values: [Int]) -> Bool {
+pub fn Trait.are_valid_values(self, values: [Int]) -> Bool {
   claim result == rules.are_valid_values(values, @value_count)
 
   not values.is_empty()

@@ -2,11 +2,12 @@
 
 import /rules
 import ./answers { Answer }
-import ./findings { Finding, are_findings_for, has_fit, sum_up }
+import ./findings { Finding, are_findings_for, has_fit, are_gathered_from }
 import ./guide { Guide }
 import ./ranks { Rank, are_ranks_for }
 import ./verdicts {
-  group_chance, has_lead, is_far_ahead, is_supported, is_well_clear, recording_chance, sightings_of,
+  group_chance, has_lead, is_far_ahead, is_supported, is_well_clear, recording_chance,
+  separators_of,
 }
 
 // Scores this close are a tie. Rounding gives even a trait that reveals nothing a tiny score, of
@@ -43,10 +44,10 @@ pub fn contenders(guide: Guide, findings: [Finding], ranks: [Rank]) -> Field {
 
   leader = ranks[0]
   enough = chance_to_cover(guide, ranks)
-  sightings = sightings_of(guide, findings, leader)
+  separators = separators_of(guide, findings, leader)
   var all: List<Rank> = [leader], close: List<Rank> = [leader], chance_above = leader.share
   for rival in ranks[1..] {
-    if chance_above < enough or not is_well_clear(guide, sightings, leader, rival) {
+    if chance_above < enough or not is_well_clear(guide, separators, leader, rival) {
       all.push(rival)
     }
 
@@ -121,7 +122,8 @@ pub proof fn no_rival_is_missed(
   ranks: [Rank],
   field: Field,
 ) {
-  require sum_up(guide, findings, said), holds_close_rivals(guide, findings, ranks, field)
+  require are_gathered_from(guide, findings, said),
+    holds_close_rivals(guide, findings, ranks, field)
   claim every trait: Int {
     every is_new: Bool {
       if rules.could_part(guide, said, ranks, trait, is_new) {

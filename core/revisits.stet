@@ -2,7 +2,7 @@
 
 import /rules
 import ./answers { Answer }
-import ./findings { Finding, are_findings_for, has_sure_misfit, sum_up }
+import ./findings { Finding, are_findings_for, has_sure_misfit, are_gathered_from }
 import ./guide { Guide }
 import ./questions { Field, has_reason, is_worth_putting }
 import ./ranks { Rank }
@@ -24,13 +24,13 @@ pub fn contradiction(guide: Guide, findings: [Finding], leader: Rank) -> Finding
   proved require are_findings_for(guide, findings), leader.is_for(guide)
   claim if result is some(finding) { guide.has_trait(finding.trait) and finding.can_revisit }
   claim every said: [Answer] {
-    if sum_up(guide, findings, said) and result is some(finding) {
+    if are_gathered_from(guide, findings, said) and result is some(finding) {
       rules.quotes_a_mismatch(guide, said, finding.quote(), leader.species)
     }
   }
 
   claim every said: [Answer] {
-    if sum_up(guide, findings, said) {
+    if are_gathered_from(guide, findings, said) {
       (result is not none) == rules.has_unchecked_mismatch(guide, said, leader.species)
     }
   }
@@ -50,13 +50,13 @@ pub fn deciding_finding(guide: Guide, findings: [Finding], field: Field) -> Find
   claim if result is some(finding) { guide.has_trait(finding.trait) and finding.can_revisit }
   claim if result is some(finding) { has_reason(guide, field, finding.trait, is_new: false) }
   claim every said: [Answer] {
-    if sum_up(guide, findings, said) and result is some(finding) {
+    if are_gathered_from(guide, findings, said) and result is some(finding) {
       rules.quotes_unchecked(guide, said, finding.quote())
     }
   }
 
   claim every said: [Answer] {
-    if sum_up(guide, findings, said) and result is none {
+    if are_gathered_from(guide, findings, said) and result is none {
       every at in 0..said.size {
         not (rules.is_unchecked(guide, said, at)
           and has_reason(guide, field, said[at].trait, is_new: false))

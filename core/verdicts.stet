@@ -3,8 +3,8 @@
 import /rules
 import ./answers { Answer }
 import ./findings {
-  Finding, are_findings_for, has_confirmed_misfit, has_fit, has_separator, is_sighting, speaks_for,
-  sum_up, two_findings_are_two_traits, two_findings_speak_for,
+  Finding, are_findings_for, has_confirmed_misfit, has_fit, has_separator, can_separate_spec,
+  speaks_for, are_gathered_from, two_findings_are_two_traits, two_findings_speak_for,
 }
 import ./guide { Guide }
 import ./ranks { Rank, are_ranks_for }
@@ -33,9 +33,9 @@ pub spec fn is_far_ahead(guide: Guide, findings: [Finding], leader: Rank, rival:
   }
 }
 
-pub spec fn are_sightings(guide: Guide, findings: [Finding], leader: Rank) -> Bool {
+pub spec fn are_separators(guide: Guide, findings: [Finding], leader: Rank) -> Bool {
   are_findings_for(guide, findings)
-    and every finding in findings { is_sighting(guide, finding, leader.species) }
+    and every finding in findings { can_separate_spec(guide, finding, leader.species) }
 }
 
 spec fn is_better_fit(guide: Guide, findings: [Finding], rarity: Rank, common: Rank) -> Bool {
@@ -89,12 +89,12 @@ pub fn decide(guide: Guide, findings: [Finding], ranks: [Rank]) -> Verdict {
 
   claim if result is :record_group(group) { is_safe_group(guide, ranks, group) }
   claim every said: [Answer] {
-    if sum_up(guide, findings, said) { rules.has_grounds(guide, said, ranks, result) }
+    if are_gathered_from(guide, findings, said) { rules.has_grounds(guide, said, ranks, result) }
   }
 
   leader = ranks[0]
   prove every said: [Answer] {
-    if sum_up(guide, findings, said) {
+    if are_gathered_from(guide, findings, said) {
       has_fit(guide, findings, leader.species) == rules.is_supported(guide, said, leader.species)
         and has_confirmed_misfit(guide, findings, leader.species)
           == rules.mismatches_a_repeat(guide, said, leader.species)
@@ -104,7 +104,9 @@ pub fn decide(guide: Guide, findings: [Finding], ranks: [Rank]) -> Verdict {
         }
     }
   } by {
-    if sum_up(guide, findings, said) { two_findings_are_two_traits(guide, findings, said) }
+    if are_gathered_from(guide, findings, said) {
+      two_findings_are_two_traits(guide, findings, said)
+    }
   }
 
   if leader.is_eliminated { return :request_photo(:no_match) }
@@ -152,26 +154,28 @@ fn can_record(guide: Guide, findings: [Finding], ranks: [Rank], leader: Rank) ->
   claim if result { is_safe_species(guide, findings, ranks, leader) }
   claim result == is_clear(guide, findings, ranks, leader)
 
-  sightings = sightings_of(guide, findings, leader)
+  separators = separators_of(guide, findings, leader)
   leader.share >= recording_chance
     and ranks.all(
-      rival => rival.species == leader.species or beats(guide, findings, sightings, leader, rival)
+      rival => rival.species == leader.species or beats(guide, findings, separators, leader, rival)
     )
 }
 
 fn beats(
   guide: Guide,
   findings: [Finding],
-  sightings: [Finding],
+  separators: [Finding],
   leader: Rank,
   rival: Rank,
 ) -> Bool {
   proved require are_findings_for(guide, findings)
-  proved require are_sightings(guide, sightings, leader), leader.is_for(guide), rival.is_for(guide)
+  proved require are_separators(guide, separators, leader),
+    leader.is_for(guide),
+    rival.is_for(guide)
 
   // A common bird needn't be told apart from a rarity, as long as it fits no worse.
   if rival.is_rare and not leader.is_rare { return not fits_better(guide, findings, rival, leader) }
-  is_well_clear(guide, sightings, leader, rival)
+  is_well_clear(guide, separators, leader, rival)
 }
 
 // No answer gives points to a species that lists every value. So with equal points, a rarity fits
@@ -189,7 +193,7 @@ fn fits_better(guide: Guide, findings: [Finding], rarity: Rank, common: Rank) ->
     }
 
     if guide.lists_every_value(common.species, finding.trait)
-        and finding.is_sighting_of(guide, rarity.species) {
+        and finding.can_separate(guide, rarity.species) {
       if is_second { return true }
       is_second = true
     }
@@ -199,12 +203,14 @@ fn fits_better(guide: Guide, findings: [Finding], rarity: Rank, common: Rank) ->
 }
 
 // Returns whether the findings alone, whatever the likelihoods, put the leader safely ahead.
-pub fn is_well_clear(guide: Guide, sightings: [Finding], leader: Rank, rival: Rank) -> Bool {
-  proved require are_sightings(guide, sightings, leader), leader.is_for(guide), rival.is_for(guide)
-  claim result == is_far_ahead(guide, sightings, leader, rival)
+pub fn is_well_clear(guide: Guide, separators: [Finding], leader: Rank, rival: Rank) -> Bool {
+  proved require are_separators(guide, separators, leader),
+    leader.is_for(guide),
+    rival.is_for(guide)
+  claim result == is_far_ahead(guide, separators, leader, rival)
 
   has_lead(leader, rival)
-    and (not leader.is_rare or sightings.any(finding => not finding.fits(guide, rival.species)))
+    and (not leader.is_rare or separators.any(finding => not finding.fits(guide, rival.species)))
 }
 
 // Returns whether the leader is enough points ahead.
@@ -216,15 +222,15 @@ pub fn has_lead(leader: Rank, rival: Rank) -> Bool {
 
 // Returns the findings that separate a leading rarity from any species that they don't fit. They're
 // found once for all its rivals, since a rough answer may allow thousands of values.
-pub fn sightings_of(guide: Guide, findings: [Finding], leader: Rank) -> List<Finding> {
+pub fn separators_of(guide: Guide, findings: [Finding], leader: Rank) -> List<Finding> {
   proved require are_findings_for(guide, findings), leader.is_for(guide)
-  claim are_sightings(guide, result, leader)
+  claim are_separators(guide, result, leader)
   claim every rival: Rank {
     is_far_ahead(guide, result, leader, rival) == is_far_ahead(guide, findings, leader, rival)
   }
 
   if not leader.is_rare { return [] }
-  findings.filter(finding => finding.is_sighting_of(guide, leader.species))
+  findings.filter(finding => finding.can_separate(guide, leader.species))
 }
 
 // Returns the likeliest rarity that fits the findings better than any common species does.

@@ -1,7 +1,7 @@
 // Why a guess and an unsure answer come to the same findings.
 
 import /core/answers { Answer }
-import /core/findings { Finding, sum_up }
+import /core/findings { Finding, are_gathered_from }
 import /core/guide { Guide }
 import /rules
 import ./same_findings { alike_answers_agree, lists_follow }
@@ -15,7 +15,7 @@ pub proof fn guess_gives_the_same_findings(
   other_findings: [Finding],
 ) {
   require rules.owns_up_to_a_guess(guide, said, other, at)
-  require sum_up(guide, findings, said), sum_up(guide, other_findings, other)
+  require are_gathered_from(guide, findings, said), are_gathered_from(guide, other_findings, other)
   claim findings == other_findings
 
   prove every place in 0..said.size {

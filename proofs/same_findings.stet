@@ -2,7 +2,7 @@
 
 import /core/allowed { has_one_form }
 import /core/answers { Answer }
-import /core/findings { Finding, same_values_agree, sum_up }
+import /core/findings { Finding, same_values_agree, are_gathered_from }
 import /core/guide { Guide }
 import /rules
 
@@ -26,8 +26,8 @@ pub proof fn lists_follow(
   findings: [Finding],
   other_findings: [Finding],
 ) {
-  require sum_up(guide, findings, said),
-    sum_up(guide, other_findings, other),
+  require are_gathered_from(guide, findings, said),
+    are_gathered_from(guide, other_findings, other),
     said.size == other.size
   require every place in 0..said.size {
     every finding: Finding {
@@ -46,7 +46,7 @@ pub proof fn lists_follow(
 
 // An answer has only one finding.
 proof fn is_listed(guide: Guide, said: [Answer], findings: [Finding], finding: Finding) {
-  require sum_up(guide, findings, said),
+  require are_gathered_from(guide, findings, said),
     any place in 0..said.size { finding.is_from(guide, said, place) }
   claim findings.has(finding)
 

@@ -46,7 +46,7 @@ static Interview interview_shore_crow(const birdid_Guide *guide) {
   return interview(guide, WINTER, crow);
 }
 
-// "Not dark-tipped" is no sighting of plain wings.
+// "Not dark-tipped" also allows barred wings, so it doesn't separate a rarity whose wings are plain.
 static void test_rough_rarity(const birdid_Guide *guide) {
   birdid_Conversation talk = {.season = WINTER};
   say(guide, &talk, SIZE, SURE(LARGER));
