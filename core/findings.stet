@@ -1,4 +1,4 @@
-// Boils the answers down to at most one finding for each trait, and weighs those against a species.
+// Boils the answers down to at most one finding for each trait.
 
 import /rules
 import ./allowed { Allowed, allowed_by }
@@ -6,6 +6,10 @@ import ./answers { Answer }
 import ./firmness { Firmness, judge }
 import ./guide { Guide }
 import ./quotes { Quote, several_values }
+import ./weighing {
+  all_points_spec, fits_throughout_spec, is_separated_spec, is_supported_spec,
+  mismatches_a_sure_answer_spec, mismatches_spec, points_spec, two_traits_speak_for_spec,
+}
 
 // What the latest answer about a trait comes to. The id is that answer's.
 pub data Finding {
@@ -31,10 +35,10 @@ pub spec fn Finding.agrees_with(self, guide: Guide, answer: Answer) -> Bool {
   answer.reply != :not_seen
     and rules.is_quoted_value(guide, answer, @quote().value)
     and (every species: Int {
-      is_misfit(guide, self, species) == rules.mismatches(guide, answer, species)
+      mismatches_spec(guide, self, species) == rules.mismatches(guide, answer, species)
     })
     and every species: Int {
-      fits_throughout(guide, self, species) == rules.fits_throughout(guide, answer, species)
+      fits_throughout_spec(guide, self, species) == rules.fits_throughout(guide, answer, species)
     }
 }
 
@@ -89,57 +93,11 @@ pub spec fn are_gathered_from(guide: Guide, findings: [Finding], said: [Answer])
     and every answer in said { guide.has_trait(answer.trait) }
 }
 
-pub spec fn has_fit(guide: Guide, findings: [Finding], species: Int) -> Bool {
-  any finding in findings { not is_misfit(guide, finding, species) }
-}
-
-pub spec fn has_sure_misfit(guide: Guide, findings: [Finding], species: Int) -> Bool {
-  any finding in findings {
-    finding.firmness != :unsure and is_misfit(guide, finding, species)
-  }
-}
-
-pub spec fn has_confirmed_misfit(guide: Guide, findings: [Finding], species: Int) -> Bool {
-  any finding in findings {
-    finding.firmness == :confirmed and is_misfit(guide, finding, species)
-  }
-}
-
-// Whether the finding is sure evidence of something that the species shows, and might not have.
-pub spec fn can_separate_spec(guide: Guide, finding: Finding, species: Int) -> Bool {
-  finding.firmness != :unsure
-    and fits_throughout(guide, finding, species)
-    and rules.can_mismatch(guide, species, finding.trait)
-}
-
-pub spec fn has_separator(guide: Guide, findings: [Finding], species: Int, other: Int) -> Bool {
-  any finding in findings {
-    can_separate_spec(guide, finding, species) and is_misfit(guide, finding, other)
-  }
-}
-
-pub spec fn speaks_for(guide: Guide, finding: Finding, rarity: Int, common: Int) -> Bool {
-  can_separate_spec(guide, finding, rarity) and not rules.can_mismatch(guide, common, finding.trait)
-}
-
-pub spec fn two_findings_speak_for(
-  guide: Guide,
-  findings: [Finding],
-  rarity: Int,
-  common: Int,
-) -> Bool {
-  opaque
-  any at in 0..findings.size {
-    speaks_for(guide, findings[at], rarity, common)
-      and any before in 0..at { speaks_for(guide, findings[before], rarity, common) }
-  }
-}
-
 pub proof fn two_findings_are_two_traits(guide: Guide, findings: [Finding], said: [Answer]) {
   require are_gathered_from(guide, findings, said)
   claim every rarity: Int {
     every common: Int {
-      two_findings_speak_for(guide, findings, rarity, common)
+      two_traits_speak_for_spec(guide, findings, rarity, common)
         == rules.two_traits_speak_for(guide, said, rarity, common)
     }
   }
@@ -149,17 +107,17 @@ pub proof fn two_findings_are_two_traits(guide: Guide, findings: [Finding], said
 pub proof fn findings_agree(guide: Guide, findings: [Finding], said: [Answer]) {
   require are_gathered_from(guide, findings, said)
   claim every species: Int {
-    has_fit(guide, findings, species) == rules.is_supported(guide, said, species)
+    is_supported_spec(guide, findings, species) == rules.is_supported(guide, said, species)
   }
 
   claim every species: Int {
-    has_sure_misfit(guide, findings, species)
+    mismatches_a_sure_answer_spec(guide, findings, species)
       == rules.mismatches_a_sure_answer(guide, said, species)
   }
 
   claim every species: Int {
     every other: Int {
-      has_separator(guide, findings, species, other)
+      is_separated_spec(guide, findings, species, other)
         == rules.is_separated(guide, said, species, other)
     }
   }
@@ -171,9 +129,9 @@ pub fn gather(guide: Guide, answers: [Answer]) -> List<Finding> {
   claim are_findings_for(guide, result)
   claim are_backed_by(guide, result, answers)
   claim are_complete_for(guide, result, answers)
-  claim all_points(guide, result) == rules.all_points(guide, answers)
+  claim all_points_spec(guide, result) == rules.all_points(guide, answers)
   claim every species: Int {
-    total_points(guide, result, species) == rules.points(guide, answers, species)
+    points_spec(guide, result, species) == rules.points(guide, answers, species)
   }
 
   var found = List<Finding>()
@@ -188,7 +146,7 @@ pub fn gather(guide: Guide, answers: [Answer]) -> List<Finding> {
     }
 
     invariant every species: Int {
-      total_points(guide, found, species)
+      points_spec(guide, found, species)
         == range_list(0, trait).sum(earlier => rules.points_about(guide, answers, earlier, species))
     }
 
@@ -212,83 +170,4 @@ fn finding_about(guide: Guide, trait: Int, answers: [Answer]) -> Finding? {
   finding = Finding { id: answers[at].id, trait, allowed, firmness, can_revisit }
   proof same_values_agree(guide, finding, answers[at])
   finding
-}
-
-pub fn Finding.fits(self, guide: Guide, species: Int) -> Bool {
-  proved require guide.has_species(species), guide.has_trait(@trait)
-
-  claim result == not is_misfit(guide, self, species)
-
-  @allowed.has_any(guide.species[species].shows[@trait])
-}
-
-pub fn Finding.can_separate(self, guide: Guide, species: Int) -> Bool {
-  proved require guide.has_species(species), guide.has_trait(@trait)
-  claim result == can_separate_spec(guide, self, species)
-
-  @firmness != :unsure
-    and not guide.lists_every_value(species, @trait)
-    and @allowed.is_among(guide.species[species].shows[@trait])
-}
-
-spec fn fits_throughout(guide: Guide, finding: Finding, species: Int) -> Bool {
-  opaque
-  every value: Int {
-    if finding.allowed.has(value) { rules.shows(guide, species, finding.trait, value) }
-  }
-}
-
-spec fn is_misfit(guide: Guide, finding: Finding, species: Int) -> Bool {
-  opaque
-  every value: Int {
-    not (finding.allowed.has(value) and rules.shows(guide, species, finding.trait, value))
-  }
-}
-
-pub spec fn total_points(guide: Guide, findings: [Finding], species: Int) -> Int {
-  findings.sum(finding => if is_misfit(guide, finding, species) {
-    finding.firmness.points
-  } else {
-    0
-  })
-}
-
-pub spec fn all_points(guide: Guide, findings: [Finding]) -> [Int] {
-  range_list(0, guide.species.size).map(species => total_points(guide, findings, species))
-}
-
-pub spec fn has_two_misfits(guide: Guide, findings: [Finding], species: Int) -> Bool {
-  any at in 0..findings.size {
-    any before in 0..at {
-      is_misfit(guide, findings[before], species) and is_misfit(guide, findings[at], species)
-    }
-  }
-}
-
-// Returns the points that count against a species.
-pub fn points_against(guide: Guide, findings: [Finding], species: Int) -> Int {
-  proved require guide.has_species(species), are_findings_for(guide, findings)
-  claim result >= 0
-  claim result == total_points(guide, findings, species)
-  claim if result == 3 {
-    has_two_misfits(guide, findings, species) or any finding in findings {
-      is_misfit(guide, finding, species) and finding.firmness == :confirmed
-    }
-  }
-
-  claim if result >= 4 { has_two_misfits(guide, findings, species) }
-
-  var total = 0
-  for at, finding in findings {
-    invariant total == total_points(guide, findings[..at], species)
-
-    // Until there's a second misfit, the total is one finding's points.
-    invariant total == 0 or has_two_misfits(guide, findings, species) or any before in 0..at {
-      is_misfit(guide, findings[before], species) and total == findings[before].firmness.points
-    }
-
-    if not finding.fits(guide, species) { total += finding.firmness.points }
-  }
-
-  total
 }

@@ -2,13 +2,13 @@
 
 import /rules
 import ./answers { Answer }
-import ./findings { Finding, are_findings_for, has_fit, are_gathered_from }
+import ./findings { Finding, are_findings_for, are_gathered_from }
 import ./guide { Guide }
 import ./ranks { Rank, are_ranks_for }
 import ./verdicts {
-  group_chance, has_lead, is_far_ahead, is_supported, is_well_clear, recording_chance,
-  separators_of,
+  group_chance, has_lead, is_far_ahead, is_well_clear, recording_chance, separators_of,
 }
+import ./weighing { can_separate, is_supported, is_supported_spec }
 
 // Scores this close are a tie. Rounding gives even a trait that reveals nothing a tiny score, of
 // either sign, which would otherwise choose the question.
@@ -110,7 +110,7 @@ spec fn has_question(guide: Guide, asked: [Int], findings: [Finding], field: Fie
   field.all.size > 0 and not field.all[0].is_eliminated and any trait in 0..guide.traits.size {
     not asked.has(trait)
       and (has_reason(guide, field, trait, is_new: true)
-        or not has_fit(guide, findings, field.all[0].species))
+        or not is_supported_spec(guide, findings, field.all[0].species))
   }
 }
 
@@ -156,14 +156,14 @@ pub fn best_question(guide: Guide, asked: [Int], findings: [Finding], field: Fie
   claim if result is some(trait) { guide.has_trait(trait) and not asked.has(trait) }
   claim if result is some(trait) {
     has_reason(guide, field, trait, is_new: true)
-      or not has_fit(guide, findings, field.all[0].species)
+      or not is_supported_spec(guide, findings, field.all[0].species)
   }
 
   claim (result is not none) == has_question(guide, asked, findings, field)
 
   leader = field.all[0]
   if leader.is_eliminated { return none }
-  needs_support = not is_supported(guide, findings, leader)
+  needs_support = not is_supported(guide, findings, leader.species)
 
   var useful = List<Int>()
   for trait in 0..guide.traits.size {

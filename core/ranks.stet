@@ -1,9 +1,10 @@
 // Ranks the species by how likely each is, given the season and the findings.
 
-import /rules
 import /proofs/chances { chance_is_a_fraction }
-import ./findings { Finding, all_points, are_findings_for, points_against }
+import /rules
+import ./findings { Finding, are_findings_for }
 import ./guide { Guide }
+import ./weighing { all_points_spec, points_against }
 
 // This is more than any one finding is worth.
 const eliminating_points = 4
@@ -51,12 +52,12 @@ pub fn rank_all(guide: Guide, season: Int, findings: [Finding]) -> List<Rank> {
       and rank.is_eliminated == (rank.doubt >= eliminating_points)
       and identical(
         rank.share,
-        rules.chance(guide, season, all_points(guide, findings), rank.species),
+        rules.chance(guide, season, all_points_spec(guide, findings), rank.species),
       )
   }
 
   points = List.filled_by(guide.species.size, species => points_against(guide, findings, species))
-  prove points == all_points(guide, findings)
+  prove points == all_points_spec(guide, findings)
   chances = chances_of(guide, season, points)
 
   var ranks = List.filled_by(guide.species.size, species => Rank {

@@ -2,19 +2,21 @@
 
 import /rules
 import ./answers { Answer }
-import ./findings { Finding, are_findings_for, has_sure_misfit, are_gathered_from }
+import ./findings { Finding, are_findings_for, are_gathered_from }
 import ./guide { Guide }
 import ./questions { Field, has_reason, is_worth_putting }
 import ./ranks { Rank }
+import ./weighing { mismatches, mismatches_a_sure_answer_spec }
 
 // Returns whether every species is at odds with something that the volunteer is sure of.
 pub fn is_contradictory(guide: Guide, findings: [Finding]) -> Bool {
   proved require are_findings_for(guide, findings)
-  claim result
-    == every species in 0..guide.species.size { has_sure_misfit(guide, findings, species) }
+  claim result == every species in 0..guide.species.size {
+    mismatches_a_sure_answer_spec(guide, findings, species)
+  }
 
   every species in 0..guide.species.size {
-    findings.any(finding => finding.firmness != :unsure and not finding.fits(guide, species))
+    findings.any(finding => finding.firmness != :unsure and mismatches(guide, finding, species))
   }
 }
 
@@ -35,9 +37,11 @@ pub fn contradiction(guide: Guide, findings: [Finding], leader: Rank) -> Finding
     }
   }
 
-  odd = findings.filter(finding => finding.can_revisit and not finding.fits(guide, leader.species))
+  odd = findings.filter(
+    finding => finding.can_revisit and mismatches(guide, finding, leader.species)
+  )
   prove every finding in findings {
-    if finding.can_revisit and not finding.fits(guide, leader.species) { not odd.is_empty() }
+    if finding.can_revisit and mismatches(guide, finding, leader.species) { not odd.is_empty() }
   }
 
   odd.min_by(finding => guide.traits[finding.trait].ease)
@@ -82,9 +86,9 @@ pub fn deciding_finding(guide: Guide, findings: [Finding], field: Field) -> Find
     }
   }
 
-  deciding.max_by(finding => field.all.sum(rank => if finding.fits(guide, rank.species) {
-    0.0
-  } else {
+  deciding.max_by(finding => field.all.sum(rank => if mismatches(guide, finding, rank.species) {
     rank.share
+  } else {
+    0.0
   }))
 }

@@ -2,12 +2,13 @@
 
 import /rules
 import ./answers { Answer }
-import ./findings {
-  Finding, are_findings_for, has_confirmed_misfit, has_fit, has_separator, can_separate_spec,
-  speaks_for, are_gathered_from, two_findings_are_two_traits, two_findings_speak_for,
-}
+import ./findings { Finding, are_findings_for, are_gathered_from, two_findings_are_two_traits }
 import ./guide { Guide }
 import ./ranks { Rank, are_ranks_for }
+import ./weighing {
+  can_separate, can_separate_spec, is_separated_spec, is_supported, is_supported_spec, mismatches,
+  mismatches_a_repeat, mismatches_a_repeat_spec, speaks_for_spec, two_traits_speak_for_spec,
+}
 
 // A case that holds a number names the species.
 pub type PhotoReason = too_uncertain | possible_rarity(Int) | no_match
@@ -27,7 +28,7 @@ const rarity_lead = 4
 pub spec fn is_far_ahead(guide: Guide, findings: [Finding], leader: Rank, rival: Rank) -> Bool {
   if leader.is_rare {
     rival.doubt >= leader.doubt + 4
-      and has_separator(guide, findings, leader.species, rival.species)
+      and is_separated_spec(guide, findings, leader.species, rival.species)
   } else {
     rival.doubt >= leader.doubt + 3
   }
@@ -41,7 +42,7 @@ pub spec fn are_separators(guide: Guide, findings: [Finding], leader: Rank) -> B
 spec fn is_better_fit(guide: Guide, findings: [Finding], rarity: Rank, common: Rank) -> Bool {
   rarity.doubt < common.doubt
     or (rarity.doubt == common.doubt
-      and two_findings_speak_for(guide, findings, rarity.species, common.species))
+      and two_traits_speak_for_spec(guide, findings, rarity.species, common.species))
 }
 
 spec fn is_suspect(guide: Guide, findings: [Finding], ranks: [Rank], suspect: Rank) -> Bool {
@@ -66,7 +67,7 @@ spec fn is_safe_species(guide: Guide, findings: [Finding], ranks: [Rank], leader
   every rival in ranks {
     rival.species == leader.species
       or if leader.is_rare {
-        rival.doubt >= 4 and has_separator(guide, findings, leader.species, rival.species)
+        rival.doubt >= 4 and is_separated_spec(guide, findings, leader.species, rival.species)
       } else {
         rival.is_rare or rival.doubt >= 3
       }
@@ -95,8 +96,9 @@ pub fn decide(guide: Guide, findings: [Finding], ranks: [Rank]) -> Verdict {
   leader = ranks[0]
   prove every said: [Answer] {
     if are_gathered_from(guide, findings, said) {
-      has_fit(guide, findings, leader.species) == rules.is_supported(guide, said, leader.species)
-        and has_confirmed_misfit(guide, findings, leader.species)
+      is_supported_spec(guide, findings, leader.species)
+          == rules.is_supported(guide, said, leader.species)
+        and mismatches_a_repeat_spec(guide, findings, leader.species)
           == rules.mismatches_a_repeat(guide, said, leader.species)
         and is_clear(guide, findings, ranks, leader) == rules.is_clear(guide, said, ranks, leader)
         and every rank in ranks {
@@ -110,9 +112,13 @@ pub fn decide(guide: Guide, findings: [Finding], ranks: [Rank]) -> Verdict {
   }
 
   if leader.is_eliminated { return :request_photo(:no_match) }
-  if not is_supported(guide, findings, leader) { return :request_photo(:too_uncertain) }
+
+  // The season alone is never a reason to record anything.
+  if not is_supported(guide, findings, leader.species) { return :request_photo(:too_uncertain) }
   if can_record(guide, findings, ranks, leader) {
-    if is_disputed_rarity(guide, findings, leader) {
+    // A volunteer who insists on something that a rarity never shows may have an escape or a
+    // hybrid.
+    if leader.is_rare and mismatches_a_repeat(guide, findings, leader.species) {
       return :request_photo(:possible_rarity(leader.species))
     }
 
@@ -126,25 +132,6 @@ pub fn decide(guide: Guide, findings: [Finding], ranks: [Rank]) -> Verdict {
 
   group = narrowest_group(guide, ranks, leader) else return :request_photo(:too_uncertain)
   :record_group(group)
-}
-
-// The season alone is never a reason to record anything.
-pub fn is_supported(guide: Guide, findings: [Finding], leader: Rank) -> Bool {
-  proved require are_findings_for(guide, findings), leader.is_for(guide)
-  claim result == has_fit(guide, findings, leader.species)
-
-  findings.any(finding => finding.fits(guide, leader.species))
-}
-
-// A volunteer who insists on something that a rarity never shows may have an escape or a hybrid.
-fn is_disputed_rarity(guide: Guide, findings: [Finding], leader: Rank) -> Bool {
-  proved require are_findings_for(guide, findings), leader.is_for(guide)
-  claim result == (leader.is_rare and has_confirmed_misfit(guide, findings, leader.species))
-
-  leader.is_rare
-    and findings.any(
-      finding => finding.firmness == :confirmed and not finding.fits(guide, leader.species)
-    )
 }
 
 fn can_record(guide: Guide, findings: [Finding], ranks: [Rank], leader: Rank) -> Bool {
@@ -189,11 +176,11 @@ fn fits_better(guide: Guide, findings: [Finding], rarity: Rank, common: Rank) ->
   var is_second = false
   for at, finding in findings {
     invariant is_second == any before in 0..at {
-      speaks_for(guide, findings[before], rarity.species, common.species)
+      speaks_for_spec(guide, findings[before], rarity.species, common.species)
     }
 
     if guide.lists_every_value(common.species, finding.trait)
-        and finding.can_separate(guide, rarity.species) {
+        and can_separate(guide, finding, rarity.species) {
       if is_second { return true }
       is_second = true
     }
@@ -210,7 +197,7 @@ pub fn is_well_clear(guide: Guide, separators: [Finding], leader: Rank, rival: R
   claim result == is_far_ahead(guide, separators, leader, rival)
 
   has_lead(leader, rival)
-    and (not leader.is_rare or separators.any(finding => not finding.fits(guide, rival.species)))
+    and (not leader.is_rare or separators.any(finding => mismatches(guide, finding, rival.species)))
 }
 
 // Returns whether the leader is enough points ahead.
@@ -230,7 +217,7 @@ pub fn separators_of(guide: Guide, findings: [Finding], leader: Rank) -> List<Fi
   }
 
   if not leader.is_rare { return [] }
-  findings.filter(finding => finding.can_separate(guide, leader.species))
+  findings.filter(finding => can_separate(guide, finding, leader.species))
 }
 
 // Returns the likeliest rarity that fits the findings better than any common species does.
