@@ -3,13 +3,14 @@
 must not panic
 
 import ./core/answers { Answer, Conversation, Problem }
-import ./core/findings { findings_agree, gather }
+import ./core/findings { gather }
 import ./core/guide { Guide }
 import ./core/questions { best_question, contenders, no_reason_is_made_up, no_rival_is_missed }
 import ./core/quotes { Quote }
 import ./core/ranks { Rank, rank_all }
 import ./core/revisits { contradiction, deciding_finding, is_contradictory }
 import ./core/verdicts { Verdict, decide }
+import ./proofs/agreement { findings_agree }
 import ./proofs/chances { survivors_keep_their_place }
 import ./proofs/endings {
   certain_bird_is_recorded, group_holds_a_best_fit, no_rarity_is_lost, repeats_share_a_mistake,

@@ -1,8 +1,9 @@
 // Decides what the findings so far are enough to record.
 
+import /proofs/agreement { two_findings_are_two_traits }
 import /rules
 import ./answers { Answer }
-import ./findings { Finding, are_findings_for, are_gathered_from, two_findings_are_two_traits }
+import ./findings { Finding, are_findings_for, are_gathered_from }
 import ./guide { Guide }
 import ./ranks { Rank, are_ranks_for }
 import ./weighing {

@@ -2,9 +2,10 @@
 
 import /core/allowed { has_one_form }
 import /core/answers { Answer }
-import /core/findings { Finding, same_values_agree, are_gathered_from }
+import /core/findings { Finding, are_gathered_from }
 import /core/guide { Guide }
 import /rules
+import ./agreement { same_values_agree }
 
 pub proof fn alike_answers_agree(guide: Guide, finding: Finding, one: Answer, other: Answer) {
   require one.trait == other.trait, rules.are_alike(guide, one, other)
