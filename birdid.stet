@@ -13,7 +13,8 @@ import ./core/verdicts { Verdict, decide }
 import ./proofs/agreement { findings_agree }
 import ./proofs/chances { survivors_keep_their_place }
 import ./proofs/endings {
-  certain_bird_is_recorded, group_holds_a_best_fit, no_rarity_is_lost, repeats_share_a_mistake,
+  certain_bird_is_recorded, group_holds_a_best_fit, no_rarity_is_lost, rarity_is_guarded,
+  repeats_share_a_mistake, slip_is_survived,
 }
 import ./rules
 
@@ -148,6 +149,8 @@ export fn verdict(guide: Guide, conversation: Conversation) -> Verdict fails Pro
 
   ending = decide(guide, findings, ranks)
   prove identical(ranks, ranking(guide, conversation))
+  proof rarity_is_guarded(guide, conversation, ranks, ending)
+  proof slip_is_survived(guide, conversation, ranks, ending)
   proof certain_bird_is_recorded(guide, conversation, ranks, ending)
   proof group_holds_a_best_fit(guide, conversation, ranks, ending)
   proof no_rarity_is_lost(guide, conversation, ranks, ending)

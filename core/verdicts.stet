@@ -63,33 +63,8 @@ spec fn is_clear(guide: Guide, findings: [Finding], ranks: [Rank], leader: Rank)
   }
 }
 
-// What the proofs of the library's rules need to know of a species or a group that's recorded.
-spec fn is_safe_species(guide: Guide, findings: [Finding], ranks: [Rank], leader: Rank) -> Bool {
-  every rival in ranks {
-    rival.species == leader.species
-      or if leader.is_rare {
-        rival.doubt >= 4 and is_separated_spec(guide, findings, leader.species, rival.species)
-      } else {
-        rival.is_rare or rival.doubt >= 3
-      }
-  }
-}
-
-spec fn is_safe_group(guide: Guide, ranks: [Rank], group: Int) -> Bool {
-  every rank in ranks {
-    rank.is_rare
-      or rank.doubt >= 3
-      or guide.species.get(rank.species) is some(bird) and bird.groups.has(group)
-  }
-}
-
 pub fn decide(guide: Guide, findings: [Finding], ranks: [Rank]) -> Verdict {
   proved require are_findings_for(guide, findings), are_ranks_for(guide, ranks)
-  claim if result is :record_species(recorded) {
-    recorded == ranks[0].species and is_safe_species(guide, findings, ranks, ranks[0])
-  }
-
-  claim if result is :record_group(group) { is_safe_group(guide, ranks, group) }
   claim every said: [Answer] {
     if are_gathered_from(guide, findings, said) { rules.has_grounds(guide, said, ranks, result) }
   }
@@ -139,7 +114,6 @@ fn can_record(guide: Guide, findings: [Finding], ranks: [Rank], leader: Rank) ->
   proved require are_findings_for(guide, findings),
     are_ranks_for(guide, ranks),
     leader.is_for(guide)
-  claim if result { is_safe_species(guide, findings, ranks, leader) }
   claim result == is_clear(guide, findings, ranks, leader)
 
   separators = separators_of(guide, findings, leader)
@@ -260,7 +234,6 @@ fn toughest_of(guide: Guide, findings: [Finding], ranks: [Rank]) -> Rank? {
 
 fn narrowest_group(guide: Guide, ranks: [Rank], leader: Rank) -> Int? {
   proved require are_ranks_for(guide, ranks), leader.is_for(guide)
-  claim if result is some(group) { is_safe_group(guide, ranks, group) }
   claim if result is some(group) {
     rules.is_in(guide, leader.species, group) and rules.is_clear_group(guide, ranks, group)
   }
@@ -279,7 +252,6 @@ fn narrowest_group(guide: Guide, ranks: [Rank], leader: Rank) -> Int? {
 // A group has to be likely, and to hold each common species that one slip could have set back.
 fn can_record_group(guide: Guide, ranks: [Rank], group: Int) -> Bool {
   proved require are_ranks_for(guide, ranks)
-  claim if result { is_safe_group(guide, ranks, group) }
   claim result == rules.is_clear_group(guide, ranks, group)
 
   best = ranks.min_by(rank => rank.doubt) else panic("a guide has a species")

@@ -7,6 +7,40 @@ import /core/verdicts { Verdict }
 import /rules
 import ./chances { outweighing_makes_likely }
 
+pub proof fn rarity_is_guarded(
+  guide: Guide,
+  conversation: Conversation,
+  ranks: [Rank],
+  ending: Verdict,
+) {
+  require rules.lists_every_species(guide, conversation, ranks)
+  require every rank in ranks {
+    if rank.is_eliminated {
+      rules.mismatches_two_traits(guide, conversation.answers, rank.species)
+    }
+  }
+
+  require rules.has_grounds(guide, conversation.answers, ranks, ending)
+  claim rules.guards_rarities(guide, conversation, ending)
+}
+
+pub proof fn slip_is_survived(
+  guide: Guide,
+  conversation: Conversation,
+  ranks: [Rank],
+  ending: Verdict,
+) {
+  require rules.lists_every_species(guide, conversation, ranks)
+  require every rank in ranks {
+    if rank.doubt >= 3 {
+      rules.mismatches_twice(guide, conversation.answers, rank.species)
+    }
+  }
+
+  require rules.has_grounds(guide, conversation.answers, ranks, ending)
+  claim rules.survives_a_slip(guide, conversation, ending)
+}
+
 pub proof fn group_holds_a_best_fit(
   guide: Guide,
   conversation: Conversation,
