@@ -6,7 +6,7 @@ import ./findings { Finding, are_findings_for, are_gathered_from }
 import ./guide { Guide }
 import ./ranks { Rank, are_ranks_for }
 import ./verdicts {
-  group_chance, has_lead, is_far_ahead, is_well_clear, recording_chance, separators_of,
+  group_chance, has_lead, is_far_ahead, is_far_ahead_spec, recording_chance, separators_of,
 }
 import ./weighing { can_separate, is_supported, is_supported_spec }
 
@@ -47,7 +47,7 @@ pub fn contenders(guide: Guide, findings: [Finding], ranks: [Rank]) -> Field {
   separators = separators_of(guide, findings, leader)
   var all: List<Rank> = [leader], close: List<Rank> = [leader], chance_above = leader.share
   for rival in ranks[1..] {
-    if chance_above < enough or not is_well_clear(guide, separators, leader, rival) {
+    if chance_above < enough or not is_far_ahead(guide, separators, leader, rival) {
       all.push(rival)
     }
 
@@ -83,7 +83,7 @@ spec fn holds_close_rivals(guide: Guide, findings: [Finding], ranks: [Rank], fie
     and identical(field.all[0], ranks[0])
     and identical(field.close[0], ranks[0])
     and (every rival in ranks {
-      is_far_ahead(guide, findings, ranks[0], rival)
+      is_far_ahead_spec(guide, findings, ranks[0], rival)
         or any kept in field.all { identical(kept, rival) }
     })
     and every rival in ranks {

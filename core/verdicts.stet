@@ -1,14 +1,16 @@
 // Decides what the findings so far are enough to record.
 
-import /proofs/agreement { two_findings_are_two_traits }
+part specs/verdicts
+
+import /proofs/agreement { grounds_agree }
 import /rules
 import ./answers { Answer }
 import ./findings { Finding, are_findings_for, are_gathered_from }
 import ./guide { Guide }
 import ./ranks { Rank, are_ranks_for }
 import ./weighing {
-  can_separate, can_separate_spec, is_separated_spec, is_supported, is_supported_spec, mismatches,
-  mismatches_a_repeat, mismatches_a_repeat_spec, speaks_for_spec, two_traits_speak_for_spec,
+  can_separate, can_separate_spec, is_separated_spec, is_supported, mismatches, mismatches_a_repeat,
+  speaks_for_spec, two_traits_speak_for_spec,
 }
 
 // A case that holds a number names the species.
@@ -26,72 +28,20 @@ const safe_lead = 3
 // A lead that no one finding can make, even if it's a repeat.
 const rarity_lead = 4
 
-pub spec fn is_far_ahead(guide: Guide, findings: [Finding], leader: Rank, rival: Rank) -> Bool {
-  if leader.is_rare {
-    rival.doubt >= leader.doubt + 4
-      and is_separated_spec(guide, findings, leader.species, rival.species)
-  } else {
-    rival.doubt >= leader.doubt + 3
-  }
-}
-
-pub spec fn are_separators(guide: Guide, findings: [Finding], leader: Rank) -> Bool {
-  are_findings_for(guide, findings)
-    and every finding in findings { can_separate_spec(guide, finding, leader.species) }
-}
-
-spec fn is_better_fit(guide: Guide, findings: [Finding], rarity: Rank, common: Rank) -> Bool {
-  rarity.doubt < common.doubt
-    or (rarity.doubt == common.doubt
-      and two_traits_speak_for_spec(guide, findings, rarity.species, common.species))
-}
-
-spec fn is_suspect(guide: Guide, findings: [Finding], ranks: [Rank], suspect: Rank) -> Bool {
-  suspect.is_rare and every rank in ranks {
-    rank.is_rare or is_better_fit(guide, findings, suspect, rank)
-  }
-}
-
-spec fn is_clear(guide: Guide, findings: [Finding], ranks: [Rank], leader: Rank) -> Bool {
-  rules.is_likely_enough(leader.share) and every rival in ranks {
-    rival.species == leader.species
-      or if rival.is_rare and not leader.is_rare {
-        not is_better_fit(guide, findings, rival, leader)
-      } else {
-        is_far_ahead(guide, findings, leader, rival)
-      }
-  }
-}
-
+// The first ending that applies is the verdict.
 pub fn decide(guide: Guide, findings: [Finding], ranks: [Rank]) -> Verdict {
   proved require are_findings_for(guide, findings), are_ranks_for(guide, ranks)
   claim every said: [Answer] {
     if are_gathered_from(guide, findings, said) { rules.has_grounds(guide, said, ranks, result) }
   }
 
+  proof grounds_agree(guide, findings, ranks)
   leader = ranks[0]
-  prove every said: [Answer] {
-    if are_gathered_from(guide, findings, said) {
-      is_supported_spec(guide, findings, leader.species)
-          == rules.is_supported(guide, said, leader.species)
-        and mismatches_a_repeat_spec(guide, findings, leader.species)
-          == rules.mismatches_a_repeat(guide, said, leader.species)
-        and is_clear(guide, findings, ranks, leader) == rules.is_clear(guide, said, ranks, leader)
-        and every rank in ranks {
-          is_suspect(guide, findings, ranks, rank) == rules.is_suspect(guide, said, ranks, rank)
-        }
-    }
-  } by {
-    if are_gathered_from(guide, findings, said) {
-      two_findings_are_two_traits(guide, findings, said)
-    }
-  }
-
   if leader.is_eliminated { return :request_photo(:no_match) }
 
   // The season alone is never a reason to record anything.
   if not is_supported(guide, findings, leader.species) { return :request_photo(:too_uncertain) }
-  if can_record(guide, findings, ranks, leader) {
+  if is_clear(guide, findings, ranks, leader) {
     // A volunteer who insists on something that a rarity never shows may have an escape or a
     // hybrid.
     if leader.is_rare and mismatches_a_repeat(guide, findings, leader.species) {
@@ -110,11 +60,12 @@ pub fn decide(guide: Guide, findings: [Finding], ranks: [Rank]) -> Verdict {
   :record_group(group)
 }
 
-fn can_record(guide: Guide, findings: [Finding], ranks: [Rank], leader: Rank) -> Bool {
+// Returns whether the leader is likely enough, and beats each rival.
+fn is_clear(guide: Guide, findings: [Finding], ranks: [Rank], leader: Rank) -> Bool {
   proved require are_findings_for(guide, findings),
     are_ranks_for(guide, ranks),
     leader.is_for(guide)
-  claim result == is_clear(guide, findings, ranks, leader)
+  claim result == is_clear_spec(guide, findings, ranks, leader)
 
   separators = separators_of(guide, findings, leader)
   leader.share >= recording_chance
@@ -137,14 +88,14 @@ fn beats(
 
   // A common bird needn't be told apart from a rarity, as long as it fits no worse.
   if rival.is_rare and not leader.is_rare { return not fits_better(guide, findings, rival, leader) }
-  is_well_clear(guide, separators, leader, rival)
+  is_far_ahead(guide, separators, leader, rival)
 }
 
 // No answer gives points to a species that lists every value. So with equal points, a rarity fits
 // better if it was seen in two traits for which the common species does.
 fn fits_better(guide: Guide, findings: [Finding], rarity: Rank, common: Rank) -> Bool {
   proved require are_findings_for(guide, findings), rarity.is_for(guide), common.is_for(guide)
-  claim result == is_better_fit(guide, findings, rarity, common)
+  claim result == fits_better_spec(guide, findings, rarity, common)
 
   if rarity.doubt != common.doubt { return rarity.doubt < common.doubt }
 
@@ -165,11 +116,11 @@ fn fits_better(guide: Guide, findings: [Finding], rarity: Rank, common: Rank) ->
 }
 
 // Returns whether the findings alone, whatever the likelihoods, put the leader safely ahead.
-pub fn is_well_clear(guide: Guide, separators: [Finding], leader: Rank, rival: Rank) -> Bool {
+pub fn is_far_ahead(guide: Guide, separators: [Finding], leader: Rank, rival: Rank) -> Bool {
   proved require are_separators(guide, separators, leader),
     leader.is_for(guide),
     rival.is_for(guide)
-  claim result == is_far_ahead(guide, separators, leader, rival)
+  claim result == is_far_ahead_spec(guide, separators, leader, rival)
 
   has_lead(leader, rival)
     and (not leader.is_rare or separators.any(finding => mismatches(guide, finding, rival.species)))
@@ -178,6 +129,7 @@ pub fn is_well_clear(guide: Guide, separators: [Finding], leader: Rank, rival: R
 // Returns whether the leader is enough points ahead.
 pub fn has_lead(leader: Rank, rival: Rank) -> Bool {
   proved require leader.doubt >= 0, rival.doubt >= 0
+  claim result == rules.has_lead(leader, rival)
 
   rival.doubt - leader.doubt >= if leader.is_rare { rarity_lead } else { safe_lead }
 }
@@ -188,7 +140,8 @@ pub fn separators_of(guide: Guide, findings: [Finding], leader: Rank) -> List<Fi
   proved require are_findings_for(guide, findings), leader.is_for(guide)
   claim are_separators(guide, result, leader)
   claim every rival: Rank {
-    is_far_ahead(guide, result, leader, rival) == is_far_ahead(guide, findings, leader, rival)
+    is_far_ahead_spec(guide, result, leader, rival)
+      == is_far_ahead_spec(guide, findings, leader, rival)
   }
 
   if not leader.is_rare { return [] }
@@ -198,10 +151,10 @@ pub fn separators_of(guide: Guide, findings: [Finding], leader: Rank) -> List<Fi
 // Returns the likeliest rarity that fits the findings better than any common species does.
 fn suspected_rarity(guide: Guide, findings: [Finding], ranks: [Rank]) -> Int? {
   proved require are_findings_for(guide, findings), are_ranks_for(guide, ranks)
-  claim (result is not none) == any rank in ranks { is_suspect(guide, findings, ranks, rank) }
+  claim (result is not none) == any rank in ranks { is_suspect_spec(guide, findings, ranks, rank) }
   claim if result is some(species) {
     any rank in ranks {
-      rank.species == species and is_suspect(guide, findings, ranks, rank)
+      rank.species == species and is_suspect_spec(guide, findings, ranks, rank)
     }
   }
 
@@ -244,13 +197,13 @@ fn narrowest_group(guide: Guide, ranks: [Rank], leader: Rank) -> Int? {
     }
   }
 
-  safe = guide.species[leader.species].groups.filter(group => can_record_group(guide, ranks, group))
+  safe = guide.species[leader.species].groups.filter(group => is_clear_group(guide, ranks, group))
   group = try safe.min_by(group => guide.species.count(bird => bird.groups.has(group)))
   group
 }
 
 // A group has to be likely, and to hold each common species that one slip could have set back.
-fn can_record_group(guide: Guide, ranks: [Rank], group: Int) -> Bool {
+fn is_clear_group(guide: Guide, ranks: [Rank], group: Int) -> Bool {
   proved require are_ranks_for(guide, ranks)
   claim result == rules.is_clear_group(guide, ranks, group)
 
