@@ -3,9 +3,10 @@
 must not panic
 
 import ./core/answers { Answer, Conversation, Problem }
+import ./core/field { field_of }
 import ./core/findings { gather }
 import ./core/guide { Guide }
-import ./core/questions { best_question, contenders, no_reason_is_made_up, no_rival_is_missed }
+import ./core/questions { best_question, no_reason_is_made_up, no_rival_is_missed }
 import ./core/quotes { Quote }
 import ./core/ranks { Rank, rank_all }
 import ./core/revisits { contradiction, deciding_finding, is_contradictory }
@@ -207,7 +208,7 @@ export fn next_step(guide: Guide, conversation: Conversation) -> Step fails Prob
     return :conclude(decide(guide, findings, ranks))
   }
 
-  field = contenders(guide, findings, ranks)
+  field = field_of(guide, findings, ranks)
   proof no_rival_is_missed(guide, said, findings, ranks, field)
   proof no_reason_is_made_up(guide, findings, ranks, field)
 

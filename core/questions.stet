@@ -2,115 +2,29 @@
 
 import /rules
 import ./answers { Answer }
+import ./field { Field, holds_close_rivals }
 import ./findings { Finding, are_findings_for, are_gathered_from }
 import ./guide { Guide }
 import ./ranks { Rank, are_ranks_for }
-import ./verdicts {
-  group_chance, has_lead, is_far_ahead, is_far_ahead_spec, recording_chance, separators_of,
-}
-import ./weighing { can_separate, is_supported, is_supported_spec }
+import ./weighing { is_supported, is_supported_spec }
 
 // Scores this close are a tie. Rounding gives even a trait that reveals nothing a tiny score, of
 // either sign, which would otherwise choose the question.
 const score_tolerance = 1e-9
 
-// The species that are still worth asking about. Both lists begin with the leader.
-pub data Field {
-  all: List<Rank>,
-  // This leaves out those from which a leading rarity needs no more points, only separating.
-  close: List<Rank>,
-}
-
-pub spec fn Field.is_for(self, guide: Guide) -> Bool {
-  are_ranks_for(guide, @all) and are_ranks_for(guide, @close)
-}
-
-spec fn Field.is_drawn_from(self, ranks: [Rank]) -> Bool {
-  (every kept in @all {
-    any rank in ranks { identical(rank, kept) }
-  })
-    and every kept in @close {
-      any rank in ranks { identical(rank, kept) }
-    }
-}
-
-// Returns the likeliest species, and any that the leader isn't well clear of. Without those, a
-// rarity would never be noticed.
-pub fn contenders(guide: Guide, findings: [Finding], ranks: [Rank]) -> Field {
-  proved require are_findings_for(guide, findings), are_ranks_for(guide, ranks)
-  claim result.is_for(guide)
-  claim holds_close_rivals(guide, findings, ranks, result)
-  claim result.is_drawn_from(ranks)
-
-  leader = ranks[0]
-  enough = chance_to_cover(guide, ranks)
-  separators = separators_of(guide, findings, leader)
-  var all: List<Rank> = [leader], close: List<Rank> = [leader], chance_above = leader.share
-  for rival in ranks[1..] {
-    if chance_above < enough or not is_far_ahead(guide, separators, leader, rival) {
-      all.push(rival)
-    }
-
-    if chance_above < enough or not has_lead(leader, rival) { close.push(rival) }
-
-    chance_above += rival.share
-  }
-
-  Field { all, close }
-}
-
-// Returns the chance that the contenders have to hold between them. If the leader or one of its
-// groups falls short of being recorded, then ruling out all the rest mustn't be enough to lift it
-// there, or a question about them could have settled the bird.
-fn chance_to_cover(guide: Guide, ranks: [Rank]) -> F64 {
-  proved require are_ranks_for(guide, ranks)
-
-  leader = ranks[0]
-  var chances = guide.species[leader.species].groups.map(group => group_chance(guide, ranks, group))
-  chances.push(leader.share)
-
-  var enough = recording_chance
-  for chance in chances {
-    if chance < recording_chance { enough = max(enough, chance / recording_chance) }
-  }
-
-  enough
-}
-
-spec fn holds_close_rivals(guide: Guide, findings: [Finding], ranks: [Rank], field: Field) -> Bool {
-  ranks.size > 0
-    and field.is_for(guide)
-    and identical(field.all[0], ranks[0])
-    and identical(field.close[0], ranks[0])
-    and (every rival in ranks {
-      is_far_ahead_spec(guide, findings, ranks[0], rival)
-        or any kept in field.all { identical(kept, rival) }
-    })
-    and every rival in ranks {
-      rules.has_lead(ranks[0], rival) or any kept in field.close { identical(kept, rival) }
-    }
-}
-
-spec fn has_reason_among(guide: Guide, rivals: [Rank], trait: Int, is_new: Bool) -> Bool {
-  any rival in rivals { rules.is_a_reason(guide, rivals[0], rival, trait, is_new) }
-}
-
 pub spec fn has_reason(guide: Guide, field: Field, trait: Int, is_new: Bool) -> Bool {
   opaque
-  leader = field.all.first() else return false
-  if rules.can_mismatch(guide, leader.species, trait) {
-    has_reason_among(guide, field.all, trait, is_new)
-  } else {
-    has_reason_among(guide, field.close, trait, is_new)
+  any rival in field.rivals_in_spec(guide, trait) {
+    rules.is_a_reason(guide, field.leader, rival, trait, is_new)
   }
 }
 
 spec fn has_question(guide: Guide, asked: [Int], findings: [Finding], field: Field) -> Bool {
   opaque
-  field.all.size > 0 and not field.all[0].is_eliminated and any trait in 0..guide.traits.size {
+  not field.leader.is_eliminated and any trait in 0..guide.traits.size {
     not asked.has(trait)
       and (has_reason(guide, field, trait, is_new: true)
-        or not is_supported_spec(guide, findings, field.all[0].species))
+        or not is_supported_spec(guide, findings, field.leader.species))
   }
 }
 
@@ -156,12 +70,12 @@ pub fn best_question(guide: Guide, asked: [Int], findings: [Finding], field: Fie
   claim if result is some(trait) { guide.has_trait(trait) and not asked.has(trait) }
   claim if result is some(trait) {
     has_reason(guide, field, trait, is_new: true)
-      or not is_supported_spec(guide, findings, field.all[0].species)
+      or not is_supported_spec(guide, findings, field.leader.species)
   }
 
   claim (result is not none) == has_question(guide, asked, findings, field)
 
-  leader = field.all[0]
+  leader = field.leader
   if leader.is_eliminated { return none }
   needs_support = not is_supported(guide, findings, leader.species)
 
@@ -185,7 +99,7 @@ pub fn best_question(guide: Guide, asked: [Int], findings: [Finding], field: Fie
   // The key is worked out once for each trait, since it reads every contender.
   scored = useful.map(trait => {
     ease = guide.traits[trait].ease
-    (trait, F64(ease) * information(guide, field.all, trait), ease)
+    (trait, F64(ease) * information(guide, field.contenders, trait), ease)
   })
 
   (_, top_score, _) = try scored.max_by(((_, score, _)) => score)
@@ -194,34 +108,26 @@ pub fn best_question(guide: Guide, asked: [Int], findings: [Finding], field: Fie
 }
 
 // Returns whether a contender is a reason to ask about a new trait, or else to confirm an answered
-// one. A trait that can't separate the leader is only worth putting for its points.
+// one.
 pub fn is_worth_putting(guide: Guide, field: Field, trait: Int, is_new: Bool) -> Bool {
   proved require field.is_for(guide), guide.has_trait(trait)
   claim result == has_reason(guide, field, trait, is_new)
 
-  can_separate = not guide.lists_every_value(field.all[0].species, trait)
-  any_is_a_reason(guide, if can_separate { field.all } else { field.close }, trait, is_new)
-}
-
-// Returns whether any of these species differs from the first in a way that's worth a question.
-fn any_is_a_reason(guide: Guide, field: [Rank], trait: Int, is_new: Bool) -> Bool {
-  proved require are_ranks_for(guide, field), guide.has_trait(trait)
-  claim result == has_reason_among(guide, field, trait, is_new)
-
-  prove every rival in field {
+  rivals = field.rivals_in(guide, trait)
+  prove every rival in rivals {
     values = guide.species[rival.species].shows[trait]
-    own = guide.species[field[0].species].shows[trait]
-    rules.differ(guide, field[0].species, rival.species, trait)
+    own = guide.species[field.leader.species].shows[trait]
+    rules.differ(guide, field.leader.species, rival.species, trait)
       == (values.size != own.size or any value in values { not own.has(value) })
   } by {
-    sizes_tell(guide, field[0].species, rival.species, trait)
+    sizes_tell(guide, field.leader.species, rival.species, trait)
   }
 
-  leaders = Set.of(guide.species[field[0].species].shows[trait])
-  field.any(rival => {
+  leaders = Set.of(guide.species[field.leader.species].shows[trait])
+  rivals.any(rival => {
     values = guide.species[rival.species].shows[trait]
     differs = values.size != leaders.size or values.any(value => not leaders.has(value))
-    differs and not is_passed_over(guide, field[0], rival, trait, is_new)
+    differs and not is_passed_over(guide, field.leader, rival, trait, is_new)
   })
 }
 
@@ -250,12 +156,12 @@ proof fn sizes_tell(guide: Guide, leader: Int, rival: Int, trait: Int) {
 
 // Returns the mutual information between the answer and the species: how hard the answer is to
 // predict, less the part of that which only comes from a species varying.
-fn information(guide: Guide, field: [Rank], trait: Int) -> F64 {
-  proved require are_ranks_for(guide, field), guide.has_trait(trait)
+fn information(guide: Guide, ranks: [Rank], trait: Int) -> F64 {
+  proved require are_ranks_for(guide, ranks), guide.has_trait(trait)
 
-  total = field.sum(rank => rank.share)
+  total = ranks.sum(rank => rank.share)
   var chances = List.filled(guide.traits[trait].value_count, 0.0), variation = 0.0
-  for rank in field {
+  for rank in ranks {
     values = guide.species[rank.species].shows[trait]
     chance = rank.share / total
     for value in values { chances[value] += chance / F64(values.size) }

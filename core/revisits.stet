@@ -2,9 +2,10 @@
 
 import /rules
 import ./answers { Answer }
+import ./field { Field }
 import ./findings { Finding, are_findings_for, are_gathered_from }
 import ./guide { Guide }
-import ./questions { Field, has_reason, is_worth_putting }
+import ./questions { has_reason, is_worth_putting }
 import ./ranks { Rank }
 import ./weighing { mismatches, mismatches_a_sure_answer_spec }
 
@@ -86,9 +87,11 @@ pub fn deciding_finding(guide: Guide, findings: [Finding], field: Field) -> Find
     }
   }
 
-  deciding.max_by(finding => field.all.sum(rank => if mismatches(guide, finding, rank.species) {
-    rank.share
-  } else {
-    0.0
-  }))
+  deciding.max_by(
+    finding => field.contenders.sum(rank => if mismatches(guide, finding, rank.species) {
+      rank.share
+    } else {
+      0.0
+    })
+  )
 }
