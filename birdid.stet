@@ -6,7 +6,7 @@ import ./core/answers { Answer, Conversation, Problem }
 import ./core/field { field_of }
 import ./core/findings { gather }
 import ./core/guide { Guide }
-import ./core/questions { best_question, no_reason_is_made_up, no_rival_is_missed }
+import ./core/questions { best_question }
 import ./core/quotes { Quote }
 import ./core/ranks { Rank, rank_all }
 import ./core/revisits { contradiction, deciding_finding, is_contradictory }
@@ -17,6 +17,7 @@ import ./proofs/endings {
   certain_bird_is_recorded, group_holds_a_best_fit, no_rarity_is_lost, rarity_is_guarded,
   repeats_share_a_mistake, slip_is_survived,
 }
+import ./proofs/reasons { no_reason_is_made_up, no_rival_is_missed }
 import ./rules
 
 pub type Step =

@@ -5,7 +5,7 @@ import ./answers { Answer }
 import ./field { Field }
 import ./findings { Finding, are_findings_for, are_gathered_from }
 import ./guide { Guide }
-import ./questions { has_reason, is_worth_putting }
+import ./questions { is_worth_confirming, is_worth_confirming_spec }
 import ./ranks { Rank }
 import ./weighing { mismatches, mismatches_a_sure_answer_spec }
 
@@ -53,7 +53,7 @@ pub fn contradiction(guide: Guide, findings: [Finding], leader: Rank) -> Finding
 pub fn deciding_finding(guide: Guide, findings: [Finding], field: Field) -> Finding? {
   proved require are_findings_for(guide, findings), field.is_for(guide)
   claim if result is some(finding) { guide.has_trait(finding.trait) and finding.can_revisit }
-  claim if result is some(finding) { has_reason(guide, field, finding.trait, is_new: false) }
+  claim if result is some(finding) { is_worth_confirming_spec(guide, field, finding.trait) }
   claim every said: [Answer] {
     if are_gathered_from(guide, findings, said) and result is some(finding) {
       rules.quotes_unchecked(guide, said, finding.quote())
@@ -64,7 +64,7 @@ pub fn deciding_finding(guide: Guide, findings: [Finding], field: Field) -> Find
     if are_gathered_from(guide, findings, said) and result is none {
       every at in 0..said.size {
         not (rules.is_unchecked(guide, said, at)
-          and has_reason(guide, field, said[at].trait, is_new: false))
+          and is_worth_confirming_spec(guide, field, said[at].trait))
       }
     }
   }
@@ -72,17 +72,15 @@ pub fn deciding_finding(guide: Guide, findings: [Finding], field: Field) -> Find
   var deciding = List<Finding>()
   for at, finding in findings {
     invariant every kept in deciding {
-      kept.can_revisit
-        and findings.has(kept)
-        and has_reason(guide, field, kept.trait, is_new: false)
+      kept.can_revisit and findings.has(kept) and is_worth_confirming_spec(guide, field, kept.trait)
     }
 
     invariant deciding.is_empty() == every earlier in 0..at {
       not (findings[earlier].can_revisit
-        and has_reason(guide, field, findings[earlier].trait, is_new: false))
+        and is_worth_confirming_spec(guide, field, findings[earlier].trait))
     }
 
-    if finding.can_revisit and is_worth_putting(guide, field, finding.trait, is_new: false) {
+    if finding.can_revisit and is_worth_confirming(guide, field, finding.trait) {
       deciding.push(finding)
     }
   }

@@ -99,29 +99,45 @@ pub spec fn differ(guide: Guide, species: Int, other: Int, trait: Int) -> Bool {
   }
 }
 
-// Whether a rival could be a reason to ask about a trait for the first time, or else to confirm it.
-// No answer counts against a rarity that lists every value, but a new one may count against the
-// leader.
-pub spec fn is_a_reason(guide: Guide, leader: Rank, rival: Rank, trait: Int, is_new: Bool) -> Bool {
+// No answer counts against a rarity that lists every value, so it's no reason to confirm one.
+pub spec fn is_a_reason_to_confirm(guide: Guide, leader: Rank, rival: Rank, trait: Int) -> Bool {
+  differ(guide, leader.species, rival.species, trait)
+    and (not rival.is_rare or can_mismatch(guide, rival.species, trait))
+}
+
+// Such a rarity is still a reason to ask while it has no more points than the leader, since a new
+// answer may count against the leader.
+pub spec fn is_a_reason_to_ask(guide: Guide, leader: Rank, rival: Rank, trait: Int) -> Bool {
   differ(guide, leader.species, rival.species, trait)
     and (not rival.is_rare
       or can_mismatch(guide, rival.species, trait)
-      or (is_new and rival.doubt <= leader.doubt))
+      or rival.doubt <= leader.doubt)
 }
 
-// Whether a species that the leader isn't far ahead of is a reason to put this trait. If all that
-// the leader lacks is a separating answer, the trait has to be one that can give that.
-pub spec fn could_part(
+// Whether the leader isn't far ahead of this rival. If all that it lacks is a separating answer,
+// the trait has to be one that can give that.
+pub spec fn is_close_in(
   guide: Guide,
   said: [Answer],
-  ranks: [Rank],
+  leader: Rank,
+  rival: Rank,
   trait: Int,
-  is_new: Bool,
 ) -> Bool {
+  not is_far_ahead(guide, said, leader, rival)
+    and (not has_lead(leader, rival) or can_mismatch(guide, leader.species, trait))
+}
+
+pub spec fn needs_asking(guide: Guide, said: [Answer], ranks: [Rank], trait: Int) -> Bool {
   any rival in ranks {
-    not is_far_ahead(guide, said, ranks[0], rival)
-      and is_a_reason(guide, ranks[0], rival, trait, is_new)
-      and (not has_lead(ranks[0], rival) or can_mismatch(guide, ranks[0].species, trait))
+    is_close_in(guide, said, ranks[0], rival, trait)
+      and is_a_reason_to_ask(guide, ranks[0], rival, trait)
+  }
+}
+
+pub spec fn needs_confirming(guide: Guide, said: [Answer], ranks: [Rank], trait: Int) -> Bool {
+  any rival in ranks {
+    is_close_in(guide, said, ranks[0], rival, trait)
+      and is_a_reason_to_confirm(guide, ranks[0], rival, trait)
   }
 }
 
@@ -130,7 +146,7 @@ pub spec fn could_part(
 pub spec fn has_useful_question(guide: Guide, said: [Answer], ranks: [Rank]) -> Bool {
   ranks.size > 0 and not ranks[0].is_eliminated and any trait in 0..guide.traits.size {
     times_answered(said, trait) == 0
-      and (could_part(guide, said, ranks, trait, is_new: true)
+      and (needs_asking(guide, said, ranks, trait)
         or not is_supported(guide, said, ranks[0].species))
   }
 }
@@ -144,8 +160,7 @@ pub spec fn asks_enough(guide: Guide, said: [Answer], ranks: [Rank], step: Step)
     :confirm(quote) =>
       quotes_unchecked(guide, said, quote) and not has_useful_question(guide, said, ranks)
     :conclude(_) => not has_useful_question(guide, said, ranks) and every at in 0..said.size {
-      not (is_unchecked(guide, said, at)
-        and could_part(guide, said, ranks, said[at].trait, is_new: false))
+      not (is_unchecked(guide, said, at) and needs_confirming(guide, said, ranks, said[at].trait))
     }
   }
 }
@@ -156,9 +171,9 @@ pub spec fn asks_for_a_reason(guide: Guide, said: [Answer], ranks: [Rank], step:
   leader = ranks.first() else return false
   match step {
     :ask(trait) => not is_supported(guide, said, leader.species)
-      or any rival in ranks { is_a_reason(guide, leader, rival, trait, is_new: true) }
+      or any rival in ranks { is_a_reason_to_ask(guide, leader, rival, trait) }
     :confirm(quote) => any rival in ranks {
-      is_a_reason(guide, leader, rival, quote.trait, is_new: false)
+      is_a_reason_to_confirm(guide, leader, rival, quote.trait)
     }
     :revisit(_) | :conclude(_) => true
   }
