@@ -3,13 +3,13 @@
 must not panic
 
 import ./core/answers { Answer, Conversation, Problem }
-import ./core/field { field_of }
+import ./core/field { Field, field_of }
 import ./core/findings { gather }
 import ./core/guide { Guide }
 import ./core/questions { best_question }
 import ./core/quotes { Quote }
 import ./core/ranks { Rank, rank_all }
-import ./core/revisits { contradiction, deciding_finding, is_contradictory }
+import ./core/revisits { contradiction, deciding_finding, fits_no_species }
 import ./core/verdicts { Verdict, decide }
 import ./proofs/agreement { findings_agree }
 import ./proofs/chances { survivors_keep_their_place }
@@ -203,20 +203,28 @@ export fn next_step(guide: Guide, conversation: Conversation) -> Step fails Prob
   proof findings_agree(guide, findings, said)
   prove identical(ranks, ranking(guide, conversation))
 
-  // Running out of time doesn't excuse an answer against the leader from being put again.
-  if conversation.is_at_limit() {
-    if odd is some(finding) { return :revisit(finding.quote()) }
-    return :conclude(decide(guide, findings, ranks))
+  // At the limit no species is worth a question, so nothing is asked or confirmed.
+  in_play: Field? = if conversation.is_at_limit() { none } else { field_of(guide, findings, ranks) }
+  proof if in_play is some(field) {
+    no_rival_is_missed(guide, said, findings, ranks, field)
+    no_reason_is_made_up(guide, findings, ranks, field)
   }
 
-  field = field_of(guide, findings, ranks)
-  proof no_rival_is_missed(guide, said, findings, ranks, field)
-  proof no_reason_is_made_up(guide, findings, ranks, field)
+  // An answer against the leader may be right if a less likely species fits everything, so only
+  // then does its revisit wait for the new questions.
+  can_wait = odd is none or not fits_no_species(guide, findings)
 
-  // If a less likely species fits everything, the answer may be right, so new questions go first.
-  if odd is some(finding) and is_contradictory(guide, findings) { return :revisit(finding.quote()) }
-  if best_question(guide, asked, findings, field) is some(trait) { return :ask(trait) }
+  // The first step that applies is the next.
+  if in_play is some(field)
+      and can_wait
+      and best_question(guide, asked, findings, field) is some(trait) {
+    return :ask(trait)
+  }
+
   if odd is some(finding) { return :revisit(finding.quote()) }
-  if deciding_finding(guide, findings, field) is some(finding) { return :confirm(finding.quote()) }
+  if in_play is some(field) and deciding_finding(guide, findings, field) is some(finding) {
+    return :confirm(finding.quote())
+  }
+
   :conclude(decide(guide, findings, ranks))
 }

@@ -10,7 +10,7 @@ import ./ranks { Rank }
 import ./weighing { mismatches, mismatches_a_sure_answer_spec }
 
 // Returns whether every species is at odds with something that the volunteer is sure of.
-pub fn is_contradictory(guide: Guide, findings: [Finding]) -> Bool {
+pub fn fits_no_species(guide: Guide, findings: [Finding]) -> Bool {
   proved require are_findings_for(guide, findings)
   claim result == every species in 0..guide.species.size {
     mismatches_a_sure_answer_spec(guide, findings, species)
