@@ -71,6 +71,8 @@ fn finding_about(guide: Guide, trait: Int, answers: [Answer]) -> Finding? {
   allowed = allowed_by(guide, answers[at])
   (firmness, can_revisit) = judge(guide, answers, at, allowed)
   finding = Finding { id: answers[at].id, trait, allowed, firmness, can_revisit }
+
+  // It allows what the answer does, so it fits the same species.
   proof same_values_agree(guide, finding, answers[at])
   finding
 }

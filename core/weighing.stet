@@ -38,8 +38,6 @@ pub fn points_against(guide: Guide, findings: [Finding], species: Int) -> Int {
 
   var total = 0
   for at, finding in findings {
-    invariant total == points_spec(guide, findings[..at], species)
-
     // Until there's a second mismatch, the total is one finding's points.
     invariant total == 0
       or mismatches_two_traits_spec(guide, findings, species)

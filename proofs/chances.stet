@@ -120,6 +120,8 @@ proof fn survivor_stays_ahead(guide: Guide, season: Int, points: [Int], species:
 
   survivor_keeps_weight(guide, season, points, species)
   total_is_in_range(guide, season, points)
+
+  // Dividing both weights by the total can't round the gap away.
   quotient_stays_ahead(
     weight(guide, season, points, species),
     weight(guide, season, points, other),

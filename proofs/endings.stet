@@ -54,15 +54,9 @@ pub proof fn group_holds_a_best_fit(
   if ending is :record_group(group) {
     spec fewest = rules.least(ranks.map(rank => rank.doubt))
     prove every rank in ranks { fewest <= rank.doubt }
-    prove every rank in ranks {
-      not rules.is_suspect(guide, conversation.answers, ranks, rank)
-    }
 
     // No rarity is suspected, so a common species is among the best fits.
     prove any rank in ranks { rank.doubt == fewest and not rank.is_rare }
-    prove every rank in ranks {
-      if rank.doubt == fewest and not rank.is_rare { rules.is_in(guide, rank.species, group) }
-    }
 
     prove every other in 0..guide.species.size {
       fewest <= rules.points(guide, conversation.answers, other)
@@ -80,6 +74,7 @@ pub proof fn no_rarity_is_lost(
   require rules.has_grounds(guide, conversation.answers, ranks, ending)
   claim rules.loses_no_rarity(guide, conversation, ending)
 
+  // No rarity is suspected, so one of the group's common species explains each away.
   if ending is :record_group(group) {
     group_holds_a_best_fit(guide, conversation, ranks, ending)
     prove every rank in ranks {

@@ -134,6 +134,7 @@ proof fn best_fit_stays(guide: Guide, said: [Answer], full: [Answer], bird: Int,
     if points(guide, said, species) == 0 { not rules.mismatches(guide, answer, species) }
   } by {
     if said.find_where(given => given.trait == answer.trait) is some(at) {
+      // The trait was asked, and got the same reply.
       same_reply_is_the_same(guide, said[at], answer)
     } else if points(guide, said, species) == 0 {
       // The trait wasn't asked, so this species shows just what the bird does.
