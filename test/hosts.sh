@@ -12,17 +12,18 @@ compile() {
     dist/c/libbirdid.a -pthread -lm -o "dist/$program"
 }
 
-# Usage: readme_sample NUMBER. Prints one of README.md's blocks of C.
-readme_sample() {
-  awk -v wanted="$1" '/^```/ { is_wanted = $0 == "```c" && ++seen == wanted; next } is_wanted' README.md
+# Usage: readme_block LANGUAGE NUMBER. Prints one of README.md's fenced blocks.
+readme_block() {
+  awk -v fence='```'"$1" -v wanted="$2" '/^```/ { is_wanted = $0 == fence && ++seen == wanted; next } is_wanted' README.md
 }
 
-readme_sample 1 > dist/first_sample.c
-compile first_sample dist/first_sample.c
-[ "$(dist/first_sample)" = "Soot Crow" ]
+readme_block c 1 > dist/example.c
+compile example dist/example.c
+dist/example > dist/transcript
+readme_block text 1 | diff - dist/transcript
 
-readme_sample 2 > dist/c/preview_sample.h
-readme_sample 3 > dist/c/guard_sample.h
+readme_block c 2 > dist/c/preview_sample.h
+readme_block c 3 > dist/c/guard_sample.h
 compile tests hosts/c/tests/*.c
 dist/tests
 
