@@ -100,10 +100,11 @@ static void test_malformed_replies(const birdid_Guide *guide) {
 // A pointer into the list that's being edited stops the call, but a copy is just refused.
 static void test_answer_from_the_conversation(const birdid_Guide *guide) {
   long blocks_before = blocks_in_use;
-  birdid_Conversation talk = {.season = SUMMER};
+  static birdid_Conversation talk = {.season = SUMMER};
   say(guide, &talk, LEGS, SURE(PINK));
 
   // The conversation mustn't be freed once a call has stopped in it, so its blocks are written off.
+  // It's static so that a leak sanitizer doesn't report them.
   blocks_abandoned += blocks_in_use - blocks_before;
 
   birdid_Answer answer = talk.answers.data[0];
